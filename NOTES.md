@@ -1,0 +1,42 @@
+# Notes
+
+## Open questions
+The brief doesn't settle these. Each says what the app does today.
+
+1. **May the lead narrow before everyone has spoken?** Not until each discipline that the dimension asks for has limits on it. One specialist can speak for a discipline. Any other may add limits at any time, asked or not, and those bind just as much.
+2. **What ends "reopened"?** Only the lead, by agreeing a range again. Putting the limits back doesn't. The new range needn't be inside the old one, since the new limits may exclude all of that.
+3. **Can the lead take back a step?** Only by reopening the dimension, with a reason that everyone sees. Otherwise a mistyped value would be final.
+4. **What becomes of the limits of someone who leaves?** They stay in force, until another specialist of that discipline states their own and chooses to replace them. The lead says who has left, so a lead and a willing second specialist could remove someone's limits that way. The history would show it.
+
+## Who may do what
+| | Waiting | Observer | Specialist | Lead engineer |
+|-|-|-|-|-|
+| See dimensions, limits and history | | yes | yes | yes |
+| Comment | | | yes | yes |
+| State, change and withdraw their own limits | | | yes | |
+| Add, edit, archive and restore dimensions | | | | yes |
+| Narrow the agreed range, or reopen it by hand | | | | yes |
+| Let people in, give roles, and see email addresses | | | | yes |
+
+A specialist is in structures, brakes or stowage. Each person has one role, and nobody can change their own. Whoever joins without an invitation is waiting.
+
+## Rules that always hold
+1. A range is agreed only if all of it is inside every specialist's limits, as they are at the moment of saving.
+2. A range is agreed only once every discipline that was asked has limits on the dimension.
+3. Only a lead engineer agrees a range.
+4. Each step is narrower than the last and inside it, unless the dimension has been reopened.
+5. If anyone's limits exclude any agreed value, the dimension is marked as reopened, by the same save.
+6. Limits that still hold the whole agreed range never reopen it.
+7. A dimension stays reopened until a lead engineer agrees a range again.
+8. Nobody but a specialist sets or changes their limits, not even a lead engineer. Nobody else removes them either, except as in question 4.
+9. Limits always have a reason, and their lowest value is never above their highest.
+10. A dimension's unit never changes, and a dimension is never deleted. Only a lead engineer adds, edits or archives one, and an archived one doesn't change until it's restored.
+11. Every change to a dimension is in its history, under the name of whoever made it. The history is never edited.
+12. Someone who hasn't been let in learns nothing about the design.
+
+## Other rules
+- Both ends of a range count. Limits of 400 to 420 and 420 to 450 overlap at 420.
+- A value is exact, has up to three decimal places, and is between minus and plus a billion.
+- Two dimensions that aren't archived can't have the same name, whatever its case.
+- Withdrawing limits never reopens a dimension, but the next step waits if that leaves a discipline unheard.
+- A step is refused if the agreed range has changed or been reopened since the lead saw it.
