@@ -1,9 +1,54 @@
 // Who may do what. Queries and mutations get their rows from these functions, and don't test the
 // user themselves.
-import server/backend { User }
+import calls
+import server/backend { Tx, User }
+import server/private_rows { Reader }
+import ../share/roles { Role }
 import ./dimension { Dimension }
-import ./state { State }
+import ./state { State, team }
 
-pub fn dimensions(db: State, _user: User) -> List<(Text, Dimension)> {
-  db.dimensions.all().map(row => (row.key(), row.value()))
+pub type Action = comment | state_limits | agree | manage
+
+// Returns why someone in this role may not do `action`, or none if they may. The page is sent these
+// answers too, so it offers only what the server would allow.
+table refusal(role: Role, action: Action) -> Str? {
+  :structures or :brakes or :stowage | :state_limits or :comment     => none
+  :lead                              | :agree or :manage or :comment => none
+  _                                  | :comment                      => "Observers can read the discussion, but can't add to it."
+  _                                  | :state_limits                 => "Only a specialist can state or change limits."
+  _                                  | :agree                        => "Only a lead engineer can change the agreed range."
+  _                                  | :manage                       => "Only a lead engineer can add, edit or archive a dimension."
+}
+
+pub fn allowed(role: Role) -> List<Action> {
+  Action.all.filter(action => refusal(role, action) is none)
+}
+
+// A caller who has been let in. Only this module can make one, or use its Reader.
+pub check Teammate { pub readonly id: Text, pub readonly role: Role, reader: Reader }
+
+pub fn admit(id: Str, rank: Int) -> Teammate {
+  claim succeeds == (roles.with_rank(rank) is not :waiting)
+
+  role = roles.with_rank(rank)
+  if role is :waiting {
+    fail calls.forbidden("A lead engineer hasn't let you in yet.").with_code("waiting")
+  }
+
+  Teammate { id, role, reader: private_rows.read_as(team) }
+}
+
+// The caller of a query.
+pub fn viewer(user: User) -> Teammate { admit(user.id, user.role) }
+
+// The caller of a mutation, if they may do `action`.
+pub fn writer(tx: Tx, action: Action) -> Teammate {
+  teammate = admit(tx.user_id, tx.role)
+  if refusal(teammate.role, action) is some(reason) { fail calls.forbidden(reason) }
+  teammate
+}
+
+// Every dimension and its id, oldest first.
+pub fn Teammate.dimensions(self, db: State) -> List<(Text, Dimension)> {
+  db.dimensions.all().to_list().filter_map(((id, row)) => (id, copy try row.read(@reader)))
 }

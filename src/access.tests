@@ -2,55 +2,73 @@ import server/access_test { Customer }
 import server/scenarios { anonymous }
 import server/two_worlds
 import ./account { joined, signed_in }
+import ./dimensions { Details }
 import ./main { play }
 import ./people { invited }
 
-// This fails if a user can see or change what's another's, or use what's only for staff. It finds
-// each export by itself, so keep it when you replace the example. If the app is meant to share
-// something, list that here.
-test "each route keeps users apart" with scenarios {
+// The whole team works on the same data, so this tests what each role is refused. It finds each
+// export by itself.
+test "each role is refused what isn't theirs" with scenarios {
   set_time_limit(5m)
-  access_test.run(play, set_up_users, [
-    :shared("/_calls/account/join"),
-    :shared("/_calls/reset/*"),
-    :shared("/_calls/dimensions/*"),
-  ])
+  access_test.run(play, set_up_team, [:shared("/*")])
 }
 
-// The test above lets a `:shared` route send anything. This one plays a scene twice, changing only
-// a secret, and fails if any route then sends an outsider something different. Copy it for each
-// thing that your app hides, such as a private title or a bid.
-test "only staff can tell what a member's email address is" with scenarios {
+// These play a scene twice, changing only a secret, and fail if any route then sends an outsider
+// something different.
+test "only a lead can tell what someone's email address is" with scenarios {
   set_time_limit(5m)
   two_worlds.run(play, worlds => {
-    (admin, (bo, _)) = (signed_in("admin"), invited("bo"))
+    (lead, (bo, _)) = (signed_in("lead"), invited("bo", :brakes))
     _ = worlds.secretly_either(
-      owner: admin,
+      owner: lead,
       outsiders: [bo, anonymous()],
-      () => admin.post_call(Server.people.invite("Ann", "ann@example.com", :member)),
-      () => admin.post_call(Server.people.invite("Ann", "amy@example.com", :member)),
+      () => lead.post_call(Server.people.invite("Ann", "ann@example.com", :observer)),
+      () => lead.post_call(Server.people.invite("Ann", "amy@example.com", :observer)),
     )
   })
 }
 
-// List what a lower role may use after `except`, so that a route that's added later is refused too.
-const only_for_admins = """
-  /_calls/people/* except /_calls/people/list /_calls/people/invite /_calls/people/withdraw
-  /_calls/people/set_disabled
-  """
+test "someone who hasn't been let in can't tell that there's a dimension" with scenarios {
+  set_time_limit(5m)
+  two_worlds.run(play, worlds => {
+    lead = signed_in("lead")
+    _ = worlds.secretly(owner: lead, outsiders: [joined("mal"), anonymous()], () => {
+      lead.post_call(Server.dimensions.add(details_for("Axle"), "mm"))
+    })
+  }, except: signing_in)
+}
 
-// This is called for each of two users, on one server. If the test can't make an export work, it
-// prints a line to add here, and a release waits for that.
-fn set_up_users(name: Str) -> Customer {
-  (user, signed_out, admin) = (joined(name), joined("old-{name}"), signed_in("admin"))
+// The outsiders copy the lead's password from the scene, and the cookie that it gets is random.
+const signing_in: List<Text> = ["POST /_calls/account/sign_in"]
+
+fn details_for(name: Str) -> Details {
+  Details { name: "{name} diameter", description: "", asked: [:brakes] }
+}
+
+// Each role's list has what it may use, so that a route that's added later is refused too.
+const for_anyone = "/_calls/account/* /_calls/reset/* /_calls/session /_calls/sign_out"
+const for_observers = "{for_anyone} /_calls/dimensions/list"
+const for_specialists = "{for_observers}"
+
+// This is called twice, on one server. If the test can't make an export work, it prints a line to
+// add here.
+fn set_up_team(name: Str) -> Customer {
+  (lead, waiting, signed_out) = (signed_in("lead"), joined("new-{name}"), joined("old-{name}"))
   expect signed_out.post("/_calls/sign_out", "").status() == 204
-  ((clerk, _), (leaver, leaver_id)) =
-    (invited("clerk-{name}", :staff), invited("left-{name}", :staff))
+  ((specialist, _), (observer, _)) = (invited(name, :brakes), invited("guest-{name}"))
+  (leaver, leaver_id) = invited("left-{name}", :lead)
+  lead.send(Server.people.set_disabled(leaver_id, true))
+  _ = lead.send(Server.dimensions.add(details_for(name), "mm"))
   Customer {
-    people: [user],
-    staff: [copy admin, copy clerk],  // They may see every user's data.
+    people: [copy specialist],
+    staff: [lead],
     staff_only: ["/_calls/people/*"],
-    refused: [(signed_out, "/_calls/account/my_name"), (clerk, only_for_admins)],
-    leavers: [(leaver, admin.new_call(Server.people.set_disabled(leaver_id, true)))],
+    refused: [
+      (signed_out, "/_calls/account/me /_calls/dimensions/*"),
+      (leaver, "/_calls/* except {for_anyone}"),
+      (waiting, "/_calls/* except {for_anyone}"),
+      (observer, "/_calls/* except {for_observers}"),
+      (specialist, "/_calls/* except {for_specialists}"),
+    ],
   }
 }

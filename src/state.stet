@@ -1,19 +1,23 @@
 // What the server saves, and the rules that it follows. Rows are held in memory, and each change is
 // synced to a log on disk before the reply is sent.
 import server/members
+import server/private_rows { Private }
 import server/saved_state
 import server/store
+import ../share/roles { Role }
 import ./dimension { Dimension }
-import ./roles { Role }
 
 // A form shows the message that follows each `where`.
 pub type UserName = Text
   where not it.is_blank() and it.char_count() <= 100, "Enter a name of up to 100 characters."
 
+// The owner of every private row. Only someone who has been let in can read as the team.
+pub const team = "team"
+
 pub type State {
   // By user id. Show these to others, and not email addresses.
   pub names: store.Table<Text, UserName> = store.Table(),
-  pub dimensions: store.Table<Text, Dimension> = store.Table(),  // by id
+  pub dimensions: store.Table<Text, Private<Dimension>> = store.Table(),  // by id
 }
 
 pub State is store.Tables
@@ -25,16 +29,14 @@ pub const store_options: saved_state.Options = saved_state.Options {
   members: members.Options {
     token_transport: :cookie,
     names: :confirmed_emails,
-    // So that an admin who leaves can be removed by another. Any admin can then demote or disable
-    // the rest, so say that in your README.
-    top_role: Role.admin.rank(),
+    top_role: Role.lead.rank,  // so that a lead who leaves can be removed by another
   },
 }
 
 pub State is saved_state.Stored {
   keeps_members = true
   keeps_jobs = true
-  staff_role = Role.staff.rank()  // The lowest rank for an export that takes `Staff`.
+  staff_role = Role.lead.rank  // The lowest rank for an export that takes `Staff`.
 
   // This runs after every change, whichever mutation, job or sign-up made it. If a rule is broken,
   // nothing is saved. state.tests breaks each rule on purpose.
@@ -43,11 +45,11 @@ pub State is saved_state.Stored {
 
     only_own_name = names.all_changes(before.names, (member_id, _, _) => member_id == tx.user_id)
     tx.guard_rule(
-      "only staff can set someone else's name",
-      only_own_name or tx.role >= Role.staff.rank(),
+      "only a lead can set someone else's name",
+      only_own_name or tx.role >= Role.lead.rank,
     )
 
     is_unchanged = dimensions.all_changes(before.dimensions, (_, _, _) => false)
-    tx.guard_rule("only an admin adds a dimension", is_unchanged or tx.role >= Role.admin.rank())
+    tx.guard_rule("only a lead adds a dimension", is_unchanged or tx.role >= Role.lead.rank)
   }
 }

@@ -1,15 +1,14 @@
 // The first screen, which lists the dimensions.
 import ../../src/dimensions
-import ./layout { Layout }
+import ./layout { Shell }
 
-view BoardScreen() at "/" in Layout {
+view BoardScreen() at "/" in Shell {
   live all = await Server.dimensions.list()
 
-  <header>
+  <main class="flow">
     <h1>"Dimensions"</h1>
-    <button on.click={Server.sign_out("/")}>"Sign out"</button>
-  </header>
-  <ul class="list">
-    for listed in @all { <li>"{listed.name} ({listed.unit})"</li> }
-  </ul>
+    <ul class="list">
+      for listed in @all { <li>"{listed.name} ({listed.unit})"</li> }
+    </ul>
+  </main>
 }

@@ -1,4 +1,11 @@
 // What the screens share.
+import avatar { Avatar }
+import icons { Icon }
+import router
+import widgets/dialog
+import widgets/menus
+import widgets/toasts
+import ../../src/account { Me }
 import ./sign_in { SignInAgain }
 
 // Goes around every screen.
@@ -6,13 +13,68 @@ pub view Layout(children: view()) {
   <title>"Room Left to Design"</title>
   if Server.session_ended { <SignInAgain/> }
 
-  // Put any header in here too. An invisible screen keeps its typing and its scroll position.
-  <div class.signed-out={Server.session_ended}>
-    <main class="flow narrow">children()</main>
-  </div>
+  // An invisible screen keeps its typing and its scroll position.
+  <div class.signed-out={Server.session_ended}>children()</div>
+  <dialog.ConfirmDialog/>
+  <toasts.ToastList/>
 
   // The last title wins, and the screen's may be private.
   if Server.session_ended { <title>"Sign in again"</title> }
+}
+
+// Goes around the screens that need an account.
+pub view Shell(children: view()) in Layout {
+  live me = await Server.account.me()
+  live section = router.segments().first() else "dimensions"
+
+  // Shows what the rest of the team does, as they do it.
+  task live { await Server.follow_changes() }
+
+  <div class="shell">
+    <header>
+      <a class="brand" href="/"><Brand/></a>
+      <nav>
+        <a href="/" aria-current={if @section == "dimensions" { "page" }}>
+          <Icon name={icons.ruler}/>
+          "Dimensions"
+        </a>
+        if @me.may.has(:manage) {
+          <a href="/people" aria-current={if @section == "people" { "page" }}>
+            <Icon name={icons.users}/>
+            "Team"
+          </a>
+        }
+      </nav>
+      <AccountMenu me={@me}/>
+    </header>
+    children()
+  </div>
+}
+
+view AccountMenu(me: Me) {
+  <div class="row">
+    <menus.Menu class="ghost account" aria-label="Your menu">
+      view label() {
+        <Avatar name={me.name}/>
+        <span class="wide-only">{me.name} <small>{me.role.title}</small></span>
+      }
+      <menus.MenuLink href="/account">"Your account"</menus.MenuLink>
+      <menus.MenuItem on.click={Server.sign_out("/")}>"Sign out"</menus.MenuItem>
+    </menus.Menu>
+  </div>
+}
+
+// Goes around the screens that a visitor sees.
+pub view Porch(children: view()) in Layout {
+  <main class="flow narrow porch">
+    <p class="brand"><Brand/></p>
+    children()
+  </main>
+}
+
+view Brand() {
+  <Icon name={icons.plane_landing}/>
+  "Room Left to Design"
 }
 
 // An input and its label. If what's typed is refused, Stet puts the reason after the label, inside
