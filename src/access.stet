@@ -52,3 +52,8 @@ pub fn writer(tx: Tx, action: Action) -> Teammate {
 pub fn Teammate.dimensions(self, db: State) -> List<(Text, Dimension)> {
   db.dimensions.all().to_list().filter_map(((id, row)) => (id, copy try row.read(@reader)))
 }
+
+pub fn Teammate.dimension(self, db: State, id: Str) -> Dimension {
+  if db.dimensions.get(id) is some(row) and row.read(@reader) is some(found) { return found }
+  fail calls.not_found("There's no such dimension.")
+}

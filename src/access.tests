@@ -5,6 +5,7 @@ import ./account { joined, signed_in }
 import ./dimensions { Details }
 import ./main { play }
 import ./people { invited }
+import ./team { set_limits }
 
 // The whole team works on the same data, so this tests what each role is refused. It finds each
 // export by itself.
@@ -47,8 +48,8 @@ fn details_for(name: Str) -> Details {
 
 // Each role's list has what it may use, so that a route that's added later is refused too.
 const for_anyone = "/_calls/account/* /_calls/reset/* /_calls/session /_calls/sign_out"
-const for_observers = "{for_anyone} /_calls/dimensions/list"
-const for_specialists = "{for_observers}"
+const for_observers = "{for_anyone} /_calls/dimensions/list /_calls/dimensions/one"
+const for_specialists = "{for_observers} /_calls/limits/*"
 
 // This is called twice, on one server. If the test can't make an export work, it prints a line to
 // add here.
@@ -58,16 +59,18 @@ fn set_up_team(name: Str) -> Customer {
   ((specialist, _), (observer, _)) = (invited(name, :brakes), invited("guest-{name}"))
   (leaver, leaver_id) = invited("left-{name}", :lead)
   lead.send(Server.people.set_disabled(leaver_id, true))
-  _ = lead.send(Server.dimensions.add(details_for(name), "mm"))
+  id = lead.send(Server.dimensions.add(details_for(name), "mm"))
+  set_limits(specialist, id, 1, 9)
   Customer {
     people: [copy specialist],
-    staff: [lead],
+    staff: [copy lead],
     staff_only: ["/_calls/people/*"],
     refused: [
       (signed_out, "/_calls/account/me /_calls/dimensions/*"),
       (leaver, "/_calls/* except {for_anyone}"),
       (waiting, "/_calls/* except {for_anyone}"),
       (observer, "/_calls/* except {for_observers}"),
+      (lead, "/_calls/limits/*"),
       (specialist, "/_calls/* except {for_specialists}"),
     ],
   }

@@ -1,18 +1,21 @@
-// The list of dimensions.
+// Reading dimensions, and what the lead does to the list of them.
 import server/backend { Tx, User }
 import server/private_rows { Private }
 import ./access
 import ./dimension { Dimension, Unit }
 import ./state { State, team }
+import ./summary { Summary, summarize }
 
 pub type Details = dimension.Details
 
-pub data Listed { key id: Text, name: Text, unit: Text }
+export query list(user: User, db: State) -> List<Summary> {
+  viewer = access.viewer(user)
+  viewer.dimensions(db).map(((id, saved)) => summarize(db, viewer, id, saved))
+}
 
-export query list(user: User, db: State) -> List<Listed> {
-  access.viewer(user)
-    .dimensions(db)
-    .map(((id, saved)) => Listed { id, name: saved.details.name, unit: saved.unit })
+export query one(user: User, db: State, id: Text) -> Summary {
+  viewer = access.viewer(user)
+  summarize(db, viewer, id, viewer.dimension(db, id))
 }
 
 // Returns the new dimension's id.

@@ -19,7 +19,7 @@ import ./state { database }
 
 // Only a teammate, and the rules that check each change, can look inside the design's rows. This
 // doesn't cover a copy of one.
-claim never uses private_rows.read_as except [access.admit]
+claim never uses private_rows.read_as except [access.admit, state.State.rules]
 
 fn main() {
   system.private_file_modes()  // so that this machine's other users can't read what it saves

@@ -1,6 +1,6 @@
 import test_tabs { css, role }
 import server/scenarios { TestClient, anonymous, becomes_true, checkpoint }
-import ./account { joined, mailed_code, signed_in }
+import ./account { address_of, joined, mailed_code, signed_in }
 import ./dimensions
 import ./main { play }
 import ./people
@@ -9,15 +9,14 @@ import ./reset
 // Returns someone whom the first lead has invited, and their account's id.
 pub fn invited(name: Str, given: Role = :observer) -> (TestClient, Text) {
   (lead, since) = (signed_in("lead"), checkpoint())
-  lead.send(Server.people.invite(name, "{name}@example.com", given))
+  lead.send(Server.people.invite(name, address_of(name), given))
   anonymous().send(Server.reset.set_password(mailed_code(name, since), "a-password"))
   (signed_in(name), id_of(lead, name))
 }
 
 pub fn id_of(lead: TestClient, name: Str) -> Text {
   everyone = lead.send(Server.people.list())
-  address: Text = "{name.lower_ascii()}@example.com"
-  copy (everyone.first_where(it => it.email.lower_ascii() == address) else panic("not listed")).id
+  copy (everyone.first_where(it => it.email == address_of(name)) else panic("not listed")).id
 }
 
 test "a lead invites another, demotes them, and disables them" with scenarios, test_tabs {

@@ -1,11 +1,12 @@
 // What the server saves, and the rules that it follows. Rows are held in memory, and each change is
 // synced to a log on disk before the reply is sent.
 import server/members
-import server/private_rows { Private }
+import server/private_rows { Private, Reader }
 import server/saved_state
 import server/store
 import ../share/roles { Role }
 import ./dimension { Dimension }
+import ./rules { Author }
 
 // A form shows the message that follows each `where`.
 pub type UserName = Text
@@ -21,6 +22,10 @@ pub type State {
 }
 
 pub State is store.Tables
+
+pub fn State.save(edit self, id: Str, take changed: Dimension) {
+  @dimensions.put(id, Private(team, changed))
+}
 
 pub const database = saved_state.Database<State>.new()
 
@@ -49,7 +54,65 @@ pub State is saved_state.Stored {
       only_own_name or tx.role >= Role.lead.rank,
     )
 
-    is_unchanged = dimensions.all_changes(before.dimensions, (_, _, _) => false)
-    tx.guard_rule("only a lead adds a dimension", is_unchanged or tx.role >= Role.lead.rank)
+    reader = private_rows.read_as(team)
+    author = Author { id: tx.user_id, role: roles.with_rank(tx.role) }
+
+    kept_rows = tx.keeps_rule(
+      "a lead adds a dimension, which starts blank and is never deleted",
+      dimensions.all_changes(before.dimensions, (_, was, now) => {
+        rules.starts_blank_and_stays(opened(was, reader), opened(now, reader), author)
+      }),
+    )
+    proved require kept_rows
+
+    kept_unit = tx.keeps_rule(
+      "a dimension's unit never changes",
+      all_edits(before, after, reader, rules.keeps_unit),
+    )
+    proved require kept_unit
+
+    kept_details = tx.keeps_rule(
+      "only a lead edits a dimension",
+      all_edits(before, after, reader, (was, now) => rules.only_lead_manages(was, now, author)),
+    )
+    proved require kept_details
+
+    kept_limits = tx.keeps_rule(
+      "only a specialist sets their limits",
+      all_edits(
+        before,
+        after,
+        reader,
+        (was, now) => rules.only_specialist_sets_limits(was, now, author),
+      ),
+    )
+    proved require kept_limits
+
+    kept_removals = tx.keeps_rule(
+      "only a specialist removes their limits",
+      all_edits(
+        before,
+        after,
+        reader,
+        (was, now) => rules.only_specialist_removes_limits(was, now, author),
+      ),
+    )
+    proved require kept_removals
   }
+}
+
+fn opened(row: Private<Dimension>?, reader: Reader) -> Dimension? { (try row).read(reader) }
+
+// Tests each dimension that a change has edited, as it was before and after.
+fn all_edits(
+  before: State,
+  after: State,
+  reader: Reader,
+  rule: fn(Dimension, Dimension) -> Bool,
+) -> Bool {
+  after.dimensions.all_changes(before.dimensions, (_, old_row, new_row) => {
+    was = opened(old_row, reader) else return true
+    now = opened(new_row, reader) else return true
+    rule(was, now)
+  })
 }

@@ -8,7 +8,7 @@ view BoardScreen() at "/" in Shell {
   <main class="flow">
     <h1>"Dimensions"</h1>
     <ul class="list">
-      for listed in @all { <li>"{listed.name} ({listed.unit})"</li> }
+      for listed in @all { <li>"{listed.details.name} ({listed.unit})"</li> }
     </ul>
   </main>
 }

@@ -1,0 +1,59 @@
+// A team for scenes to use, and the calls that its pages would send.
+import calls { Edit, ExportCall }
+import server/scenarios { TestClient }
+import ../share/ranges { Range, Value }
+import ./account { signed_in }
+import ./dimension { Details, Position }
+import ./dimensions
+import ./limits
+import ./people { invited }
+import ./summary { Summary }
+
+pub data Team { lead: TestClient, sam: TestClient, bea: TestClient, tom: TestClient }
+
+// Sam is in structures, Bea in brakes and Tom in stowage.
+pub fn gather() -> Team {
+  Team {
+    lead: signed_in("lead"),
+    sam: invited("Sam", :structures).0,
+    bea: invited("Bea", :brakes).0,
+    tom: invited("Tom", :stowage).0,
+  }
+}
+
+pub fn details_of(name: Str) -> Details {
+  Details { name, description: "", asked: [:structures, :brakes, :stowage] }
+}
+
+// Returns the id of a new dimension, which nobody has limits on.
+pub fn Team.add(self, name: Str) -> Text {
+  @lead.send(Server.dimensions.add(details_of(name), "mm"))
+}
+
+// Returns the id of a new dimension, whose limits overlap from 410 to 430.
+pub fn Team.add_with_limits(self, name: Str) -> Text {
+  id = @add(name)
+  set_limits(@sam, id, 400, 450)
+  set_limits(@bea, id, 410, 500)
+  set_limits(@tom, id, 380, 430)
+  id
+}
+
+pub fn look(teammate: TestClient, id: Str) -> Summary { teammate.send(Server.dimensions.one(id)) }
+
+pub fn position(low: Value, high: Value, reason: Str = "It has to fit.") -> Position {
+  Position { range: Range { low, high }, reason }
+}
+
+pub fn setting(teammate: TestClient, id: Str, take typed: Position) -> ExportCall<Position?> {
+  Server.limits.set(id, Edit.of(look(teammate, id).my_position, some(typed)))
+}
+
+pub fn set_limits(teammate: TestClient, id: Str, low: Value, high: Value) {
+  _ = teammate.send(setting(teammate, id, position(low, high)))
+}
+
+// Each specialist's name and range, as in "Sam 400 to 450 mm".
+pub fn limits_on(teammate: TestClient, id: Str) -> List<Text> {
+  look(teammate, id).limits.map(it => "{it.specialist} {it.range.in_words("mm")}")
+}
