@@ -1,6 +1,7 @@
 // A dimension as it's saved, and the ways in which it changes.
 import ../share/disciplines { Discipline }
 import ../share/ranges { Range }
+import ../share/status { Status }
 
 // A form shows the message that follows each `where`.
 pub type Name = Text
@@ -26,10 +27,14 @@ pub data Position { range: Range, reason: Reason }
 
 pub data Limits { discipline: Discipline, position: Position, stated_at: Moment }
 
+// The last range that the lead agreed. `step` counts them from 1, and goes on through a reopening.
+pub data Agreement { range: Range, step: Int, is_reopened: Bool = false }
+
 pub data Dimension {
   details: Details,
   unit: Unit,
   limits: Map<Text, Limits> = Map(),  // by specialist's id
+  agreement: Agreement? = none,
 }
 
 pub fn Dimension.position_of(self, specialist_id: Str) -> Position? {
@@ -38,15 +43,89 @@ pub fn Dimension.position_of(self, specialist_id: Str) -> Position? {
 
 // The disciplines that were asked, and have no limits here yet.
 pub fn Dimension.unheard(self) -> List<Discipline> {
+  claim result.is_empty()
+    == @details.asked.all(asked => @limits.any((_, it) => it.discipline == asked))
+
   Discipline.all.filter(discipline => {
     @details.asked.has(discipline) and not @limits.any((_, it) => it.discipline == discipline)
   })
 }
 
+// The agreed range, unless it has been reopened.
+pub fn Dimension.standing_range(self) -> Range? {
+  agreed = try @agreement
+  if agreed.is_reopened { none } else { agreed.range }
+}
+
+pub fn Dimension.status(self) -> Status {
+  // Nothing shows as settled unless one value is agreed, and a reopening always shows.
+  claim (result is :settled)
+    == (@agreement is some(it) and not it.is_reopened and it.range.low == it.range.high)
+  claim (result is :reopened) == (@agreement?.is_reopened == true)
+
+  if @agreement is some(agreed) {
+    return if agreed.is_reopened {
+      :reopened
+    } else if agreed.range.is_single() {
+      :settled
+    } else {
+      :narrowing
+    }
+  }
+
+  stated = @limits.map((_, it) => it.position.range)
+  if not stated.is_empty() and ranges.overlap(stated) is none { return :conflict }
+  if @unheard().is_empty() { :ready } else { :waiting }
+}
+
+// ## Limits
+
 pub fn Dimension.set_limits(edit self, specialist_id: Str, take limits: Limits) {
+  if @standing_range() is some(agreed) and not limits.position.range.holds(agreed) { @reopen() }
   @limits[specialist_id] = limits
 }
 
 pub fn Dimension.remove_limits(edit self, specialist_id: Str) {
   _ = @limits.swap_remove(specialist_id)
+}
+
+// ## The agreed range
+
+pub type Obstacle =
+  | unheard(Discipline)
+  | outside(specialist_id: Text, limits: Limits)
+  | not_narrower(agreed: Range)
+
+// Returns why `range` can't be the next step, or none if it can.
+pub fn Dimension.obstacle_to(self, range: Range) -> Obstacle? {
+  // The rules would all hold if every step were refused, so this says exactly when one isn't.
+  spec is_heard = every asked in @details.asked {
+    any _, it in @limits { it.discipline == asked }
+  }
+
+  spec is_accepted = every _, it in @limits {
+    it.position.range.low <= range.low and range.high <= it.position.range.high
+  }
+
+  spec is_narrower = if @agreement is some(last) and not last.is_reopened {
+    last.range.low <= range.low and range.high <= last.range.high and range != last.range
+  }
+
+  claim (result is none) == (is_heard and is_accepted and is_narrower)
+
+  if @unheard().first() is some(discipline) { return :unheard(discipline) }
+  for specialist_id, limits in @limits {
+    if not limits.position.range.holds(range) { return :outside(specialist_id, limits) }
+  }
+
+  agreed = try @standing_range()
+  if agreed.holds(range) and range != agreed { none } else { :not_narrower(agreed) }
+}
+
+pub fn Dimension.agree(edit self, range: Range) {
+  @agreement = Agreement { range, step: (@agreement?.step else 0) + 1 }
+}
+
+pub fn Dimension.reopen(edit self) {
+  if edit @agreement is some(agreed) { agreed.is_reopened = true }
 }

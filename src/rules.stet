@@ -1,32 +1,96 @@
-// What each rule in `State.rules` asks of a dimension, as it was `before` and `after` a change.
-// None of this calls the code that makes the changes, so a mistake there can't hide here.
+// What each rule in `State.rules` asks of a change to a dimension. None of this calls the code that
+// makes the changes, so a mistake there can't hide here.
+import ../share/ranges { Range }
 import ../share/roles { Role }
-import ./dimension { Dimension }
+import ./dimension { Agreement, Dimension }
 
-// Who is making a change.
 pub data Author { id: Text, role: Role }
+pub data Change { before: Dimension, after: Dimension, author: Author }
 
 // Every other rule is about editing a dimension, so this covers adding and removing one.
 pub fn starts_blank_and_stays(before: Dimension?, after: Dimension?, author: Author) -> Bool {
   saved = after else return false
-  before is not none or (author.role is :lead and saved.limits.size == 0)
+  if before is not none { return true }
+  author.role is :lead and saved.limits.size == 0 and saved.agreement is none
 }
 
-pub fn keeps_unit(before: Dimension, after: Dimension) -> Bool { after.unit == before.unit }
+pub fn Change.keeps_unit(self) -> Bool { @after.unit == @before.unit }
 
-pub fn only_lead_manages(before: Dimension, after: Dimension, author: Author) -> Bool {
-  author.role is :lead or after.details == before.details
+pub fn Change.only_lead_manages(self) -> Bool {
+  @author.role is :lead or @after.details == @before.details
 }
 
-pub fn only_specialist_sets_limits(before: Dimension, after: Dimension, author: Author) -> Bool {
-  every id, limits in after.limits {
-    before.limits.get(id) == limits
-      or (id == author.id and author.role.discipline == limits.discipline)
+// ## Limits
+
+pub fn Change.only_specialist_sets_limits(self) -> Bool {
+  every id, limits in @after.limits {
+    @before.limits.get(id) == limits
+      or (id == @author.id and @author.role.discipline == limits.discipline)
   }
 }
 
-pub fn only_specialist_removes_limits(before: Dimension, after: Dimension, author: Author) -> Bool {
-  every id, _ in before.limits {
-    after.limits.has(id) or (id == author.id and author.role.discipline is not none)
+pub fn Change.only_specialist_removes_limits(self) -> Bool {
+  every id, _ in @before.limits {
+    @after.limits.has(id) or (id == @author.id and @author.role.discipline is not none)
   }
+}
+
+// ## The agreed range
+
+pub fn Change.agrees_inside_limits(self) -> Bool {
+  agreed = @new_step() else return true
+  every _, limits in @after.limits { is_inside(agreed, limits.position.range) }
+}
+
+pub fn Change.agrees_once_all_are_heard(self) -> Bool {
+  @new_step() is none
+    or @after.details.asked.all(asked => @after.limits.any((_, it) => it.discipline == asked))
+}
+
+pub fn Change.only_narrows(self) -> Bool {
+  last = @before.agreement else return true
+  if @after.agreement is none { return false }
+  next = @new_step() else return true
+  last.is_reopened or (is_inside(next, last.range) and next != last.range)
+}
+
+// All that anyone else can do to it is reopen it, by limits that exclude part of it.
+pub fn Change.only_lead_agrees(self) -> Bool {
+  if @author.role is :lead or @after.agreement == @before.agreement { return true }
+  last = @before.agreement else return false
+  @after.agreement == reopened(last) and @new_limits_exclude(last.range)
+}
+
+pub fn Change.reopens_if_excluded(self) -> Bool {
+  agreed = @after.agreement else return true
+  agreed.is_reopened or not @new_limits_exclude(agreed.range)
+}
+
+// This is the harm that the other rules are there to prevent. A dimension starts out sound, so it
+// always is.
+pub fn Change.stays_sound(self) -> Bool { is_sound(@after) or not is_sound(@before) }
+
+// Whether it shows as agreed only values that everyone can accept.
+fn is_sound(saved: Dimension) -> Bool {
+  agreed = saved.agreement else return true
+  agreed.is_reopened or every _, it in saved.limits { is_inside(agreed.range, it.position.range) }
+}
+
+// The range that has been agreed, if anything has been done to the agreement but reopen it.
+fn Change.new_step(self) -> Range? {
+  agreed = try @after.agreement
+  last = @before.agreement else return agreed.range
+  if agreed == last or agreed == reopened(last) { none } else { agreed.range }
+}
+
+fn Change.new_limits_exclude(self, agreed: Range) -> Bool {
+  any id, limits in @after.limits {
+    @before.limits.get(id) != limits and not is_inside(agreed, limits.position.range)
+  }
+}
+
+fn reopened(agreed: Agreement) -> Agreement { Agreement { ..agreed, is_reopened: true } }
+
+fn is_inside(inner: Range, outer: Range) -> Bool {
+  outer.low <= inner.low and inner.high <= outer.high
 }

@@ -6,7 +6,7 @@ import server/saved_state
 import server/store
 import ../share/roles { Role }
 import ./dimension { Dimension }
-import ./rules { Author }
+import ./rules { Author, Change }
 
 // A form shows the message that follows each `where`.
 pub type UserName = Text
@@ -65,54 +65,71 @@ pub State is saved_state.Stored {
     )
     proved require kept_rows
 
-    kept_unit = tx.keeps_rule(
-      "a dimension's unit never changes",
-      all_edits(before, after, reader, rules.keeps_unit),
-    )
+    edits = Edits { before, after, reader, author }
+
+    kept_unit = tx.keeps_rule("a dimension's unit never changes", edits.all(it => it.keeps_unit()))
     proved require kept_unit
 
-    kept_details = tx.keeps_rule(
-      "only a lead edits a dimension",
-      all_edits(before, after, reader, (was, now) => rules.only_lead_manages(was, now, author)),
-    )
+    kept_details =
+      tx.keeps_rule("only a lead edits a dimension", edits.all(it => it.only_lead_manages()))
     proved require kept_details
 
     kept_limits = tx.keeps_rule(
       "only a specialist sets their limits",
-      all_edits(
-        before,
-        after,
-        reader,
-        (was, now) => rules.only_specialist_sets_limits(was, now, author),
-      ),
+      edits.all(it => it.only_specialist_sets_limits()),
     )
     proved require kept_limits
 
     kept_removals = tx.keeps_rule(
       "only a specialist removes their limits",
-      all_edits(
-        before,
-        after,
-        reader,
-        (was, now) => rules.only_specialist_removes_limits(was, now, author),
-      ),
+      edits.all(it => it.only_specialist_removes_limits()),
     )
     proved require kept_removals
+
+    kept_inside = tx.keeps_rule(
+      "a range is agreed only inside everyone's limits",
+      edits.all(it => it.agrees_inside_limits()),
+    )
+    proved require kept_inside
+
+    kept_heard = tx.keeps_rule(
+      "a range is agreed only once each discipline is heard",
+      edits.all(it => it.agrees_once_all_are_heard()),
+    )
+    proved require kept_heard
+
+    kept_narrowing = tx.keeps_rule(
+      "each step is narrower, unless it's reopened",
+      edits.all(it => it.only_narrows()),
+    )
+    proved require kept_narrowing
+
+    kept_lead = tx.keeps_rule("only a lead agrees a range", edits.all(it => it.only_lead_agrees()))
+    proved require kept_lead
+
+    kept_reopening = tx.keeps_rule(
+      "limits that exclude an agreed value reopen it",
+      edits.all(it => it.reopens_if_excluded()),
+    )
+    proved require kept_reopening
+
+    kept_sound = tx.keeps_rule(
+      "nothing stays agreed that someone can't accept",
+      edits.all(it => it.stays_sound()),
+    )
+    proved require kept_sound
   }
 }
 
 fn opened(row: Private<Dimension>?, reader: Reader) -> Dimension? { (try row).read(reader) }
 
-// Tests each dimension that a change has edited, as it was before and after.
-fn all_edits(
-  before: State,
-  after: State,
-  reader: Reader,
-  rule: fn(Dimension, Dimension) -> Bool,
-) -> Bool {
-  after.dimensions.all_changes(before.dimensions, (_, old_row, new_row) => {
-    was = opened(old_row, reader) else return true
-    now = opened(new_row, reader) else return true
-    rule(was, now)
+// The dimensions that a change has edited.
+type Edits { before: read State, after: read State, reader: Reader, author: Author }
+
+fn Edits.all(self, rule: fn(Change) -> Bool) -> Bool {
+  @after.dimensions.all_changes(@before.dimensions, (_, old_row, new_row) => {
+    before = opened(old_row, @reader) else return true
+    after = opened(new_row, @reader) else return true
+    rule(Change { before, after, author: @author })
   })
 }

@@ -1,7 +1,7 @@
 // These tests break each rule in `State.rules` on purpose. The mutations never do, so nothing else
 // would notice if a rule were weakened or removed.
 import ../share/disciplines { Discipline }
-import ../share/ranges { Value }
+import ../share/ranges { Range, Value }
 import ./dimension { Limits }
 import ./team { details_of, position }
 
@@ -72,4 +72,55 @@ test "only a specialist sets their own limits" {
 test "only a specialist removes their own limits" {
   expect broken(sam, axle(), it => it.remove_limits("sam")) == ""
   expect broken(each(lead, bea), axle(), it => it.remove_limits("sam")).contains("removes their")
+}
+
+fn between(low: Value, high: Value) -> Range { Range { low, high } }
+
+fn agreed(low: Value, high: Value) -> Dimension {
+  var sample = axle()
+  sample.agree(between(low, high))
+  sample
+}
+
+fn reopened(low: Value, high: Value) -> Dimension {
+  var sample = agreed(low, high)
+  sample.reopen()
+  sample
+}
+
+test "a range is agreed only inside everyone's limits" {
+  start = each(axle(), reopened(405, 431))
+  expect broken(lead, start, it => it.agree(between(410, 430))) == ""
+  expect broken(lead, start, it => it.agree(each(between(409, 430), between(405, 431))))
+    .contains("inside everyone's")
+}
+
+test "a range is agreed only once each discipline is heard" {
+  expect broken(lead, blank(), it => it.agree(between(1, 2))).contains("is heard")
+}
+
+test "each step is narrower, unless it's reopened" {
+  not_narrower = each(between(415, 425), between(414, 420), between(410, 430))
+  expect broken(lead, agreed(415, 425), it => it.agree(between(415, 424))) == ""
+  expect broken(lead, agreed(415, 425), it => it.agree(not_narrower)).contains("narrower")
+  expect broken(lead, agreed(415, 425), it => { it.agreement = none }).contains("narrower")
+  expect broken(lead, reopened(415, 425), it => it.agree(not_narrower)) == ""
+}
+
+test "a specialist can't agree a range, end a reopening, or reopen one that they can accept" {
+  expect broken(sam, axle(), it => it.agree(between(420, 420))).contains("only a lead agrees")
+  expect broken(sam, reopened(415, 425), it => { it = agreed(415, 425) }).contains("only a lead")
+  expect broken(sam, agreed(415, 425), it => it.reopen()).contains("only a lead agrees")
+}
+
+test "limits that exclude an agreed value reopen it" {
+  tighter = limits(:structures, 416, 450)
+  expect broken(sam, agreed(415, 425), it => it.set_limits("sam", tighter)) == ""
+  expect broken(sam, agreed(415, 425), it => { it.limits["sam"] = tighter }).contains("reopen it")
+}
+
+// Another rule always stops such a change first, so this calls the rule itself.
+test "nothing stays agreed that someone can't accept" {
+  expect Change { before: axle(), after: agreed(410, 430), author: lead }.stays_sound()
+  expect not Change { before: axle(), after: agreed(410, 431), author: lead }.stays_sound()
 }

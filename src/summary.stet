@@ -1,9 +1,10 @@
 // A dimension as the page is sent it.
 import ../share/disciplines { Discipline }
 import ../share/ranges { Range }
+import ../share/status { Status }
 import ./access { Teammate }
 import ./account
-import ./dimension { Details, Dimension, Position }
+import ./dimension { Agreement, Details, Dimension, Position }
 import ./state { State }
 
 pub data NamedLimits {
@@ -23,6 +24,8 @@ pub data Summary {
   limits: List<NamedLimits>,  // in the order of the disciplines
   unheard: List<Discipline>,
   my_position: Position?,
+  agreement: Agreement?,
+  status: Status,
 }
 
 pub fn summarize(db: State, viewer: Teammate, id: Str, saved: Dimension) -> Summary {
@@ -43,5 +46,7 @@ pub fn summarize(db: State, viewer: Teammate, id: Str, saved: Dimension) -> Summ
     limits: limits.sorted_by(it => (Int(it.discipline), it.specialist[..])),
     unheard: saved.unheard(),
     my_position: saved.position_of(viewer.id),
+    agreement: saved.agreement,
+    status: saved.status(),
   }
 }

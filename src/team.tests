@@ -1,8 +1,9 @@
 // A team for scenes to use, and the calls that its pages would send.
-import calls { Edit, ExportCall }
+import calls { Edit, ExportCall, Seen }
 import server/scenarios { TestClient }
 import ../share/ranges { Range, Value }
 import ./account { signed_in }
+import ./agreement
 import ./dimension { Details, Position }
 import ./dimensions
 import ./limits
@@ -51,6 +52,14 @@ pub fn setting(teammate: TestClient, id: Str, take typed: Position) -> ExportCal
 
 pub fn set_limits(teammate: TestClient, id: Str, low: Value, high: Value) {
   _ = teammate.send(setting(teammate, id, position(low, high)))
+}
+
+pub fn narrowing(lead: TestClient, id: Str, low: Value, high: Value) -> ExportCall<()> {
+  Server.agreement.narrow(id, Seen.of(look(lead, id).agreement), Range { low, high })
+}
+
+pub fn Team.narrow(self, id: Str, low: Value, high: Value) {
+  @lead.send(narrowing(@lead, id, low, high))
 }
 
 // Each specialist's name and range, as in "Sam 400 to 450 mm".

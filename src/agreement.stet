@@ -1,0 +1,48 @@
+// What the lead does to the agreed range.
+import calls { Seen }
+import server/backend { Tx }
+import ../share/ranges { Range }
+import ./access
+import ./account
+import ./dimension { Dimension, Obstacle }
+import ./state { State }
+
+pub type Agreement = dimension.Agreement
+
+// The range is checked against the limits as they're saved now, and not as the lead's screen had
+// them. So `seen` has only the agreement, and a change of limits that leaves room doesn't matter.
+export mutation narrow(
+  edit db: State,
+  edit tx: Tx,
+  id: Text,
+  seen: Seen<Agreement?>,
+  range: Range,
+) {
+  lead = access.writer(tx, :agree)
+  var saved = lead.dimension(db, id)
+  if saved.obstacle_to(range) is some(obstacle) {
+    fail calls.invalid(explain(db, saved, range, obstacle))
+  }
+
+  seen.check_unchanged(
+    saved.agreement,
+    "The agreed range has changed or been reopened since you saw it. Have another look.",
+  )
+  saved.agree(range)
+  db.save(id, saved)
+}
+
+fn explain(db: State, saved: Dimension, range: Range, obstacle: Obstacle) -> Text {
+  match obstacle {
+    :unheard(discipline) => "{discipline.title} has to state limits before a range can be agreed."
+    :outside(specialist_id, limits) => {
+      whose: Text = "{account.name_of(db, specialist_id)} ({limits.discipline.title})"
+      accepted = limits.position.range.in_words(saved.unit)
+      "{range.in_words(saved.unit)} isn't inside everyone's limits. {whose} now accepts only {accepted}."
+    }
+    :not_narrower(agreed) if agreed.is_single() =>
+      "This is already settled at {agreed.in_words(saved.unit)}."
+    :not_narrower(agreed) =>
+      "A step has to be narrower than the agreed {agreed.in_words(saved.unit)}, and inside it."
+  }
+}
