@@ -5,6 +5,7 @@ import server/backend { Tx, User }
 import server/private_rows { Reader }
 import ../share/roles { Role }
 import ./dimension { Dimension }
+import ./event { Entry }
 import ./state { State, team }
 
 pub type Action = comment | state_limits | agree | manage
@@ -56,4 +57,10 @@ pub fn Teammate.dimensions(self, db: State) -> List<(Text, Dimension)> {
 pub fn Teammate.dimension(self, db: State, id: Str) -> Dimension {
   if db.dimensions.get(id) is some(row) and row.read(@reader) is some(found) { return found }
   fail calls.not_found("There's no such dimension.")
+}
+
+// A dimension's entries and their ids, oldest first.
+pub fn Teammate.history(self, db: State, id: Str) -> List<(Text, Entry)> {
+  rows = db.history.all().under(id).to_list()
+  rows.filter_map(((key, row)) => (copy key.1, copy try row.read(@reader)))
 }

@@ -48,8 +48,11 @@ fn details_for(name: Str) -> Details {
 
 // Each role's list has what it may use, so that a route that's added later is refused too.
 const for_anyone = "/_calls/account/* /_calls/reset/* /_calls/session /_calls/sign_out"
-const for_observers = "{for_anyone} /_calls/dimensions/list /_calls/dimensions/one"
-const for_specialists = "{for_observers} /_calls/limits/*"
+
+const for_observers =
+  "{for_anyone} /_calls/dimensions/list /_calls/dimensions/one /_calls/history/of"
+
+const for_specialists = "{for_observers} /_calls/limits/* /_calls/history/comment"
 
 // This is called twice, on one server. If the test can't make an export work, it prints a line to
 // add here.

@@ -4,7 +4,7 @@ import server/backend { Tx }
 import ../share/ranges { Range }
 import ./access
 import ./account
-import ./dimension { Dimension, Obstacle }
+import ./dimension { Dimension, Obstacle, Reason }
 import ./state { State }
 
 pub type Agreement = dimension.Agreement
@@ -24,13 +24,29 @@ export mutation narrow(
     fail calls.invalid(explain(db, saved, range, obstacle))
   }
 
-  seen.check_unchanged(
-    saved.agreement,
-    "The agreed range has changed or been reopened since you saw it. Have another look.",
-  )
-  saved.agree(range)
-  db.save(id, saved)
+  seen.check_unchanged(saved.agreement, changed_meanwhile)
+  step = saved.agree(range)
+  db.save(edit tx, id, saved, :agreed(step, range))
 }
+
+// This is how a lead takes back a step, such as one that was mistyped.
+export mutation reopen(
+  edit db: State,
+  edit tx: Tx,
+  id: Text,
+  seen: Seen<Agreement?>,
+  reason: Reason,
+) {
+  lead = access.writer(tx, :agree)
+  var saved = lead.dimension(db, id)
+  seen.check_unchanged(saved.agreement, changed_meanwhile)
+  if saved.standing_range() is none { fail calls.invalid("There's no agreed range to reopen.") }
+  saved.reopen()
+  db.save(edit tx, id, saved, :reopened(reason))
+}
+
+const changed_meanwhile =
+  "The agreed range has changed or been reopened since you saw it. Have another look."
 
 fn explain(db: State, saved: Dimension, range: Range, obstacle: Obstacle) -> Text {
   match obstacle {

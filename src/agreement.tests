@@ -132,6 +132,23 @@ test "a dimension stays reopened until a lead who has seen that agrees again" {
   })
 }
 
+test "only a lead reopens by hand, and can then widen the range" {
+  play(() => {
+    team = gather()
+    id = team.add_with_limits("Axle")
+    too_soon = Server.agreement.reopen(id, Seen.of(none), "No reason")
+    expect team.lead.send(too_soon) fails e and e.message == "There's no agreed range to reopen."
+    team.narrow(id, 412, 412)
+    expect team.lead.send(too_soon) fails e and e.code == "changed_elsewhere"
+
+    reopening = Server.agreement.reopen(id, Seen.of(look(team.lead, id).agreement), "I meant 421.")
+    expect team.sam.send(reopening) fails e and e.kind is :forbidden
+    team.lead.send(reopening)
+    expect status_of(team, id) is :reopened
+    team.narrow(id, 410, 430)
+  })
+}
+
 test "if a step races a change of limits, it's either refused or reopened" {
   play(() => {
     team = gather()

@@ -122,8 +122,11 @@ pub fn Dimension.obstacle_to(self, range: Range) -> Obstacle? {
   if agreed.holds(range) and range != agreed { none } else { :not_narrower(agreed) }
 }
 
-pub fn Dimension.agree(edit self, range: Range) {
-  @agreement = Agreement { range, step: (@agreement?.step else 0) + 1 }
+// Returns the step's number.
+pub fn Dimension.agree(edit self, range: Range) -> Int {
+  step = (@agreement?.step else 0) + 1
+  @agreement = Agreement { range, step }
+  step
 }
 
 pub fn Dimension.reopen(edit self) {

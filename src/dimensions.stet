@@ -23,5 +23,6 @@ export mutation add(edit db: State, edit tx: Tx, details: Details, unit: Unit) -
   _ = access.writer(tx, :manage)
   id = tx.new_id()
   db.dimensions.insert(id, Private(team, Dimension { details, unit }))
+  db.record(edit tx, id, :added)
   id
 }

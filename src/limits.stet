@@ -3,6 +3,7 @@ import calls { Edit, Seen }
 import server/backend { Tx }
 import ./access
 import ./dimension { Limits }
+import ./event { Statement }
 import ./state { State }
 
 pub type Position = dimension.Position
@@ -16,16 +17,19 @@ export mutation set(edit db: State, edit tx: Tx, id: Text, change: Edit<Position
   position = change.over(earlier) else fail calls.invalid("Enter your limits, and the reason.")
   if earlier == position { return position }
 
+  standing = saved.standing_range()
   saved.set_limits(specialist.id, Limits { discipline, position, stated_at: tx.now })
-  db.save(id, saved)
+  reopened = if saved.standing_range() is none { standing } else { none }
+  statement = Statement { discipline, position, earlier: earlier?.range, reopened }
+  db.save(edit tx, id, saved, :stated(statement))
   position
 }
 
 export mutation withdraw(edit db: State, edit tx: Tx, id: Text, seen: Seen<Position?>) {
   specialist = access.writer(tx, :state_limits)
   var saved = specialist.dimension(db, id)
-  if not saved.limits.has(specialist.id) { return }
-  seen.check_unchanged(saved.position_of(specialist.id))
+  position = saved.position_of(specialist.id) else return
+  seen.check_unchanged(position)
   saved.remove_limits(specialist.id)
-  db.save(id, saved)
+  db.save(edit tx, id, saved, :withdrew(position.range))
 }

@@ -5,6 +5,7 @@ import ./account
 import ./account_mail
 import ./agreement
 import ./dimensions
+import ./history
 import ./limits
 import ./people
 import ./reset
@@ -22,6 +23,7 @@ pub fn add(edit router: backend.Router) {
   account.add_routes(edit router)
   agreement.add_routes(edit router)
   dimensions.add_routes(edit router)
+  history.add_routes(edit router)
   limits.add_routes(edit router)
   people.add_routes(edit router)
   reset.add_routes(edit router)

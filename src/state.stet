@@ -6,6 +6,7 @@ import server/saved_state
 import server/store
 import ../share/roles { Role }
 import ./dimension { Dimension }
+import ./event { Entry, Event }
 import ./rules { Author, Change }
 
 // A form shows the message that follows each `where`.
@@ -19,12 +20,26 @@ pub type State {
   // By user id. Show these to others, and not email addresses.
   pub names: store.Table<Text, UserName> = store.Table(),
   pub dimensions: store.Table<Text, Private<Dimension>> = store.Table(),  // by id
+  // By the dimension's id and then the entry's, which is in the order that they were added.
+  pub history: store.Table<(Text, Text), Private<Entry>> = store.Table(),
 }
 
 pub State is store.Tables
 
-pub fn State.save(edit self, id: Str, take changed: Dimension) {
+pub fn State.save(
+  edit self,
+  edit tx: saved_state.Tx,
+  id: Str,
+  take changed: Dimension,
+  take event: Event,
+) {
   @dimensions.put(id, Private(team, changed))
+  @record(edit tx, id, event)
+}
+
+pub fn State.record(edit self, edit tx: saved_state.Tx, id: Str, take event: Event) {
+  entry = Entry { author_id: tx.user_id, at: tx.now, event }
+  @history.insert((id, tx.new_id()), Private(team, entry))
 }
 
 pub const database = saved_state.Database<State>.new()
@@ -46,7 +61,7 @@ pub State is saved_state.Stored {
   // This runs after every change, whichever mutation, job or sign-up made it. If a rule is broken,
   // nothing is saved. state.tests breaks each rule on purpose.
   fn rules(before: State, after: State, edit tx: saved_state.Tx) {
-    State { names, dimensions } = after
+    State { names, dimensions, history } = after
 
     only_own_name = names.all_changes(before.names, (member_id, _, _) => member_id == tx.user_id)
     tx.guard_rule(
@@ -118,10 +133,24 @@ pub State is saved_state.Stored {
       edits.all(it => it.stays_sound()),
     )
     proved require kept_sound
+
+    is_recorded = dimensions.all_changes(before.dimensions, (id, _, _) => {
+      history.count_under(id) > before.history.count_under(id)
+    })
+
+    kept_record = tx.keeps_rule("every change is in the history", is_recorded)
+    proved require kept_record
+
+    is_signed = history.all_changes(before.history, (_, was, now) => {
+      was is none and opened(now, reader)?.author_id == tx.user_id
+    })
+
+    kept_history = tx.keeps_rule("the history is only added to, in one's own name", is_signed)
+    proved require kept_history
   }
 }
 
-fn opened(row: Private<Dimension>?, reader: Reader) -> Dimension? { (try row).read(reader) }
+fn opened<T: Copy + Owned>(row: Private<T>?, reader: Reader) -> T? { (try row).read(reader) }
 
 // The dimensions that a change has edited.
 type Edits { before: read State, after: read State, reader: Reader, author: Author }

@@ -24,12 +24,21 @@ fn axle() -> Dimension {
   sample
 }
 
+fn entry_by(author_id: Str) -> Private<Entry> {
+  Private(team, Entry { author_id, at: Moment.epoch(), event: :added })
+}
+
 // Returns the rule that stops this change to a State that has `start`, or "" if none does.
-fn broken_in_state(author: Author, start: Dimension, change: fn(edit State)) -> Text {
+fn broken_in_state(
+  author: Author,
+  start: Dimension,
+  change: fn(edit State, edit saved_state.Tx),
+) -> Text {
   var before = State {}
   before.dimensions.put("1", Private(team, start))
+  before.history.put(("1", "0"), entry_by("lead"))
   var after = copy before, tx = saved_state.fake_tx(author.id, Moment.epoch(), author.role.rank)
-  change(edit after)
+  change(edit after, edit tx)
   saved_state.run_rules(before, after, edit tx)
   "{tx.broken_rule?.text() else ""}"
 }
@@ -38,20 +47,23 @@ fn broken_in_state(author: Author, start: Dimension, change: fn(edit State)) -> 
 fn broken(author: Author, start: Dimension, change: fn(edit Dimension)) -> Text {
   var changed = copy start
   change(edit changed)
-  broken_in_state(author, start, db => db.save("1", changed))
+  broken_in_state(author, start, (db, tx) => db.save(edit tx, "1", changed, :added))
 }
 
 test "only a lead can set someone else's name" {
-  expect broken_in_state(each(sam, lead), axle(), db => db.names.put("sam", "Sam")) == ""
-  expect broken_in_state(bea, axle(), db => db.names.put("sam", "Sam")).contains("name")
+  expect broken_in_state(each(sam, lead), axle(), (db, _) => db.names.put("sam", "Sam")) == ""
+  expect broken_in_state(bea, axle(), (db, _) => db.names.put("sam", "Sam")).contains("name")
 }
 
 test "only a lead adds a dimension, it starts blank, and it's never deleted" {
-  expect broken_in_state(lead, axle(), db => db.save("2", blank())) == ""
-  expect broken_in_state(sam, axle(), db => db.save("2", blank())).contains("starts blank")
-  expect broken_in_state(lead, axle(), db => db.save("2", axle())).contains("starts blank")
-  expect broken_in_state(lead, axle(), db => db.dimensions.remove("1")).contains("never deleted")
-  expect broken_in_state(lead, axle(), db => db.dimensions.put("1", Private("mal", axle())))
+  expect broken_in_state(lead, axle(), (db, tx) => db.save(edit tx, "2", blank(), :added)) == ""
+  expect broken_in_state(sam, axle(), (db, tx) => db.save(edit tx, "2", blank(), :added))
+    .contains("starts blank")
+  expect broken_in_state(lead, axle(), (db, tx) => db.save(edit tx, "2", axle(), :added))
+    .contains("starts blank")
+  expect broken_in_state(lead, axle(), (db, _) => db.dimensions.remove("1"))
+    .contains("never deleted")
+  expect broken_in_state(lead, axle(), (db, _) => db.dimensions.put("1", Private("mal", axle())))
     .contains("never deleted")
 }
 
@@ -78,7 +90,7 @@ fn between(low: Value, high: Value) -> Range { Range { low, high } }
 
 fn agreed(low: Value, high: Value) -> Dimension {
   var sample = axle()
-  sample.agree(between(low, high))
+  _ = sample.agree(between(low, high))
   sample
 }
 
@@ -90,25 +102,26 @@ fn reopened(low: Value, high: Value) -> Dimension {
 
 test "a range is agreed only inside everyone's limits" {
   start = each(axle(), reopened(405, 431))
-  expect broken(lead, start, it => it.agree(between(410, 430))) == ""
-  expect broken(lead, start, it => it.agree(each(between(409, 430), between(405, 431))))
+  expect broken(lead, start, it => { _ = it.agree(between(410, 430)) }) == ""
+  expect broken(lead, start, it => { _ = it.agree(each(between(409, 430), between(405, 431))) })
     .contains("inside everyone's")
 }
 
 test "a range is agreed only once each discipline is heard" {
-  expect broken(lead, blank(), it => it.agree(between(1, 2))).contains("is heard")
+  expect broken(lead, blank(), it => { _ = it.agree(between(1, 2)) }).contains("is heard")
 }
 
 test "each step is narrower, unless it's reopened" {
   not_narrower = each(between(415, 425), between(414, 420), between(410, 430))
-  expect broken(lead, agreed(415, 425), it => it.agree(between(415, 424))) == ""
-  expect broken(lead, agreed(415, 425), it => it.agree(not_narrower)).contains("narrower")
+  expect broken(lead, agreed(415, 425), it => { _ = it.agree(between(415, 424)) }) == ""
+  expect broken(lead, agreed(415, 425), it => { _ = it.agree(not_narrower) }).contains("narrower")
   expect broken(lead, agreed(415, 425), it => { it.agreement = none }).contains("narrower")
-  expect broken(lead, reopened(415, 425), it => it.agree(not_narrower)) == ""
+  expect broken(lead, reopened(415, 425), it => { _ = it.agree(not_narrower) }) == ""
 }
 
 test "a specialist can't agree a range, end a reopening, or reopen one that they can accept" {
-  expect broken(sam, axle(), it => it.agree(between(420, 420))).contains("only a lead agrees")
+  expect broken(sam, axle(), it => { _ = it.agree(between(420, 420)) })
+    .contains("only a lead agrees")
   expect broken(sam, reopened(415, 425), it => { it = agreed(415, 425) }).contains("only a lead")
   expect broken(sam, agreed(415, 425), it => it.reopen()).contains("only a lead agrees")
 }
@@ -123,4 +136,19 @@ test "limits that exclude an agreed value reopen it" {
 test "nothing stays agreed that someone can't accept" {
   expect Change { before: axle(), after: agreed(410, 430), author: lead }.stays_sound()
   expect not Change { before: axle(), after: agreed(410, 431), author: lead }.stays_sound()
+}
+
+test "every change is in the history" {
+  unrecorded = Private(team, agreed(410, 430))
+  expect broken_in_state(lead, axle(), (db, _) => db.dimensions.put("1", unrecorded))
+    .contains("in the history")
+}
+
+test "the history is only added to, in one's own name" {
+  expect broken_in_state(sam, axle(), (db, _) => db.history.put(("1", "1"), entry_by("sam"))) == ""
+  expect broken_in_state(sam, axle(), (db, _) => match each(1, 2, 3) {
+    1 => db.history.put(("1", "1"), entry_by("bea"))
+    2 => db.history.put(("1", "0"), entry_by("sam"))
+    else => db.history.remove(("1", "0"))
+  }).contains("only added to")
 }

@@ -1,0 +1,21 @@
+// What a dimension's history records.
+import ../share/disciplines { Discipline }
+import ../share/ranges { Range }
+import ./dimension { Position, Reason }
+
+pub type Comment = Text
+  where not it.is_blank() and it.char_count() <= 2_000, "Write up to 2,000 characters."
+
+// New limits. `earlier` is the range that they replaced, and `reopened` is the agreed range, if
+// they excluded part of it.
+pub data Statement { discipline: Discipline, position: Position, earlier: Range?, reopened: Range? }
+
+pub type Event =
+  | added
+  | stated(Statement)
+  | withdrew(Range)
+  | agreed(step: Int, range: Range)
+  | reopened(Reason)
+  | commented(Comment)
+
+pub data Entry { author_id: Text, at: Moment, event: Event }

@@ -1,0 +1,23 @@
+// A dimension's history, which is also where the team discusses it.
+import server/backend { Tx, User }
+import ./access
+import ./account
+import ./event { Comment, Event }
+import ./state { State }
+
+pub data NamedEntry { key id: Text, author: Text, at: Moment, event: Event }
+
+// Gives the oldest first.
+export query of(user: User, db: State, id: Text) -> List<NamedEntry> {
+  access.viewer(user).history(db, id).map(((entry_id, entry)) => NamedEntry {
+    id: entry_id,
+    author: account.name_of(db, entry.author_id),
+    at: entry.at,
+    event: entry.event,
+  })
+}
+
+export mutation comment(edit db: State, edit tx: Tx, id: Text, text: Comment) {
+  _ = access.writer(tx, :comment).dimension(db, id)
+  db.record(edit tx, id, :commented(text))
+}
