@@ -3,7 +3,33 @@
 /* The blue of a blueprint. The build works out the page's other colors from it. */
 @palette { color: #1d4e89; gray: cool }
 
-:root { --radius: 6px }
+:root {
+  --radius: 6px;
+  --font-figures: ui-monospace, "SF Mono", Menlo, Consolas, monospace;
+  --overlap: light-dark(#12794a, #55cf93);
+  --gap-color: light-dark(#c0271f, #ff8a80);
+  --reopened: light-dark(#a35c00, #f2b65a);
+  --hatching: repeating-linear-gradient(135deg, color-mix(in srgb, var(--gap-color) 40%, transparent) 0 1.5px, transparent 1.5px 6px);
+}
+
+/* Each discipline has one color wherever it appears. */
+.structures { --ink: light-dark(#2563b8, #7db1f7) }
+.brakes { --ink: light-dark(#b8530f, #f5a268) }
+.stowage { --ink: light-dark(#7d45b5, #c5a0f0) }
+
+.figure { font-variant-numeric: tabular-nums; font-weight: 600 }
+.written { white-space: pre-line; overflow-wrap: anywhere }
+.back { display: inline-flex; gap: 0.3rem; align-items: center; font-size: 0.875rem; text-decoration: none }
+
+.verdict { display: flex; gap: 0.75rem; align-items: start; overflow-wrap: anywhere }
+.verdict > svg { flex: none; margin-top: 0.2rem }
+.verdict p { margin: 0.2rem 0 0; color: var(--foreground) }
+
+.reasons { display: grid; grid-template-columns: repeat(auto-fit, minmax(13rem, 1fr)); gap: 1.5rem; margin: 0; padding: 0; list-style: none }
+.reasons:empty { display: none }
+.reasons > li { display: grid; gap: 0.25rem; align-content: start; padding-top: 0.6rem; border-top: 3px solid var(--ink) }
+.reasons h3 { margin: 0; color: var(--ink); font-size: 0.875rem }
+.reasons p { margin: 0 }
 
 /* A main column, with a panel beside it if there's room. */
 .beside { display: grid; grid-template-columns: minmax(0, 1fr) 21rem; gap: 2rem; align-items: start }

@@ -8,7 +8,9 @@ view BoardScreen() at "/" in Shell {
   <main class="flow">
     <h1>"Dimensions"</h1>
     <ul class="list">
-      for listed in @all { <li>"{listed.details.name} ({listed.unit})"</li> }
+      for listed in @all {
+        <li><a href="/dimensions/{listed.id}">"{listed.details.name} ({listed.unit})"</a></li>
+      }
     </ul>
   </main>
 }

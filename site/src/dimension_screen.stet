@@ -1,0 +1,63 @@
+// One dimension: where it stands, and everyone's limits and their reasons.
+import icons { Icon }
+import widgets/relative_time { RelativeTime }
+import ../../src/dimensions
+import ../../src/history { NamedEntry }
+import ../../src/summary { NamedLimits }
+import ./drawing { Drawing, Step }
+import ./layout { Shell }
+import ./verdict { Figures, StatusBadge, Verdict }
+
+view DimensionScreen(id: Text) at "/dimensions/{id}" in Shell {
+  live dimension = await Server.dimensions.one(id)
+  live entries = await Server.history.of(id)
+  live details = @dimension.details
+
+  <title>{@details.name}</title>
+  <main class="flow">
+    <header>
+      <hgroup>
+        <a class="back" href="/"><Icon name={icons.arrow_left}/>"All dimensions"</a>
+        <div class="row"><h1>{@details.name}</h1><StatusBadge status={@dimension.status}/></div>
+        if not @details.description.is_blank() { <p class="written">{@details.description}</p> }
+      </hgroup>
+    </header>
+    <Verdict dimension={@dimension} reopening={last_reopening(@entries)}/>
+    <Figures dimension={@dimension}/>
+    <Drawing dimension={@dimension} steps={steps_in(@entries)} unsaved={none}/>
+    <ul class="reasons" aria-label="Reasons">
+      for limits in @dimension.limits { <Reason limits={limits} unit={@dimension.unit}/> }
+    </ul>
+  </main>
+}
+
+view Reason(limits: NamedLimits, unit: Str) {
+  <li class="{limits.discipline.name}">
+    <h3>{limits.discipline.title}</h3>
+    <p class="figure">{limits.range.in_words(unit)}</p>
+    <p class="written">{limits.reason}</p>
+    <small class="muted">
+      "{limits.specialist}, "
+      <RelativeTime at={limits.stated_at} is_past={true}/>
+    </small>
+  </li>
+}
+
+fn steps_in(entries: [NamedEntry]) -> List<Step> {
+  entries.filter_map(entry => {
+    if entry.event is :agreed(number, range) { Step { number, range } } else { none }
+  })
+}
+
+fn last_reopening(entries: [NamedEntry]) -> Text {
+  for entry in reverse entries {
+    match entry.event {
+      :reopened(reason) => return "Reopened by {entry.author}: {reason}"
+      :stated(statement) if statement.reopened is not none =>
+        return "Reopened by new limits from {entry.author}"
+      else => {}
+    }
+  }
+
+  "Reopened"
+}

@@ -1,0 +1,184 @@
+// Draws a dimension's ranges against one axis: everyone's limits, what they have in common, and the
+// lead's steps.
+import ../../share/ranges { Range, number, quantity }
+import ../../src/summary { Summary }
+import ./findings { clashes_of, overlap_of }
+import ./scale { Scale }
+
+pub data Step { key number: Int, range: Range }
+
+// What runs down through every lane.
+data Guides { axis: Scale, overlap: Range?, gap: Range?, agreed: Range? }
+
+const most_steps = 6
+
+// `unsaved` is a range that the viewer has typed and not yet saved.
+pub view Drawing(dimension: Summary, steps: [Step], unsaved: Range?) {
+  var is_close_up = false
+  live recent_steps: List<Step> = steps[max(0, steps.size - most_steps)..]
+  live guides = guides_for(dimension, @recent_steps, unsaved, @is_close_up)
+
+  <section class="card drawing" aria-label="Drawing">
+    <header class="row">
+      <h2>"Ranges " <small class="muted">"in {dimension.unit}"</small></h2>
+      if dimension.limits.size > 1 {
+        <div class="segmented end" role="group" aria-label="Zoom">
+          <button class="small" aria-pressed={not @is_close_up} on.click={@is_close_up = false}>
+            "All limits"
+          </button>
+          <button class="small" aria-pressed={@is_close_up} on.click={@is_close_up = true}>
+            "Close up"
+          </button>
+        </div>
+      }
+    </header>
+    <div>
+      if not dimension.limits.is_empty() or unsaved is not none { <Axis axis={@guides.axis}/> }
+      <LimitLanes dimension={dimension} guides={@guides}/>
+      if dimension.limits.size > 1 { <OutcomeLane unit={dimension.unit} guides={@guides}/> }
+      <StepLanes dimension={dimension} steps={@recent_steps} guides={@guides}/>
+      if unsaved is some(range) {
+        <Lane title="Not saved yet" guides={@guides} class="unsaved">
+          <Bar range={range} axis={@guides.axis}/>
+        </Lane>
+      }
+    </div>
+  </section>
+}
+
+fn guides_for(dimension: Summary, steps: [Step], unsaved: Range?, is_close_up: Bool) -> Guides {
+  overlap = overlap_of(dimension.limits)
+  gap = clashes_of(dimension.limits).first()?.gap
+  agreed = dimension.agreement?.range
+  in_question = [overlap, gap, agreed, unsaved].filter_map(range => range)
+  axis = if is_close_up and dimension.limits.size > 1 {
+    scale.around(in_question, margin: 30)
+  } else {
+    scale.around(dimension.limits.map(it => it.range) + steps.map(it => it.range) + in_question)
+  }
+
+  Guides { axis, overlap: if dimension.limits.size > 1 { overlap } else { none }, gap, agreed }
+}
+
+view Axis(axis: Scale) {
+  <div class="lane axis" aria-hidden="true">
+    <div class="track">
+      for tick in axis.ticks() key tick.units {
+        <span style.left="{axis.percent(tick).round_to(2)}%">{number(tick)}</span>
+      }
+    </div>
+  </div>
+}
+
+view LimitLanes(dimension: Summary, guides: Guides) {
+  for limits in dimension.limits {
+    <Lane
+      title={limits.discipline.title}
+      note={limits.specialist}
+      guides={guides}
+      class="limits {limits.discipline.name}"
+    >
+      <Bar range={limits.range} axis={guides.axis}/>
+    </Lane>
+  }
+  for discipline in dimension.unheard {
+    <Lane title={discipline.title} guides={guides} class="unheard {discipline.name}">
+      <span class="missing">"No limits yet"</span>
+    </Lane>
+  }
+}
+
+view OutcomeLane(unit: Str, guides: Guides) {
+  if guides.overlap is some(range) {
+    <Lane
+      title="Overlap"
+      note="{quantity(range.width(), unit)} wide"
+      guides={guides}
+      class="outcome overlap"
+    >
+      <Bar range={range} axis={guides.axis}/>
+    </Lane>
+  }
+  if guides.gap is some(range) {
+    <Lane
+      title="Gap"
+      note="{quantity(range.width(), unit)} wide"
+      guides={guides}
+      class="outcome gap"
+    >
+      <Bar range={range} axis={guides.axis}/>
+    </Lane>
+  }
+}
+
+view StepLanes(dimension: Summary, steps: [Step], guides: Guides) {
+  for step in steps {
+    is_last = step.number == dimension.agreement?.step
+    note = if not is_last {
+      ""
+    } else if dimension.status is :reopened {
+      "Reopened"
+    } else {
+      "Agreed"
+    }
+    <Lane
+      title="Step {step.number}"
+      note={note}
+      guides={guides}
+      class="step"
+      class.last={is_last}
+      class.reopened={is_last and dimension.status is :reopened}
+    >
+      <Bar range={step.range} axis={guides.axis}/>
+    </Lane>
+  }
+}
+
+view Lane(title: Str, note: Str = "", guides: Guides, children: view(), ...div) {
+  <div class="lane" ...>
+    <div class="label">
+      <strong>{title}</strong>
+      if not note.is_empty() { <small>{note}</small> }
+    </div>
+    <div class="track">
+      for tick in guides.axis.ticks() key tick.units {
+        <i class="tick" style.left="{guides.axis.percent(tick).round_to(2)}%"></i>
+      }
+      if guides.overlap is some(range) {
+        <Placed class="band overlap" range={range} axis={guides.axis}/>
+      }
+      if guides.gap is some(range) {
+        <Placed class="band gap" range={range} axis={guides.axis}/>
+      }
+      if guides.agreed is some(range) {
+        <Placed class="band agreed" range={range} axis={guides.axis}/>
+      }
+      children()
+    </div>
+  </div>
+}
+
+// A range, with its values written at its ends.
+view Bar(range: Range, axis: Scale) {
+  <Placed class="bar" class.single={range.is_single()} range={range} axis={axis}>
+    if not range.is_single() {
+      <span class="low">{number(range.low)}</span>
+      <span class="sr-only">" to "</span>
+    }
+    <span class="high">{number(range.high)}</span>
+  </Placed>
+}
+
+view Placed(range: Range, axis: Scale, children: view(), ...div) {
+  live span = axis.span(range)
+
+  <div
+    style.left="{@span.left.round_to(2)}%"
+    style.width="{@span.width.round_to(2)}%"
+    class.cut-low={@span.is_cut_low}
+    class.cut-high={@span.is_cut_high}
+    ...
+  >
+    children()
+  </div>
+}

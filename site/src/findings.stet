@@ -1,0 +1,49 @@
+// What a dimension's limits come to, and how to say it.
+import locale
+import ../../share/ranges { Range, quantity }
+import ../../src/summary { NamedLimits, Summary }
+
+// Two specialists who have no value in common.
+pub data Clash { below: NamedLimits, above: NamedLimits, gap: Range }
+
+pub fn overlap_of(limits: [NamedLimits]) -> Range? { ranges.overlap(limits.map(it => it.range)) }
+
+// Gives the widest gap first. Closing that one is what any agreement takes.
+pub fn clashes_of(limits: [NamedLimits]) -> List<Clash> {
+  ranges.conflicts(limits.map(it => it.range)).map(conflict => Clash {
+    below: limits[conflict.below],
+    above: limits[conflict.above],
+    gap: conflict.gap,
+  })
+}
+
+// The limits that leave out part of `range`.
+pub fn excluding(limits: [NamedLimits], range: Range) -> List<NamedLimits> {
+  limits.filter(it => not it.range.holds(range))
+}
+
+// The agreed range, unless it has been reopened.
+pub fn standing_range(dimension: Summary) -> Range? {
+  agreed = try dimension.agreement
+  if agreed.is_reopened { none } else { agreed.range }
+}
+
+// The values that are still to choose from.
+pub fn room_left(dimension: Summary) -> Range? {
+  if standing_range(dimension) is some(agreed) { agreed } else { overlap_of(dimension.limits) }
+}
+
+// ## In words
+
+pub fn who(limits: NamedLimits) -> Text { "{limits.specialist} ({limits.discipline.title})" }
+
+pub fn who_all(limits: [NamedLimits]) -> Text { locale.list(limits.map(who)) }
+
+pub fn unheard_names(dimension: Summary) -> Text {
+  locale.list(dimension.unheard.map(discipline => Text(discipline.title)))
+}
+
+pub fn Clash.in_words(self, unit: Str) -> Text {
+  most: Text = "{who(@below)} accepts at most {quantity(@gap.low, unit)}"
+  "{most}, but {who(@above)} needs at least {quantity(@gap.high, unit)}."
+}

@@ -1,0 +1,85 @@
+// Says where a dimension stands, in figures and in words.
+import icons { Icon }
+import ../../share/ranges { Range, quantity }
+import ../../share/status { Status }
+import ../../src/summary { Summary }
+import ./findings { clashes_of, excluding, overlap_of, room_left, who_all }
+
+pub view StatusBadge(status: Status) { <span class="badge {status.tone}">{status.title}</span> }
+
+pub view Figures(dimension: Summary) {
+  live unit = dimension.unit
+
+  <dl class="stats figures">
+    <div>
+      <dt>
+        if dimension.unheard.is_empty() { "Everyone accepts" } else { "Accepted so far" }
+      </dt>
+      <dd>
+        if dimension.limits.is_empty() {
+          "No limits yet"
+        } else {
+          {overlap_of(dimension.limits)?.in_words(@unit) else "No value"}
+        }
+      </dd>
+    </div>
+    <div>
+      <dt>
+        match dimension.status {
+          :reopened => "Was agreed"
+          :settled => "Agreed value"
+          else => "Agreed range"
+        }
+      </dt>
+      <dd>{dimension.agreement?.range.in_words(@unit) else "Not yet"}</dd>
+    </div>
+    <div>
+      if clashes_of(dimension.limits).first() is some(widest) {
+        <dt>"Gap to close"</dt>
+        <dd class="danger">{quantity(widest.gap.width(), @unit)}</dd>
+      } else {
+        <dt>"Room left"</dt>
+        <dd>{room_left(dimension).map(range => quantity(range.width(), @unit)) else "Open"}</dd>
+      }
+    </div>
+  </dl>
+}
+
+// `reopening` says who last reopened it, and how.
+pub view Verdict(dimension: Summary, reopening: Str) {
+  live clashes = clashes_of(dimension.limits)
+
+  if dimension.agreement is some(agreed) and agreed.is_reopened {
+    <div class="alert warning verdict">
+      <Icon name={icons.rotate_ccw}/>
+      <div>
+        <strong>{reopening}</strong>
+        <p>{what_now(dimension, agreed.range)}</p>
+      </div>
+    </div>
+  }
+  if not @clashes.is_empty() {
+    <div class="alert danger verdict">
+      <Icon name={icons.triangle_alert}/>
+      <div>
+        <strong>"No value is inside everyone's limits"</strong>
+        for i, clash in @clashes key i {
+          <p>
+            "{clash.in_words(dimension.unit)} "
+            <b>"The gap is {quantity(clash.gap.width(), dimension.unit)}."</b>
+          </p>
+        }
+      </div>
+    </div>
+  }
+}
+
+fn what_now(dimension: Summary, agreed: Range) -> Text {
+  was = agreed.in_words(dimension.unit)
+  objectors = excluding(dimension.limits, agreed)
+  if objectors.is_empty() {
+    "{was} is inside everyone's limits now, but it's open until a lead engineer agrees a range again."
+  } else {
+    "The agreed {was} isn't inside the limits of {who_all(objectors)}."
+  }
+}
