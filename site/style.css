@@ -23,7 +23,22 @@
 
 .verdict { display: flex; gap: 0.75rem; align-items: start; overflow-wrap: anywhere }
 .verdict > svg { flex: none; margin-top: 0.2rem }
-.verdict p { margin: 0.2rem 0 0; color: var(--foreground) }
+.verdict p { max-width: none; margin: 0.2rem 0 0; color: var(--foreground) }
+
+/* A dimension's screen has the viewer's form beside the drawing, or under it on a small screen. */
+.workbench, .picture, .record { display: grid; grid-template-columns: minmax(0, 1fr); gap: 1.75rem; align-items: start }
+.picture { gap: 1.25rem }
+@media (width >= 60rem) {
+  .workbench:has(> .panel) { grid-template-columns: minmax(0, 1fr) 20rem }
+  .workbench > .panel { grid-area: 1 / 2 / span 2; position: sticky; top: 4.5rem }
+}
+.figures { margin: 0 }
+.figures dd { font-size: 1.375rem }
+.range-fields { display: grid; grid-template-columns: 1fr 1fr; gap: 0.5rem 0.75rem; align-items: start }
+.range-fields > label { min-width: 0; grid-row: 1 }
+.range-fields > :not(label) { grid-column: 1 / -1 }
+.consequences { display: grid; gap: 0.5rem; font-size: 0.875rem }
+.consequences:empty { display: none }
 
 .reasons { display: grid; grid-template-columns: repeat(auto-fit, minmax(13rem, 1fr)); gap: 1.5rem; margin: 0; padding: 0; list-style: none }
 .reasons:empty { display: none }

@@ -1,5 +1,6 @@
 // A team for scenes to use, and the calls that its pages would send.
 import calls { Edit, ExportCall, Seen }
+import test_tabs { BrowserTab }
 import server/scenarios { TestClient }
 import ../share/ranges { Range, Value }
 import ./account { signed_in }
@@ -65,4 +66,9 @@ pub fn Team.narrow(self, id: Str, low: Value, high: Value) {
 // Each specialist's name and range, as in "Sam 400 to 450 mm".
 pub fn limits_on(teammate: TestClient, id: Str) -> List<Text> {
   look(teammate, id).limits.map(it => "{it.specialist} {it.range.in_words("mm")}")
+}
+
+pub fn type_range(tab: BrowserTab, low: Str, high: Str) {
+  tab.type("Lowest", low)
+  tab.type("Highest", high)
 }

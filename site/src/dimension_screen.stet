@@ -1,17 +1,22 @@
 // One dimension: where it stands, and everyone's limits and their reasons.
 import icons { Icon }
 import widgets/relative_time { RelativeTime }
+import ../../share/ranges { Range }
+import ../../src/account
 import ../../src/dimensions
 import ../../src/history { NamedEntry }
 import ../../src/summary { NamedLimits }
 import ./drawing { Drawing, Step }
 import ./layout { Shell }
+import ./limits_form { LimitsForm }
 import ./verdict { Figures, StatusBadge, Verdict }
 
 view DimensionScreen(id: Text) at "/dimensions/{id}" in Shell {
   live dimension = await Server.dimensions.one(id)
   live entries = await Server.history.of(id)
+  live me = await Server.account.me()
   live details = @dimension.details
+  var unsaved: Range? = none
 
   <title>{@details.name}</title>
   <main class="flow">
@@ -23,11 +28,20 @@ view DimensionScreen(id: Text) at "/dimensions/{id}" in Shell {
       </hgroup>
     </header>
     <Verdict dimension={@dimension} reopening={last_reopening(@entries)}/>
-    <Figures dimension={@dimension}/>
-    <Drawing dimension={@dimension} steps={steps_in(@entries)} unsaved={none}/>
-    <ul class="reasons" aria-label="Reasons">
-      for limits in @dimension.limits { <Reason limits={limits} unit={@dimension.unit}/> }
-    </ul>
+    <div class="workbench">
+      <div class="picture">
+        <Figures dimension={@dimension}/>
+        <Drawing dimension={@dimension} steps={steps_in(@entries)} unsaved={@unsaved}/>
+      </div>
+      if @me.may.has(:state_limits) {
+        <LimitsForm dimension={@dimension} unsaved={edit @unsaved}/>
+      }
+      <div class="record">
+        <ul class="reasons" aria-label="Reasons">
+          for limits in @dimension.limits { <Reason limits={limits} unit={@dimension.unit}/> }
+        </ul>
+      </div>
+    </div>
   </main>
 }
 

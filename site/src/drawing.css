@@ -1,6 +1,6 @@
 .drawing { display: grid; gap: 0.75rem; container-type: inline-size }
 .drawing h2 { margin: 0 }
-.drawing h2 small { font-weight: 400 }
+.drawing h2 span { font-weight: 400 }
 
 .lane { display: grid; grid-template-columns: 9.5rem minmax(0, 1fr); min-height: 3.5rem }
 .label { align-self: center; display: grid; line-height: 1.25 }

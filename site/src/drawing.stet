@@ -20,7 +20,7 @@ pub view Drawing(dimension: Summary, steps: [Step], unsaved: Range?) {
 
   <section class="card drawing" aria-label="Drawing">
     <header class="row">
-      <h2>"Ranges " <small class="muted">"in {dimension.unit}"</small></h2>
+      <h2>"Ranges " <span class="muted">"({dimension.unit})"</span></h2>
       if dimension.limits.size > 1 {
         <div class="segmented end" role="group" aria-label="Zoom">
           <button class="small" aria-pressed={not @is_close_up} on.click={@is_close_up = false}>

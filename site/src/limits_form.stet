@@ -1,0 +1,95 @@
+// Where a specialist states their limits, and sees what they'd do before saving them.
+import calls
+import editing { Draft }
+import widgets/dialog
+import widgets/toasts
+import ../../share/ranges { Range, number, quantity }
+import ../../src/limits { Position }
+import ../../src/summary { Summary }
+import ./findings { overlap_of, standing_range, who }
+import ./range_fields { RangeFields }
+
+// `unsaved` is kept at the range that's typed, while that differs from the saved one.
+pub view LimitsForm(dimension: Summary, edit unsaved: Range?) {
+  live saved = dimension.my_position
+  live decision = calls.deciding_on(@saved)
+  var draft = Draft.of(dimension.my_position)
+  live typed = @draft.range.value()
+
+  task preview {
+    restart on @typed, @saved
+
+    @unsaved = if @typed == @saved?.range { none } else { @typed }
+  }
+
+  action withdraw() {
+    skip if running
+
+    detail = "The lead will then be able to agree values outside them."
+    if await dialog.confirm(
+      "Withdraw your limits?",
+      detail: detail,
+      accept: "Withdraw",
+      is_destructive: true,
+    ) {
+      await Server.limits.withdraw(dimension.id, @decision.seen)
+    }
+  }
+
+  <form
+    class="card panel"
+    edits={edit @draft}
+    key={dimension.id}
+    on.submit={
+      await Server.limits.set(dimension.id, form)
+      toasts.show("Your limits are saved.", kind: :success)
+    }
+  >
+    <h2>"Your limits"</h2>
+    <RangeFields range={edit @draft.range} unit={dimension.unit}/>
+    <div>
+      <label>
+        "Reason"
+        <textarea
+          value={edit @draft.reason}
+          rows="3"
+          required
+          placeholder="What goes wrong outside this range?"
+        ></textarea>
+      </label>
+    </div>
+    if @unsaved is some(range) { <Consequences dimension={dimension} range={range}/> }
+    <div class="row">
+      <button class="primary">"Save limits"</button>
+      if @saved is not none {
+        <button type="button" class="ghost end" on.click={withdraw()}>"Withdraw limits"</button>
+      }
+    </div>
+  </form>
+}
+
+view Consequences(dimension: Summary, range: Range) {
+  live others = dimension.limits.filter(it => not it.is_mine)
+  live conflicts = ranges.conflicts([range] + @others.map(it => it.range))
+
+  <div class="consequences" role="status">
+    if standing_range(dimension) is some(agreed) and not range.holds(agreed) {
+      <p class="alert warning">
+        "Saving reopens this dimension, since the agreed {agreed.in_words(dimension.unit)} isn't inside these limits."
+      </p>
+    }
+    // The typed range is at position 0.
+    for i, conflict in @conflicts key i {
+      if min(conflict.below, conflict.above) == 0 {
+        other = @others[max(conflict.below, conflict.above) - 1]
+        <p class="alert danger">
+          "These conflict with {who(other)}, by {quantity(conflict.gap.width(), dimension.unit)}."
+        </p>
+      }
+    }
+    if not @others.is_empty()
+        and ranges.overlap([range] + @others.map(it => it.range)) is some(shared) {
+      <p class="muted">"The overlap would be {shared.in_words(dimension.unit)}."</p>
+    }
+  </div>
+}
