@@ -37,6 +37,8 @@
 .range-fields { display: grid; grid-template-columns: 1fr 1fr; gap: 0.5rem 0.75rem; align-items: start }
 .range-fields > label { min-width: 0; grid-row: 1 }
 .range-fields > :not(label) { grid-column: 1 / -1 }
+.proposals { display: flex; flex-wrap: wrap; gap: 0.375rem }
+.panel > .link { align-self: start; justify-self: start }
 .consequences { display: grid; gap: 0.5rem; font-size: 0.875rem }
 .consequences:empty { display: none }
 

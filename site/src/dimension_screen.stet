@@ -8,6 +8,7 @@ import ../../src/history { NamedEntry }
 import ../../src/summary { NamedLimits }
 import ./drawing { Drawing, Step }
 import ./layout { Shell }
+import ./lead_panel { LeadPanel }
 import ./limits_form { LimitsForm }
 import ./verdict { Figures, StatusBadge, Verdict }
 
@@ -35,6 +36,9 @@ view DimensionScreen(id: Text) at "/dimensions/{id}" in Shell {
       </div>
       if @me.may.has(:state_limits) {
         <LimitsForm dimension={@dimension} unsaved={edit @unsaved}/>
+      }
+      if @me.may.has(:agree) {
+        <LeadPanel dimension={@dimension} unsaved={edit @unsaved}/>
       }
       <div class="record">
         <ul class="reasons" aria-label="Reasons">

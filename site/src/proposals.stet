@@ -1,0 +1,40 @@
+// The next steps that the lead is offered, by button and by slider.
+import ../../share/ranges { Range, Value }
+import ./scale { round_step }
+
+pub data Proposal { key title: Text, range: Range }
+
+// Ranges inside `room` that are narrower than it.
+pub fn parts_of(room: Range) -> List<Proposal> {
+  middle = quarter(room, 2)
+  all = [
+    Proposal { title: "Lower half", range: Range { low: room.low, high: middle } },
+    Proposal {
+      title: "Middle half",
+      range: Range { low: quarter(room, 1), high: quarter(room, 3) },
+    },
+    Proposal { title: "Upper half", range: Range { low: middle, high: room.high } },
+    Proposal { title: "Midpoint", range: Range { low: middle, high: middle } },
+  ]
+
+  all.filter(it => it.range != room)
+}
+
+fn quarter(room: Range, count: Int) -> Value { room.low + (room.width() * count).div(4, :half_up) }
+
+// The values at which a slider stops: both ends of `room`, and the round numbers between them.
+pub fn stops_in(room: Range) -> List<Value> {
+  step = round_step(room.width().units, 100)
+  var stops: List<Value> = [room.low]
+  for i in room.low.units.floor_div(step) + 1..room.high.units.ceil_div(step) {
+    stops.push(ranges.Amount.units(i * step))
+  }
+
+  if not room.is_single() { stops.push(room.high) }
+  stops
+}
+
+// The position of the first stop that isn't below `value`, or else of the last.
+pub fn stop_at(stops: [Value], value: Value) -> Int {
+  stops.find_where(stop => stop >= value) else stops.size - 1
+}

@@ -1,0 +1,16 @@
+test "the halves and the midpoint are exact" {
+  expect parts_of(Range { low: 900, high: 915 }).map(it => it.range.in_words("mm"))
+    == ["900 to 907.5 mm", "903.75 to 911.25 mm", "907.5 to 915 mm", "907.5 mm"]
+  expect parts_of(Range { low: 7, high: 7 }).is_empty()
+}
+
+test "a slider stops at both ends, even if they aren't round" {
+  stops = stops_in(Range { low: -0.3, high: 80.25 }).map(stop => ranges.number(stop))
+  expect stops[..3] == ["-0.3", "0", "1"] and stops[stops.size - 2..] == ["80", "80.25"]
+}
+
+test "nothing is offered outside the room that's left" (room: Range) {
+  expect parts_of(room).all(it => room.holds(it.range))
+  stops = stops_in(room)
+  expect stops.size <= 102 and stops == stops.sorted() and stops.all(stop => room.has(stop))
+}
