@@ -1,3 +1,4 @@
+import test_tabs { css }
 import server/scenarios
 import ./event { Statement }
 import ./main { play }
@@ -35,5 +36,49 @@ test "an observer can't comment, and nobody can on a dimension that doesn't exis
     commenting = Server.history.comment(team.add("Axle"), "Hello")
     expect invited("Oli").0.send(commenting) fails e and e.message.starts_with("Observers can read")
     expect team.sam.send(Server.history.comment("1", "Hello")) fails e and e.kind is :not_found
+  })
+}
+
+// ## Through the page
+
+test "the timeline tells the story, newest first" with test_tabs {
+  play(() => {
+    team = gather()
+    id = team.add_with_limits("Axle")
+    team.narrow(id, 415, 425)
+    team.narrow(id, 420, 420)
+    set_limits(team.bea, id, 421, 500)
+    tab = team.tom.open_tab("/dimensions/{id}")
+    tab.type("Reason", "The door has moved.")
+    tab.click("Save limits")
+    tab.type("Your comment", "Would 425 do?")
+    tab.click("Comment")
+    expect tab.value("Your comment") == ""
+    expect tab.texts(css(".timeline p")) == [
+      "Tom commented",
+      "Tom gave a new reason for their limits of 380 to 430 mm",
+      "Bea changed their brakes limits, which were 410 to 500 mm and are now 421 to 500 mm",
+      "That reopened the agreed 420 mm.",
+      "Lead engineer settled it at 420 mm, in step 2",
+      "Lead engineer agreed 415 to 425 mm, in step 1",
+      "Tom stated stowage limits of 380 to 430 mm",
+      "Bea stated brakes limits of 410 to 500 mm",
+      "Sam stated structures limits of 400 to 450 mm",
+      "Lead engineer added this dimension",
+    ]
+    expect tab.texts(css("blockquote"))[..2] == ["Would 425 do?", "The door has moved."]
+  })
+}
+
+test "a long history starts with its last ten entries, and an observer only reads it"
+    with test_tabs {
+  play(() => {
+    team = gather()
+    id = team.add("Axle")
+    for number in 1..=12 { team.sam.send(Server.history.comment(id, "{number}")) }
+    tab = invited("Oli").0.open_tab("/dimensions/{id}")
+    expect tab.texts(css("blockquote")).join(" ") == "12 11 10 9 8 7 6 5 4 3"
+    tab.click("Show 3 earlier entries")
+    expect tab.count(css(".timeline li")) == 13 and not tab.is_visible("Comment")
   })
 }

@@ -10,6 +10,7 @@ import ./drawing { Drawing, Step }
 import ./layout { Shell }
 import ./lead_panel { LeadPanel }
 import ./limits_form { LimitsForm }
+import ./timeline { Timeline }
 import ./verdict { Figures, StatusBadge, Verdict }
 
 view DimensionScreen(id: Text) at "/dimensions/{id}" in Shell {
@@ -44,6 +45,7 @@ view DimensionScreen(id: Text) at "/dimensions/{id}" in Shell {
         <ul class="reasons" aria-label="Reasons">
           for limits in @dimension.limits { <Reason limits={limits} unit={@dimension.unit}/> }
         </ul>
+        <Timeline dimension={@dimension} entries={@entries} may_comment={@me.may.has(:comment)}/>
       </div>
     </div>
   </main>

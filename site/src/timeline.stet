@@ -1,0 +1,100 @@
+// A dimension's history and discussion, newest first.
+import avatar { Avatar }
+import widgets/relative_time { RelativeTime }
+import ../../src/event { Event, Statement }
+import ../../src/history { NamedEntry }
+import ../../src/summary { Summary }
+
+const shown_at_first = 10
+
+pub view Timeline(dimension: Summary, entries: [NamedEntry], may_comment: Bool) {
+  var is_showing_all = false
+  live hidden_count = if @is_showing_all { 0 } else { max(0, entries.size - shown_at_first) }
+
+  <div class="stack">
+    <h2>"History and discussion"</h2>
+    if may_comment { <CommentForm id={dimension.id}/> }
+    <ol class="timeline">
+      for entry in entries[@hidden_count..].reversed() {
+        <Entry entry={entry} unit={dimension.unit}/>
+      }
+    </ol>
+    if @hidden_count > 0 {
+      <button class="ghost" on.click={@is_showing_all = true}>
+        "Show {@hidden_count.with_noun("earlier entry", "earlier entries")}"
+      </button>
+    }
+  </div>
+}
+
+view CommentForm(id: Str) {
+  <form
+    class="comment"
+    key={id}
+    on.submit={
+      await Server.history.comment(id, form)
+      form.reset()
+    }
+  >
+    <div>
+      <textarea
+        name="text"
+        aria-label="Your comment"
+        rows="1"
+        required
+        placeholder="Ask a question, or suggest a trade"
+      ></textarea>
+    </div>
+    <button>"Comment"</button>
+  </form>
+}
+
+view Entry(entry: NamedEntry, unit: Str) {
+  <li>
+    <Avatar name={entry.author}/>
+    <div>
+      <p class="deed"><strong>{entry.author}</strong> " {deed(entry.event, unit)}"</p>
+      if words_in(entry.event) is some(words) {
+        <blockquote class="written" class.said={entry.event is :commented(_)}>{words}</blockquote>
+      }
+      if entry.event is :stated(Statement { reopened: some(agreed), .. }) {
+        <p class="warning">"That reopened the agreed {agreed.in_words(unit)}."</p>
+      }
+    </div>
+    <RelativeTime class="muted" at={entry.at} is_past={true}/>
+  </li>
+}
+
+// What someone did, as it follows their name.
+fn deed(event: Event, unit: Str) -> Text {
+  match event {
+    :added => "added this dimension"
+    :stated(statement) => stating(statement, unit)
+    :withdrew(range) => "withdrew their limits of {range.in_words(unit)}"
+    :agreed(step, range) if range.is_single() =>
+      "settled it at {range.in_words(unit)}, in step {step}"
+    :agreed(step, range) => "agreed {range.in_words(unit)}, in step {step}"
+    :reopened(_) => "reopened it"
+    :commented(_) => "commented"
+  }
+}
+
+fn stating(statement: Statement, unit: Str) -> Text {
+  range = statement.position.range
+  limits: Text = "{statement.discipline.name} limits"
+  earlier = statement.earlier else return "stated {limits} of {range.in_words(unit)}"
+  if earlier == range {
+    return "gave a new reason for their limits of {range.in_words(unit)}"
+  }
+
+  "changed their {limits}, which were {earlier.in_words(unit)} and are now {range.in_words(unit)}"
+}
+
+fn words_in(event: Event) -> Text? {
+  match event {
+    :stated(statement) => statement.position.reason
+    :reopened(reason) => reason
+    :commented(text) => text
+    else => none
+  }
+}
