@@ -6,7 +6,7 @@ import server/private_rows { Reader }
 import ../share/roles { Role }
 import ./dimension { Dimension }
 import ./event { Entry }
-import ./state { State, team }
+import ./state { State, team_id }
 
 pub type Action = comment | state_limits | agree | manage
 
@@ -36,7 +36,7 @@ pub fn admit(id: Str, rank: Int) -> Teammate {
     fail calls.forbidden("A lead engineer hasn't let you in yet.").with_code("waiting")
   }
 
-  Teammate { id, role, reader: private_rows.read_as(team) }
+  Teammate { id, role, reader: private_rows.read_as(team_id) }
 }
 
 // The caller of a query.
@@ -57,6 +57,16 @@ pub fn Teammate.dimensions(self, db: State) -> List<(Text, Dimension)> {
 pub fn Teammate.dimension(self, db: State, id: Str) -> Dimension {
   if db.dimensions.get(id) is some(row) and row.read(@reader) is some(found) { return found }
   fail calls.not_found("There's no such dimension.")
+}
+
+// A dimension to change or comment on.
+pub fn Teammate.active_dimension(self, db: State, id: Str) -> Dimension {
+  found = @dimension(db, id)
+  if found.is_archived {
+    fail calls.invalid("This dimension has been archived. A lead engineer can restore it.")
+  }
+
+  found
 }
 
 // A dimension's entries and their ids, oldest first.

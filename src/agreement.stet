@@ -19,7 +19,7 @@ export mutation narrow(
   range: Range,
 ) {
   lead = access.writer(tx, :agree)
-  var saved = lead.dimension(db, id)
+  var saved = lead.active_dimension(db, id)
   if saved.obstacle_to(range) is some(obstacle) {
     fail calls.invalid(explain(db, saved, range, obstacle))
   }
@@ -38,7 +38,7 @@ export mutation reopen(
   reason: Reason,
 ) {
   lead = access.writer(tx, :agree)
-  var saved = lead.dimension(db, id)
+  var saved = lead.active_dimension(db, id)
   seen.check_unchanged(saved.agreement, changed_meanwhile)
   if saved.standing_range() is none { fail calls.invalid("There's no agreed range to reopen.") }
   saved.reopen()

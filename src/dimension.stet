@@ -35,6 +35,7 @@ pub data Dimension {
   unit: Unit,
   limits: Map<Text, Limits> = Map(),  // by specialist's id
   agreement: Agreement? = none,
+  is_archived: Bool = false,
 }
 
 pub fn Dimension.position_of(self, specialist_id: Str) -> Position? {

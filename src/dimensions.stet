@@ -1,9 +1,11 @@
 // Reading dimensions, and what the lead does to the list of them.
+import calls { Edit }
+import unicode
 import server/backend { Tx, User }
 import server/private_rows { Private }
-import ./access
+import ./access { Teammate }
 import ./dimension { Dimension, Unit }
-import ./state { State, team }
+import ./state { State, team_id }
 import ./summary { Summary, summarize }
 
 pub type Details = dimension.Details
@@ -20,9 +22,41 @@ export query one(user: User, db: State, id: Text) -> Summary {
 
 // Returns the new dimension's id.
 export mutation add(edit db: State, edit tx: Tx, details: Details, unit: Unit) -> Text {
-  _ = access.writer(tx, :manage)
+  lead = access.writer(tx, :manage)
   id = tx.new_id()
-  db.dimensions.insert(id, Private(team, Dimension { details, unit }))
+  check_name_is_free(db, lead, id, details.name, field: "details.name")
+  db.dimensions.insert(id, Private(team_id, Dimension { details, unit }))
   db.record(edit tx, id, :added)
   id
+}
+
+export mutation update(edit db: State, edit tx: Tx, id: Text, change: Edit<Details>) -> Details {
+  lead = access.writer(tx, :manage)
+  var saved = lead.active_dimension(db, id)
+  details = change.over(saved.details)
+  if details == saved.details { return details }
+
+  check_name_is_free(db, lead, id, details.name, field: "change.name")
+  saved.details = details
+  db.save(edit tx, id, saved, :edited(details))
+  details
+}
+
+export mutation set_archived(edit db: State, edit tx: Tx, id: Text, is_archived: Bool) {
+  lead = access.writer(tx, :manage)
+  var saved = lead.dimension(db, id)
+  if saved.is_archived == is_archived { return }
+
+  if not is_archived { check_name_is_free(db, lead, id, saved.details.name) }
+  saved.is_archived = is_archived
+  db.save(edit tx, id, saved, if is_archived { :archived } else { :restored })
+}
+
+fn check_name_is_free(db: State, lead: Teammate, id: Str, name: Str, field: Str? = none) {
+  wanted = unicode.name_key(name)
+  for (other_id, other) in lead.dimensions(db) {
+    if other_id != id and not other.is_archived and unicode.name_key(other.details.name) == wanted {
+      fail calls.invalid("There's already a dimension called {other.details.name}.", field: field)
+    }
+  }
 }

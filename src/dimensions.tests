@@ -1,15 +1,119 @@
+import calls { Seen }
 import test_tabs { css }
 import server/scenarios
-import ./account { signed_in }
+import ./agreement
+import ./history
+import ./limits
 import ./main { play }
 import ./people { invited }
+import ./team { details_of, gather, look, narrowing, position, set_limits, setting }
 
-test "a dimension that a lead adds is listed for the team" with scenarios, test_tabs {
+with scenarios
+
+test "only a lead adds, edits or archives a dimension" {
   play(() => {
-    details = Details { name: "Axle diameter", description: "", asked: [:structures] }
-    _ = signed_in("lead").send(Server.dimensions.add(details, "mm"))
-    (ann, _) = invited("ann")
-    expect ann.open_tab("/").texts(css("li")) == ["Axle diameter (mm)"]
-    expect ann.send(Server.dimensions.add(details, "mm")) fails e and e.kind is :forbidden
+    team = gather()
+    id = team.add("Axle")
+    renaming = Server.dimensions.update(id, Edit.of(details_of("Axle"), details_of("Strut")))
+    for other in [copy team.sam, invited("Oli").0] {
+      expect other.send(Server.dimensions.add(details_of("Strut"), "mm")) fails e
+        and e.kind is :forbidden
+      expect other.send(renaming) fails e and e.kind is :forbidden
+      expect other.send(Server.dimensions.set_archived(id, true)) fails e and e.kind is :forbidden
+    }
+  })
+}
+
+test "a name is free again once its dimension is archived, which then can't be restored" {
+  play(() => {
+    team = gather()
+    (axle, strut) = (team.add("Axle"), team.add("Strut"))
+    taken = "There's already a dimension called Axle."
+    expect team.add(" AXLE") fails e and e.message == taken
+    renaming = Server.dimensions.update(strut, Edit.of(details_of("Strut"), details_of("Axle")))
+    expect team.lead.send(renaming) fails e and e.message == taken
+    team.lead.send(Server.dimensions.set_archived(axle, true))
+    _ = team.lead.send(renaming)
+    expect team.lead.send(Server.dimensions.set_archived(axle, false)) fails e
+      and e.message == taken
+  })
+}
+
+test "nothing changes an archived dimension" {
+  play(() => {
+    team = gather()
+    id = team.add_with_limits("Axle")
+    team.narrow(id, 415, 425)
+    team.lead.send(Server.dimensions.set_archived(id, true))
+    shown = look(team.sam, id)
+    replies = [
+      team.sam.post_call(setting(team.sam, id, position(1, 2))),
+      team.sam.post_call(Server.limits.withdraw(id, Seen.of(shown.my_position))),
+      team.sam.post_call(Server.history.comment(id, "Hello")),
+      team.lead.post_call(narrowing(team.lead, id, 420, 420)),
+      team.lead.post_call(Server.agreement.reopen(id, Seen.of(shown.agreement), "Because")),
+      team.lead.post_call(
+        Server.dimensions.update(id, Edit.of(shown.details, details_of("Strut")))
+      ),
+    ]
+    expect replies.all(reply => reply.contains("has been archived"))
+    expect look(team.sam, id) == shown
+  })
+}
+
+test "a lead can't get around someone's limits by no longer asking their discipline" {
+  play(() => {
+    team = gather()
+    id = team.add_with_limits("Axle")
+    without_brakes = Details { ..details_of("Axle"), asked: [:structures] }
+    _ = team.lead.send(Server.dimensions.update(id, Edit.of(details_of("Axle"), without_brakes)))
+    expect team.narrow(id, 405, 405) fails e and e.message.contains("Bea (Brakes)")
+  })
+}
+
+// ## Through the page
+
+test "a lead adds a dimension that needs two disciplines, and then edits it" with test_tabs {
+  play(() => {
+    team = gather()
+    _ = team.add("Axle")
+    tab = team.lead.open_tab("/")
+    tab.click("New dimension")
+    tab.type("Name", "axle")
+    tab.type("Unit", "°")
+    for discipline in ["Structures", "Brakes", "Stowage"] {
+      tab.click(css("dialog label", text: discipline))
+    }
+
+    tab.click("Add dimension")
+    expect tab.is_visible("Choose at least one discipline.")
+    for discipline in ["Stowage", "Structures"] { tab.click(css("dialog label", text: discipline)) }
+    tab.click("Add dimension")
+    expect tab.is_visible("There's already a dimension called Axle.")
+    tab.type("Name", "Rake")
+    tab.click("Add dimension")
+    expect tab.texts(css("h1, .drawing h2")) == ["Rake", "Ranges (°)"]
+    expect tab.texts(css(".unheard strong")) == ["Structures", "Stowage"]
+
+    tab.click("Edit")
+    tab.type("Name", "Rake angle")
+    tab.click(css("dialog label", text: "Stowage"))
+    tab.click("Save")
+    expect tab.texts(css(".deed"))[0]
+      == "Lead engineer edited it: Rake angle, waiting for Structures"
+  })
+}
+
+test "an archived dimension has no forms until it's restored" with test_tabs {
+  play(() => {
+    team = gather()
+    address: Text = "/dimensions/{team.add_with_limits("Axle")}"
+    tab = team.lead.open_tab(address)
+    tab.click("Archive")
+    expect tab.count(css("form")) == 0 and team.sam.open_tab(address).count(css("form")) == 0
+    tab.click("Restore")
+    expect tab.is_visible("Agree range")
+    expect tab.texts(css(".deed"))[..2]
+      == ["Lead engineer restored it", "Lead engineer archived it"]
   })
 }

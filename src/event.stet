@@ -1,7 +1,7 @@
 // What a dimension's history records.
 import ../share/disciplines { Discipline }
 import ../share/ranges { Range }
-import ./dimension { Position, Reason }
+import ./dimension { Details, Position, Reason }
 
 pub type Comment = Text
   where not it.is_blank() and it.char_count() <= 2_000, "Write up to 2,000 characters."
@@ -12,6 +12,9 @@ pub data Statement { discipline: Discipline, position: Position, earlier: Range?
 
 pub type Event =
   | added
+  | edited(Details)
+  | archived
+  | restored
   | stated(Statement)
   | withdrew(Range)
   | agreed(step: Int, range: Range)

@@ -18,6 +18,6 @@ export query of(user: User, db: State, id: Text) -> List<NamedEntry> {
 }
 
 export mutation comment(edit db: State, edit tx: Tx, id: Text, text: Comment) {
-  _ = access.writer(tx, :comment).dimension(db, id)
+  _ = access.writer(tx, :comment).active_dimension(db, id)
   db.record(edit tx, id, :commented(text))
 }

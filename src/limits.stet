@@ -12,7 +12,7 @@ pub type Position = dimension.Position
 export mutation set(edit db: State, edit tx: Tx, id: Text, change: Edit<Position?>) -> Position? {
   specialist = access.writer(tx, :state_limits)
   discipline = specialist.role.discipline else panic("only a specialist may state limits")
-  var saved = specialist.dimension(db, id)
+  var saved = specialist.active_dimension(db, id)
   earlier = copy saved.position_of(specialist.id)
   position = change.over(earlier) else fail calls.invalid("Enter your limits, and the reason.")
   if earlier == position { return position }
@@ -27,7 +27,7 @@ export mutation set(edit db: State, edit tx: Tx, id: Text, change: Edit<Position
 
 export mutation withdraw(edit db: State, edit tx: Tx, id: Text, seen: Seen<Position?>) {
   specialist = access.writer(tx, :state_limits)
-  var saved = specialist.dimension(db, id)
+  var saved = specialist.active_dimension(db, id)
   position = saved.position_of(specialist.id) else return
   seen.check_unchanged(position)
   saved.remove_limits(specialist.id)

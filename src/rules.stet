@@ -17,7 +17,12 @@ pub fn starts_blank_and_stays(before: Dimension?, after: Dimension?, author: Aut
 pub fn Change.keeps_unit(self) -> Bool { @after.unit == @before.unit }
 
 pub fn Change.only_lead_manages(self) -> Bool {
-  @author.role is :lead or @after.details == @before.details
+  @author.role is :lead
+    or (@after.details == @before.details and @after.is_archived == @before.is_archived)
+}
+
+pub fn Change.leaves_archived_alone(self) -> Bool {
+  not @before.is_archived or Dimension { ..@after, is_archived: true } == @before
 }
 
 // ## Limits

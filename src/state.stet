@@ -14,7 +14,7 @@ pub type UserName = Text
   where not it.is_blank() and it.char_count() <= 100, "Enter a name of up to 100 characters."
 
 // The owner of every private row. Only someone who has been let in can read as the team.
-pub const team = "team"
+pub const team_id = "team"
 
 pub type State {
   // By user id. Show these to others, and not email addresses.
@@ -33,13 +33,13 @@ pub fn State.save(
   take changed: Dimension,
   take event: Event,
 ) {
-  @dimensions.put(id, Private(team, changed))
+  @dimensions.put(id, Private(team_id, changed))
   @record(edit tx, id, event)
 }
 
 pub fn State.record(edit self, edit tx: saved_state.Tx, id: Str, take event: Event) {
   entry = Entry { author_id: tx.user_id, at: tx.now, event }
-  @history.insert((id, tx.new_id()), Private(team, entry))
+  @history.insert((id, tx.new_id()), Private(team_id, entry))
 }
 
 pub const database = saved_state.Database<State>.new()
@@ -69,7 +69,7 @@ pub State is saved_state.Stored {
       only_own_name or tx.role >= Role.lead.rank,
     )
 
-    reader = private_rows.read_as(team)
+    reader = private_rows.read_as(team_id)
     author = Author { id: tx.user_id, role: roles.with_rank(tx.role) }
 
     kept_rows = tx.keeps_rule(
@@ -85,9 +85,17 @@ pub State is saved_state.Stored {
     kept_unit = tx.keeps_rule("a dimension's unit never changes", edits.all(it => it.keeps_unit()))
     proved require kept_unit
 
-    kept_details =
-      tx.keeps_rule("only a lead edits a dimension", edits.all(it => it.only_lead_manages()))
+    kept_details = tx.keeps_rule(
+      "only a lead edits or archives a dimension",
+      edits.all(it => it.only_lead_manages()),
+    )
     proved require kept_details
+
+    kept_archive = tx.keeps_rule(
+      "an archived dimension doesn't change",
+      edits.all(it => it.leaves_archived_alone()),
+    )
+    proved require kept_archive
 
     kept_limits = tx.keeps_rule(
       "only a specialist sets their limits",

@@ -25,7 +25,7 @@ fn axle() -> Dimension {
 }
 
 fn entry_by(author_id: Str) -> Private<Entry> {
-  Private(team, Entry { author_id, at: Moment.epoch(), event: :added })
+  Private(team_id, Entry { author_id, at: Moment.epoch(), event: :added })
 }
 
 // Returns the rule that stops this change to a State that has `start`, or "" if none does.
@@ -35,7 +35,7 @@ fn broken_in_state(
   change: fn(edit State, edit saved_state.Tx),
 ) -> Text {
   var before = State {}
-  before.dimensions.put("1", Private(team, start))
+  before.dimensions.put("1", Private(team_id, start))
   before.history.put(("1", "0"), entry_by("lead"))
   var after = copy before, tx = saved_state.fake_tx(author.id, Moment.epoch(), author.role.rank)
   change(edit after, edit tx)
@@ -71,6 +71,13 @@ test "only a lead edits a dimension, and nobody changes its unit" {
   expect broken(lead, axle(), it => { it.details.name = "Strut" }) == ""
   expect broken(sam, axle(), it => { it.details.name = "Strut" }).contains("only a lead edits")
   expect broken(lead, axle(), it => { it.unit = "in" }).contains("unit")
+}
+
+test "only a lead archives a dimension, which then doesn't change" {
+  archived = Dimension { ..axle(), is_archived: true }
+  expect broken(lead, archived, it => { it.is_archived = false }) == ""
+  expect broken(sam, axle(), it => { it.is_archived = true }).contains("or archives")
+  expect broken(sam, archived, it => it.remove_limits("sam")).contains("an archived")
 }
 
 test "only a specialist sets their own limits" {
@@ -139,7 +146,7 @@ test "nothing stays agreed that someone can't accept" {
 }
 
 test "every change is in the history" {
-  unrecorded = Private(team, agreed(410, 430))
+  unrecorded = Private(team_id, agreed(410, 430))
   expect broken_in_state(lead, axle(), (db, _) => db.dimensions.put("1", unrecorded))
     .contains("in the history")
 }

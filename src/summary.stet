@@ -26,6 +26,7 @@ pub data Summary {
   my_position: Position?,
   agreement: Agreement?,
   status: Status,
+  is_archived: Bool,
 }
 
 pub fn summarize(db: State, viewer: Teammate, id: Str, saved: Dimension) -> Summary {
@@ -48,5 +49,6 @@ pub fn summarize(db: State, viewer: Teammate, id: Str, saved: Dimension) -> Summ
     my_position: saved.position_of(viewer.id),
     agreement: saved.agreement,
     status: saved.status(),
+    is_archived: saved.is_archived,
   }
 }

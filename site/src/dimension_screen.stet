@@ -5,7 +5,8 @@ import ../../share/ranges { Range }
 import ../../src/account
 import ../../src/dimensions
 import ../../src/history { NamedEntry }
-import ../../src/summary { NamedLimits }
+import ../../src/summary { NamedLimits, Summary }
+import ./details_forms { EditDimensionDialog }
 import ./drawing { Drawing, Step }
 import ./layout { Shell }
 import ./lead_panel { LeadPanel }
@@ -18,6 +19,7 @@ view DimensionScreen(id: Text) at "/dimensions/{id}" in Shell {
   live entries = await Server.history.of(id)
   live me = await Server.account.me()
   live details = @dimension.details
+  live may = @me.may.filter(action => action is :manage or not @dimension.is_archived)
   var unsaved: Range? = none
 
   <title>{@details.name}</title>
@@ -28,27 +30,55 @@ view DimensionScreen(id: Text) at "/dimensions/{id}" in Shell {
         <div class="row"><h1>{@details.name}</h1><StatusBadge status={@dimension.status}/></div>
         if not @details.description.is_blank() { <p class="written">{@details.description}</p> }
       </hgroup>
+      if @may.has(:manage) { <ManageButtons dimension={@dimension}/> }
     </header>
+    if @dimension.is_archived {
+      <p class="alert">"This dimension is archived, so nothing about it can be changed."</p>
+    }
     <Verdict dimension={@dimension} reopening={last_reopening(@entries)}/>
     <div class="workbench">
       <div class="picture">
         <Figures dimension={@dimension}/>
-        <Drawing dimension={@dimension} steps={steps_in(@entries)} unsaved={@unsaved}/>
+        <Drawing
+          dimension={@dimension}
+          steps={steps_in(@entries)}
+          unsaved={if not @dimension.is_archived { @unsaved } else { none }}
+        />
       </div>
-      if @me.may.has(:state_limits) {
+      if @may.has(:state_limits) {
         <LimitsForm dimension={@dimension} unsaved={edit @unsaved}/>
       }
-      if @me.may.has(:agree) {
+      if @may.has(:agree) {
         <LeadPanel dimension={@dimension} unsaved={edit @unsaved}/>
       }
       <div class="record">
         <ul class="reasons" aria-label="Reasons">
           for limits in @dimension.limits { <Reason limits={limits} unit={@dimension.unit}/> }
         </ul>
-        <Timeline dimension={@dimension} entries={@entries} may_comment={@me.may.has(:comment)}/>
+        <Timeline dimension={@dimension} entries={@entries} may_comment={@may.has(:comment)}/>
       </div>
     </div>
   </main>
+}
+
+view ManageButtons(dimension: Summary) {
+  var is_editing = false
+
+  <div class="row">
+    if not dimension.is_archived {
+      <button class="ghost" on.click={@is_editing = true}><Icon name={icons.pencil}/>"Edit"</button>
+    }
+    <button
+      class="ghost"
+      on.click={await Server.dimensions.set_archived(dimension.id, not dimension.is_archived)}
+    >
+      <Icon name={icons.archive}/>
+      if dimension.is_archived { "Restore" } else { "Archive" }
+    </button>
+  </div>
+  if @is_editing {
+    <EditDimensionDialog dimension={dimension} on.close={@is_editing = false}/>
+  }
 }
 
 view Reason(limits: NamedLimits, unit: Str) {

@@ -1,5 +1,6 @@
 // What a dimension's limits come to, and how to say it.
 import locale
+import ../../share/disciplines { Discipline }
 import ../../share/ranges { Range, quantity }
 import ../../src/summary { NamedLimits, Summary }
 
@@ -39,9 +40,7 @@ pub fn who(limits: NamedLimits) -> Text { "{limits.specialist} ({limits.discipli
 
 pub fn who_all(limits: [NamedLimits]) -> Text { locale.list(limits.map(who)) }
 
-pub fn unheard_names(dimension: Summary) -> Text {
-  locale.list(dimension.unheard.map(discipline => Text(discipline.title)))
-}
+pub fn titles(listed: [Discipline]) -> Text { locale.list(listed.map(it => Text(it.title))) }
 
 pub fn Clash.in_words(self, unit: Str) -> Text {
   most: Text = "{who(@below)} accepts at most {quantity(@gap.low, unit)}"

@@ -4,7 +4,7 @@ import widgets/dialog
 import ../../share/ranges { Range }
 import ../../src/agreement
 import ../../src/summary { Summary }
-import ./findings { room_left, standing_range, unheard_names }
+import ./findings { room_left, standing_range, titles }
 import ./narrowing_form { NarrowingForm }
 
 pub view LeadPanel(dimension: Summary, edit unsaved: Range?) {
@@ -41,7 +41,7 @@ pub view LeadPanel(dimension: Summary, edit unsaved: Range?) {
     } else if dimension.unheard.is_empty() {
       <p class="muted">"There's nothing to narrow to until the specialists close the gap."</p>
     } else {
-      <p class="muted">"You can narrow once there are limits from {unheard_names(dimension)}."</p>
+      <p class="muted">"You can narrow once there are limits from {titles(dimension.unheard)}."</p>
     }
     if standing_range(dimension) is not none {
       <button class="link" on.click={@is_reopening = true}>"Reopen by hand…"</button>

@@ -4,6 +4,7 @@ import widgets/relative_time { RelativeTime }
 import ../../src/event { Event, Statement }
 import ../../src/history { NamedEntry }
 import ../../src/summary { Summary }
+import ./findings
 
 const shown_at_first = 10
 
@@ -69,6 +70,9 @@ view Entry(entry: NamedEntry, unit: Str) {
 fn deed(event: Event, unit: Str) -> Text {
   match event {
     :added => "added this dimension"
+    :edited(details) => "edited it: {details.name}, waiting for {findings.titles(details.asked)}"
+    :archived => "archived it"
+    :restored => "restored it"
     :stated(statement) => stating(statement, unit)
     :withdrew(range) => "withdrew their limits of {range.in_words(unit)}"
     :agreed(step, range) if range.is_single() =>
@@ -92,6 +96,7 @@ fn stating(statement: Statement, unit: Str) -> Text {
 
 fn words_in(event: Event) -> Text? {
   match event {
+    :edited(details) if not details.description.is_blank() => details.description
     :stated(statement) => statement.position.reason
     :reopened(reason) => reason
     :commented(text) => text

@@ -1,0 +1,95 @@
+// The lead's dialogs for adding a dimension and for editing one.
+import editing { Draft }
+import router
+import widgets/dialog
+import ../../share/disciplines { Discipline }
+import ../../src/dimensions { Details }
+import ../../src/summary { Summary }
+import ./layout { Field }
+
+const usual_units: List<Text> = ["mm", "in", "°", "kg", "kN", "bar"]
+
+pub view NewDimensionDialog(on.close) {
+  var draft = Draft<Details>.blank().preset((edit start) => start.asked.set(Discipline.all))
+
+  <dialog.Dialog aria-label="New dimension" on.close={on.close()}>
+    <form
+      edits={edit @draft}
+      key={1}
+      on.submit={
+        id = await Server.dimensions.add(form)
+        router.push("/dimensions/{id}")
+      }
+    >
+      <h2>"New dimension"</h2>
+      <DetailsFields details={edit @draft}/>
+      <div>
+        <label>
+          "Unit"
+          <input name="unit" aria-label="Unit" value="mm" list="units" required autocomplete="off"/>
+          <small>"This can't be changed later, since everyone's limits will be in it."</small>
+        </label>
+        <datalist id="units">
+          for unit in usual_units { <option value={unit}></option> }
+        </datalist>
+      </div>
+      <footer>
+        <button type="button" on.click={on.close()}>"Cancel"</button>
+        <button class="primary">"Add dimension"</button>
+      </footer>
+    </form>
+  </dialog.Dialog>
+}
+
+pub view EditDimensionDialog(dimension: Summary, on.close) {
+  var draft = Draft.of(dimension.details)
+
+  <dialog.Dialog aria-label="Edit dimension" on.close={on.close()}>
+    <form
+      edits={edit @draft}
+      key={dimension.id}
+      on.submit={
+        await Server.dimensions.update(dimension.id, form)
+        on.close()
+      }
+    >
+      <h2>"Edit dimension"</h2>
+      <DetailsFields details={edit @draft}/>
+      <footer>
+        <button type="button" on.click={on.close()}>"Cancel"</button>
+        <button class="primary">"Save"</button>
+      </footer>
+    </form>
+  </dialog.Dialog>
+}
+
+view DetailsFields(edit details: Draft<Details>) {
+  <Field
+    label="Name"
+    value={edit @details.name}
+    required
+    autofocus
+    autocomplete="off"
+    placeholder="Shock strut stroke"
+  />
+  <div>
+    <label>
+      "How it's measured" <textarea value={edit @details.description} rows="2"></textarea>
+    </label>
+  </div>
+  <fieldset>
+    <legend>"Wait for limits from"</legend>
+    <div class="row">
+      for discipline in Discipline.all {
+        <label>
+          <input type="checkbox" value={discipline} checked={edit @details.asked}/> {
+            discipline.title
+          }
+        </label>
+      }
+    </div>
+    <small class="muted">
+      "Any other specialist can add limits too, and they count just the same."
+    </small>
+  </fieldset>
+}
