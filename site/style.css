@@ -21,6 +21,12 @@
 .written { white-space: pre-line; overflow-wrap: anywhere }
 .back { display: inline-flex; gap: 0.3rem; align-items: center; font-size: 0.875rem; text-decoration: none }
 
+.board .row-link { font-weight: 600 }
+.board small { display: block }
+@media (width >= 48rem) { .board td { padding-block: 0.7rem } }
+.legend { display: flex; flex-wrap: wrap; gap: 0.25rem 1rem; color: var(--muted-foreground); font-size: 0.8125rem }
+.legend > span::before { content: ""; display: inline-block; width: 1rem; height: 5px; margin-inline-end: 0.35rem; border-radius: 2px; background: var(--ink); vertical-align: middle }
+
 .verdict { display: flex; gap: 0.75rem; align-items: start; overflow-wrap: anywhere }
 .verdict > svg { flex: none; margin-top: 0.2rem }
 .verdict p { max-width: none; margin: 0.2rem 0 0; color: var(--foreground) }
@@ -37,6 +43,7 @@
 .range-fields { display: grid; grid-template-columns: 1fr 1fr; gap: 0.5rem 0.75rem; align-items: start }
 .range-fields > label { min-width: 0; grid-row: 1 }
 .range-fields > :not(label) { grid-column: 1 / -1 }
+.choices { --gap: 0.5rem 1.5rem }
 .proposals { display: flex; flex-wrap: wrap; gap: 0.375rem }
 .panel > .link { align-self: start; justify-self: start }
 .consequences { display: grid; gap: 0.5rem; font-size: 0.875rem }

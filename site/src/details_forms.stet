@@ -79,7 +79,7 @@ view DetailsFields(edit details: Draft<Details>) {
   </div>
   <fieldset>
     <legend>"Wait for limits from"</legend>
-    <div class="row">
+    <div class="row choices">
       for discipline in Discipline.all {
         <label>
           <input type="checkbox" value={discipline} checked={edit @details.asked}/> {

@@ -49,6 +49,13 @@
 .bar.single::before { content: ""; position: absolute; top: 50%; left: 0; width: 0.75rem; height: 0.75rem; translate: -50% -50%; rotate: 45deg; background: var(--ink) }
 .bar.single .high { left: 0.75rem }
 
+.thumbnail { position: relative; display: grid; gap: 4px; width: 12rem; max-width: 100%; padding-block: 5px; pointer-events: none }
+.thumbnail .band, .line > div { position: absolute }
+.thumbnail .band.agreed { z-index: 1; border-inline-style: solid; opacity: 0.9 }
+.line { position: relative; height: 5px }
+.line > div { inset-block: 0; min-width: 3px; border-radius: 2px; background: var(--ink) }
+.line.unheard { height: 3px; margin-top: 2px; border-top: 1px dashed var(--ink) }
+
 @container (width < 32rem) {
   .lane { grid-template-columns: minmax(0, 1fr); min-height: 0 }
   .label { display: flex; gap: 0.5rem; align-items: baseline; padding-top: 0.4rem }

@@ -46,6 +46,21 @@ pub view Drawing(dimension: Summary, steps: [Step], unsaved: Range?) {
   </section>
 }
 
+// The same in small, with no words. A row that has one says in words what it shows.
+pub view Thumbnail(dimension: Summary) {
+  live guides = guides_for(dimension, [], none, false)
+
+  <div class="thumbnail" aria-hidden="true">
+    <Bands guides={@guides}/>
+    for limits in dimension.limits {
+      <div class="line {limits.discipline.name}">
+        <Placed range={limits.range} axis={@guides.axis}/>
+      </div>
+    }
+    for discipline in dimension.unheard { <div class="line unheard {discipline.name}"></div> }
+  </div>
+}
+
 fn guides_for(dimension: Summary, steps: [Step], unsaved: Range?, is_close_up: Bool) -> Guides {
   overlap = overlap_of(dimension.limits)
   gap = clashes_of(dimension.limits).first()?.gap
@@ -144,18 +159,22 @@ view Lane(title: Str, note: Str = "", guides: Guides, children: view(), ...div) 
       for tick in guides.axis.ticks() key tick.units {
         <i class="tick" style.left="{guides.axis.percent(tick).round_to(2)}%"></i>
       }
-      if guides.overlap is some(range) {
-        <Placed class="band overlap" range={range} axis={guides.axis}/>
-      }
-      if guides.gap is some(range) {
-        <Placed class="band gap" range={range} axis={guides.axis}/>
-      }
-      if guides.agreed is some(range) {
-        <Placed class="band agreed" range={range} axis={guides.axis}/>
-      }
+      <Bands guides={guides}/>
       children()
     </div>
   </div>
+}
+
+view Bands(guides: Guides) {
+  if guides.overlap is some(range) {
+    <Placed class="band overlap" range={range} axis={guides.axis}/>
+  }
+  if guides.gap is some(range) {
+    <Placed class="band gap" range={range} axis={guides.axis}/>
+  }
+  if guides.agreed is some(range) {
+    <Placed class="band agreed" range={range} axis={guides.axis}/>
+  }
 }
 
 // A range, with its values written at its ends.

@@ -1,0 +1,79 @@
+// The table of dimensions, with a small drawing of each.
+import fields
+import extra/data_table { FilterOption }
+import ../../share/disciplines { Discipline }
+import ../../share/ranges { quantity }
+import ../../share/status { Status }
+import ../../src/summary { Summary }
+import ./drawing { Thumbnail }
+import ./findings { clashes_of, room_left }
+import ./turns { headline }
+import ./verdict { StatusBadge }
+
+data Row { id: Text, name: Text, headline: Text, status: Status, agreed: Text, room: Text }
+
+Row is fields.Fields
+
+pub view BoardTable(dimensions: [Summary]) {
+  live statuses = Status.all.map(it => FilterOption { value: it.name, label: it.title })
+  live columns = [
+    data_table.column("name", "Dimension", also_shows: ["headline"]),
+    data_table.column("status", "Status", filter: true, options: @statuses),
+    data_table.column("drawing", "Limits", sortable: false, searchable: false, has_data: false),
+    // These are in different units, so there's no order to put them in.
+    data_table.column("agreed", "Agreed", sortable: false, numeric: true),
+    data_table.column("room", "Room left", sortable: false, numeric: true),
+  ]
+  live table =
+    data_table.table(dimensions.map(row_for), row => row.id, @columns, default_sort: "status")
+
+  <div class="row">
+    <data_table.Search table={@table} label="Search dimensions"/>
+    <data_table.Filter table={@table} field="status"/>
+    <p class="legend end">
+      for discipline in Discipline.all { <span class="{discipline.name}">{discipline.title}</span> }
+    </p>
+  </div>
+  <data_table.Table table={@table} label="Dimensions" class="board">
+    view cell(row, field) {
+      match field {
+        "name" => {
+          <a class="row-link" href="/dimensions/{row.id}">{row.name}</a>
+          <small class="muted">{row.headline}</small>
+        }
+        "status" => <StatusBadge status={row.status}/>
+        "drawing" => if dimensions.first_where(it => it.id == row.id) is some(found) {
+          <Thumbnail dimension={found}/>
+        }
+        "agreed" => <span class="agreed" class.figure={row.status is :settled}>{row.agreed}</span>
+        else => <span class="room">{row.room}</span>
+      }
+    }
+  </data_table.Table>
+  if @table.page_count > 1 { <data_table.Footer table={@table}/> }
+}
+
+fn row_for(dimension: Summary) -> Row {
+  Row {
+    id: dimension.id,
+    name: dimension.details.name,
+    headline: headline(dimension),
+    status: dimension.status,
+    agreed: agreed_in_words(dimension),
+    room: room_in_words(dimension),
+  }
+}
+
+fn agreed_in_words(dimension: Summary) -> Text {
+  agreed = dimension.agreement else return "–"
+  range = agreed.range.in_words(dimension.unit)
+  if agreed.is_reopened { "was {range}" } else { range }
+}
+
+fn room_in_words(dimension: Summary) -> Text {
+  if clashes_of(dimension.limits).first() is some(widest) {
+    return "gap of {quantity(widest.gap.width(), dimension.unit)}"
+  }
+
+  room_left(dimension).map(range => quantity(range.width(), dimension.unit)) else "–"
+}

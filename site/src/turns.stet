@@ -1,0 +1,45 @@
+// What's waiting for whom, in a line for each dimension.
+import ../../share/ranges { quantity }
+import ../../src/account { Me }
+import ../../src/summary { Summary }
+import ./findings { clashes_of, excluding, overlap_of, titles, who, who_all }
+
+// What a dimension is waiting for, whoever is asking.
+pub fn headline(dimension: Summary) -> Text {
+  if clashes_of(dimension.limits).first() is some(widest) {
+    return "{who(widest.below)} conflicts with {who(widest.above)}"
+  }
+
+  if not dimension.unheard.is_empty() and dimension.status is not :settled {
+    return "Waiting for {titles(dimension.unheard)}"
+  }
+
+  agreed = dimension.agreement else return "Everyone's limits overlap"
+  if not agreed.is_reopened { return "After {agreed.step.with_noun("step", "steps")}" }
+  objectors = excluding(dimension.limits, agreed.range)
+  if objectors.is_empty() {
+    "Has to be agreed again"
+  } else {
+    "Outside the limits of {who_all(objectors)}"
+  }
+}
+
+// What this person could do to move a dimension on, if it's held up by them.
+pub fn turn_of(me: Me, dimension: Summary) -> Text? {
+  if me.may.has(:agree) { return lead_turn(dimension) }
+  discipline = try me.role.discipline
+  if dimension.unheard.has(discipline) { return "State your limits" }
+  clash = try clashes_of(dimension.limits).first_where(it => it.below.is_mine or it.above.is_mine)
+  other = if clash.below.is_mine { clash.above } else { clash.below }
+  "Close a gap of {quantity(clash.gap.width(), dimension.unit)} with {other.specialist}"
+}
+
+fn lead_turn(dimension: Summary) -> Text? {
+  if not dimension.unheard.is_empty() { return none }
+  room = (try overlap_of(dimension.limits)).in_words(dimension.unit)
+  match dimension.status {
+    :ready => "Take the first step, inside {room}"
+    :reopened => "Agree it again, inside {room}"
+    else => none
+  }
+}

@@ -1,0 +1,84 @@
+// Reads back the first screen.
+import test_tabs { BrowserTab, css }
+import server/scenarios
+import ./account { signed_in }
+import ./dimensions
+import ./main { play }
+import ./people { invited }
+import ./sample { sample_design }
+import ./team { gather, set_limits }
+
+with scenarios, test_tabs
+
+fn turns(tab: BrowserTab) -> List<Text> { tab.texts(css(".turns strong, .turns span")) }
+
+test "the board lists each dimension, with those that need attention first" {
+  play(() => {
+    tab = sample_design().lead.open_tab("/")
+    expect tab.texts(css(".row-link")) == [
+      "Shock strut stroke", "Wheel rim diameter", "Strut rake angle", "Trunnion span",
+      "Dual wheel spacing", "Axle diameter",
+    ]
+    expect tab.texts(css(".board small")) == [
+      "Outside the limits of Tom Reyes (Stowage)",
+      "Tom Reyes (Stowage) conflicts with Bea Lindqvist (Brakes)",
+      "Waiting for Brakes and Stowage",
+      "Everyone's limits overlap",
+      "After 3 steps",
+      "After 2 steps",
+    ]
+    expect tab.texts(css(".board .badge")) == [
+      "Reopened", "In conflict", "Waiting for limits", "Ready to narrow", "Narrowing", "Settled",
+    ]
+    expect tab.texts(css(".board span.agreed"))
+      == ["was 450 to 480 mm", "–", "–", "–", "900 to 915 mm", "142.5 mm"]
+    expect tab.texts(css(".board .room"))
+      == ["45 mm", "gap of 0.5 in", "5.5°", "170 mm", "15 mm", "0 mm"]
+
+    // The rim's axis runs from 17.76 to 24.24.
+    expect tab.attribute(css(".thumbnail .gap"), "style") == "left: 50%; width: 7.72%;"
+    tab.type("Search dimensions", "diameter")
+    expect tab.texts(css(".row-link")) == ["Wheel rim diameter", "Axle diameter"]
+  })
+}
+
+test "each person is shown what's waiting for them" {
+  play(() => {
+    team = sample_design()
+    expect turns(team.lead.open_tab("/")) == [
+      "Shock strut stroke",
+      "Agree it again, inside 420 to 465 mm",
+      "Trunnion span",
+      "Take the first step, inside 1050 to 1220 mm",
+    ]
+    expect turns(team.bea.open_tab("/")) == [
+      "Wheel rim diameter", "Close a gap of 0.5 in with Tom Reyes",
+      "Strut rake angle", "State your limits",
+    ]
+    expect turns(team.tom.open_tab("/"))[1] == "Close a gap of 0.5 in with Bea Lindqvist"
+    expect turns(team.sam.open_tab("/")).is_empty()
+    expect turns(invited("Oli").0.open_tab("/")).is_empty()
+  })
+}
+
+test "the counts leave out what's archived, and don't take a reopened value as settled" {
+  play(() => {
+    team = gather()
+    ids = ["A", "B", "C", "D"].map(name => team.add_with_limits(name))
+    for id in ids { team.narrow(id, 420, 420) }
+    set_limits(team.bea, ids[0], 425, 500)
+    team.lead.send(Server.dimensions.set_archived(ids[1], true))
+    tab = team.sam.open_tab("/")
+    expect tab.is_visible("2 of 3 settled") and tab.is_visible("1 archived")
+    expect tab.texts(css(".progress li")) == ["2 settled", "1 reopened"]
+    expect tab.texts(css(".row-link")) == ["A", "C", "D"]
+  })
+}
+
+test "an empty board says how to begin, and only a lead can" {
+  play(() => {
+    expect signed_in("lead").open_tab("/").is_visible("Invite your specialists")
+    tab = invited("Sam", :structures).0.open_tab("/")
+    expect tab.is_visible("No dimensions yet") and not tab.is_visible("New dimension")
+  })
+}
