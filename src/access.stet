@@ -4,7 +4,7 @@ import calls
 import server/backend { Tx, User }
 import server/private_rows { Reader }
 import ../share/roles { Role }
-import ./dimension { Dimension }
+import ./dimension { Dimension, Limits }
 import ./event { Entry }
 import ./state { State, team_id }
 
@@ -73,4 +73,18 @@ pub fn Teammate.active_dimension(self, db: State, id: Str) -> Dimension {
 pub fn Teammate.history(self, db: State, id: Str) -> List<(Text, Entry)> {
   rows = db.history.all().under(id).to_list()
   rows.filter_map(((key, row)) => (copy key.1, copy try row.read(@reader)))
+}
+
+// Returns why this teammate may not replace limits that someone has left behind, or none if they
+// may.
+pub fn Teammate.refusal_to_replace(self, saved: Dimension, left: Limits) -> Str? {
+  if @role.discipline != left.discipline {
+    return "Only a specialist in the same discipline can replace these limits."
+  }
+
+  if saved.limits.get(@id)?.discipline == left.discipline {
+    none
+  } else {
+    "State your own limits first."
+  }
 }

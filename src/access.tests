@@ -49,10 +49,12 @@ fn details_for(name: Str) -> Details {
 // Each role's list has what it may use, so that a route that's added later is refused too.
 const for_anyone = "/_calls/account/* /_calls/reset/* /_calls/session /_calls/sign_out"
 
-const for_observers =
-  "{for_anyone} /_calls/dimensions/list /_calls/dimensions/one /_calls/history/of"
+const reads =
+  "/_calls/dimensions/list /_calls/dimensions/one /_calls/history/of /_calls/handover/left_behind"
 
-const for_specialists = "{for_observers} /_calls/limits/* /_calls/history/comment"
+const for_observers = "{for_anyone} {reads}"
+const setting_limits = "/_calls/limits/* /_calls/handover/replace"
+const for_specialists = "{for_observers} {setting_limits} /_calls/history/comment"
 
 // This is called twice, on one server. If the test can't make an export work, it prints a line to
 // add here.
@@ -73,7 +75,7 @@ fn set_up_team(name: Str) -> Customer {
       (leaver, "/_calls/* except {for_anyone}"),
       (waiting, "/_calls/* except {for_anyone}"),
       (observer, "/_calls/* except {for_observers}"),
-      (lead, "/_calls/limits/*"),
+      (lead, setting_limits),
       (specialist, "/_calls/* except {for_specialists}"),
     ],
   }

@@ -17,6 +17,7 @@ pub type Event =
   | restored
   | stated(Statement)
   | withdrew(Range)
+  | replaced(leaver: Text, range: Range)
   | agreed(step: Int, range: Range)
   | reopened(Reason)
   | commented(Comment)

@@ -5,6 +5,7 @@ import ./account
 import ./account_mail
 import ./agreement
 import ./dimensions
+import ./handover
 import ./history
 import ./limits
 import ./people
@@ -23,6 +24,7 @@ pub fn add(edit router: backend.Router) {
   account.add_routes(edit router)
   agreement.add_routes(edit router)
   dimensions.add_routes(edit router)
+  handover.add_routes(edit router)
   history.add_routes(edit router)
   limits.add_routes(edit router)
   people.add_routes(edit router)

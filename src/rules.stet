@@ -1,5 +1,7 @@
 // What each rule in `State.rules` asks of a change to a dimension. None of this calls the code that
 // makes the changes, so a mistake there can't hide here.
+import server/members { Member, Members }
+import ../share/disciplines { Discipline }
 import ../share/ranges { Range }
 import ../share/roles { Role }
 import ./dimension { Agreement, Dimension }
@@ -34,10 +36,20 @@ pub fn Change.only_specialist_sets_limits(self) -> Bool {
   }
 }
 
-pub fn Change.only_specialist_removes_limits(self) -> Bool {
-  every id, _ in @before.limits {
-    @after.limits.has(id) or (id == @author.id and @author.role.discipline is not none)
+pub fn Change.only_specialist_removes_limits(self, accounts: Members) -> Bool {
+  every id, limits in @before.limits {
+    @after.limits.has(id)
+      or (id == @author.id and @author.role.discipline is not none)
+      or @is_successor(accounts.get(id), limits.discipline)
   }
+}
+
+// Whether the holder has left this discipline, and the author has limits here in their place.
+fn Change.is_successor(self, holder: Member?, discipline: Discipline) -> Bool {
+  leaver = holder else return false
+  (leaver.disabled or roles.with_rank(leaver.role).discipline != discipline)
+    and @author.role.discipline == discipline
+    and @after.limits.get(@author.id)?.discipline == discipline
 }
 
 // ## The agreed range
@@ -63,12 +75,12 @@ pub fn Change.only_narrows(self) -> Bool {
 pub fn Change.only_lead_agrees(self) -> Bool {
   if @author.role is :lead or @after.agreement == @before.agreement { return true }
   last = @before.agreement else return false
-  @after.agreement == reopened(last) and @new_limits_exclude(last.range)
+  @after.agreement == reopened(last) and not @new_limits_hold(last.range)
 }
 
 pub fn Change.reopens_if_excluded(self) -> Bool {
   agreed = @after.agreement else return true
-  agreed.is_reopened or not @new_limits_exclude(agreed.range)
+  agreed.is_reopened or @new_limits_hold(agreed.range)
 }
 
 // This is the harm that the other rules are there to prevent. A dimension starts out sound, so it
@@ -88,9 +100,9 @@ fn Change.new_step(self) -> Range? {
   if agreed == last or agreed == reopened(last) { none } else { agreed.range }
 }
 
-fn Change.new_limits_exclude(self, agreed: Range) -> Bool {
-  any id, limits in @after.limits {
-    @before.limits.get(id) != limits and not is_inside(agreed, limits.position.range)
+fn Change.new_limits_hold(self, agreed: Range) -> Bool {
+  every id, limits in @after.limits {
+    @before.limits.get(id) == limits or is_inside(agreed, limits.position.range)
   }
 }
 

@@ -104,8 +104,8 @@ pub State is saved_state.Stored {
     proved require kept_limits
 
     kept_removals = tx.keeps_rule(
-      "only a specialist removes their limits",
-      edits.all(it => it.only_specialist_removes_limits()),
+      "only a specialist, or their successor, removes their limits",
+      edits.all(it => it.only_specialist_removes_limits(tx.members)),
     )
     proved require kept_removals
 

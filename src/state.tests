@@ -91,6 +91,12 @@ test "only a specialist sets their own limits" {
 test "only a specialist removes their own limits" {
   expect broken(sam, axle(), it => it.remove_limits("sam")) == ""
   expect broken(each(lead, bea), axle(), it => it.remove_limits("sam")).contains("removes their")
+
+  // Ben is in brakes too, but nothing says that Bea has left. handover.tests has her leave.
+  var with_ben = axle()
+  with_ben.limits["ben"] = limits(:brakes, 0, 900)
+  ben = Author { id: "ben", role: :brakes }
+  expect broken(ben, with_ben, it => it.remove_limits("bea")).contains("removes their")
 }
 
 fn between(low: Value, high: Value) -> Range { Range { low, high } }

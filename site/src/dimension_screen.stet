@@ -1,22 +1,24 @@
 // One dimension: where it stands, and everyone's limits and their reasons.
 import icons { Icon }
-import widgets/relative_time { RelativeTime }
 import ../../share/ranges { Range }
 import ../../src/account
 import ../../src/dimensions
+import ../../src/handover
 import ../../src/history { NamedEntry }
-import ../../src/summary { NamedLimits, Summary }
+import ../../src/summary { Summary }
 import ./details_forms { EditDimensionDialog }
 import ./drawing { Drawing, Step }
 import ./layout { Shell }
 import ./lead_panel { LeadPanel }
 import ./limits_form { LimitsForm }
+import ./reasons { Reasons }
 import ./timeline { Timeline }
 import ./verdict { Figures, StatusBadge, Verdict }
 
 view DimensionScreen(id: Text) at "/dimensions/{id}" in Shell {
   live dimension = await Server.dimensions.one(id)
   live entries = await Server.history.of(id)
+  live left_behind = await Server.handover.left_behind(id)
   live me = await Server.account.me()
   live details = @dimension.details
   live may = @me.may.filter(action => action is :manage or not @dimension.is_archived)
@@ -52,9 +54,7 @@ view DimensionScreen(id: Text) at "/dimensions/{id}" in Shell {
         <LeadPanel dimension={@dimension} unsaved={edit @unsaved}/>
       }
       <div class="record">
-        <ul class="reasons" aria-label="Reasons">
-          for limits in @dimension.limits { <Reason limits={limits} unit={@dimension.unit}/> }
-        </ul>
+        <Reasons dimension={@dimension} left_behind={@left_behind}/>
         <Timeline dimension={@dimension} entries={@entries} may_comment={@may.has(:comment)}/>
       </div>
     </div>
@@ -79,18 +79,6 @@ view ManageButtons(dimension: Summary) {
   if @is_editing {
     <EditDimensionDialog dimension={dimension} on.close={@is_editing = false}/>
   }
-}
-
-view Reason(limits: NamedLimits, unit: Str) {
-  <li class="{limits.discipline.name}">
-    <h3>{limits.discipline.title}</h3>
-    <p class="figure">{limits.range.in_words(unit)}</p>
-    <p class="written">{limits.reason}</p>
-    <small class="muted">
-      "{limits.specialist}, "
-      <RelativeTime at={limits.stated_at} is_past={true}/>
-    </small>
-  </li>
 }
 
 fn steps_in(entries: [NamedEntry]) -> List<Step> {

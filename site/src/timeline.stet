@@ -75,6 +75,8 @@ fn deed(event: Event, unit: Str) -> Text {
     :restored => "restored it"
     :stated(statement) => stating(statement, unit)
     :withdrew(range) => "withdrew their limits of {range.in_words(unit)}"
+    :replaced(leaver, range) =>
+      "replaced {leaver}'s limits of {range.in_words(unit)} with their own"
     :agreed(step, range) if range.is_single() =>
       "settled it at {range.in_words(unit)}, in step {step}"
     :agreed(step, range) => "agreed {range.in_words(unit)}, in step {step}"

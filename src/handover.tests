@@ -1,0 +1,61 @@
+import calls { ExportCall }
+import test_tabs { css }
+import server/scenarios
+import ./main { play }
+import ./people { id_of, invited }
+import ./team { Team, gather, limits_on, set_limits }
+
+with scenarios
+
+fn replacing_bea(team: Team, id: Str) -> ExportCall<()> {
+  Server.handover.replace(id, id_of(team.lead, "Bea"), Seen.of(Range { low: 410, high: 500 }))
+}
+
+fn bea_leaves(team: Team) {
+  bea_id = id_of(team.lead, "Bea")
+  team.lead.send(
+    each(Server.people.set_disabled(bea_id, true), Server.people.set_role(bea_id, :stowage))
+  )
+}
+
+test "nobody can replace the limits of a specialist who hasn't left" {
+  play(() => {
+    team = gather()
+    (id, (ben, _)) = (team.add_with_limits("Axle"), invited("Ben", :brakes))
+    set_limits(ben, id, 0, 900)
+    expect ben.send(Server.handover.left_behind(id)).is_empty()
+    expect ben.send(replacing_bea(team, id)) fails e and e.message.starts_with("They haven't left")
+  })
+}
+
+test "a leaver's limits still bind the lead, and only a successor with limits can replace them" {
+  play(() => {
+    team = gather()
+    (id, (ben, _)) = (team.add_with_limits("Axle"), invited("Ben", :brakes))
+    bea_leaves(team)
+    expect team.narrow(id, 405, 405) fails e and e.message.contains("Bea (Brakes)")
+    for other in [copy team.lead, copy team.sam, copy ben] {
+      expect other.send(Server.handover.left_behind(id)).map(it => it.may_replace) == [false]
+      expect other.send(replacing_bea(team, id)) fails e and e.kind is :forbidden
+    }
+
+    set_limits(ben, id, 402, 500)
+    ben.send(replacing_bea(team, id))
+    team.narrow(id, 405, 405)
+  })
+}
+
+test "a successor replaces a leaver's limits, and the history says so" with test_tabs {
+  play(() => {
+    team = gather()
+    (id, (ben, _)) = (team.add_with_limits("Axle"), invited("Ben", :brakes))
+    bea_leaves(team)
+    set_limits(ben, id, 402, 500)
+    tab = ben.open_tab("/dimensions/{id}")
+    expect tab.has_text(css(".reasons"), "Bea has left brakes.")
+    tab.click("Replace with mine")
+    tab.click("Replace")
+    expect limits_on(ben, id) == ["Sam 400 to 450 mm", "Ben 402 to 500 mm", "Tom 380 to 430 mm"]
+    expect tab.texts(css(".deed"))[0] == "Ben replaced Bea's limits of 410 to 500 mm with their own"
+  })
+}
