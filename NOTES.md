@@ -39,5 +39,6 @@ A specialist is in structures, brakes or stowage. Each person has one role, and 
 - A value is exact, has up to three decimal places, and is between minus and plus a billion.
 - Two dimensions that aren't archived can't have the same name, whatever its case.
 - If a specialist moves to another discipline, their limits count for the old one until they next change them.
+- The spreadsheet leaves out archived dimensions, and an agreed range that has been reopened.
 - Withdrawing limits never reopens a dimension, but the next step waits if that leaves a discipline unheard.
 - A step is refused if the agreed range has changed or been reopened since the lead saw it.

@@ -73,7 +73,7 @@ fn set_up_team(name: Str) -> Customer {
     refused: [
       (signed_out, "/_calls/account/me /_calls/dimensions/*"),
       (leaver, "/_calls/* except {for_anyone}"),
-      (waiting, "/_calls/* except {for_anyone}"),
+      (waiting, "/dimensions.csv /_calls/* except {for_anyone}"),
       (observer, "/_calls/* except {for_observers}"),
       (lead, setting_limits),
       (specialist, "/_calls/* except {for_specialists}"),

@@ -24,6 +24,11 @@ view BoardScreen() at "/" in Shell {
           <p>"{@active.count(it => it.status is :settled)} of {@active.size} settled"</p>
         }
       </hgroup>
+      if not @active.is_empty() {
+        <a class="button ghost" href="/dimensions.csv" download="">
+          <Icon name={icons.download}/>"Spreadsheet"
+        </a>
+      }
       if @me.may.has(:manage) {
         <button class="primary" on.click={@is_adding = true}>
           <Icon name={icons.plus}/>"New dimension"

@@ -1,0 +1,36 @@
+import server/scenarios { anonymous }
+import ./account { joined }
+import ./dimensions
+import ./main { play }
+import ./team { gather, position, setting }
+
+with scenarios
+
+test "the sheet has everyone's limits, and only the agreed ranges that still stand" {
+  play(() => {
+    team = gather()
+    (axle, strut, _) =
+      (team.add_with_limits("Axle"), team.add_with_limits("Strut"), team.add("Rim"))
+    team.lead.send(Server.dimensions.set_archived(team.add_with_limits("Old"), true))
+    team.narrow(axle, 412.5, 420)
+    team.narrow(strut, 420, 420)
+    _ = team.bea.send(setting(team.bea, strut, position(425, 500, "=heat")))
+    expect team.sam.get("/dimensions.csv").body.lines()[1..] == [
+      "Axle,mm,Narrowing,412.5,420,Structures,Sam,400,450,It has to fit.",
+      "Axle,mm,Narrowing,412.5,420,Brakes,Bea,410,500,It has to fit.",
+      "Axle,mm,Narrowing,412.5,420,Stowage,Tom,380,430,It has to fit.",
+      "Strut,mm,Reopened,,,Structures,Sam,400,450,It has to fit.",
+      // A reason mustn't run as a formula, and the writer quotes every cell in such a row.
+      `"Strut","mm","Reopened","","","Brakes","Bea","425","500","'=heat"`,
+      "Strut,mm,Reopened,,,Stowage,Tom,380,430,It has to fit.",
+      "Rim,mm,Waiting for limits,,,,,,,",
+    ]
+  })
+}
+
+test "someone who hasn't been let in can't download it" {
+  play(() => {
+    expect joined("mal").get("/dimensions.csv").status() == 403
+    expect anonymous().get("/dimensions.csv").status() == 401
+  })
+}
