@@ -39,17 +39,19 @@
   .workbench > .panel { grid-area: 1 / 2 / span 2; position: sticky; top: 4.5rem }
 }
 .figures { margin: 0 }
+.verdict + .workbench { padding-top: 0.5rem }
 .figures dd { font-size: 1.375rem }
 .range-fields { display: grid; grid-template-columns: 1fr 1fr; gap: 0.5rem 0.75rem; align-items: start }
 .range-fields > label { min-width: 0; grid-row: 1 }
 .range-fields > :not(label) { grid-column: 1 / -1 }
 .choices { --gap: 0.5rem 1.5rem }
-.proposals { display: flex; flex-wrap: wrap; gap: 0.375rem }
+.proposals { display: grid; grid-template-columns: 1fr 1fr; gap: 0.375rem }
+.proposals > [aria-pressed=true] { box-shadow: inset 0 0 0 2px var(--primary-text) }
 .panel > .link { align-self: start; justify-self: start }
 .consequences { display: grid; gap: 0.5rem; font-size: 0.875rem }
 .consequences:empty { display: none }
 
-.reasons { display: grid; grid-template-columns: repeat(auto-fit, minmax(13rem, 1fr)); gap: 1.5rem; margin: 0; padding: 0; list-style: none }
+.reasons { display: grid; grid-template-columns: repeat(auto-fill, minmax(max(13rem, 30%), 1fr)); gap: 1.5rem; margin: 0; padding: 0; list-style: none }
 .reasons:empty { display: none }
 .reasons > li { display: grid; gap: 0.25rem; align-content: start; padding-top: 0.6rem; border-top: 3px solid var(--ink) }
 .reasons h3 { margin: 0; color: var(--ink); font-size: 0.875rem }
@@ -60,11 +62,9 @@
 .beside { display: grid; grid-template-columns: minmax(0, 1fr) 21rem; gap: 2rem; align-items: start }
 @media (width < 60rem) { .beside { grid-template-columns: minmax(0, 1fr) } }
 
+.shell > header nav .badge { padding-inline: 0.4rem; background: color-mix(in srgb, var(--reopened) 15%, var(--background)); color: var(--reopened) }
 .account { height: auto; text-align: start; line-height: 1.2 }
 .account small { display: block; color: var(--muted-foreground); font-weight: 400 }
-
-.porch { max-width: 28rem; padding-top: 10vh }
-.porch > .brand { display: flex; gap: 0.6rem; align-items: center; font-size: 1.5rem; font-weight: 650; color: var(--primary-text) }
 
 .sign-in { width: 100% }
 .signed-out { visibility: hidden }

@@ -72,6 +72,18 @@ test "signing in takes the right password, which its owner can change" with scen
   })
 }
 
+test "someone joins through the form, is asked to wait, and signs out" with scenarios, test_tabs {
+  play(() => {
+    tab = open_tab("/")
+    expect tab.is_visible("Room Left to Design")
+    join_by_form(tab, "ann")
+    expect tab.is_visible("You're nearly in")
+    tab.click("Your menu")
+    tab.click("Sign out")
+    expect tab.is_visible("Sign in")
+  })
+}
+
 test "nobody joins without the code that was mailed to their address" with scenarios {
   play(() => {
     since = checkpoint()

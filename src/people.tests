@@ -50,10 +50,11 @@ test "someone who joins sees nothing until a lead lets them in" with scenarios, 
     expect tab.is_visible("You're nearly in")
 
     office = signed_in("lead").open_tab("/people")
+    expect office.is_visible("1 waiting")
     office.click("Change ann@example.com")
     office.click(role(:menuitemradio, "Observer"))
     expect becomes_true(15s, () => tab.is_visible(role(:heading, "Dimensions")))
-    expect not tab.is_visible("Team")
+    expect not tab.is_visible("Team") and not office.is_visible("1 waiting")
   })
 }
 

@@ -1,4 +1,4 @@
-// One dimension: where it stands, and everyone's limits and their reasons.
+// One dimension: where it stands, everyone's limits, the viewer's form, and its history.
 import icons { Icon }
 import ../../share/ranges { Range }
 import ../../src/account

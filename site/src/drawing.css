@@ -2,7 +2,7 @@
 .drawing h2 { margin: 0 }
 .drawing h2 span { font-weight: 400 }
 
-.lane { display: grid; grid-template-columns: 9.5rem minmax(0, 1fr); min-height: 3.5rem }
+.lane { display: grid; grid-template-columns: 8rem minmax(0, 1fr); min-height: 3.5rem }
 .label { align-self: center; display: grid; line-height: 1.25 }
 .label strong { color: var(--ink); font-weight: 600 }
 .label small { color: var(--muted-foreground); overflow: hidden; text-overflow: ellipsis; white-space: nowrap }
@@ -42,11 +42,13 @@
 .step .bar, .unsaved .bar { height: 0.625rem }
 .step.last { --ink: var(--foreground); color: var(--foreground) }
 .step.reopened { --ink: var(--reopened) }
+.step.reopened .bar:not(.single) { outline: 1.5px solid var(--ink); outline-offset: -1.5px; background: repeating-linear-gradient(135deg, var(--ink) 0 2px, var(--card) 2px 5px) }
 .unsaved { --ink: var(--primary-text) }
 .unsaved .bar { outline: 2px dashed var(--ink); outline-offset: -2px; height: 0.875rem; background: var(--card) }
 
 /* One value is a diamond, whose middle is at that value. */
 .bar.single::before { content: ""; position: absolute; top: 50%; left: 0; width: 0.75rem; height: 0.75rem; translate: -50% -50%; rotate: 45deg; background: var(--ink) }
+.bar.single:is(.cut-low, .cut-high)::before { opacity: 0.25 }
 .bar.single .high { left: 0.75rem }
 
 .thumbnail { position: relative; display: grid; gap: 4px; width: 12rem; max-width: 100%; padding-block: 5px; pointer-events: none }

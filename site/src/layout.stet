@@ -6,6 +6,7 @@ import widgets/dialog
 import widgets/menus
 import widgets/toasts
 import ../../src/account { Me }
+import ../../src/people
 import ./sign_in { SignInAgain }
 
 // Goes around every screen.
@@ -32,7 +33,7 @@ pub view Shell(children: view()) in Layout {
 
   <div class="shell">
     <header>
-      <a class="brand" href="/"><Brand/></a>
+      <a class="brand" href="/"><Icon name={icons.plane_landing}/>"Room Left to Design"</a>
       <nav>
         <a href="/" aria-current={if @section == "dimensions" { "page" }}>
           <Icon name={icons.ruler}/>
@@ -42,6 +43,7 @@ pub view Shell(children: view()) in Layout {
           <a href="/people" aria-current={if @section == "people" { "page" }}>
             <Icon name={icons.users}/>
             "Team"
+            <WaitingCount/>
           </a>
         }
       </nav>
@@ -49,6 +51,13 @@ pub view Shell(children: view()) in Layout {
     </header>
     children()
   </div>
+}
+
+view WaitingCount() {
+  live everyone = Server.people.list()
+  live count = @everyone?.count(it => it.role is :waiting and not it.is_disabled) else 0
+
+  if @count > 0 { <span class="badge warning">"{@count} waiting"</span> }
 }
 
 view AccountMenu(me: Me) {
@@ -62,19 +71,6 @@ view AccountMenu(me: Me) {
       <menus.MenuItem on.click={Server.sign_out("/")}>"Sign out"</menus.MenuItem>
     </menus.Menu>
   </div>
-}
-
-// Goes around the screens that a visitor sees.
-pub view Porch(children: view()) in Layout {
-  <main class="flow narrow porch">
-    <p class="brand"><Brand/></p>
-    children()
-  </main>
-}
-
-view Brand() {
-  <Icon name={icons.plane_landing}/>
-  "Room Left to Design"
 }
 
 // An input and its label. If what's typed is refused, Stet puts the reason after the label, inside

@@ -3,10 +3,10 @@ import calls
 import editing { Draft }
 import widgets/dialog
 import widgets/toasts
-import ../../share/ranges { Range, number, quantity }
+import ../../share/ranges { Range, quantity }
 import ../../src/limits { Position }
 import ../../src/summary { Summary }
-import ./findings { overlap_of, standing_range, who }
+import ./findings { standing_range, who }
 import ./range_fields { RangeFields }
 
 // `unsaved` is kept at the range that's typed, while that differs from the saved one.
@@ -25,7 +25,7 @@ pub view LimitsForm(dimension: Summary, edit unsaved: Range?) {
   action withdraw() {
     skip if running
 
-    detail = "The lead will then be able to agree values outside them."
+    detail = "They'll no longer count, though the history will still show them."
     if await dialog.confirm(
       "Withdraw your limits?",
       detail: detail,
@@ -70,7 +70,7 @@ pub view LimitsForm(dimension: Summary, edit unsaved: Range?) {
 
 view Consequences(dimension: Summary, range: Range) {
   live others = dimension.limits.filter(it => not it.is_mine)
-  live conflicts = ranges.conflicts([range] + @others.map(it => it.range))
+  live typed_first: List<Range> = [range] + @others.map(it => it.range)
 
   <div class="consequences" role="status">
     if standing_range(dimension) is some(agreed) and not range.holds(agreed) {
@@ -78,8 +78,7 @@ view Consequences(dimension: Summary, range: Range) {
         "Saving reopens this dimension, since the agreed {agreed.in_words(dimension.unit)} isn't inside these limits."
       </p>
     }
-    // The typed range is at position 0.
-    for i, conflict in @conflicts key i {
+    for i, conflict in ranges.conflicts(@typed_first) key i {
       if min(conflict.below, conflict.above) == 0 {
         other = @others[max(conflict.below, conflict.above) - 1]
         <p class="alert danger">
@@ -87,8 +86,7 @@ view Consequences(dimension: Summary, range: Range) {
         </p>
       }
     }
-    if not @others.is_empty()
-        and ranges.overlap([range] + @others.map(it => it.range)) is some(shared) {
+    if not @others.is_empty() and ranges.overlap(@typed_first) is some(shared) {
       <p class="muted">"The overlap would be {shared.in_words(dimension.unit)}."</p>
     }
   </div>

@@ -46,7 +46,9 @@ view PersonRow(person: Person) {
     if person.may_change {
       <PersonMenu person={person}/>
     } else {
-      <span class="muted">"{person.role.title} (you)"</span>
+      <button disabled title="Nobody can change their own role.">
+        "{person.role.title} (you)"
+      </button>
     }
   </li>
 }
