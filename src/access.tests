@@ -1,17 +1,25 @@
 import server/access_test { Customer }
+import server/request_search
 import server/scenarios { anonymous }
 import server/two_worlds
 import ./account { joined, signed_in }
 import ./dimensions { Details }
 import ./main { play }
 import ./people { invited }
-import ./team { set_limits }
+import ./team { narrowing, position, set_limits, setting }
+import ./history
 
 // The whole team works on the same data, so this tests what each role is refused. It finds each
 // export by itself.
 test "each role is refused what isn't theirs" with scenarios {
   set_time_limit(5m)
   access_test.run(play, set_up_team, [:shared("/*")])
+}
+
+// A request that breaks a rule or panics means that a mutation is missing a refusal.
+test "no request breaks a rule" (seed: request_search.Seed) with scenarios {
+  set_time_limit(5m)
+  request_search.run(play, seed, set_up_team)
 }
 
 // These play a scene twice, changing only a secret, and fail if any route then sends an outsider
@@ -66,6 +74,10 @@ fn set_up_team(name: Str) -> Customer {
   lead.send(Server.people.set_disabled(leaver_id, true))
   id = lead.send(Server.dimensions.add(details_for(name), "mm"))
   set_limits(specialist, id, 1, 9)
+  lead.send(narrowing(lead, id, 2, 8))
+  _ = specialist.send(setting(specialist, id, position(3, 9, "{name} needs more")))
+  lead.send(narrowing(lead, id, 3, 7))
+  specialist.send(Server.history.comment(id, "{name} agrees"))
   Customer {
     people: [copy specialist],
     staff: [copy lead],
