@@ -1,12 +1,14 @@
 // Reads back the first screen.
+import calls { Seen }
 import test_tabs { BrowserTab, css }
 import server/scenarios
 import ./account { signed_in }
 import ./dimensions
+import ./limits
 import ./main { play }
 import ./people { invited }
 import ./sample { sample_design }
-import ./team { gather, set_limits }
+import ./team { gather, look, set_limits }
 
 with scenarios, test_tabs
 
@@ -71,7 +73,32 @@ test "the counts leave out what's archived, and don't take a reopened value as s
     tab = team.sam.open_tab("/")
     expect tab.is_visible("2 of 3 settled") and tab.is_visible("1 archived")
     expect tab.texts(css(".progress li")) == ["2 settled", "1 reopened"]
+    expect tab.attribute(css(".is-settled"), "style") == "flex-grow: 2;"
     expect tab.texts(css(".row-link")) == ["A", "C", "D"]
+  })
+}
+
+test "of several conflicts, a row has the widest" {
+  play(() => {
+    team = gather()
+    id = team.add_with_limits("Axle")
+    set_limits(team.bea, id, 460, 500)
+    tab = team.sam.open_tab("/")
+    expect tab.texts(css(".board small, .board .room"))
+      == ["Tom (Stowage) conflicts with Bea (Brakes)", "gap of 30 mm"]
+    expect turns(tab) == ["Axle", "Close a gap of 10 mm with Bea"]
+  })
+}
+
+test "a reopened dimension isn't the lead's turn while a discipline is unheard" {
+  play(() => {
+    team = gather()
+    id = team.add_with_limits("Axle")
+    team.narrow(id, 412, 412)
+    set_limits(team.bea, id, 415, 500)
+    team.tom.send(Server.limits.withdraw(id, Seen.of(look(team.tom, id).my_position)))
+    expect turns(team.lead.open_tab("/")).is_empty()
+    expect turns(team.tom.open_tab("/")) == ["Axle", "State your limits"]
   })
 }
 

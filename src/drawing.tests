@@ -4,6 +4,7 @@ import server/scenarios { becomes_true }
 import ./main { play }
 import ./people { invited }
 import ./team { gather, set_limits }
+import ../share/ranges
 
 with scenarios, test_tabs
 
@@ -98,5 +99,35 @@ test "an open screen shows a reopening, and whose limits caused it" {
       15s,
       () => tab.has_text(css(".verdict"), "420 mm is inside everyone's limits now"),
     )
+  })
+}
+
+test "the last six steps are drawn, and the agreed range runs through every lane" {
+  play(() => {
+    team = gather()
+    id = team.add("Axle")
+    for specialist in [copy team.sam, copy team.bea, copy team.tom] {
+      set_limits(specialist, id, 400, 500)
+    }
+
+    for step in 1..=8 { team.narrow(id, ranges.Value(415 + step), 450) }
+    tab = team.sam.open_tab("/dimensions/{id}")
+    expect tab.texts(css(".step .low")) == ["418", "419", "420", "421", "422", "423"]
+    expect place(tab, ".brakes .band.agreed") == "left: 25%; width: 25%;"
+  })
+}
+
+test "the banner names whoever reopened it last, and not who changed their limits since" {
+  play(() => {
+    team = gather()
+    id = team.add_with_limits("Axle")
+    team.narrow(id, 412, 412)
+    set_limits(team.bea, id, 415, 500)
+    team.narrow(id, 428, 428)
+    set_limits(team.tom, id, 380, 425)
+    set_limits(team.sam, id, 400, 426)
+    tab = team.lead.open_tab("/dimensions/{id}")
+    expect tab.is_visible("Reopened by new limits from Tom")
+    expect tab.has_text(css(".verdict"), "the limits of Sam (Structures) and Tom (Stowage).")
   })
 }

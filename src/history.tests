@@ -30,6 +30,17 @@ test "the history has each change to this dimension, in order, and who made it" 
   })
 }
 
+test "limits that still hold the agreed range aren't recorded as reopening it" {
+  play(() => {
+    team = gather()
+    id = team.add_with_limits("Axle")
+    team.narrow(id, 420, 420)
+    set_limits(team.bea, id, 420, 500)
+    expect team.sam.send(Server.history.of(id)).last()?.event
+      is some(:stated(Statement { reopened: none, .. }))
+  })
+}
+
 test "an observer can't comment, and nobody can on a dimension that doesn't exist" {
   play(() => {
     team = gather()
