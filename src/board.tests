@@ -73,7 +73,7 @@ test "the counts leave out what's archived, and don't take a reopened value as s
     tab = team.sam.open_tab("/")
     expect tab.is_visible("2 of 3 settled") and tab.is_visible("1 archived")
     expect tab.texts(css(".progress li")) == ["2 settled", "1 reopened"]
-    expect tab.attribute(css(".is-settled"), "style") == "flex-grow: 2;"
+    expect tab.attribute(css(".is-settled"), "style") == "--count: 2;"
     expect tab.texts(css(".row-link")) == ["A", "C", "D"]
   })
 }

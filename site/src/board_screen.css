@@ -1,5 +1,5 @@
 .progress { display: flex; flex-wrap: wrap; gap: 0.75rem 0.25rem; margin: 0; padding: 0; list-style: none }
-.progress > li { flex-basis: 0; color: var(--muted-foreground); white-space: nowrap }
+.progress > li { flex: var(--count) 1 0; color: var(--muted-foreground); white-space: nowrap }
 .progress > li::after { content: ""; padding-inline-end: 0.75rem }
 .progress > li::before { content: ""; display: block; height: 0.625rem; margin-bottom: 0.35rem; border-radius: 3px; background: var(--part) }
 .progress b { color: var(--foreground) }

@@ -68,7 +68,7 @@ view Progress(active: [Summary]) {
     for status in Status.all.reversed() {
       count = active.count(it => it.status == status)
       if count > 0 {
-        <li class="is-{status.name}" style.flex-grow={count}>
+        <li class="is-{status.name}" style.--count={count}>
           <b>{count}</b> " {status.title.lower_ascii()}"
         </li>
       }
