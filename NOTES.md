@@ -40,5 +40,7 @@ A specialist is in structures, brakes or stowage. Each person has one role, and 
 - Two dimensions that aren't archived can't have the same name, whatever its case.
 - If a specialist moves to another discipline, their limits count for the old one until they next change them.
 - The spreadsheet leaves out archived dimensions, and an agreed range that has been reopened.
-- Withdrawing limits never reopens a dimension, but the next step waits if that leaves a discipline unheard.
+- Withdrawing limits, or asking another discipline, never reopens a dimension. But the next step waits if that leaves a discipline unheard.
+- The drawing has the last six steps. The history has them all.
+- People can change their own names, and the history then shows the new one.
 - A step is refused if the agreed range has changed or been reopened since the lead saw it.
