@@ -34,10 +34,19 @@ fn broken_in_state(
   start: Dimension,
   change: fn(edit State, edit saved_state.Tx),
 ) -> Text {
+  var tx = saved_state.fake_tx(author.id, Moment.epoch(), author.role.rank)
+  broken_in_tx(edit tx, start, change)
+}
+
+fn broken_in_tx(
+  edit tx: saved_state.Tx,
+  start: Dimension,
+  change: fn(edit State, edit saved_state.Tx),
+) -> Text {
   var before = State {}
   before.dimensions.put("1", Private(team_id, start))
   before.history.put(("1", "0"), entry_by("lead"))
-  var after = copy before, tx = saved_state.fake_tx(author.id, Moment.epoch(), author.role.rank)
+  var after = copy before
   change(edit after, edit tx)
   saved_state.run_rules(before, after, edit tx)
   "{tx.broken_rule?.text() else ""}"
@@ -61,6 +70,9 @@ test "only a lead adds a dimension, it starts blank, and it's never deleted" {
     .contains("starts blank")
   expect broken_in_state(lead, axle(), (db, tx) => db.save(edit tx, "2", axle(), :added))
     .contains("starts blank")
+  already_agreed = Dimension { ..blank(), agreement: agreed(410, 430).agreement }
+  expect broken_in_state(lead, axle(), (db, tx) => db.save(edit tx, "2", already_agreed, :added))
+    .contains("starts blank")
   expect broken_in_state(lead, axle(), (db, _) => db.dimensions.remove("1"))
     .contains("never deleted")
   expect broken_in_state(lead, axle(), (db, _) => db.dimensions.put("1", Private("mal", axle())))
@@ -70,6 +82,7 @@ test "only a lead adds a dimension, it starts blank, and it's never deleted" {
 test "only a lead edits a dimension, and nobody changes its unit" {
   expect broken(lead, axle(), it => { it.details.name = "Strut" }) == ""
   expect broken(sam, axle(), it => { it.details.name = "Strut" }).contains("only a lead edits")
+  expect broken(sam, axle(), it => { it.details.asked = [:brakes] }).contains("only a lead edits")
   expect broken(lead, axle(), it => { it.unit = "in" }).contains("unit")
 }
 
@@ -78,6 +91,8 @@ test "only a lead archives a dimension, which then doesn't change" {
   expect broken(lead, archived, it => { it.is_archived = false }) == ""
   expect broken(sam, axle(), it => { it.is_archived = true }).contains("or archives")
   expect broken(sam, archived, it => it.remove_limits("sam")).contains("an archived")
+  expect broken(lead, archived, it => { it.details.name = "Strut" }).contains("an archived")
+  expect broken(lead, archived, it => { _ = it.agree(between(420, 420)) }).contains("an archived")
 }
 
 test "only a specialist sets their own limits" {
@@ -92,11 +107,60 @@ test "only a specialist removes their own limits" {
   expect broken(sam, axle(), it => it.remove_limits("sam")) == ""
   expect broken(each(lead, bea), axle(), it => it.remove_limits("sam")).contains("removes their")
 
-  // Ben is in brakes too, but nothing says that Bea has left. handover.tests has her leave.
+  // Otherwise a specialist who became a lead could clear their own limits out of the way.
+  former = Author { id: "sam", role: each(:observer, :lead) }
+  expect broken(former, axle(), it => it.remove_limits("sam")).contains("removes their")
+
+  // Ben is in brakes too, but Bea has no account, so nothing says that she has left.
   var with_ben = axle()
   with_ben.limits["ben"] = limits(:brakes, 0, 900)
   ben = Author { id: "ben", role: :brakes }
   expect broken(ben, with_ben, it => it.remove_limits("bea")).contains("removes their")
+}
+
+// Returns the rule that stops Ben from removing a brakes specialist's limits. Her account now has
+// `her_role`, and Ben has limits of his own if there's a discipline in `his_limits`.
+fn broken_by_handover(
+  her_role: Role,
+  is_disabled: Bool,
+  his_role: Role,
+  his_limits: Discipline?,
+) -> Text {
+  var tx = saved_state.fake_tx("ben", Moment.epoch(), his_role.rank)
+  her = members.add_account(edit tx, "bea@example.com", members.no_password(), database)
+  members.set_role(edit tx, her.id, her_role.rank, members.allowed_by_app(), database)
+  if is_disabled {
+    members.disable(edit tx, her.id, members.allowed_by_app(), database)
+  }
+
+  var start = blank()
+  if his_limits is some(discipline) { start.limits["ben"] = limits(discipline, 0, 900) }
+  changed = copy start
+  start.limits[her.id] = limits(:brakes, 410, 500)
+  broken_in_tx(edit tx, start, (db, bens_tx) => {
+    db.save(edit bens_tx, "1", changed, :replaced("Bea", between(410, 500)))
+  })
+}
+
+test "a successor may remove the limits of someone who is disabled or has another role" {
+  expect broken_by_handover(:brakes, true, :brakes, :brakes) == ""
+  other_role = each<Role>(:waiting, :observer, :structures, :stowage, :lead)
+  expect broken_by_handover(other_role, each(false, true), :brakes, :brakes) == ""
+}
+
+test "nobody is the successor of someone who hasn't left" {
+  expect broken_by_handover(:brakes, false, :brakes, :brakes).contains("removes their")
+}
+
+// Ben's own limits are from when he was in brakes.
+test "a successor has to be in the leaver's discipline" {
+  his_role = each<Role>(:waiting, :observer, :structures, :stowage, :lead)
+  expect broken_by_handover(:brakes, true, his_role, :brakes).contains("removes their")
+}
+
+test "a successor has to have limits of their own, for that discipline" {
+  his_limits = each<Discipline?>(none, :stowage)
+  expect broken_by_handover(:brakes, true, :brakes, his_limits).contains("removes their")
 }
 
 fn between(low: Value, high: Value) -> Range { Range { low, high } }
@@ -122,6 +186,9 @@ test "a range is agreed only inside everyone's limits" {
 
 test "a range is agreed only once each discipline is heard" {
   expect broken(lead, blank(), it => { _ = it.agree(between(1, 2)) }).contains("is heard")
+  var two_heard = axle()
+  two_heard.remove_limits(each("sam", "bea", "tom"))
+  expect broken(lead, two_heard, it => { _ = it.agree(between(420, 420)) }).contains("is heard")
 }
 
 test "each step is narrower, unless it's reopened" {
@@ -143,6 +210,13 @@ test "limits that exclude an agreed value reopen it" {
   tighter = limits(:structures, 416, 450)
   expect broken(sam, agreed(415, 425), it => it.set_limits("sam", tighter)) == ""
   expect broken(sam, agreed(415, 425), it => { it.limits["sam"] = tighter }).contains("reopen it")
+}
+
+test "a specialist who reopens a range can't agree another as they do so" {
+  expect broken(sam, agreed(415, 425), it => {
+    it.set_limits("sam", limits(:structures, 416, 450))
+    _ = it.agree(between(416, 425))
+  }).contains("only a lead agrees")
 }
 
 // Another rule always stops such a change first, so this calls the rule itself.
