@@ -22,4 +22,6 @@ pub type Event =
   | reopened(Reason)
   | commented(Comment)
 
-pub data Entry { author_id: Text, at: Moment, event: Event }
+// `leaver_id` says whose limits were replaced. The oldest such entries have only the name that the
+// leaver had then.
+pub data Entry { author_id: Text, at: Moment, event: Event, leaver_id: Text? = none }

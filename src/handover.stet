@@ -41,7 +41,7 @@ export mutation replace(edit db: State, edit tx: Tx, id: Text, leaver_id: Text, 
   if successor.refusal_to_replace(saved, limits) is some(reason) { fail calls.forbidden(reason) }
   seen.check_unchanged(limits.position.range)
   saved.remove_limits(leaver_id)
-  db.save(edit tx, id, saved, :replaced(name, limits.position.range))
+  db.save(edit tx, id, saved, :replaced(name, limits.position.range), leaver_id: leaver_id)
 }
 
 fn has_left(accounts: Members, specialist_id: Str, limits: Limits) -> Bool {

@@ -1,6 +1,7 @@
-import calls { ExportCall }
+import calls { Edit, ExportCall }
 import test_tabs { css }
 import server/scenarios
+import ./account { signed_in }
 import ./main { play }
 import ./people { id_of, invited }
 import ./team { Team, gather, limits_on, set_limits }
@@ -57,5 +58,18 @@ test "a successor replaces a leaver's limits, and the history says so" with test
     tab.click("Replace")
     expect limits_on(ben, id) == ["Sam 400 to 450 mm", "Ben 402 to 500 mm", "Tom 380 to 430 mm"]
     expect tab.texts(css(".deed"))[0] == "Ben replaced Bea's limits of 410 to 500 mm with their own"
+  })
+}
+
+test "the history follows a leaver's change of name" with test_tabs {
+  play(() => {
+    team = gather()
+    (id, (ben, _)) = (team.add_with_limits("Axle"), invited("Ben", :brakes))
+    team.lead.send(Server.people.set_role(id_of(team.lead, "Bea"), :observer))
+    set_limits(ben, id, 402, 500)
+    ben.send(replacing_bea(team, id))
+    _ = signed_in("Bea").send(Server.account.rename(Edit.of("Bea", "Beatrix")))
+    expect ben.open_tab("/dimensions/{id}").texts(css(".deed"))[0]
+      == "Ben replaced Beatrix's limits of 410 to 500 mm with their own"
   })
 }

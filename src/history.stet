@@ -2,7 +2,7 @@
 import server/backend { Tx, User }
 import ./access
 import ./account
-import ./event { Comment, Event }
+import ./event { Comment, Entry, Event }
 import ./state { State }
 
 pub data NamedEntry { key id: Text, author: Text, at: Moment, event: Event }
@@ -13,8 +13,16 @@ export query of(user: User, db: State, id: Text) -> List<NamedEntry> {
     id: entry_id,
     author: account.name_of(db, entry.author_id),
     at: entry.at,
-    event: entry.event,
+    event: with_current_name(db, entry),
   })
+}
+
+fn with_current_name(db: State, entry: Entry) -> Event {
+  if entry.event is :replaced(_, range) and entry.leaver_id is some(leaver_id) {
+    return :replaced(account.name_of(db, leaver_id), range)
+  }
+
+  entry.event
 }
 
 export mutation comment(edit db: State, edit tx: Tx, id: Text, text: Comment) {

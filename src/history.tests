@@ -50,6 +50,11 @@ test "an observer can't comment, and nobody can on a dimension that doesn't exis
   })
 }
 
+test "an entry from before leavers' ids were saved keeps the name that it has" {
+  event: Event = :replaced("Bea", position(410, 500).range)
+  expect with_current_name(State {}, Entry { author_id: "ben", at: Moment.epoch(), event }) == event
+}
+
 // ## Through the page
 
 test "the timeline tells the story, newest first" with test_tabs {

@@ -32,13 +32,20 @@ pub fn State.save(
   id: Str,
   take changed: Dimension,
   take event: Event,
+  take leaver_id: Text? = none,
 ) {
   @dimensions.put(id, Private(team_id, changed))
-  @record(edit tx, id, event)
+  @record(edit tx, id, event, leaver_id: leaver_id)
 }
 
-pub fn State.record(edit self, edit tx: saved_state.Tx, id: Str, take event: Event) {
-  entry = Entry { author_id: tx.user_id, at: tx.now, event }
+pub fn State.record(
+  edit self,
+  edit tx: saved_state.Tx,
+  id: Str,
+  take event: Event,
+  take leaver_id: Text? = none,
+) {
+  entry = Entry { author_id: tx.user_id, at: tx.now, event, leaver_id }
   @history.insert((id, tx.new_id()), Private(team_id, entry))
 }
 

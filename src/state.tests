@@ -138,7 +138,7 @@ fn broken_by_handover(
   changed = copy start
   start.limits[her.id] = limits(:brakes, 410, 500)
   broken_in_tx(edit tx, start, (db, bens_tx) => {
-    db.save(edit bens_tx, "1", changed, :replaced("Bea", between(410, 500)))
+    db.save(edit bens_tx, "1", changed, :replaced("Bea", between(410, 500)), leaver_id: her.id)
   })
 }
 
