@@ -4,7 +4,8 @@ import server/members { Member, Members }
 import ../share/disciplines { Discipline }
 import ../share/ranges { Range }
 import ../share/roles { Role }
-import ./dimension { Agreement, Dimension }
+import ./dimension { Agreement, Dimension, Limits }
+import ./event { Entry }
 
 pub data Author { id: Text, role: Role }
 pub data Change { before: Dimension, after: Dimension, author: Author }
@@ -105,6 +106,67 @@ fn Change.new_limits_hold(self, agreed: Range) -> Bool {
     @before.limits.get(id) == limits or is_inside(agreed, limits.position.range)
   }
 }
+
+// ## The history
+
+// Whether `entry` tells all that was done to a dimension, and nothing that wasn't.
+pub fn describes(entry: Entry, before: Dimension?, after: Dimension?) -> Bool {
+  now = after else return false
+  was = before else return entry.event is :added
+  replayed(was, entry) == now and (now != was or entry.event is :commented(_))
+}
+
+// What `entry` says became of a dimension, or none if it's wrong about how that was.
+fn replayed(was: Dimension, entry: Entry) -> Dimension? {
+  var now = copy was
+  match entry.event {
+    :added => return none
+    :edited(details) => now.details = details
+    :archived => now.is_archived = true
+    :restored => now.is_archived = false
+    :stated(statement) => {
+      if range_of(was, entry.author_id) != statement.earlier { return none }
+      now.limits[entry.author_id] = Limits {
+        discipline: statement.discipline,
+        position: statement.position,
+        stated_at: entry.at,
+      }
+
+      if statement.reopened is some(range) {
+        last = try was.agreement
+        if last.is_reopened or last.range != range { return none }
+        now.agreement = reopened(last)
+      }
+    }
+    :withdrew(range) => {
+      if range_of(was, entry.author_id) != range { return none }
+      _ = now.limits.swap_remove(entry.author_id)
+    }
+    :replaced(_, range) => {
+      leaver_id = try entry.leaver_id
+      if range_of(was, leaver_id) != range { return none }
+      _ = now.limits.swap_remove(leaver_id)
+    }
+    :agreed(step, range) => {
+      if step - 1 != (was.agreement?.step else 0) { return none }
+      now.agreement = Agreement { range, step }
+    }
+    :reopened(_) => now.agreement = reopened(try was.agreement)
+    :commented(_) => {}
+  }
+
+  now
+}
+
+pub fn may_comment(author: Author, saved: Dimension?) -> Bool {
+  saved?.is_archived == false and (author.role is :lead or author.role.discipline is not none)
+}
+
+fn range_of(saved: Dimension, specialist_id: Str) -> Range? {
+  saved.limits.get(specialist_id)?.position.range
+}
+
+// ## Helpers
 
 fn reopened(agreed: Agreement) -> Agreement { Agreement { ..agreed, is_reopened: true } }
 

@@ -150,18 +150,41 @@ pub State is saved_state.Stored {
     proved require kept_sound
 
     is_recorded = dimensions.all_changes(before.dimensions, (id, _, _) => {
-      history.count_under(id) > before.history.count_under(id)
+      history.count_under(id) == before.history.count_under(id) + 1
     })
 
-    kept_record = tx.keeps_rule("every change is in the history", is_recorded)
+    kept_record = tx.keeps_rule("every change is in the history, once", is_recorded)
     proved require kept_record
 
     is_signed = history.all_changes(before.history, (_, was, now) => {
-      was is none and opened(now, reader)?.author_id == tx.user_id
+      entry = opened(now, reader) else return false
+      was is none and entry.author_id == tx.user_id and entry.at == tx.now
     })
 
-    kept_history = tx.keeps_rule("the history is only added to, in one's own name", is_signed)
+    kept_history =
+      tx.keeps_rule("the history is only added to, now and in one's own name", is_signed)
     proved require kept_history
+
+    is_true = history.all_changes(before.history, (key, _, now) => {
+      entry = opened(now, reader) else return false
+      rules.describes(
+        entry,
+        opened(before.dimensions.get(key.0), reader),
+        opened(dimensions.get(key.0), reader),
+      )
+    })
+
+    kept_truth = tx.keeps_rule("an entry says just what was done", is_true)
+    proved require kept_truth
+
+    is_allowed = history.all_changes(before.history, (key, _, now) => {
+      opened(now, reader)?.event is not some(:commented(_))
+        or rules.may_comment(author, opened(dimensions.get(key.0), reader))
+    })
+
+    kept_comments =
+      tx.keeps_rule("only a specialist or a lead comments, unless it's archived", is_allowed)
+    proved require kept_comments
   }
 }
 

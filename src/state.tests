@@ -2,7 +2,8 @@
 // would notice if a rule were weakened or removed.
 import ../share/disciplines { Discipline }
 import ../share/ranges { Range, Value }
-import ./dimension { Limits }
+import ./dimension { Agreement, Limits }
+import ./event { Statement }
 import ./team { details_of, position }
 
 const lead = Author { id: "lead", role: :lead }
@@ -24,8 +25,8 @@ fn axle() -> Dimension {
   sample
 }
 
-fn entry_by(author_id: Str) -> Private<Entry> {
-  Private(team_id, Entry { author_id, at: Moment.epoch(), event: :added })
+fn entry_by(author_id: Str, at: Moment = Moment.epoch()) -> Private<Entry> {
+  Private(team_id, Entry { author_id, at, event: :commented("Why?") })
 }
 
 // Returns the rule that stops this change to a State that has `start`, or "" if none does.
@@ -52,11 +53,27 @@ fn broken_in_tx(
   "{tx.broken_rule?.text() else ""}"
 }
 
-// The same for a change to that dimension.
-fn broken(author: Author, start: Dimension, change: fn(edit Dimension)) -> Text {
+// The same for a change to that dimension. The history's rules come last, so only a change that the
+// others allow needs the right `event`.
+fn broken(
+  author: Author,
+  start: Dimension,
+  change: fn(edit Dimension),
+  event: Event = :added,
+) -> Text {
   var changed = copy start
   change(edit changed)
-  broken_in_state(author, start, (db, tx) => db.save(edit tx, "1", changed, :added))
+  broken_in_state(author, start, (db, tx) => db.save(edit tx, "1", changed, event))
+}
+
+// Sam's limits were 400 to 450.
+fn sam_states(low: Value, high: Value, reopening: Range? = none) -> Statement {
+  Statement {
+    discipline: :structures,
+    position: position(low, high),
+    earlier: between(400, 450),
+    reopened: reopening,
+  }
 }
 
 test "only a lead can set someone else's name" {
@@ -80,7 +97,9 @@ test "only a lead adds a dimension, it starts blank, and it's never deleted" {
 }
 
 test "only a lead edits a dimension, and nobody changes its unit" {
-  expect broken(lead, axle(), it => { it.details.name = "Strut" }) == ""
+  expect broken(lead, axle(), it => { it.details.name = "Strut" }, event: :edited(
+    details_of("Strut")
+  )) == ""
   expect broken(sam, axle(), it => { it.details.name = "Strut" }).contains("only a lead edits")
   expect broken(sam, axle(), it => { it.details.asked = [:brakes] }).contains("only a lead edits")
   expect broken(lead, axle(), it => { it.unit = "in" }).contains("unit")
@@ -88,7 +107,7 @@ test "only a lead edits a dimension, and nobody changes its unit" {
 
 test "only a lead archives a dimension, which then doesn't change" {
   archived = Dimension { ..axle(), is_archived: true }
-  expect broken(lead, archived, it => { it.is_archived = false }) == ""
+  expect broken(lead, archived, it => { it.is_archived = false }, event: :restored) == ""
   expect broken(sam, axle(), it => { it.is_archived = true }).contains("or archives")
   expect broken(sam, archived, it => it.remove_limits("sam")).contains("an archived")
   expect broken(lead, archived, it => { it.details.name = "Strut" }).contains("an archived")
@@ -97,14 +116,16 @@ test "only a lead archives a dimension, which then doesn't change" {
 
 test "only a specialist sets their own limits" {
   wider = limits(:structures, 0, 900)
-  expect broken(sam, axle(), it => { it.limits["sam"] = wider }) == ""
+  expect broken(sam, axle(), it => { it.limits["sam"] = wider }, event: :stated(sam_states(0, 900)))
+    == ""
   expect broken(each(lead, bea), axle(), it => { it.limits[each("sam", "lead", "bea")] = wider })
     .contains("sets their")
   expect broken(sam, axle(), it => { it.limits["sue"] = wider }).contains("sets their")
 }
 
 test "only a specialist removes their own limits" {
-  expect broken(sam, axle(), it => it.remove_limits("sam")) == ""
+  expect broken(sam, axle(), it => it.remove_limits("sam"), event: :withdrew(between(400, 450)))
+    == ""
   expect broken(each(lead, bea), axle(), it => it.remove_limits("sam")).contains("removes their")
 
   // Otherwise a specialist who became a lead could clear their own limits out of the way.
@@ -177,9 +198,14 @@ fn reopened(low: Value, high: Value) -> Dimension {
   sample
 }
 
+fn broken_by_step(start: Dimension, range: Range) -> Text {
+  step = if start.agreement is none { 1 } else { 2 }
+  broken(lead, start, it => { _ = it.agree(range) }, event: :agreed(step, range))
+}
+
 test "a range is agreed only inside everyone's limits" {
   start = each(axle(), reopened(405, 431))
-  expect broken(lead, start, it => { _ = it.agree(between(410, 430)) }) == ""
+  expect broken_by_step(start, between(410, 430)) == ""
   expect broken(lead, start, it => { _ = it.agree(each(between(409, 430), between(405, 431))) })
     .contains("inside everyone's")
 }
@@ -193,10 +219,10 @@ test "a range is agreed only once each discipline is heard" {
 
 test "each step is narrower, unless it's reopened" {
   not_narrower = each(between(415, 425), between(414, 420), between(410, 430))
-  expect broken(lead, agreed(415, 425), it => { _ = it.agree(between(415, 424)) }) == ""
+  expect broken_by_step(agreed(415, 425), between(415, 424)) == ""
   expect broken(lead, agreed(415, 425), it => { _ = it.agree(not_narrower) }).contains("narrower")
   expect broken(lead, agreed(415, 425), it => { it.agreement = none }).contains("narrower")
-  expect broken(lead, reopened(415, 425), it => { _ = it.agree(not_narrower) }) == ""
+  expect broken_by_step(reopened(415, 425), not_narrower) == ""
 }
 
 test "a specialist can't agree a range, end a reopening, or reopen one that they can accept" {
@@ -208,7 +234,8 @@ test "a specialist can't agree a range, end a reopening, or reopen one that they
 
 test "limits that exclude an agreed value reopen it" {
   tighter = limits(:structures, 416, 450)
-  expect broken(sam, agreed(415, 425), it => it.set_limits("sam", tighter)) == ""
+  event: Event = :stated(sam_states(416, 450, reopening: between(415, 425)))
+  expect broken(sam, agreed(415, 425), it => it.set_limits("sam", tighter), event: event) == ""
   expect broken(sam, agreed(415, 425), it => { it.limits["sam"] = tighter }).contains("reopen it")
 }
 
@@ -225,17 +252,120 @@ test "nothing stays agreed that someone can't accept" {
   expect not Change { before: axle(), after: agreed(410, 431), author: lead }.stays_sound()
 }
 
-test "every change is in the history" {
+// ## The history
+
+test "every change is in the history, once" {
   unrecorded = Private(team_id, agreed(410, 430))
   expect broken_in_state(lead, axle(), (db, _) => db.dimensions.put("1", unrecorded))
     .contains("in the history")
+  expect broken_in_state(lead, axle(), (db, tx) => {
+    db.save(edit tx, "1", agreed(410, 430), :agreed(1, between(410, 430)))
+    db.record(edit tx, "1", :agreed(1, between(410, 430)))
+  }).contains("in the history")
 }
 
 test "the history is only added to, in one's own name" {
   expect broken_in_state(sam, axle(), (db, _) => db.history.put(("1", "1"), entry_by("sam"))) == ""
-  expect broken_in_state(sam, axle(), (db, _) => match each(1, 2, 3) {
+  expect broken_in_state(sam, axle(), (db, _) => match each(1, 2, 3, 4) {
     1 => db.history.put(("1", "1"), entry_by("bea"))
     2 => db.history.put(("1", "0"), entry_by("sam"))
+    3 => db.history.put(("1", "1"), entry_by("sam", at: Moment.epoch() + 1s))
     else => db.history.remove(("1", "0"))
   }).contains("only added to")
+}
+
+const untrue = "an entry says just what was done"
+
+test "an entry can't give the wrong step or range" {
+  wrong = each<Event>(
+    :agreed(1, between(416, 420)),
+    :agreed(3, between(416, 420)),
+    :agreed(2, between(416, 421)),
+    :commented("Nothing happened."),
+    :added,
+  )
+  expect broken(lead, agreed(415, 425), it => { _ = it.agree(between(416, 420)) }, event: wrong)
+    == untrue
+}
+
+test "steps are counted one by one, even if the entry and the agreement say otherwise" {
+  skipping = Agreement { range: between(416, 420), step: 3 }
+  event: Event = :agreed(3, skipping.range)
+  expect broken(lead, agreed(415, 425), it => { it.agreement = skipping }, event: event) == untrue
+}
+
+test "an entry can't be wrong about new limits, the earlier ones, or what they reopened" {
+  right = sam_states(416, 450, reopening: between(415, 425))
+  wrong = each(
+    Statement { ..right, discipline: :brakes },
+    Statement { ..right, position: position(417, 450) },
+    Statement { ..right, position: position(416, 450, "Another reason") },
+    Statement { ..right, earlier: none },
+    Statement { ..right, earlier: between(416, 450) },
+    Statement { ..right, reopened: none },
+    Statement { ..right, reopened: between(416, 425) },
+  )
+  tighter = limits(:structures, 416, 450)
+  expect broken(sam, agreed(415, 425), it => it.set_limits("sam", tighter), event: :stated(wrong))
+    == untrue
+}
+
+test "an entry can't blame limits for a reopening that they didn't cause" {
+  event: Event = :stated(sam_states(0, 900, reopening: between(415, 425)))
+  start = each(axle(), agreed(415, 425), reopened(415, 425))
+  wider = limits(:structures, 0, 900)
+  expect broken(sam, start, it => it.set_limits("sam", wider), event: event) == untrue
+}
+
+test "an entry can't be wrong about whose limits were removed, or what they were" {
+  wrong = each<Event>(:withdrew(between(400, 451)), :replaced("Sam", between(400, 450)))
+  expect broken(sam, axle(), it => it.remove_limits("sam"), event: wrong) == untrue
+
+  misquoted = each(("Bea", between(410, 501)), ("Tom", between(380, 430)))
+  var without_bea = axle()
+  without_bea.remove_limits("bea")
+  entry = Entry {
+    author_id: "ben",
+    at: Moment.epoch(),
+    event: :replaced(misquoted.0, misquoted.1),
+    leaver_id: misquoted.0.lower_ascii(),
+  }
+
+  expect not rules.describes(entry, axle(), without_bea)
+}
+
+test "an entry can't leave out part of a change" {
+  expect broken(lead, agreed(415, 425), it => it.reopen(), event: :reopened("Why not?")) == ""
+  event = each<Event>(:reopened("Why not?"), :edited(details_of("Strut")))
+  expect broken(lead, agreed(415, 425), it => {
+    it.reopen()
+    it.details = details_of("Strut")
+  }, event: event) == untrue
+}
+
+test "an entry can't tell of something that didn't happen" {
+  invented = each<Event>(
+    :added,
+    :archived,
+    :restored,
+    :edited(details_of("Axle")),
+    :reopened("Again"),
+    :agreed(2, between(420, 420)),
+  )
+  expect broken_in_state(lead, reopened(415, 425), (db, tx) => db.record(edit tx, "1", invented))
+    == untrue
+  expect broken_in_state(lead, axle(), (db, tx) => db.record(edit tx, "2", :added)) == untrue
+  expect broken_in_state(lead, axle(), (db, tx) => db.save(edit tx, "2", blank(), :restored))
+    == untrue
+}
+
+fn broken_by_comment(author: Author, start: Dimension) -> Text {
+  broken_in_state(author, start, (db, tx) => db.record(edit tx, "1", :commented("Why?")))
+}
+
+test "only a specialist or a lead comments, and not on an archived dimension" {
+  expect broken_by_comment(each(sam, lead), axle()) == ""
+  expect broken_by_comment(Author { id: "oli", role: each(:waiting, :observer) }, axle())
+    .contains("comments")
+  expect broken_by_comment(lead, Dimension { ..axle(), is_archived: true }).contains("comments")
 }
