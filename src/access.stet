@@ -27,6 +27,7 @@ pub fn allowed(role: Role) -> List<Action> {
 
 // A caller who has been let in. Only this module can make one, or use its Reader.
 pub check Teammate { pub readonly id: Text, pub readonly role: Role, reader: Reader }
+  where reader.owner == team_id
 
 pub fn admit(id: Str, rank: Int) -> Teammate {
   claim succeeds == (roles.with_rank(rank) is not :waiting)
@@ -51,6 +52,11 @@ pub fn writer(tx: Tx, action: Action) -> Teammate {
 
 // Every dimension and its id, oldest first.
 pub fn Teammate.dimensions(self, db: State) -> List<(Text, Dimension)> {
+  claim every (id, found) in result { identical(db.saved(id), some(found)) }
+  claim every id: Text {
+    db.saved(id) is none or any found in result { found.0 == id }
+  }
+
   db.dimensions.all().to_list().filter_map(((id, row)) => (id, copy try row.read(@reader)))
 }
 

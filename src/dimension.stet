@@ -87,6 +87,8 @@ pub fn Dimension.set_limits(edit self, specialist_id: Str, take limits: Limits) 
 }
 
 pub fn Dimension.remove_limits(edit self, specialist_id: Str) {
+  claim every id, limits in @limits { id != specialist_id and (old @limits).get(id) == limits }
+
   _ = @limits.swap_remove(specialist_id)
 }
 

@@ -53,6 +53,9 @@ export mutation set_archived(edit db: State, edit tx: Tx, id: Text, is_archived:
 }
 
 fn check_name_is_free(db: State, lead: Teammate, id: Str, name: Str, field: Str? = none) {
+  // A name is refused only if it's really in use.
+  claim succeeds == db.is_name_free(id, name)
+
   wanted = unicode.name_key(name)
   for (other_id, other) in lead.dimensions(db) {
     if other_id != id and not other.is_archived and unicode.name_key(other.details.name) == wanted {

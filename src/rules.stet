@@ -1,5 +1,6 @@
 // What each rule in `State.rules` asks of a change to a dimension. None of this calls the code that
 // makes the changes, so a mistake there can't hide here.
+import unicode
 import server/members { Member, Members }
 import ../share/disciplines { Discipline }
 import ../share/ranges { Range }
@@ -26,6 +27,22 @@ pub fn Change.only_lead_manages(self) -> Bool {
 
 pub fn Change.leaves_archived_alone(self) -> Bool {
   not @before.is_archived or Dimension { ..@after, is_archived: true } == @before
+}
+
+// ## Names
+
+// The name that a dimension takes by being added, renamed or restored.
+pub fn newly_taken_name(before: Dimension?, after: Dimension?) -> Text? {
+  now = try after
+  if now.is_archived { return none }
+  was = before else return now.details.name
+  if was.is_archived or was.details.name != now.details.name { now.details.name } else { none }
+}
+
+pub fn goes_by(saved: Dimension?, name: Str) -> Bool {
+  saved is some(it)
+    and not it.is_archived
+    and unicode.name_key(it.details.name) == unicode.name_key(name)
 }
 
 // ## Limits

@@ -26,6 +26,16 @@ pub type State {
 
 pub State is store.Tables
 
+// The dimension that's saved under `id`, for claims to read.
+pub spec fn State.saved(self, id: Str) -> Dimension? {
+  opened(@dimensions.row(id), private_rows.read_as(team_id))
+}
+
+// Whether every dimension with this name is archived, or is the one under `id`.
+pub spec fn State.is_name_free(self, id: Str, name: Str) -> Bool {
+  every other_id: Text { other_id == id or not rules.goes_by(@saved(other_id), name) }
+}
+
 pub fn State.save(
   edit self,
   edit tx: saved_state.Tx,
@@ -34,6 +44,11 @@ pub fn State.save(
   take event: Event,
   take leaver_id: Text? = none,
 ) {
+  claim identical(@saved(id), some(changed))
+  claim every other_id: Text {
+    other_id == id or identical(@saved(other_id), (old self).saved(other_id))
+  }
+
   @dimensions.put(id, Private(team_id, changed))
   @record(edit tx, id, event, leaver_id: leaver_id)
 }
@@ -86,6 +101,15 @@ pub State is saved_state.Stored {
       }),
     )
     proved require kept_rows
+
+    // This walks the whole table, but only for a change that takes a name.
+    has_own_name = dimensions.all_changes(before.dimensions, (id, was, now) => {
+      name = rules.newly_taken_name(opened(was, reader), opened(now, reader)) else return true
+      after.has_no_namesake(id, name)
+    })
+
+    kept_names = tx.keeps_rule("dimensions that aren't archived never share a name", has_own_name)
+    proved require kept_names
 
     edits = Edits { before, after, reader, author }
 
@@ -189,6 +213,15 @@ pub State is saved_state.Stored {
 }
 
 fn opened<T: Copy + Owned>(row: Private<T>?, reader: Reader) -> T? { (try row).read(reader) }
+
+fn State.has_no_namesake(self, id: Str, name: Str) -> Bool {
+  claim result == @is_name_free(id, name)
+
+  reader = private_rows.read_as(team_id)
+  @dimensions.all().keys().all(other_id => {
+    other_id == id or not rules.goes_by(opened(@dimensions.get(other_id), reader), name)
+  })
+}
 
 // The dimensions that a change has edited.
 type Edits { before: read State, after: read State, reader: Reader, author: Author }

@@ -14,7 +14,7 @@ fn limits(discipline: Discipline, low: Value, high: Value) -> Limits {
   Limits { discipline, position: position(low, high), stated_at: Moment.epoch() }
 }
 
-fn blank() -> Dimension { Dimension { details: details_of("Axle"), unit: "mm" } }
+fn blank(name: Str = "Axle") -> Dimension { Dimension { details: details_of(name), unit: "mm" } }
 
 // Its limits overlap from 410 to 430.
 fn axle() -> Dimension {
@@ -82,9 +82,16 @@ test "only a lead can set someone else's name" {
 }
 
 test "only a lead adds a dimension, it starts blank, and it's never deleted" {
-  expect broken_in_state(lead, axle(), (db, tx) => db.save(edit tx, "2", blank(), :added)) == ""
-  expect broken_in_state(sam, axle(), (db, tx) => db.save(edit tx, "2", blank(), :added))
-    .contains("starts blank")
+  expect broken_in_state(
+    lead,
+    axle(),
+    (db, tx) => db.save(edit tx, "2", blank(name: "Strut"), :added),
+  ) == ""
+  expect broken_in_state(
+    sam,
+    axle(),
+    (db, tx) => db.save(edit tx, "2", blank(name: "Strut"), :added),
+  ).contains("starts blank")
   expect broken_in_state(lead, axle(), (db, tx) => db.save(edit tx, "2", axle(), :added))
     .contains("starts blank")
   already_agreed = Dimension { ..blank(), agreement: agreed(410, 430).agreement }
@@ -112,6 +119,35 @@ test "only a lead archives a dimension, which then doesn't change" {
   expect broken(sam, archived, it => it.remove_limits("sam")).contains("an archived")
   expect broken(lead, archived, it => { it.details.name = "Strut" }).contains("an archived")
   expect broken(lead, archived, it => { _ = it.agree(between(420, 420)) }).contains("an archived")
+}
+
+const name_is_shared = "dimensions that aren't archived never share a name"
+
+// Returns the rule that stops a lead from saving `changed` over `start`, while there's an "Axle".
+fn broken_beside_axle(start: Dimension, changed: Dimension, event: Event) -> Text {
+  var before = State {}, tx = saved_state.fake_tx("lead", Moment.epoch(), Role.lead.rank)
+  before.dimensions.put("1", Private(team_id, axle()))
+  before.dimensions.put("2", Private(team_id, start))
+  var after = copy before
+  after.save(edit tx, "2", changed, event)
+  saved_state.run_rules(before, after, edit tx)
+  "{tx.broken_rule?.text() else ""}"
+}
+
+test "a name that's in use can't be taken by adding, renaming or restoring" {
+  same = blank(name: each("Axle", "aXLE", " Axle "))
+  expect broken_in_state(lead, axle(), (db, tx) => db.save(edit tx, "2", same, :added))
+    == name_is_shared
+  expect broken_beside_axle(blank(name: "Strut"), same, :edited(same.details)) == name_is_shared
+  expect broken_beside_axle(Dimension { ..same, is_archived: true }, same, :restored)
+    == name_is_shared
+}
+
+test "a dimension can take an archived one's name, or its own in another case" {
+  archived = Dimension { ..axle(), is_archived: true }
+  expect broken_in_state(lead, archived, (db, tx) => db.save(edit tx, "2", blank(), :added)) == ""
+  shouted = blank(name: "STRUT")
+  expect broken_beside_axle(blank(name: "Strut"), shouted, :edited(shouted.details)) == ""
 }
 
 test "only a specialist sets their own limits" {
@@ -355,8 +391,11 @@ test "an entry can't tell of something that didn't happen" {
   expect broken_in_state(lead, reopened(415, 425), (db, tx) => db.record(edit tx, "1", invented))
     == untrue
   expect broken_in_state(lead, axle(), (db, tx) => db.record(edit tx, "2", :added)) == untrue
-  expect broken_in_state(lead, axle(), (db, tx) => db.save(edit tx, "2", blank(), :restored))
-    == untrue
+  expect broken_in_state(
+    lead,
+    axle(),
+    (db, tx) => db.save(edit tx, "2", blank(name: "Strut"), :restored),
+  ) == untrue
 }
 
 fn broken_by_comment(author: Author, start: Dimension) -> Text {
