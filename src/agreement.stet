@@ -2,6 +2,7 @@
 import calls { Seen }
 import server/backend { Tx }
 import ../share/ranges { Range }
+import ../share/roles { Role }
 import ./access
 import ./account
 import ./dimension { Dimension, Obstacle, Reason }
@@ -18,6 +19,15 @@ export mutation narrow(
   seen: Seen<Agreement?>,
   range: Range,
 ) {
+  spec found = (old db).active(id)
+  spec is_lead = old tx.role == Role.lead.rank
+  claim succeeds
+    == (is_lead and found is some(it) and it.allows_step(range) and seen.value == it.agreement)
+  claim if succeeds and found is some(it) {
+    next = Agreement { range, step: (it.agreement?.step else 0) + 1 }
+    db.saves_only(old db, id, Dimension { ..it, agreement: next })
+  }
+
   lead = access.writer(tx, :agree)
   var saved = lead.active_dimension(db, id)
   if saved.obstacle_to(range) is some(obstacle) {
@@ -37,6 +47,12 @@ export mutation reopen(
   seen: Seen<Agreement?>,
   reason: Reason,
 ) {
+  spec agreed = (old db).active(id)?.agreement
+  spec is_lead = old tx.role == Role.lead.rank
+  claim succeeds == (is_lead and agreed?.is_reopened == false and seen.value == agreed)
+  claim if succeeds { db.saved(id)?.agreement?.is_reopened == true }
+  claim if succeeds { db.has_recorded(old db, id, :reopened(reason)) }
+
   lead = access.writer(tx, :agree)
   var saved = lead.active_dimension(db, id)
   seen.check_unchanged(saved.agreement, changed_meanwhile)

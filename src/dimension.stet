@@ -99,22 +99,29 @@ pub type Obstacle =
   | outside(specialist_id: Text, limits: Limits)
   | not_narrower(agreed: Range)
 
-// Returns why `range` can't be the next step, or none if it can.
-pub fn Dimension.obstacle_to(self, range: Range) -> Obstacle? {
-  // The rules would all hold if every step were refused, so this says exactly when one isn't.
-  spec is_heard = every asked in @details.asked {
+// Whether the rules let a lead agree `range` next.
+pub spec fn Dimension.allows_step(self, range: Range) -> Bool {
+  is_heard = every asked in @details.asked {
     any _, it in @limits { it.discipline == asked }
   }
 
-  spec is_accepted = every _, it in @limits {
+  is_accepted = every _, it in @limits {
     it.position.range.low <= range.low and range.high <= it.position.range.high
   }
 
-  spec is_narrower = if @agreement is some(last) and not last.is_reopened {
+  is_narrower = if @agreement is some(last) and not last.is_reopened {
     last.range.low <= range.low and range.high <= last.range.high and range != last.range
+  } else {
+    true
   }
 
-  claim (result is none) == (is_heard and is_accepted and is_narrower)
+  is_heard and is_accepted and is_narrower
+}
+
+// Returns why `range` can't be the next step, or none if it can.
+pub fn Dimension.obstacle_to(self, range: Range) -> Obstacle? {
+  // The rules would all hold if every step were refused, so this says exactly when one isn't.
+  claim (result is none) == @allows_step(range)
 
   if @unheard().first() is some(discipline) { return :unheard(discipline) }
   for specialist_id, limits in @limits {

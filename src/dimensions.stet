@@ -3,8 +3,10 @@ import calls { Edit }
 import unicode
 import server/backend { Tx, User }
 import server/private_rows { Private }
+import ../share/roles { Role }
 import ./access { Teammate }
 import ./dimension { Dimension, Unit }
+import ./rules
 import ./state { State, team_id }
 import ./summary { Summary, summarize }
 
@@ -22,6 +24,11 @@ export query one(user: User, db: State, id: Text) -> Summary {
 
 // Returns the new dimension's id.
 export mutation add(edit db: State, edit tx: Tx, details: Details, unit: Unit) -> Text {
+  spec is_lead = old tx.role == Role.lead.rank
+  spec is_free = every other_id: Text { not rules.goes_by((old db).saved(other_id), details.name) }
+  claim if is_lead and is_free { succeeds }
+  claim if succeeds { db.saves_only(old db, result, Dimension { details, unit }) }
+
   lead = access.writer(tx, :manage)
   id = tx.new_id()
   check_name_is_free(db, lead, id, details.name, field: "details.name")
@@ -31,6 +38,18 @@ export mutation add(edit db: State, edit tx: Tx, details: Details, unit: Unit) -
 }
 
 export mutation update(edit db: State, edit tx: Tx, id: Text, change: Edit<Details>) -> Details {
+  spec found = (old db).active(id)
+  spec is_lead = old tx.role == Role.lead.rank
+  claim if found is some(it) and change.over(it.details) returns typed {
+    if succeeds {
+      result == typed and db.saves_only(old db, id, Dimension { ..it, details: typed })
+    } else {
+      not is_lead or not (old db).is_name_free(id, typed.name)
+    }
+  } else {
+    fails
+  }
+
   lead = access.writer(tx, :manage)
   var saved = lead.active_dimension(db, id)
   details = change.over(saved.details)
@@ -43,6 +62,18 @@ export mutation update(edit db: State, edit tx: Tx, id: Text, change: Edit<Detai
 }
 
 export mutation set_archived(edit db: State, edit tx: Tx, id: Text, is_archived: Bool) {
+  spec found = (old db).saved(id)
+  spec is_lead = old tx.role == Role.lead.rank
+  claim if is_lead
+      and found is some(it)
+      and (is_archived or (old db).is_name_free(id, it.details.name)) {
+    succeeds
+  }
+
+  claim if succeeds {
+    found is some(it) and db.saves_only(old db, id, Dimension { ..it, is_archived })
+  }
+
   lead = access.writer(tx, :manage)
   var saved = lead.dimension(db, id)
   if saved.is_archived == is_archived { return }

@@ -30,6 +30,17 @@ export query left_behind(user: User, id: Text) -> List<LeftBehind> {
 }
 
 export mutation replace(edit db: State, edit tx: Tx, id: Text, leaver_id: Text, seen: Seen<Range>) {
+  // The rules say who may not, so this says that a true successor may.
+  claim if (old db).active(id) is some(found) and found.limits.get(leaver_id) is some(left) {
+    is_gone = (old tx).members.get(leaver_id) is some(leaver)
+      and (leaver.disabled or roles.with_rank(leaver.role).discipline != left.discipline)
+    is_successor = roles.with_rank(old tx.role).discipline == left.discipline
+      and found.limits.get(old tx.user_id)?.discipline == left.discipline
+    if is_gone and is_successor and seen.value == left.position.range { succeeds }
+  }
+
+  claim if succeeds { db.saved(id) is some(it) and not it.limits.has(leaver_id) }
+
   successor = access.writer(tx, :state_limits)
   var saved = successor.active_dimension(db, id)
   limits = copy (saved.limits.get(leaver_id) else return)

@@ -1,5 +1,6 @@
 // A dimension's history, which is also where the team discusses it.
 import server/backend { Tx, User }
+import ../share/roles
 import ./access
 import ./account
 import ./event { Comment, Entry, Event }
@@ -26,6 +27,10 @@ fn with_current_name(db: State, entry: Entry) -> Event {
 }
 
 export mutation comment(edit db: State, edit tx: Tx, id: Text, text: Comment) {
+  spec role = roles.with_rank(old tx.role)
+  claim succeeds == (role is not (:waiting | :observer) and (old db).active(id) is not none)
+  claim if succeeds { db.has_recorded(old db, id, :commented(text)) }
+
   _ = access.writer(tx, :comment).active_dimension(db, id)
   db.record(edit tx, id, :commented(text))
 }

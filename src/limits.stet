@@ -1,6 +1,7 @@
 // What a specialist does to their own limits.
 import calls { Edit, Seen }
 import server/backend { Tx }
+import ../share/roles
 import ./access
 import ./dimension { Limits }
 import ./event { Statement }
@@ -10,6 +11,18 @@ pub type Position = dimension.Position
 
 // States the caller's limits, or changes them. The position is none for someone who has none yet.
 export mutation set(edit db: State, edit tx: Tx, id: Text, change: Edit<Position?>) -> Position? {
+  spec found = (old db).active(id)
+  spec is_specialist = roles.with_rank(old tx.role).discipline is not none
+  spec mine = found?.limits.get(old tx.user_id)?.position
+
+  // `over` gives what was typed, unless the form began from other limits than are saved.
+  claim succeeds == (is_specialist and found is not none and change.over(mine) returns some(_))
+  claim if succeeds and change.over(mine) returns typed {
+    result == typed and db.saved(id)?.limits.get(old tx.user_id)?.position == typed
+  }
+
+  claim db.dimensions.differs_only_at((old db).dimensions, id)
+
   specialist = access.writer(tx, :state_limits)
   discipline = specialist.role.discipline else panic("only a specialist may state limits")
   var saved = specialist.active_dimension(db, id)
@@ -26,6 +39,16 @@ export mutation set(edit db: State, edit tx: Tx, id: Text, change: Edit<Position
 }
 
 export mutation withdraw(edit db: State, edit tx: Tx, id: Text, seen: Seen<Position?>) {
+  spec found = (old db).active(id)
+  spec is_specialist = roles.with_rank(old tx.role).discipline is not none
+  spec mine = found?.limits.get(old tx.user_id)?.position
+  claim succeeds == (is_specialist and found is not none and (mine is none or seen.value == mine))
+  claim if succeeds {
+    db.saved(id) is some(it) and not it.limits.has(old tx.user_id)
+  }
+
+  claim db.dimensions.differs_only_at((old db).dimensions, id)
+
   specialist = access.writer(tx, :state_limits)
   var saved = specialist.active_dimension(db, id)
   position = saved.position_of(specialist.id) else return

@@ -31,6 +31,23 @@ pub spec fn State.saved(self, id: Str) -> Dimension? {
   opened(@dimensions.row(id), private_rows.read_as(team_id))
 }
 
+pub spec fn State.active(self, id: Str) -> Dimension? {
+  found = try @saved(id)
+  if found.is_archived { none } else { found }
+}
+
+// Whether the dimension under `id` is now `expected`, and every other is as it was.
+pub spec fn State.saves_only(self, before: State, id: Str, expected: Dimension?) -> Bool {
+  @saved(id) == expected and @dimensions.differs_only_at(before.dimensions, id)
+}
+
+pub spec fn State.has_recorded(self, before: State, id: Text, event: Event) -> Bool {
+  any entry_id: Text {
+    before.history.row((id, entry_id)) is none
+      and opened(@history.row((id, entry_id)), private_rows.read_as(team_id))?.event == event
+  }
+}
+
 // Whether every dimension with this name is archived, or is the one under `id`.
 pub spec fn State.is_name_free(self, id: Str, name: Str) -> Bool {
   every other_id: Text { other_id == id or not rules.goes_by(@saved(other_id), name) }
