@@ -42,10 +42,20 @@ pub fn Dimension.position_of(self, specialist_id: Str) -> Position? {
   @limits.get(specialist_id)?.position
 }
 
+spec fn Dimension.has_heard_all(self) -> Bool {
+  every asked in @details.asked {
+    any _, it in @limits { it.discipline == asked }
+  }
+}
+
 // The disciplines that were asked, and have no limits here yet.
 pub fn Dimension.unheard(self) -> List<Discipline> {
-  claim result.is_empty()
-    == @details.asked.all(asked => @limits.any((_, it) => it.discipline == asked))
+  claim every discipline: Discipline {
+    result.has(discipline)
+      == (@details.asked.has(discipline) and every _, it in @limits { it.discipline != discipline })
+  }
+
+  claim result.is_empty() == @has_heard_all()
 
   Discipline.all.filter(discipline => {
     @details.asked.has(discipline) and not @limits.any((_, it) => it.discipline == discipline)
@@ -63,6 +73,19 @@ pub fn Dimension.status(self) -> Status {
   claim (result is :settled)
     == (@agreement is some(it) and not it.is_reopened and it.range.low == it.range.high)
   claim (result is :reopened) == (@agreement?.is_reopened == true)
+  claim (result is :narrowing)
+    == (@agreement is some(it) and not it.is_reopened and it.range.low < it.range.high)
+
+  spec is_unagreed = @agreement is none
+  spec has_conflict = any _, lower in @limits {
+    any _, upper in @limits { lower.position.range.high < upper.position.range.low }
+  }
+
+  claim (result is :conflict) == (is_unagreed and has_conflict)
+  claim (result is :waiting) == (is_unagreed and not has_conflict and not @has_heard_all())
+
+  // A lead is told to go ahead just when there's a first step that they could take.
+  claim (result is :ready) == (is_unagreed and any range: Range { @allows_step(range) })
 
   if @agreement is some(agreed) {
     return if agreed.is_reopened {
@@ -101,10 +124,6 @@ pub type Obstacle =
 
 // Whether the rules let a lead agree `range` next.
 pub spec fn Dimension.allows_step(self, range: Range) -> Bool {
-  is_heard = every asked in @details.asked {
-    any _, it in @limits { it.discipline == asked }
-  }
-
   is_accepted = every _, it in @limits {
     it.position.range.low <= range.low and range.high <= it.position.range.high
   }
@@ -115,7 +134,7 @@ pub spec fn Dimension.allows_step(self, range: Range) -> Bool {
     true
   }
 
-  is_heard and is_accepted and is_narrower
+  @has_heard_all() and is_accepted and is_narrower
 }
 
 // Returns why `range` can't be the next step, or none if it can.

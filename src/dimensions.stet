@@ -13,11 +13,29 @@ import ./summary { Summary, summarize }
 pub type Details = dimension.Details
 
 export query list(user: User, db: State) -> List<Summary> {
+  claim succeeds == (roles.with_rank(user.role) is not :waiting)
+  claim if succeeds {
+    every shown in result {
+      db.saved(shown.id) is some(it) and shown.is_true_to(db, user.id, it)
+    }
+  }
+
+  claim if succeeds {
+    every id: Text {
+      db.saved(id) is none or any shown in result { shown.id == id }
+    }
+  }
+
   viewer = access.viewer(user)
   viewer.dimensions(db).map(((id, saved)) => summarize(db, viewer, id, saved))
 }
 
 export query one(user: User, db: State, id: Text) -> Summary {
+  claim succeeds == (roles.with_rank(user.role) is not :waiting and db.saved(id) is not none)
+  claim if succeeds and db.saved(id) is some(it) {
+    result.id == id and result.is_true_to(db, user.id, it)
+  }
+
   viewer = access.viewer(user)
   summarize(db, viewer, id, viewer.dimension(db, id))
 }

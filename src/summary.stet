@@ -29,7 +29,34 @@ pub data Summary {
   is_archived: Bool,
 }
 
+// The page works out the overlap and the conflicts from a summary, so it has to have every
+// specialist's limits, once each and under their own name.
+pub spec fn Summary.is_true_to(self, db: State, viewer_id: Str, saved: Dimension) -> Bool {
+  has_everyone = every specialist_id, _ in saved.limits {
+    any shown in @limits { shown.specialist_id == specialist_id }
+  }
+
+  is_accurate = every shown in @limits {
+    saved.limits.get(shown.specialist_id) is some(stated)
+      and shown.range == stated.position.range
+      and shown.reason == stated.position.reason
+      and shown.discipline == stated.discipline
+      and shown.stated_at == stated.stated_at
+      and shown.specialist == (db.names.row(shown.specialist_id) else "Someone")
+      and shown.is_mine == (shown.specialist_id == viewer_id)
+  }
+
+  has_everyone
+    and is_accurate
+    and @limits.size == saved.limits.size
+    and @my_position == saved.limits.get(viewer_id)?.position
+    and (@details, @unit, @is_archived) == (saved.details, saved.unit, saved.is_archived)
+    and (@agreement, @status, @unheard) == (saved.agreement, saved.status(), saved.unheard())
+}
+
 pub fn summarize(db: State, viewer: Teammate, id: Str, saved: Dimension) -> Summary {
+  claim result.id == id and result.is_true_to(db, viewer.id, saved)
+
   limits = saved.limits.map((specialist_id, stated) => NamedLimits {
     specialist_id,
     specialist: account.name_of(db, specialist_id),
