@@ -57,6 +57,9 @@ pub fn conflicts(ranges: [Range]) -> List<Conflict> {
     }
   }
 
+  // The page calls the first one the gap to close.
+  claim every found in result { found.gap.width() <= result[0].gap.width() }
+
   var all = List<Conflict>()
   for below, lower in ranges {
     for above, upper in ranges {

@@ -77,6 +77,11 @@ pub fn Teammate.active_dimension(self, db: State, id: Str) -> Dimension {
 
 // A dimension's entries and their ids, oldest first.
 pub fn Teammate.history(self, db: State, id: Str) -> List<(Text, Entry)> {
+  claim every (entry_id, found) in result { db.entry(id, entry_id) == found }
+  claim every entry_id: Text {
+    db.entry(id, entry_id) is none or any found in result { found.0 == entry_id }
+  }
+
   rows = db.history.all().under(id).to_list()
   rows.filter_map(((key, row)) => (copy key.1, copy try row.read(@reader)))
 }

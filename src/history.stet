@@ -8,8 +8,31 @@ import ./state { State }
 
 pub data NamedEntry { key id: Text, author: Text, at: Moment, event: Event }
 
+spec fn NamedEntry.is_true_to(self, db: State, entry: Entry) -> Bool {
+  event = if entry.event is :replaced(_, range) and entry.leaver_id is some(leaver_id) {
+    Event.replaced(db.names.row(leaver_id) else "Someone", range)
+  } else {
+    entry.event
+  }
+
+  @author == (db.names.row(entry.author_id) else "Someone") and @at == entry.at and @event == event
+}
+
 // Gives the oldest first.
 export query of(user: User, db: State, id: Text) -> List<NamedEntry> {
+  claim succeeds == (roles.with_rank(user.role) is not :waiting)
+  claim if succeeds {
+    every shown in result {
+      db.entry(id, shown.id) is some(entry) and shown.is_true_to(db, entry)
+    }
+  }
+
+  claim if succeeds {
+    every entry_id: Text {
+      db.entry(id, entry_id) is none or any shown in result { shown.id == entry_id }
+    }
+  }
+
   access.viewer(user).history(db, id).map(((entry_id, entry)) => NamedEntry {
     id: entry_id,
     author: account.name_of(db, entry.author_id),

@@ -41,10 +41,13 @@ pub spec fn State.saves_only(self, before: State, id: Str, expected: Dimension?)
   @saved(id) == expected and @dimensions.differs_only_at(before.dimensions, id)
 }
 
+pub spec fn State.entry(self, id: Text, entry_id: Text) -> Entry? {
+  opened(@history.row((id, entry_id)), private_rows.read_as(team_id))
+}
+
 pub spec fn State.has_recorded(self, before: State, id: Text, event: Event) -> Bool {
   any entry_id: Text {
-    before.history.row((id, entry_id)) is none
-      and opened(@history.row((id, entry_id)), private_rows.read_as(team_id))?.event == event
+    before.entry(id, entry_id) is none and @entry(id, entry_id)?.event == event
   }
 }
 

@@ -1,16 +1,42 @@
 // What a dimension's limits come to, and how to say it.
 import locale
 import ../../share/disciplines { Discipline }
-import ../../share/ranges { Range, quantity }
+import ../../share/ranges { Range, Value, quantity }
 import ../../src/summary { NamedLimits, Summary }
 
 // Two specialists who have no value in common.
 pub data Clash { below: NamedLimits, above: NamedLimits, gap: Range }
 
-pub fn overlap_of(limits: [NamedLimits]) -> Range? { ranges.overlap(limits.map(it => it.range)) }
+pub fn overlap_of(limits: [NamedLimits]) -> Range? {
+  claim every value: Value {
+    (result is some(shared) and shared.low <= value <= shared.high)
+      == (not limits.is_empty() and every it in limits { it.range.low <= value <= it.range.high })
+  }
+
+  ranges.overlap(limits.map(it => it.range))
+}
 
 // Gives the widest gap first. Closing that one is what any agreement takes.
 pub fn clashes_of(limits: [NamedLimits]) -> List<Clash> {
+  // Whoever is named is really in conflict, by the gap that's given.
+  claim every clash in result {
+    limits.has(clash.below)
+      and limits.has(clash.above)
+      and clash.gap.low == clash.below.range.high
+      and clash.gap.high == clash.above.range.low
+      and clash.gap.low < clash.gap.high
+  }
+
+  claim every lower in limits {
+    every upper in limits {
+      if lower.range.high < upper.range.low {
+        any clash in result { clash.below == lower and clash.above == upper }
+      }
+    }
+  }
+
+  claim every clash in result { clash.gap.width() <= result[0].gap.width() }
+
   ranges.conflicts(limits.map(it => it.range)).map(conflict => Clash {
     below: limits[conflict.below],
     above: limits[conflict.above],
@@ -20,6 +46,8 @@ pub fn clashes_of(limits: [NamedLimits]) -> List<Clash> {
 
 // The limits that leave out part of `range`.
 pub fn excluding(limits: [NamedLimits], range: Range) -> List<NamedLimits> {
+  claim result == limits.filter(it => range.low < it.range.low or it.range.high < range.high)
+
   limits.filter(it => not it.range.holds(range))
 }
 
