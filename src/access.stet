@@ -1,7 +1,9 @@
 // Who may do what. Queries and mutations get their rows from these functions, and don't test the
 // user themselves.
 import calls
+import error
 import server/backend { Tx, User }
+import server/http { SignedIn }
 import server/private_rows { Reader }
 import ../share/roles { Role }
 import ./dimension { Dimension, Limits }
@@ -29,19 +31,25 @@ pub fn allowed(role: Role) -> List<Action> {
 pub check Teammate { pub readonly id: Text, pub readonly role: Role, reader: Reader }
   where reader.owner == team_id
 
-pub fn admit(id: Str, rank: Int) -> Teammate {
+pub const not_let_in = "A lead engineer hasn't let you in yet."
+
+// This is private so that no other module can make up a rank.
+fn admit(id: Str, rank: Int) -> Teammate {
   claim succeeds == (roles.with_rank(rank) is not :waiting)
 
   role = roles.with_rank(rank)
-  if role is :waiting {
-    fail calls.forbidden("A lead engineer hasn't let you in yet.").with_code("waiting")
-  }
+  if role is :waiting { fail calls.forbidden(not_let_in).with_code("waiting") }
 
   Teammate { id, role, reader: private_rows.read_as(team_id) }
 }
 
 // The caller of a query.
 pub fn viewer(user: User) -> Teammate { admit(user.id, user.role) }
+
+// The caller of a plain HTTP route, such as a download.
+pub fn downloader(caller: SignedIn<Text>) -> Teammate {
+  admit(caller.id, caller.role) catch _ { fail error.forbidden(not_let_in) }
+}
 
 // The caller of a mutation, if they may do `action`.
 pub fn writer(tx: Tx, action: Action) -> Teammate {

@@ -41,8 +41,24 @@ test "someone who hasn't been let in can't tell that there's a dimension" with s
   set_time_limit(5m)
   two_worlds.run(play, worlds => {
     lead = signed_in("lead")
-    _ = worlds.secretly(owner: lead, outsiders: [joined("mal"), anonymous()], () => {
+    outsiders = [joined("mal"), invited("wes", :waiting).0, anonymous()]
+    _ = worlds.secretly(owner: lead, outsiders: outsiders, () => {
       lead.post_call(Server.dimensions.add(details_for("Axle"), "mm"))
+    })
+  }, except: signing_in)
+}
+
+// privacy.stet proves this of today's routes, and this test finds any that's added later.
+test "someone who hasn't been let in can't tell that the team has worked on a dimension"
+    with scenarios {
+  set_time_limit(5m)
+  two_worlds.run(play, worlds => {
+    (lead, (bo, _)) = (signed_in("lead"), invited("bo", :brakes))
+    id = lead.send(Server.dimensions.add(details_for("Axle"), "mm"))
+    _ = worlds.secretly(owner: lead, outsiders: [joined("mal"), anonymous()], () => {
+      set_limits(bo, id, 1, 9)
+      lead.send(narrowing(lead, id, 2, 8))
+      bo.post_call(Server.history.comment(id, "Agreed"))
     })
   }, except: signing_in)
 }

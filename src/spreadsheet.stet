@@ -1,13 +1,12 @@
 // The design as a spreadsheet, with a row for each specialist's limits on each dimension.
 import csv
-import error
 import server/backend
-import server/http { Request, SignedIn }
+import server/http { Request, Response, SignedIn }
 import server/sheets
 import server/verbs { Verbs }
 import ../share/ranges { Range, number }
 import ./access
-import ./state { database }
+import ./state { database, State }
 import ./summary { NamedLimits, Summary, summarize }
 
 const headings: List<Text> = [
@@ -17,20 +16,19 @@ const headings: List<Text> = [
 
 pub fn add_download(edit router: backend.Router) {
   router.read("GET /dimensions.csv", (caller: SignedIn<Text>, request: Request) => {
-    database.read(request, db => {
-      viewer = access.admit(caller.id, caller.role) catch _ {
-        fail error.forbidden("A lead engineer hasn't let you in yet.")
-      }
-
-      var sheet = csv.Writer.for_people(',')
-      sheet.write_row(headings)
-      for (id, saved) in viewer.dimensions(db) {
-        if not saved.is_archived { add_rows(edit sheet, summarize(db, viewer, id, saved)) }
-      }
-
-      sheets.download("dimensions.csv", sheet)
-    })
+    database.read(request, db => download(db, caller))
   })
+}
+
+pub fn download(db: State, caller: SignedIn<Text>) -> Response {
+  viewer = access.downloader(caller)
+  var sheet = csv.Writer.for_people(',')
+  sheet.write_row(headings)
+  for (id, saved) in viewer.dimensions(db) {
+    if not saved.is_archived { add_rows(edit sheet, summarize(db, viewer, id, saved)) }
+  }
+
+  sheets.download("dimensions.csv", sheet)
 }
 
 fn add_rows(edit sheet: csv.Writer, shown: Summary) {
