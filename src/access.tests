@@ -2,12 +2,13 @@ import server/access_test { Customer }
 import server/request_search
 import server/scenarios { anonymous }
 import server/two_worlds
-import ./account { joined, signed_in }
+import ./account { address_of, joined, signed_in }
 import ./dimensions { Details }
 import ./main { play }
-import ./people { invited }
+import ./people { invitation_for, invited }
 import ./team { narrowing, position, set_limits, setting }
 import ./history
+import ./reset
 
 // The whole team works on the same data, so this tests what each role is refused. It finds each
 // export by itself.
@@ -88,6 +89,14 @@ fn set_up_team(name: Str) -> Customer {
   ((specialist, _), (observer, _)) = (invited(name, :brakes), invited("guest-{name}"))
   (leaver, leaver_id) = invited("left-{name}", :lead)
   lead.send(Server.people.set_disabled(leaver_id, true))
+
+  // One invitation is withdrawn. Another is left open by a password that's too weak, which shows the
+  // searches a code that still works.
+  mistake = lead.send(Server.people.invite("oops-{name}", address_of("oops-{name}"), :observer))
+  lead.send(Server.people.withdraw(mistake))
+  (_, code) = invitation_for("late-{name}")
+  expect specialist.post_call(Server.reset.set_password(code, "password")).status() == 400
+
   id = lead.send(Server.dimensions.add(details_for(name), "mm"))
   set_limits(specialist, id, 1, 9)
   lead.send(narrowing(lead, id, 2, 8))

@@ -8,10 +8,16 @@ import ./reset
 
 // Returns someone whom the first lead has invited, and their account's id.
 pub fn invited(name: Str, given: Role = :observer) -> (TestClient, Text) {
+  (id, code) = invitation_for(name, given: given)
+  anonymous().send(Server.reset.set_password(code, "a-password"))
+  (signed_in(name), id)
+}
+
+// Returns the id of someone who hasn't accepted yet, and the code in their link.
+pub fn invitation_for(name: Str, given: Role = :brakes) -> (Text, Text) {
   (lead, since) = (signed_in("lead"), checkpoint())
-  lead.send(Server.people.invite(name, address_of(name), given))
-  anonymous().send(Server.reset.set_password(mailed_code(name, since), "a-password"))
-  (signed_in(name), id_of(lead, name))
+  id = lead.send(Server.people.invite(name, address_of(name), given))
+  (id, mailed_code(name, since))
 }
 
 pub fn id_of(lead: TestClient, name: Str) -> Text {
@@ -78,5 +84,43 @@ test "a lead can disable another, even the first, but can't change their own acc
     expect first.send(Server.people.list()) fails e and e.kind is :signed_out
     expect ann.send(Server.people.set_disabled(ann_id, true)) fails e and e.kind is :forbidden
     expect ann.send(Server.people.set_role(ann_id, :brakes)) fails e and e.kind is :forbidden
+  })
+}
+
+test "withdrawing an invitation ends its link, and frees its address" with scenarios, test_tabs {
+  play(() => {
+    ((_, code), (_, other_code)) = (invitation_for("ann"), invitation_for("bo"))
+    lead = signed_in("lead")
+    office = lead.open_tab("/people")
+    office.click("Change ann@example.com")
+    office.click("Withdraw invitation")
+    expect office.texts(css("li small")) == ["bo@example.com", "lead@example.com"]
+    expect anonymous().send(Server.reset.set_password(code, "a-password")) fails e
+      and e.kind is :invalid
+    anonymous().send(Server.reset.set_password(other_code, "a-password"))
+
+    // She doesn't get the role that she was offered.
+    expect joined("ann").send(Server.account.me()).role is :waiting
+  })
+}
+
+test "only a lead withdraws an invitation, and not once it's accepted" with scenarios {
+  play(() => {
+    (lead, (ann, ann_id), (bo_id, _)) =
+      (signed_in("lead"), invited("ann", :brakes), invitation_for("bo"))
+    everyone = lead.send(Server.people.list())
+    expect ann.send(Server.people.withdraw(bo_id)) fails e and e.kind is :forbidden
+    expect lead.post_call(Server.people.withdraw(ann_id)).contains("in_use")
+    expect lead.send(Server.people.list()) == everyone
+  })
+}
+
+test "inviting a member again can't rename them or change their role" with scenarios {
+  play(() => {
+    (lead, (ann, _)) = (signed_in("lead"), invited("ann", :brakes))
+    before = ann.send(Server.account.me())
+    expect lead.post_call(Server.people.invite("Amy", address_of("ann"), :observer))
+      .contains("taken")
+    expect ann.send(Server.account.me()) == before
   })
 }
