@@ -1,6 +1,8 @@
 import calls { Seen }
+import tasks
 import test_tabs { css }
 import server/scenarios
+import ./account { signed_in }
 import ./agreement
 import ./history
 import ./limits
@@ -38,6 +40,28 @@ test "a name is free again once its dimension is archived, which then can't be r
       and e.message == taken
   })
 }
+
+test "if adding, renaming and restoring race for one name, just one gets it" {
+  play(() => {
+    lead = signed_in("lead")
+    (old_axle, strut) = (lead.send(adding("Axle")), lead.send(adding("Strut")))
+    lead.send(Server.dimensions.set_archived(old_axle, true))
+    racing = [
+      lead.new_call(adding("AXLE")),
+      lead.new_call(
+        Server.dimensions.update(strut, Edit.of(details_of("Strut"), details_of("axle")))
+      ),
+      lead.new_call(Server.dimensions.set_archived(old_axle, false)),
+    ]
+    simulate(only: [], () => {
+      replies = tasks.map_index(3, i => racing[i].send())
+      expect replies.count(reply => reply.status() == 200) == 1
+      expect replies.count(reply => reply.contains("already a dimension called")) == 2
+    })
+  })
+}
+
+fn adding(name: Str) -> calls.ExportCall<Text> { Server.dimensions.add(details_of(name), "mm") }
 
 test "nothing changes an archived dimension" {
   play(() => {

@@ -1,4 +1,5 @@
 import calls { Edit, ExportCall }
+import tasks
 import test_tabs { css }
 import server/scenarios
 import ./account { signed_in }
@@ -43,6 +44,25 @@ test "a leaver's limits still bind the lead, and only a successor with limits ca
     set_limits(ben, id, 402, 500)
     ben.send(replacing_bea(team, id))
     team.narrow(id, 405, 405)
+  })
+}
+
+test "if a handover races the leaver's return, she's replaced only if it came first" {
+  play(() => {
+    team = gather()
+    (id, (ben, _)) = (team.add_with_limits("Axle"), invited("Ben", :brakes))
+    bea_id = id_of(team.lead, "Bea")
+    team.lead.send(Server.people.set_disabled(bea_id, true))
+    set_limits(ben, id, 402, 500)
+    racing = [
+      ben.new_call(replacing_bea(team, id)),
+      team.lead.new_call(Server.people.set_disabled(bea_id, false)),
+    ]
+    simulate(only: [], () => {
+      replies = tasks.map_index(2, i => racing[i].send())
+      is_kept = limits_on(ben, id).has("Bea 410 to 500 mm")
+      expect replies.map(reply => reply.status()) == [if is_kept { 403 } else { 200 }, 200]
+    })
   })
 }
 

@@ -2,8 +2,8 @@ import tasks
 import server/scenarios { anonymous, kill, start }
 import ./account { joined }
 import ./main { play }
-import ./people { invited }
-import ./team { gather, limits_on, look, position, set_limits, setting }
+import ./people { id_of, invited }
+import ./team { gather, limits_on, look, narrowing, position, set_limits, setting }
 
 with scenarios
 
@@ -38,7 +38,9 @@ test "limits that are upside down or have no reason are refused, even without th
     team = gather()
     id = team.add("Axle")
     good = team.sam.new_call(setting(team.sam, id, position(111, 222, "Because")))
-    for (part, mistake) in [("111", "333"), ("Because", " "), ("222", "2000000000")] {
+    for (part, mistake) in [
+      ("111", "333"), ("Because", " "), ("222", "2000000000"), ("222.000", "222.0001"),
+    ] {
       body = good.body.replace("\"{part}", "\"{mistake}").replace(":{part}", ":{mistake}")
       expect team.sam.post(good.path, body).status() == 400
     }
@@ -70,6 +72,34 @@ test "withdrawing limits leaves the others', and that discipline unheard" {
     team.sam.send(withdrawing)
     expect limits_on(team.sam, id) == ["Bea 410 to 500 mm", "Tom 380 to 430 mm"]
     expect look(team.sam, id).unheard == [:structures]
+  })
+}
+
+test "a specialist who moves keeps their limits in the old discipline until they change them" {
+  play(() => {
+    team = gather()
+    id = team.add_with_limits("Axle")
+    team.lead.send(Server.people.set_role(id_of(team.lead, "Bea"), :stowage))
+    expect look(team.lead, id).unheard.is_empty()
+    team.narrow(id, 415, 425)
+
+    set_limits(team.bea, id, 411, 500)
+    expect look(team.lead, id).limits.map(it => it.discipline) == [:structures, :stowage, :stowage]
+    expect look(team.lead, id).status is :narrowing
+    expect team.narrow(id, 420, 420) fails e and e.message.starts_with("Brakes has to state")
+  })
+}
+
+test "a specialist who becomes a lead is bound by their limits, and can't change them" {
+  play(() => {
+    team = gather()
+    id = team.add_with_limits("Axle")
+    team.lead.send(Server.people.set_role(id_of(team.lead, "Bea"), :lead))
+    withdrawing = Server.limits.withdraw(id, Seen.of(look(team.bea, id).my_position))
+    expect team.bea.send(withdrawing) fails e and e.kind is :forbidden
+    expect set_limits(team.bea, id, 400, 500) fails e and e.kind is :forbidden
+    expect team.bea.send(narrowing(team.bea, id, 405, 405)) fails e
+      and e.message.contains("Bea (Brakes)")
   })
 }
 
