@@ -31,16 +31,17 @@ A specialist is in structures, brakes or stowage. Each person has one role, and 
 8. Nobody but a specialist sets or changes their limits, not even a lead engineer. Nobody else removes them either, except as in question 4.
 9. Limits always have a reason, and their lowest value is never above their highest.
 10. A dimension's unit never changes, and a dimension is never deleted. Only a lead engineer adds, edits or archives one, and an archived one doesn't change until it's restored.
-11. Every change to a dimension is in its history, under the name of whoever made it. The history is never edited.
+11. Every change to a dimension is in its history, once, under the name of whoever made it. An entry says just what was done, and the history is never edited.
 12. Someone who hasn't been let in learns nothing about the design.
+13. Two dimensions that aren't archived never have the same name, whatever its case.
+14. Only a specialist or a lead engineer comments, and not on an archived dimension.
 
 ## Other rules
 - Both ends of a range count. Limits of 400 to 420 and 420 to 450 overlap at 420.
 - A value is exact, has up to three decimal places, and is between minus and plus a billion.
-- Two dimensions that aren't archived can't have the same name, whatever its case.
 - If a specialist moves to another discipline, their limits count for the old one until they next change them.
 - The spreadsheet leaves out archived dimensions, and an agreed range that has been reopened.
 - Withdrawing limits, or asking another discipline, never reopens a dimension. But the next step waits if that leaves a discipline unheard.
 - The drawing has the last six steps. The history has them all.
-- People can change their own names, and the history then shows the new one.
+- People can change their own names, and the history then shows the new one. The exception is an old entry about replacing a leaver's limits that saved only the leaver's name, and not their id.
 - A step is refused if the agreed range has changed or been reopened since the lead saw it.
