@@ -90,8 +90,8 @@ fn set_up_team(name: Str) -> Customer {
   (leaver, leaver_id) = invited("left-{name}", :lead)
   lead.send(Server.people.set_disabled(leaver_id, true))
 
-  // One invitation is withdrawn. Another is left open by a password that's too weak, which shows the
-  // searches a code that still works.
+  // One invitation is withdrawn. Another is left open by a password that's too weak, which shows
+  // the searches a code that still works.
   mistake = lead.send(Server.people.invite("oops-{name}", address_of("oops-{name}"), :observer))
   lead.send(Server.people.withdraw(mistake))
   (_, code) = invitation_for("late-{name}")

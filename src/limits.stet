@@ -4,7 +4,8 @@ import server/backend { Tx }
 import ../share/roles
 import ./access
 import ./dimension { Limits }
-import ./event { Statement }
+import ./event { Entry, Statement }
+import ./rules
 import ./state { State }
 
 pub type Position = dimension.Position
@@ -23,6 +24,9 @@ export mutation set(edit db: State, edit tx: Tx, id: Text, change: Edit<Position
 
   claim db.dimensions.differs_only_at((old db).dimensions, id)
 
+  // `State.rules` asks this of every mutation, but its proof for this one needs the help.
+  claim if succeeds { db.has_true_new_entries(old db) }
+
   specialist = access.writer(tx, :state_limits)
   discipline = specialist.role.discipline else panic("only a specialist may state limits")
   var saved = specialist.active_dimension(db, id)
@@ -34,6 +38,11 @@ export mutation set(edit db: State, edit tx: Tx, id: Text, change: Edit<Position
   saved.set_limits(specialist.id, Limits { discipline, position, stated_at: tx.now })
   reopened = if saved.standing_range() is none { standing } else { none }
   statement = Statement { discipline, position, earlier: earlier?.range, reopened }
+  prove rules.describes(
+    Entry { author_id: tx.user_id, at: tx.now, event: :stated(statement) },
+    found,
+    saved,
+  )
   db.save(edit tx, id, saved, :stated(statement))
   position
 }

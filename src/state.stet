@@ -51,6 +51,14 @@ pub spec fn State.has_recorded(self, before: State, id: Text, event: Event) -> B
   }
 }
 
+pub spec fn State.has_true_new_entries(self, before: State) -> Bool {
+  every key: (Text, Text) {
+    identical(@history.row(key), before.history.row(key))
+      or (@entry(key.0, key.1) is some(added)
+        and rules.describes(added, before.saved(key.0), @saved(key.0)))
+  }
+}
+
 // Whether every dimension with this name is archived, or is the one under `id`.
 pub spec fn State.is_name_free(self, id: Str, name: Str) -> Bool {
   every other_id: Text { other_id == id or not rules.goes_by(@saved(other_id), name) }
@@ -68,6 +76,15 @@ pub fn State.save(
   claim every other_id: Text {
     other_id == id or identical(@saved(other_id), (old self).saved(other_id))
   }
+
+  spec entry = Entry {
+    author_id: old tx.user_id,
+    at: old tx.now,
+    event: old event,
+    leaver_id: old leaver_id,
+  }
+
+  claim if rules.describes(entry, (old self).saved(id), changed) { @has_true_new_entries(old self) }
 
   @dimensions.put(id, Private(team_id, changed))
   @record(edit tx, id, event, leaver_id: leaver_id)
