@@ -2,7 +2,7 @@
 import test_tabs { BrowserTab, css }
 import server/scenarios { becomes_true, wait }
 import ./main { play }
-import ./people { invited }
+import ./people { id_of, invited }
 import ./team { gather, limits_on, look, set_limits, type_range }
 import ./history
 
@@ -94,6 +94,19 @@ test "a form follows limits that were changed on another device, and keeps what'
     tab.click("Save limits")
     tab.click("Save limits")
     expect limits_on(team.lead, id)[1] == "Bea 405 to 480 mm"
+  })
+}
+
+test "a specialist who has moved states the same limits for their new discipline" {
+  play(() => {
+    team = gather()
+    id = team.add("Axle")
+    set_limits(team.bea, id, 410, 500)
+    team.lead.send(Server.people.set_role(id_of(team.lead, "Bea"), :stowage))
+    tab = team.bea.open_tab("/dimensions/{id}")
+    tab.click("Save limits")
+    expect tab.is_visible("Your limits are saved.")
+    expect look(team.lead, id).unheard == [:structures, :brakes]
   })
 }
 
