@@ -22,6 +22,11 @@ export mutation set(edit db: State, edit tx: Tx, id: Text, change: Edit<Position
     result == typed and db.saved(id)?.limits.get(old tx.user_id)?.position == typed
   }
 
+  // Whoever is told that their limits are saved has spoken for the discipline that they're in now.
+  claim if succeeds {
+    db.saved(id)?.limits.get(old tx.user_id)?.discipline == roles.with_rank(old tx.role).discipline
+  }
+
   claim db.dimensions.differs_only_at((old db).dimensions, id)
 
   // `State.rules` asks this of every mutation, but its proof for this one needs the help.
