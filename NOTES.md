@@ -39,7 +39,7 @@ A specialist is in structures, brakes or stowage. Each person has one role, and 
 ## Other rules
 - Both ends of a range count. Limits of 400 to 420 and 420 to 450 overlap at 420.
 - A value is exact, has up to three decimal places, and is between minus and plus a billion.
-- If a specialist moves to another discipline, their limits count for the old one until they next change them.
+- If a specialist moves to another discipline, their limits count for the old one until they next save them, changed or not.
 - The spreadsheet leaves out archived dimensions, and an agreed range that has been reopened.
 - Withdrawing limits, or asking another discipline, never reopens a dimension. But the next step waits if that leaves a discipline unheard.
 - The drawing has the last six steps. The history has them all.

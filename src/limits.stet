@@ -29,15 +29,19 @@ export mutation set(edit db: State, edit tx: Tx, id: Text, change: Edit<Position
 
   claim db.dimensions.differs_only_at((old db).dimensions, id)
 
-  // `State.rules` asks this of every mutation, but its proof for this one needs the help.
+  // `State.rules` asks these of every mutation, but its proof for this one needs the help.
   claim if succeeds { db.has_true_new_entries(old db) }
+  claim if succeeds {
+    db.has_signed_new_entries(old db, old tx.user_id, old tx.now)
+  }
 
   specialist = access.writer(tx, :state_limits)
   discipline = specialist.role.discipline else panic("only a specialist may state limits")
   var saved = specialist.active_dimension(db, id)
   earlier = copy saved.position_of(specialist.id)
   position = change.over(earlier) else fail calls.invalid("Enter your limits, and the reason.")
-  if earlier == position { return position }
+  earlier_discipline = saved.limits.get(specialist.id)?.discipline
+  if earlier == position and earlier_discipline == discipline { return position }
 
   standing = saved.standing_range()
   saved.set_limits(specialist.id, Limits { discipline, position, stated_at: tx.now })

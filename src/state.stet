@@ -59,6 +59,16 @@ pub spec fn State.has_true_new_entries(self, before: State) -> Bool {
   }
 }
 
+pub spec fn State.has_signed_new_entries(self, before: State, author_id: Str, at: Moment) -> Bool {
+  every key: (Text, Text) {
+    identical(@history.row(key), before.history.row(key))
+      or (before.history.row(key) is none
+        and @entry(key.0, key.1) is some(added)
+        and added.author_id == author_id
+        and added.at == at)
+  }
+}
+
 // Whether every dimension with this name is archived, or is the one under `id`.
 pub spec fn State.is_name_free(self, id: Str, name: Str) -> Bool {
   every other_id: Text { other_id == id or not rules.goes_by(@saved(other_id), name) }
@@ -85,6 +95,7 @@ pub fn State.save(
   }
 
   claim if rules.describes(entry, (old self).saved(id), changed) { @has_true_new_entries(old self) }
+  claim @has_signed_new_entries(old self, old tx.user_id, old tx.now)
 
   @dimensions.put(id, Private(team_id, changed))
   @record(edit tx, id, event, leaver_id: leaver_id)
