@@ -2,8 +2,8 @@ import test_tabs { css }
 import server/scenarios
 import ./event { Statement }
 import ./main { play }
-import ./people { invited }
-import ./team { gather, position, set_limits }
+import ./people { id_of, invited }
+import ./team { gather, position, set_limits, setting }
 
 with scenarios
 
@@ -83,6 +83,22 @@ test "the timeline tells the story, newest first" with test_tabs {
       "Lead engineer added this dimension",
     ]
     expect tab.texts(css("blockquote"))[..2] == ["Would 425 do?", "The door has moved."]
+  })
+}
+
+test "the timeline says when limits move to another discipline" with test_tabs {
+  play(() => {
+    team = gather()
+    id = team.add_with_limits("Axle")
+    team.lead.send(Server.people.set_role(id_of(team.lead, "Bea"), :stowage))
+    (typed, ranges_told) = each(
+      (position(410, 500), "410 to 500 mm"),
+      (position(410, 500, "The door has moved."), "410 to 500 mm"),
+      (position(411, 500), "410 to 500 mm, which are now 411 to 500 mm,"),
+    )
+    _ = team.bea.send(setting(team.bea, id, typed))
+    expect team.lead.open_tab("/dimensions/{id}").texts(css(".deed"))[0]
+      == "Bea moved their limits of {ranges_told} from brakes to stowage"
   })
 }
 
