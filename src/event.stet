@@ -7,8 +7,15 @@ pub type Comment = Text
   where not it.is_blank() and it.char_count() <= 2_000, "Write up to 2,000 characters."
 
 // New limits. `earlier` is the range that they replaced, and `reopened` is the agreed range, if
-// they excluded part of it.
-pub data Statement { discipline: Discipline, position: Position, earlier: Range?, reopened: Range? }
+// they excluded part of it. `moved_from` is the discipline that the earlier limits counted for, if
+// that was another one. The oldest entries don't say.
+pub data Statement {
+  discipline: Discipline,
+  position: Position,
+  earlier: Range?,
+  reopened: Range?,
+  moved_from: Discipline? = none,
+}
 
 pub type Event =
   | added

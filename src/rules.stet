@@ -143,6 +143,9 @@ fn replayed(was: Dimension, entry: Entry) -> Dimension? {
     :restored => now.is_archived = false
     :stated(statement) => {
       if range_of(was, entry.author_id) != statement.earlier { return none }
+      spoke_for = was.limits.get(entry.author_id)?.discipline else statement.discipline
+      if (statement.moved_from else statement.discipline) != spoke_for { return none }
+      if statement.moved_from == statement.discipline { return none }
       now.limits[entry.author_id] = Limits {
         discipline: statement.discipline,
         position: statement.position,

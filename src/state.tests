@@ -338,12 +338,26 @@ test "an entry can't be wrong about new limits, the earlier ones, or what they r
     Statement { ..right, position: position(416, 450, "Another reason") },
     Statement { ..right, earlier: none },
     Statement { ..right, earlier: between(416, 450) },
+    Statement { ..right, moved_from: :brakes },
+    Statement { ..right, moved_from: :structures },
     Statement { ..right, reopened: none },
     Statement { ..right, reopened: between(416, 425) },
   )
   tighter = limits(:structures, 416, 450)
   expect broken(sam, agreed(415, 425), it => it.set_limits("sam", tighter), event: :stated(wrong))
     == untrue
+}
+
+test "an entry has to say which discipline limits have moved from" {
+  moved_sam = Author { id: "sam", role: :brakes }
+  moved_from = each<Discipline?>(:structures, :brakes, :stowage, none)
+  event: Event = :stated(Statement { ..sam_states(400, 450), discipline: :brakes, moved_from })
+  expect broken(
+    moved_sam,
+    axle(),
+    it => it.set_limits("sam", limits(:brakes, 400, 450)),
+    event: event,
+  ) == if moved_from is some(:structures) { "" } else { untrue }
 }
 
 test "an entry can't blame limits for a reopening that they didn't cause" {
