@@ -40,13 +40,14 @@ export mutation set(edit db: State, edit tx: Tx, id: Text, change: Edit<Position
   var saved = specialist.active_dimension(db, id)
   earlier = copy saved.position_of(specialist.id)
   position = change.over(earlier) else fail calls.invalid("Enter your limits, and the reason.")
-  earlier_discipline = saved.limits.get(specialist.id)?.discipline
-  if earlier == position and earlier_discipline == discipline { return position }
+  spoke_for = saved.limits.get(specialist.id)?.discipline
+  moved_from = if spoke_for == discipline { none } else { spoke_for }
+  if earlier == position and moved_from is none { return position }
 
   standing = saved.standing_range()
   saved.set_limits(specialist.id, Limits { discipline, position, stated_at: tx.now })
   reopened = if saved.standing_range() is none { standing } else { none }
-  statement = Statement { discipline, position, earlier: earlier?.range, reopened }
+  statement = Statement { discipline, position, earlier: earlier?.range, reopened, moved_from }
   prove rules.describes(
     Entry { author_id: tx.user_id, at: tx.now, event: :stated(statement) },
     found,

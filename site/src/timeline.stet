@@ -89,6 +89,12 @@ fn stating(statement: Statement, unit: Str) -> Text {
   range = statement.position.range
   limits: Text = "{statement.discipline.name} limits"
   earlier = statement.earlier else return "stated {limits} of {range.in_words(unit)}"
+  if statement.moved_from is some(former) {
+    change: Text = if earlier == range { "" } else { ", which are now {range.in_words(unit)}," }
+    move: Text = "from {former.name} to {statement.discipline.name}"
+    return "moved their limits of {earlier.in_words(unit)}{change} {move}"
+  }
+
   if earlier == range {
     return "gave a new reason for their limits of {range.in_words(unit)}"
   }
