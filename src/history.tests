@@ -1,9 +1,12 @@
+import calls { Edit }
 import test_tabs { css }
 import server/scenarios
+import ./dimension { Details }
+import ./dimensions
 import ./event { Statement }
 import ./main { play }
 import ./people { id_of, invited }
-import ./team { gather, position, set_limits, setting }
+import ./team { details_of, gather, position, set_limits, setting }
 
 with scenarios
 
@@ -99,6 +102,22 @@ test "the timeline says when limits move to another discipline" with test_tabs {
     _ = team.bea.send(setting(team.bea, id, typed))
     expect team.lead.open_tab("/dimensions/{id}").texts(css(".deed"))[0]
       == "Bea moved their limits of {ranges_told} from brakes to stowage"
+  })
+}
+
+test "the timeline keeps whatever an edit replaces" with test_tabs {
+  play(() => {
+    team = gather()
+    first = Details { ..details_of("Axle diameter"), description: "At the inner bearing." }
+    id = team.lead.send(Server.dimensions.add(first, "mm"))
+    (edited, replaced) = each(
+      (Details { ..first, name: "Axle radius" }, "It was called Axle diameter."),
+      (Details { ..first, description: "" }, "How it was measured: At the inner bearing."),
+      (Details { ..first, asked: [:stowage] }, "It waited for Structures, Brakes, and Stowage."),
+    )
+    _ = team.lead.send(Server.dimensions.update(id, Edit.of(first, edited)))
+    expect team.bea.open_tab("/dimensions/{id}").texts(css(".timeline p"))[1..]
+      == [replaced, "Lead engineer added this dimension"]
   })
 }
 
