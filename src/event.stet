@@ -19,7 +19,7 @@ pub data Statement {
 
 pub type Event =
   | added
-  | edited(Details)
+  | edited(Details)  // Only old entries are of this kind. A new one is `revised`.
   | archived
   | restored
   | stated(Statement)
@@ -28,6 +28,7 @@ pub type Event =
   | agreed(step: Int, range: Range)
   | reopened(Reason)
   | commented(Comment)
+  | revised(earlier: Details, details: Details)
 
 // `leaver_id` says whose limits were replaced. The oldest such entries have only the name that the
 // leaver had then.

@@ -137,8 +137,11 @@ pub fn describes(entry: Entry, before: Dimension?, after: Dimension?) -> Bool {
 fn replayed(was: Dimension, entry: Entry) -> Dimension? {
   var now = copy was
   match entry.event {
-    :added => return none
-    :edited(details) => now.details = details
+    :added | :edited(_) => return none
+    :revised(earlier, details) => {
+      if was.details != earlier { return none }
+      now.details = details
+    }
     :archived => now.is_archived = true
     :restored => now.is_archived = false
     :stated(statement) => {

@@ -2,7 +2,7 @@
 // would notice if a rule were weakened or removed.
 import ../share/disciplines { Discipline }
 import ../share/ranges { Range, Value }
-import ./dimension { Agreement, Limits }
+import ./dimension { Agreement, Details, Limits }
 import ./event { Statement }
 import ./team { details_of, position }
 
@@ -76,6 +76,8 @@ fn sam_states(low: Value, high: Value, reopening: Range? = none) -> Statement {
   }
 }
 
+fn renaming(from: Str, to: Str) -> Event { :revised(details_of(from), details_of(to)) }
+
 test "only a lead can set someone else's name" {
   expect broken_in_state(each(sam, lead), axle(), (db, _) => db.names.put("sam", "Sam")) == ""
   expect broken_in_state(bea, axle(), (db, _) => db.names.put("sam", "Sam")).contains("name")
@@ -104,9 +106,8 @@ test "only a lead adds a dimension, it starts blank, and it's never deleted" {
 }
 
 test "only a lead edits a dimension, and nobody changes its unit" {
-  expect broken(lead, axle(), it => { it.details.name = "Strut" }, event: :edited(
-    details_of("Strut")
-  )) == ""
+  expect broken(lead, axle(), it => { it.details.name = "Strut" }, event: renaming("Axle", "Strut"))
+    == ""
   expect broken(sam, axle(), it => { it.details.name = "Strut" }).contains("only a lead edits")
   expect broken(sam, axle(), it => { it.details.asked = [:brakes] }).contains("only a lead edits")
   expect broken(lead, axle(), it => { it.unit = "in" }).contains("unit")
@@ -138,7 +139,8 @@ test "a name that's in use can't be taken by adding, renaming or restoring" {
   same = blank(name: each("Axle", "aXLE", " Axle "))
   expect broken_in_state(lead, axle(), (db, tx) => db.save(edit tx, "2", same, :added))
     == name_is_shared
-  expect broken_beside_axle(blank(name: "Strut"), same, :edited(same.details)) == name_is_shared
+  expect broken_beside_axle(blank(name: "Strut"), same, renaming("Strut", same.details.name))
+    == name_is_shared
   expect broken_beside_axle(Dimension { ..same, is_archived: true }, same, :restored)
     == name_is_shared
 }
@@ -147,7 +149,7 @@ test "a dimension can take an archived one's name, or its own in another case" {
   archived = Dimension { ..axle(), is_archived: true }
   expect broken_in_state(lead, archived, (db, tx) => db.save(edit tx, "2", blank(), :added)) == ""
   shouted = blank(name: "STRUT")
-  expect broken_beside_axle(blank(name: "Strut"), shouted, :edited(shouted.details)) == ""
+  expect broken_beside_axle(blank(name: "Strut"), shouted, renaming("Strut", "STRUT")) == ""
 }
 
 test "only a specialist sets their own limits" {
@@ -384,9 +386,19 @@ test "an entry can't be wrong about whose limits were removed, or what they were
   expect not rules.describes(entry, axle(), without_bea)
 }
 
+test "an edit's entry has to keep the details that it replaced" {
+  wrong = each<Event>(
+    :edited(details_of("Strut")),
+    renaming("Rim", "Strut"),
+    renaming("Strut", "Strut"),
+    :revised(Details { ..details_of("Axle"), asked: [:brakes] }, details_of("Strut")),
+  )
+  expect broken(lead, axle(), it => { it.details.name = "Strut" }, event: wrong) == untrue
+}
+
 test "an entry can't leave out part of a change" {
   expect broken(lead, agreed(415, 425), it => it.reopen(), event: :reopened("Why not?")) == ""
-  event = each<Event>(:reopened("Why not?"), :edited(details_of("Strut")))
+  event = each<Event>(:reopened("Why not?"), renaming("Axle", "Strut"))
   expect broken(lead, agreed(415, 425), it => {
     it.reopen()
     it.details = details_of("Strut")
@@ -398,7 +410,7 @@ test "an entry can't tell of something that didn't happen" {
     :added,
     :archived,
     :restored,
-    :edited(details_of("Axle")),
+    renaming("Axle", "Axle"),
     :reopened("Again"),
     :agreed(2, between(420, 420)),
   )

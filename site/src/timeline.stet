@@ -70,7 +70,7 @@ view Entry(entry: NamedEntry, unit: Str) {
 fn deed(event: Event, unit: Str) -> Text {
   match event {
     :added => "added this dimension"
-    :edited(details) => "edited it: {details.name}, waiting for {findings.titles(details.asked)}"
+    :edited(details) | :revised(_, details) => "edited it: {details.name}, waiting for {findings.titles(details.asked)}"
     :archived => "archived it"
     :restored => "restored it"
     :stated(statement) => stating(statement, unit)
@@ -104,7 +104,7 @@ fn stating(statement: Statement, unit: Str) -> Text {
 
 fn words_in(event: Event) -> Text? {
   match event {
-    :edited(details) if not details.description.is_blank() => details.description
+    :edited(details) | :revised(_, details) if not details.description.is_blank() => details.description
     :stated(statement) => statement.position.reason
     :reopened(reason) => reason
     :commented(text) => text
