@@ -74,8 +74,8 @@ export mutation update(edit db: State, edit tx: Tx, id: Text, change: Edit<Detai
   if details == saved.details { return details }
 
   check_name_is_free(db, lead, id, details.name, field: "change.name")
-  saved.details = details
-  db.save(edit tx, id, saved, :edited(details))
+  earlier = replace(edit saved.details, details)
+  db.save(edit tx, id, saved, :revised(earlier, details))
   details
 }
 

@@ -121,6 +121,17 @@ test "the timeline keeps whatever an edit replaces" with test_tabs {
   })
 }
 
+test "the timeline says that a description is new" with test_tabs {
+  play(() => {
+    team = gather()
+    (id, first) = (team.add("Axle"), details_of("Axle"))
+    described = Details { ..first, description: "At the inner bearing." }
+    _ = team.lead.send(Server.dimensions.update(id, Edit.of(first, described)))
+    expect team.bea.open_tab("/dimensions/{id}").texts(css(".timeline p, blockquote"))[1..3]
+      == ["At the inner bearing.", "It didn't say how it was measured."]
+  })
+}
+
 test "a long history starts with its last ten entries, and an observer only reads it"
     with test_tabs {
   play(() => {

@@ -1,6 +1,7 @@
 // A dimension's history and discussion, newest first.
 import avatar { Avatar }
 import widgets/relative_time { RelativeTime }
+import ../../src/dimensions { Details }
 import ../../src/event { Event, Statement }
 import ../../src/history { NamedEntry }
 import ../../src/summary { Summary }
@@ -58,12 +59,30 @@ view Entry(entry: NamedEntry, unit: Str) {
       if words_in(entry.event) is some(words) {
         <blockquote class="written" class.said={entry.event is :commented(_)}>{words}</blockquote>
       }
+      if entry.event is :revised(earlier, details) { <Replaced earlier={earlier} details={details}/> }
       if entry.event is :stated(Statement { reopened: some(agreed), .. }) {
         <p class="warning">"That reopened the agreed {agreed.in_words(unit)}."</p>
       }
     </div>
     <RelativeTime class="muted" at={entry.at} is_past={true}/>
   </li>
+}
+
+// The parts of a dimension's details that an edit replaced.
+view Replaced(earlier: Details, details: Details) {
+  if earlier.name != details.name { <p class="muted">"It was called {earlier.name}."</p> }
+  if earlier.description != details.description {
+    <p class="muted written">
+      if earlier.description.is_blank() {
+        "It didn't say how it was measured."
+      } else {
+        "How it was measured: {earlier.description}"
+      }
+    </p>
+  }
+  if earlier.asked != details.asked {
+    <p class="muted">"It waited for {findings.titles(earlier.asked)}."</p>
+  }
 }
 
 // What someone did, as it follows their name.
