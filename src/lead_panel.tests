@@ -31,6 +31,23 @@ test "the lead narrows by button, by slider and by typing, until it's settled" {
   })
 }
 
+test "moving one thumb leaves the other end as it was typed" {
+  play(() => {
+    team = gather()
+    tab = team.lead.open_tab("/dimensions/{team.add_with_limits("Axle")}")
+
+    // The slider stops at every 0.2 from 410, so neither of these is at a stop.
+    type_range(tab, "412.05", "420.05")
+    (thumb, stop, expected) = each(
+      ("Low end", "20", "Agree 414 to 420.05 mm"),
+      ("High end", "60", "Agree 412.05 to 422 mm"),
+      ("Low end", "51", "Settle at 420.2 mm"),
+    )
+    tab.type(thumb, stop)
+    expect tab.texts(css(".panel .primary")) == [expected]
+  })
+}
+
 test "a range that can't be agreed gets a warning as it's typed" {
   play(() => {
     team = gather()
