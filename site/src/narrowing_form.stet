@@ -7,7 +7,7 @@ import ../../share/ranges { Range }
 import ../../src/agreement
 import ../../src/summary { Summary }
 import ./findings { excluding, standing_range, who_all }
-import ./proposals { Proposal, parts_of, stop_at, stops_in }
+import ./proposals { Proposal, parts_of, slid, stop_at, stops_in }
 import ./range_fields { RangeFields }
 
 // `room` is what there is to choose from, and `unsaved` is kept at the range that's typed.
@@ -107,6 +107,6 @@ view Slider(room: Range, chosen: Range, on.slide: Range) {
     high_label="High end"
     max={@stops.size - 1}
     value={edit @thumbs}
-    on.input={on.slide(Range { low: @stops[@thumbs.low], high: @stops[@thumbs.high] })}
+    on.input={on.slide(slid(chosen, @stops, @thumbs.low, @thumbs.high))}
   />
 }

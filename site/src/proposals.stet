@@ -38,3 +38,8 @@ pub fn stops_in(room: Range) -> List<Value> {
 pub fn stop_at(stops: [Value], value: Value) -> Int {
   stops.find_where(stop => stop >= value) else stops.size - 1
 }
+
+// What becomes of `chosen` once the slider's thumbs are at the stops `low_at` and `high_at`.
+pub fn slid(_chosen: Range, stops: [Value], low_at: Int, high_at: Int) -> Range {
+  Range { low: stops[low_at], high: stops[high_at] }
+}

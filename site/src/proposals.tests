@@ -14,3 +14,24 @@ test "nothing is offered outside the room that's left" (room: Range) {
   stops = stops_in(room)
   expect stops.size <= 102 and stops == stops.sorted() and stops.all(stop => room.has(stop))
 }
+
+test "a thumb moves its own end, and the other only by reaching it" (
+  room: Range,
+  typed: Range,
+  place: u8,
+) {
+  stops = stops_in(room)
+  for chosen in parts_of(room).map(it => it.range) + [room, typed] {
+    (low_at, high_at) = (stop_at(stops, chosen.low), stop_at(stops, chosen.high))
+    to = Int(place) % stops.size
+    if to != low_at and to <= high_at {
+      expect slid(chosen, stops, to, high_at)
+        == Range { low: stops[to], high: max(stops[to], chosen.high) }
+    }
+
+    if to != high_at and to >= low_at {
+      expect slid(chosen, stops, low_at, to)
+        == Range { low: min(stops[to], chosen.low), high: stops[to] }
+    }
+  }
+}
