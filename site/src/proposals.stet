@@ -39,7 +39,10 @@ pub fn stop_at(stops: [Value], value: Value) -> Int {
   stops.find_where(stop => stop >= value) else stops.size - 1
 }
 
-// What becomes of `chosen` once the slider's thumbs are at the stops `low_at` and `high_at`.
-pub fn slid(_chosen: Range, stops: [Value], low_at: Int, high_at: Int) -> Range {
-  Range { low: stops[low_at], high: stops[high_at] }
+// What becomes of `chosen` once the slider's thumbs are at the stops `low_at` and `high_at`. An end
+// may be between two stops, so it's kept as it is until its own thumb moves or the other passes it.
+pub fn slid(chosen: Range, stops: [Value], low_at: Int, high_at: Int) -> Range {
+  low = if low_at == stop_at(stops, chosen.low) { chosen.low } else { stops[low_at] }
+  high = if high_at == stop_at(stops, chosen.high) { chosen.high } else { stops[high_at] }
+  if low <= high { Range { low, high } } else { Range { low: stops[low_at], high: stops[high_at] } }
 }
