@@ -28,6 +28,17 @@ test "the sheet has everyone's limits, and only the agreed ranges that still sta
   })
 }
 
+// A spreadsheet would read these as a date and as numbers. The ' tells it not to.
+test "words that look like a date or a number stay as they were typed" {
+  play(() => {
+    team = gather()
+    id = team.add("32-11")
+    _ = team.bea.send(setting(team.bea, id, position(-1.5, 500, "0071")))
+    expect team.sam.get("/dimensions.csv").body.lines()[1].replace("\"", "")
+      == "'32-11,mm,Waiting for limits,,,Brakes,Bea,-1.5,500,'0071"
+  })
+}
+
 test "someone who hasn't been let in can't download it" {
   play(() => {
     expect joined("mal").get("/dimensions.csv").status() == 403
