@@ -14,6 +14,12 @@ const headings: List<Text> = [
   "Discipline", "Specialist", "Lowest", "Highest", "Reason",
 ]
 
+// What people type is marked as words, so that a spreadsheet won't take 32-11 for a date.
+const formats: List<csv.ColumnFormat> = [
+  :words, :words, :general, :general, :general,
+  :general, :words, :general, :general, :words,
+]
+
 pub fn add_download(edit router: backend.Router) {
   router.read("GET /dimensions.csv", (caller: SignedIn<Text>, request: Request) => {
     database.read(request, db => download(db, caller))
@@ -22,7 +28,7 @@ pub fn add_download(edit router: backend.Router) {
 
 pub fn download(db: State, caller: SignedIn<Text>) -> Response {
   viewer = access.downloader(caller)
-  var sheet = csv.Writer.for_people(',')
+  var sheet = csv.Writer.for_people(',', formats)
   sheet.write_row(headings)
   for (id, saved) in viewer.dimensions(db) {
     if not saved.is_archived { add_rows(edit sheet, summarize(db, viewer, id, saved)) }
