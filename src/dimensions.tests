@@ -41,6 +41,17 @@ test "a name is free again once its dimension is archived, which then can't be r
   })
 }
 
+test "a name can't be taken again with other spaces, or a character that doesn't show" {
+  play(() => {
+    lead = signed_in("lead")
+    _ = lead.send(adding("Axle diameter"))
+    for twin in ["Axle  diameter", "Axle\u{a0}diameter", "Axle dia\u{ad}meter\u{200b}"] {
+      expect lead.send(adding(twin)) fails e
+        and e.message == "There's already a dimension called Axle diameter."
+    }
+  })
+}
+
 test "if adding, renaming and restoring race for one name, just one gets it" {
   play(() => {
     lead = signed_in("lead")
