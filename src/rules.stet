@@ -1,8 +1,8 @@
 // What each rule in `State.rules` asks of a change to a dimension. None of this calls the code that
 // makes the changes, so a mistake there can't hide here.
-import unicode
 import server/members { Member, Members }
 import ../share/disciplines { Discipline }
+import ../share/names
 import ../share/ranges { Range }
 import ../share/roles { Role }
 import ./dimension { Agreement, Dimension, Limits }
@@ -40,9 +40,7 @@ pub fn newly_taken_name(before: Dimension?, after: Dimension?) -> Text? {
 }
 
 pub fn goes_by(saved: Dimension?, name: Str) -> Bool {
-  saved is some(it)
-    and not it.is_archived
-    and unicode.name_key(it.details.name) == unicode.name_key(name)
+  saved is some(it) and not it.is_archived and names.key(it.details.name) == names.key(name)
 }
 
 // ## Limits

@@ -136,7 +136,7 @@ fn broken_beside_axle(start: Dimension, changed: Dimension, event: Event) -> Tex
 }
 
 test "a name that's in use can't be taken by adding, renaming or restoring" {
-  same = blank(name: each("Axle", "aXLE", " Axle "))
+  same = blank(name: each("Axle", "aXLE", " Axle ", "Ax\u{ad}le"))
   expect broken_in_state(lead, axle(), (db, tx) => db.save(edit tx, "2", same, :added))
     == name_is_shared
   expect broken_beside_axle(blank(name: "Strut"), same, renaming("Strut", same.details.name))

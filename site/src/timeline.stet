@@ -59,7 +59,9 @@ view Entry(entry: NamedEntry, unit: Str) {
       if words_in(entry.event) is some(words) {
         <blockquote class="written" class.said={entry.event is :commented(_)}>{words}</blockquote>
       }
-      if entry.event is :revised(earlier, details) { <Replaced earlier={earlier} details={details}/> }
+      if entry.event is :revised(earlier, details) {
+        <Replaced earlier={earlier} details={details}/>
+      }
       if entry.event is :stated(Statement { reopened: some(agreed), .. }) {
         <p class="warning">"That reopened the agreed {agreed.in_words(unit)}."</p>
       }
@@ -89,7 +91,8 @@ view Replaced(earlier: Details, details: Details) {
 fn deed(event: Event, unit: Str) -> Text {
   match event {
     :added => "added this dimension"
-    :edited(details) | :revised(_, details) => "edited it: {details.name}, waiting for {findings.titles(details.asked)}"
+    :edited(details) | :revised(_, details) =>
+      "edited it: {details.name}, waiting for {findings.titles(details.asked)}"
     :archived => "archived it"
     :restored => "restored it"
     :stated(statement) => stating(statement, unit)
@@ -123,7 +126,8 @@ fn stating(statement: Statement, unit: Str) -> Text {
 
 fn words_in(event: Event) -> Text? {
   match event {
-    :edited(details) | :revised(_, details) if not details.description.is_blank() => details.description
+    :edited(details) | :revised(_, details) if not details.description.is_blank() =>
+      details.description
     :stated(statement) => statement.position.reason
     :reopened(reason) => reason
     :commented(text) => text
