@@ -33,7 +33,7 @@ A specialist is in structures, brakes or stowage. Each person has one role, and 
 10. A dimension's unit never changes, and a dimension is never deleted. Only a lead engineer adds, edits or archives one, and an archived one doesn't change until it's restored.
 11. Every change to a dimension is in its history, once, under the name of whoever made it. An entry says just what was done, and the history is never edited.
 12. Someone who hasn't been let in learns nothing about the design.
-13. Two dimensions that aren't archived never have the same name, whatever its case.
+13. Two dimensions that aren't archived never have the same name, whatever its case, spacing or hidden characters.
 14. Only a specialist or a lead engineer comments, and not on an archived dimension.
 
 ## Other rules

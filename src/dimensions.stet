@@ -1,8 +1,8 @@
 // Reading dimensions, and what the lead does to the list of them.
 import calls { Edit }
-import unicode
 import server/backend { Tx, User }
 import server/private_rows { Private }
+import ../share/names
 import ../share/roles { Role }
 import ./access { Teammate }
 import ./dimension { Dimension, Unit }
@@ -105,9 +105,9 @@ fn check_name_is_free(db: State, lead: Teammate, id: Str, name: Str, field: Str?
   // A name is refused only if it's really in use.
   claim succeeds == db.is_name_free(id, name)
 
-  wanted = unicode.name_key(name)
+  wanted = names.key(name)
   for (other_id, other) in lead.dimensions(db) {
-    if other_id != id and not other.is_archived and unicode.name_key(other.details.name) == wanted {
+    if other_id != id and not other.is_archived and names.key(other.details.name) == wanted {
       fail calls.invalid("There's already a dimension called {other.details.name}.", field: field)
     }
   }
