@@ -7,6 +7,19 @@ pub fn key(name: Str) -> Text {
   unicode.name_key(unicode.words(without(name, unicode.is_default_ignorable)).join(" "))
 }
 
+// One of these can set the direction of all the text that follows it, and so reverse a figure.
+pub fn is_direction_control(character: Char) -> Bool {
+  character is '\u{202a}'..='\u{202e}' | '\u{2066}'..='\u{2069}'
+}
+
+pub fn has_direction_control(text: Str) -> Bool {
+  for character in text.chars {
+    if is_direction_control(character) { return true }
+  }
+
+  false
+}
+
 fn without(text: Str, is_unwanted: fn(Char) -> Bool) -> Text {
   var kept = ""
   for character in text.chars {

@@ -1,3 +1,5 @@
+import ./names
+
 pub fn between(low: Value, high: Value) -> Range { Range { low, high } }
 
 test "the overlap runs from the highest low to the lowest high" {
@@ -35,4 +37,9 @@ test "a number is written without its trailing zeros" {
 
 test "a number reads back as the same value" (value: Value) {
   expect Amount.read(number(value)) == value
+}
+
+test "no unit sets the direction of the text after it" (amount: Value, start: Text, end: Text) {
+  control = each("", "\u{202b}", "\u{202e}", "\u{2067}")
+  expect not names.has_direction_control(quantity(amount, "{start}{control}{end}"))
 }

@@ -4,6 +4,7 @@ import server/members
 import server/private_rows { Private, Reader }
 import server/saved_state
 import server/store
+import ../share/names { has_direction_control }
 import ../share/roles { Role }
 import ./dimension { Dimension }
 import ./event { Entry, Event }
@@ -138,6 +139,10 @@ pub State is saved_state.Stored {
       "only a lead can set someone else's name",
       only_own_name or tx.role >= Role.lead.rank,
     )
+
+    is_plain =
+      names.all_changes(before.names, (_, _, name) => not has_direction_control(name else ""))
+    tx.guard_rule("a name can't set the direction of the text after it", is_plain)
 
     reader = private_rows.read_as(team_id)
     author = Author { id: tx.user_id, role: roles.with_rank(tx.role) }

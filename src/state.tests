@@ -83,6 +83,12 @@ test "only a lead can set someone else's name" {
   expect broken_in_state(bea, axle(), (db, _) => db.names.put("sam", "Sam")).contains("name")
 }
 
+test "a name can't set the direction of the text after it" {
+  expect broken_in_state(sam, axle(), (db, _) => db.names.put("sam", "דנה לוי")) == ""
+  name = each<UserName>("Sam\u{202e}", "\u{202a}Sam", "S\u{2067}am")
+  expect broken_in_state(sam, axle(), (db, _) => db.names.put("sam", name)).contains("direction")
+}
+
 test "only a lead adds a dimension, it starts blank, and it's never deleted" {
   expect broken_in_state(
     lead,
