@@ -1,4 +1,4 @@
-// Names, as a reader sees them.
+// Names and units, as a reader sees them.
 import unicode
 
 // Names have the same key if they differ only in case, in spacing, or in characters that don't
@@ -8,7 +8,7 @@ pub fn key(name: Str) -> Text {
 }
 
 // One of these can set the direction of all the text that follows it, and so reverse a figure.
-pub fn is_direction_control(character: Char) -> Bool {
+fn is_direction_control(character: Char) -> Bool {
   character is '\u{202a}'..='\u{202e}' | '\u{2066}'..='\u{2069}'
 }
 
@@ -19,6 +19,8 @@ pub fn has_direction_control(text: Str) -> Bool {
 
   false
 }
+
+pub fn without_direction_controls(text: Str) -> Text { without(text, is_direction_control) }
 
 fn without(text: Str, is_unwanted: fn(Char) -> Bool) -> Text {
   var kept = ""

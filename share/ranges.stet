@@ -1,5 +1,6 @@
 // Ranges of values, and how several of them meet. The server decides by these, and the page draws
 // by them.
+import ./names
 
 // Values are exact, so two limits that read the same are the same.
 pub type Amount = Decimal(3)
@@ -90,7 +91,8 @@ pub fn number(amount: Amount) -> Text {
 }
 
 pub fn quantity(amount: Amount, unit: Str) -> Text {
-  if unit == "°" { "{number(amount)}°" } else { "{number(amount)} {unit}" }
+  shown = names.without_direction_controls(unit)
+  if shown == "°" { "{number(amount)}°" } else { "{number(amount)} {shown}" }
 }
 
 pub fn Range.in_words(self, unit: Str) -> Text {

@@ -1,5 +1,3 @@
-import ./names
-
 pub fn between(low: Value, high: Value) -> Range { Range { low, high } }
 
 test "the overlap runs from the highest low to the lowest high" {

@@ -2,6 +2,7 @@
 import calls { Edit }
 import server/backend { Password, Session, User }
 import ../share/joining { anyone_may_join }
+import ../share/names
 import ../share/roles { Role }
 import ./access { Action }
 import ./account_mail
@@ -11,6 +12,13 @@ pub type UserName = state.UserName
 
 pub fn name_of(db: State, user_id: Str) -> UserName { db.names.get(user_id) else "Someone" }
 
+// A name that's pasted from a mail can bring hidden characters with it, which the person can't see
+// to remove. So they're dropped, and not refused.
+pub fn name_to_save(typed: UserName) -> UserName {
+  UserName.of(names.without_direction_controls(typed))
+    else fail calls.invalid("Enter a name.", field: "name")
+}
+
 pub data Me { id: Text, name: UserName, role: Role, may: List<Action> }
 
 export query me(user: User, db: State) -> Me {
@@ -19,7 +27,7 @@ export query me(user: User, db: State) -> Me {
 }
 
 export mutation rename(user: User, edit db: State, name: Edit<UserName>) -> UserName {
-  new_name = name.over(name_of(db, user.id))
+  new_name = name_to_save(name.over(name_of(db, user.id)))
   db.names.put(user.id, new_name)
   new_name
 }
@@ -39,8 +47,9 @@ export mutation join(
 
   if not anyone_may_join { fail calls.forbidden("You need an invitation to join.") }
   account_mail.check_can_send()
+  saved_name = name_to_save(name)
   backend.sign_up_with_code(edit session, email, password, code, database, (draft, user) => {
-    draft.state.names.insert(user.id, name)
+    draft.state.names.insert(user.id, saved_name)
   })
 }
 

@@ -57,7 +57,7 @@ export mutation invite(
   role: Role,
 ) -> After<Invitation, Text> {
   account_mail.check_can_send()
-  After(Invitation { name, email, role })
+  After(Invitation { name: account.name_to_save(name), email, role })
 }
 
 data Invitation { name: UserName, email: Text, role: Role }
