@@ -47,6 +47,17 @@ test "a leaver's limits still bind the lead, and only a successor with limits ca
   })
 }
 
+test "a successor can't replace limits that have changed since they saw them" {
+  play(() => {
+    team = gather()
+    (id, (ben, _)) = (team.add_with_limits("Axle"), invited("Ben", :brakes))
+    set_limits(ben, id, 402, 500)
+    set_limits(team.bea, id, 420, 500)
+    bea_leaves(team)
+    expect ben.send(replacing_bea(team, id)) fails e and e.code == "changed_elsewhere"
+  })
+}
+
 test "if a handover races the leaver's return, she's replaced only if it came first" {
   play(() => {
     team = gather()

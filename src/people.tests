@@ -1,3 +1,4 @@
+import tasks
 import test_tabs { css, role }
 import server/scenarios { TestClient, anonymous, becomes_true, checkpoint }
 import ./account { address_of, joined, mailed_code, signed_in }
@@ -84,6 +85,23 @@ test "a lead can disable another, even the first, but can't change their own acc
     expect first.send(Server.people.list()) fails e and e.kind is :signed_out
     expect ann.send(Server.people.set_disabled(ann_id, true)) fails e and e.kind is :forbidden
     expect ann.send(Server.people.set_role(ann_id, :brakes)) fails e and e.kind is :forbidden
+  })
+}
+
+test "if two leads remove each other at once, one is left" with scenarios {
+  play(() => {
+    ((ann, ann_id), first) = (invited("ann", :lead), signed_in("lead"))
+    removing_ann =
+      each(Server.people.set_disabled(ann_id, true), Server.people.set_role(ann_id, :observer))
+    racing = [
+      ann.new_call(Server.people.set_role(id_of(ann, "lead"), :observer)),
+      first.new_call(removing_ann),
+    ]
+    simulate(only: [], () => {
+      _ = tasks.map_index(2, i => racing[i].send())
+      replies = [ann.post_call(Server.people.list()), first.post_call(Server.people.list())]
+      expect replies.count(reply => reply.status() == 200) == 1
+    })
   })
 }
 
