@@ -41,6 +41,15 @@ pub fn Team.add_with_limits(self, name: Str) -> Text {
   id
 }
 
+// Returns the id of a new "Axle diameter", on which Bea is 5 short of Sam.
+pub fn Team.add_in_conflict(self) -> Text {
+  id = @add("Axle diameter")
+  set_limits(@sam, id, 140, 160)
+  set_limits(@tom, id, 100, 170)
+  _ = @bea.send(setting(@bea, id, position(120, 135, "The torque tube slides over it.")))
+  id
+}
+
 pub fn look(teammate: TestClient, id: Str) -> Summary { teammate.send(Server.dimensions.one(id)) }
 
 pub fn position(low: Value, high: Value, reason: Str = "It has to fit.") -> Position {

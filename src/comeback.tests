@@ -1,0 +1,133 @@
+// Limits that were replaced, and whose holder then comes back.
+import calls { Seen }
+import test_tabs { css }
+import server/scenarios { TestClient, kill, start }
+import ../share/ranges { Value }
+import ../share/roles { Role }
+import ./dimensions
+import ./handover
+import ./history
+import ./main { play }
+import ./people { id_of, invited }
+import ./team { Team, gather, limits_on, look, set_limits }
+
+with scenarios, test_tabs
+
+// Returns Ben, who is in brakes too, and accepts 100 to 200.
+fn join_ben(team: Team, id: Str) -> TestClient {
+  ben = invited("Ben", :brakes).0
+  set_limits(ben, id, 100, 200)
+  ben
+}
+
+fn set_role(team: Team, name: Str, role: Role) {
+  team.lead.send(Server.people.set_role(id_of(team.lead, name), role))
+}
+
+fn set_disabled(team: Team, name: Str, is_disabled: Bool) {
+  team.lead.send(Server.people.set_disabled(id_of(team.lead, name), is_disabled))
+}
+
+fn replace_limits(successor: TestClient, id: Str, leaver: Str) {
+  left = look(successor, id).limits.first_where(it => it.specialist == leaver) else panic("none")
+  successor.send(Server.handover.replace(id, left.specialist_id, Seen.of(left.range)))
+}
+
+// Returns the id of a dimension that was settled at 150 while Bea was disabled.
+fn settled_without_bea(team: Team, her_highest: Value = 135) -> Text {
+  id = team.add_in_conflict()
+  set_limits(team.bea, id, 120, her_highest)
+  ben = join_ben(team, id)
+  set_disabled(team, "Bea", true)
+  replace_limits(ben, id, "Bea")
+  team.narrow(id, 150, 150)
+  kill()
+  start([])
+  id
+}
+
+test "limits come back with their holder's role, beside the successor's" {
+  play(() => {
+    team = gather()
+    id = team.add_in_conflict()
+    ben = join_ben(team, id)
+    set_role(team, "Bea", :observer)
+    replace_limits(ben, id, "Bea")
+    set_role(team, "Bea", :brakes)
+    expect limits_on(ben, id)
+      == ["Sam 140 to 160 mm", "Bea 120 to 135 mm", "Ben 100 to 200 mm", "Tom 100 to 170 mm"]
+    tab = team.lead.open_tab("/dimensions/{id}")
+    expect tab.texts(css(".reasons .written"))[1] == "The torque tube slides over it."
+    expect tab.is_visible("In conflict")
+    expect tab.texts(css(".verdict p")) == [
+      "Bea (Brakes) accepts at most 135 mm, but Sam (Structures) needs at least 140 mm. The gap is 5 mm.",
+    ]
+    expect team.narrow(id, 150, 150) fails e and e.message.contains("Bea (Brakes)")
+  })
+}
+
+test "limits that come back reopen a value that they exclude, in the lead's name" {
+  play(() => {
+    team = gather()
+    id = settled_without_bea(team)
+    set_disabled(team, "Bea", false)
+    expect limits_on(team.sam, id).has("Bea 120 to 135 mm")
+    expect look(team.sam, id).status is :reopened
+    tab = team.sam.open_tab("/dimensions/{id}")
+    expect tab.texts(css(".timeline p"))[..3] == [
+      "Lead engineer brought back Bea's limits of 120 to 135 mm",
+      "That reopened the agreed 150 mm.",
+      "Lead engineer settled it at 150 mm, in step 1",
+    ]
+    expect tab.is_visible("Reopened when Lead engineer brought back Bea's limits of 120 to 135 mm")
+  })
+}
+
+test "limits that come back and hold the agreed value leave it settled" {
+  play(() => {
+    team = gather()
+    id = settled_without_bea(team, her_highest: 150)
+    set_disabled(team, "Bea", false)
+    expect limits_on(team.sam, id).has("Bea 120 to 150 mm")
+    expect look(team.sam, id).status is :settled
+    expect team.sam.open_tab("/dimensions/{id}").texts(css(".timeline p"))[..2] == [
+      "Lead engineer brought back Bea's limits of 120 to 150 mm",
+      "Lead engineer settled it at 150 mm, in step 1",
+    ]
+  })
+}
+
+test "on an archived dimension, limits come back as it's restored" {
+  play(() => {
+    team = gather()
+    id = settled_without_bea(team)
+    team.lead.send(Server.dimensions.set_archived(id, true))
+    (shown, entries) = (look(team.sam, id), team.sam.send(Server.history.of(id)))
+    set_disabled(team, "Bea", false)
+    expect look(team.sam, id) == shown and team.sam.send(Server.history.of(id)) == entries
+
+    team.lead.send(Server.dimensions.set_archived(id, false))
+    expect limits_on(team.sam, id).has("Bea 120 to 135 mm")
+    expect look(team.sam, id).status is :reopened
+    expect team.sam.open_tab("/dimensions/{id}").texts(css(".timeline p"))[..3] == [
+      "Lead engineer restored it, which brought back Bea's limits of 120 to 135 mm",
+      "That reopened the agreed 150 mm.",
+      "Lead engineer archived it",
+    ]
+  })
+}
+
+test "limits never come back once their holder has stated others" {
+  play(() => {
+    team = gather()
+    id = team.add_in_conflict()
+    ben = join_ben(team, id)
+    set_role(team, "Bea", :stowage)
+    replace_limits(ben, id, "Bea")
+    set_limits(team.bea, id, 100, 180)
+    entries = ben.send(Server.history.of(id))
+    set_role(team, "Bea", :brakes)
+    expect limits_on(ben, id).filter(it => it.starts_with("Bea")) == ["Bea 100 to 180 mm"]
+    expect ben.send(Server.history.of(id)) == entries
+  })
+}
