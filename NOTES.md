@@ -1,12 +1,11 @@
 # Notes
 
 ## Open questions
-The brief doesn't settle these. Each says what the app does today. **Decide 1, 4 and 5 before a release,** since each lets a lead show as settled a value that a specialist hasn't accepted.
+The brief doesn't settle these. Each says what the app does today. **Decide 1 and 5 before a release,** since each lets a lead show as settled a value that a specialist hasn't accepted.
 
 1. **May the lead narrow before everyone has spoken?** Not until each discipline that the dimension asks for has limits on it. One specialist can speak for a discipline. Any other may add limits at any time, asked or not, and those bind just as much. But the lead chooses who is asked. So they can archive a dimension that's in conflict, add it again asking one discipline, and settle it. The old limits don't carry over, and the others get no "Your turn". The alternative is always to wait for all three.
 2. **What ends "reopened"?** Only the lead, by agreeing a range again. Putting the limits back doesn't. The new range needn't be inside the old one, since the new limits may exclude all of that.
 3. **Can the lead take back a step?** Only by reopening the dimension, with a reason that everyone sees. Otherwise a mistyped value would be final.
-4. **What becomes of the limits of someone who leaves?** They stay in force, until another specialist of that discipline states their own and chooses to replace them. The lead says who has left and who may join, so a lead can do this alone: invite a second address of their own, make the specialist an observer for a moment, replace the limits, give the role back, and settle outside them. The history shows the replacement, but not the changes of role, and the specialist isn't told. The alternatives are a wait of some days with a mail to the leaver, or bringing their limits back if they return.
 5. **Should rewording a dimension reopen it?** It doesn't. A lead can turn a settled "Axle diameter" into "Axle radius", and it stays settled, with limits that were stated for the diameter. The history shows the earlier wording. The alternative is to reopen it, which a mended typo would do too.
 6. **May two people have the same name?** Yes, and anyone can change theirs at any time, with no record. Only a lead sees addresses, and only on Team, so one teammate can pass for another in a history. The alternative is unique names, or names that only a lead changes.
 7. **How long may a history get?** There's no limit, and a dimension's screen loads all of it. A specialist or a lead with a script can post 22,000 of the longest comments in about ten seconds, after which nobody can open that dimension again. The alternative is to load it in pages, or to cap what one person adds in a day.
@@ -31,17 +30,20 @@ A specialist is in structures, brakes or stowage. Each person has one role, and 
 5. If anyone's limits exclude any agreed value, the dimension is marked as reopened, by the same save.
 6. Limits that still hold the whole agreed range never reopen it.
 7. A dimension stays reopened until a lead engineer agrees a range again.
-8. Nobody but a specialist sets or changes their limits, not even a lead engineer. Nobody else removes them either, except as in question 4.
+8. Nobody but a specialist sets or changes their limits, not even a lead engineer. Nobody else removes them either. The exceptions are that another specialist of the discipline, with limits of their own, may replace those of someone who has left it, which only sets them aside, and that they come back as they were by rule 15.
 9. Limits always have a reason, and their lowest value is never above their highest.
 10. A dimension's unit never changes, and a dimension is never deleted. Only a lead engineer adds, edits or archives one, and an archived one doesn't change until it's restored.
 11. Every change to a dimension is in its history, once, under the name of whoever made it. An entry says just what was done, and an edit's entry keeps the details that it replaced. The history is never edited.
 12. Someone who hasn't been let in learns nothing about the design.
 13. Two dimensions that aren't archived never have the same name, whatever its case, spacing or hidden characters.
 14. Only a specialist or a lead engineer comments, and not on an archived dimension.
+15. While a specialist is enabled and in the discipline that they stated limits for, those limits are in force on every dimension that isn't archived, unless they changed or withdrew them. So the save that brings the specialist back, or that restores a dimension once they're back, also brings back any that were set aside.
 
 ## Other rules
 - Both ends of a range count. Limits of 400 to 420 and 420 to 450 overlap at 420.
 - A value is exact, has up to three decimal places, and is between minus and plus a billion.
+- A leaver's limits stay in force until a successor replaces them. When they come back, the successor's stay too, and the history says whose came back and what they reopened, under the name of the lead who acted.
+- Limits that were set aside never come back once their holder has stated others on that dimension. Nor do those that an earlier release replaced, since it didn't keep them.
 - If a specialist moves to another discipline, their limits count for the old one until they next save them, changed or not.
 - The spreadsheet leaves out archived dimensions, and an agreed range that has been reopened.
 - Withdrawing limits, or asking another discipline, never reopens a dimension. But the next step waits if that leaves a discipline unheard.

@@ -1,5 +1,6 @@
 // Limits that were replaced, and whose holder then comes back.
 import calls { Seen }
+import tasks
 import test_tabs { css }
 import server/scenarios { TestClient, kill, start }
 import ../share/ranges { Value }
@@ -9,7 +10,7 @@ import ./handover
 import ./history
 import ./main { play }
 import ./people { id_of, invited }
-import ./team { Team, gather, limits_on, look, set_limits }
+import ./team { Team, gather, limits_on, look, narrowing, set_limits }
 
 with scenarios, test_tabs
 
@@ -129,5 +130,58 @@ test "limits never come back once their holder has stated others" {
     set_role(team, "Bea", :brakes)
     expect limits_on(ben, id).filter(it => it.starts_with("Bea")) == ["Bea 100 to 180 mm"]
     expect ben.send(Server.history.of(id)) == entries
+  })
+}
+
+test "limits stay aside until their holder is both enabled and in that discipline" {
+  play(() => {
+    team = gather()
+    id = settled_without_bea(team)
+    set_role(team, "Bea", :stowage)
+    set_disabled(team, "Bea", false)
+    for is_archived in [true, false] {
+      team.lead.send(Server.dimensions.set_archived(id, is_archived))
+    }
+
+    set_disabled(team, "Bea", true)
+    set_role(team, "Bea", :brakes)
+    expect look(team.sam, id).status is :settled and limits_on(team.sam, id).size == 3
+  })
+}
+
+test "restoring brings back the limits of everyone who has returned, in one entry" {
+  play(() => {
+    team = gather()
+    id = settled_without_bea(team)
+    tia = invited("Tia", :stowage).0
+    set_limits(tia, id, 100, 200)
+    set_role(team, "Tom", :observer)
+    replace_limits(tia, id, "Tom")
+    team.lead.send(Server.dimensions.set_archived(id, true))
+    set_role(team, "Tom", :stowage)
+    set_disabled(team, "Bea", false)
+    team.lead.send(Server.dimensions.set_archived(id, false))
+    expect tia.open_tab("/dimensions/{id}").texts(css(".deed"))[0]
+      == "Lead engineer restored it, which brought back Bea's limits of 120 to 135 mm and Tom's limits of 100 to 170 mm"
+  })
+}
+
+test "if a step races a return, it's either refused or reopened" {
+  play(() => {
+    team = gather()
+    id = team.add_in_conflict()
+    (ben, lou) = (join_ben(team, id), invited("Lou", :lead).0)
+    set_disabled(team, "Bea", true)
+    replace_limits(ben, id, "Bea")
+    racing = [
+      team.lead.new_call(narrowing(team.lead, id, 150, 150)),
+      lou.new_call(Server.people.set_disabled(id_of(lou, "Bea"), false)),
+    ]
+    simulate(only: [], () => {
+      replies = tasks.map_index(2, i => racing[i].send())
+      expect replies[1].status() == 200
+      expect look(ben, id).status.name
+        == if replies[0].status() == 200 { "reopened" } else { "conflict" }
+    })
   })
 }

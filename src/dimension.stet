@@ -36,6 +36,8 @@ pub data Dimension {
   limits: Map<Text, Limits> = Map(),  // by specialist's id
   agreement: Agreement? = none,
   is_archived: Bool = false,
+  // Limits that a successor has replaced. They bind nobody until their holder is back.
+  set_aside: Map<Text, Limits> = Map(),
 }
 
 pub fn Dimension.position_of(self, specialist_id: Str) -> Position? {
@@ -107,12 +109,17 @@ pub fn Dimension.status(self) -> Status {
 pub fn Dimension.set_limits(edit self, specialist_id: Str, take limits: Limits) {
   if @standing_range() is some(agreed) and not limits.position.range.holds(agreed) { @reopen() }
   @limits[specialist_id] = limits
+  _ = @set_aside.swap_remove(specialist_id)
 }
 
 pub fn Dimension.remove_limits(edit self, specialist_id: Str) {
   claim every id, limits in @limits { id != specialist_id and (old @limits).get(id) == limits }
 
   _ = @limits.swap_remove(specialist_id)
+}
+
+pub fn Dimension.set_limits_aside(edit self, specialist_id: Str) {
+  if @limits.swap_remove(specialist_id) is some(limits) { @set_aside[specialist_id] = limits }
 }
 
 // ## The agreed range

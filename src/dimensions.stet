@@ -6,6 +6,8 @@ import ../share/names
 import ../share/roles { Role }
 import ./access { Teammate }
 import ./dimension { Dimension, Unit }
+import ./event { Event }
+import ./handover
 import ./rules
 import ./state { State, team_id }
 import ./summary { Summary, summarize }
@@ -88,17 +90,28 @@ export mutation set_archived(edit db: State, edit tx: Tx, id: Text, is_archived:
     succeeds
   }
 
+  // Nothing else changes, unless it's restored with limits that are due to come back.
   claim if succeeds {
-    found is some(it) and db.saves_only(old db, id, Dimension { ..it, is_archived })
+    found is some(it)
+      and db.saved(id)?.is_archived == is_archived
+      and db.dimensions.differs_only_at((old db).dimensions, id)
+      and (db.saved(id) == Dimension { ..it, is_archived }
+        or (not is_archived and not rules.sets_aside_only_leavers(it, (old tx).members)))
   }
 
   lead = access.writer(tx, :manage)
   var saved = lead.dimension(db, id)
   if saved.is_archived == is_archived { return }
 
-  if not is_archived { check_name_is_free(db, lead, id, saved.details.name) }
+  var event = Event.archived
+  if not is_archived {
+    check_name_is_free(db, lead, id, saved.details.name)
+    event =
+      handover.bring_back(edit saved, tx.members).map(it => Event.brought_back(it)) else :restored
+  }
+
   saved.is_archived = is_archived
-  db.save(edit tx, id, saved, if is_archived { :archived } else { :restored })
+  db.save(edit tx, id, saved, event)
 }
 
 fn check_name_is_free(db: State, lead: Teammate, id: Str, name: Str, field: Str? = none) {

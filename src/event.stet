@@ -1,7 +1,7 @@
 // What a dimension's history records.
 import ../share/disciplines { Discipline }
 import ../share/ranges { Range }
-import ./dimension { Details, Position, Reason }
+import ./dimension { Details, Limits, Position, Reason }
 
 pub type Comment = Text
   where not it.is_blank() and it.char_count() <= 2_000, "Write up to 2,000 characters."
@@ -17,6 +17,11 @@ pub data Statement {
   moved_from: Discipline? = none,
 }
 
+// Limits that had been set aside and are in force again, by their holder's id. `reopened` is the
+// agreed range, if they exclude part of it. `by_restoring` says that the same save restored the
+// dimension.
+pub data Comeback { limits: Map<Text, Limits>, reopened: Range?, by_restoring: Bool }
+
 pub type Event =
   | added
   | edited(Details)  // Only old entries are of this kind. A new one is `revised`.
@@ -29,6 +34,7 @@ pub type Event =
   | reopened(Reason)
   | commented(Comment)
   | revised(earlier: Details, details: Details)
+  | brought_back(Comeback)
 
 // `leaver_id` says whose limits were replaced. The oldest such entries have only the name that the
 // leaver had then.

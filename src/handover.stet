@@ -1,5 +1,6 @@
 // What becomes of the limits of a specialist who has left their discipline. They stay in force, but
-// nobody could ever change them, so a successor may replace them with their own.
+// nobody could ever change them, so a successor may replace them with their own. That only sets
+// them aside, and they come back when their holder does.
 import calls { Seen }
 import server/backend { Tx, User }
 import server/members { Members }
@@ -8,6 +9,7 @@ import ../share/roles
 import ./access { Teammate }
 import ./account
 import ./dimension { Dimension, Limits }
+import ./event { Comeback }
 import ./state { database, State }
 
 pub data LeftBehind { specialist_id: Text, may_replace: Bool }
@@ -51,8 +53,33 @@ export mutation replace(edit db: State, edit tx: Tx, id: Text, leaver_id: Text, 
 
   if successor.refusal_to_replace(saved, limits) is some(reason) { fail calls.forbidden(reason) }
   seen.check_unchanged(limits.position.range)
-  saved.remove_limits(leaver_id)
+  saved.set_limits_aside(leaver_id)
   db.save(edit tx, id, saved, :replaced(name, limits.position.range), leaver_id: leaver_id)
+}
+
+// Call this in any change that may put someone back in their discipline, after editing their
+// account.
+pub fn bring_back_everywhere(edit db: State, edit tx: Tx) {
+  claim if succeeds { db.overlooks_nobody(tx.members) }
+
+  lead = access.writer(tx, :manage)
+  for id in db.dimensions.all().keys() {
+    var saved = lead.dimension(db, id)
+    if not saved.is_archived and bring_back(edit saved, tx.members) is some(comeback) {
+      db.save(edit tx, id, saved, :brought_back(comeback))
+    }
+  }
+}
+
+// Puts back in force the limits of everyone who has returned. Returns none if nobody has.
+pub fn bring_back(edit saved: Dimension, accounts: Members) -> Comeback? {
+  due = saved.set_aside.filter((holder_id, limits) => not has_left(accounts, holder_id, limits))
+  if due.is_empty() { return none }
+
+  standing = saved.standing_range()
+  for holder_id, limits in due { saved.set_limits(holder_id, limits) }
+  reopened = if saved.standing_range() is none { standing } else { none }
+  Comeback { limits: due, reopened, by_restoring: saved.is_archived }
 }
 
 fn has_left(accounts: Members, specialist_id: Str, limits: Limits) -> Bool {

@@ -3,6 +3,7 @@ import tasks
 import test_tabs { css }
 import server/scenarios
 import ./account { signed_in }
+import ./history
 import ./main { play }
 import ./people { id_of, invited }
 import ./team { Team, gather, limits_on, set_limits }
@@ -58,7 +59,7 @@ test "a successor can't replace limits that have changed since they saw them" {
   })
 }
 
-test "if a handover races the leaver's return, she's replaced only if it came first" {
+test "if a handover races the leaver's return, she ends up with her limits either way" {
   play(() => {
     team = gather()
     (id, (ben, _)) = (team.add_with_limits("Axle"), invited("Ben", :brakes))
@@ -71,8 +72,9 @@ test "if a handover races the leaver's return, she's replaced only if it came fi
     ]
     simulate(only: [], () => {
       replies = tasks.map_index(2, i => racing[i].send())
-      is_kept = limits_on(ben, id).has("Bea 410 to 500 mm")
-      expect replies.map(reply => reply.status()) == [if is_kept { 403 } else { 200 }, 200]
+      came_first = ben.send(Server.history.of(id)).any(it => it.event is :brought_back(_))
+      expect replies.map(reply => reply.status()) == [if came_first { 200 } else { 403 }, 200]
+      expect limits_on(ben, id).has("Bea 410 to 500 mm")
     })
   })
 }

@@ -6,7 +6,14 @@ import ./account
 import ./event { Comment, Entry, Event }
 import ./state { State }
 
-pub data NamedEntry { key id: Text, author: Text, at: Moment, event: Event }
+// `holders` has the name of each person whose limits it brought back, by their id.
+pub data NamedEntry {
+  key id: Text,
+  author: Text,
+  at: Moment,
+  event: Event,
+  holders: Map<Text, Text>,
+}
 
 spec fn NamedEntry.is_true_to(self, db: State, entry: Entry) -> Bool {
   event = if entry.event is :replaced(_, range) and entry.leaver_id is some(leaver_id) {
@@ -15,7 +22,14 @@ spec fn NamedEntry.is_true_to(self, db: State, entry: Entry) -> Bool {
     entry.event
   }
 
-  @author == (db.names.row(entry.author_id) else "Someone") and @at == entry.at and @event == event
+  names_holders = if entry.event is :brought_back(comeback) {
+    every id, _ in comeback.limits { @holders.get(id) == (db.names.row(id) else "Someone") }
+  }
+
+  @author == (db.names.row(entry.author_id) else "Someone")
+    and @at == entry.at
+    and @event == event
+    and names_holders
 }
 
 // Gives the oldest first.
@@ -38,7 +52,13 @@ export query of(user: User, db: State, id: Text) -> List<NamedEntry> {
     author: account.name_of(db, entry.author_id),
     at: entry.at,
     event: with_current_name(db, entry),
+    holders: holders_in(db, entry.event),
   })
+}
+
+fn holders_in(db: State, event: Event) -> Map<Text, Text> {
+  :brought_back(comeback) = event else return Map()
+  Map.of(comeback.limits.keys(), id => (id, Text(account.name_of(db, id))))
 }
 
 fn with_current_name(db: State, entry: Entry) -> Event {

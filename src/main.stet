@@ -10,6 +10,7 @@ import server/compression
 import server/config
 import server/earlier_pages
 import server/http
+import server/members
 import server/private_rows
 import server/saved_state
 import ./access
@@ -21,6 +22,10 @@ import ./state { database }
 // Only a teammate, and the rules that check each change, can look inside the design's rows. This
 // doesn't cover a copy of one.
 claim never uses private_rows.read_as except [access.admit, state.State.rules]
+
+// These bring back the limits of whoever returns. Someone who is only invited has never had any.
+claim never uses members.set_role except [people.set_role, people.Invitation.save]
+claim never uses members.enable except [people.set_disabled]
 
 fn main() {
   system.private_file_modes()  // so that this machine's other users can't read what it saves

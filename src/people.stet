@@ -9,6 +9,7 @@ import server/password_reset
 import ../share/roles { Role }
 import ./account { UserName }
 import ./account_mail
+import ./handover
 import ./state { database, State }
 
 // If the role went to whoever joined first, a stranger could take over a new server. If no lead can
@@ -77,21 +78,27 @@ export mutation withdraw(staff: Staff, edit db: State, edit tx: Tx, id: Text) {
   db.names.remove(id)
 }
 
-export mutation set_role(staff: Staff, edit _db: State, edit tx: Tx, id: Text, role: Role) {
+export mutation set_role(staff: Staff, edit db: State, edit tx: Tx, id: Text, role: Role) {
+  claim if succeeds { db.overlooks_nobody(tx.members) }
+
   members.set_role(edit tx, id, role.rank, members.as_staff(staff), database)
+  handover.bring_back_everywhere(edit db, edit tx)
 }
 
 // For someone who has left. They're signed out and can't sign in, and their limits stay in force.
 export mutation set_disabled(
   staff: Staff,
-  edit _db: State,
+  edit db: State,
   edit tx: Tx,
   id: Text,
   is_disabled: Bool,
 ) {
+  claim if succeeds and not is_disabled { db.overlooks_nobody(tx.members) }
+
   if is_disabled {
     members.disable(edit tx, id, members.as_staff(staff), database)
   } else {
     members.enable(edit tx, id, members.as_staff(staff), database)
+    handover.bring_back_everywhere(edit db, edit tx)
   }
 }

@@ -1,12 +1,12 @@
 // What each rule in `State.rules` asks of a change to a dimension. None of this calls the code that
 // makes the changes, so a mistake there can't hide here.
-import server/members { Member, Members }
+import server/members { Members }
 import ../share/disciplines { Discipline }
 import ../share/names
 import ../share/ranges { Range }
 import ../share/roles { Role }
 import ./dimension { Agreement, Dimension, Limits }
-import ./event { Entry }
+import ./event { Comeback, Entry }
 
 pub data Author { id: Text, role: Role }
 pub data Change { before: Dimension, after: Dimension, author: Author }
@@ -15,7 +15,10 @@ pub data Change { before: Dimension, after: Dimension, author: Author }
 pub fn starts_blank_and_stays(before: Dimension?, after: Dimension?, author: Author) -> Bool {
   saved = after else return false
   if before is not none { return true }
-  author.role is :lead and saved.limits.size == 0 and saved.agreement is none
+  author.role is :lead
+    and saved.limits.size == 0
+    and saved.set_aside.size == 0
+    and saved.agreement is none
 }
 
 pub fn Change.keeps_unit(self) -> Bool { @after.unit == @before.unit }
@@ -25,8 +28,11 @@ pub fn Change.only_lead_manages(self) -> Bool {
     or (@after.details == @before.details and @after.is_archived == @before.is_archived)
 }
 
+// Restoring it may also bring back limits, and the rules below say which.
 pub fn Change.leaves_archived_alone(self) -> Bool {
-  not @before.is_archived or Dimension { ..@after, is_archived: true } == @before
+  not @before.is_archived
+    or Dimension { ..@after, is_archived: true } == @before
+    or (not @after.is_archived and @after.details == @before.details and @brings_any_back())
 }
 
 // ## Names
@@ -45,10 +51,13 @@ pub fn goes_by(saved: Dimension?, name: Str) -> Bool {
 
 // ## Limits
 
-pub fn Change.only_specialist_sets_limits(self) -> Bool {
+pub fn Change.only_specialist_sets_limits(self, accounts: Members) -> Bool {
   every id, limits in @after.limits {
     @before.limits.get(id) == limits
       or (id == @author.id and @author.role.discipline == limits.discipline)
+      or (@author.role is :lead
+        and @before.set_aside.get(id) == limits
+        and not has_left(accounts, id, limits.discipline))
   }
 }
 
@@ -56,16 +65,45 @@ pub fn Change.only_specialist_removes_limits(self, accounts: Members) -> Bool {
   every id, limits in @before.limits {
     @after.limits.has(id)
       or (id == @author.id and @author.role.discipline is not none)
-      or @is_successor(accounts.get(id), limits.discipline)
+      or (has_left(accounts, id, limits.discipline)
+        and @is_successor(limits.discipline)
+        and @after.set_aside.get(id) == limits)
   }
 }
 
-// Whether the holder has left this discipline, and the author has limits here in their place.
-fn Change.is_successor(self, holder: Member?, discipline: Discipline) -> Bool {
-  leaver = holder else return false
-  (leaver.disabled or roles.with_rank(leaver.role).discipline != discipline)
-    and @author.role.discipline == discipline
-    and @after.limits.get(@author.id)?.discipline == discipline
+// Whether the author is in this discipline, and has limits here for it.
+fn Change.is_successor(self, discipline: Discipline) -> Bool {
+  @author.role.discipline == discipline and @after.limits.get(@author.id)?.discipline == discipline
+}
+
+pub fn Change.keeps_replaced_limits(self, accounts: Members) -> Bool {
+  // They're only given up for limits in force, which the rule above says are the holder's own.
+  none_is_lost = every id, _ in @before.set_aside {
+    @after.set_aside.has(id) or @after.limits.has(id)
+  }
+
+  is_each_real = every id, limits in @after.set_aside {
+    (@before.set_aside.get(id) == limits and @after.limits.get(id) == @before.limits.get(id))
+      or (@before.limits.get(id) == limits
+        and not @after.limits.has(id)
+        and has_left(accounts, id, limits.discipline))
+  }
+
+  is_restored = @before.is_archived and not @after.is_archived
+  none_is_lost and is_each_real and (not is_restored or sets_aside_only_leavers(@after, accounts))
+}
+
+pub fn sets_aside_only_leavers(saved: Dimension, accounts: Members) -> Bool {
+  every id, limits in saved.set_aside { has_left(accounts, id, limits.discipline) }
+}
+
+fn Change.brings_any_back(self) -> Bool {
+  any id, _ in @before.set_aside { not @after.set_aside.has(id) }
+}
+
+fn has_left(accounts: Members, id: Str, discipline: Discipline) -> Bool {
+  accounts.get(id) is some(holder)
+    and (holder.disabled or roles.with_rank(holder.role).discipline != discipline)
 }
 
 // ## The agreed range
@@ -128,6 +166,7 @@ fn Change.new_limits_hold(self, agreed: Range) -> Bool {
 pub fn describes(entry: Entry, before: Dimension?, after: Dimension?) -> Bool {
   now = after else return false
   was = before else return entry.event is :added
+  if entry.event is :brought_back(comeback) { return tells_comeback(comeback, was, now) }
   replayed(was, entry) == now and (now != was or entry.event is :commented(_))
 }
 
@@ -135,7 +174,7 @@ pub fn describes(entry: Entry, before: Dimension?, after: Dimension?) -> Bool {
 fn replayed(was: Dimension, entry: Entry) -> Dimension? {
   var now = copy was
   match entry.event {
-    :added | :edited(_) => return none
+    :added | :edited(_) | :brought_back(_) => return none
     :revised(earlier, details) => {
       if was.details != earlier { return none }
       now.details = details
@@ -153,6 +192,7 @@ fn replayed(was: Dimension, entry: Entry) -> Dimension? {
         stated_at: entry.at,
       }
 
+      _ = now.set_aside.swap_remove(entry.author_id)
       if statement.reopened is some(range) {
         last = try was.agreement
         if last.is_reopened or last.range != range { return none }
@@ -166,7 +206,7 @@ fn replayed(was: Dimension, entry: Entry) -> Dimension? {
     :replaced(_, range) => {
       leaver_id = try entry.leaver_id
       if range_of(was, leaver_id) != range { return none }
-      _ = now.limits.swap_remove(leaver_id)
+      now.set_aside[leaver_id] = try now.limits.swap_remove(leaver_id)
     }
     :agreed(step, range) => {
       if step - 1 != (was.agreement?.step else 0) { return none }
@@ -177,6 +217,38 @@ fn replayed(was: Dimension, entry: Entry) -> Dimension? {
   }
 
   now
+}
+
+fn tells_comeback(comeback: Comeback, was: Dimension, now: Dimension) -> Bool {
+  back = comeback.limits
+  have_moved = every id, limits in back {
+    was.set_aside.get(id) == limits and now.limits.get(id) == limits and not now.set_aside.has(id)
+  }
+
+  is_excluded = was.agreement is some(last)
+    and not last.is_reopened
+    and any _, limits in back { not is_inside(last.range, limits.position.range) }
+
+  expected = Dimension {
+    ..was,
+    limits: now.limits,
+    set_aside: now.set_aside,
+    agreement: if is_excluded { was.agreement.map(reopened) } else { was.agreement },
+    is_archived: false,
+  }
+
+  not back.is_empty()
+    and have_moved
+    and differ_only_at(back, was.limits, now.limits)
+    and differ_only_at(back, was.set_aside, now.set_aside)
+    and now == expected
+    and comeback.reopened == (if is_excluded { was.agreement?.range } else { none })
+    and comeback.by_restoring == was.is_archived
+}
+
+fn differ_only_at(ids: Map<Text, Limits>, was: Map<Text, Limits>, now: Map<Text, Limits>) -> Bool {
+  was.all((id, limits) => ids.has(id) or now.get(id) == limits)
+    and now.all((id, limits) => ids.has(id) or was.get(id) == limits)
 }
 
 pub fn may_comment(author: Author, saved: Dimension?) -> Bool {

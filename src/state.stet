@@ -1,6 +1,6 @@
 // What the server saves, and the rules that it follows. Rows are held in memory, and each change is
 // synced to a log on disk before the reply is sent.
-import server/members
+import server/members { Members }
 import server/private_rows { Private, Reader }
 import server/saved_state
 import server/store
@@ -73,6 +73,13 @@ pub spec fn State.has_signed_new_entries(self, before: State, author_id: Str, at
 // Whether every dimension with this name is archived, or is the one under `id`.
 pub spec fn State.is_name_free(self, id: Str, name: Str) -> Bool {
   every other_id: Text { other_id == id or not rules.goes_by(@saved(other_id), name) }
+}
+
+// Whether nobody who is in their discipline has limits set aside, unless the dimension is archived.
+pub spec fn State.overlooks_nobody(self, accounts: Members) -> Bool {
+  every id: Text {
+    if @active(id) is some(it) { rules.sets_aside_only_leavers(it, accounts) }
+  }
 }
 
 pub fn State.save(
@@ -183,7 +190,7 @@ pub State is saved_state.Stored {
 
     kept_limits = tx.keeps_rule(
       "only a specialist sets their limits",
-      edits.all(it => it.only_specialist_sets_limits()),
+      edits.all(it => it.only_specialist_sets_limits(tx.members)),
     )
     proved require kept_limits
 
@@ -192,6 +199,12 @@ pub State is saved_state.Stored {
       edits.all(it => it.only_specialist_removes_limits(tx.members)),
     )
     proved require kept_removals
+
+    kept_aside = tx.keeps_rule(
+      "replaced limits are set aside, until their holder returns or states others",
+      edits.all(it => it.keeps_replaced_limits(tx.members)),
+    )
+    proved require kept_aside
 
     kept_inside = tx.keeps_rule(
       "a range is agreed only inside everyone's limits",

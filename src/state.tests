@@ -3,7 +3,7 @@
 import ../share/disciplines { Discipline }
 import ../share/ranges { Range, Value }
 import ./dimension { Agreement, Details, Limits }
-import ./event { Statement }
+import ./event { Comeback, Statement }
 import ./team { details_of, position }
 
 const lead = Author { id: "lead", role: :lead }
@@ -190,6 +190,7 @@ fn broken_by_handover(
   is_disabled: Bool,
   his_role: Role,
   his_limits: Discipline?,
+  sets_aside: Bool = true,
 ) -> Text {
   var tx = saved_state.fake_tx("ben", Moment.epoch(), his_role.rank)
   her = members.add_account(edit tx, "bea@example.com", members.no_password(), database)
@@ -200,8 +201,9 @@ fn broken_by_handover(
 
   var start = blank()
   if his_limits is some(discipline) { start.limits["ben"] = limits(discipline, 0, 900) }
-  changed = copy start
   start.limits[her.id] = limits(:brakes, 410, 500)
+  var changed = copy start
+  if sets_aside { changed.set_limits_aside(her.id) } else { changed.remove_limits(her.id) }
   broken_in_tx(edit tx, start, (db, bens_tx) => {
     db.save(edit bens_tx, "1", changed, :replaced("Bea", between(410, 500)), leaver_id: her.id)
   })
@@ -211,6 +213,11 @@ test "a successor may remove the limits of someone who is disabled or has anothe
   expect broken_by_handover(:brakes, true, :brakes, :brakes) == ""
   other_role = each<Role>(:waiting, :observer, :structures, :stowage, :lead)
   expect broken_by_handover(other_role, each(false, true), :brakes, :brakes) == ""
+}
+
+test "a successor has to set a leaver's limits aside, and can't discard them" {
+  expect broken_by_handover(:brakes, true, :brakes, :brakes, sets_aside: false)
+    .contains("removes their")
 }
 
 test "nobody is the successor of someone who hasn't left" {
@@ -226,6 +233,91 @@ test "a successor has to be in the leaver's discipline" {
 test "a successor has to have limits of their own, for that discipline" {
   his_limits = each<Discipline?>(none, :stowage)
   expect broken_by_handover(:brakes, true, :brakes, his_limits).contains("removes their")
+}
+
+// ## Limits that are set aside
+
+// Returns the rule that stops this change. The dimension is settled at 420, and has limits of 410
+// to 415 set aside for a brakes specialist. She now has `her_role`, and `change` is given her id.
+fn broken_with_aside(
+  author: Author,
+  her_role: Role,
+  change: fn(edit Dimension, Str) -> Event,
+  is_archived: Bool = false,
+) -> Text {
+  var tx = saved_state.fake_tx(author.id, Moment.epoch(), author.role.rank)
+  her = members.add_account(edit tx, "bo@example.com", members.no_password(), database)
+  members.set_role(edit tx, her.id, her_role.rank, members.allowed_by_app(), database)
+  var start = Dimension { ..agreed(420, 420), is_archived }
+  start.set_aside[her.id] = her_limits()
+  var changed = Dimension { ..start, is_archived: false }
+  event = change(edit changed, her.id)
+  broken_in_tx(edit tx, start, (db, authors_tx) => db.save(edit authors_tx, "1", changed, event))
+}
+
+fn her_limits() -> Limits { limits(:brakes, 410, 415) }
+
+fn bring_back(edit saved: Dimension, id: Str, take back: Limits = her_limits()) -> Comeback {
+  saved.set_limits(id, back)
+  Comeback {
+    limits: Map.of_pairs([(Text(id), back)]),
+    reopened: between(420, 420),
+    by_restoring: false,
+  }
+}
+
+test "only a lead brings limits back, as they were, and once their holder has returned" {
+  expect broken_with_aside(lead, :brakes, (it, id) => :brought_back(bring_back(edit it, id))) == ""
+  (author, her_role, back) = each(
+    (bea, Role.brakes, her_limits()),
+    (lead, Role.stowage, her_limits()),
+    (lead, Role.brakes, limits(:brakes, 410, 419)),
+  )
+  expect broken_with_aside(
+    author,
+    her_role,
+    (it, id) => :brought_back(bring_back(edit it, id, back: back)),
+  ).contains("sets their")
+}
+
+test "limits that are set aside can't be dropped, changed or made up" {
+  expect broken_with_aside(lead, :observer, (it, id) => {
+    match each(1, 2, 3) {
+      1 => it.set_aside.clear()
+      2 => it.set_aside[id] = limits(:brakes, 0, 900)
+      else => it.set_aside["mal"] = her_limits()
+    }
+
+    :added
+  }).contains("are set aside")
+}
+
+test "restoring a dimension can't leave aside the limits of someone who has returned" {
+  expect broken_with_aside(lead, :observer, (_, _) => :restored, is_archived: true) == ""
+  expect broken_with_aside(lead, :brakes, (_, _) => :restored, is_archived: true)
+    .contains("are set aside")
+}
+
+test "limits don't come back to a dimension that stays archived" {
+  expect broken_with_aside(lead, :brakes, (it, id) => {
+    it.is_archived = true
+    :brought_back(bring_back(edit it, id))
+  }, is_archived: true).contains("an archived")
+}
+
+test "an entry can't be wrong about the limits that came back, or what they did" {
+  expect broken_with_aside(lead, :brakes, (it, id) => {
+    var told = bring_back(edit it, id)
+    match each(1, 2, 3, 4, 5) {
+      1 => told.reopened = none
+      2 => told.by_restoring = true
+      3 => told.limits[id] = limits(:brakes, 410, 419)
+      4 => told.limits["sam"] = limits(:structures, 400, 450)
+      else => it.details.asked = [:brakes]
+    }
+
+    :brought_back(told)
+  }) == untrue
 }
 
 fn between(low: Value, high: Value) -> Range { Range { low, high } }
@@ -381,7 +473,7 @@ test "an entry can't be wrong about whose limits were removed, or what they were
 
   misquoted = each(("Bea", between(410, 501)), ("Tom", between(380, 430)))
   var without_bea = axle()
-  without_bea.remove_limits("bea")
+  without_bea.set_limits_aside("bea")
   entry = Entry {
     author_id: "ben",
     at: Moment.epoch(),

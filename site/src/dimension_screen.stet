@@ -12,7 +12,7 @@ import ./layout { Shell }
 import ./lead_panel { LeadPanel }
 import ./limits_form { LimitsForm }
 import ./reasons { Reasons }
-import ./timeline { Timeline }
+import ./timeline { Timeline, last_reopening }
 import ./verdict { Figures, StatusBadge, Verdict }
 
 view DimensionScreen(id: Text) at "/dimensions/{id}" in Shell {
@@ -37,7 +37,7 @@ view DimensionScreen(id: Text) at "/dimensions/{id}" in Shell {
     if @dimension.is_archived {
       <p class="alert">"This dimension is archived, so nothing about it can be changed."</p>
     }
-    <Verdict dimension={@dimension} reopening={last_reopening(@entries)}/>
+    <Verdict dimension={@dimension} reopening={last_reopening(@entries, @dimension.unit)}/>
     <div class="workbench">
       <div class="picture">
         <Figures dimension={@dimension}/>
@@ -85,17 +85,4 @@ fn steps_in(entries: [NamedEntry]) -> List<Step> {
   entries.filter_map(entry => {
     if entry.event is :agreed(number, range) { Step { number, range } } else { none }
   })
-}
-
-fn last_reopening(entries: [NamedEntry]) -> Text {
-  for entry in reverse entries {
-    match entry.event {
-      :reopened(reason) => return "Reopened by {entry.author}: {reason}"
-      :stated(statement) if statement.reopened is not none =>
-        return "Reopened by new limits from {entry.author}"
-      else => {}
-    }
-  }
-
-  "Reopened"
 }

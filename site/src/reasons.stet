@@ -34,7 +34,9 @@ view Handover(dimension: Summary, limits: NamedLimits, may_replace: Bool) {
     skip if running
 
     question: Text = "Replace {limits.specialist}'s limits with yours?"
-    if await dialog.confirm(question, detail: "Theirs will no longer count.", accept: "Replace") {
+    detail: Text =
+      "Theirs will be set aside, and count again if they return to {limits.discipline.name}."
+    if await dialog.confirm(question, detail: detail, accept: "Replace") {
       await Server.handover.replace(dimension.id, limits.specialist_id, @decision.seen)
     }
   }

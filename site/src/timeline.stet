@@ -1,8 +1,10 @@
 // A dimension's history and discussion, newest first.
 import avatar { Avatar }
+import locale
 import widgets/relative_time { RelativeTime }
+import ../../share/ranges { Range }
 import ../../src/dimensions { Details }
-import ../../src/event { Event, Statement }
+import ../../src/event { Comeback, Event, Statement }
 import ../../src/history { NamedEntry }
 import ../../src/summary { Summary }
 import ./findings
@@ -55,14 +57,14 @@ view Entry(entry: NamedEntry, unit: Str) {
   <li>
     <Avatar name={entry.author}/>
     <div>
-      <p class="deed"><strong>{entry.author}</strong> " {deed(entry.event, unit)}"</p>
+      <p class="deed"><strong>{entry.author}</strong> " {deed(entry, unit)}"</p>
       if words_in(entry.event) is some(words) {
         <blockquote class="written" class.said={entry.event is :commented(_)}>{words}</blockquote>
       }
       if entry.event is :revised(earlier, details) {
         <Replaced earlier={earlier} details={details}/>
       }
-      if entry.event is :stated(Statement { reopened: some(agreed), .. }) {
+      if range_reopened_by(entry.event) is some(agreed) {
         <p class="warning">"That reopened the agreed {agreed.in_words(unit)}."</p>
       }
     </div>
@@ -88,8 +90,8 @@ view Replaced(earlier: Details, details: Details) {
 }
 
 // What someone did, as it follows their name.
-fn deed(event: Event, unit: Str) -> Text {
-  match event {
+fn deed(entry: NamedEntry, unit: Str) -> Text {
+  match entry.event {
     :added => "added this dimension"
     :edited(details) | :revised(_, details) =>
       "edited it: {details.name}, waiting for {findings.titles(details.asked)}"
@@ -104,7 +106,43 @@ fn deed(event: Event, unit: Str) -> Text {
     :agreed(step, range) => "agreed {range.in_words(unit)}, in step {step}"
     :reopened(_) => "reopened it"
     :commented(_) => "commented"
+    :brought_back(comeback) => bringing_back(comeback, entry.holders, unit)
   }
+}
+
+fn bringing_back(comeback: Comeback, holders: Map<Text, Text>, unit: Str) -> Text {
+  whose = locale.list(comeback.limits.map((id, limits) => {
+    Text("{holders[id]}'s limits of {limits.position.range.in_words(unit)}")
+  }))
+
+  if comeback.by_restoring {
+    "restored it, which brought back {whose}"
+  } else {
+    "brought back {whose}"
+  }
+}
+
+// The agreed range, if this reopened it as a consequence.
+fn range_reopened_by(event: Event) -> Range? {
+  match event {
+    :stated(statement) => statement.reopened
+    :brought_back(comeback) => comeback.reopened
+    else => none
+  }
+}
+
+// Says who last reopened a dimension, and how.
+pub fn last_reopening(entries: [NamedEntry], unit: Str) -> Text {
+  for entry in reverse entries {
+    match entry.event {
+      :reopened(reason) => return "Reopened by {entry.author}: {reason}"
+      _ if range_reopened_by(entry.event) is none => {}
+      :stated(_) => return "Reopened by new limits from {entry.author}"
+      else => return "Reopened when {entry.author} {deed(entry, unit)}"
+    }
+  }
+
+  "Reopened"
 }
 
 fn stating(statement: Statement, unit: Str) -> Text {
