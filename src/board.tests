@@ -1,6 +1,6 @@
 // Reads back the first screen.
 import calls { Seen }
-import test_tabs { BrowserTab, css }
+import test_tabs { css }
 import server/scenarios
 import ./account { signed_in }
 import ./dimensions
@@ -8,11 +8,9 @@ import ./limits
 import ./main { play }
 import ./people { invited }
 import ./sample { sample_design }
-import ./team { gather, look, set_limits }
+import ./team { gather, look, set_limits, turns }
 
 with scenarios, test_tabs
-
-fn turns(tab: BrowserTab) -> List<Text> { tab.texts(css(".turns strong, .turns span")) }
 
 test "the board lists each dimension, with those that need attention first" {
   play(() => {

@@ -1,6 +1,6 @@
 // A team for scenes to use, and the calls that its pages would send.
 import calls { Edit, ExportCall, Seen }
-import test_tabs { BrowserTab }
+import test_tabs { BrowserTab, css }
 import server/scenarios { TestClient }
 import ../share/ranges { Range, Value }
 import ./account { signed_in }
@@ -76,6 +76,8 @@ pub fn Team.narrow(self, id: Str, low: Value, high: Value) {
 pub fn limits_on(teammate: TestClient, id: Str) -> List<Text> {
   look(teammate, id).limits.map(it => "{it.specialist} {it.range.in_words("mm")}")
 }
+
+pub fn turns(tab: BrowserTab) -> List<Text> { tab.texts(css(".turns strong, .turns span")) }
 
 pub fn type_range(tab: BrowserTab, low: Str, high: Str) {
   tab.type("Lowest", low)
