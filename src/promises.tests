@@ -1,6 +1,6 @@
 // Draws what a team might do, and checks after each move that what the specialists rely on is still
 // true. The model has only what each person last did, and knows nothing of how that's saved.
-import calls { Seen }
+import calls { Edit, Seen }
 import server/scenarios { TestClient }
 import ../share/disciplines { Discipline }
 import ../share/ranges { Range }
@@ -12,7 +12,7 @@ import ./handover
 import ./limits
 import ./main { play }
 import ./people { invited }
-import ./team { details_of, look, narrowing, position, setting }
+import ./team { look, narrowing, position, setting }
 
 with scenarios
 
@@ -26,6 +26,15 @@ table Choice | low: ranges.Value | high: ranges.Value {
   wide       | 100               | 200
 }
 
+// Those that have the same meaning differ only in case, spacing or hidden characters.
+table Wording | meaning: Int | name_ending: Str   | description: Str {
+  plain       | 1            | " diameter"        | ""
+  shouted     | 1            | "  DIA\u{ad}METER" | " "
+  radius      | 2            | " radius"          | ""
+  described   | 3            | " diameter"        | "At the bearing."
+  respaced    | 3            | " diameter"        | "at the\nbearing.\u{200b}"
+}
+
 type Absence = disabled | observer | in_stowage
 
 type Move =
@@ -35,6 +44,7 @@ type Move =
   | give_role(Who, Role)
   | enable(Who)
   | put_back(Who)
+  | reword(Which, Wording)
   | settle(Which, Choice)
   | set_archived(Which, Bool)
 
@@ -48,6 +58,8 @@ type World {
   people: List<Person>,
   ids: List<Text>,
   stated: Map<(Who, Which), Stated> = Map(),
+  wordings: List<Wording> = [:plain, :plain],
+  saved_since_rewording: Set<(Who, Which)> = Set(),
 }
 
 // Everyone is in brakes, and has limits on both dimensions.
@@ -59,9 +71,7 @@ fn new_world() -> World {
       (client, id) = invited(who.name, :brakes)
       Person { client, id }
     }),
-    ids: Which.all.map(which => {
-      lead.send(Server.dimensions.add(Details { ..details_of(which.name), asked: [:brakes] }, "mm"))
-    }),
+    ids: Which.all.map(which => lead.send(Server.dimensions.add(details_for(which, :plain), "mm"))),
   }
 
   for which in Which.all {
@@ -71,6 +81,14 @@ fn new_world() -> World {
   }
 
   world
+}
+
+fn details_for(which: Which, wording: Wording) -> Details {
+  Details {
+    name: "{which.name}{wording.name_ending}",
+    description: wording.description,
+    asked: [:brakes],
+  }
 }
 
 // Many moves are refused, and those change nothing in the model.
@@ -83,6 +101,7 @@ fn World.make(edit self, move: Move) {
       if person.client.post_call(setting(person.client, id, typed)).status() == 200 {
         discipline = person.role.discipline else panic("they aren't a specialist")
         @stated[(who, which)] = Stated { discipline, position: typed }
+        _ = @saved_since_rewording.add((who, which))
       }
     }
     :withdraw(who, which) => {
@@ -112,12 +131,40 @@ fn World.make(edit self, move: Move) {
       @check()
       @make(:enable(who))
     }
+    :reword(which, wording) => @reword(which, wording)
     :settle(which, choice) => {
-      _ = @lead.post_call(narrowing(@lead, @ids[Int(which)], choice.high, choice.high))
+      step = narrowing(@lead, @ids[Int(which)], choice.high, choice.high)
+      if @lead.post_call(step).status() == 200 { expect @has_heard_brakes(which) }
     }
     :set_archived(which, is_archived) =>
       @lead.send(Server.dimensions.set_archived(@ids[Int(which)], is_archived))
   }
+}
+
+fn World.reword(edit self, which: Which, wording: Wording) {
+  before = look(@lead, @ids[Int(which)])
+  if before.is_archived { return }
+  _ = @lead.send(
+    Server.dimensions.update(before.id, Edit.of(before.details, details_for(which, wording)))
+  )
+  agreement = look(@lead, before.id).agreement
+  if wording.meaning == @wordings[Int(which)].meaning {
+    expect agreement == before.agreement
+  } else {
+    expect agreement?.is_reopened != false
+    for who in Who.all { _ = @saved_since_rewording.swap_remove((who, which)) }
+  }
+
+  @wordings[Int(which)] = wording
+}
+
+// Whether brakes has limits in force that were saved for what the dimension now means.
+fn World.has_heard_brakes(self, which: Which) -> Bool {
+  in_force = look(@lead, @ids[Int(which)]).limits
+  Who.all.any(who => {
+    @saved_since_rewording.has((who, which))
+      and in_force.any(it => it.specialist_id == @people[Int(who)].id and it.discipline is :brakes)
+  })
 }
 
 fn Person.is_specialist(self) -> Bool { not @is_disabled and @role.discipline is not none }
@@ -155,6 +202,7 @@ fn World.check(self) {
       if is_here or in_force is not none { expect in_force == stated }
     }
 
+    expect shown.unheard.is_empty() == @has_heard_brakes(which)
     if shown.agreement is some(agreed) and not agreed.is_reopened {
       expect shown.limits.all(it => it.range.holds(agreed.range))
     }
