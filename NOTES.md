@@ -1,12 +1,11 @@
 # Notes
 
 ## Open questions
-The brief doesn't settle these. Each says what the app does today. **Decide 1 and 5 before a release,** since each lets a lead show as settled a value that a specialist hasn't accepted.
+The brief doesn't settle these. Each says what the app does today. **Decide 1 before a release,** since it lets a lead show as settled a value that a specialist hasn't accepted.
 
 1. **May the lead narrow before everyone has spoken?** Not until each discipline that the dimension asks for has limits on it. One specialist can speak for a discipline. Any other may add limits at any time, asked or not, and those bind just as much. But the lead chooses who is asked. So they can archive a dimension that's in conflict, add it again asking one discipline, and settle it. The old limits don't carry over, and the others get no "Your turn". The alternative is always to wait for all three.
 2. **What ends "reopened"?** Only the lead, by agreeing a range again. Putting the limits back doesn't. The new range needn't be inside the old one, since the new limits may exclude all of that.
 3. **Can the lead take back a step?** Only by reopening the dimension, with a reason that everyone sees. Otherwise a mistyped value would be final.
-5. **Should rewording a dimension reopen it?** It doesn't. A lead can turn a settled "Axle diameter" into "Axle radius", and it stays settled, with limits that were stated for the diameter. The history shows the earlier wording. The alternative is to reopen it, which a mended typo would do too.
 6. **May two people have the same name?** Yes, and anyone can change theirs at any time, with no record. Only a lead sees addresses, and only on Team, so one teammate can pass for another in a history. The alternative is unique names, or names that only a lead changes.
 7. **How long may a history get?** There's no limit, and a dimension's screen loads all of it. A specialist or a lead with a script can post 22,000 of the longest comments in about ten seconds, after which nobody can open that dimension again. The alternative is to load it in pages, or to cap what one person adds in a day.
 
@@ -24,7 +23,7 @@ A specialist is in structures, brakes or stowage. Each person has one role, and 
 
 ## Rules that always hold
 1. A range is agreed only if all of it is inside every specialist's limits, as they are at the moment of saving.
-2. A range is agreed only once every discipline that was asked has limits on the dimension.
+2. A range is agreed only once every discipline that was asked is heard, which means that it has limits in force that were saved since the last rewording.
 3. Only a lead engineer agrees a range.
 4. Each step is narrower than the last and inside it, unless the dimension has been reopened.
 5. If anyone's limits exclude any agreed value, the dimension is marked as reopened, by the same save.
@@ -38,12 +37,17 @@ A specialist is in structures, brakes or stowage. Each person has one role, and 
 13. Two dimensions that aren't archived never have the same name, whatever its case, spacing or hidden characters.
 14. Only a specialist or a lead engineer comments, and not on an archived dimension.
 15. While a specialist is enabled and in the discipline that they stated limits for, those limits are in force on every dimension that isn't archived, unless they changed or withdrew them. So the save that brings the specialist back, or that restores a dimension once they're back, also brings back any that were set aside.
+16. No range stays agreed through a rewording. That's an edit of the name or of how it's measured, other than in case, spacing or hidden characters. Edits that an earlier release saved don't count.
+17. Limits aren't saved if the dimension has been reworded since the screen had it.
 
 ## Other rules
 - Both ends of a range count. Limits of 400 to 420 and 420 to 450 overlap at 420.
 - A value is exact, has up to three decimal places, and is between minus and plus a billion.
 - A leaver's limits stay in force until a successor replaces them. When they come back, the successor's stay too, and the history says whose came back and what they reopened, under the name of the lead who acted.
 - Limits that were set aside never come back once their holder has stated others on that dimension. Nor do those that an earlier release replaced, since it didn't keep them.
+- Limits from before a rewording, including any that were set aside, bind as they did, but show as "To be confirmed". Their holder's turn says "Confirm your limits" until they save them, changed or not, and the history records that. Putting the old words back is another rewording.
+- If a dimension has limits or an agreed range, the edit dialog warns the lead before they save a rewording. If a rewording reopens a range, the history and the screen give that as the cause.
+- If a rewording reaches a specialist's open screen, their next save is stopped once, so that they look again.
 - If a specialist moves to another discipline, their limits count for the old one until they next save them, changed or not.
 - The spreadsheet leaves out archived dimensions, and an agreed range that has been reopened.
 - Withdrawing limits, or asking another discipline, never reopens a dimension. But the next step waits if that leaves a discipline unheard.

@@ -7,6 +7,11 @@ pub fn key(name: Str) -> Text {
   unicode.name_key(unicode.words(without(name, unicode.is_default_ignorable)).join(" "))
 }
 
+// Each wording is a dimension's name, and how it's measured.
+pub fn is_rewording(earlier: (Str, Str), later: (Str, Str)) -> Bool {
+  key(earlier.0) != key(later.0) or key(earlier.1) != key(later.1)
+}
+
 // One of these can set the direction of all the text that follows it, and so reverse a figure.
 fn is_direction_control(character: Char) -> Bool {
   character is '\u{202a}'..='\u{202e}' | '\u{2066}'..='\u{2069}'

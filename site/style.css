@@ -55,7 +55,7 @@
 .reasons:empty { display: none }
 .reasons > li { display: grid; gap: 0.25rem; align-content: start; padding-top: 0.6rem; border-top: 3px solid var(--ink) }
 .reasons h3 { margin: 0; color: var(--ink); font-size: 0.875rem }
-.reasons button { justify-self: start }
+.reasons :is(button, .badge) { justify-self: start }
 .reasons p { margin: 0 }
 
 /* A main column, with a panel beside it if there's room. */

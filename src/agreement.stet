@@ -66,6 +66,8 @@ const changed_meanwhile =
 
 fn explain(db: State, saved: Dimension, range: Range, obstacle: Obstacle) -> Text {
   match obstacle {
+    :unheard(discipline) if saved.limits.any((_, it) => it.discipline == discipline) =>
+      "{discipline.title} has to confirm its limits before a range can be agreed."
     :unheard(discipline) => "{discipline.title} has to state limits before a range can be agreed."
     :outside(specialist_id, limits) => {
       whose: Text = "{account.name_of(db, specialist_id)} ({limits.discipline.title})"

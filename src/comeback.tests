@@ -185,3 +185,13 @@ test "if a step races a return, it's either refused or reopened" {
     })
   })
 }
+
+test "limits that were aside during a rewording come back to be confirmed" {
+  play(() => {
+    team = gather()
+    id = settled_without_bea(team)
+    team.rename(id, "Axle radius")
+    set_disabled(team, "Bea", false)
+    expect look(team.sam, id).limits.map(it => it.is_confirmed) == [false, false, false, false]
+  })
+}

@@ -1,5 +1,6 @@
 // A dimension as it's saved, and the ways in which it changes.
 import ../share/disciplines { Discipline }
+import ../share/names
 import ../share/ranges { Range }
 import ../share/status { Status }
 
@@ -18,14 +19,15 @@ pub type Reason = Text
 // The disciplines that have to be heard before a range can be agreed.
 pub type Asked = List<Discipline> where 1 <= it.size <= 3, "Choose at least one discipline."
 
-// What the lead may reword later. The unit isn't here, since a new one would change what everyone's
+// What the lead may edit later. The unit isn't here, since a new one would change what everyone's
 // limits mean.
 pub data Details { name: Name, description: Description, asked: Asked }
 
 // What a specialist can accept, and why.
 pub data Position { range: Range, reason: Reason }
 
-pub data Limits { discipline: Discipline, position: Position, stated_at: Moment }
+// `wording` is what the dimension's was when they were saved.
+pub data Limits { discipline: Discipline, position: Position, stated_at: Moment, wording: Int = 0 }
 
 // The last range that the lead agreed. `step` counts them from 1, and goes on through a reopening.
 pub data Agreement { range: Range, step: Int, is_reopened: Bool = false }
@@ -38,30 +40,36 @@ pub data Dimension {
   is_archived: Bool = false,
   // Limits that a successor has replaced. They bind nobody until their holder is back.
   set_aside: Map<Text, Limits> = Map(),
+  wording: Int = 0,  // how many times it has been reworded
 }
 
 pub fn Dimension.position_of(self, specialist_id: Str) -> Position? {
   @limits.get(specialist_id)?.position
 }
 
-spec fn Dimension.has_heard_all(self) -> Bool {
-  every asked in @details.asked {
-    any _, it in @limits { it.discipline == asked }
-  }
+// Whether these limits were saved since the last rewording. If not they still bind, but they don't
+// make their discipline heard.
+pub fn Dimension.is_confirmed(self, limits: Limits) -> Bool { limits.wording == @wording }
+
+fn Dimension.has_heard(self, discipline: Discipline) -> Bool {
+  claim result == any _, it in @limits { it.discipline == discipline and it.wording == @wording }
+
+  @limits.any((_, it) => it.discipline == discipline and @is_confirmed(it))
 }
 
-// The disciplines that were asked, and have no limits here yet.
+spec fn Dimension.has_heard_all(self) -> Bool {
+  every asked in @details.asked { @has_heard(asked) }
+}
+
+// The disciplines that were asked, and haven't been heard.
 pub fn Dimension.unheard(self) -> List<Discipline> {
   claim every discipline: Discipline {
-    result.has(discipline)
-      == (@details.asked.has(discipline) and every _, it in @limits { it.discipline != discipline })
+    result.has(discipline) == (@details.asked.has(discipline) and not @has_heard(discipline))
   }
 
   claim result.is_empty() == @has_heard_all()
 
-  Discipline.all.filter(discipline => {
-    @details.asked.has(discipline) and not @limits.any((_, it) => it.discipline == discipline)
-  })
+  Discipline.all.filter(discipline => @details.asked.has(discipline) and not @has_heard(discipline))
 }
 
 // The agreed range, unless it has been reopened.
@@ -102,6 +110,19 @@ pub fn Dimension.status(self) -> Status {
   stated = @limits.map((_, it) => it.position.range)
   if not stated.is_empty() and ranges.overlap(stated) is none { return :conflict }
   if @unheard().is_empty() { :ready } else { :waiting }
+}
+
+// Returns whether that rewords it.
+pub fn Dimension.set_details(edit self, take details: Details) -> Bool {
+  is_reworded =
+    names.is_rewording((@details.name, @details.description), (details.name, details.description))
+  @details = details
+  if is_reworded {
+    @wording += 1
+    @reopen()
+  }
+
+  is_reworded
 }
 
 // ## Limits

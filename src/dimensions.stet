@@ -62,7 +62,19 @@ export mutation update(edit db: State, edit tx: Tx, id: Text, change: Edit<Detai
   spec is_lead = old tx.role == Role.lead.rank
   claim if found is some(it) and change.over(it.details) returns typed {
     if succeeds {
-      result == typed and db.saves_only(old db, id, Dimension { ..it, details: typed })
+      result == typed
+        and db.saved(id) is some(edited)
+        and db.dimensions.differs_only_at((old db).dimensions, id)
+        and if rules.rewords(it.details, typed) {
+          edited == Dimension {
+            ..it,
+            details: typed,
+            agreement: edited.agreement,
+            wording: edited.wording,
+          } and edited.standing_range() is none
+        } else {
+          edited == Dimension { ..it, details: typed }
+        }
     } else {
       not is_lead or not (old db).is_name_free(id, typed.name)
     }
@@ -76,8 +88,14 @@ export mutation update(edit db: State, edit tx: Tx, id: Text, change: Edit<Detai
   if details == saved.details { return details }
 
   check_name_is_free(db, lead, id, details.name, field: "change.name")
-  earlier = replace(edit saved.details, details)
-  db.save(edit tx, id, saved, :revised(earlier, details))
+  (earlier, standing) = (copy saved.details, saved.standing_range())
+  event: Event = if saved.set_details(details) {
+    :reworded(earlier, details, standing)
+  } else {
+    :revised(earlier, details)
+  }
+
+  db.save(edit tx, id, saved, event)
   details
 }
 

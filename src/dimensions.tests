@@ -135,7 +135,7 @@ test "a lead adds a dimension that needs two disciplines, and then edits it" wit
     tab.click(css("dialog label", text: "Stowage"))
     tab.click("Save")
     expect tab.texts(css(".deed"))[0]
-      == "Lead engineer edited it: Rake angle, waiting for Structures"
+      == "Lead engineer reworded it: Rake angle, waiting for Structures"
   })
 }
 

@@ -8,13 +8,15 @@ pub type Comment = Text
 
 // New limits. `earlier` is the range that they replaced, and `reopened` is the agreed range, if
 // they excluded part of it. `moved_from` is the discipline that the earlier limits counted for, if
-// that was another one. The oldest entries don't say.
+// that was another one. The oldest entries don't say. `confirms` says that the dimension had been
+// reworded since the earlier limits were saved.
 pub data Statement {
   discipline: Discipline,
   position: Position,
   earlier: Range?,
   reopened: Range?,
   moved_from: Discipline? = none,
+  confirms: Bool = false,
 }
 
 // Limits that had been set aside and are in force again, by their holder's id. `reopened` is the
@@ -24,7 +26,7 @@ pub data Comeback { limits: Map<Text, Limits>, reopened: Range?, by_restoring: B
 
 pub type Event =
   | added
-  | edited(Details)  // Only old entries are of this kind. A new one is `revised`.
+  | edited(Details)  // Only old entries are of this kind. A new one is `revised` or `reworded`.
   | archived
   | restored
   | stated(Statement)
@@ -35,6 +37,7 @@ pub type Event =
   | commented(Comment)
   | revised(earlier: Details, details: Details)
   | brought_back(Comeback)
+  | reworded(earlier: Details, details: Details, reopened: Range?)
 
 // `leaver_id` says whose limits were replaced. The oldest such entries have only the name that the
 // leaver had then.

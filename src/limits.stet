@@ -11,13 +11,20 @@ import ./state { State }
 pub type Position = dimension.Position
 
 // States the caller's limits, or changes them. The position is none for someone who has none yet.
-export mutation set(edit db: State, edit tx: Tx, id: Text, change: Edit<Position?>) -> Position? {
+export mutation set(
+  edit db: State,
+  edit tx: Tx,
+  id: Text,
+  wording: Seen<Int>,
+  change: Edit<Position?>,
+) -> Position? {
   spec found = (old db).active(id)
   spec is_specialist = roles.with_rank(old tx.role).discipline is not none
   spec mine = found?.limits.get(old tx.user_id)?.position
 
   // `over` gives what was typed, unless the form began from other limits than are saved.
-  claim succeeds == (is_specialist and found is not none and change.over(mine) returns some(_))
+  claim succeeds
+    == (is_specialist and found?.wording == wording.value and change.over(mine) returns some(_))
   claim if succeeds and change.over(mine) returns typed {
     result == typed and db.saved(id)?.limits.get(old tx.user_id)?.position == typed
   }
@@ -25,6 +32,13 @@ export mutation set(edit db: State, edit tx: Tx, id: Text, change: Edit<Position
   // Whoever is told that their limits are saved has spoken for the discipline that they're in now.
   claim if succeeds {
     db.saved(id)?.limits.get(old tx.user_id)?.discipline == roles.with_rank(old tx.role).discipline
+  }
+
+  // They've also spoken for the dimension as it's worded now, which is how their screen had it.
+  claim if succeeds {
+    db.saved(id) is some(it)
+      and it.wording == wording.value
+      and it.limits.get(old tx.user_id)?.wording == it.wording
   }
 
   claim db.dimensions.differs_only_at((old db).dimensions, id)
@@ -38,16 +52,35 @@ export mutation set(edit db: State, edit tx: Tx, id: Text, change: Edit<Position
   specialist = access.writer(tx, :state_limits)
   discipline = specialist.role.discipline else panic("only a specialist may state limits")
   var saved = specialist.active_dimension(db, id)
+  wording.check_unchanged(
+    saved.wording,
+    "This dimension has been reworded since you saw it. Have another look.",
+  )
   earlier = copy saved.position_of(specialist.id)
   position = change.over(earlier) else fail calls.invalid("Enter your limits, and the reason.")
   spoke_for = saved.limits.get(specialist.id)?.discipline
   moved_from = if spoke_for == discipline { none } else { spoke_for }
-  if earlier == position and moved_from is none { return position }
+  confirms = saved.limits.get(specialist.id) is some(stated) and not saved.is_confirmed(stated)
+  if earlier == position and moved_from is none and not confirms { return position }
 
   standing = saved.standing_range()
-  saved.set_limits(specialist.id, Limits { discipline, position, stated_at: tx.now })
+  saved.set_limits(specialist.id, Limits {
+    discipline,
+    position,
+    stated_at: tx.now,
+    wording: saved.wording,
+  })
+
   reopened = if saved.standing_range() is none { standing } else { none }
-  statement = Statement { discipline, position, earlier: earlier?.range, reopened, moved_from }
+  statement = Statement {
+    discipline,
+    position,
+    earlier: earlier?.range,
+    reopened,
+    moved_from,
+    confirms,
+  }
+
   prove rules.describes(
     Entry { author_id: tx.user_id, at: tx.now, event: :stated(statement) },
     found,

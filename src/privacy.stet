@@ -24,7 +24,7 @@ pub type Mutation =
   | add(Details, Unit)
   | update(Edit<Details>)
   | set_archived(Bool)
-  | set_limits(Edit<Position?>)
+  | set_limits(Seen<Int>, Edit<Position?>)
   | withdraw_limits(Seen<Position?>)
   | replace_limits(leaver_id: Text, Seen<Range>)
   | narrow(Seen<Agreement?>, Range)
@@ -53,7 +53,7 @@ pub fn every_mutation_is_refused(edit db: State, edit tx: Tx, mutation: Mutation
     :add(details, unit) => { _ = dimensions.add(edit db, edit tx, details, unit) }
     :update(change) => { _ = dimensions.update(edit db, edit tx, id, change) }
     :set_archived(is_archived) => dimensions.set_archived(edit db, edit tx, id, is_archived)
-    :set_limits(change) => { _ = limits.set(edit db, edit tx, id, change) }
+    :set_limits(wording, change) => { _ = limits.set(edit db, edit tx, id, wording, change) }
     :withdraw_limits(seen) => limits.withdraw(edit db, edit tx, id, seen)
     :replace_limits(leaver_id, seen) => handover.replace(edit db, edit tx, id, leaver_id, seen)
     :narrow(seen, range) => agreement.narrow(edit db, edit tx, id, seen, range)

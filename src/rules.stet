@@ -5,7 +5,7 @@ import ../share/disciplines { Discipline }
 import ../share/names
 import ../share/ranges { Range }
 import ../share/roles { Role }
-import ./dimension { Agreement, Dimension, Limits }
+import ./dimension { Agreement, Details, Dimension, Limits }
 import ./event { Comeback, Entry }
 
 pub data Author { id: Text, role: Role }
@@ -49,12 +49,28 @@ pub fn goes_by(saved: Dimension?, name: Str) -> Bool {
   saved is some(it) and not it.is_archived and names.key(it.details.name) == names.key(name)
 }
 
+// ## Rewording
+
+pub fn rewords(was: Details, now: Details) -> Bool {
+  names.key(was.name) != names.key(now.name)
+    or names.key(was.description) != names.key(now.description)
+}
+
+// Limits are saved with the count of rewordings, so none that were saved before this can have the
+// new count.
+pub fn Change.starts_over_if_reworded(self) -> Bool {
+  if not rewords(@before.details, @after.details) { return @after.wording == @before.wording }
+  @before.wording.checked_add(1) == @after.wording and @after.agreement?.is_reopened != false
+}
+
 // ## Limits
 
 pub fn Change.only_specialist_sets_limits(self, accounts: Members) -> Bool {
   every id, limits in @after.limits {
     @before.limits.get(id) == limits
-      or (id == @author.id and @author.role.discipline == limits.discipline)
+      or (id == @author.id
+        and @author.role.discipline == limits.discipline
+        and limits.wording == @after.wording)
       or (@author.role is :lead
         and @before.set_aside.get(id) == limits
         and not has_left(accounts, id, limits.discipline))
@@ -115,7 +131,9 @@ pub fn Change.agrees_inside_limits(self) -> Bool {
 
 pub fn Change.agrees_once_all_are_heard(self) -> Bool {
   @new_step() is none
-    or @after.details.asked.all(asked => @after.limits.any((_, it) => it.discipline == asked))
+    or @after.details.asked.all(
+      asked => @after.limits.any((_, it) => it.discipline == asked and it.wording == @after.wording)
+    )
 }
 
 pub fn Change.only_narrows(self) -> Bool {
@@ -176,8 +194,18 @@ fn replayed(was: Dimension, entry: Entry) -> Dimension? {
   match entry.event {
     :added | :edited(_) | :brought_back(_) => return none
     :revised(earlier, details) => {
-      if was.details != earlier { return none }
+      if was.details != earlier or rewords(earlier, details) { return none }
       now.details = details
+    }
+    :reworded(earlier, details, range) => {
+      if was.details != earlier or not rewords(earlier, details) { return none }
+      if range != (if was.agreement?.is_reopened == false { was.agreement?.range } else { none }) {
+        return none
+      }
+
+      now.details = details
+      now.wording = try was.wording.checked_add(1)
+      now.agreement = was.agreement.map(reopened)
     }
     :archived => now.is_archived = true
     :restored => now.is_archived = false
@@ -186,10 +214,13 @@ fn replayed(was: Dimension, entry: Entry) -> Dimension? {
       spoke_for = was.limits.get(entry.author_id)?.discipline else statement.discipline
       if (statement.moved_from else statement.discipline) != spoke_for { return none }
       if statement.moved_from == statement.discipline { return none }
+      spoke_of = was.limits.get(entry.author_id)?.wording else was.wording
+      if statement.confirms != (spoke_of != was.wording) { return none }
       now.limits[entry.author_id] = Limits {
         discipline: statement.discipline,
         position: statement.position,
         stated_at: entry.at,
+        wording: was.wording,
       }
 
       _ = now.set_aside.swap_remove(entry.author_id)

@@ -188,6 +188,12 @@ pub State is saved_state.Stored {
     )
     proved require kept_archive
 
+    kept_wording = tx.keeps_rule(
+      "no range stays agreed through a rewording",
+      edits.all(it => it.starts_over_if_reworded()),
+    )
+    proved require kept_wording
+
     kept_limits = tx.keeps_rule(
       "only a specialist sets their limits",
       edits.all(it => it.only_specialist_sets_limits(tx.members)),

@@ -76,7 +76,9 @@ fn sam_states(low: Value, high: Value, reopening: Range? = none) -> Statement {
   }
 }
 
-fn renaming(from: Str, to: Str) -> Event { :revised(details_of(from), details_of(to)) }
+fn renaming(from: Str, to: Str) -> Event { :reworded(details_of(from), details_of(to), none) }
+
+fn rename(edit saved: Dimension, name: Str) { _ = saved.set_details(details_of(name)) }
 
 test "only a lead can set someone else's name" {
   expect broken_in_state(each(sam, lead), axle(), (db, _) => db.names.put("sam", "Sam")) == ""
@@ -112,7 +114,7 @@ test "only a lead adds a dimension, it starts blank, and it's never deleted" {
 }
 
 test "only a lead edits a dimension, and nobody changes its unit" {
-  expect broken(lead, axle(), it => { it.details.name = "Strut" }, event: renaming("Axle", "Strut"))
+  expect broken(lead, axle(), it => rename(edit it, "Strut"), event: renaming("Axle", "Strut"))
     == ""
   expect broken(sam, axle(), it => { it.details.name = "Strut" }).contains("only a lead edits")
   expect broken(sam, axle(), it => { it.details.asked = [:brakes] }).contains("only a lead edits")
@@ -155,7 +157,11 @@ test "a dimension can take an archived one's name, or its own in another case" {
   archived = Dimension { ..axle(), is_archived: true }
   expect broken_in_state(lead, archived, (db, tx) => db.save(edit tx, "2", blank(), :added)) == ""
   shouted = blank(name: "STRUT")
-  expect broken_beside_axle(blank(name: "Strut"), shouted, renaming("Strut", "STRUT")) == ""
+  expect broken_beside_axle(
+    blank(name: "Strut"),
+    shouted,
+    :revised(details_of("Strut"), shouted.details),
+  ) == ""
 }
 
 test "only a specialist sets their own limits" {
@@ -388,6 +394,34 @@ test "nothing stays agreed that someone can't accept" {
   expect not Change { before: axle(), after: agreed(410, 431), author: lead }.stays_sound()
 }
 
+// ## Rewording
+
+test "a rewording is counted and reopens the agreed range, and no other edit is counted" {
+  expect broken(lead, agreed(415, 425), it => match each(1, 2, 3, 4) {
+    1 => it.details.description = "Across the flats."
+    2 => it = Dimension { ..it, details: details_of("Strut"), wording: 1 }
+    3 => it = Dimension { ..reopened(415, 425), details: details_of("Strut") }
+    else => it.wording += 1
+  }).contains("through a rewording")
+}
+
+test "limits from before a rewording aren't heard, and only their holder confirms them" {
+  var start = axle()
+  rename(edit start, "Strut")
+  expect broken_by_step(start, between(420, 420)).contains("is heard")
+
+  confirmed = Limits { ..limits(:structures, 400, 450), wording: 1 }
+  expect broken(each(lead, bea), start, it => it.set_limits("sam", confirmed))
+    .contains("sets their")
+  expect broken(sam, start, it => it.set_limits("sam", Limits { ..confirmed, wording: 2 }))
+    .contains("sets their")
+
+  confirms = each(true, false)
+  event: Event = :stated(Statement { ..sam_states(400, 450), confirms })
+  expect broken(sam, start, it => it.set_limits("sam", confirmed), event: event)
+    == if confirms { "" } else { untrue }
+}
+
 // ## The history
 
 test "every change is in the history, once" {
@@ -440,6 +474,7 @@ test "an entry can't be wrong about new limits, the earlier ones, or what they r
     Statement { ..right, earlier: between(416, 450) },
     Statement { ..right, moved_from: :brakes },
     Statement { ..right, moved_from: :structures },
+    Statement { ..right, confirms: true },
     Statement { ..right, reopened: none },
     Statement { ..right, reopened: between(416, 425) },
   )
@@ -489,9 +524,25 @@ test "an edit's entry has to keep the details that it replaced" {
     :edited(details_of("Strut")),
     renaming("Rim", "Strut"),
     renaming("Strut", "Strut"),
-    :revised(Details { ..details_of("Axle"), asked: [:brakes] }, details_of("Strut")),
+    :reworded(Details { ..details_of("Axle"), asked: [:brakes] }, details_of("Strut"), none),
   )
-  expect broken(lead, axle(), it => { it.details.name = "Strut" }, event: wrong) == untrue
+  expect broken(lead, axle(), it => rename(edit it, "Strut"), event: wrong) == untrue
+
+  misquoting: Event =
+    :revised(Details { ..details_of("Axle"), asked: [:brakes] }, details_of("AXLE"))
+  expect broken(lead, axle(), it => rename(edit it, "AXLE"), event: misquoting) == untrue
+}
+
+test "an entry has to say that an edit was a rewording, and what that reopened" {
+  (axle_details, strut) = (details_of("Axle"), details_of("Strut"))
+  (event, expected) = each<(Event, Text)>(
+    (:reworded(axle_details, strut, between(415, 425)), ""),
+    (:reworded(axle_details, strut, none), untrue),
+    (:revised(axle_details, strut), untrue),
+  )
+  expect broken(lead, agreed(415, 425), it => rename(edit it, "Strut"), event: event) == expected
+  expect broken(lead, axle(), it => rename(edit it, "AXLE"), event: renaming("Axle", "AXLE"))
+    == untrue
 }
 
 test "an entry can't leave out part of a change" {
@@ -499,7 +550,7 @@ test "an entry can't leave out part of a change" {
   event = each<Event>(:reopened("Why not?"), renaming("Axle", "Strut"))
   expect broken(lead, agreed(415, 425), it => {
     it.reopen()
-    it.details = details_of("Strut")
+    rename(edit it, "Strut")
   }, event: event) == untrue
 }
 

@@ -15,13 +15,16 @@ pub data NamedLimits {
   reason: Text,
   stated_at: Moment,
   is_mine: Bool,
+  is_confirmed: Bool,
 }
 
 pub data Summary {
   key id: Text,
   details: Details,
+  wording: Int,
   unit: Text,
   limits: List<NamedLimits>,  // in the order of the disciplines
+  has_limits_aside: Bool,
   unheard: List<Discipline>,
   my_position: Position?,
   agreement: Agreement?,
@@ -44,6 +47,7 @@ pub spec fn Summary.is_true_to(self, db: State, viewer_id: Str, saved: Dimension
       and shown.stated_at == stated.stated_at
       and shown.specialist == (db.names.row(shown.specialist_id) else "Someone")
       and shown.is_mine == (shown.specialist_id == viewer_id)
+      and shown.is_confirmed == (stated.wording == saved.wording)
   }
 
   has_everyone
@@ -51,6 +55,7 @@ pub spec fn Summary.is_true_to(self, db: State, viewer_id: Str, saved: Dimension
     and @limits.size == saved.limits.size
     and @my_position == saved.limits.get(viewer_id)?.position
     and (@details, @unit, @is_archived) == (saved.details, saved.unit, saved.is_archived)
+    and (@wording, @has_limits_aside) == (saved.wording, saved.set_aside.size > 0)
     and (@agreement, @status, @unheard) == (saved.agreement, saved.status(), saved.unheard())
 }
 
@@ -65,13 +70,16 @@ pub fn summarize(db: State, viewer: Teammate, id: Str, saved: Dimension) -> Summ
     reason: stated.position.reason,
     stated_at: stated.stated_at,
     is_mine: specialist_id == viewer.id,
+    is_confirmed: saved.is_confirmed(stated),
   })
 
   Summary {
     id,
     details: saved.details,
+    wording: saved.wording,
     unit: saved.unit,
     limits: limits.sorted_by(it => (Int(it.discipline), it.specialist[..])),
+    has_limits_aside: not saved.set_aside.is_empty(),
     unheard: saved.unheard(),
     my_position: saved.position_of(viewer.id),
     agreement: saved.agreement,

@@ -57,11 +57,17 @@ pub fn position(low: Value, high: Value, reason: Str = "It has to fit.") -> Posi
 }
 
 pub fn setting(teammate: TestClient, id: Str, take typed: Position) -> ExportCall<Position?> {
-  Server.limits.set(id, Edit.of(look(teammate, id).my_position, some(typed)))
+  shown = look(teammate, id)
+  Server.limits.set(id, Seen.of(shown.wording), Edit.of(shown.my_position, some(typed)))
 }
 
 pub fn set_limits(teammate: TestClient, id: Str, low: Value, high: Value) {
   _ = teammate.send(setting(teammate, id, position(low, high)))
+}
+
+pub fn Team.rename(self, id: Str, name: Str) {
+  details = look(@lead, id).details
+  _ = @lead.send(Server.dimensions.update(id, Edit.of(details, Details { ..details, name })))
 }
 
 pub fn narrowing(lead: TestClient, id: Str, low: Value, high: Value) -> ExportCall<()> {

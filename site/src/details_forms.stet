@@ -3,8 +3,10 @@ import editing { Draft }
 import router
 import widgets/dialog
 import ../../share/disciplines { Discipline }
+import ../../share/names
 import ../../src/dimensions { Details }
 import ../../src/summary { Summary }
+import ./findings { standing_range }
 import ./layout { Field }
 
 const usual_units: List<Text> = ["mm", "in", "°", "kg", "kN", "bar"]
@@ -43,6 +45,11 @@ pub view NewDimensionDialog(on.close) {
 
 pub view EditDimensionDialog(dimension: Summary, on.close) {
   var draft = Draft.of(dimension.details)
+  live is_rewording = names.is_rewording(
+    (dimension.details.name, dimension.details.description),
+    (@draft.name.text(), @draft.description.text()),
+  )
+  live has_limits = not dimension.limits.is_empty() or dimension.has_limits_aside
 
   <dialog.Dialog aria-label="Edit dimension" on.close={on.close()}>
     <form
@@ -55,6 +62,17 @@ pub view EditDimensionDialog(dimension: Summary, on.close) {
     >
       <h2>"Edit dimension"</h2>
       <DetailsFields details={edit @draft}/>
+      <div class="consequences" role="status">
+        if @is_rewording and (@has_limits or dimension.agreement is not none) {
+          <p class="alert warning">
+            "This rewords the dimension. "
+            if standing_range(dimension) is some(agreed) {
+              "Saving reopens the agreed {agreed.in_words(dimension.unit)}. "
+            }
+            "Nothing can be agreed until each discipline that's asked has saved its limits again."
+          </p>
+        }
+      </div>
       <footer>
         <button type="button" on.click={on.close()}>"Cancel"</button>
         <button class="primary">"Save"</button>

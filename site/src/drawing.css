@@ -5,6 +5,7 @@
 .lane { display: grid; grid-template-columns: 8rem minmax(0, 1fr); min-height: 3.5rem }
 .label { align-self: center; display: grid; line-height: 1.25 }
 .label strong { color: var(--ink); font-weight: 600 }
+.label small.warning { color: var(--reopened) }
 .label small { color: var(--muted-foreground); overflow: hidden; text-overflow: ellipsis; white-space: nowrap }
 
 /* The margin leaves room for the values that are written beyond a bar's ends. */

@@ -2,7 +2,7 @@
 // lead's steps.
 import ../../share/ranges { Range, number, quantity }
 import ../../src/summary { Summary }
-import ./findings { clashes_of, overlap_of }
+import ./findings { clashes_of, overlap_of, without_limits }
 import ./scale { Scale }
 
 pub data Step { key number: Int, range: Range }
@@ -57,7 +57,9 @@ pub view Thumbnail(dimension: Summary) {
         <Placed range={limits.range} axis={@guides.axis}/>
       </div>
     }
-    for discipline in dimension.unheard { <div class="line unheard {discipline.name}"></div> }
+    for discipline in without_limits(dimension) {
+      <div class="line unheard {discipline.name}"></div>
+    }
   </div>
 }
 
@@ -90,13 +92,14 @@ view LimitLanes(dimension: Summary, guides: Guides) {
     <Lane
       title={limits.discipline.title}
       note={limits.specialist}
+      is_unconfirmed={not limits.is_confirmed}
       guides={guides}
       class="limits {limits.discipline.name}"
     >
       <Bar range={limits.range} axis={guides.axis}/>
     </Lane>
   }
-  for discipline in dimension.unheard {
+  for discipline in without_limits(dimension) {
     <Lane title={discipline.title} guides={guides} class="unheard {discipline.name}">
       <span class="missing">"No limits yet"</span>
     </Lane>
@@ -149,11 +152,19 @@ view StepLanes(dimension: Summary, steps: [Step], guides: Guides) {
   }
 }
 
-view Lane(title: Str, note: Str = "", guides: Guides, children: view(), ...div) {
+view Lane(
+  title: Str,
+  note: Str = "",
+  is_unconfirmed: Bool = false,
+  guides: Guides,
+  children: view(),
+  ...div,
+) {
   <div class="lane" ...>
     <div class="label">
       <strong>{title}</strong>
       if not note.is_empty() { <small>{note}</small> }
+      if is_unconfirmed { <small class="warning">"To be confirmed"</small> }
     </div>
     <div class="track">
       for tick in guides.axis.ticks() key tick.units {

@@ -62,6 +62,18 @@ pub fn room_left(dimension: Summary) -> Range? {
   if standing_range(dimension) is some(agreed) { agreed } else { overlap_of(dimension.limits) }
 }
 
+// Whether the viewer's own limits are from before a rewording.
+pub fn has_to_confirm(dimension: Summary) -> Bool {
+  dimension.limits.any(it => it.is_mine and not it.is_confirmed)
+}
+
+// The disciplines that were asked, and don't even have limits to confirm.
+pub fn without_limits(dimension: Summary) -> List<Discipline> {
+  dimension.unheard.filter(
+    discipline => not dimension.limits.any(it => it.discipline == discipline)
+  )
+}
+
 // ## In words
 
 pub fn who(limits: NamedLimits) -> Text { "{limits.specialist} ({limits.discipline.title})" }

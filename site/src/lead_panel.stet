@@ -4,7 +4,7 @@ import widgets/dialog
 import ../../share/ranges { Range }
 import ../../src/agreement
 import ../../src/summary { Summary }
-import ./findings { room_left, standing_range, titles }
+import ./findings { room_left, standing_range, titles, without_limits }
 import ./narrowing_form { NarrowingForm }
 
 pub view LeadPanel(dimension: Summary, edit unsaved: Range?) {
@@ -40,6 +40,10 @@ pub view LeadPanel(dimension: Summary, edit unsaved: Range?) {
       </p>
     } else if dimension.unheard.is_empty() {
       <p class="muted">"There's nothing to narrow to until the specialists close the gap."</p>
+    } else if without_limits(dimension) != dimension.unheard {
+      <p class="muted">
+        "You can narrow once there are limits for the new wording from {titles(dimension.unheard)}."
+      </p>
     } else {
       <p class="muted">"You can narrow once there are limits from {titles(dimension.unheard)}."</p>
     }

@@ -6,13 +6,14 @@ import widgets/toasts
 import ../../share/ranges { Range, quantity }
 import ../../src/limits { Position }
 import ../../src/summary { Summary }
-import ./findings { standing_range, who }
+import ./findings { has_to_confirm, standing_range, who }
 import ./range_fields { RangeFields }
 
 // `unsaved` is kept at the range that's typed, while that differs from the saved one.
 pub view LimitsForm(dimension: Summary, edit unsaved: Range?) {
   live saved = dimension.my_position
   live decision = calls.deciding_on(@saved)
+  live wording = calls.deciding_on(dimension.wording)
   var draft = Draft.of(dimension.my_position)
   live typed = @draft.range.value()
 
@@ -41,11 +42,16 @@ pub view LimitsForm(dimension: Summary, edit unsaved: Range?) {
     edits={edit @draft}
     key={dimension.id}
     on.submit={
-      await Server.limits.set(dimension.id, form)
+      await Server.limits.set(dimension.id, @wording.seen, form)
       toasts.show("Your limits are saved.", kind: :success)
     }
   >
     <h2>"Your limits"</h2>
+    if has_to_confirm(dimension) {
+      <p class="alert warning">
+        "This dimension has been reworded. Confirm your limits by saving them, changed or not."
+      </p>
+    }
     <RangeFields range={edit @draft.range} unit={dimension.unit}/>
     <div>
       <label>

@@ -11,6 +11,7 @@ pub view Reasons(dimension: Summary, left_behind: [LeftBehind]) {
       <li class="{limits.discipline.name}">
         <h3>{limits.discipline.title}</h3>
         <p class="figure">{limits.range.in_words(dimension.unit)}</p>
+        if not limits.is_confirmed { <span class="badge warning">"To be confirmed"</span> }
         <p class="written">{limits.reason}</p>
         <small class="muted">
           "{limits.specialist}, " <RelativeTime at={limits.stated_at} is_past={true}/>

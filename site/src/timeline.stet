@@ -61,7 +61,7 @@ view Entry(entry: NamedEntry, unit: Str) {
       if words_in(entry.event) is some(words) {
         <blockquote class="written" class.said={entry.event is :commented(_)}>{words}</blockquote>
       }
-      if entry.event is :revised(earlier, details) {
+      if entry.event is :revised(earlier, details) | :reworded(earlier, details, _) {
         <Replaced earlier={earlier} details={details}/>
       }
       if range_reopened_by(entry.event) is some(agreed) {
@@ -95,6 +95,8 @@ fn deed(entry: NamedEntry, unit: Str) -> Text {
     :added => "added this dimension"
     :edited(details) | :revised(_, details) =>
       "edited it: {details.name}, waiting for {findings.titles(details.asked)}"
+    :reworded(_, details, _) =>
+      "reworded it: {details.name}, waiting for {findings.titles(details.asked)}"
     :archived => "archived it"
     :restored => "restored it"
     :stated(statement) => stating(statement, unit)
@@ -127,6 +129,7 @@ fn range_reopened_by(event: Event) -> Range? {
   match event {
     :stated(statement) => statement.reopened
     :brought_back(comeback) => comeback.reopened
+    :reworded(_, _, reopened) => reopened
     else => none
   }
 }
@@ -138,6 +141,7 @@ pub fn last_reopening(entries: [NamedEntry], unit: Str) -> Text {
       :reopened(reason) => return "Reopened by {entry.author}: {reason}"
       _ if range_reopened_by(entry.event) is none => {}
       :stated(_) => return "Reopened by new limits from {entry.author}"
+      :reworded(_, _, _) => return "Reopened when {entry.author} reworded it"
       else => return "Reopened when {entry.author} {deed(entry, unit)}"
     }
   }
@@ -149,23 +153,28 @@ fn stating(statement: Statement, unit: Str) -> Text {
   range = statement.position.range
   limits: Text = "{statement.discipline.name} limits"
   earlier = statement.earlier else return "stated {limits} of {range.in_words(unit)}"
+  if statement.confirms and earlier == range and statement.moved_from is none {
+    return "confirmed their limits of {range.in_words(unit)}"
+  }
+
+  confirming = if statement.confirms { ", for the new wording" } else { "" }
   if statement.moved_from is some(former) {
     change: Text = if earlier == range { "" } else { ", which are now {range.in_words(unit)}," }
     move: Text = "from {former.name} to {statement.discipline.name}"
-    return "moved their limits of {earlier.in_words(unit)}{change} {move}"
+    return "moved their limits of {earlier.in_words(unit)}{change} {move}{confirming}"
   }
 
   if earlier == range {
     return "gave a new reason for their limits of {range.in_words(unit)}"
   }
 
-  "changed their {limits}, which were {earlier.in_words(unit)} and are now {range.in_words(unit)}"
+  "changed their {limits}, which were {earlier.in_words(unit)} and are now {range.in_words(unit)}{confirming}"
 }
 
 fn words_in(event: Event) -> Text? {
   match event {
-    :edited(details) | :revised(_, details) if not details.description.is_blank() =>
-      details.description
+    :edited(details) | :revised(_, details) | :reworded(_, details, _)
+      if not details.description.is_blank() => details.description
     :stated(statement) => statement.position.reason
     :reopened(reason) => reason
     :commented(text) => text

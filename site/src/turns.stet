@@ -2,7 +2,7 @@
 import ../../share/ranges { quantity }
 import ../../src/account { Me }
 import ../../src/summary { Summary }
-import ./findings { clashes_of, excluding, overlap_of, titles, who, who_all }
+import ./findings { clashes_of, excluding, has_to_confirm, overlap_of, titles, who, who_all }
 
 // What a dimension is waiting for, whoever is asking.
 pub fn headline(dimension: Summary) -> Text {
@@ -28,6 +28,7 @@ pub fn headline(dimension: Summary) -> Text {
 pub fn turn_of(me: Me, dimension: Summary) -> Text? {
   if me.may.has(:agree) { return lead_turn(dimension) }
   discipline = try me.role.discipline
+  if has_to_confirm(dimension) { return "Confirm your limits" }
   if dimension.unheard.has(discipline) { return "State your limits" }
   clash = try clashes_of(dimension.limits).first_where(it => it.below.is_mine or it.above.is_mine)
   other = if clash.below.is_mine { clash.above } else { clash.below }

@@ -77,7 +77,10 @@ pub view Verdict(dimension: Summary, reopening: Str) {
 fn what_now(dimension: Summary, agreed: Range) -> Text {
   was = agreed.in_words(dimension.unit)
   objectors = excluding(dimension.limits, agreed)
-  if objectors.is_empty() {
+  unconfirmed = dimension.limits.filter(it => not it.is_confirmed)
+  if objectors.is_empty() and not unconfirmed.is_empty() {
+    "{was} was agreed, but {who_all(unconfirmed)} stated limits for an earlier wording."
+  } else if objectors.is_empty() {
     "{was} is inside everyone's limits now, but it's open until a lead engineer agrees a range again."
   } else {
     "The agreed {was} isn't inside the limits of {who_all(objectors)}."
