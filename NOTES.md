@@ -1,12 +1,6 @@
 # Notes
 
 ## Open questions
-The brief doesn't settle these. Each says what the app does today. **Decide 1 before a release,** since it lets a lead show as settled a value that a specialist hasn't accepted.
-
-1. **May the lead narrow before everyone has spoken?** Not until each discipline that the dimension asks for has limits on it. One specialist can speak for a discipline. Any other may add limits at any time, asked or not, and those bind just as much. But the lead chooses who is asked. So they can archive a dimension that's in conflict, add it again asking one discipline, and settle it. The old limits don't carry over, and the others get no "Your turn". The alternative is always to wait for all three.
-2. **What ends "reopened"?** Only the lead, by agreeing a range again. Putting the limits back doesn't. The new range needn't be inside the old one, since the new limits may exclude all of that.
-3. **Can the lead take back a step?** Only by reopening the dimension, with a reason that everyone sees. Otherwise a mistyped value would be final.
-6. **May two people have the same name?** Yes, and anyone can change theirs at any time, with no record. Only a lead sees addresses, and only on Team, so one teammate can pass for another in a history. The alternative is unique names, or names that only a lead changes.
 7. **How long may a history get?** There's no limit, and a dimension's screen loads all of it. A specialist or a lead with a script can post 22,000 of the longest comments in about ten seconds, after which nobody can open that dimension again. The alternative is to load it in pages, or to cap what one person adds in a day.
 
 ## Who may do what
@@ -48,11 +42,14 @@ A specialist is in structures, brakes or stowage. Each person has one role, and 
 - Limits from before a rewording, including any that were set aside, bind as they did, but show as "To be confirmed". Their holder's turn says "Confirm your limits" until they save them, changed or not, and the history records that. Putting the old words back is another rewording.
 - If a dimension has limits or an agreed range, the edit dialog warns the lead before they save a rewording. If a rewording reopens a range, the history and the screen give that as the cause.
 - If a rewording reaches a specialist's open screen, their next save is stopped once, so that they look again.
+- The lead chooses which disciplines are asked, and one specialist can speak for a discipline. Any other may add limits at any time, asked or not, and those bind just as much. A dimension that's archived and added again starts with no limits.
+- While a dimension is Narrowing or Settled, the board and its screen name each discipline that's unheard, whether asked or not.
+- The lead takes back a step only by reopening the dimension, with a reason that everyone sees. After any reopening, the new range needn't be inside the old one.
 - If a specialist moves to another discipline, their limits count for the old one until they next save them, changed or not.
 - The spreadsheet leaves out archived dimensions, and an agreed range that has been reopened.
 - Withdrawing limits, or asking another discipline, never reopens a dimension. But the next step waits if that leaves a discipline unheard.
 - The drawing has the last six steps. The history has them all.
-- People can change their own names, and the history then shows the new one. The exception is an old entry about replacing a leaver's limits that saved only the leaver's name, and not their id.
+- Two people may have the same name. People can change their own at any time, with no record, and the history then shows the new one. The exception is an old entry about replacing a leaver's limits that saved only the leaver's name, and not their id.
 - The oldest entries may not say what an edit replaced, or that limits moved to another discipline.
 - Hidden characters that set the direction of text are dropped from a person's name when it's saved, and from a unit when it follows a figure.
 - In the spreadsheet, words that would be read as a formula, a date or a number, such as 32-11, get a ' before them.

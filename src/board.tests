@@ -3,12 +3,12 @@ import calls { Seen }
 import test_tabs { css }
 import server/scenarios
 import ./account { signed_in }
-import ./dimensions
+import ./dimensions { Details }
 import ./limits
 import ./main { play }
 import ./people { invited }
 import ./sample { sample_design }
-import ./team { gather, look, set_limits, turns }
+import ./team { Team, gather, look, set_limits, turns }
 
 with scenarios, test_tabs
 
@@ -97,6 +97,40 @@ test "a reopened dimension isn't the lead's turn while a discipline is unheard" 
     team.tom.send(Server.limits.withdraw(id, Seen.of(look(team.tom, id).my_position)))
     expect turns(team.lead.open_tab("/")).is_empty()
     expect turns(team.tom.open_tab("/")) == ["Axle", "State your limits"]
+  })
+}
+
+// What the board says of who hasn't been heard, which the dimension's own screen has to say too.
+fn not_heard(team: Team, id: Str) -> List<Text> {
+  on_board = team.tom.open_tab("/").texts(css(".board small.warning"))
+  on_screen = team.tom.open_tab("/dimensions/{id}").texts(css(".verdict strong"))
+  expect on_screen.filter(it => it.starts_with("Not heard")) == on_board
+  on_board
+}
+
+test "an agreed range shows each discipline that's unheard, whether asked or not" {
+  play(() => {
+    team = gather()
+    details = Details { name: "Track", description: "", asked: [:structures] }
+    id = team.lead.send(Server.dimensions.add(details, "mm"))
+    set_limits(team.sam, id, 140, 160)
+    expect not_heard(team, id).is_empty()
+    team.narrow(id, 145, 155)
+    expect not_heard(team, id) == ["Not heard from brakes and stowage"]
+    team.narrow(id, 150, 150)
+    expect not_heard(team, id) == ["Not heard from brakes and stowage"]
+    set_limits(team.bea, id, 100, 200)
+    expect look(team.lead, id).status is :settled
+    expect not_heard(team, id) == ["Not heard from stowage"]
+
+    // Bea's limits are then for another wording, and Sam takes his away.
+    team.rename(id, "Wheel track")
+    expect not_heard(team, id).is_empty()
+    set_limits(team.sam, id, 140, 160)
+    team.narrow(id, 150, 150)
+    set_limits(team.tom, id, 100, 200)
+    team.sam.send(Server.limits.withdraw(id, Seen.of(look(team.sam, id).my_position)))
+    expect not_heard(team, id) == ["Not heard from structures and brakes"]
   })
 }
 

@@ -6,18 +6,18 @@ import ../../share/ranges { quantity }
 import ../../share/status { Status }
 import ../../src/summary { Summary }
 import ./drawing { Thumbnail }
-import ./findings { clashes_of, room_left }
+import ./findings { clashes_of, not_heard_in_words, room_left }
 import ./turns { headline }
 import ./verdict { StatusBadge }
 
-data Row { id: Text, name: Text, headline: Text, status: Status, agreed: Text, room: Text }
+data Row { id: Text, name: Text, headline: Text, not_heard: Text, status: Status, agreed: Text, room: Text }
 
 Row is fields.Fields
 
 pub view BoardTable(dimensions: [Summary]) {
   live statuses = Status.all.map(it => FilterOption { value: it.name, label: it.title })
   live columns = [
-    data_table.column("name", "Dimension", also_shows: ["headline"]),
+    data_table.column("name", "Dimension", also_shows: ["headline", "not_heard"]),
     data_table.column("status", "Status", filter: true, options: @statuses),
     data_table.column("drawing", "Limits", sortable: false, searchable: false, has_data: false),
     // These are in different units, so there's no order to put them in.
@@ -40,6 +40,7 @@ pub view BoardTable(dimensions: [Summary]) {
         "name" => {
           <a class="row-link" href="/dimensions/{row.id}">{row.name}</a>
           <small class="muted">{row.headline}</small>
+          if not row.not_heard.is_empty() { <small class="warning">{row.not_heard}</small> }
         }
         "status" => <StatusBadge status={row.status}/>
         "drawing" => if dimensions.first_where(it => it.id == row.id) is some(found) {
@@ -58,6 +59,7 @@ fn row_for(dimension: Summary) -> Row {
     id: dimension.id,
     name: dimension.details.name,
     headline: headline(dimension),
+    not_heard: not_heard_in_words(dimension) else "",
     status: dimension.status,
     agreed: agreed_in_words(dimension),
     room: room_in_words(dimension),

@@ -62,6 +62,17 @@ pub fn room_left(dimension: Summary) -> Range? {
   if standing_range(dimension) is some(agreed) { agreed } else { overlap_of(dimension.limits) }
 }
 
+// The disciplines that are unheard, whether they were asked or not.
+fn not_heard(limits: [NamedLimits]) -> List<Discipline> {
+  claim every discipline: Discipline {
+    result.has(discipline) == every it in limits { it.discipline != discipline or not it.is_confirmed }
+  }
+
+  Discipline.all.filter(discipline => {
+    not limits.any(it => it.discipline == discipline and it.is_confirmed)
+  })
+}
+
 // Whether the viewer's own limits are from before a rewording.
 pub fn has_to_confirm(dimension: Summary) -> Bool {
   dimension.limits.any(it => it.is_mine and not it.is_confirmed)
@@ -81,6 +92,13 @@ pub fn who(limits: NamedLimits) -> Text { "{limits.specialist} ({limits.discipli
 pub fn who_all(limits: [NamedLimits]) -> Text { locale.list(limits.map(who)) }
 
 pub fn titles(listed: [Discipline]) -> Text { locale.list(listed.map(it => Text(it.title))) }
+
+// The lead chooses who is asked, so beside an agreed range this names everyone who hasn't spoken.
+pub fn not_heard_in_words(dimension: Summary) -> Text? {
+  silent = not_heard(dimension.limits)
+  if standing_range(dimension) is none or silent.is_empty() { return none }
+  "Not heard from {locale.list(silent.map(it => Text(it.name)))}"
+}
 
 pub fn Clash.in_words(self, unit: Str) -> Text {
   most: Text = "{who(@below)} accepts at most {quantity(@gap.low, unit)}"

@@ -3,7 +3,7 @@ import icons { Icon }
 import ../../share/ranges { Range, quantity }
 import ../../share/status { Status }
 import ../../src/summary { Summary }
-import ./findings { clashes_of, excluding, overlap_of, room_left, who_all }
+import ./findings { clashes_of, excluding, not_heard_in_words, overlap_of, room_left, who_all }
 
 pub view StatusBadge(status: Status) { <span class="badge {status.tone}">{status.title}</span> }
 
@@ -57,6 +57,9 @@ pub view Verdict(dimension: Summary, reopening: Str) {
         <p>{what_now(dimension, agreed.range)}</p>
       </div>
     </div>
+  }
+  if not_heard_in_words(dimension) is some(words) {
+    <div class="alert warning verdict"><Icon name={icons.mic_off}/><strong>{words}</strong></div>
   }
   if not @clashes.is_empty() {
     <div class="alert danger verdict">
