@@ -2,10 +2,12 @@
 import calls { Seen }
 import test_tabs { BrowserTab, css }
 import server/scenarios { TestClient, wait }
+import ./account { signed_in }
 import ./agreement
+import ./dimensions
 import ./history
 import ./main { play }
-import ./team { gather, look, set_limits }
+import ./team { details_of, gather, look, set_limits }
 
 with scenarios, test_tabs
 
@@ -44,4 +46,57 @@ test "a screen opens with the newest hundred entries, and still has its steps an
     expect comments(tab) == counting_down(251, 1) and tab.count(css(".timeline .deed")) == 258
     expect not tab.is_visible("Show earlier")
   })
+}
+
+// A hidden tab hears of a whole burst at once, when it's shown again.
+type Step = show_earlier | post(Burst, is_hidden: Bool)
+type Steps = List<Step> where 4 <= it.size <= 6
+
+table Burst     | size: Int {
+  one           | 1
+  almost_a_page | 99
+  a_page        | 100
+  over_a_page   | 101
+}
+
+const first_button = css(".timeline .earlier:not(.earlier ~ .earlier) button")
+
+test "a screen is sent only the newest entries, and can read every other once and in order" (
+  steps: Steps,
+) {
+  set_time_limit(5m)
+  play(() => {
+    lead = signed_in("lead")
+    id = lead.send(Server.dimensions.add(details_of("Axle"), "mm"))
+    var newest = 10_120
+    post_comments(lead, id, 10_001, newest)
+    tab = lead.open_tab("/dimensions/{id}")
+    expect tab.received_text().contains("\"10021\"")
+      and not tab.received_text().contains("\"10020\"")
+    for step in steps {
+      match step {
+        :show_earlier => if tab.count(first_button) == 1 { show_earlier(tab) }
+        :post(burst, is_hidden) => {
+          if is_hidden { tab.hide() }
+          post_comments(lead, id, newest + 1, newest + burst.size)
+          newest += burst.size
+          if is_hidden { tab.show() }
+          wait(5s)
+        }
+      }
+
+      expect comments(tab)[..100] == counting_down(newest, newest - 99)
+    }
+
+    while tab.count(first_button) == 1 { show_earlier(tab) }
+    expect comments(tab) == counting_down(newest, 10_001)
+    expect tab.texts(css(".deed")).last() == "Lead engineer added this dimension"
+  })
+}
+
+fn show_earlier(tab: BrowserTab) {
+  before = tab.count(css(".deed"))
+  tab.click(first_button)
+  wait(1s)
+  expect 1 <= tab.count(css(".deed")) - before <= 100
 }
