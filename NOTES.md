@@ -1,7 +1,7 @@
 # Notes
 
 ## Open questions
-7. **How long may a history get?** There's no limit, and a dimension's screen loads all of it. A specialist or a lead with a script can post 22,000 of the longest comments in about ten seconds, after which nobody can open that dimension again. The alternative is to load it in pages, or to cap what one person adds in a day.
+There are none.
 
 ## Who may do what
 | | Waiting | Observer | Specialist | Lead engineer |
@@ -33,6 +33,7 @@ A specialist is in structures, brakes or stowage. Each person has one role, and 
 15. While a specialist is enabled and in the discipline that they stated limits for, those limits are in force on every dimension that isn't archived, unless they changed or withdrew them. So the save that brings the specialist back, or that restores a dimension once they're back, also brings back any that were set aside.
 16. No range stays agreed through a rewording. That's an edit of the name or of how it's measured, other than in case, spacing or hidden characters. Edits that an earlier release saved don't count.
 17. Limits aren't saved if the dimension has been reworded since the screen had it.
+18. Every entry of a history can be read, once and in order, however long it is. There's no limit on comments.
 
 ## Other rules
 - Both ends of a range count. Limits of 400 to 420 and 420 to 450 overlap at 420.
@@ -48,7 +49,8 @@ A specialist is in structures, brakes or stowage. Each person has one role, and 
 - If a specialist moves to another discipline, their limits count for the old one until they next save them, changed or not.
 - The spreadsheet leaves out archived dimensions, and an agreed range that has been reopened.
 - Withdrawing limits, or asking another discipline, never reopens a dimension. But the next step waits if that leaves a discipline unheard.
-- The drawing has the last six steps. The history has them all.
+- A dimension's screen opens with the newest 100 entries of its history, and "Show earlier" adds 100. If more than 100 then arrive at once, there's another "Show earlier" where some are missing.
+- The drawing has the last six steps, and the screen has the cause of a reopening, however old those are.
 - Two people may have the same name. People can change their own at any time, with no record, and the history then shows the new one. The exception is an old entry about replacing a leaver's limits that saved only the leaver's name, and not their id.
 - The oldest entries may not say what an edit replaced, or that limits moved to another discipline.
 - Hidden characters that set the direction of text are dropped from a person's name when it's saved, and from a unit when it follows a figure.

@@ -83,15 +83,17 @@ pub fn Teammate.active_dimension(self, db: State, id: Str) -> Dimension {
   found
 }
 
-// A dimension's entries and their ids, oldest first.
-pub fn Teammate.history(self, db: State, id: Str) -> List<(Text, Entry)> {
-  claim every (entry_id, found) in result { db.entry(id, entry_id) == found }
-  claim every entry_id: Text {
-    db.entry(id, entry_id) is none or any found in result { found.0 == entry_id }
+// The entries of a dimension's history that have these keys, each with its id.
+pub fn Teammate.entries(self, db: State, keys: [(Text, Text)]) -> List<(Text, Entry)> {
+  claim every (entry_id, found) in result {
+    any key in keys { key.1 == entry_id and db.entry(key.0, key.1) == found }
   }
 
-  rows = db.history.all().under(id).to_list()
-  rows.filter_map(((key, row)) => (copy key.1, copy try row.read(@reader)))
+  claim every key in keys {
+    db.entry(key.0, key.1) is none or any found in result { found.0 == key.1 }
+  }
+
+  keys.filter_map(key => (copy key.1, copy try (try db.history.get(key)).read(@reader)))
 }
 
 // Returns why this teammate may not replace limits that someone has left behind, or none if they

@@ -42,3 +42,13 @@ pub type Event =
 // `leaver_id` says whose limits were replaced. The oldest such entries have only the name that the
 // leaver had then.
 pub data Entry { author_id: Text, at: Moment, event: Event, leaver_id: Text? = none }
+
+pub fn Event.reopens(self) -> Bool {
+  match self {
+    :reopened(_) => true
+    :stated(statement) => statement.reopened is not none
+    :brought_back(comeback) => comeback.reopened is not none
+    :reworded(_, _, reopened) => reopened is not none
+    else => false
+  }
+}

@@ -1,7 +1,7 @@
 // A dimension's history, which is also where the team discusses it.
 import server/backend { Tx, User }
 import ../share/roles
-import ./access
+import ./access { Teammate }
 import ./account
 import ./event { Comment, Entry, Event }
 import ./state { State }
@@ -9,6 +9,7 @@ import ./state { State }
 // `holders` has the name of each person whose limits it brought back, by their id.
 pub data NamedEntry {
   key id: Text,
+  number: Int,  // its place in the history, from 1
   author: Text,
   at: Moment,
   event: Event,
@@ -32,8 +33,10 @@ spec fn NamedEntry.is_true_to(self, db: State, entry: Entry) -> Bool {
     and names_holders
 }
 
-// Gives the oldest first.
-export query of(user: User, db: State, id: Text) -> List<NamedEntry> {
+const page_size = 100
+
+// Gives the newest entries, or the ones just before the entry whose id is `before`.
+export query of(user: User, db: State, id: Text, before: Text? = none) -> List<NamedEntry> {
   claim succeeds == (roles.with_rank(user.role) is not :waiting)
   claim if succeeds {
     every shown in result {
@@ -41,22 +44,88 @@ export query of(user: User, db: State, id: Text) -> List<NamedEntry> {
     }
   }
 
-  claim if succeeds {
+  // A page leaves out nothing from its first entry on, so the one before it can start from there.
+  claim if succeeds and result.first() is some(first) {
     every entry_id: Text {
-      db.entry(id, entry_id) is none or any shown in result { shown.id == entry_id }
+      if db.entry(id, entry_id) is not none
+          and first.id <= entry_id
+          and is_before(entry_id, before) {
+        any shown in result { shown.id == entry_id }
+      }
     }
   }
 
-  access.viewer(user).history(db, id).map(((entry_id, entry)) => NamedEntry {
+  claim if succeeds {
+    every shown in result { is_before(shown.id, before) }
+  }
+
+  viewer = access.viewer(user)
+  earlier = db.history.all().under(id).before(before.map(entry_id => (id, entry_id)))
+  (_, first_id) = earlier.reversed().limit(page_size).keys().last() else return []
+  entries_at(db, viewer, id, keys_between(db, id, first_id, before))
+}
+
+// A proof can't tell which rows a walk's `limit` keeps, so a page is read again from its start.
+fn keys_between(db: State, id: Text, first_id: Text, before: Text?) -> List<(Text, Text)> {
+  claim every key in result { key.0 == id }
+  claim every key in result { first_id <= key.1 }
+  claim every key in result { is_before(key.1, before) }
+  claim every entry_id: Text {
+    if db.history.row((id, entry_id)) is not none
+        and first_id <= entry_id
+        and is_before(entry_id, before) {
+      result.has((id, entry_id))
+    }
+  }
+
+  rows = db.history.all().under(id).from((id, first_id))
+  if before is some(end) { rows.before((id, end)).keys() } else { rows.keys() }
+}
+
+spec fn is_before(entry_id: Str, before: Text?) -> Bool {
+  if before is some(end) { entry_id < end }
+}
+
+// What a screen needs from a history besides its newest entries, however old that is. The steps
+// are the ones to draw, with the oldest first.
+pub data Milestones { steps: List<NamedEntry>, last_reopening: NamedEntry? }
+
+const most_steps = 6
+
+export query milestones(user: User, db: State, id: Text) -> Milestones {
+  claim succeeds == (roles.with_rank(user.role) is not :waiting)
+
+  viewer = access.viewer(user)
+  steps = db.history.all_with_key(it => it.steps, id).reversed().limit(most_steps).keys()
+  reopenings = db.history.all_with_key(it => it.reopenings, id).reversed().limit(1).keys()
+  Milestones {
+    steps: entries_at(db, viewer, id, steps.reversed()),
+    last_reopening: entries_at(db, viewer, id, reopenings).first(),
+  }
+}
+
+fn entries_at(db: State, viewer: Teammate, id: Text, keys: [(Text, Text)]) -> List<NamedEntry> {
+  viewer.entries(db, keys).map(((entry_id, entry)) => named(db, id, entry_id, entry))
+}
+
+fn named(db: State, id: Text, entry_id: Text, entry: Entry) -> NamedEntry {
+  claim result.id == entry_id and result.is_true_to(db, entry)
+
+  NamedEntry {
     id: entry_id,
+    number: db.history.all().under(id).through((id, entry_id)).count(),
     author: account.name_of(db, entry.author_id),
     at: entry.at,
     event: with_current_name(db, entry),
     holders: holders_in(db, entry.event),
-  })
+  }
 }
 
 fn holders_in(db: State, event: Event) -> Map<Text, Text> {
+  claim if event is :brought_back(comeback) {
+    every id, _ in comeback.limits { result.get(id) == (db.names.row(id) else "Someone") }
+  }
+
   :brought_back(comeback) = event else return Map()
   Map.of(comeback.limits.keys(), id => (id, Text(account.name_of(db, id))))
 }

@@ -132,15 +132,14 @@ test "the timeline says that a description is new" with test_tabs {
   })
 }
 
-test "a long history starts with its last ten entries, and an observer only reads it"
-    with test_tabs {
+test "a short history is shown whole, and an observer only reads it" with test_tabs {
   play(() => {
     team = gather()
     id = team.add("Axle")
     for number in 1..=12 { team.sam.send(Server.history.comment(id, "{number}")) }
     tab = invited("Oli").0.open_tab("/dimensions/{id}")
-    expect tab.texts(css("blockquote")).join(" ") == "12 11 10 9 8 7 6 5 4 3"
-    tab.click("Show 3 earlier entries")
+    expect tab.texts(css("blockquote")).join(" ") == "12 11 10 9 8 7 6 5 4 3 2 1"
+    expect not tab.is_visible("Show earlier")
     expect tab.count(css(".timeline li")) == 13 and not tab.is_visible("Comment")
   })
 }

@@ -18,7 +18,7 @@ import ./limits
 import ./spreadsheet
 import ./state { State }
 
-pub type Query = list | one | history | left_behind
+pub type Query = list | one | history(before: Text?) | milestones | left_behind
 
 pub type Mutation =
   | add(Details, Unit)
@@ -40,7 +40,8 @@ pub fn every_query_is_refused(db: State, user: User, query: Query, id: Text) -> 
   is_let_in(user.role) or is_turned_away(() => match query {
     :list => { _ = dimensions.list(user, db) }
     :one => { _ = dimensions.one(user, db, id) }
-    :history => { _ = history.of(user, db, id) }
+    :history(before) => { _ = history.of(user, db, id, before: before) }
+    :milestones => { _ = history.milestones(user, db, id) }
     :left_behind => { _ = handover.left_behind(user, id) }
   })
 }

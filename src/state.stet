@@ -22,10 +22,21 @@ pub type State {
   pub names: store.Table<Text, UserName> = store.Table(),
   pub dimensions: store.Table<Text, Private<Dimension>> = store.Table(),  // by id
   // By the dimension's id and then the entry's, which is in the order that they were added.
-  pub history: store.Table<(Text, Text), Private<Entry>> = store.Table(),
+  pub history: store.Table<(Text, Text), Private<Entry>, store.InMemory, HistoryIndexes> =
+    store.Table(),
 }
 
 pub State is store.Tables
+
+// By the dimension's id. These find what its screen needs, however many comments have come since.
+pub data HistoryIndexes { steps: store.Index<Text>, reopenings: store.Index<Text> }
+
+pub HistoryIndexes is store.Indexes<(Text, Text), Private<Entry>> {
+  fn add_keys(edit self, key: (Text, Text), row: Private<Entry>) {
+    if row.read_for_index(@steps).event is :agreed(_, _) { @steps.add(key.0) }
+    if row.read_for_index(@reopenings).event.reopens() { @reopenings.add(key.0) }
+  }
+}
 
 // The dimension that's saved under `id`, for claims to read.
 pub spec fn State.saved(self, id: Str) -> Dimension? {

@@ -53,7 +53,15 @@ try:
         list(pool.map(lambda _: post_comments(lead.cookie, id, COUNT // 8), range(8)))
 
     reader = Client(lead.cookie)
-    assert len(reader.call("history/of", id=id)) == 100
+    assert reader.call("history/milestones", id=id) == {"steps": []}
+    page, ids = reader.call("history/of", id=id), []
+    assert len(page) == 100
+    while page:
+        ids += [entry["id"] for entry in reversed(page)]
+        assert page[0]["number"] == COUNT + 2 - len(ids)
+        page = reader.call("history/of", id=id, before=page[0]["id"])
+
+    assert len(ids) == COUNT + 1 and ids == sorted(set(ids), reverse=True)
 finally:
     server.terminate()
     server.wait()

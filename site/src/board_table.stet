@@ -10,7 +10,15 @@ import ./findings { clashes_of, not_heard_in_words, room_left }
 import ./turns { headline }
 import ./verdict { StatusBadge }
 
-data Row { id: Text, name: Text, headline: Text, not_heard: Text, status: Status, agreed: Text, room: Text }
+data Row {
+  id: Text,
+  name: Text,
+  headline: Text,
+  not_heard: Text,
+  status: Status,
+  agreed: Text,
+  room: Text,
+}
 
 Row is fields.Fields
 

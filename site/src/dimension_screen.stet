@@ -12,12 +12,13 @@ import ./layout { Shell }
 import ./lead_panel { LeadPanel }
 import ./limits_form { LimitsForm }
 import ./reasons { Reasons }
-import ./timeline { Timeline, last_reopening }
+import ./timeline { Timeline, cause_in_words }
 import ./verdict { Figures, StatusBadge, Verdict }
 
 view DimensionScreen(id: Text) at "/dimensions/{id}" in Shell {
   live dimension = await Server.dimensions.one(id)
-  live entries = await Server.history.of(id)
+  live newest = await Server.history.of(id)
+  live milestones = await Server.history.milestones(id)
   live left_behind = await Server.handover.left_behind(id)
   live me = await Server.account.me()
   live details = @dimension.details
@@ -37,13 +38,16 @@ view DimensionScreen(id: Text) at "/dimensions/{id}" in Shell {
     if @dimension.is_archived {
       <p class="alert">"This dimension is archived, so nothing about it can be changed."</p>
     }
-    <Verdict dimension={@dimension} reopening={last_reopening(@entries, @dimension.unit)}/>
+    <Verdict
+      dimension={@dimension}
+      reopening={cause_in_words(@milestones.last_reopening, @dimension.unit)}
+    />
     <div class="workbench">
       <div class="picture">
         <Figures dimension={@dimension}/>
         <Drawing
           dimension={@dimension}
-          steps={steps_in(@entries)}
+          steps={steps_in(@milestones.steps)}
           unsaved={if not @dimension.is_archived { @unsaved } else { none }}
         />
       </div>
@@ -55,7 +59,7 @@ view DimensionScreen(id: Text) at "/dimensions/{id}" in Shell {
       }
       <div class="record">
         <Reasons dimension={@dimension} left_behind={@left_behind}/>
-        <Timeline dimension={@dimension} entries={@entries} may_comment={@may.has(:comment)}/>
+        <Timeline dimension={@dimension} newest={@newest} may_comment={@may.has(:comment)}/>
       </div>
     </div>
   </main>

@@ -10,13 +10,10 @@ pub data Step { key number: Int, range: Range }
 // What runs down through every lane.
 data Guides { axis: Scale, overlap: Range?, gap: Range?, agreed: Range? }
 
-const most_steps = 6
-
 // `unsaved` is a range that the viewer has typed and not yet saved.
 pub view Drawing(dimension: Summary, steps: [Step], unsaved: Range?) {
   var is_close_up = false
-  live recent_steps: List<Step> = steps[max(0, steps.size - most_steps)..]
-  live guides = guides_for(dimension, @recent_steps, unsaved, @is_close_up)
+  live guides = guides_for(dimension, steps, unsaved, @is_close_up)
 
   <section class="card drawing" aria-label="Drawing">
     <header class="row">
@@ -36,7 +33,7 @@ pub view Drawing(dimension: Summary, steps: [Step], unsaved: Range?) {
       if not dimension.limits.is_empty() or unsaved is not none { <Axis axis={@guides.axis}/> }
       <LimitLanes dimension={dimension} guides={@guides}/>
       if dimension.limits.size > 1 { <OutcomeLane unit={dimension.unit} guides={@guides}/> }
-      <StepLanes dimension={dimension} steps={@recent_steps} guides={@guides}/>
+      <StepLanes dimension={dimension} steps={steps} guides={@guides}/>
       if unsaved is some(range) {
         <Lane title="Not saved yet" guides={@guides} class="unsaved">
           <Bar range={range} axis={@guides.axis}/>

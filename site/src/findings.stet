@@ -65,7 +65,8 @@ pub fn room_left(dimension: Summary) -> Range? {
 // The disciplines that are unheard, whether they were asked or not.
 fn not_heard(limits: [NamedLimits]) -> List<Discipline> {
   claim every discipline: Discipline {
-    result.has(discipline) == every it in limits { it.discipline != discipline or not it.is_confirmed }
+    result.has(discipline)
+      == every it in limits { it.discipline != discipline or not it.is_confirmed }
   }
 
   Discipline.all.filter(discipline => {

@@ -9,3 +9,5 @@
 .timeline :global(time) { font-size: 0.8125rem }
 .timeline blockquote { margin: 0.15rem 0; padding: 0; border: 0; color: var(--muted-foreground) }
 .timeline .said { padding: 0.5rem 0.75rem; width: fit-content; border-radius: var(--radius); background: var(--muted); color: var(--foreground) }
+.timeline > .earlier { display: grid; grid-template-columns: 1fr }
+.timeline > li.earlier::before { content: none }

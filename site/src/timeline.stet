@@ -9,26 +9,47 @@ import ../../src/history { NamedEntry }
 import ../../src/summary { Summary }
 import ./findings
 
-const shown_at_first = 10
+pub view Timeline(dimension: Summary, newest: [NamedEntry], may_comment: Bool) {
+  // Once the reader has asked for earlier entries, this has every one that they've been sent.
+  var kept = List<NamedEntry>()
+  live entries = merged(@kept, newest)
 
-pub view Timeline(dimension: Summary, entries: [NamedEntry], may_comment: Bool) {
-  var is_showing_all = false
-  live hidden_count = if @is_showing_all { 0 } else { max(0, entries.size - shown_at_first) }
+  task keep_newest {
+    restart on newest
+
+    if not @kept.is_empty() { @kept = merged(@kept, newest) }
+  }
+
+  action show_earlier(entry_id: Text) {
+    skip if running
+
+    @kept = merged(@kept, newest)
+    page = await Server.history.of(dimension.id, before: entry_id)
+    @kept = merged(@kept, page)
+  }
 
   <div class="stack">
     <h2>"History and discussion"</h2>
     if may_comment { <CommentForm id={dimension.id}/> }
     <ol class="timeline">
-      for entry in entries[@hidden_count..].reversed() {
+      for i, entry in reverse @entries {
         <Entry entry={entry} unit={dimension.unit}/>
+
+        // More than a page can arrive at once, so some may also be missing in the middle.
+        if entry.number - 1 != (@entries.get(i - 1)?.number else 0) {
+          <li class="earlier">
+            <button class="ghost" on.click={show_earlier(entry.id)}>"Show earlier"</button>
+          </li>
+        }
       }
     </ol>
-    if @hidden_count > 0 {
-      <button class="ghost" on.click={@is_showing_all = true}>
-        "Show {@hidden_count.with_noun("earlier entry", "earlier entries")}"
-      </button>
-    }
   </div>
+}
+
+// Each of these has the oldest first, and `page` has no gaps.
+fn merged(kept: [NamedEntry], page: [NamedEntry]) -> List<NamedEntry> {
+  first = page.first()?.number else return kept
+  kept.filter(it => it.number < first) + page + kept.filter(it => it.number >= first + page.size)
 }
 
 view CommentForm(id: Str) {
@@ -134,19 +155,15 @@ fn range_reopened_by(event: Event) -> Range? {
   }
 }
 
-// Says who last reopened a dimension, and how.
-pub fn last_reopening(entries: [NamedEntry], unit: Str) -> Text {
-  for entry in reverse entries {
-    match entry.event {
-      :reopened(reason) => return "Reopened by {entry.author}: {reason}"
-      _ if range_reopened_by(entry.event) is none => {}
-      :stated(_) => return "Reopened by new limits from {entry.author}"
-      :reworded(_, _, _) => return "Reopened when {entry.author} reworded it"
-      else => return "Reopened when {entry.author} {deed(entry, unit)}"
-    }
+// Says who reopened a dimension in this entry, and how.
+pub fn cause_in_words(reopening: NamedEntry?, unit: Str) -> Text {
+  entry = reopening else return "Reopened"
+  match entry.event {
+    :reopened(reason) => "Reopened by {entry.author}: {reason}"
+    :stated(_) => "Reopened by new limits from {entry.author}"
+    :reworded(_, _, _) => "Reopened when {entry.author} reworded it"
+    else => "Reopened when {entry.author} {deed(entry, unit)}"
   }
-
-  "Reopened"
 }
 
 fn stating(statement: Statement, unit: Str) -> Text {
