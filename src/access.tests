@@ -74,7 +74,7 @@ fn details_for(name: Str) -> Details {
 // Each role's list has what it may use, so that a route that's added later is refused too.
 const for_anyone = "/_calls/account/* /_calls/reset/* /_calls/session /_calls/sign_out"
 
-const reads = "/_calls/dimensions/list /_calls/dimensions/one /_calls/history/of /_calls/history/milestones /_calls/handover/left_behind"
+const reads = "/_calls/dimensions/list /_calls/dimensions/one /_calls/history/of /_calls/history/milestones /_calls/history/names /_calls/handover/left_behind"
 
 const for_observers = "{for_anyone} {reads}"
 const setting_limits = "/_calls/limits/* /_calls/handover/replace"

@@ -10,9 +10,11 @@ import ./state { State }
 pub data NamedEntry {
   key id: Text,
   number: Int,  // its place in the history, from 1
+  author_id: Text,
   author: Text,
   at: Moment,
   event: Event,
+  leaver_id: Text?,
   holders: Map<Text, Text>,
 }
 
@@ -28,7 +30,7 @@ spec fn NamedEntry.is_true_to(self, db: State, entry: Entry) -> Bool {
   }
 
   @author == (db.names.row(entry.author_id) else "Someone")
-    and @at == entry.at
+    and (@author_id, @leaver_id, @at) == (entry.author_id, entry.leaver_id, entry.at)
     and @event == event
     and names_holders
 }
@@ -114,20 +116,30 @@ fn named(db: State, id: Text, entry_id: Text, entry: Entry) -> NamedEntry {
   NamedEntry {
     id: entry_id,
     number: db.history.all().under(id).through((id, entry_id)).count(),
+    author_id: entry.author_id,
     author: account.name_of(db, entry.author_id),
     at: entry.at,
     event: with_current_name(db, entry),
-    holders: holders_in(db, entry.event),
+    leaver_id: entry.leaver_id,
+    holders: if entry.event is :brought_back(it) { names_of(db, it.limits.keys()) } else { Map() },
   }
 }
 
-fn holders_in(db: State, event: Event) -> Map<Text, Text> {
-  claim if event is :brought_back(comeback) {
-    every id, _ in comeback.limits { result.get(id) == (db.names.row(id) else "Someone") }
+// A screen asks for earlier entries only once, so this keeps the names in those up to date.
+export query names(user: User, db: State, ids: List<Text>) -> Map<Text, Text> {
+  claim succeeds == (roles.with_rank(user.role) is not :waiting)
+  claim if succeeds {
+    every id in ids { result.get(id) == (db.names.row(id) else "Someone") }
   }
 
-  :brought_back(comeback) = event else return Map()
-  Map.of(comeback.limits.keys(), id => (id, Text(account.name_of(db, id))))
+  _ = access.viewer(user)
+  names_of(db, ids)
+}
+
+fn names_of(db: State, ids: [Text]) -> Map<Text, Text> {
+  claim every id in ids { result.get(id) == (db.names.row(id) else "Someone") }
+
+  Map.of(ids, id => (id, Text(account.name_of(db, id))))
 }
 
 fn with_current_name(db: State, entry: Entry) -> Event {

@@ -1,13 +1,15 @@
 // A history that's longer than a screen opens with. test/long_history.py has a far longer one.
-import calls { Seen }
+import calls { Edit, Seen }
 import test_tabs { BrowserTab, css }
 import server/scenarios { TestClient, wait }
 import ./account { signed_in }
 import ./agreement
 import ./dimensions
+import ./handover
 import ./history
 import ./main { play }
-import ./team { details_of, gather, look, set_limits }
+import ./people { id_of, invited }
+import ./team { details_of, gather, look, position, set_limits }
 
 with scenarios, test_tabs
 
@@ -45,6 +47,27 @@ test "a screen opens with the newest hundred entries, and still has its steps an
     tab.click("Show earlier")
     expect comments(tab) == counting_down(251, 1) and tab.count(css(".timeline .deed")) == 258
     expect not tab.is_visible("Show earlier")
+  })
+}
+
+test "earlier entries follow a change of name, whoever they name" {
+  play(() => {
+    team = gather()
+    (id, ben, bea_id) = (team.add_in_conflict(), invited("Ben", :brakes).0, id_of(team.lead, "Bea"))
+    set_limits(ben, id, 100, 200)
+    team.lead.send(Server.people.set_role(bea_id, :stowage))
+    ben.send(Server.handover.replace(id, bea_id, Seen.of(position(120, 135).range)))
+    team.lead.send(Server.people.set_role(bea_id, :brakes))
+    post_comments(ben, id, 1, 100)
+    tab = ben.open_tab("/dimensions/{id}")
+    tab.click("Show earlier")
+    _ = team.bea.send(Server.account.rename(Edit.of("Bea", "Beatrix")))
+    wait(5s)
+    expect tab.texts(css(".deed")).filter(it => it.contains("Bea")) == [
+      "Lead engineer brought back Beatrix's limits of 120 to 135 mm",
+      "Ben replaced Beatrix's limits of 120 to 135 mm with their own",
+      "Beatrix stated brakes limits of 120 to 135 mm",
+    ]
   })
 }
 

@@ -18,7 +18,7 @@ import ./limits
 import ./spreadsheet
 import ./state { State }
 
-pub type Query = list | one | history(before: Text?) | milestones | left_behind
+pub type Query = list | one | history(before: Text?) | milestones | names(List<Text>) | left_behind
 
 pub type Mutation =
   | add(Details, Unit)
@@ -42,6 +42,7 @@ pub fn every_query_is_refused(db: State, user: User, query: Query, id: Text) -> 
     :one => { _ = dimensions.one(user, db, id) }
     :history(before) => { _ = history.of(user, db, id, before: before) }
     :milestones => { _ = history.milestones(user, db, id) }
+    :names(ids) => { _ = history.names(user, db, ids) }
     :left_behind => { _ = handover.left_behind(user, id) }
   })
 }

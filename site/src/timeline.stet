@@ -8,48 +8,27 @@ import ../../src/event { Comeback, Event, Statement }
 import ../../src/history { NamedEntry }
 import ../../src/summary { Summary }
 import ./findings
+import ./scrollback { scrollback }
 
 pub view Timeline(dimension: Summary, newest: [NamedEntry], may_comment: Bool) {
-  // Once the reader has asked for earlier entries, this has every one that they've been sent.
-  var kept = List<NamedEntry>()
-  live entries = merged(@kept, newest)
-
-  task keep_newest {
-    restart on newest
-
-    if not @kept.is_empty() { @kept = merged(@kept, newest) }
-  }
-
-  action show_earlier(entry_id: Text) {
-    skip if running
-
-    @kept = merged(@kept, newest)
-    page = await Server.history.of(dimension.id, before: entry_id)
-    @kept = merged(@kept, page)
-  }
+  live history = scrollback(dimension.id, newest)
 
   <div class="stack">
     <h2>"History and discussion"</h2>
     if may_comment { <CommentForm id={dimension.id}/> }
     <ol class="timeline">
-      for i, entry in reverse @entries {
+      for i, entry in reverse @history.entries {
         <Entry entry={entry} unit={dimension.unit}/>
 
         // More than a page can arrive at once, so some may also be missing in the middle.
-        if entry.number - 1 != (@entries.get(i - 1)?.number else 0) {
+        if entry.number - 1 != (@history.entries.get(i - 1)?.number else 0) {
           <li class="earlier">
-            <button class="ghost" on.click={show_earlier(entry.id)}>"Show earlier"</button>
+            <button class="ghost" on.click={@history.show_earlier(entry.id)}>"Show earlier"</button>
           </li>
         }
       }
     </ol>
   </div>
-}
-
-// Each of these has the oldest first, and `page` has no gaps.
-fn merged(kept: [NamedEntry], page: [NamedEntry]) -> List<NamedEntry> {
-  first = page.first()?.number else return kept
-  kept.filter(it => it.number < first) + page + kept.filter(it => it.number >= first + page.size)
 }
 
 view CommentForm(id: Str) {
