@@ -16,6 +16,7 @@ test "the lead narrows by button, by slider and by typing, until it's settled" {
     tab.click("Agree 410 to 430 mm")
     tab.click("Upper half")
     expect tab.texts(css(".unsaved .low, .unsaved .high")) == ["420", "430"]
+    expect (tab.value("Lowest"), tab.value("Highest")) == ("420", "430")
     tab.click("Agree 420 to 430 mm")
 
     // The slider has a hundred stops, so each is a tenth.

@@ -22,7 +22,7 @@ test "a specialist states limits, changes them and withdraws them" {
     expect tab.count(css(".unsaved")) == 0
 
     tab.reload()
-    expect (tab.value("Lowest"), tab.value("Highest")) == ("410.000", "500.500")
+    expect (tab.value("Lowest"), tab.value("Highest")) == ("410", "500.5")
     tab.type("Lowest", "-3")
     tab.click("Save limits")
     expect limits_on(team.lead, id) == ["Bea -3 to 500.5 mm"]
