@@ -1,6 +1,7 @@
 // A specialist at their form.
 import test_tabs { BrowserTab, css }
 import server/scenarios { becomes_true, wait }
+import ../share/ranges { Range, number }
 import ./main { play }
 import ./people { id_of, invited }
 import ./team { gather, limits_on, look, set_limits, type_range }
@@ -119,3 +120,28 @@ test "a lead and an observer have no form for limits" {
     }
   })
 }
+
+test "the fields print any value as the drawing does, however it got there" (
+  first: Range,
+  second: Range,
+) {
+  play(() => {
+    team = gather()
+    id = team.add("Axle")
+    set_limits(team.bea, id, first.low, first.high)
+    tab = team.bea.open_tab("/dimensions/{id}")
+    expect in_fields(tab) == (number(first.low), number(first.high))
+
+    // Tidying a field isn't an edit, so the form follows another device and needs only one press.
+    set_limits(team.bea, id, second.low, second.high)
+    wait(5s)
+    expect in_fields(tab) == (number(second.low), number(second.high))
+    type_range(tab, first.low.text(), "1000000000.000")
+    expect in_fields(tab) == (first.low.text(), "1000000000.000")
+    tab.click("Save limits")
+    expect look(team.bea, id).my_position?.range == Range { low: first.low, high: 1_000_000_000 }
+    expect in_fields(tab) == (number(first.low), "1000000000")
+  })
+}
+
+fn in_fields(tab: BrowserTab) -> (Text, Text) { (tab.value("Lowest"), tab.value("Highest")) }
