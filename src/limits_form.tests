@@ -136,8 +136,9 @@ test "the fields print any value as the drawing does, however it got there" (
     set_limits(team.bea, id, second.low, second.high)
     wait(5s)
     expect in_fields(tab) == (number(second.low), number(second.high))
-    type_range(tab, first.low.text(), "1000000000.000")
-    expect in_fields(tab) == (first.low.text(), "1000000000.000")
+    type_range(tab, number(first.low), "1000000000.00")
+    tab.press_in("Highest", "0")
+    expect tab.value("Highest") == "1000000000.000"
     tab.click("Save limits")
     expect look(team.bea, id).my_position?.range == Range { low: first.low, high: 1_000_000_000 }
     expect in_fields(tab) == (number(first.low), "1000000000")

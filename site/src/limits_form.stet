@@ -7,14 +7,20 @@ import ../../share/ranges { Range, quantity }
 import ../../src/limits { Position }
 import ../../src/summary { Summary }
 import ./findings { has_to_confirm, standing_range, who }
-import ./range_fields { RangeFields }
+import ./range_fields { RangeFields, drop_zeros }
 
 // `unsaved` is kept at the range that's typed, while that differs from the saved one.
 pub view LimitsForm(dimension: Summary, edit unsaved: Range?) {
   live saved = dimension.my_position
   live decision = calls.deciding_on(@saved)
   live wording = calls.deciding_on(dimension.wording)
-  var draft = Draft.of(dimension.my_position)
+
+  // The fields do this too, but not in the screen that the server draws.
+  var draft = Draft.of(dimension.my_position).preset((edit start) => {
+    drop_zeros(edit start.range.low)
+    drop_zeros(edit start.range.high)
+  })
+
   live typed = @draft.range.value()
 
   task preview {
