@@ -7,6 +7,7 @@ import ./dimension { Details }
 import ./dimensions
 import ./main { play }
 import ./team { details_of, gather, position, set_limits, setting }
+import ./account
 
 with scenarios, test_tabs
 
@@ -48,5 +49,66 @@ test "the drawing's labels are whole for the widest limits" {
     tab = team.bea.open_tab("/dimensions/{id}")
     tab.resize(each(phone, 1280), 800)
     check_drawing(tab)
+  })
+}
+
+type Width = Int where 320 <= it <= 1_400
+
+test "any figures fit the drawing, at any width" (first: Range, second: Range, width: Width) {
+  set_time_limit(5m)
+  play(() => {
+    team = gather()
+    id = team.add("Axle")
+    set_limits(team.sam, id, first.low, first.high)
+    set_limits(team.bea, id, second.low, second.high)
+    tab = team.bea.open_tab("/dimensions/{id}")
+    tab.set_reduced_motion(true)
+    for zoom in ["Close up", "All limits"] {
+      tab.click(zoom)
+      for tried in [width, 320, 620, 980] {
+        tab.resize(tried, 800)
+        check_drawing(tab)
+      }
+    }
+  })
+}
+
+// Nothing is wider than the screen, or than the part of it that it's in.
+fn check_screen(tab: BrowserTab) {
+  for width in [320, phone, 800, 1_280] {
+    tab.resize(width, 800)
+    expect not tab.overflows_horizontally(
+      css("html, dialog, .card, .alert, dd, li, td, main button, main input")
+    )
+  }
+}
+
+test "every screen has room for the longest of all that people can type" {
+  set_time_limit(5m)
+  play(() => {
+    team = gather()
+    _ = team.bea.send(Server.account.rename(Edit.of("Bea", "B".repeat(100))))
+    details = Details { ..details_of("W".repeat(80)), description: "D".repeat(500) }
+    id = team.lead.send(Server.dimensions.add(details, "U".repeat(12)))
+    longest = position(-999_999_999.999, 999_999_999.999, "R".repeat(500))
+    for specialist in [copy team.sam, copy team.bea, copy team.tom] {
+      _ = specialist.send(setting(specialist, id, longest))
+    }
+
+    team.narrow(id, -999_999_999.998, 999_999_999.998)
+    tab = team.lead.open_tab("/dimensions/{id}")
+    tab.click("Upper half")
+    check_screen(tab)
+    check_drawing(tab)
+    tab.click("Reopen by hand…")
+    check_screen(tab)
+    check_screen(team.lead.open_tab("/people"))
+
+    set_limits(team.sam, id, -1_000_000_000, -1_000_000_000)
+    team.lead.send(Server.dimensions.set_archived(team.add("A".repeat(80)), true))
+    check_screen(team.bea.open_tab("/dimensions/{id}"))
+    board = team.bea.open_tab("/")
+    board.click("1 archived")
+    check_screen(board)
   })
 }
