@@ -49,6 +49,7 @@ test "the drawing's labels are whole for the widest limits" {
     tab = team.bea.open_tab("/dimensions/{id}")
     tab.resize(each(phone, 1280), 800)
     check_drawing(tab)
+    expect not tab.overflows_horizontally(css("main input"))
   })
 }
 
@@ -68,18 +69,23 @@ test "any figures fit the drawing, at any width" (first: Range, second: Range, w
       for tried in [width, 320, 620, 980] {
         tab.resize(tried, 800)
         check_drawing(tab)
+        expect not tab.overflows_horizontally(css("main input"))
       }
     }
   })
 }
 
-// Nothing is wider than the screen, or than the part of it that it's in.
+// Nothing is wider than the screen, or than the part of it that it's in. The look lets a row's
+// link reach beyond its row, whatever it says, so there it's the link that has to hold its words.
 fn check_screen(tab: BrowserTab) {
   for width in [320, phone, 800, 1_280] {
     tab.resize(width, 800)
-    expect not tab.overflows_horizontally(
-      css("html, dialog, .card, .alert, dd, li, td, main button, main input")
-    )
+    parts: List<Text> = [
+      "html", "dialog", ".card", ".alert", "dd", "li:not(:has(> a))", "li > a", "td", "main button",
+      "main input",
+    ]
+    expect parts.filter(part => tab.count(css(part)) > 0 and tab.overflows_horizontally(css(part)))
+      == []
   }
 }
 

@@ -12,6 +12,6 @@
 
 .progress, .turns { padding-bottom: 1rem }
 .turns ul { display: grid; grid-template-columns: repeat(auto-fill, minmax(min(20rem, 100%), 1fr)); gap: 0.75rem; margin: 0.6rem 0 0; padding: 0; list-style: none }
-.turns a { display: grid; gap: 0.15rem; align-content: start; height: 100%; padding: 0.75rem 1rem; color: inherit; text-decoration: none; overflow-wrap: anywhere }
+.turns a { display: grid; gap: 0.15rem; align-content: start; height: 100%; padding: 0.75rem 1rem; color: inherit; text-decoration: none }
 .turns a:hover { border-color: var(--primary-text) }
 .turns span { color: var(--primary-text) }

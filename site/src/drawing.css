@@ -5,16 +5,24 @@
 .lane { display: grid; grid-template-columns: 8rem minmax(0, 1fr); min-height: 3.5rem }
 .label { align-self: center; display: grid; line-height: 1.25 }
 .label strong { color: var(--ink); font-weight: 600 }
+.label small { color: var(--muted-foreground) }
 .label small.warning { color: var(--reopened) }
-.label small { color: var(--muted-foreground); overflow: hidden; text-overflow: ellipsis; white-space: nowrap }
 
 /* The margin leaves room for the values that are written beyond a bar's ends. */
-.track { grid-column: -2; position: relative; margin-inline: 2.75rem; font: 0.8125rem var(--font-figures) }
+.track { grid-column: -2; position: relative; margin-inline: max(2.75rem, var(--figure-length) * 1ch + 0.75rem, var(--tick-length) * 0.5ch); font: 0.8125rem var(--font-figures) }
 .track > * { position: absolute; transition: left 0.2s, width 0.2s }
 @media (prefers-reduced-motion) { .track > * { transition: none } }
 
 .axis { min-height: 1.5rem }
-.axis span { translate: -50%; color: var(--muted-foreground); font-size: 0.75rem }
+
+/* Every label is written if there's room, or else every second or every fourth. The rest have no size. */
+.axis .track { container-type: inline-size }
+.axis span { --stride: 1; translate: -50%; color: var(--muted-foreground); white-space: nowrap }
+.axis span:nth-child(2n + 1) { --stride: 2 }
+.axis span:nth-child(4n + 1) { --stride: 4 }
+.axis span { font-size: clamp(0px, (var(--stride) * var(--step) * 1cqi - (var(--tick-length) + 1) * 1ch) * 1000, 0.75rem) }
+.axis span:first-child { font-size: 0.75rem }
+
 .tick { inset-block: 0; border-left: 1px solid var(--border) }
 .missing { top: 50%; inset-inline: 0; translate: 0 -50%; padding: 0.15rem; border: 1px dashed var(--input); border-radius: 3px; background: var(--card); color: var(--muted-foreground); font-family: var(--font-sans); text-align: center }
 
@@ -39,7 +47,7 @@
 
 .step, .unsaved { min-height: 2.25rem }
 .step { --ink: var(--muted-foreground); color: var(--muted-foreground) }
-.step .label { display: flex; gap: 0.5rem; align-items: baseline }
+.step .label { display: flex; flex-wrap: wrap; gap: 0 0.5rem; align-items: baseline }
 .step .bar, .unsaved .bar { height: 0.625rem }
 .step.last { --ink: var(--foreground); color: var(--foreground) }
 .step.reopened { --ink: var(--reopened) }
@@ -61,8 +69,13 @@
 
 @container (width < 32rem) {
   .lane { grid-template-columns: minmax(0, 1fr); min-height: 0 }
-  .label { display: flex; gap: 0.5rem; align-items: baseline; padding-top: 0.4rem }
-  .track { height: 2rem; margin-inline: 2.25rem }
+  .label { display: flex; flex-wrap: wrap; gap: 0 0.5rem; align-items: baseline; padding-top: 0.4rem }
+  .track { height: 2rem }
   .axis .track { height: 1.25rem }
-  .axis span:nth-child(even) { display: none }
+
+  /* Long values would leave no room for a bar, so they go above and below its ends. */
+  .long .track { margin-inline: calc(max(var(--figure-length), var(--tick-length)) * 0.5ch) }
+  .long .lane:has(.bar) .track { height: 3.75rem }
+  .long .low { inset: auto auto calc(50% + 0.65rem) 0; translate: -50% }
+  .long .bar .high, .long .bar.single .high { inset: calc(50% + 0.65rem) auto auto 100%; translate: -50% }
 }

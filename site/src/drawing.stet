@@ -1,6 +1,6 @@
 // Draws a dimension's ranges against one axis: everyone's limits, what they have in common, and the
 // lead's steps.
-import ../../share/ranges { Range, number, quantity }
+import ../../share/ranges { Amount, Range, number, quantity }
 import ../../src/summary { Summary }
 import ./findings { clashes_of, overlap_of, without_limits }
 import ./scale { Scale }
@@ -14,8 +14,18 @@ data Guides { axis: Scale, overlap: Range?, gap: Range?, agreed: Range? }
 pub view Drawing(dimension: Summary, steps: [Step], unsaved: Range?) {
   var is_close_up = false
   live guides = guides_for(dimension, steps, unsaved, @is_close_up)
+  live bars = dimension.limits.map(it => it.range)
+    + steps.map(it => it.range)
+    + [unsaved].filter_map(it => it)
+  live figure_length = longest(@bars.flat_map(it => [it.low, it.high]))
 
-  <section class="card drawing" aria-label="Drawing">
+  <section
+    class="card drawing"
+    class.long={@figure_length > 6}
+    style.--figure-length={@figure_length}
+    style.--tick-length={longest(@guides.axis.ticks())}
+    aria-label="Drawing"
+  >
     <header class="row">
       <h2>"Ranges " <span class="muted">"({dimension.unit})"</span></h2>
       if dimension.limits.size > 1 {
@@ -74,9 +84,11 @@ fn guides_for(dimension: Summary, steps: [Step], unsaved: Range?, is_close_up: B
   Guides { axis, overlap: if dimension.limits.size > 1 { overlap } else { none }, gap, agreed }
 }
 
+fn longest(figures: [Amount]) -> Int { figures.map(it => number(it).size).max() else 0 }
+
 view Axis(axis: Scale) {
   <div class="lane axis" aria-hidden="true">
-    <div class="track">
+    <div class="track" style.--step={axis.step_percent().round_to(2)}>
       for tick in axis.ticks() key tick.units {
         <span style.left="{axis.percent(tick).round_to(2)}%">{number(tick)}</span>
       }

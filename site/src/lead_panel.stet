@@ -36,7 +36,7 @@ pub view LeadPanel(dimension: Summary, edit unsaved: Range?) {
       <NarrowingForm dimension={dimension} room={room} unsaved={edit @unsaved}/>
     } else if @is_settled {
       <p class="muted">
-        "It stays settled unless someone's limits come to exclude it, or a lead reopens it."
+        "It stays settled unless someone's limits come to exclude it, or a lead rewords or reopens it."
       </p>
     } else if dimension.unheard.is_empty() {
       <p class="muted">"There's nothing to narrow to until the specialists close the gap."</p>

@@ -3,7 +3,10 @@ import editing { Draft }
 import ../../share/ranges { Range, Value, number }
 
 pub view RangeFields(edit range: Draft<Range>, unit: Str) {
-  <div class="range-fields">
+  <div
+    class="range-fields"
+    class.stacked={max(@range.low.text().size, @range.high.text().size) > 7}
+  >
     <ValueField label="Lowest" value={edit @range.low} unit={unit}/>
     <ValueField label="Highest" value={edit @range.high} unit={unit}/>
   </div>

@@ -39,6 +39,8 @@ pub fn Scale.percent(self, value: Amount) -> F64 {
   100.0 * F64(value.units.clamp(@start, @end) - @start) / F64(@end - @start)
 }
 
+pub fn Scale.step_percent(self) -> F64 { 100.0 * F64(@step) / F64(@end - @start) }
+
 pub fn Scale.span(self, range: Range) -> Span {
   Span {
     left: @percent(range.low),
