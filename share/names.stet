@@ -9,6 +9,8 @@ pub fn key(name: Str) -> Text {
 
 // Each wording is a dimension's name, and how it's measured.
 pub fn is_rewording(earlier: (Str, Str), later: (Str, Str)) -> Bool {
+  claim if earlier == later { not result }
+
   key(earlier.0) != key(later.0) or key(earlier.1) != key(later.1)
 }
 

@@ -143,6 +143,44 @@ pub fn Dimension.set_limits_aside(edit self, specialist_id: Str) {
   if @limits.swap_remove(specialist_id) is some(limits) { @set_aside[specialist_id] = limits }
 }
 
+// Puts `due` in force, in place of being set aside.
+pub fn Dimension.bring_back(edit self, due: Map<Text, Limits>) {
+  claim every id: Text {
+    if due.has(id) {
+      @limits.get(id) == due.get(id) and not @set_aside.has(id)
+    } else {
+      @limits.get(id) == (old @limits).get(id) and @set_aside.get(id) == (old @set_aside).get(id)
+    }
+  }
+
+  claim if (old @agreement) is some(last) {
+    is_excluded = any _, it in due {
+      last.range.low < it.position.range.low or it.position.range.high < last.range.high
+    }
+
+    @agreement == Agreement { ..last, is_reopened: last.is_reopened or is_excluded }
+  } else {
+    @agreement is none
+  }
+
+  if @standing_range() is some(agreed) and not due.all((_, it) => it.position.range.holds(agreed)) {
+    @reopen()
+  }
+
+  for holder_id, limits in due {
+    invariant every id: Text {
+      if due.has(id) and not _rest.has(id) {
+        @limits.get(id) == due.get(id) and not @set_aside.has(id)
+      } else {
+        @limits.get(id) == (old @limits).get(id) and @set_aside.get(id) == (old @set_aside).get(id)
+      }
+    }
+
+    @limits[holder_id] = limits
+    _ = @set_aside.swap_remove(holder_id)
+  }
+}
+
 // ## The agreed range
 
 pub type Obstacle =

@@ -6,7 +6,7 @@ import ../share/names
 import ../share/roles { Role }
 import ./access { Teammate }
 import ./dimension { Dimension, Unit }
-import ./event { Event }
+import ./event { Entry, Event }
 import ./handover
 import ./rules
 import ./state { State, team_id }
@@ -82,6 +82,12 @@ export mutation update(edit db: State, edit tx: Tx, id: Text, change: Edit<Detai
     fails
   }
 
+  // `State.rules` asks these of every mutation, but its proof for this one needs the help.
+  claim if succeeds { db.has_true_new_entries(old db) }
+  claim if succeeds {
+    db.has_signed_new_entries(old db, old tx.user_id, old tx.now)
+  }
+
   lead = access.writer(tx, :manage)
   var saved = lead.active_dimension(db, id)
   details = change.over(saved.details)
@@ -95,6 +101,7 @@ export mutation update(edit db: State, edit tx: Tx, id: Text, change: Edit<Detai
     :revised(earlier, details)
   }
 
+  prove rules.describes(Entry { author_id: tx.user_id, at: tx.now, event }, found, saved)
   db.save(edit tx, id, saved, event)
   details
 }
@@ -108,14 +115,19 @@ export mutation set_archived(edit db: State, edit tx: Tx, id: Text, is_archived:
     succeeds
   }
 
-  // Nothing else changes, unless it's restored with limits that are due to come back.
-  claim if succeeds {
-    found is some(it)
-      and db.saved(id)?.is_archived == is_archived
-      and db.dimensions.differs_only_at((old db).dimensions, id)
-      and (db.saved(id) == Dimension { ..it, is_archived }
-        or (not is_archived and not rules.sets_aside_only_leavers(it, (old tx).members)))
+  // Nothing else changes, except that restoring it brings back the limits of whoever has returned.
+  claim if succeeds and found is some(it) and it.is_archived and not is_archived {
+    db.active(id) is some(restored) and handover.is_comeback(it, restored, (old tx).members)
+  } else if succeeds {
+    found is some(it) and db.saved(id) == Dimension { ..it, is_archived }
   }
+
+  claim db.dimensions.differs_only_at((old db).dimensions, id)
+
+  // `State.rules` asks these of every mutation, but its proof for this one needs the help.
+  claim identical(tx.members, old tx.members)
+  claim if succeeds { db.has_true_new_entries(old db) }
+  claim if succeeds { db.has_no_new_comments(old db) }
 
   lead = access.writer(tx, :manage)
   var saved = lead.dimension(db, id)

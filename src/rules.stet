@@ -52,6 +52,8 @@ pub fn goes_by(saved: Dimension?, name: Str) -> Bool {
 // ## Rewording
 
 pub fn rewords(was: Details, now: Details) -> Bool {
+  claim result == names.is_rewording((was.name, was.description), (now.name, now.description))
+
   names.key(was.name) != names.key(now.name)
     or names.key(was.description) != names.key(now.description)
 }
@@ -99,7 +101,8 @@ pub fn Change.keeps_replaced_limits(self, accounts: Members) -> Bool {
   }
 
   is_each_real = every id, limits in @after.set_aside {
-    (@before.set_aside.get(id) == limits and @after.limits.get(id) == @before.limits.get(id))
+    (@before.set_aside.get(id) == limits
+        and (not @after.limits.has(id) or @after.limits.get(id) == @before.limits.get(id)))
       or (@before.limits.get(id) == limits
         and not @after.limits.has(id)
         and has_left(accounts, id, limits.discipline))
@@ -117,7 +120,7 @@ fn Change.brings_any_back(self) -> Bool {
   any id, _ in @before.set_aside { not @after.set_aside.has(id) }
 }
 
-fn has_left(accounts: Members, id: Str, discipline: Discipline) -> Bool {
+pub fn has_left(accounts: Members, id: Str, discipline: Discipline) -> Bool {
   accounts.get(id) is some(holder)
     and (holder.disabled or roles.with_rank(holder.role).discipline != discipline)
 }
@@ -250,7 +253,7 @@ fn replayed(was: Dimension, entry: Entry) -> Dimension? {
   now
 }
 
-fn tells_comeback(comeback: Comeback, was: Dimension, now: Dimension) -> Bool {
+pub fn tells_comeback(comeback: Comeback, was: Dimension, now: Dimension) -> Bool {
   back = comeback.limits
   have_moved = every id, limits in back {
     was.set_aside.get(id) == limits and now.limits.get(id) == limits and not now.set_aside.has(id)
@@ -294,6 +297,6 @@ fn range_of(saved: Dimension, specialist_id: Str) -> Range? {
 
 fn reopened(agreed: Agreement) -> Agreement { Agreement { ..agreed, is_reopened: true } }
 
-fn is_inside(inner: Range, outer: Range) -> Bool {
+pub fn is_inside(inner: Range, outer: Range) -> Bool {
   outer.low <= inner.low and inner.high <= outer.high
 }

@@ -81,6 +81,13 @@ pub spec fn State.has_signed_new_entries(self, before: State, author_id: Str, at
   }
 }
 
+pub spec fn State.has_no_new_comments(self, before: State) -> Bool {
+  every key: (Text, Text) {
+    identical(@history.row(key), before.history.row(key))
+      or @entry(key.0, key.1)?.event is not some(:commented(_))
+  }
+}
+
 // Whether every dimension with this name is archived, or is the one under `id`.
 pub spec fn State.is_name_free(self, id: Str, name: Str) -> Bool {
   every other_id: Text { other_id == id or not rules.goes_by(@saved(other_id), name) }
@@ -272,16 +279,7 @@ pub State is saved_state.Stored {
       tx.keeps_rule("the history is only added to, now and in one's own name", is_signed)
     proved require kept_history
 
-    is_true = history.all_changes(before.history, (key, _, now) => {
-      entry = opened(now, reader) else return false
-      rules.describes(
-        entry,
-        opened(before.dimensions.get(key.0), reader),
-        opened(dimensions.get(key.0), reader),
-      )
-    })
-
-    kept_truth = tx.keeps_rule("an entry says just what was done", is_true)
+    kept_truth = tx.keeps_rule("an entry says just what was done", after.tells_truth(before))
     proved require kept_truth
 
     is_allowed = history.all_changes(before.history, (key, _, now) => {
@@ -303,6 +301,20 @@ fn State.has_no_namesake(self, id: Str, name: Str) -> Bool {
   reader = private_rows.read_as(team_id)
   @dimensions.all().keys().all(other_id => {
     other_id == id or not rules.goes_by(opened(@dimensions.get(other_id), reader), name)
+  })
+}
+
+fn State.tells_truth(self, before: State) -> Bool {
+  claim if @has_true_new_entries(before) { result }
+
+  reader = private_rows.read_as(team_id)
+  @history.all_changes(before.history, (key, _, now) => {
+    entry = opened(now, reader) else return false
+    rules.describes(
+      entry,
+      opened(before.dimensions.get(key.0), reader),
+      opened(@dimensions.get(key.0), reader),
+    )
   })
 }
 
