@@ -75,7 +75,7 @@ main, dialog { overflow-wrap: anywhere }
 
 .shell > header nav .badge { padding-inline: 0.4rem; background: color-mix(in srgb, var(--reopened) 15%, var(--background)); color: var(--reopened) }
 .account { height: auto; text-align: start; line-height: 1.2 }
-.account .wide-only { max-width: 14rem; overflow: hidden; text-overflow: ellipsis }
+.account .wide-only { max-width: 30vw; overflow: hidden; text-overflow: ellipsis }
 .account small { display: block; color: var(--muted-foreground); font-weight: 400 }
 
 .sign-in { width: 100% }

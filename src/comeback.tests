@@ -8,6 +8,7 @@ import ../share/roles { Role }
 import ./dimensions
 import ./handover
 import ./history
+import ./limits
 import ./main { play }
 import ./people { id_of, invited }
 import ./team { Team, gather, limits_on, look, narrowing, set_limits }
@@ -193,5 +194,21 @@ test "limits that were aside during a rewording come back to be confirmed" {
     team.rename(id, "Axle radius")
     set_disabled(team, "Bea", false)
     expect look(team.sam, id).limits.map(it => it.is_confirmed) == [false, false, false, false]
+  })
+}
+
+test "the lead is warned of a rewording even if the only limits are set aside" {
+  play(() => {
+    team = gather()
+    id = team.add("Axle diameter")
+    set_limits(team.bea, id, 120, 135)
+    ben = join_ben(team, id)
+    set_disabled(team, "Bea", true)
+    replace_limits(ben, id, "Bea")
+    ben.send(Server.limits.withdraw(id, Seen.of(look(ben, id).my_position)))
+    tab = team.lead.open_tab("/dimensions/{id}")
+    tab.click("Edit")
+    tab.type("Name", "Axle radius")
+    expect tab.has_text(css("dialog"), "This rewords the dimension.")
   })
 }

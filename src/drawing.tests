@@ -126,6 +126,9 @@ test "the banner names whoever reopened it last, and not who changed their limit
     team.narrow(id, 428, 428)
     set_limits(team.tom, id, 380, 425)
     set_limits(team.sam, id, 400, 426)
+
+    // It's open already, so this isn't the cause.
+    if each(false, true) { team.rename(id, "Strut") }
     tab = team.lead.open_tab("/dimensions/{id}")
     expect tab.is_visible("Reopened by new limits from Tom")
     expect tab.has_text(css(".verdict"), "the limits of Sam (Structures) and Tom (Stowage).")

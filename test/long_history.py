@@ -11,17 +11,17 @@ class Client:
     def __init__(self, cookie=""):
         self.connection, self.cookie = http.client.HTTPConnection("127.0.0.1", PORT), cookie
 
-    def call(self, name, **arguments):
+    def call(self, export, **arguments):
         headers = {
             "content-type": "application/json",
             "cookie": self.cookie,
             "idempotency-key": str(uuid.uuid4()),
         }
         body = json.dumps(arguments, ensure_ascii=False).encode()
-        self.connection.request("POST", f"/_calls/{name}", body, headers)
+        self.connection.request("POST", f"/_calls/{export}", body, headers)
         reply = self.connection.getresponse()
         text = reply.read()
-        assert reply.status < 300, f"{name}: {reply.status} {text[:300]}"
+        assert reply.status < 300, f"{export}: {reply.status} {text[:300]}"
         self.cookie = reply.getheader("set-cookie", self.cookie).split(";")[0]
         return json.loads(text) if text else None
 
