@@ -1,7 +1,7 @@
 # Notes
 
 ## Open questions
-There are none.
+1. **Should the spreadsheet say what the screens now do?** Its columns are unchanged, so it doesn't mark limits that are to be confirmed, or name the disciplines that are unheard beside an agreed value. The alternative is two more columns.
 
 ## Who may do what
 | | Waiting | Observer | Specialist | Lead engineer |
@@ -22,7 +22,7 @@ A specialist is in structures, brakes or stowage. Each person has one role, and 
 4. Each step is narrower than the last and inside it, unless the dimension has been reopened.
 5. If anyone's limits exclude any agreed value, the dimension is marked as reopened, by the same save.
 6. Limits that still hold the whole agreed range never reopen it.
-7. A dimension stays reopened until a lead engineer agrees a range again.
+7. A dimension stays reopened until a lead engineer agrees a range again. Putting limits back, or confirming them, doesn't end that.
 8. Nobody but a specialist sets or changes their limits, not even a lead engineer. Nobody else removes them either. The exceptions are that another specialist of the discipline, with limits of their own, may replace those of someone who has left it, which only sets them aside, and that they come back as they were by rule 15.
 9. Limits always have a reason, and their lowest value is never above their highest.
 10. A dimension's unit never changes, and a dimension is never deleted. Only a lead engineer adds, edits or archives one, and an archived one doesn't change until it's restored.
@@ -48,6 +48,7 @@ A specialist is in structures, brakes or stowage. Each person has one role, and 
 - The lead takes back a step only by reopening the dimension, with a reason that everyone sees. After any reopening, the new range needn't be inside the old one.
 - If a specialist moves to another discipline, their limits count for the old one until they next save them, changed or not.
 - The spreadsheet leaves out archived dimensions, and an agreed range that has been reopened.
+- A field shows a value as the rest of the screen does, without the zeros that end a fraction. Long words and figures are shown in full, even on a phone, apart from a very long name of one's own in the top bar.
 - Withdrawing limits, or asking another discipline, never reopens a dimension. But the next step waits if that leaves a discipline unheard.
 - A dimension's screen opens with the newest 100 entries of its history, and "Show earlier" adds 100. If more than 100 then arrive at once, there's another "Show earlier" where some are missing.
 - The drawing has the last six steps, and the screen has the cause of a reopening, however old those are.
