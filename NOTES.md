@@ -1,7 +1,7 @@
 # Notes
 
 ## Open questions
-1. **Should the spreadsheet say what the screens now do?** Its columns are unchanged, so it doesn't mark limits that are to be confirmed, or name the disciplines that are unheard beside an agreed value. The alternative is two more columns.
+1. **Should a part's own status show that a stack-up holds it up?** It doesn't, so a part can be "Ready to narrow" while a stack-up would refuse every step. The lead's panel then says why, and it isn't their turn.
 
 ## Who may do what
 | | Waiting | Observer | Specialist | Lead engineer |
@@ -9,7 +9,7 @@
 | See dimensions, limits and history | | yes | yes | yes |
 | Comment | | | yes | yes |
 | State, change and withdraw their own limits | | | yes | |
-| Add, edit, archive and restore dimensions | | | | yes |
+| Add, edit, archive and restore dimensions and stack-ups | | | | yes |
 | Narrow the agreed range, or reopen it by hand | | | | yes |
 | Let people in, give roles, and see email addresses | | | | yes |
 
@@ -21,7 +21,7 @@ A specialist is in structures, brakes or stowage. Each person has one role, and 
 3. Only a lead engineer agrees a range.
 4. Each step is narrower than the last and inside it, unless the dimension has been reopened.
 5. If anyone's limits exclude any agreed value, the dimension is marked as reopened, by the same save.
-6. Limits that still hold the whole agreed range never reopen it.
+6. A dimension's own limits never reopen it while they hold the whole agreed range.
 7. A dimension stays reopened until a lead engineer agrees a range again. Putting limits back, or confirming them, doesn't end that.
 8. Nobody but a specialist sets or changes their limits, not even a lead engineer. Nobody else removes them either. The exceptions are that another specialist of the discipline, with limits of their own, may replace those of someone who has left it, which only sets them aside, and that they come back as they were by rule 15.
 9. Limits always have a reason, and their lowest value is never above their highest.
@@ -34,10 +34,24 @@ A specialist is in structures, brakes or stowage. Each person has one role, and 
 16. No range stays agreed through a rewording. That's an edit of the name or of how it's measured, other than in case, spacing or hidden characters. Edits that an earlier release saved don't count.
 17. Limits aren't saved if the dimension has been reworded since the screen had it.
 18. Every entry of a history can be read, once and in order, however long it is. There's no limit on comments.
+19. A stack-up is a dimension that's the sum of two to six different parts, each times a factor. No part is a stack-up. Parts and factors never change, and nobody narrows or reopens a stack-up itself.
+20. While every part of a stack-up that isn't archived is agreed, every combination of their agreed values is inside everyone's limits on it. A reopened part isn't agreed.
+21. A stack-up refuses a step on a part just if a discipline that it asks is unheard, its span would be wholly outside someone's limits, or the step would break rule 20.
+22. A stack-up reopens its parts just if all were agreed before a save, and that save's new limits, returning limits or restoring of it would break rule 20. It reopens them all, in that save, and each part's history names a stack-up that did so.
+23. Rewording a part rewords its stack-ups, in the same save, or for an archived one, in the save that restores it. A stack-up's rewording reopens no part.
+24. An archived stack-up binds nothing. One that isn't archived has no archived part.
 
 ## Other rules
 - Both ends of a range count. Limits of 400 to 420 and 420 to 450 overlap at 420.
 - A value is exact, has up to three decimal places, and is between minus and plus a billion.
+- A factor is between -100 and 100, isn't zero, and has up to three decimal places. Parts may have different units.
+- A stack-up's span runs from the lowest sum to the highest, with no rounding. Each part gives its agreed range, or else the overlap of its limits. If one has neither, there's no span.
+- A stack-up's status is the first that applies: Reopened if a part is; In conflict if its limits conflict, or the span is wholly outside someone's; Waiting for limits if an asked discipline is unheard, or there's no span; Settled if every part is; Narrowing if any part is agreed; or else Ready to narrow.
+- If several stack-ups refuse a step, the refusal names the oldest. Of several specialists, it names the one whose limits are missed by most.
+- Once the other parts are agreed, a stack-up that has limits leaves a part the values at which its whole span is inside them all. That's rounded inward to three decimals, and like any value stops at a billion. The lead's turn and suggested steps stay inside it.
+- A part isn't the lead's turn, and offers no step, while its stack-ups leave it no value, or one has an asked discipline unheard or a span that's wholly outside someone's limits. Such a span is that specialist's turn.
+- A history names a stack-up or a part as it's called now. If one save both brings back a part's own limits and reopens it by a stack-up, one entry tells both, and the stack-up is the cause.
+- A specialist is warned before saving limits that would reopen a stack-up's parts, and a lead before rewording a part.
 - A leaver's limits stay in force until a successor replaces them. When they come back, the successor's stay too, and the history says whose came back and what they reopened, under the name of the lead who acted.
 - Limits that were set aside never come back once their holder has stated others on that dimension. Nor do those that an earlier release replaced, since it didn't keep them.
 - Limits from before a rewording, including any that were set aside, bind as they did, but show as "To be confirmed". Their holder's turn says "Confirm your limits" until they save them, changed or not, and the history records that. Putting the old words back is another rewording.
@@ -47,13 +61,13 @@ A specialist is in structures, brakes or stowage. Each person has one role, and 
 - While a dimension is Narrowing or Settled, the board and its screen name each discipline that's unheard, whether asked or not.
 - The lead takes back a step only by reopening the dimension, with a reason that everyone sees. After any reopening, the new range needn't be inside the old one.
 - If a specialist moves to another discipline, their limits count for the old one until they next save them, changed or not.
-- The spreadsheet leaves out archived dimensions, and an agreed range that has been reopened.
+- The spreadsheet leaves out archived dimensions, and an agreed range that has been reopened. A stack-up's agreed columns have its span only while every part is agreed. The last three columns are "To be confirmed", for that row's limits, "Not heard from", with each unheard discipline, asked or not and in any status, and "Formula".
 - A field shows a value as the rest of the screen does, without the zeros that end a fraction. Long words and figures are shown in full, even on a phone, apart from a very long name of one's own in the top bar.
 - Withdrawing limits, or asking another discipline, never reopens a dimension. But the next step waits if that leaves a discipline unheard.
 - A dimension's screen opens with the newest 100 entries of its history, and "Show earlier" adds 100. If more than 100 then arrive at once, there's another "Show earlier" where some are missing.
 - The drawing has the last six steps, and the screen has the cause of a reopening, however old those are.
 - Two people may have the same name. People can change their own at any time, with no record, and the history then shows the new one. The exception is an old entry about replacing a leaver's limits that saved only the leaver's name, and not their id.
 - The oldest entries may not say what an edit replaced, or that limits moved to another discipline.
-- Hidden characters that set the direction of text are dropped from a person's name when it's saved, and from a unit when it follows a figure.
+- Hidden characters that set the direction of text are dropped from a person's name when it's saved, from a unit when it follows a figure, and from the name of a stack-up or a part in a formula or a sentence.
 - In the spreadsheet, words that would be read as a formula, a date or a number, such as 32-11, get a ' before them.
 - A step is refused if the agreed range has changed or been reopened since the lead saw it.
