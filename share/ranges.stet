@@ -84,17 +84,19 @@ spec fn is_real(found: Conflict, ranges: [Range]) -> Bool {
 // ## In words
 
 // Leaves out the zeros that end a fraction. There's no separator for thousands, as on a drawing.
-pub fn number(amount: Amount) -> Text {
+pub fn number<D: Decimal>(amount: D) -> Text {
   var text = amount.text()
   while text.ends_with("0") { text.truncate(text.size - 1) }
   Text(text.strip_suffix(".") else text)
 }
 
-pub fn quantity(amount: Amount, unit: Str) -> Text {
+pub fn quantity<D: Decimal>(amount: D, unit: Str) -> Text {
   shown = names.without_direction_controls(unit)
   if shown == "°" { "{number(amount)}°" } else { "{number(amount)} {shown}" }
 }
 
-pub fn Range.in_words(self, unit: Str) -> Text {
-  if @is_single() { quantity(@low, unit) } else { "{number(@low)} to {quantity(@high, unit)}" }
+pub fn from_to<D: Decimal>(low: D, high: D, unit: Str) -> Text {
+  if low == high { quantity(low, unit) } else { "{number(low)} to {quantity(high, unit)}" }
 }
+
+pub fn Range.in_words(self, unit: Str) -> Text { from_to(@low, @high, unit) }

@@ -28,7 +28,8 @@ test "there's either an overlap or a conflict to show, and never both" (
 }
 
 test "a number is written without its trailing zeros" {
-  expect [number(0), number(100), number(420.5), number(-0.025)] == ["0", "100", "420.5", "-0.025"]
+  amounts: List<Amount> = [0, 100, 420.5, -0.025]
+  expect amounts.map(it => number(it)) == ["0", "100", "420.5", "-0.025"]
   expect between(-1.5, 20).in_words("°") == "-1.5 to 20°"
   expect between(410, 410).in_words("mm") == "410 mm"
 }
