@@ -1,6 +1,9 @@
 // The arithmetic of a stack-up: what its parts can add up to, and how that meets someone's limits.
 import ./ranges { Amount, Range, Value }
 
+pub const fewest_parts = 2
+pub const most_parts = 6
+
 pub type Factor = Amount
   where -100 <= it <= 100 and it != 0, "Enter a factor from -100 to 100 that isn't zero."
 

@@ -8,6 +8,7 @@ import server/private_rows { Reader }
 import ../share/roles { Role }
 import ./dimension { Dimension, Limits }
 import ./event { Entry }
+import ./stack_up { StackUp }
 import ./state { State, team_id }
 
 pub type Action = comment | state_limits | agree | manage
@@ -81,6 +82,22 @@ pub fn Teammate.active_dimension(self, db: State, id: Str) -> Dimension {
   }
 
   found
+}
+
+// `saved` with its parts, as they are in `db`.
+pub fn Teammate.with_parts(self, db: State, id: Str, take saved: Dimension) -> StackUp {
+  parts = saved.parts.map(part => stack_up.named(part, @linked(db, part.id)))
+  StackUp { id, saved, parts }
+}
+
+// The stack-ups that this is a part of, oldest first, and archived ones too.
+pub fn Teammate.stack_ups_of(self, db: State, part_id: Str) -> List<StackUp> {
+  db.stack_up_ids(part_id).map(id => @with_parts(db, id, @linked(db, id)))
+}
+
+// A dimension whose id came from the store, and not from the caller.
+pub fn Teammate.linked(self, db: State, id: Str) -> Dimension {
+  @dimension(db, id) catch _ { panic("a dimension is never deleted") }
 }
 
 // The entries of a dimension's history that have these keys, each with its id.

@@ -30,6 +30,7 @@ export mutation narrow(
 
   lead = access.writer(tx, :agree)
   var saved = lead.active_dimension(db, id)
+  if saved.is_stack_up() { fail calls.invalid(follows_its_parts) }
   if saved.obstacle_to(range) is some(obstacle) {
     fail calls.invalid(explain(db, saved, range, obstacle))
   }
@@ -55,11 +56,14 @@ export mutation reopen(
 
   lead = access.writer(tx, :agree)
   var saved = lead.active_dimension(db, id)
+  if saved.is_stack_up() { fail calls.invalid(follows_its_parts) }
   seen.check_unchanged(saved.agreement, changed_meanwhile)
   if saved.standing_range() is none { fail calls.invalid("There's no agreed range to reopen.") }
   saved.reopen()
   db.save(edit tx, id, saved, :reopened(reason))
 }
+
+const follows_its_parts = "A stack-up follows from its parts, so narrow or reopen those."
 
 const changed_meanwhile =
   "The agreed range has changed or been reopened since you saw it. Have another look."

@@ -2,6 +2,7 @@
 import ../share/disciplines { Discipline }
 import ../share/names
 import ../share/ranges { Range }
+import ../share/spans { Factor }
 import ../share/status { Status }
 
 // A form shows the message that follows each `where`.
@@ -32,6 +33,8 @@ pub data Limits { discipline: Discipline, position: Position, stated_at: Moment,
 // The last range that the lead agreed. `step` counts them from 1, and goes on through a reopening.
 pub data Agreement { range: Range, step: Int, is_reopened: Bool = false }
 
+pub data Part { id: Text, factor: Factor }
+
 pub data Dimension {
   details: Details,
   unit: Unit,
@@ -40,8 +43,14 @@ pub data Dimension {
   is_archived: Bool = false,
   // Limits that a successor has replaced. They bind nobody until their holder is back.
   set_aside: Map<Text, Limits> = Map(),
-  wording: Int = 0,  // how many times it has been reworded
+  wording: Int = 0,        // how many times it has been reworded
+  parts: List<Part> = [],  // what it's the sum of, if it's a stack-up
 }
+
+pub fn Dimension.is_stack_up(self) -> Bool { not @parts.is_empty() }
+
+// Its name, as it can stand in a sentence.
+pub fn Dimension.title(self) -> Text { names.without_direction_controls(@details.name) }
 
 pub fn Dimension.position_of(self, specialist_id: Str) -> Position? {
   @limits.get(specialist_id)?.position
@@ -78,6 +87,13 @@ pub fn Dimension.standing_range(self) -> Range? {
   if agreed.is_reopened { none } else { agreed.range }
 }
 
+pub fn Dimension.overlap(self) -> Range? {
+  ranges.overlap(@limits.map((_, it) => it.position.range))
+}
+
+pub fn Dimension.has_conflict(self) -> Bool { not @limits.is_empty() and @overlap() is none }
+
+// A stack-up's status depends on its parts, so that comes from `StackUp.status`.
 pub fn Dimension.status(self) -> Status {
   // Nothing shows as settled unless one value is agreed, and a reopening always shows.
   claim (result is :settled)
@@ -107,8 +123,7 @@ pub fn Dimension.status(self) -> Status {
     }
   }
 
-  stated = @limits.map((_, it) => it.position.range)
-  if not stated.is_empty() and ranges.overlap(stated) is none { return :conflict }
+  if @has_conflict() { return :conflict }
   if @unheard().is_empty() { :ready } else { :waiting }
 }
 

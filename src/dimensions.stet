@@ -4,8 +4,9 @@ import server/backend { Tx, User }
 import server/private_rows { Private }
 import ../share/names
 import ../share/roles { Role }
+import ../share/spans { fewest_parts, most_parts }
 import ./access { Teammate }
-import ./dimension { Dimension, Unit }
+import ./dimension { Dimension, Part, Unit }
 import ./event { Entry, Event }
 import ./handover
 import ./rules
@@ -50,9 +51,47 @@ export mutation add(edit db: State, edit tx: Tx, details: Details, unit: Unit) -
   claim if succeeds { db.saves_only(old db, result, Dimension { details, unit }) }
 
   lead = access.writer(tx, :manage)
+  insert(edit db, edit tx, lead, Dimension { details, unit })
+}
+
+// Returns the new stack-up's id.
+export mutation add_stack_up(
+  edit db: State,
+  edit tx: Tx,
+  details: Details,
+  unit: Unit,
+  parts: List<Part>,
+) -> Text {
+  lead = access.writer(tx, :manage)
+  check_parts(db, lead, parts)
+  insert(edit db, edit tx, lead, Dimension { details, unit, parts })
+}
+
+fn check_parts(db: State, lead: Teammate, parts: [Part]) {
+  if not (fewest_parts <= parts.size <= most_parts) {
+    fail calls.invalid("A stack-up has two to six parts.")
+  }
+
+  for i, part in parts {
+    found = lead.dimension(db, part.id)
+    if found.is_archived {
+      fail calls.invalid("{found.title()} is archived, so it can't be a part.")
+    }
+
+    if found.is_stack_up() {
+      fail calls.invalid("{found.title()} is a stack-up, so it can't be a part.")
+    }
+
+    if parts[..i].any(it => it.id == part.id) {
+      fail calls.invalid("{found.title()} can only be a part once.")
+    }
+  }
+}
+
+fn insert(edit db: State, edit tx: Tx, lead: Teammate, take added: Dimension) -> Text {
   id = tx.new_id()
-  check_name_is_free(db, lead, id, details.name, field: "details.name")
-  db.dimensions.insert(id, Private(team_id, Dimension { details, unit }))
+  check_name_is_free(db, lead, id, added.details.name, field: "details.name")
+  db.dimensions.insert(id, Private(team_id, added))
   db.record(edit tx, id, :added)
   id
 }
@@ -134,7 +173,10 @@ export mutation set_archived(edit db: State, edit tx: Tx, id: Text, is_archived:
   if saved.is_archived == is_archived { return }
 
   var event = Event.archived
-  if not is_archived {
+  if is_archived {
+    check_stack_ups_are_archived(db, lead, id)
+  } else {
+    check_parts_are_restored(db, lead, saved.parts)
     check_name_is_free(db, lead, id, saved.details.name)
     event =
       handover.bring_back(edit saved, tx.members).map(it => Event.brought_back(it)) else :restored
@@ -142,6 +184,24 @@ export mutation set_archived(edit db: State, edit tx: Tx, id: Text, is_archived:
 
   saved.is_archived = is_archived
   db.save(edit tx, id, saved, event)
+}
+
+fn check_stack_ups_are_archived(db: State, lead: Teammate, part_id: Str) {
+  for id in db.stack_up_ids(part_id) {
+    found = lead.linked(db, id)
+    if not found.is_archived {
+      fail calls.invalid("This is a part of {found.title()}, so archive that first.")
+    }
+  }
+}
+
+fn check_parts_are_restored(db: State, lead: Teammate, parts: [Part]) {
+  for part in parts {
+    found = lead.linked(db, part.id)
+    if found.is_archived {
+      fail calls.invalid("Its part {found.title()} is archived, so restore that first.")
+    }
+  }
 }
 
 fn check_name_is_free(db: State, lead: Teammate, id: Str, name: Str, field: Str? = none) {

@@ -9,7 +9,7 @@ import ../share/roles
 import ./access { not_let_in }
 import ./account { Me, UserName }
 import ./agreement
-import ./dimension { Agreement, Details, Position, Reason, Unit }
+import ./dimension { Agreement, Details, Part, Position, Reason, Unit }
 import ./dimensions
 import ./event { Comment }
 import ./handover
@@ -22,6 +22,7 @@ pub type Query = list | one | history(before: Text?) | milestones | names(List<T
 
 pub type Mutation =
   | add(Details, Unit)
+  | add_stack_up(Details, Unit, List<Part>)
   | update(Edit<Details>)
   | set_archived(Bool)
   | set_limits(Seen<Int>, Edit<Position?>)
@@ -53,6 +54,9 @@ pub fn every_mutation_is_refused(edit db: State, edit tx: Tx, mutation: Mutation
 
   is_let_in(tx.role) or is_turned_away(() => match mutation {
     :add(details, unit) => { _ = dimensions.add(edit db, edit tx, details, unit) }
+    :add_stack_up(details, unit, parts) => {
+      _ = dimensions.add_stack_up(edit db, edit tx, details, unit, parts)
+    }
     :update(change) => { _ = dimensions.update(edit db, edit tx, id, change) }
     :set_archived(is_archived) => dimensions.set_archived(edit db, edit tx, id, is_archived)
     :set_limits(wording, change) => { _ = limits.set(edit db, edit tx, id, wording, change) }

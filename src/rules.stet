@@ -23,6 +23,10 @@ pub fn starts_blank_and_stays(before: Dimension?, after: Dimension?, author: Aut
 
 pub fn Change.keeps_unit(self) -> Bool { @after.unit == @before.unit }
 
+pub fn Change.keeps_parts(self) -> Bool {
+  @after.parts == @before.parts and (@after.parts.is_empty() or @new_step() is none)
+}
+
 pub fn Change.only_lead_manages(self) -> Bool {
   @author.role is :lead
     or (@after.details == @before.details and @after.is_archived == @before.is_archived)

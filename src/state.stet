@@ -9,6 +9,7 @@ import ../share/roles { Role }
 import ./dimension { Dimension }
 import ./event { Entry, Event }
 import ./rules { Author, Change }
+import ./stack_up_rules { Design }
 
 // A form shows the message that follows each `where`.
 pub type UserName = Text
@@ -20,13 +21,29 @@ pub const team_id = "team"
 pub type State {
   // By user id. Show these to others, and not email addresses.
   pub names: store.Table<Text, UserName> = store.Table(),
-  pub dimensions: store.Table<Text, Private<Dimension>> = store.Table(),  // by id
+  // By id. Stack-ups are here too.
+  pub dimensions: store.Table<Text, Private<Dimension>, store.InMemory, DimensionIndexes> =
+    store.Table(),
   // By the dimension's id and then the entry's, which is in the order that they were added.
   pub history: store.Table<(Text, Text), Private<Entry>, store.InMemory, HistoryIndexes> =
     store.Table(),
 }
 
 pub State is store.Tables
+
+// Finds a part's stack-ups, by the part's id.
+pub data DimensionIndexes { parts: store.Index<Text> }
+
+pub DimensionIndexes is store.Indexes<Text, Private<Dimension>> {
+  fn add_keys(edit self, _id: Text, row: Private<Dimension>) {
+    for part in row.read_for_index(@parts).parts { @parts.add(part.id) }
+  }
+}
+
+// The oldest comes first, and archived ones are included.
+pub fn State.stack_up_ids(self, part_id: Str) -> List<Text> {
+  @dimensions.all_with_key(it => it.parts, part_id).keys()
+}
 
 // By the dimension's id. These find what its screen needs, however many comments have come since.
 pub data HistoryIndexes { steps: store.Index<Text>, reopenings: store.Index<Text> }
@@ -262,6 +279,20 @@ pub State is saved_state.Stored {
       edits.all(it => it.stays_sound()),
     )
     proved require kept_sound
+
+    kept_parts = tx.keeps_rule(
+      "a stack-up keeps its parts, and is never agreed itself",
+      edits.all(it => it.keeps_parts()),
+    )
+    proved require kept_parts
+
+    has_real_parts = dimensions.all_changes(before.dimensions, (id, _, _) => {
+      stack_up_rules.has_real_parts(Design { db: before, reader }, Design { db: after, reader }, id)
+    })
+
+    kept_real =
+      tx.keeps_rule("a stack-up has two to six different parts, which are in use", has_real_parts)
+    proved require kept_real
 
     is_recorded = dimensions.all_changes(before.dimensions, (id, _, _) => {
       history.count_under(id) == before.history.count_under(id) + 1

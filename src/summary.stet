@@ -1,10 +1,12 @@
 // A dimension as the page is sent it.
 import ../share/disciplines { Discipline }
 import ../share/ranges { Range }
+import ../share/spans { Span }
 import ../share/status { Status }
 import ./access { Teammate }
 import ./account
 import ./dimension { Agreement, Details, Dimension, Position }
+import ./stack_up { NamedPart }
 import ./state { State }
 
 pub data NamedLimits {
@@ -30,6 +32,8 @@ pub data Summary {
   agreement: Agreement?,
   status: Status,
   is_archived: Bool,
+  parts: List<NamedPart>,  // Only a stack-up has these, or a span.
+  span: Span?,
 }
 
 // The page works out the overlap and the conflicts from a summary, so it has to have every
@@ -73,6 +77,7 @@ pub fn summarize(db: State, viewer: Teammate, id: Str, saved: Dimension) -> Summ
     is_confirmed: saved.is_confirmed(stated),
   })
 
+  whole = viewer.with_parts(db, id, saved)
   Summary {
     id,
     details: saved.details,
@@ -83,7 +88,9 @@ pub fn summarize(db: State, viewer: Teammate, id: Str, saved: Dimension) -> Summ
     unheard: saved.unheard(),
     my_position: saved.position_of(viewer.id),
     agreement: saved.agreement,
-    status: saved.status(),
+    status: if saved.is_stack_up() { whole.status() } else { saved.status() },
     is_archived: saved.is_archived,
+    parts: whole.parts,
+    span: if saved.is_stack_up() { whole.span() } else { none },
   }
 }

@@ -1,0 +1,106 @@
+// These break each rule about stack-ups on purpose, as state.tests does for the others.
+import server/private_rows { Private }
+import server/saved_state { Tx }
+import ../share/ranges { Range, Value, between }
+import ./dimension { Agreement, Details, Limits }
+import ./event { Event }
+import ./gear { times }
+import ./rules { Author }
+import ./state { team_id }
+import ./team { position }
+
+const lead = Author { id: "lead", role: :lead }
+
+fn blank(name: Str) -> Dimension {
+  Dimension { details: Details { name, description: "", asked: [:stowage] }, unit: "mm" }
+}
+
+fn with_limits(name: Str, low: Value, high: Value) -> Dimension {
+  var sample = blank(name)
+  sample.limits["tom"] = Limits {
+    discipline: :stowage,
+    position: position(low, high),
+    stated_at: Moment.epoch(),
+  }
+
+  sample
+}
+
+// A change that's being made, to a design in which Tom accepts 0 to 10 for "leg" and for "tire",
+// and 0 to 8 for their "sum".
+type Trial { before: State, after: State, tx: Tx }
+
+fn Trial.new(author: Author) -> Trial {
+  var start = State {}
+  sum = Dimension { ..with_limits("sum", 0, 8), parts: [times(1, "leg"), times(1, "tire")] }
+  for saved in [with_limits("leg", 0, 10), with_limits("tire", 0, 10), sum] {
+    start.dimensions.put(saved.details.name, Private(team_id, saved))
+  }
+
+  Trial {
+    before: copy start,
+    after: start,
+    tx: saved_state.fake_tx(author.id, Moment.epoch(), author.role.rank),
+  }
+}
+
+fn Trial.edited(self, id: Str, change: fn(edit Dimension)) -> Dimension {
+  var saved = Design { db: @after, reader: private_rows.read_as(team_id) }.find(id) else blank(id)
+  change(edit saved)
+  saved
+}
+
+// Edits the design that the change starts from.
+fn Trial.given(edit self, id: Str, change: fn(edit Dimension)) {
+  @before.dimensions.put(id, Private(team_id, @edited(id, change)))
+  @after = copy @before
+}
+
+fn Trial.save(edit self, id: Str, event: Event, change: fn(edit Dimension)) {
+  saved = @edited(id, change)
+  @after.save(edit @tx, id, saved, event)
+}
+
+// Returns the rule that stops the change, or "" if none does.
+fn Trial.broken(edit self) -> Text {
+  saved_state.run_rules(@before, @after, edit @tx)
+  "{@tx.broken_rule?.text() else ""}"
+}
+
+test "a stack-up keeps its parts, and is never agreed itself" {
+  var trial = Trial(lead)
+  trial.save("sum", :added, it => match each(1, 2, 3) {
+    1 => it.parts[0].factor = 2
+    2 => it.parts.clear()
+    else => { _ = it.agree(between(1, 2)) }
+  })
+
+  expect trial.broken().contains("keeps its parts")
+}
+
+const unreal = "a stack-up has two to six different parts, which are in use"
+
+test "a stack-up is added with different parts, which exist and aren't stack-ups" {
+  var trial = Trial(lead)
+  others = each<List<Text>>(["tire"], [], ["leg"], ["sum"], ["new"], ["made-up"])
+  trial.save("new", :added, it => {
+    it.parts = [times(1, "leg")] + others.map(id => times(1, id))
+  })
+
+  expect trial.broken() == if others == ["tire"] { "" } else { unreal }
+}
+
+test "a stack-up that isn't archived has no archived part" {
+  var trial = Trial(lead)
+  if each(true, false) {
+    trial.save("leg", :archived, it => { it.is_archived = true })
+  } else {
+    for id in ["sum", "leg"] {
+      trial.given(id, it => { it.is_archived = true })
+    }
+
+    trial.save("sum", :restored, it => { it.is_archived = false })
+  }
+
+  expect trial.broken() == unreal
+}
