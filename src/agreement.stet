@@ -1,11 +1,12 @@
 // What the lead does to the agreed range.
 import calls { Seen }
 import server/backend { Tx }
-import ../share/ranges { Range }
+import ../share/ranges { Range, quantity }
 import ../share/roles { Role }
-import ./access
+import ./access { Teammate }
 import ./account
 import ./dimension { Dimension, Obstacle, Reason }
+import ./stack_up { Miss, Objection }
 import ./state { State }
 
 pub type Agreement = dimension.Agreement
@@ -35,9 +36,18 @@ export mutation narrow(
     fail calls.invalid(explain(db, saved, range, obstacle))
   }
 
+  check_stack_ups_allow(db, lead, id, range)
   seen.check_unchanged(saved.agreement, changed_meanwhile)
   step = saved.agree(range)
   db.save(edit tx, id, saved, :agreed(step, range))
+}
+
+fn check_stack_ups_allow(db: State, lead: Teammate, part_id: Str, range: Range) {
+  for whole in lead.stack_ups_of(db, part_id) {
+    if whole.objection_to(part_id, range) is some(objection) {
+      fail calls.invalid(explain_objection(db, whole.saved, objection))
+    }
+  }
 }
 
 // This is how a lead takes back a step, such as one that was mistyped.
@@ -83,4 +93,22 @@ fn explain(db: State, saved: Dimension, range: Range, obstacle: Obstacle) -> Tex
     :not_narrower(agreed) =>
       "A step has to be narrower than the agreed {agreed.in_words(saved.unit)}, and inside it."
   }
+}
+
+pub fn explain_objection(db: State, whole: Dimension, objection: Objection) -> Text {
+  match objection {
+    :unheard(discipline) => {
+      has_limits = whole.limits.any((_, it) => it.discipline == discipline)
+      needed = if has_limits { "confirm its limits" } else { "state limits" }
+      "{discipline.title} has to {needed} on {whole.title()} before a range can be agreed."
+    }
+    :wholly_outside(miss) =>
+      "{whole.title()} would be at least {miss_in_words(db, miss, whole.unit)}."
+    :partly_outside(miss) => "{whole.title()} could be up to {miss_in_words(db, miss, whole.unit)}."
+  }
+}
+
+fn miss_in_words(db: State, miss: Miss, unit: Str) -> Text {
+  whose: Text = "{account.name_of(db, miss.specialist_id)} ({miss.discipline.title})"
+  "{quantity(miss.amount, unit)} beyond the limits of {whose}"
 }

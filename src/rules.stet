@@ -137,10 +137,13 @@ pub fn Change.agrees_inside_limits(self) -> Bool {
 }
 
 pub fn Change.agrees_once_all_are_heard(self) -> Bool {
-  @new_step() is none
-    or @after.details.asked.all(
-      asked => @after.limits.any((_, it) => it.discipline == asked and it.wording == @after.wording)
-    )
+  @new_step() is none or has_heard_all(@after)
+}
+
+pub fn has_heard_all(saved: Dimension) -> Bool {
+  saved.details.asked.all(
+    asked => saved.limits.any((_, it) => it.discipline == asked and it.wording == saved.wording)
+  )
 }
 
 pub fn Change.only_narrows(self) -> Bool {

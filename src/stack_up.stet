@@ -1,6 +1,7 @@
 // A stack-up together with its parts, and what follows from them.
+import ../share/disciplines { Discipline }
 import ../share/ranges { Range }
-import ../share/spans { Factor, Span, Term }
+import ../share/spans { Factor, Span, Sum, Term }
 import ../share/status { Status }
 import ./dimension { Dimension, Part }
 
@@ -40,13 +41,56 @@ fn span_of(parts: [NamedPart]) -> Span? {
 
 pub fn StackUp.span(self) -> Span? { span_of(@parts) }
 
+pub fn StackUp.is_agreed(self) -> Bool { @parts.all(it => it.is_agreed) }
+
+// Limits that the span goes beyond, and by how much.
+pub data Miss { specialist_id: Text, discipline: Discipline, amount: Sum }
+
+fn StackUp.worst_miss(self, amount_of: fn(Range) -> Sum) -> Miss? {
+  misses = @saved.limits.map((specialist_id, it) => Miss {
+    specialist_id,
+    discipline: it.discipline,
+    amount: amount_of(it.position.range),
+  })
+
+  worst = try misses.max_by(it => it.amount)
+  if worst.amount > 0 { worst } else { none }
+}
+
+// The limits that the whole span is furthest outside, if it's outside any.
+pub fn StackUp.gap(self) -> Miss? {
+  span = try @span()
+  @worst_miss(limits => span.gap_to(limits))
+}
+
+// The limits that any of the span is furthest outside, once every part is agreed.
+pub fn StackUp.excess(self) -> Miss? {
+  span = try @span()
+  if @is_agreed() { @worst_miss(limits => span.excess_over(limits)) } else { none }
+}
+
 pub fn StackUp.status(self) -> Status {
-  span = @span()
-  is_missed =
-    span is some(sums) and @saved.limits.any((_, it) => sums.gap_to(it.position.range) > 0)
   if @parts.any(it => it.status is :reopened) { return :reopened }
-  if @saved.has_conflict() or is_missed { return :conflict }
-  if not @saved.unheard().is_empty() or span is none { return :waiting }
+  if @saved.has_conflict() or @gap() is not none { return :conflict }
+  if not @saved.unheard().is_empty() or @span() is none { return :waiting }
   if @parts.all(it => it.status is :settled) { return :settled }
   if @parts.any(it => it.is_agreed) { :narrowing } else { :ready }
+}
+
+// ## Steps on a part
+
+pub type Objection = unheard(Discipline) | wholly_outside(Miss) | partly_outside(Miss)
+
+// Returns why this stack-up refuses `range` as a part's next step, or none if it doesn't.
+pub fn StackUp.objection_to(self, part_id: Str, range: Range) -> Objection? {
+  parts =
+    @parts.map(it => if it.id == part_id { NamedPart { ..it, range, is_agreed: true } } else { it })
+  StackUp { ..self, parts }.objection()
+}
+
+pub fn StackUp.objection(self) -> Objection? {
+  if @saved.is_archived { return none }
+  if @saved.unheard().first() is some(discipline) { return :unheard(discipline) }
+  if @gap() is some(miss) { return :wholly_outside(miss) }
+  :partly_outside(try @excess())
 }

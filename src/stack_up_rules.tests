@@ -104,3 +104,15 @@ test "a stack-up that isn't archived has no archived part" {
 
   expect trial.broken() == unreal
 }
+
+fn Trial.step(edit self, id: Str, range: Range) {
+  @save(id, :agreed(1, range), it => { _ = it.agree(range) })
+}
+
+test "a part is agreed only once its stack-ups have heard each discipline, or are archived" {
+  var trial = Trial(lead)
+  is_archived = each(false, true)
+  trial.given("sum", it => { it = Dimension { ..it, wording: 1, is_archived } })
+  trial.step("leg", between(1, 2))
+  expect if is_archived { trial.broken() == "" } else { trial.broken().contains("have heard") }
+}

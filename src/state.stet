@@ -286,13 +286,17 @@ pub State is saved_state.Stored {
     )
     proved require kept_parts
 
-    has_real_parts = dimensions.all_changes(before.dimensions, (id, _, _) => {
-      stack_up_rules.has_real_parts(Design { db: before, reader }, Design { db: after, reader }, id)
-    })
-
-    kept_real =
-      tx.keeps_rule("a stack-up has two to six different parts, which are in use", has_real_parts)
+    kept_real = tx.keeps_rule(
+      "a stack-up has two to six different parts, which are in use",
+      edits.all_in_design(stack_up_rules.has_real_parts),
+    )
     proved require kept_real
+
+    kept_wholes_heard = tx.keeps_rule(
+      "a part is agreed only once its stack-ups have heard each discipline",
+      edits.all_in_design(stack_up_rules.steps_once_all_are_heard),
+    )
+    proved require kept_wholes_heard
 
     is_recorded = dimensions.all_changes(before.dimensions, (id, _, _) => {
       history.count_under(id) == before.history.count_under(id) + 1
@@ -358,4 +362,11 @@ fn Edits.all(self, rule: fn(Change) -> Bool) -> Bool {
     after = opened(new_row, @reader) else return true
     rule(Change { before, after, author: @author })
   })
+}
+
+// For a rule that also looks at other dimensions. It's given the id of each that's edited or added.
+fn Edits.all_in_design(self, rule: fn(Design, Design, Str) -> Bool) -> Bool {
+  (before, after) =
+    (Design { db: @before, reader: @reader }, Design { db: @after, reader: @reader })
+  @after.dimensions.all_changes(@before.dimensions, (id, _, _) => rule(before, after, id))
 }
