@@ -9,6 +9,7 @@ import ./access { Teammate }
 import ./dimension { Dimension, Part, Unit }
 import ./event { Entry, Event }
 import ./handover
+import ./knock_ons
 import ./rules
 import ./state { State, team_id }
 import ./summary { Summary, summarize }
@@ -183,7 +184,8 @@ export mutation set_archived(edit db: State, edit tx: Tx, id: Text, is_archived:
   }
 
   saved.is_archived = is_archived
-  db.save(edit tx, id, saved, event)
+  reopenings = lead.with_parts(db, id, saved).reopenings()
+  knock_ons.save(edit db, edit tx, lead, id, saved, event, reopenings)
 }
 
 fn check_stack_ups_are_archived(db: State, lead: Teammate, part_id: Str) {

@@ -24,6 +24,9 @@ pub data Statement {
 // dimension.
 pub data Comeback { limits: Map<Text, Limits>, reopened: Range?, by_restoring: Bool }
 
+// What a change to another dimension did to this one.
+pub type KnockOn = | reopened(stack_up_id: Text, range: Range)
+
 pub type Event =
   | added
   | edited(Details)  // Only old entries are of this kind. A new one is `revised` or `reworded`.
@@ -38,13 +41,15 @@ pub type Event =
   | revised(earlier: Details, details: Details)
   | brought_back(Comeback)
   | reworded(earlier: Details, details: Details, reopened: Range?)
+  | knocked_on  // Nothing happened but the entry's `knock_on`.
 
 // `leaver_id` says whose limits were replaced. The oldest such entries have only the name that the
-// leaver had then.
-pub data Entry { author_id: Text, at: Moment, event: Event, leaver_id: Text? = none }
+// leaver had then. `knock_on` took effect in the same save, just before the event.
+pub data Entry { author_id: Text, at: Moment, event: Event, leaver_id: Text? = none, knock_on: KnockOn? = none }
 
-pub fn Event.reopens(self) -> Bool {
-  match self {
+pub fn Entry.reopens(self) -> Bool {
+  if @knock_on is some(:reopened(_, _)) { return true }
+  match @event {
     :reopened(_) => true
     :stated(statement) => statement.reopened is not none
     :brought_back(comeback) => comeback.reopened is not none

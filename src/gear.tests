@@ -1,10 +1,12 @@
 // A leg and a tire that have to fit a bay together, for scenes about stack-ups.
 import calls { ExportCall }
+import test_tabs { css }
 import ../share/ranges { Value }
 import ../share/spans { Factor }
 import ../share/status { Status }
 import ./dimension { Details, Part }
 import ./dimensions
+import ./history
 import ./team { Team, gather, look, set_limits }
 
 pub data Gear { team: Team, leg: Text, tire: Text, stowed: Text }
@@ -17,6 +19,14 @@ pub fn new_gear() -> Gear {
   stowed = team.lead.send(adding_up("Stowed length", [times(1, leg), times(0.5, tire)]))
   set_limits(team.tom, stowed, 3000, 3200)
   Gear { team, leg, tire, stowed }
+}
+
+// The same, with a span of 3075 to 3200 agreed.
+pub fn agreed_gear() -> Gear {
+  gear = new_gear()
+  gear.team.narrow(gear.leg, 2500, 2600)
+  gear.team.narrow(gear.tire, 1150, 1200)
+  gear
 }
 
 // Returns the ids of "Bay depth", and of "Tire clearance", on which Tom has 50 to 150.
@@ -53,3 +63,10 @@ pub fn statuses(team: Team, ids: [Str]) -> List<Status> {
 }
 
 pub fn span_on(team: Team, id: Str) -> Text { look(team.lead, id).span?.in_words("mm") else "none" }
+
+pub fn entry_counts(team: Team, ids: [Str]) -> List<Int> { ids.map(id => team.lead.send(Server.history.of(id)).size) }
+
+// The lines of the newest entry on a dimension's screen.
+pub fn last_entry(team: Team, id: Str) -> List<Text> {
+  team.lead.open_tab("/dimensions/{id}").texts(css(".timeline > li:first-child p"))
+}

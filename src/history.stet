@@ -3,7 +3,7 @@ import server/backend { Tx, User }
 import ../share/roles
 import ./access { Teammate }
 import ./account
-import ./event { Comment, Entry, Event }
+import ./event { Comment, Entry, Event, KnockOn }
 import ./state { State }
 
 // `holders` has the name of each person whose limits it brought back, by their id.
@@ -15,6 +15,7 @@ pub data NamedEntry {
   at: Moment,
   event: Event,
   leaver_id: Text?,
+  knock_on: KnockOn?,
   holders: Map<Text, Text>,
 }
 
@@ -32,6 +33,7 @@ spec fn NamedEntry.is_true_to(self, db: State, entry: Entry) -> Bool {
   @author == (db.names.row(entry.author_id) else "Someone")
     and (@author_id, @leaver_id, @at) == (entry.author_id, entry.leaver_id, entry.at)
     and @event == event
+    and @knock_on == entry.knock_on
     and names_holders
 }
 
@@ -121,6 +123,7 @@ fn named(db: State, id: Text, entry_id: Text, entry: Entry) -> NamedEntry {
     at: entry.at,
     event: with_current_name(db, entry),
     leaver_id: entry.leaver_id,
+    knock_on: entry.knock_on,
     holders: if entry.event is :brought_back(it) { names_of(db, it.limits.keys()) } else { Map() },
   }
 }

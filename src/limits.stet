@@ -5,6 +5,7 @@ import ../share/roles
 import ./access
 import ./dimension { Limits }
 import ./event { Entry, Statement }
+import ./knock_ons
 import ./rules
 import ./state { State }
 
@@ -86,7 +87,8 @@ export mutation set(
     found,
     saved,
   )
-  db.save(edit tx, id, saved, :stated(statement))
+  reopenings = specialist.with_parts(db, id, saved).reopenings()
+  knock_ons.save(edit db, edit tx, specialist, id, saved, :stated(statement), reopenings)
   position
 }
 

@@ -6,7 +6,7 @@ import ../share/names
 import ../share/ranges { Range }
 import ../share/roles { Role }
 import ./dimension { Agreement, Details, Dimension, Limits }
-import ./event { Comeback, Entry }
+import ./event { Comeback, Entry, KnockOn }
 
 pub data Author { id: Text, role: Role }
 pub data Change { before: Dimension, after: Dimension, author: Author }
@@ -160,6 +160,8 @@ pub fn Change.only_lead_agrees(self) -> Bool {
   @after.agreement == reopened(last) and not @new_limits_hold(last.range)
 }
 
+pub fn Change.only_reopens(self) -> Bool { @after.agreement == @before.agreement.map(reopened) }
+
 pub fn Change.reopens_if_excluded(self) -> Bool {
   agreed = @after.agreement else return true
   agreed.is_reopened or @new_limits_hold(agreed.range)
@@ -193,16 +195,30 @@ fn Change.new_limits_hold(self, agreed: Range) -> Bool {
 // Whether `entry` tells all that was done to a dimension, and nothing that wasn't.
 pub fn describes(entry: Entry, before: Dimension?, after: Dimension?) -> Bool {
   now = after else return false
-  was = before else return entry.event is :added
+  start = before else return entry.event is :added and entry.knock_on is none
+  was = knocked_on(start, entry.knock_on) else return false
+  if entry.event is :knocked_on { return entry.knock_on is not none and now == was }
   if entry.event is :brought_back(comeback) { return tells_comeback(comeback, was, now) }
   replayed(was, entry) == now and (now != was or entry.event is :commented(_))
+}
+
+// What `knock_on` says became of a dimension, or none if it's wrong about how that was.
+pub fn knocked_on(was: Dimension, knock_on: KnockOn?) -> Dimension? {
+  match knock_on {
+    none => was
+    some(:reopened(_, range)) => {
+      last = try was.agreement
+      if last.is_reopened or last.range != range { return none }
+      Dimension { ..was, agreement: reopened(last) }
+    }
+  }
 }
 
 // What `entry` says became of a dimension, or none if it's wrong about how that was.
 fn replayed(was: Dimension, entry: Entry) -> Dimension? {
   var now = copy was
   match entry.event {
-    :added | :edited(_) | :brought_back(_) => return none
+    :added | :edited(_) | :brought_back(_) | :knocked_on => return none
     :revised(earlier, details) => {
       if was.details != earlier or rewords(earlier, details) { return none }
       now.details = details

@@ -4,6 +4,7 @@ import ../share/ranges { Range }
 import ../share/spans { Factor, Span, Sum, Term }
 import ../share/status { Status }
 import ./dimension { Dimension, Part }
+import ./event { KnockOn }
 
 pub data NamedPart {
   key id: Text,
@@ -20,7 +21,7 @@ pub fn named(part: Part, saved: Dimension) -> NamedPart {
   NamedPart {
     id: part.id,
     factor: part.factor,
-    name: saved.details.name,
+    name: saved.title(),
     unit: saved.unit,
     range: if agreed is none { saved.overlap() } else { agreed },
     is_agreed: agreed is not none,
@@ -93,4 +94,12 @@ pub fn StackUp.objection(self) -> Objection? {
   if @saved.unheard().first() is some(discipline) { return :unheard(discipline) }
   if @gap() is some(miss) { return :wholly_outside(miss) }
   :partly_outside(try @excess())
+}
+
+// ## Reopening
+
+// By the part's id. This has every part if the limits exclude an agreed sum, and otherwise none.
+pub fn StackUp.reopenings(self) -> Map<Text, KnockOn> {
+  if @saved.is_archived or @excess() is none { return Map() }
+  Map.of(@parts, part => (part.id, KnockOn.reopened(@id, part.range else panic("it's agreed"))))
 }

@@ -3,7 +3,7 @@
 import server/private_rows { Reader }
 import ../share/ranges { Range }
 import ./dimension { Dimension, Part }
-import ./rules
+import ./rules { Author, Change }
 import ./state { State }
 
 // Every dimension, as it is before a change or after it.
@@ -48,4 +48,55 @@ pub fn steps_once_all_are_heard(before: Design, after: Design, id: Str) -> Bool 
     whole = after.find(stack_up_id) else return true
     whole.is_archived or rules.has_heard_all(whole)
   })
+}
+
+// ## Sums
+// These are in millionths.
+
+pub fn lowest(part: Part, range: Range?) -> Int {
+  given = range else return 0
+  min(part.factor.units * given.low.units, part.factor.units * given.high.units)
+}
+
+pub fn highest(part: Part, range: Range?) -> Int {
+  given = range else return 0
+  max(part.factor.units * given.low.units, part.factor.units * given.high.units)
+}
+
+// Whether `whole` is a stack-up in use, whose parts are all agreed here, at values that can add up
+// to more or less than someone's limits on it.
+pub fn Design.breaks(self, whole: Dimension?) -> Bool {
+  Dimension { parts, limits, is_archived, .. } = whole else return false
+  if is_archived or parts.is_empty() or parts.any(part => @agreed(part.id) is none) { return false }
+  low = parts.sum(part => lowest(part, @agreed(part.id)))
+  high = parts.sum(part => highest(part, @agreed(part.id)))
+  limits.any(
+    (_, it) => low < it.position.range.low.units * 1_000
+      or it.position.range.high.units * 1_000 < high
+  )
+}
+
+// ## Reopening
+// A stack-up's limits after a change are judged by what was agreed before it.
+
+pub fn overrules(before: Design, after: Design, stack_up_id: Str, part_id: Str) -> Bool {
+  whole = after.find(stack_up_id)
+  before.breaks(whole) and whole?.parts.any(part => part.id == part_id) == true
+}
+
+pub fn reopens_every_part(before: Design, after: Design, id: Str) -> Bool {
+  whole = after.find(id) else return true
+  not before.breaks(whole) or whole.parts.all(part => after.agreed(part.id) is none)
+}
+
+pub fn only_lead_agrees(before: Design, after: Design, id: Str, author: Author) -> Bool {
+  change = Change {
+    before: before.find(id) else return true,
+    after: after.find(id) else return true,
+    author,
+  }
+
+  change.only_lead_agrees()
+    or (change.only_reopens()
+      and after.db.stack_up_ids(id).any(stack_up_id => overrules(before, after, stack_up_id, id)))
 }

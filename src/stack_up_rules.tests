@@ -3,9 +3,8 @@ import server/private_rows { Private }
 import server/saved_state { Tx }
 import ../share/ranges { Range, Value, between }
 import ./dimension { Agreement, Details, Limits }
-import ./event { Event }
+import ./event { Event, KnockOn, Statement }
 import ./gear { times }
-import ./rules { Author }
 import ./state { team_id }
 import ./team { position }
 
@@ -56,9 +55,15 @@ fn Trial.given(edit self, id: Str, change: fn(edit Dimension)) {
   @after = copy @before
 }
 
-fn Trial.save(edit self, id: Str, event: Event, change: fn(edit Dimension)) {
+fn Trial.save(
+  edit self,
+  id: Str,
+  event: Event,
+  change: fn(edit Dimension),
+  knock_on: KnockOn? = none,
+) {
   saved = @edited(id, change)
-  @after.save(edit @tx, id, saved, event)
+  @after.save(edit @tx, id, saved, event, knock_on: knock_on)
 }
 
 // Returns the rule that stops the change, or "" if none does.
@@ -115,4 +120,55 @@ test "a part is agreed only once its stack-ups have heard each discipline, or ar
   trial.given("sum", it => { it = Dimension { ..it, wording: 1, is_archived } })
   trial.step("leg", between(1, 2))
   expect if is_archived { trial.broken() == "" } else { trial.broken().contains("have heard") }
+}
+
+// Both parts are agreed at 1 to 4, and Tom changes his highest value for their sum.
+fn tom_states(high: Value) -> Trial {
+  var trial = Trial(Author { id: "tom", role: :stowage })
+  for id in ["leg", "tire"] {
+    trial.given(id, it => { _ = it.agree(between(1, 4)) })
+  }
+
+  statement = Statement {
+    discipline: :stowage,
+    position: position(0, high),
+    earlier: between(0, 8),
+    reopened: none,
+  }
+
+  trial.save("sum", :stated(statement), it => { it.limits = with_limits("sum", 0, high).limits })
+  trial
+}
+
+fn Trial.reopen(edit self, id: Str, cause: Str = "sum", range: Range = between(1, 4)) {
+  @save(id, :knocked_on, it => it.reopen(), knock_on: :reopened(cause, range))
+}
+
+test "limits that exclude an agreed sum reopen every part" {
+  var trial = tom_states(7.999)
+  reopened = each<List<Text>>(["leg", "tire"], ["leg"], [])
+  for id in reopened { trial.reopen(id) }
+  expect if reopened.size == 2 {
+    trial.broken() == ""
+  } else {
+    trial.broken().contains("every part")
+  }
+}
+
+test "a specialist can't reopen parts by limits that hold their sum" {
+  var trial = tom_states(9)
+  for id in ["leg", "tire"] { trial.reopen(id) }
+  expect trial.broken() == "only a lead agrees a range"
+}
+
+test "an entry can't be wrong about the stack-up that reopened a part, or the range" {
+  var trial = tom_states(7)
+  trial.reopen("leg")
+  if each(true, false) {
+    trial.reopen("tire", cause: "leg")
+    expect trial.broken().contains("reopens a part only if")
+  } else {
+    trial.reopen("tire", range: between(1, 3))
+    expect trial.broken() == "an entry says just what was done"
+  }
 }

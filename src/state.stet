@@ -7,7 +7,7 @@ import server/store
 import ../share/names { has_direction_control }
 import ../share/roles { Role }
 import ./dimension { Dimension }
-import ./event { Entry, Event }
+import ./event { Entry, Event, KnockOn }
 import ./rules { Author, Change }
 import ./stack_up_rules { Design }
 
@@ -51,7 +51,7 @@ pub data HistoryIndexes { steps: store.Index<Text>, reopenings: store.Index<Text
 pub HistoryIndexes is store.Indexes<(Text, Text), Private<Entry>> {
   fn add_keys(edit self, key: (Text, Text), row: Private<Entry>) {
     if row.read_for_index(@steps).event is :agreed(_, _) { @steps.add(key.0) }
-    if row.read_for_index(@reopenings).event.reopens() { @reopenings.add(key.0) }
+    if row.read_for_index(@reopenings).reopens() { @reopenings.add(key.0) }
   }
 }
 
@@ -124,6 +124,7 @@ pub fn State.save(
   take changed: Dimension,
   take event: Event,
   take leaver_id: Text? = none,
+  take knock_on: KnockOn? = none,
 ) {
   claim identical(@saved(id), some(changed))
   claim every other_id: Text {
@@ -135,13 +136,14 @@ pub fn State.save(
     at: old tx.now,
     event: old event,
     leaver_id: old leaver_id,
+    knock_on: old knock_on,
   }
 
   claim if rules.describes(entry, (old self).saved(id), changed) { @has_true_new_entries(old self) }
   claim @has_signed_new_entries(old self, old tx.user_id, old tx.now)
 
   @dimensions.put(id, Private(team_id, changed))
-  @record(edit tx, id, event, leaver_id: leaver_id)
+  @record(edit tx, id, event, leaver_id: leaver_id, knock_on: knock_on)
 }
 
 pub fn State.record(
@@ -150,8 +152,9 @@ pub fn State.record(
   id: Str,
   take event: Event,
   take leaver_id: Text? = none,
+  take knock_on: KnockOn? = none,
 ) {
-  entry = Entry { author_id: tx.user_id, at: tx.now, event, leaver_id }
+  entry = Entry { author_id: tx.user_id, at: tx.now, event, leaver_id, knock_on }
   @history.insert((id, tx.new_id()), Private(team_id, entry))
 }
 
@@ -265,7 +268,10 @@ pub State is saved_state.Stored {
     )
     proved require kept_narrowing
 
-    kept_lead = tx.keeps_rule("only a lead agrees a range", edits.all(it => it.only_lead_agrees()))
+    kept_lead = tx.keeps_rule(
+      "only a lead agrees a range",
+      edits.all_in_design((was, now, id) => stack_up_rules.only_lead_agrees(was, now, id, author)),
+    )
     proved require kept_lead
 
     kept_reopening = tx.keeps_rule(
@@ -298,6 +304,12 @@ pub State is saved_state.Stored {
     )
     proved require kept_wholes_heard
 
+    kept_parts_open = tx.keeps_rule(
+      "limits that exclude an agreed sum reopen every part",
+      edits.all_in_design(stack_up_rules.reopens_every_part),
+    )
+    proved require kept_parts_open
+
     is_recorded = dimensions.all_changes(before.dimensions, (id, _, _) => {
       history.count_under(id) == before.history.count_under(id) + 1
     })
@@ -316,6 +328,22 @@ pub State is saved_state.Stored {
 
     kept_truth = tx.keeps_rule("an entry says just what was done", after.tells_truth(before))
     proved require kept_truth
+
+    has_true_cause = history.all_changes(before.history, (key, _, now) => {
+      some(:reopened(stack_up_id, _)) = opened(now, reader)?.knock_on else return true
+      stack_up_rules.overrules(
+        Design { db: before, reader },
+        Design { db: after, reader },
+        stack_up_id,
+        key.0,
+      )
+    })
+
+    kept_cause = tx.keeps_rule(
+      "a stack-up reopens a part only if its limits exclude an agreed sum",
+      has_true_cause,
+    )
+    proved require kept_cause
 
     is_allowed = history.all_changes(before.history, (key, _, now) => {
       opened(now, reader)?.event is not some(:commented(_))

@@ -6,7 +6,7 @@ import ../share/status { Status }
 import ./access { Teammate }
 import ./account
 import ./dimension { Agreement, Details, Dimension, Position }
-import ./stack_up { NamedPart }
+import ./stack_up { NamedPart, StackUp }
 import ./state { State }
 
 pub data NamedLimits {
@@ -19,6 +19,9 @@ pub data NamedLimits {
   is_mine: Bool,
   is_confirmed: Bool,
 }
+
+// A stack-up, as one of its parts lists it.
+pub data NamedStackUp { key id: Text, name: Text, status: Status, is_archived: Bool }
 
 pub data Summary {
   key id: Text,
@@ -34,6 +37,7 @@ pub data Summary {
   is_archived: Bool,
   parts: List<NamedPart>,  // Only a stack-up has these, or a span.
   span: Span?,
+  stack_ups: List<NamedStackUp>,  // those that it's a part of
 }
 
 // The page works out the overlap and the conflicts from a summary, so it has to have every
@@ -92,5 +96,10 @@ pub fn summarize(db: State, viewer: Teammate, id: Str, saved: Dimension) -> Summ
     is_archived: saved.is_archived,
     parts: whole.parts,
     span: if saved.is_stack_up() { whole.span() } else { none },
+    stack_ups: viewer.stack_ups_of(db, id).map(it => named(it)),
   }
+}
+
+fn named(whole: StackUp) -> NamedStackUp {
+  NamedStackUp { id: whole.id, name: whole.saved.title(), status: whole.status(), is_archived: whole.saved.is_archived }
 }

@@ -40,7 +40,7 @@ view DimensionScreen(id: Text) at "/dimensions/{id}" in Shell {
     }
     <Verdict
       dimension={@dimension}
-      reopening={cause_in_words(@milestones.last_reopening, @dimension.unit)}
+      reopening={cause_in_words(@milestones.last_reopening, @dimension)}
     />
     <div class="workbench">
       <div class="picture">

@@ -4,7 +4,7 @@ import locale
 import widgets/relative_time { RelativeTime }
 import ../../share/ranges { Range }
 import ../../src/dimensions { Details }
-import ../../src/event { Comeback, Event, Statement }
+import ../../src/event { Comeback, Event, KnockOn, Statement }
 import ../../src/history { NamedEntry }
 import ../../src/summary { Summary }
 import ./findings
@@ -18,7 +18,7 @@ pub view Timeline(dimension: Summary, newest: [NamedEntry], may_comment: Bool) {
     if may_comment { <CommentForm id={dimension.id}/> }
     <ol class="timeline">
       for i, entry in reverse @history.entries {
-        <Entry entry={entry} unit={dimension.unit}/>
+        <Entry entry={entry} dimension={dimension}/>
 
         // More than a page can arrive at once, so some may also be missing in the middle.
         if entry.number - 1 != (@history.entries.get(i - 1)?.number else 0) {
@@ -53,11 +53,11 @@ view CommentForm(id: Str) {
   </form>
 }
 
-view Entry(entry: NamedEntry, unit: Str) {
+view Entry(entry: NamedEntry, dimension: Summary) {
   <li>
     <Avatar name={entry.author}/>
     <div>
-      <p class="deed"><strong>{entry.author}</strong> " {deed(entry, unit)}"</p>
+      <p class="deed"><strong>{entry.author}</strong> " {deed(entry, dimension.unit)}"</p>
       if words_in(entry.event) is some(words) {
         <blockquote class="written" class.said={entry.event is :commented(_)}>{words}</blockquote>
       }
@@ -65,8 +65,9 @@ view Entry(entry: NamedEntry, unit: Str) {
         <Replaced earlier={earlier} details={details}/>
       }
       if range_reopened_by(entry.event) is some(agreed) {
-        <p class="warning">"That reopened the agreed {agreed.in_words(unit)}."</p>
+        <p class="warning">"That reopened the agreed {agreed.in_words(dimension.unit)}."</p>
       }
+      if entry.knock_on is some(knock_on) { <p class="warning">{knock_on_in_words(knock_on, dimension)}</p> }
     </div>
     <RelativeTime class="muted" at={entry.at} is_past={true}/>
   </li>
@@ -109,7 +110,20 @@ fn deed(entry: NamedEntry, unit: Str) -> Text {
     :reopened(_) => "reopened it"
     :commented(_) => "commented"
     :brought_back(comeback) => bringing_back(comeback, entry.holders, unit)
+    :knocked_on => "reopened it, by way of a stack-up"
   }
+}
+
+fn knock_on_in_words(knock_on: KnockOn, dimension: Summary) -> Text {
+  match knock_on {
+    :reopened(stack_up_id, agreed) =>
+      "Limits on {stack_up_name(dimension, stack_up_id)} reopened the agreed {agreed.in_words(dimension.unit)}."
+  }
+}
+
+// The history is sent separately, so it can be a moment ahead of `part`.
+fn stack_up_name(part: Summary, id: Str) -> Text {
+  part.stack_ups.first_where(it => it.id == id)?.name else "a stack-up"
 }
 
 fn bringing_back(comeback: Comeback, holders: Map<Text, Text>, unit: Str) -> Text {
@@ -135,13 +149,17 @@ fn range_reopened_by(event: Event) -> Range? {
 }
 
 // Says who reopened a dimension in this entry, and how.
-pub fn cause_in_words(reopening: NamedEntry?, unit: Str) -> Text {
+pub fn cause_in_words(reopening: NamedEntry?, dimension: Summary) -> Text {
   entry = reopening else return "Reopened"
+  if entry.knock_on is some(:reopened(stack_up_id, _)) {
+    return "Reopened by {entry.author}, through limits on {stack_up_name(dimension, stack_up_id)}"
+  }
+
   match entry.event {
     :reopened(reason) => "Reopened by {entry.author}: {reason}"
     :stated(_) => "Reopened by new limits from {entry.author}"
     :reworded(_, _, _) => "Reopened when {entry.author} reworded it"
-    else => "Reopened when {entry.author} {deed(entry, unit)}"
+    else => "Reopened when {entry.author} {deed(entry, dimension.unit)}"
   }
 }
 

@@ -1,0 +1,31 @@
+// Saves a change to one dimension together with what it does to others.
+import server/backend { Tx }
+import ./access { Teammate }
+import ./dimension { Dimension }
+import ./event { Event, KnockOn }
+import ./state { State }
+
+pub fn apply(edit saved: Dimension, knock_on: KnockOn?) {
+  match knock_on {
+    none => {}
+    some(:reopened(_, _)) => saved.reopen()
+  }
+}
+
+// `others` is by the id of each other dimension that changes.
+pub fn save(
+  edit db: State,
+  edit tx: Tx,
+  author: Teammate,
+  id: Text,
+  changed: Dimension,
+  event: Event,
+  others: Map<Text, KnockOn>,
+) {
+  db.save(edit tx, id, changed, event)
+  for other_id, knock_on in others {
+    var other = author.linked(db, other_id)
+    apply(edit other, knock_on)
+    db.save(edit tx, other_id, other, :knocked_on, knock_on: knock_on)
+  }
+}

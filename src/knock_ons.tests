@@ -1,0 +1,88 @@
+// Limits on a stack-up that reopen its parts.
+import tasks
+import test_tabs
+import server/scenarios
+import ./gear {
+  Gear, add_clearance, agreed_gear, entry_counts, last_entry, new_gear, set_archived, statuses,
+}
+import ./main { play }
+import ./team { look, narrowing, position, set_limits, setting }
+
+with scenarios, test_tabs
+
+test "new limits that exclude any of an agreed span reopen every part" {
+  play(() => {
+    Gear { team, leg, tire, stowed } = agreed_gear()
+    set_limits(team.tom, stowed, 3075, 3200)
+    expect statuses(team, [leg, tire, stowed]) == [:narrowing, :narrowing, :narrowing]
+    expect entry_counts(team, [leg, tire, stowed]) == [5, 5, 3]
+
+    set_limits(team.tom, stowed, 3000, 3199.999)
+    expect statuses(team, [leg, tire, stowed]) == [:reopened, :reopened, :reopened]
+    expect entry_counts(team, [leg, tire, stowed]) == [6, 6, 4]
+    expect last_entry(team, leg) == [
+      "Tom reopened it, by way of a stack-up",
+      "Limits on Stowed length reopened the agreed 2500 to 2600 mm.",
+    ]
+
+    set_limits(team.tom, stowed, 3000, 3200)
+    expect statuses(team, [leg, tire, stowed]) == [:reopened, :reopened, :reopened]
+    expect team.sam.open_tab("/dimensions/{tire}")
+      .is_visible("Reopened by Tom, through limits on Stowed length")
+  })
+}
+
+test "nothing reopens while a part isn't agreed" {
+  play(() => {
+    Gear { team, leg, tire, stowed } = new_gear()
+    team.narrow(leg, 2500, 2600)
+    set_limits(team.tom, stowed, 0, 1)
+    expect statuses(team, [leg, tire, stowed]) == [:narrowing, :ready, :conflict]
+  })
+}
+
+test "a reopening doesn't spread to the parts of another stack-up" {
+  play(() => {
+    Gear { team, leg, tire, stowed } = new_gear()
+    (bay, clearance) = add_clearance(team, tire)
+    team.narrow(leg, 2500, 2500)
+    team.narrow(bay, 1300, 1300)
+    team.narrow(tire, 1200, 1200)
+    set_limits(team.tom, clearance, 110, 150)
+    expect statuses(team, [bay, tire, clearance, stowed, leg])
+      == [:reopened, :reopened, :reopened, :reopened, :settled]
+  })
+}
+
+test "restoring a stack-up reopens its parts if they no longer fit" {
+  play(() => {
+    Gear { team, leg, tire, stowed } = new_gear()
+    set_archived(team, stowed, true)
+    fits = each(true, false)
+    if fits { team.narrow(leg, 2560, 2560) } else { team.narrow(leg, 2650, 2650) }
+    team.narrow(tire, 1280, 1280)
+    set_archived(team, stowed, false)
+    expect statuses(team, [leg, tire, stowed])
+      .all(it => if fits { it is :settled } else { it is :reopened })
+    expect team.sam.open_tab("/dimensions/{leg}")
+        .is_visible("Reopened by Lead engineer, through limits on Stowed length")
+      != fits
+  })
+}
+
+test "if the last step races tighter limits, it's either refused or reopened" {
+  play(() => {
+    Gear { team, leg, tire, stowed } = new_gear()
+    team.narrow(leg, 2500, 2600)
+    racing = [
+      team.lead.new_call(narrowing(team.lead, tire, 1150, 1200)),
+      team.tom.new_call(setting(team.tom, stowed, position(3000, 3190))),
+    ]
+    simulate(only: [], () => {
+      replies = tasks.map_index(2, i => racing[i].send())
+      expect replies[1].status() == 200
+      expect statuses(team, [leg, tire]).map(it => it.name).join(" ")
+        == if replies[0].status() == 200 { "reopened reopened" } else { "narrowing ready" }
+    })
+  })
+}
