@@ -22,15 +22,15 @@ fn join_ben(team: Team, id: Str) -> TestClient {
   ben
 }
 
-fn set_role(team: Team, name: Str, role: Role) {
+pub fn set_role(team: Team, name: Str, role: Role) {
   team.lead.send(Server.people.set_role(id_of(team.lead, name), role))
 }
 
-fn set_disabled(team: Team, name: Str, is_disabled: Bool) {
+pub fn set_disabled(team: Team, name: Str, is_disabled: Bool) {
   team.lead.send(Server.people.set_disabled(id_of(team.lead, name), is_disabled))
 }
 
-fn replace_limits(successor: TestClient, id: Str, leaver: Str) {
+pub fn replace_limits(successor: TestClient, id: Str, leaver: Str) {
   left = look(successor, id).limits.first_where(it => it.specialist == leaver) else panic("none")
   successor.send(Server.handover.replace(id, left.specialist_id, Seen.of(left.range)))
 }

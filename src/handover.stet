@@ -9,7 +9,8 @@ import ../share/roles
 import ./access { Teammate }
 import ./account
 import ./dimension { Agreement, Dimension, Limits }
-import ./event { Comeback }
+import ./event { Comeback, KnockOn }
+import ./knock_ons
 import ./rules
 import ./state { database, State }
 
@@ -77,6 +78,7 @@ pub fn bring_back_everywhere(edit db: State, edit tx: Tx) {
   claim db.has_no_new_comments(old db)
 
   lead = access.writer(tx, :manage)
+  reopenings = reopenings_due(db, lead, tx.members)
   ids = db.dimensions.keys_in(:all)
   for done, id in ids {
     invariant identical(tx.members, old tx.members)
@@ -93,11 +95,25 @@ pub fn bring_back_everywhere(edit db: State, edit tx: Tx) {
     invariant db.has_signed_new_entries(old db, old tx.user_id, old tx.now)
     invariant db.has_no_new_comments(old db)
 
-    bring_back_on(edit db, edit tx, lead, id)
+    bring_back_on(edit db, edit tx, lead, id, reopenings.get(id))
   }
 }
 
-fn bring_back_on(edit db: State, edit tx: Tx, lead: Teammate, id: Text) {
+// The parts that limits returning to stack-ups reopen. This comes before any edit, so that each
+// stack-up is judged by what was agreed before the save.
+fn reopenings_due(db: State, lead: Teammate, accounts: Members) -> Map<Text, KnockOn> {
+  var due = Map<Text, KnockOn>()
+  for (id, found) in lead.dimensions(db) {
+    if not found.is_stack_up() or found.set_aside.is_empty() { continue }
+    var saved = copy found
+    _ = bring_back(edit saved, accounts)
+    for part_id, reopening in lead.with_parts(db, id, saved).reopenings() { due[part_id] = reopening }
+  }
+
+  due
+}
+
+fn bring_back_on(edit db: State, edit tx: Tx, lead: Teammate, id: Text, reopening: KnockOn?) {
   claim identical(tx.members, old tx.members)
   claim every other_id: Text { other_id == id or is_untouched(db, old db, other_id) }
   claim is_untouched(db, old db, id) or has_come_back(db, old db, id, tx.members)
@@ -107,8 +123,12 @@ fn bring_back_on(edit db: State, edit tx: Tx, lead: Teammate, id: Text) {
   claim db.has_no_new_comments(old db)
 
   var saved = lead.dimension(db, id)
-  if not saved.is_archived and bring_back(edit saved, tx.members) is some(comeback) {
-    db.save(edit tx, id, saved, :brought_back(comeback))
+  if saved.is_archived { return }
+  knock_ons.apply(edit saved, reopening)
+  if bring_back(edit saved, tx.members) is some(comeback) {
+    db.save(edit tx, id, saved, :brought_back(comeback), knock_on: reopening)
+  } else if reopening is not none {
+    db.save(edit tx, id, saved, :knocked_on, knock_on: reopening)
   }
 }
 

@@ -1,12 +1,14 @@
 // Limits on a stack-up that reopen its parts.
 import tasks
 import test_tabs
-import server/scenarios
+import server/scenarios { kill, start }
+import ./comeback { replace_limits, set_disabled, set_role }
 import ./gear {
   Gear, add_clearance, agreed_gear, entry_counts, last_entry, new_gear, set_archived, statuses,
 }
 import ./main { play }
-import ./team { look, narrowing, position, set_limits, setting }
+import ./people { invited }
+import ./team { limits_on, narrowing, position, set_limits, setting }
 
 with scenarios, test_tabs
 
@@ -84,5 +86,64 @@ test "if the last step races tighter limits, it's either refused or reopened" {
       expect statuses(team, [leg, tire]).map(it => it.name).join(" ")
         == if replies[0].status() == 200 { "reopened reopened" } else { "narrowing ready" }
     })
+  })
+}
+
+// ## Limits that come back
+
+test "limits that come back to a stack-up reopen its parts, in the lead's name" {
+  play(() => {
+    Gear { team, leg, tire, stowed } = new_gear()
+    tia = invited("Tia", :stowage).0
+    set_limits(tia, stowed, 2900, 3300)
+    set_disabled(team, "Tom", true)
+    replace_limits(tia, stowed, "Tom")
+    team.narrow(leg, 2650, 2650)
+    team.narrow(tire, 1280, 1280)
+    kill()
+    start([])
+    is_archived = each(false, true)
+    set_archived(team, stowed, is_archived)
+    set_disabled(team, "Tom", false)
+    if is_archived {
+      expect statuses(team, [leg, tire]) == [:settled, :settled]
+      set_archived(team, stowed, false)
+    }
+
+    expect limits_on(tia, stowed) == ["Tia 2900 to 3300 mm", "Tom 3000 to 3200 mm"]
+    expect statuses(team, [leg, tire]) == [:reopened, :reopened]
+    expect last_entry(team, tire) == [
+      "Lead engineer reopened it, by way of a stack-up",
+      "Limits on Stowed length reopened the agreed 1280 mm.",
+    ]
+  })
+}
+
+// The tire is in both, and would also be reopened by Tom's own limits on it.
+test "each stack-up is judged by what was agreed before the save" {
+  play(() => {
+    Gear { team, leg, tire, stowed } = new_gear()
+    (bay, clearance) = add_clearance(team, tire)
+    set_limits(team.tom, tire, 1150, 1200)
+    tia = invited("Tia", :stowage).0
+    set_role(team, "Tom", :observer)
+    for id in [leg[..], tire, stowed, clearance] {
+      set_limits(tia, id, 0, 4000)
+      replace_limits(tia, id, "Tom")
+    }
+
+    team.narrow(leg, 2650, 2650)
+    team.narrow(tire, 1280, 1280)
+    team.narrow(bay, 1300, 1300)
+    counts = entry_counts(team, [leg, tire, bay, stowed, clearance])
+    set_role(team, "Tom", :stowage)
+    expect statuses(team, [leg, tire, bay]) == [:reopened, :reopened, :reopened]
+    expect entry_counts(team, [leg, tire, bay, stowed, clearance]) == counts.map(it => it + 1)
+    expect last_entry(team, leg) == [
+      "Lead engineer brought back Tom's limits of 2400 to 2650 mm",
+      "Limits on Stowed length reopened the agreed 2650 mm.",
+    ]
+    expect tia.open_tab("/dimensions/{leg}")
+      .is_visible("Reopened by Lead engineer, through limits on Stowed length")
   })
 }

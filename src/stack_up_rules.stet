@@ -76,6 +76,17 @@ pub fn Design.breaks(self, whole: Dimension?) -> Bool {
   )
 }
 
+// This is the harm that the other rules here are there to prevent. A stack-up starts out with no
+// limits to break, so it never breaks any.
+pub fn stays_sound(before: Design, after: Design, id: Str) -> Bool {
+  is_no_worse(before, after, id)
+    and after.db.stack_up_ids(id).all(it => is_no_worse(before, after, it))
+}
+
+fn is_no_worse(before: Design, after: Design, id: Str) -> Bool {
+  not after.breaks(after.find(id)) or before.breaks(before.find(id))
+}
+
 // ## Reopening
 // A stack-up's limits after a change are judged by what was agreed before it.
 

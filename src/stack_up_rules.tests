@@ -2,6 +2,7 @@
 import server/private_rows { Private }
 import server/saved_state { Tx }
 import ../share/ranges { Range, Value, between }
+import ../share/spans
 import ./dimension { Agreement, Details, Limits }
 import ./event { Event, KnockOn, Statement }
 import ./gear { times }
@@ -171,4 +172,18 @@ test "an entry can't be wrong about the stack-up that reopened a part, or the ra
     trial.reopen("tire", range: between(1, 3))
     expect trial.broken() == "an entry says just what was done"
   }
+}
+
+test "no sum stays agreed that someone can't accept" {
+  var trial = Trial(lead)
+  trial.given("leg", it => { _ = it.agree(between(1, 4)) })
+  (factor, high, fits) = each<(spans.Factor, Value, Bool)>(
+    (1, 4, true),
+    (1, 4.001, false),
+    (-1, 1, true),
+    (-1, 1.001, false),
+  )
+  trial.given("sum", it => { it.parts[1].factor = factor })
+  trial.step("tire", between(0, high))
+  expect trial.broken() == if fits { "" } else { "no sum stays agreed that someone can't accept" }
 }

@@ -310,6 +310,9 @@ pub State is saved_state.Stored {
     )
     proved require kept_parts_open
 
+    kept_sums = tx.keeps_rule("no sum stays agreed that someone can't accept", edits.all_in_design(stack_up_rules.stays_sound))
+    proved require kept_sums
+
     is_recorded = dimensions.all_changes(before.dimensions, (id, _, _) => {
       history.count_under(id) == before.history.count_under(id) + 1
     })
