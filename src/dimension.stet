@@ -45,6 +45,8 @@ pub data Dimension {
   set_aside: Map<Text, Limits> = Map(),
   wording: Int = 0,        // how many times it has been reworded
   parts: List<Part> = [],  // what it's the sum of, if it's a stack-up
+  // Each part's `wording`, as this last took it in. It falls behind only while this is archived.
+  part_wordings: List<Int> = [],
 }
 
 pub fn Dimension.is_stack_up(self) -> Bool { not @parts.is_empty() }

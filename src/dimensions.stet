@@ -7,7 +7,7 @@ import ../share/roles { Role }
 import ../share/spans { fewest_parts, most_parts }
 import ./access { Teammate }
 import ./dimension { Dimension, Part, Unit }
-import ./event { Entry, Event }
+import ./event { Entry, Event, KnockOn }
 import ./handover
 import ./knock_ons
 import ./rules
@@ -65,7 +65,8 @@ export mutation add_stack_up(
 ) -> Text {
   lead = access.writer(tx, :manage)
   check_parts(db, lead, parts)
-  insert(edit db, edit tx, lead, Dimension { details, unit, parts })
+  part_wordings = parts.map(part => lead.linked(db, part.id).wording)
+  insert(edit db, edit tx, lead, Dimension { details, unit, parts, part_wordings })
 }
 
 fn check_parts(db: State, lead: Teammate, parts: [Part]) {
@@ -135,15 +136,23 @@ export mutation update(edit db: State, edit tx: Tx, id: Text, change: Edit<Detai
 
   check_name_is_free(db, lead, id, details.name, field: "change.name")
   (earlier, standing) = (copy saved.details, saved.standing_range())
-  event: Event = if saved.set_details(details) {
+  is_reworded = saved.set_details(details)
+  event: Event = if is_reworded {
     :reworded(earlier, details, standing)
   } else {
     :revised(earlier, details)
   }
 
   prove rules.describes(Entry { author_id: tx.user_id, at: tx.now, event }, found, saved)
-  db.save(edit tx, id, saved, event)
+  rewordings: Map<Text, KnockOn> = if is_reworded { rewordings_by(db, lead, id, saved.wording) } else { Map() }
+  knock_ons.save(edit db, edit tx, lead, id, saved, event, rewordings)
   details
+}
+
+// By the stack-up's id. One that's archived catches up when it's restored.
+fn rewordings_by(db: State, lead: Teammate, part_id: Str, wording: Int) -> Map<Text, KnockOn> {
+  in_use = lead.stack_ups_of(db, part_id).filter(it => not it.saved.is_archived)
+  Map.of(in_use, it => (it.id, it.rewording_by(part_id, wording)))
 }
 
 export mutation set_archived(edit db: State, edit tx: Tx, id: Text, is_archived: Bool) {
@@ -174,18 +183,21 @@ export mutation set_archived(edit db: State, edit tx: Tx, id: Text, is_archived:
   if saved.is_archived == is_archived { return }
 
   var event = Event.archived
+  var rewording: KnockOn? = none
   if is_archived {
     check_stack_ups_are_archived(db, lead, id)
   } else {
     check_parts_are_restored(db, lead, saved.parts)
     check_name_is_free(db, lead, id, saved.details.name)
+    rewording = lead.with_parts(db, id, saved).missed_rewording()
+    knock_ons.apply(edit saved, rewording)
     event =
       handover.bring_back(edit saved, tx.members).map(it => Event.brought_back(it)) else :restored
   }
 
   saved.is_archived = is_archived
   reopenings = lead.with_parts(db, id, saved).reopenings()
-  knock_ons.save(edit db, edit tx, lead, id, saved, event, reopenings)
+  knock_ons.save(edit db, edit tx, lead, id, saved, event, reopenings, own: rewording)
 }
 
 fn check_stack_ups_are_archived(db: State, lead: Teammate, part_id: Str) {

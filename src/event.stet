@@ -25,7 +25,9 @@ pub data Statement {
 pub data Comeback { limits: Map<Text, Limits>, reopened: Range?, by_restoring: Bool }
 
 // What a change to another dimension did to this one.
-pub type KnockOn = | reopened(stack_up_id: Text, range: Range)
+pub type KnockOn =
+  | reopened(stack_up_id: Text, range: Range)
+  | reworded(earlier: List<Int>, part_wordings: List<Int>)
 
 pub type Event =
   | added

@@ -9,10 +9,15 @@ pub fn apply(edit saved: Dimension, knock_on: KnockOn?) {
   match knock_on {
     none => {}
     some(:reopened(_, _)) => saved.reopen()
+    some(:reworded(_, part_wordings)) => {
+      saved.wording += 1
+      saved.part_wordings = part_wordings
+    }
   }
 }
 
-// `others` is by the id of each other dimension that changes.
+// `others` is by the id of each other dimension that changes. `own` is one that has been applied to
+// `changed`.
 pub fn save(
   edit db: State,
   edit tx: Tx,
@@ -21,8 +26,9 @@ pub fn save(
   changed: Dimension,
   event: Event,
   others: Map<Text, KnockOn>,
+  own: KnockOn? = none,
 ) {
-  db.save(edit tx, id, changed, event)
+  db.save(edit tx, id, changed, event, knock_on: own)
   for other_id, knock_on in others {
     var other = author.linked(db, other_id)
     apply(edit other, knock_on)

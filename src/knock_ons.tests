@@ -1,4 +1,4 @@
-// Limits on a stack-up that reopen its parts.
+// Limits on a stack-up that reopen its parts, and parts whose rewording is their stack-ups' too.
 import tasks
 import test_tabs
 import server/scenarios { kill, start }
@@ -8,7 +8,7 @@ import ./gear {
 }
 import ./main { play }
 import ./people { invited }
-import ./team { limits_on, narrowing, position, set_limits, setting }
+import ./team { limits_on, look, narrowing, position, set_limits, setting }
 
 with scenarios, test_tabs
 
@@ -145,5 +145,62 @@ test "each stack-up is judged by what was agreed before the save" {
     ]
     expect tia.open_tab("/dimensions/{leg}")
       .is_visible("Reopened by Lead engineer, through limits on Stowed length")
+  })
+}
+
+// ## Rewording
+
+test "rewording a part rewords its stack-up, and reopens no other part" {
+  play(() => {
+    Gear { team, leg, tire, stowed } = agreed_gear()
+    stale = setting(team.tom, stowed, position(3000, 3200))
+    tab = team.lead.open_tab("/dimensions/{tire}")
+    tab.click("Edit")
+    tab.type("Name", "Tire radius")
+    expect tab.is_visible(
+      "This counts as rewording Stowed length, where limits will have to be saved again."
+    )
+    tab.click("Save")
+    expect statuses(team, [tire, stowed, leg]) == [:reopened, :reopened, :narrowing]
+    expect team.sam.open_tab("/dimensions/{stowed}").is_visible("To be confirmed")
+    expect last_entry(team, stowed) == [
+      "Lead engineer reworded one of its parts",
+      "Rewording Tire radius counts as rewording this too.",
+    ]
+    expect team.narrow(leg, 2500, 2550) fails e
+      and e.message
+        == "Stowage has to confirm its limits on Stowed length before a range can be agreed."
+    expect team.tom.send(stale) fails e and e.message.contains("has been reworded")
+    set_limits(team.tom, stowed, 3000, 3200)
+    team.narrow(leg, 2500, 2550)
+  })
+}
+
+test "a stack-up's own rewording reopens no part, and a part's new spacing rewords nothing" {
+  play(() => {
+    Gear { team, leg, tire, stowed } = agreed_gear()
+    team.rename(leg, "LEG  length")
+    expect look(team.tom, stowed).limits[0].is_confirmed
+    team.rename(stowed, "Folded length")
+    expect statuses(team, [leg, tire, stowed]) == [:narrowing, :narrowing, :waiting]
+  })
+}
+
+test "an archived stack-up takes in a rewording as it's restored, even one that was undone" {
+  play(() => {
+    Gear { team, leg, tire, stowed } = new_gear()
+    set_archived(team, stowed, true)
+    team.rename(tire, "Tire radius")
+    team.rename(tire, "Tire diameter")
+    expect look(team.tom, stowed).limits[0].is_confirmed and entry_counts(team, [stowed]) == [3]
+    set_archived(team, stowed, false)
+    expect last_entry(team, stowed)
+      == ["Lead engineer restored it", "Rewording Tire diameter counts as rewording this too."]
+    expect team.narrow(leg, 2500, 2550) fails e and e.message.contains("confirm its limits")
+
+    // That's taken in only once.
+    set_limits(team.tom, stowed, 3000, 3200)
+    for is_archived in [true, false] { set_archived(team, stowed, is_archived) }
+    team.narrow(leg, 2500, 2550)
   })
 }

@@ -32,11 +32,11 @@ pub fn Change.only_lead_manages(self) -> Bool {
     or (@after.details == @before.details and @after.is_archived == @before.is_archived)
 }
 
-// Restoring it may also bring back limits, and the rules below say which.
+// Restoring it may also bring back limits or take in a part's rewording, and other rules say how.
 pub fn Change.leaves_archived_alone(self) -> Bool {
   not @before.is_archived
     or Dimension { ..@after, is_archived: true } == @before
-    or (not @after.is_archived and @after.details == @before.details and @brings_any_back())
+    or (not @after.is_archived and @after.details == @before.details and (@brings_any_back() or @takes_in_rewording()))
 }
 
 // ## Names
@@ -65,9 +65,11 @@ pub fn rewords(was: Details, now: Details) -> Bool {
 // Limits are saved with the count of rewordings, so none that were saved before this can have the
 // new count.
 pub fn Change.starts_over_if_reworded(self) -> Bool {
-  if not rewords(@before.details, @after.details) { return @after.wording == @before.wording }
+  if not rewords(@before.details, @after.details) and not @takes_in_rewording() { return @after.wording == @before.wording }
   @before.wording.checked_add(1) == @after.wording and @after.agreement?.is_reopened != false
 }
+
+fn Change.takes_in_rewording(self) -> Bool { @after.part_wordings != @before.part_wordings }
 
 // ## Limits
 
@@ -210,6 +212,10 @@ pub fn knocked_on(was: Dimension, knock_on: KnockOn?) -> Dimension? {
       last = try was.agreement
       if last.is_reopened or last.range != range { return none }
       Dimension { ..was, agreement: reopened(last) }
+    }
+    some(:reworded(earlier, part_wordings)) => {
+      if was.part_wordings != earlier or part_wordings == earlier { return none }
+      Dimension { ..was, wording: try was.wording.checked_add(1), part_wordings }
     }
   }
 }

@@ -14,6 +14,7 @@ pub data NamedPart {
   range: Range?,  // what it gives the span
   is_agreed: Bool,
   status: Status,
+  wording: Int,
 }
 
 pub fn named(part: Part, saved: Dimension) -> NamedPart {
@@ -26,6 +27,7 @@ pub fn named(part: Part, saved: Dimension) -> NamedPart {
     range: if agreed is none { saved.overlap() } else { agreed },
     is_agreed: agreed is not none,
     status: saved.status(),
+    wording: saved.wording,
   }
 }
 
@@ -102,4 +104,18 @@ pub fn StackUp.objection(self) -> Objection? {
 pub fn StackUp.reopenings(self) -> Map<Text, KnockOn> {
   if @saved.is_archived or @excess() is none { return Map() }
   Map.of(@parts, part => (part.id, KnockOn.reopened(@id, part.range else panic("it's agreed"))))
+}
+
+// ## Rewording
+
+pub fn StackUp.part_wordings(self) -> List<Int> { @parts.map(it => it.wording) }
+
+pub fn StackUp.rewording_by(self, part_id: Str, wording: Int) -> KnockOn {
+  :reworded(@saved.part_wordings, @parts.map(it => if it.id == part_id { wording } else { it.wording }))
+}
+
+// Any rewording of its parts while it was archived.
+pub fn StackUp.missed_rewording(self) -> KnockOn? {
+  if @part_wordings() == @saved.part_wordings { return none }
+  :reworded(@saved.part_wordings, @part_wordings())
 }

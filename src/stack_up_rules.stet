@@ -111,3 +111,24 @@ pub fn only_lead_agrees(before: Design, after: Design, id: Str, author: Author) 
     or (change.only_reopens()
       and after.db.stack_up_ids(id).any(stack_up_id => overrules(before, after, stack_up_id, id)))
 }
+
+// ## Rewording
+// `Change.starts_over_if_reworded` counts any change to `part_wordings` as a rewording.
+
+pub fn keeps_up_with_rewordings(before: Design, after: Design, id: Str) -> Bool {
+  (was, now) = (before.find(id), after.find(id))
+  is_restored = after.is_active(id) and not before.is_active(id)
+  if (is_restored or was?.part_wordings != now?.part_wordings) and not after.is_up_to_date(id) {
+    return false
+  }
+
+  was is none
+    or was?.wording == now?.wording
+    or after.db.stack_up_ids(id).all(it => not after.is_active(it) or after.is_up_to_date(it))
+}
+
+fn Design.is_up_to_date(self, id: Str) -> Bool {
+  whole = @find(id) else return true
+  whole.part_wordings.size == whole.parts.size
+    and every i, part in whole.parts { @find(part.id)?.wording == whole.part_wordings[i] }
+}

@@ -32,7 +32,12 @@ type Trial { before: State, after: State, tx: Tx }
 
 fn Trial.new(author: Author) -> Trial {
   var start = State {}
-  sum = Dimension { ..with_limits("sum", 0, 8), parts: [times(1, "leg"), times(1, "tire")] }
+  sum = Dimension {
+    ..with_limits("sum", 0, 8),
+    parts: [times(1, "leg"), times(1, "tire")],
+    part_wordings: [0, 0],
+  }
+
   for saved in [with_limits("leg", 0, 10), with_limits("tire", 0, 10), sum] {
     start.dimensions.put(saved.details.name, Private(team_id, saved))
   }
@@ -91,6 +96,7 @@ test "a stack-up is added with different parts, which exist and aren't stack-ups
   others = each<List<Text>>(["tire"], [], ["leg"], ["sum"], ["new"], ["made-up"])
   trial.save("new", :added, it => {
     it.parts = [times(1, "leg")] + others.map(id => times(1, id))
+    it.part_wordings = it.parts.map(_ => 0)
   })
 
   expect trial.broken() == if others == ["tire"] { "" } else { unreal }
@@ -186,4 +192,38 @@ test "no sum stays agreed that someone can't accept" {
   trial.given("sum", it => { it.parts[1].factor = factor })
   trial.step("tire", between(0, high))
   expect trial.broken() == if fits { "" } else { "no sum stays agreed that someone can't accept" }
+}
+
+const behind = "a part's rewording is its stack-ups' too"
+
+fn Trial.take_in_rewording(edit self, wording: Int) {
+  @save("sum", :knocked_on, it => {
+    it = Dimension { ..it, wording, part_wordings: [1, 0] }
+  }, knock_on: :reworded([0, 0], [1, 0]))
+}
+
+test "a part's rewording is its stack-ups' too, and is counted there" {
+  var trial = Trial(lead)
+  details = blank("strut").details
+  trial.save("leg", :reworded(blank("leg").details, details, none), it => {
+    _ = it.set_details(details)
+  })
+
+  (wording, expected) =
+    each<(Int?, Text)>((1, ""), (0, "no range stays agreed through a rewording"), (none, behind))
+  if wording is some(count) { trial.take_in_rewording(count) }
+  expect trial.broken() == expected
+}
+
+test "a stack-up can't make up a part's rewording, or miss one by being archived" {
+  var trial = Trial(lead)
+  if each(true, false) {
+    trial.take_in_rewording(1)
+  } else {
+    trial.given("sum", it => { it.is_archived = true })
+    trial.given("leg", it => { it.wording = 1 })
+    trial.save("sum", :restored, it => { it.is_archived = false })
+  }
+
+  expect trial.broken() == behind
 }

@@ -310,8 +310,17 @@ pub State is saved_state.Stored {
     )
     proved require kept_parts_open
 
-    kept_sums = tx.keeps_rule("no sum stays agreed that someone can't accept", edits.all_in_design(stack_up_rules.stays_sound))
+    kept_sums = tx.keeps_rule(
+      "no sum stays agreed that someone can't accept",
+      edits.all_in_design(stack_up_rules.stays_sound),
+    )
     proved require kept_sums
+
+    kept_up = tx.keeps_rule(
+      "a part's rewording is its stack-ups' too",
+      edits.all_in_design(stack_up_rules.keeps_up_with_rewordings),
+    )
+    proved require kept_up
 
     is_recorded = dimensions.all_changes(before.dimensions, (id, _, _) => {
       history.count_under(id) == before.history.count_under(id) + 1

@@ -1,5 +1,6 @@
 // The lead's dialogs for adding a dimension and for editing one.
 import editing { Draft }
+import locale
 import router
 import widgets/dialog
 import ../../share/disciplines { Discipline }
@@ -50,6 +51,7 @@ pub view EditDimensionDialog(dimension: Summary, on.close) {
     (@draft.name.text(), @draft.description.text()),
   )
   live has_limits = not dimension.limits.is_empty() or dimension.has_limits_aside
+  live stack_ups = dimension.stack_ups.map(it => it.name)
 
   <dialog.Dialog aria-label="Edit dimension" on.close={on.close()}>
     <form
@@ -70,6 +72,11 @@ pub view EditDimensionDialog(dimension: Summary, on.close) {
               "Saving reopens the agreed {agreed.in_words(dimension.unit)}. "
             }
             "Nothing can be agreed until each discipline that's asked has saved its limits again."
+          </p>
+        }
+        if @is_rewording and not @stack_ups.is_empty() {
+          <p class="alert warning">
+            "This counts as rewording {locale.list(@stack_ups)}, where limits will have to be saved again."
           </p>
         }
       </div>

@@ -110,6 +110,7 @@ fn deed(entry: NamedEntry, unit: Str) -> Text {
     :reopened(_) => "reopened it"
     :commented(_) => "commented"
     :brought_back(comeback) => bringing_back(comeback, entry.holders, unit)
+    :knocked_on if entry.knock_on is some(:reworded(_, _)) => "reworded one of its parts"
     :knocked_on => "reopened it, by way of a stack-up"
   }
 }
@@ -118,6 +119,14 @@ fn knock_on_in_words(knock_on: KnockOn, dimension: Summary) -> Text {
   match knock_on {
     :reopened(stack_up_id, agreed) =>
       "Limits on {stack_up_name(dimension, stack_up_id)} reopened the agreed {agreed.in_words(dimension.unit)}."
+    :reworded(earlier, part_wordings) => {
+      var reworded = List<Text>()
+      for i, part in dimension.parts {
+        if earlier[i] != part_wordings[i] { reworded.push(part.name) }
+      }
+
+      "Rewording {locale.list(reworded)} counts as rewording this too."
+    }
   }
 }
 
