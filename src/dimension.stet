@@ -62,7 +62,7 @@ pub fn Dimension.position_of(self, specialist_id: Str) -> Position? {
 // make their discipline heard.
 pub fn Dimension.is_confirmed(self, limits: Limits) -> Bool { limits.wording == @wording }
 
-fn Dimension.has_heard(self, discipline: Discipline) -> Bool {
+pub fn Dimension.has_heard(self, discipline: Discipline) -> Bool {
   claim result == any _, it in @limits { it.discipline == discipline and it.wording == @wording }
 
   @limits.any((_, it) => it.discipline == discipline and @is_confirmed(it))

@@ -1,6 +1,6 @@
 // A stack-up together with its parts, and what follows from them.
 import ../share/disciplines { Discipline }
-import ../share/ranges { Range }
+import ../share/ranges { Amount, Range, number }
 import ../share/spans { Factor, Span, Sum, Term }
 import ../share/status { Status }
 import ./dimension { Dimension, Part }
@@ -78,6 +78,18 @@ pub fn StackUp.status(self) -> Status {
   if not @saved.unheard().is_empty() or @span() is none { return :waiting }
   if @parts.all(it => it.status is :settled) { return :settled }
   if @parts.any(it => it.is_agreed) { :narrowing } else { :ready }
+}
+
+// As in "1 × Bay depth - 0.5 × Tire diameter".
+pub fn StackUp.formula(self) -> Text {
+  var text = ""
+  for i, part in @parts {
+    if i > 0 { text.add(if part.factor < 0 { " - " } else { " + " }) }
+    factor: Amount = if i > 0 { part.factor.abs() } else { part.factor }
+    text.add("{number(factor)} × {part.name}")
+  }
+
+  text
 }
 
 // ## Steps on a part

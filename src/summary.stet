@@ -35,8 +35,10 @@ pub data Summary {
   agreement: Agreement?,
   status: Status,
   is_archived: Bool,
-  parts: List<NamedPart>,  // Only a stack-up has these, or a span.
+  parts: List<NamedPart>,  // Only a stack-up has these, a formula or a span.
+  formula: Text,
   span: Span?,
+  agreed_span: Span?,  // the span, while every part is agreed
   stack_ups: List<NamedStackUp>,  // those that it's a part of
 }
 
@@ -82,6 +84,7 @@ pub fn summarize(db: State, viewer: Teammate, id: Str, saved: Dimension) -> Summ
   })
 
   whole = viewer.with_parts(db, id, saved)
+  span = if saved.is_stack_up() { whole.span() } else { none }
   Summary {
     id,
     details: saved.details,
@@ -95,7 +98,9 @@ pub fn summarize(db: State, viewer: Teammate, id: Str, saved: Dimension) -> Summ
     status: if saved.is_stack_up() { whole.status() } else { saved.status() },
     is_archived: saved.is_archived,
     parts: whole.parts,
-    span: if saved.is_stack_up() { whole.span() } else { none },
+    formula: whole.formula(),
+    span,
+    agreed_span: if whole.is_agreed() { span } else { none },
     stack_ups: viewer.stack_ups_of(db, id).map(it => named(it)),
   }
 }
