@@ -33,9 +33,9 @@ pub fn sum_of(terms: [Term]) -> Span {
   }
 }
 
-pub fn of(range: Range) -> Span {
-  Span { low: Sum.units(range.low.units * 1_000), high: Sum.units(range.high.units * 1_000) }
-}
+pub fn as_sum(amount: Amount) -> Sum { Sum.units(amount.units * 1_000) }
+
+pub fn of(range: Range) -> Span { Span { low: as_sum(range.low), high: as_sum(range.high) } }
 
 pub fn Span.width(self) -> Sum { @high - @low }
 

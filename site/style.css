@@ -62,6 +62,10 @@ main, dialog { overflow-wrap: anywhere }
 .consequences { display: grid; gap: 0.5rem; font-size: 0.875rem }
 .consequences:empty { display: none }
 
+.related :is(h2, p) { max-width: none; margin: 0 0 0.25rem }
+.related li { flex-wrap: wrap }
+.related li > div { flex: 1 1 12rem }
+
 .reasons { display: grid; grid-template-columns: repeat(auto-fill, minmax(max(13rem, 30%), 1fr)); gap: 1.5rem; margin: 0; padding: 0; list-style: none }
 .reasons:empty { display: none }
 .reasons > li { display: grid; gap: 0.25rem; align-content: start; padding-top: 0.6rem; border-top: 3px solid var(--ink) }

@@ -9,9 +9,11 @@ import ../share/ranges
 with scenarios, test_tabs
 
 // Where an element is drawn, as its left edge and its width.
-fn place(tab: BrowserTab, selector: Str) -> Text { tab.attribute(css(selector), "style") else "" }
+pub fn place(tab: BrowserTab, selector: Str) -> Text {
+  tab.attribute(css(selector), "style") else ""
+}
 
-fn figures(tab: BrowserTab) -> List<Text> { tab.texts(css(".figures dt, .figures dd")) }
+pub fn figures(tab: BrowserTab) -> List<Text> { tab.texts(css(".figures dt, .figures dd")) }
 
 test "the ranges, their overlap and the steps are drawn to one scale" {
   play(() => {

@@ -6,13 +6,14 @@ import ../../share/ranges { quantity }
 import ../../share/status { Status }
 import ../../src/summary { Summary }
 import ./drawing { Thumbnail }
-import ./findings { clashes_of, not_heard_in_words, room_left }
+import ./findings { gap_to_close, is_stack_up, not_heard_in_words, room_width }
 import ./turns { headline }
 import ./verdict { StatusBadge }
 
 data Row {
   id: Text,
   name: Text,
+  kind: Text,
   headline: Text,
   not_heard: Text,
   status: Status,
@@ -25,7 +26,7 @@ Row is fields.Fields
 pub view BoardTable(dimensions: [Summary]) {
   live statuses = Status.all.map(it => FilterOption { value: it.name, label: it.title })
   live columns = [
-    data_table.column("name", "Dimension", also_shows: ["headline", "not_heard"]),
+    data_table.column("name", "Dimension", also_shows: ["kind", "headline", "not_heard"]),
     data_table.column("status", "Status", filter: true, options: @statuses),
     data_table.column("drawing", "Limits", sortable: false, searchable: false, has_data: false),
     // These are in different units, so there's no order to put them in.
@@ -47,6 +48,7 @@ pub view BoardTable(dimensions: [Summary]) {
       match field {
         "name" => {
           <a class="row-link" href="/dimensions/{row.id}">{row.name}</a>
+          if not row.kind.is_empty() { " " <span class="badge kind">{row.kind}</span> }
           <small class="muted">{row.headline}</small>
           if not row.not_heard.is_empty() { <small class="warning">{row.not_heard}</small> }
         }
@@ -66,6 +68,7 @@ fn row_for(dimension: Summary) -> Row {
   Row {
     id: dimension.id,
     name: dimension.details.name,
+    kind: if is_stack_up(dimension) { "Stack-up" } else { "" },
     headline: headline(dimension),
     not_heard: not_heard_in_words(dimension) else "",
     status: dimension.status,
@@ -75,15 +78,16 @@ fn row_for(dimension: Summary) -> Row {
 }
 
 fn agreed_in_words(dimension: Summary) -> Text {
+  if dimension.agreed_span is some(span) { return span.in_words(dimension.unit) }
   agreed = dimension.agreement else return "–"
   range = agreed.range.in_words(dimension.unit)
   if agreed.is_reopened { "was {range}" } else { range }
 }
 
 fn room_in_words(dimension: Summary) -> Text {
-  if clashes_of(dimension.limits).first() is some(widest) {
-    return "gap of {quantity(widest.gap.width(), dimension.unit)}"
+  if gap_to_close(dimension) is some(gap) {
+    return "gap of {quantity(gap, dimension.unit)}"
   }
 
-  room_left(dimension).map(range => quantity(range.width(), dimension.unit)) else "–"
+  room_width(dimension).map(width => quantity(width, dimension.unit)) else "–"
 }

@@ -8,10 +8,12 @@ import ../../src/history { NamedEntry }
 import ../../src/summary { Summary }
 import ./details_forms { EditDimensionDialog }
 import ./drawing { Drawing, Step }
+import ./findings { is_stack_up }
 import ./layout { Shell }
 import ./lead_panel { LeadPanel }
 import ./limits_form { LimitsForm }
 import ./reasons { Reasons }
+import ./stack_up_lists { Parts }
 import ./timeline { Timeline, cause_in_words }
 import ./verdict { Figures, StatusBadge, Verdict }
 
@@ -30,7 +32,11 @@ view DimensionScreen(id: Text) at "/dimensions/{id}" in Shell {
     <header>
       <hgroup>
         <a class="back" href="/"><Icon name={icons.arrow_left}/>"All dimensions"</a>
-        <div class="row"><h1>{@details.name}</h1><StatusBadge status={@dimension.status}/></div>
+        <div class="row">
+          <h1>{@details.name}</h1>
+          if is_stack_up(@dimension) { <span class="badge kind">"Stack-up"</span> }
+          <StatusBadge status={@dimension.status}/>
+        </div>
         if not @details.description.is_blank() { <p class="written">{@details.description}</p> }
       </hgroup>
       if @may.has(:manage) { <ManageButtons dimension={@dimension}/> }
@@ -50,11 +56,12 @@ view DimensionScreen(id: Text) at "/dimensions/{id}" in Shell {
           steps={steps_in(@milestones.steps)}
           unsaved={if not @dimension.is_archived { @unsaved } else { none }}
         />
+        if is_stack_up(@dimension) { <Parts whole={@dimension}/> }
       </div>
       if @may.has(:state_limits) {
         <LimitsForm dimension={@dimension} unsaved={edit @unsaved}/>
       }
-      if @may.has(:agree) {
+      if @may.has(:agree) and not is_stack_up(@dimension) {
         <LeadPanel dimension={@dimension} unsaved={edit @unsaved}/>
       }
       <div class="record">

@@ -45,6 +45,8 @@
 .outcome.gap { --ink: var(--gap-color) }
 .outcome .bar { border-inline: 2px solid var(--ink); border-radius: 0; background: linear-gradient(var(--ink) 0 0) center / 100% 2px no-repeat; color: var(--ink); font-weight: 700 }
 
+.span { --ink: var(--foreground) }
+
 .step, .unsaved { min-height: 2.25rem }
 .step { --ink: var(--muted-foreground); color: var(--muted-foreground) }
 .step .label { display: flex; flex-wrap: wrap; gap: 0 0.5rem; align-items: baseline }

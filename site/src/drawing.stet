@@ -1,6 +1,7 @@
 // Draws a dimension's ranges against one axis: everyone's limits, what they have in common, and the
 // lead's steps.
-import ../../share/ranges { Amount, Range, number, quantity }
+import ../../share/ranges { Range, number, quantity }
+import ../../share/spans { Span, Sum, as_sum }
 import ../../src/summary { Summary }
 import ./findings { clashes_of, overlap_of, without_limits }
 import ./scale { Scale }
@@ -17,13 +18,13 @@ pub view Drawing(dimension: Summary, steps: [Step], unsaved: Range?) {
   live bars = dimension.limits.map(it => it.range)
     + steps.map(it => it.range)
     + [unsaved].filter_map(it => it)
-  live figure_length = longest(@bars.flat_map(it => [it.low, it.high]))
+  live figure_length = longest(with_span(dimension, @bars).flat_map(it => [it.low, it.high]))
 
   <section
     class="card drawing"
     class.long={@figure_length > 6}
     style.--figure-length={@figure_length}
-    style.--tick-length={longest(@guides.axis.ticks())}
+    style.--tick-length={longest(@guides.axis.ticks().map(as_sum))}
     aria-label="Drawing"
   >
     <header class="row">
@@ -40,13 +41,16 @@ pub view Drawing(dimension: Summary, steps: [Step], unsaved: Range?) {
       }
     </header>
     <div>
-      if not dimension.limits.is_empty() or unsaved is not none { <Axis axis={@guides.axis}/> }
+      if not dimension.limits.is_empty() or unsaved is not none or dimension.span is not none { <Axis axis={@guides.axis}/> }
       <LimitLanes dimension={dimension} guides={@guides}/>
       if dimension.limits.size > 1 { <OutcomeLane unit={dimension.unit} guides={@guides}/> }
+      if dimension.span is some(span) {
+        <SpanLane span={span} is_agreed={dimension.agreed_span is not none} guides={@guides}/>
+      }
       <StepLanes dimension={dimension} steps={steps} guides={@guides}/>
       if unsaved is some(range) {
         <Lane title="Not saved yet" guides={@guides} class="unsaved">
-          <Bar range={range} axis={@guides.axis}/>
+          <Bar span={spans.of(range)} axis={@guides.axis}/>
         </Lane>
       }
     </div>
@@ -61,11 +65,14 @@ pub view Thumbnail(dimension: Summary) {
     <Bands guides={@guides}/>
     for limits in dimension.limits {
       <div class="line {limits.discipline.name}">
-        <Placed range={limits.range} axis={@guides.axis}/>
+        <Placed span={spans.of(limits.range)} axis={@guides.axis}/>
       </div>
     }
     for discipline in without_limits(dimension) {
       <div class="line unheard {discipline.name}"></div>
+    }
+    if dimension.span is some(span) {
+      <div class="line span"><Placed span={span} axis={@guides.axis}/></div>
     }
   </div>
 }
@@ -76,21 +83,26 @@ fn guides_for(dimension: Summary, steps: [Step], unsaved: Range?, is_close_up: B
   agreed = dimension.agreement?.range
   in_question = [overlap, gap, agreed, unsaved].filter_map(range => range)
   axis = if is_close_up and dimension.limits.size > 1 {
-    scale.around(in_question, margin: 30)
+    scale.around(in_question.map(spans.of), margin: 30)
   } else {
-    scale.around(dimension.limits.map(it => it.range) + steps.map(it => it.range) + in_question)
+    all = dimension.limits.map(it => it.range) + steps.map(it => it.range) + in_question
+    scale.around(with_span(dimension, all))
   }
 
   Guides { axis, overlap: if dimension.limits.size > 1 { overlap } else { none }, gap, agreed }
 }
 
-fn longest(figures: [Amount]) -> Int { figures.map(it => number(it).size).max() else 0 }
+fn with_span(dimension: Summary, shown: [Range]) -> List<Span> {
+  shown.map(spans.of) + [dimension.span].filter_map(it => it)
+}
+
+fn longest(figures: [Sum]) -> Int { figures.map(it => number(it).size).max() else 0 }
 
 view Axis(axis: Scale) {
   <div class="lane axis" aria-hidden="true">
     <div class="track" style.--step={axis.step_percent().round_to(2)}>
       for tick in axis.ticks() key tick.units {
-        <span style.left="{axis.percent(tick).round_to(2)}%">{number(tick)}</span>
+        <span style.left="{axis.percent(as_sum(tick)).round_to(2)}%">{number(tick)}</span>
       }
     </div>
   </div>
@@ -105,7 +117,7 @@ view LimitLanes(dimension: Summary, guides: Guides) {
       guides={guides}
       class="limits {limits.discipline.name}"
     >
-      <Bar range={limits.range} axis={guides.axis}/>
+      <Bar span={spans.of(limits.range)} axis={guides.axis}/>
     </Lane>
   }
   for discipline in without_limits(dimension) {
@@ -123,7 +135,7 @@ view OutcomeLane(unit: Str, guides: Guides) {
       guides={guides}
       class="outcome overlap"
     >
-      <Bar range={range} axis={guides.axis}/>
+      <Bar span={spans.of(range)} axis={guides.axis}/>
     </Lane>
   }
   if guides.gap is some(range) {
@@ -133,9 +145,15 @@ view OutcomeLane(unit: Str, guides: Guides) {
       guides={guides}
       class="outcome gap"
     >
-      <Bar range={range} axis={guides.axis}/>
+      <Bar span={spans.of(range)} axis={guides.axis}/>
     </Lane>
   }
+}
+
+view SpanLane(span: Span, is_agreed: Bool, guides: Guides) {
+  <Lane title="Span" note={if is_agreed { "Agreed" } else { "Sum of the parts" }} guides={guides} class="span">
+    <Bar span={span} axis={guides.axis}/>
+  </Lane>
 }
 
 view StepLanes(dimension: Summary, steps: [Step], guides: Guides) {
@@ -156,7 +174,7 @@ view StepLanes(dimension: Summary, steps: [Step], guides: Guides) {
       class.last={is_last}
       class.reopened={is_last and dimension.status is :reopened}
     >
-      <Bar range={step.range} axis={guides.axis}/>
+      <Bar span={spans.of(step.range)} axis={guides.axis}/>
     </Lane>
   }
 }
@@ -177,7 +195,7 @@ view Lane(
     </div>
     <div class="track">
       for tick in guides.axis.ticks() key tick.units {
-        <i class="tick" style.left="{guides.axis.percent(tick).round_to(2)}%"></i>
+        <i class="tick" style.left="{guides.axis.percent(as_sum(tick)).round_to(2)}%"></i>
       }
       <Bands guides={guides}/>
       children()
@@ -187,35 +205,35 @@ view Lane(
 
 view Bands(guides: Guides) {
   if guides.overlap is some(range) {
-    <Placed class="band overlap" range={range} axis={guides.axis}/>
+    <Placed class="band overlap" span={spans.of(range)} axis={guides.axis}/>
   }
   if guides.gap is some(range) {
-    <Placed class="band gap" range={range} axis={guides.axis}/>
+    <Placed class="band gap" span={spans.of(range)} axis={guides.axis}/>
   }
   if guides.agreed is some(range) {
-    <Placed class="band agreed" range={range} axis={guides.axis}/>
+    <Placed class="band agreed" span={spans.of(range)} axis={guides.axis}/>
   }
 }
 
-// A range, with its values written at its ends.
-view Bar(range: Range, axis: Scale) {
-  <Placed class="bar" class.single={range.is_single()} range={range} axis={axis}>
-    if not range.is_single() {
-      <span class="low">{number(range.low)}</span>
+// A range or a span, with its values written at its ends.
+view Bar(span: Span, axis: Scale) {
+  <Placed class="bar" class.single={span.low == span.high} span={span} axis={axis}>
+    if span.low != span.high {
+      <span class="low">{number(span.low)}</span>
       <span class="sr-only">" to "</span>
     }
-    <span class="high">{number(range.high)}</span>
+    <span class="high">{number(span.high)}</span>
   </Placed>
 }
 
-view Placed(range: Range, axis: Scale, children: view(), ...div) {
-  live span = axis.span(range)
+view Placed(span: Span, axis: Scale, children: view(), ...div) {
+  live place = axis.place(span)
 
   <div
-    style.left="{@span.left.round_to(2)}%"
-    style.width="{@span.width.round_to(2)}%"
-    class.cut-low={@span.is_cut_low}
-    class.cut-high={@span.is_cut_high}
+    style.left="{@place.left.round_to(2)}%"
+    style.width="{@place.width.round_to(2)}%"
+    class.cut-low={@place.is_cut_low}
+    class.cut-high={@place.is_cut_high}
     ...
   >
     children()

@@ -2,6 +2,8 @@
 import locale
 import ../../share/disciplines { Discipline }
 import ../../share/ranges { Range, Value, quantity }
+import ../../share/spans { Sum, as_sum }
+import ../../src/stack_up { NamedPart }
 import ../../src/summary { NamedLimits, Summary }
 
 // Two specialists who have no value in common.
@@ -62,6 +64,32 @@ pub fn room_left(dimension: Summary) -> Range? {
   if standing_range(dimension) is some(agreed) { agreed } else { overlap_of(dimension.limits) }
 }
 
+pub fn is_stack_up(dimension: Summary) -> Bool { not dimension.parts.is_empty() }
+
+// For a stack-up, that's as much of the span as everyone accepts.
+pub fn room_width(dimension: Summary) -> Sum? {
+  room = spans.of(try room_left(dimension))
+  span = dimension.span else return room.width()
+  width = min(room.high, span.high) - max(room.low, span.low)
+  if width >= 0 { width } else { none }
+}
+
+// Limits that a stack-up's span is wholly outside.
+pub data Shortfall { limits: NamedLimits, gap: Sum }
+
+// Gives the widest gap first.
+pub fn shortfalls_of(dimension: Summary) -> List<Shortfall> {
+  span = dimension.span else return []
+  all = dimension.limits.map(limits => Shortfall { limits, gap: span.gap_to(limits.range) })
+  all.filter(it => it.gap > 0).sorted_by(it => -it.gap.units)
+}
+
+// The widest gap, whether it's between two specialists or to the span.
+pub fn gap_to_close(dimension: Summary) -> Sum? {
+  clash = clashes_of(dimension.limits).first().map(it => as_sum(it.gap.width()))
+  [clash, shortfalls_of(dimension).first()?.gap].filter_map(it => it).max()
+}
+
 // The disciplines that are unheard, whether they were asked or not.
 fn not_heard(limits: [NamedLimits]) -> List<Discipline> {
   claim every discipline: Discipline {
@@ -94,14 +122,22 @@ pub fn who_all(limits: [NamedLimits]) -> Text { locale.list(limits.map(who)) }
 
 pub fn titles(listed: [Discipline]) -> Text { locale.list(listed.map(it => Text(it.title))) }
 
+pub fn part_names(dimension: Summary, is_meant: fn(NamedPart) -> Bool) -> Text {
+  locale.list(dimension.parts.filter(is_meant).map(it => it.name))
+}
+
 // The lead chooses who is asked, so beside an agreed range this names everyone who hasn't spoken.
 pub fn not_heard_in_words(dimension: Summary) -> Text? {
   silent = not_heard(dimension.limits)
-  if standing_range(dimension) is none or silent.is_empty() { return none }
+  if dimension.status is not (:narrowing | :settled) or silent.is_empty() { return none }
   "Not heard from {locale.list(silent.map(it => Text(it.name)))}"
 }
 
 pub fn Clash.in_words(self, unit: Str) -> Text {
   most: Text = "{who(@below)} accepts at most {quantity(@gap.low, unit)}"
   "{most}, but {who(@above)} needs at least {quantity(@gap.high, unit)}."
+}
+
+pub fn Shortfall.in_words(self, unit: Str) -> Text {
+  "{who(@limits)} accepts only {@limits.range.in_words(unit)}."
 }

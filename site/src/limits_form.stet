@@ -90,6 +90,11 @@ view Consequences(dimension: Summary, range: Range) {
         "Saving reopens this dimension, since the agreed {agreed.in_words(dimension.unit)} isn't inside these limits."
       </p>
     }
+    if dimension.agreed_span is some(span) and span.excess_over(range) > 0 {
+      <p class="alert warning">
+        "Saving reopens every part, since the agreed span of {span.in_words(dimension.unit)} isn't inside these limits."
+      </p>
+    }
     for i, conflict in ranges.conflicts(@typed_first) key i {
       if min(conflict.below, conflict.above) == 0 {
         other = @others[max(conflict.below, conflict.above) - 1]

@@ -2,7 +2,7 @@
 import ../../share/ranges { quantity }
 import ../../src/account { Me }
 import ../../src/summary { Summary }
-import ./findings { clashes_of, excluding, has_to_confirm, overlap_of, titles, who, who_all }
+import ./findings { clashes_of, excluding, has_to_confirm, is_stack_up, overlap_of, part_names, shortfalls_of, titles, who, who_all }
 
 // What a dimension is waiting for, whoever is asking.
 pub fn headline(dimension: Summary) -> Text {
@@ -10,10 +10,15 @@ pub fn headline(dimension: Summary) -> Text {
     return "{who(widest.below)} conflicts with {who(widest.above)}"
   }
 
+  if shortfalls_of(dimension).first() is some(widest) {
+    return "The span is outside the limits of {who(widest.limits)}"
+  }
+
   if not dimension.unheard.is_empty() and dimension.status is not :settled {
     return "Waiting for {titles(dimension.unheard)}"
   }
 
+  if is_stack_up(dimension) { return parts_headline(dimension) }
   agreed = dimension.agreement else return "Everyone's limits overlap"
   if not agreed.is_reopened { return "After {agreed.step.with_noun("step", "steps")}" }
   objectors = excluding(dimension.limits, agreed.range)
@@ -24,19 +29,33 @@ pub fn headline(dimension: Summary) -> Text {
   }
 }
 
+fn parts_headline(whole: Summary) -> Text {
+  if whole.status is :reopened {
+    "Waiting for {part_names(whole, it => it.status is :reopened)} to be agreed again"
+  } else if whole.span is none {
+    "Waiting for a range on {part_names(whole, it => it.range is none)}"
+  } else {
+    "{whole.parts.count(it => it.is_agreed)} of {whole.parts.size} parts agreed"
+  }
+}
+
 // What this person could do to move a dimension on, if it's held up by them.
 pub fn turn_of(me: Me, dimension: Summary) -> Text? {
   if me.may.has(:agree) { return lead_turn(dimension) }
   discipline = try me.role.discipline
   if has_to_confirm(dimension) { return "Confirm your limits" }
   if dimension.unheard.has(discipline) { return "State your limits" }
-  clash = try clashes_of(dimension.limits).first_where(it => it.below.is_mine or it.above.is_mine)
+  clash = clashes_of(dimension.limits).first_where(it => it.below.is_mine or it.above.is_mine) else {
+    mine = try shortfalls_of(dimension).first_where(it => it.limits.is_mine)
+    return "Close a gap of {quantity(mine.gap, dimension.unit)} with the span"
+  }
+
   other = if clash.below.is_mine { clash.above } else { clash.below }
   "Close a gap of {quantity(clash.gap.width(), dimension.unit)} with {other.specialist}"
 }
 
 fn lead_turn(dimension: Summary) -> Text? {
-  if not dimension.unheard.is_empty() { return none }
+  if is_stack_up(dimension) or not dimension.unheard.is_empty() { return none }
   room = (try overlap_of(dimension.limits)).in_words(dimension.unit)
   match dimension.status {
     :ready => "Take the first step, inside {room}"

@@ -3,7 +3,7 @@ import icons { Icon }
 import ../../share/ranges { Range, quantity }
 import ../../share/status { Status }
 import ../../src/summary { Summary }
-import ./findings { clashes_of, excluding, not_heard_in_words, overlap_of, room_left, who_all }
+import ./findings { clashes_of, excluding, gap_to_close, is_stack_up, not_heard_in_words, overlap_of, part_names, room_width, shortfalls_of, who_all }
 
 pub view StatusBadge(status: Status) { <span class="badge {status.tone}">{status.title}</span> }
 
@@ -24,22 +24,29 @@ pub view Figures(dimension: Summary) {
       </dd>
     </div>
     <div>
-      <dt>
-        match dimension.status {
-          :reopened => "Was agreed"
-          :settled => "Agreed value"
-          else => "Agreed range"
-        }
-      </dt>
-      <dd>{dimension.agreement?.range.in_words(@unit) else "Not yet"}</dd>
+      if is_stack_up(dimension) {
+        <dt>
+          if dimension.agreed_span is none { "Span" } else { "Agreed span" }
+        </dt>
+        <dd>{dimension.span?.in_words(@unit) else "No span yet"}</dd>
+      } else {
+        <dt>
+          match dimension.status {
+            :reopened => "Was agreed"
+            :settled => "Agreed value"
+            else => "Agreed range"
+          }
+        </dt>
+        <dd>{dimension.agreement?.range.in_words(@unit) else "Not yet"}</dd>
+      }
     </div>
     <div>
-      if clashes_of(dimension.limits).first() is some(widest) {
+      if gap_to_close(dimension) is some(gap) {
         <dt>"Gap to close"</dt>
-        <dd class="danger">{quantity(widest.gap.width(), @unit)}</dd>
+        <dd class="danger">{quantity(gap, @unit)}</dd>
       } else {
         <dt>"Room left"</dt>
-        <dd>{room_left(dimension).map(range => quantity(range.width(), @unit)) else "Open"}</dd>
+        <dd>{room_width(dimension).map(width => quantity(width, @unit)) else "Open"}</dd>
       }
     </div>
   </dl>
@@ -48,6 +55,7 @@ pub view Figures(dimension: Summary) {
 // `reopening` says who last reopened it, and how.
 pub view Verdict(dimension: Summary, reopening: Str) {
   live clashes = clashes_of(dimension.limits)
+  live shortfalls = shortfalls_of(dimension)
 
   if dimension.agreement is some(agreed) and agreed.is_reopened {
     <div class="alert warning verdict">
@@ -56,6 +64,12 @@ pub view Verdict(dimension: Summary, reopening: Str) {
         <strong>{reopening}</strong>
         <p>{what_now(dimension, agreed.range)}</p>
       </div>
+    </div>
+  }
+  if is_stack_up(dimension) and dimension.status is :reopened {
+    <div class="alert warning verdict">
+      <Icon name={icons.rotate_ccw}/>
+      <strong>"Reopened until a lead engineer agrees {part_names(dimension, it => it.status is :reopened)} again"</strong>
     </div>
   }
   if not_heard_in_words(dimension) is some(words) {
@@ -70,6 +84,20 @@ pub view Verdict(dimension: Summary, reopening: Str) {
           <p>
             "{clash.in_words(dimension.unit)} "
             <b>"The gap is {quantity(clash.gap.width(), dimension.unit)}."</b>
+          </p>
+        }
+      </div>
+    </div>
+  }
+  if not @shortfalls.is_empty() {
+    <div class="alert danger verdict">
+      <Icon name={icons.triangle_alert}/>
+      <div>
+        <strong>"The parts can't add up to a value inside everyone's limits"</strong>
+        for i, shortfall in @shortfalls key i {
+          <p>
+            "{shortfall.in_words(dimension.unit)} "
+            <b>"The gap to the span is {quantity(shortfall.gap, dimension.unit)}."</b>
           </p>
         }
       </div>
