@@ -110,6 +110,19 @@ pub fn StackUp.objection(self) -> Objection? {
   :partly_outside(try @excess())
 }
 
+// What a stack-up leaves one of its parts. That's undecided while it's archived or has no limits,
+// and until the other parts are agreed.
+pub type Leeway = undecided | range(Range) | nothing
+
+pub fn StackUp.leeway_for(self, part_id: Str) -> Leeway {
+  others = @parts.filter(it => it.id != part_id)
+  if @saved.is_archived or @saved.limits.is_empty() or not others.all(it => it.is_agreed) { return :undecided }
+  part = @parts.first_where(it => it.id == part_id) else panic("it isn't a part")
+  span = span_of(others) else panic("an agreed part has a range")
+  accepted = @saved.overlap() else return :nothing
+  if span.leaves(part.factor, accepted) is some(range) { :range(range) } else { :nothing }
+}
+
 // ## Reopening
 
 // By the part's id. This has every part if the limits exclude an agreed sum, and otherwise none.

@@ -5,8 +5,9 @@ import ../share/spans { Span }
 import ../share/status { Status }
 import ./access { Teammate }
 import ./account
+import ./agreement
 import ./dimension { Agreement, Details, Dimension, Position }
-import ./stack_up { NamedPart, StackUp }
+import ./stack_up { Leeway, NamedPart, StackUp }
 import ./state { State }
 
 pub data NamedLimits {
@@ -21,7 +22,14 @@ pub data NamedLimits {
 }
 
 // A stack-up, as one of its parts lists it.
-pub data NamedStackUp { key id: Text, name: Text, status: Status, is_archived: Bool }
+pub data NamedStackUp {
+  key id: Text,
+  name: Text,
+  status: Status,
+  is_archived: Bool,
+  leeway: Leeway,
+  hold_up: Text?,  // why it would refuse any step at all
+}
 
 pub data Summary {
   key id: Text,
@@ -101,10 +109,17 @@ pub fn summarize(db: State, viewer: Teammate, id: Str, saved: Dimension) -> Summ
     formula: whole.formula(),
     span,
     agreed_span: if whole.is_agreed() { span } else { none },
-    stack_ups: viewer.stack_ups_of(db, id).map(it => named(it)),
+    stack_ups: viewer.stack_ups_of(db, id).map(it => named(db, it, id)),
   }
 }
 
-fn named(whole: StackUp) -> NamedStackUp {
-  NamedStackUp { id: whole.id, name: whole.saved.title(), status: whole.status(), is_archived: whole.saved.is_archived }
+fn named(db: State, whole: StackUp, part_id: Str) -> NamedStackUp {
+  NamedStackUp {
+    id: whole.id,
+    name: whole.saved.title(),
+    status: whole.status(),
+    is_archived: whole.saved.is_archived,
+    leeway: whole.leeway_for(part_id),
+    hold_up: whole.objection().map(it => agreement.explain_objection(db, whole.saved, it)),
+  }
 }

@@ -13,7 +13,7 @@ import ./layout { Shell }
 import ./lead_panel { LeadPanel }
 import ./limits_form { LimitsForm }
 import ./reasons { Reasons }
-import ./stack_up_lists { Parts }
+import ./stack_up_lists { Parts, StackUps }
 import ./timeline { Timeline, cause_in_words }
 import ./verdict { Figures, StatusBadge, Verdict }
 
@@ -57,6 +57,7 @@ view DimensionScreen(id: Text) at "/dimensions/{id}" in Shell {
           unsaved={if not @dimension.is_archived { @unsaved } else { none }}
         />
         if is_stack_up(@dimension) { <Parts whole={@dimension}/> }
+        if not @dimension.stack_ups.is_empty() { <StackUps part={@dimension}/> }
       </div>
       if @may.has(:state_limits) {
         <LimitsForm dimension={@dimension} unsaved={edit @unsaved}/>

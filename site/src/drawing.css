@@ -45,7 +45,8 @@
 .outcome.gap { --ink: var(--gap-color) }
 .outcome .bar { border-inline: 2px solid var(--ink); border-radius: 0; background: linear-gradient(var(--ink) 0 0) center / 100% 2px no-repeat; color: var(--ink); font-weight: 700 }
 
-.span { --ink: var(--foreground) }
+.span, .leeway { --ink: var(--foreground) }
+.leeway .bar:not(.single) { outline: 1.5px solid var(--ink); outline-offset: -1.5px; background: color-mix(in srgb, var(--ink) 15%, transparent) }
 
 .step, .unsaved { min-height: 2.25rem }
 .step { --ink: var(--muted-foreground); color: var(--muted-foreground) }

@@ -3,7 +3,7 @@
 import ../../share/ranges { Range, number, quantity }
 import ../../share/spans { Span, Sum, as_sum }
 import ../../src/summary { Summary }
-import ./findings { clashes_of, overlap_of, without_limits }
+import ./findings { clashes_of, overlap_of, ranges_left, without_limits }
 import ./scale { Scale }
 
 pub data Step { key number: Int, range: Range }
@@ -17,7 +17,9 @@ pub view Drawing(dimension: Summary, steps: [Step], unsaved: Range?) {
   live guides = guides_for(dimension, steps, unsaved, @is_close_up)
   live bars = dimension.limits.map(it => it.range)
     + steps.map(it => it.range)
+    + ranges_left(dimension)
     + [unsaved].filter_map(it => it)
+  live has_axis = not dimension.limits.is_empty() or unsaved is not none or dimension.span is not none or not ranges_left(dimension).is_empty()
   live figure_length = longest(with_span(dimension, @bars).flat_map(it => [it.low, it.high]))
 
   <section
@@ -41,12 +43,13 @@ pub view Drawing(dimension: Summary, steps: [Step], unsaved: Range?) {
       }
     </header>
     <div>
-      if not dimension.limits.is_empty() or unsaved is not none or dimension.span is not none { <Axis axis={@guides.axis}/> }
+      if @has_axis { <Axis axis={@guides.axis}/> }
       <LimitLanes dimension={dimension} guides={@guides}/>
       if dimension.limits.size > 1 { <OutcomeLane unit={dimension.unit} guides={@guides}/> }
       if dimension.span is some(span) {
         <SpanLane span={span} is_agreed={dimension.agreed_span is not none} guides={@guides}/>
       }
+      <LeewayLanes part={dimension} guides={@guides}/>
       <StepLanes dimension={dimension} steps={steps} guides={@guides}/>
       if unsaved is some(range) {
         <Lane title="Not saved yet" guides={@guides} class="unsaved">
@@ -86,7 +89,7 @@ fn guides_for(dimension: Summary, steps: [Step], unsaved: Range?, is_close_up: B
     scale.around(in_question.map(spans.of), margin: 30)
   } else {
     all = dimension.limits.map(it => it.range) + steps.map(it => it.range) + in_question
-    scale.around(with_span(dimension, all))
+    scale.around(with_span(dimension, all + ranges_left(dimension)))
   }
 
   Guides { axis, overlap: if dimension.limits.size > 1 { overlap } else { none }, gap, agreed }
@@ -154,6 +157,18 @@ view SpanLane(span: Span, is_agreed: Bool, guides: Guides) {
   <Lane title="Span" note={if is_agreed { "Agreed" } else { "Sum of the parts" }} guides={guides} class="span">
     <Bar span={span} axis={guides.axis}/>
   </Lane>
+}
+
+view LeewayLanes(part: Summary, guides: Guides) {
+  for whole in part.stack_ups if whole.leeway is not :undecided {
+    <Lane title="Left by" note={whole.name} guides={guides} class="leeway">
+      if whole.leeway is :range(range) {
+        <Bar span={spans.of(range)} axis={guides.axis}/>
+      } else {
+        <span class="missing">"No range is left"</span>
+      }
+    </Lane>
+  }
 }
 
 view StepLanes(dimension: Summary, steps: [Step], guides: Guides) {

@@ -64,6 +64,16 @@ pub fn room_left(dimension: Summary) -> Range? {
   if standing_range(dimension) is some(agreed) { agreed } else { overlap_of(dimension.limits) }
 }
 
+// As much of the room that's left as its stack-ups leave it, or none if they'd refuse every step.
+pub fn room_for_step(dimension: Summary) -> Range? {
+  if dimension.stack_ups.any(it => it.hold_up is not none or it.leeway is :nothing) { return none }
+  ranges.overlap([try room_left(dimension)] + ranges_left(dimension))
+}
+
+pub fn ranges_left(part: Summary) -> List<Range> {
+  part.stack_ups.filter_map(it => if it.leeway is :range(range) { range } else { none })
+}
+
 pub fn is_stack_up(dimension: Summary) -> Bool { not dimension.parts.is_empty() }
 
 // For a stack-up, that's as much of the span as everyone accepts.

@@ -1,10 +1,11 @@
 // What the lead can do next with a dimension, or what that's waiting for.
 import calls
+import locale
 import widgets/dialog
 import ../../share/ranges { Range }
 import ../../src/agreement
 import ../../src/summary { Summary }
-import ./findings { room_left, standing_range, titles, without_limits }
+import ./findings { room_for_step, room_left, standing_range, titles, without_limits }
 import ./narrowing_form { NarrowingForm }
 
 pub view LeadPanel(dimension: Summary, edit unsaved: Range?) {
@@ -12,7 +13,7 @@ pub view LeadPanel(dimension: Summary, edit unsaved: Range?) {
   live room = if @is_settled or not dimension.unheard.is_empty() {
     none
   } else {
-    room_left(dimension)
+    room_for_step(dimension)
   }
 
   live decision = calls.deciding_on(dimension.agreement)
@@ -38,6 +39,8 @@ pub view LeadPanel(dimension: Summary, edit unsaved: Range?) {
       <p class="muted">
         "It stays settled unless someone's limits come to exclude it, or a lead rewords or reopens it."
       </p>
+    } else if dimension.unheard.is_empty() and room_left(dimension) is not none {
+      <p class="muted">{hold_up_in_words(dimension)}</p>
     } else if dimension.unheard.is_empty() {
       <p class="muted">"There's nothing to narrow to until the specialists close the gap."</p>
     } else if without_limits(dimension) != dimension.unheard {
@@ -72,4 +75,11 @@ pub view LeadPanel(dimension: Summary, edit unsaved: Range?) {
       </form>
     </dialog.Dialog>
   }
+}
+
+// Why a part's stack-ups leave no step to take.
+fn hold_up_in_words(part: Summary) -> Text {
+  if part.stack_ups.filter_map(it => it.hold_up).first() is some(reason) { return reason }
+  binding = part.stack_ups.filter(it => it.leeway is not :undecided).map(it => it.name)
+  "No value inside everyone's limits here is left by {locale.list(binding)}."
 }

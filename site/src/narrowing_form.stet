@@ -6,7 +6,7 @@ import widgets/toasts
 import ../../share/ranges { Range }
 import ../../src/agreement
 import ../../src/summary { Summary }
-import ./findings { excluding, standing_range, who_all }
+import ./findings { excluding, overlap_of, standing_range, who_all }
 import ./proposals { Proposal, parts_of, slid, stop_at, stops_in }
 import ./range_fields { RangeFields }
 
@@ -72,7 +72,8 @@ fn proposals_for(dimension: Summary, room: Range) -> List<Proposal> {
       offered.push(Proposal { title: "As before", range: last.range })
     }
 
-    offered.push(Proposal { title: "Whole overlap", range: room })
+    title = if overlap_of(dimension.limits) == room { "Whole overlap" } else { "All that's left" }
+    offered.push(Proposal { title, range: room })
   }
 
   offered + parts_of(room)
@@ -82,6 +83,10 @@ fn proposals_for(dimension: Summary, room: Range) -> List<Proposal> {
 fn warning(dimension: Summary, range: Range) -> Text? {
   objectors = excluding(dimension.limits, range)
   if not objectors.is_empty() { return "That's outside the limits of {who_all(objectors)}." }
+  for whole in dimension.stack_ups {
+    if whole.leeway is :range(left) and not left.holds(range) { return "That's outside the range that {whole.name} leaves." }
+  }
+
   agreed = try standing_range(dimension)
   if not agreed.holds(range) { return "That's outside the range that's already agreed." }
   if agreed == range { "That's the range that's already agreed." } else { none }

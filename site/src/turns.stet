@@ -2,7 +2,7 @@
 import ../../share/ranges { quantity }
 import ../../src/account { Me }
 import ../../src/summary { Summary }
-import ./findings { clashes_of, excluding, has_to_confirm, is_stack_up, overlap_of, part_names, shortfalls_of, titles, who, who_all }
+import ./findings { clashes_of, excluding, has_to_confirm, is_stack_up, part_names, room_for_step, shortfalls_of, titles, who, who_all }
 
 // What a dimension is waiting for, whoever is asking.
 pub fn headline(dimension: Summary) -> Text {
@@ -56,7 +56,7 @@ pub fn turn_of(me: Me, dimension: Summary) -> Text? {
 
 fn lead_turn(dimension: Summary) -> Text? {
   if is_stack_up(dimension) or not dimension.unheard.is_empty() { return none }
-  room = (try overlap_of(dimension.limits)).in_words(dimension.unit)
+  room = (try room_for_step(dimension)).in_words(dimension.unit)
   match dimension.status {
     :ready => "Take the first step, inside {room}"
     :reopened => "Agree it again, inside {room}"

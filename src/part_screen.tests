@@ -1,0 +1,110 @@
+// Reads back what a part's screen, and the lead's turn, say of its stack-ups.
+import test_tabs { BrowserTab, css }
+import server/scenarios
+import ./drawing { place }
+import ./gear { Gear, add_clearance, new_gear, set_archived }
+import ./main { play }
+import ./team { set_limits, turns, type_range }
+
+with scenarios, test_tabs
+
+fn listed(tab: BrowserTab) -> List<Text> { tab.texts(css(".stack-ups :is(a, small, .badge)")) }
+
+fn drawn(tab: BrowserTab) -> List<Text> {
+  tab.texts(css(".leeway :is(small, .low, .high, .missing)"))
+}
+
+test "once the other parts are agreed, the lead's turn and steps are inside what's left" {
+  play(() => {
+    Gear { team, leg, tire, .. } = new_gear()
+    tab = team.lead.open_tab("/dimensions/{tire}")
+    expect listed(tab) == ["Stowed length", "Ready to narrow"] and drawn(tab).is_empty()
+
+    team.narrow(leg, 2500, 2600)
+    tab.reload()
+    expect listed(tab) == ["Stowed length", "Leaves this 1000 to 1200 mm", "Narrowing"]
+    expect drawn(tab) == ["Stowed length", "1000", "1200"]
+
+    // The axis runs from 988.8 to 1291.2.
+    expect place(tab, ".leeway .bar") == "left: 3.7%; width: 66.14%;"
+    expect turns(team.lead.open_tab("/"))
+      == ["Tire diameter", "Take the first step, inside 1150 to 1200 mm"]
+    type_range(tab, "1150", "1250")
+    expect tab.is_visible("That's outside the range that Stowed length leaves.")
+    tab.click("Upper half")
+    expect tab.is_visible("Agree 1175 to 1200 mm")
+    tab.click("All that's left")
+    tab.click("Agree 1150 to 1200 mm")
+    expect tab.is_visible("The step is saved.")
+  })
+}
+
+test "a part can be left just one value that everyone accepts" {
+  play(() => {
+    Gear { team, leg, tire, .. } = new_gear()
+    team.narrow(leg, 2625, 2625)
+    tab = team.lead.open_tab("/dimensions/{tire}")
+    expect drawn(tab) == ["Stowed length", "750", "1150"]
+    tab.click("All that's left")
+    tab.click("Settle at 1150 mm")
+    expect listed(tab)[2] == "Settled"
+  })
+}
+
+test "if no range is left, the screen says so and it isn't the lead's turn" {
+  play(() => {
+    Gear { team, leg, tire, .. } = new_gear()
+    team.narrow(leg, 2400, 2650)
+    tab = team.lead.open_tab("/dimensions/{tire}")
+    expect drawn(tab) == ["Stowed length", "No range is left"]
+    expect tab.texts(css(".panel p"))
+      == ["No value inside everyone's limits here is left by Stowed length."]
+    expect turns(team.lead.open_tab("/")).is_empty()
+  })
+}
+
+test "each stack-up leaves its own range, and the lead has what they share" {
+  play(() => {
+    Gear { team, leg, tire, stowed } = new_gear()
+    (bay, _) = add_clearance(team, tire)
+    team.narrow(leg, 2500, 2500)
+    team.narrow(bay, 1300, 1300)
+    expect drawn(team.sam.open_tab("/dimensions/{tire}"))
+      == ["Stowed length", "1000", "1400", "Tire clearance", "1150", "1250"]
+    set_limits(team.tom, stowed, 3100, 3200)
+    expect turns(team.lead.open_tab("/"))[1] == "Take the first step, inside 1200 to 1250 mm"
+    set_limits(team.tom, stowed, 3130, 3200)
+    expect turns(team.lead.open_tab("/")).is_empty()
+  })
+}
+
+test "the lead is told why a stack-up would refuse every step" {
+  play(() => {
+    Gear { team, leg, stowed, .. } = new_gear()
+    reason = if each(true, false) {
+      team.rename(stowed, "Folded length")
+      "Stowage has to confirm its limits on Folded length before a range can be agreed."
+    } else {
+      set_limits(team.tom, stowed, 2800, 2900)
+      "Stowed length would be at least 75 mm beyond the limits of Tom (Stowage)."
+    }
+
+    expect team.lead.open_tab("/dimensions/{leg}").texts(css(".panel p")) == [reason]
+    expect turns(team.lead.open_tab("/")).is_empty()
+  })
+}
+
+test "an archived stack-up is listed, and leaves nothing to draw" {
+  play(() => {
+    Gear { team, leg, tire, stowed } = new_gear()
+    set_archived(team, stowed, true)
+    team.narrow(leg, 2650, 2650)
+    expect turns(team.lead.open_tab("/"))[1] == "Take the first step, inside 1150 to 1280 mm"
+    team.narrow(tire, 1280, 1280)
+    for id in [leg, tire] {
+      tab = team.sam.open_tab("/dimensions/{id}")
+      expect listed(tab) == ["Stowed length", "Archived, so it binds nothing", "In conflict"]
+      expect drawn(tab).is_empty()
+    }
+  })
+}
