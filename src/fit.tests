@@ -5,6 +5,7 @@ import server/scenarios
 import ../share/ranges { Range }
 import ./dimension { Details }
 import ./dimensions
+import ./gear { add_part, adding_up, times }
 import ./main { play }
 import ./team { details_of, gather, position, set_limits, setting }
 import ./account
@@ -115,6 +116,52 @@ test "every screen has room for the longest of all that people can type" {
     check_screen(team.bea.open_tab("/dimensions/{id}"))
     board = team.bea.open_tab("/")
     board.click("1 archived")
+    check_screen(board)
+  })
+}
+
+test "the widest span can be read in full on a phone" {
+  set_time_limit(5m)
+  play(() => {
+    team = gather()
+    parts =
+      List.filled_by(6, i => times(100, add_part(team, "Part {i}", -1_000_000_000, 1_000_000_000)))
+    tab = team.tom.open_tab("/dimensions/{team.lead.send(adding_up("Sum", parts))}")
+    tab.resize(each(320, phone), 800)
+    expect tab.is_visible("-600000000000 to 600000000000 mm")
+    expect tab.texts(css(".span :is(.low, .high)")) == ["-600000000000", "600000000000"]
+    check_drawing(tab)
+    check_screen(tab)
+  })
+}
+
+test "the screens about a stack-up have room for the longest names and sums" {
+  set_time_limit(5m)
+  play(() => {
+    team = gather()
+    ids = List.filled_by(
+      6,
+      i => add_part(team, "{"W".repeat(79)}{i}", -999_999_999.999, 999_999_999.999),
+    )
+    whole = team.lead.send(adding_up("S".repeat(80), ids.map(id => times(-99.999, id))))
+    set_limits(team.tom, whole, -999_999_999.999, 999_999_999.999)
+    tab = team.tom.open_tab("/dimensions/{whole}")
+    tab.set_reduced_motion(true)
+    check_screen(tab)
+    for width in [320, 620, 980] {
+      tab.resize(width, 800)
+      check_drawing(tab)
+    }
+
+    for id in ids { team.narrow(id, -999_999.999, 999_999.999) }
+    part = team.lead.open_tab("/dimensions/{ids[0]}")
+    check_screen(part)
+    check_drawing(part)
+    board = team.lead.open_tab("/")
+    check_screen(board)
+    board.click("New stack-up")
+    board.type("Factor 1", "-99.999")
+    board.type("Part 1", ids[0])
     check_screen(board)
   })
 }

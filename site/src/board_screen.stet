@@ -1,20 +1,25 @@
 // The first screen: how far the design has come, what's waiting for the viewer, and every
 // dimension.
 import icons { Icon }
+import ../../share/spans { fewest_parts }
 import ../../share/status { Status }
 import ../../src/account { Me }
 import ../../src/dimensions
 import ../../src/summary { Summary }
 import ./board_table { BoardTable }
 import ./details_forms { NewDimensionDialog }
+import ./findings { is_stack_up }
 import ./layout { Shell }
+import ./stack_up_form { NewStackUpDialog }
 import ./turns { turn_of }
 
 view BoardScreen() at "/" in Shell {
   live all = await Server.dimensions.list()
   live me = await Server.account.me()
   live active = @all.filter(it => not it.is_archived)
+  live plain = @active.filter(it => not is_stack_up(it))
   var is_adding = false
+  var is_adding_stack_up = false
 
   <main class="flow">
     <header>
@@ -30,6 +35,11 @@ view BoardScreen() at "/" in Shell {
         </a>
       }
       if @me.may.has(:manage) {
+        if @plain.size >= fewest_parts {
+          <button class="ghost" on.click={@is_adding_stack_up = true}>
+            <Icon name={icons.layers}/>"New stack-up"
+          </button>
+        }
         <button class="primary" on.click={@is_adding = true}>
           <Icon name={icons.plus}/>"New dimension"
         </button>
@@ -45,6 +55,7 @@ view BoardScreen() at "/" in Shell {
     <Archive archived={@all.filter(it => it.is_archived)}/>
   </main>
   if @is_adding { <NewDimensionDialog on.close={@is_adding = false}/> }
+  if @is_adding_stack_up { <NewStackUpDialog choices={@plain} on.close={@is_adding_stack_up = false}/> }
 }
 
 view FirstSteps(me: Me) {

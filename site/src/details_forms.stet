@@ -26,16 +26,7 @@ pub view NewDimensionDialog(on.close) {
     >
       <h2>"New dimension"</h2>
       <DetailsFields details={edit @draft}/>
-      <div>
-        <label>
-          "Unit"
-          <input name="unit" aria-label="Unit" value="mm" list="units" required autocomplete="off"/>
-          <small>"This can't be changed later, since everyone's limits will be in it."</small>
-        </label>
-        <datalist id="units">
-          for unit in usual_units { <option value={unit}></option> }
-        </datalist>
-      </div>
+      <UnitField/>
       <footer>
         <button type="button" on.click={on.close()}>"Cancel"</button>
         <button class="primary">"Add dimension"</button>
@@ -88,7 +79,7 @@ pub view EditDimensionDialog(dimension: Summary, on.close) {
   </dialog.Dialog>
 }
 
-view DetailsFields(edit details: Draft<Details>) {
+pub view DetailsFields(edit details: Draft<Details>) {
   <Field
     label="Name"
     value={edit @details.name}
@@ -117,4 +108,17 @@ view DetailsFields(edit details: Draft<Details>) {
       "Any other specialist can add limits too, and they count just the same."
     </small>
   </fieldset>
+}
+
+pub view UnitField() {
+  <div>
+    <label>
+      "Unit"
+      <input name="unit" aria-label="Unit" value="mm" list="units" required autocomplete="off"/>
+      <small>"This can't be changed later, since everyone's limits will be in it."</small>
+    </label>
+    <datalist id="units">
+      for unit in usual_units { <option value={unit}></option> }
+    </datalist>
+  </div>
 }
