@@ -58,7 +58,7 @@ test "if no range is left, the screen says so and it isn't the lead's turn" {
     tab = team.lead.open_tab("/dimensions/{tire}")
     expect drawn(tab) == ["Stowed length", "No range is left"]
     expect tab.texts(css(".panel p"))
-      == ["No value inside everyone's limits here is left by Stowed length."]
+      == ["Stowed length leaves this no range, with its other parts and its limits as they are."]
     expect turns(team.lead.open_tab("/")).is_empty()
   })
 }
@@ -74,6 +74,8 @@ test "each stack-up leaves its own range, and the lead has what they share" {
     set_limits(team.tom, stowed, 3100, 3200)
     expect turns(team.lead.open_tab("/"))[1] == "Take the first step, inside 1200 to 1250 mm"
     set_limits(team.tom, stowed, 3130, 3200)
+    expect team.lead.open_tab("/dimensions/{tire}").texts(css(".panel p"))
+      == ["No value inside everyone's limits here is left by Stowed length and Tire clearance."]
     expect turns(team.lead.open_tab("/")).is_empty()
   })
 }

@@ -14,10 +14,10 @@ data Guides { axis: Scale, overlap: Range?, gap: Range?, agreed: Range? }
 // `unsaved` is a range that the viewer has typed and not yet saved.
 pub view Drawing(dimension: Summary, steps: [Step], unsaved: Range?) {
   var is_close_up = false
-  live guides = guides_for(dimension, steps, unsaved, @is_close_up)
+  live lower_lanes = ranges_left(dimension) + steps.map(it => it.range)
+  live guides = guides_for(dimension, @lower_lanes, unsaved, @is_close_up)
   live bars = dimension.limits.map(it => it.range)
-    + steps.map(it => it.range)
-    + ranges_left(dimension)
+    + @lower_lanes
     + [unsaved].filter_map(it => it)
   live has_axis = not dimension.limits.is_empty() or unsaved is not none or dimension.span is not none or not ranges_left(dimension).is_empty()
   live figure_length = longest(with_span(dimension, @bars).flat_map(it => [it.low, it.high]))
@@ -80,7 +80,7 @@ pub view Thumbnail(dimension: Summary) {
   </div>
 }
 
-fn guides_for(dimension: Summary, steps: [Step], unsaved: Range?, is_close_up: Bool) -> Guides {
+fn guides_for(dimension: Summary, lower_lanes: [Range], unsaved: Range?, is_close_up: Bool) -> Guides {
   overlap = overlap_of(dimension.limits)
   gap = clashes_of(dimension.limits).first()?.gap
   agreed = dimension.agreement?.range
@@ -88,8 +88,8 @@ fn guides_for(dimension: Summary, steps: [Step], unsaved: Range?, is_close_up: B
   axis = if is_close_up and dimension.limits.size > 1 {
     scale.around(in_question.map(spans.of), margin: 30)
   } else {
-    all = dimension.limits.map(it => it.range) + steps.map(it => it.range) + in_question
-    scale.around(with_span(dimension, all + ranges_left(dimension)))
+    all = dimension.limits.map(it => it.range) + lower_lanes + in_question
+    scale.around(with_span(dimension, all))
   }
 
   Guides { axis, overlap: if dimension.limits.size > 1 { overlap } else { none }, gap, agreed }

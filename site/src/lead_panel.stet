@@ -80,6 +80,10 @@ pub view LeadPanel(dimension: Summary, edit unsaved: Range?) {
 // Why a part's stack-ups leave no step to take.
 fn hold_up_in_words(part: Summary) -> Text {
   if part.stack_ups.filter_map(it => it.hold_up).first() is some(reason) { return reason }
+  if part.stack_ups.first_where(it => it.leeway is :nothing) is some(whole) {
+    return "{whole.name} leaves this no range, with its other parts and its limits as they are."
+  }
+
   binding = part.stack_ups.filter(it => it.leeway is not :undecided).map(it => it.name)
   "No value inside everyone's limits here is left by {locale.list(binding)}."
 }
