@@ -4,6 +4,7 @@ import server/scenarios { anonymous }
 import server/two_worlds
 import ./account { address_of, joined, signed_in }
 import ./dimensions { Details }
+import ./gear { times }
 import ./main { play }
 import ./people { invitation_for, invited }
 import ./team { narrowing, position, set_limits, setting }
@@ -102,6 +103,16 @@ fn set_up_team(name: Str) -> Customer {
   _ = specialist.send(setting(specialist, id, position(3, 9, "{name} needs more")))
   lead.send(narrowing(lead, id, 3, 7))
   specialist.send(Server.history.comment(id, "{name} agrees"))
+  parts = [
+    times(1, id),
+    times(-2, lead.send(Server.dimensions.add(details_for("{name} hub"), "mm"))),
+  ]
+  set_limits(
+    specialist,
+    lead.send(Server.dimensions.add_stack_up(details_for("{name} net"), "mm", parts)),
+    1,
+    9,
+  )
   Customer {
     people: [copy specialist],
     staff: [copy lead],
