@@ -26,7 +26,29 @@ fn Term.highest(self) -> Int {
   @at(if @factor > 0 { @range.high } else { @range.low })
 }
 
+// The least and the most that a part can add to a sum, in millionths.
+pub spec fn least(factor: Factor, range: Range?) -> Int {
+  opaque
+  given = range else return 0
+  min(factor.units * given.low.units, factor.units * given.high.units)
+}
+
+pub spec fn most(factor: Factor, range: Range?) -> Int {
+  opaque
+  given = range else return 0
+  max(factor.units * given.low.units, factor.units * given.high.units)
+}
+
+pub proof fn no_value_adds_more_or_less(factor: Factor, range: Range, value: Value) {
+  claim if range.has(value) {
+    least(factor, range) <= factor.units * value.units <= most(factor, range)
+  }
+}
+
 pub fn sum_of(terms: [Term]) -> Span {
+  claim result.low.units == terms.sum(it => least(it.factor, it.range))
+  claim result.high.units == terms.sum(it => most(it.factor, it.range))
+
   Span {
     low: Sum.units(terms.sum(it => it.lowest())),
     high: Sum.units(terms.sum(it => it.highest())),
@@ -52,9 +74,23 @@ pub fn Span.excess_over(self, limits: Range) -> Sum {
 // Returns the values that keep all of this inside `limits` when they're added to it, times
 // `factor`, or none if there are no such values.
 pub fn Span.leaves(self, factor: Factor, limits: Range) -> Range? {
-  (least, most) = ((of(limits).low - @low).units, (of(limits).high - @high).units)
-  (from, to) = if factor > 0 { (least, most) } else { (-most, -least) }
+  claim every value: Value {
+    added = factor.units * value.units
+    (result is some(left) and left.has(value))
+      == (limits.low.units * 1_000 <= @low.units + added
+        and @high.units + added <= limits.high.units * 1_000)
+  }
+
+  (needed, spare) = ((of(limits).low - @low).units, (of(limits).high - @high).units)
+  (from, to) = if factor > 0 { (needed, spare) } else { (-spare, -needed) }
   size = factor.units.abs()
+  prove every value: Value {
+    (from.ceil_div(size) <= value.units) == (from <= size * value.units)
+  }
+
+  prove every value: Value {
+    (value.units <= to.floor_div(size)) == (size * value.units <= to)
+  }
 
   // A small factor can leave room for more than any value may be.
   low = max(Amount.units(from.ceil_div(size)), -1_000_000_000)

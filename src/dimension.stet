@@ -1,7 +1,7 @@
 // A dimension as it's saved, and the ways in which it changes.
 import ../share/disciplines { Discipline }
 import ../share/names
-import ../share/ranges { Range }
+import ../share/ranges { Range, Value }
 import ../share/spans { Factor }
 import ../share/status { Status }
 
@@ -68,7 +68,7 @@ pub fn Dimension.has_heard(self, discipline: Discipline) -> Bool {
   @limits.any((_, it) => it.discipline == discipline and @is_confirmed(it))
 }
 
-spec fn Dimension.has_heard_all(self) -> Bool {
+pub spec fn Dimension.has_heard_all(self) -> Bool {
   every asked in @details.asked { @has_heard(asked) }
 }
 
@@ -90,6 +90,11 @@ pub fn Dimension.standing_range(self) -> Range? {
 }
 
 pub fn Dimension.overlap(self) -> Range? {
+  claim every value: Value {
+    (result is some(shared) and shared.has(value))
+      == (not @limits.is_empty() and every _, it in @limits { it.position.range.has(value) })
+  }
+
   ranges.overlap(@limits.map((_, it) => it.position.range))
 }
 

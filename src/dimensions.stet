@@ -144,7 +144,12 @@ export mutation update(edit db: State, edit tx: Tx, id: Text, change: Edit<Detai
   }
 
   prove rules.describes(Entry { author_id: tx.user_id, at: tx.now, event }, found, saved)
-  rewordings: Map<Text, KnockOn> = if is_reworded { rewordings_by(db, lead, id, saved.wording) } else { Map() }
+  rewordings: Map<Text, KnockOn> = if is_reworded {
+    rewordings_by(db, lead, id, saved.wording)
+  } else {
+    Map()
+  }
+
   knock_ons.save(edit db, edit tx, lead, id, saved, event, rewordings)
   details
 }

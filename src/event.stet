@@ -47,7 +47,13 @@ pub type Event =
 
 // `leaver_id` says whose limits were replaced. The oldest such entries have only the name that the
 // leaver had then. `knock_on` took effect in the same save, just before the event.
-pub data Entry { author_id: Text, at: Moment, event: Event, leaver_id: Text? = none, knock_on: KnockOn? = none }
+pub data Entry {
+  author_id: Text,
+  at: Moment,
+  event: Event,
+  leaver_id: Text? = none,
+  knock_on: KnockOn? = none,
+}
 
 pub fn Entry.reopens(self) -> Bool {
   if @knock_on is some(:reopened(_, _)) { return true }

@@ -64,7 +64,9 @@ pub fn statuses(team: Team, ids: [Str]) -> List<Status> {
 
 pub fn span_on(team: Team, id: Str) -> Text { look(team.lead, id).span?.in_words("mm") else "none" }
 
-pub fn entry_counts(team: Team, ids: [Str]) -> List<Int> { ids.map(id => team.lead.send(Server.history.of(id)).size) }
+pub fn entry_counts(team: Team, ids: [Str]) -> List<Int> {
+  ids.map(id => team.lead.send(Server.history.of(id)).size)
+}
 
 // The lines of the newest entry on a dimension's screen.
 pub fn last_entry(team: Team, id: Str) -> List<Text> {

@@ -107,7 +107,9 @@ fn reopenings_due(db: State, lead: Teammate, accounts: Members) -> Map<Text, Kno
     if not found.is_stack_up() or found.set_aside.is_empty() { continue }
     var saved = copy found
     _ = bring_back(edit saved, accounts)
-    for part_id, reopening in lead.with_parts(db, id, saved).reopenings() { due[part_id] = reopening }
+    for part_id, reopening in lead.with_parts(db, id, saved).reopenings() {
+      due[part_id] = reopening
+    }
   }
 
   due

@@ -36,7 +36,9 @@ pub fn Change.only_lead_manages(self) -> Bool {
 pub fn Change.leaves_archived_alone(self) -> Bool {
   not @before.is_archived
     or Dimension { ..@after, is_archived: true } == @before
-    or (not @after.is_archived and @after.details == @before.details and (@brings_any_back() or @takes_in_rewording()))
+    or (not @after.is_archived
+      and @after.details == @before.details
+      and (@brings_any_back() or @takes_in_rewording()))
 }
 
 // ## Names
@@ -65,7 +67,10 @@ pub fn rewords(was: Details, now: Details) -> Bool {
 // Limits are saved with the count of rewordings, so none that were saved before this can have the
 // new count.
 pub fn Change.starts_over_if_reworded(self) -> Bool {
-  if not rewords(@before.details, @after.details) and not @takes_in_rewording() { return @after.wording == @before.wording }
+  if not rewords(@before.details, @after.details) and not @takes_in_rewording() {
+    return @after.wording == @before.wording
+  }
+
   @before.wording.checked_add(1) == @after.wording and @after.agreement?.is_reopened != false
 }
 

@@ -1,7 +1,7 @@
 // A stack-up together with its parts, and what follows from them.
 import ../share/disciplines { Discipline }
 import ../share/ranges { Amount, Range, number }
-import ../share/spans { Factor, Span, Sum, Term }
+import ../share/spans { Factor, Span, Sum, Term, least, most }
 import ../share/status { Status }
 import ./dimension { Dimension, Part }
 import ./event { KnockOn }
@@ -17,7 +17,17 @@ pub data NamedPart {
   wording: Int,
 }
 
+pub spec fn NamedPart.is_true_to(self, part: Part, saved: Dimension) -> Bool {
+  (@id, @factor, @unit, @wording) == (part.id, part.factor, saved.unit, saved.wording)
+    and @is_agreed == (saved.agreement?.is_reopened == false)
+    and @range == (if @is_agreed { saved.agreement?.range } else { saved.overlap() })
+    and (@status is :reopened) == (saved.agreement?.is_reopened == true)
+    and (@status is :settled) == (@is_agreed and @range?.low == @range?.high)
+}
+
 pub fn named(part: Part, saved: Dimension) -> NamedPart {
+  claim result.is_true_to(part, saved)
+
   agreed = saved.standing_range()
   NamedPart {
     id: part.id,
@@ -33,7 +43,38 @@ pub fn named(part: Part, saved: Dimension) -> NamedPart {
 
 pub data StackUp { id: Text, saved: Dimension, parts: List<NamedPart> }
 
+pub spec fn lowest(parts: [NamedPart]) -> Int { parts.sum(it => least(it.factor, it.range)) }
+
+pub spec fn highest(parts: [NamedPart]) -> Int { parts.sum(it => most(it.factor, it.range)) }
+
+spec fn has_span(parts: [NamedPart]) -> Bool {
+  every it in parts { it.range is not none }
+}
+
+pub spec fn is_span_of(parts: [NamedPart], span: Span?) -> Bool {
+  sums = span else return not has_span(parts)
+  has_span(parts) and sums.low.units == lowest(parts) and sums.high.units == highest(parts)
+}
+
+// Whether these parts have a span that's wholly outside someone's limits on `whole`.
+spec fn is_out_of_reach(whole: Dimension, parts: [NamedPart]) -> Bool {
+  has_span(parts) and any _, it in whole.limits {
+    highest(parts) < it.position.range.low.units * 1_000
+      or it.position.range.high.units * 1_000 < lowest(parts)
+  }
+}
+
+// Whether they're all agreed, and any of their span is outside someone's limits on `whole`.
+pub spec fn is_exceeded(whole: Dimension, parts: [NamedPart]) -> Bool {
+  has_span(parts) and parts.all(it => it.is_agreed) and any _, it in whole.limits {
+    lowest(parts) < it.position.range.low.units * 1_000
+      or it.position.range.high.units * 1_000 < highest(parts)
+  }
+}
+
 fn span_of(parts: [NamedPart]) -> Span? {
+  claim is_span_of(parts, result)
+
   var terms = List<Term>()
   for part in parts {
     terms.push(Term { factor: part.factor, range: try part.range })
@@ -62,17 +103,35 @@ fn StackUp.worst_miss(self, amount_of: fn(Range) -> Sum) -> Miss? {
 
 // The limits that the whole span is furthest outside, if it's outside any.
 pub fn StackUp.gap(self) -> Miss? {
+  claim (result is not none) == is_out_of_reach(@saved, @parts)
+
   span = try @span()
   @worst_miss(limits => span.gap_to(limits))
 }
 
 // The limits that any of the span is furthest outside, once every part is agreed.
 pub fn StackUp.excess(self) -> Miss? {
+  claim (result is not none) == is_exceeded(@saved, @parts)
+
   span = try @span()
   if @is_agreed() { @worst_miss(limits => span.excess_over(limits)) } else { none }
 }
 
 pub fn StackUp.status(self) -> Status {
+  spec is_reopened = any it in @parts { it.status is :reopened }
+  spec has_conflict = is_out_of_reach(@saved, @parts) or any _, lower in @saved.limits {
+    any _, upper in @saved.limits { lower.position.range.high < upper.position.range.low }
+  }
+
+  spec is_waiting = not @saved.has_heard_all() or not has_span(@parts)
+  spec is_clear = not is_reopened and not has_conflict and not is_waiting
+  claim (result is :reopened) == is_reopened
+  claim (result is :conflict) == (not is_reopened and has_conflict)
+  claim (result is :waiting) == (not is_reopened and not has_conflict and is_waiting)
+  claim (result is :settled) == (is_clear and every it in @parts { it.status is :settled })
+  claim (result is :narrowing)
+    == (is_clear and result is not :settled and any it in @parts { it.is_agreed })
+
   if @parts.any(it => it.status is :reopened) { return :reopened }
   if @saved.has_conflict() or @gap() is not none { return :conflict }
   if not @saved.unheard().is_empty() or @span() is none { return :waiting }
@@ -84,7 +143,10 @@ pub fn StackUp.status(self) -> Status {
 pub fn StackUp.formula(self) -> Text {
   var text = ""
   for i, part in @parts {
-    if i > 0 { text.add(if part.factor < 0 { " - " } else { " + " }) }
+    if i > 0 {
+      text.add(if part.factor < 0 { " - " } else { " + " })
+    }
+
     factor: Amount = if i > 0 { part.factor.abs() } else { part.factor }
     text.add("{number(factor)} × {part.name}")
   }
@@ -96,8 +158,22 @@ pub fn StackUp.formula(self) -> Text {
 
 pub type Objection = unheard(Discipline) | wholly_outside(Miss) | partly_outside(Miss)
 
+pub spec fn after_step(parts: [NamedPart], part_id: Str, range: Range) -> [NamedPart] {
+  parts.map(it => if it.id == part_id { NamedPart { ..it, range, is_agreed: true } } else { it })
+}
+
+pub spec fn StackUp.allows_step(self, part_id: Str, range: Range) -> Bool {
+  parts = after_step(@parts, part_id, range)
+  @saved.is_archived
+    or (@saved.has_heard_all()
+      and not is_out_of_reach(@saved, parts)
+      and not is_exceeded(@saved, parts))
+}
+
 // Returns why this stack-up refuses `range` as a part's next step, or none if it doesn't.
 pub fn StackUp.objection_to(self, part_id: Str, range: Range) -> Objection? {
+  claim (result is none) == @allows_step(part_id, range)
+
   parts =
     @parts.map(it => if it.id == part_id { NamedPart { ..it, range, is_agreed: true } } else { it })
   StackUp { ..self, parts }.objection()
@@ -116,7 +192,10 @@ pub type Leeway = undecided | range(Range) | nothing
 
 pub fn StackUp.leeway_for(self, part_id: Str) -> Leeway {
   others = @parts.filter(it => it.id != part_id)
-  if @saved.is_archived or @saved.limits.is_empty() or not others.all(it => it.is_agreed) { return :undecided }
+  if @saved.is_archived or @saved.limits.is_empty() or not others.all(it => it.is_agreed) {
+    return :undecided
+  }
+
   part = @parts.first_where(it => it.id == part_id) else panic("it isn't a part")
   span = span_of(others) else panic("an agreed part has a range")
   accepted = @saved.overlap() else return :nothing
@@ -136,7 +215,11 @@ pub fn StackUp.reopenings(self) -> Map<Text, KnockOn> {
 pub fn StackUp.part_wordings(self) -> List<Int> { @parts.map(it => it.wording) }
 
 pub fn StackUp.rewording_by(self, part_id: Str, wording: Int) -> KnockOn {
-  :reworded(@saved.part_wordings, @parts.map(it => if it.id == part_id { wording } else { it.wording }))
+  :reworded(@saved.part_wordings, @parts.map(it => if it.id == part_id {
+    wording
+  } else {
+    it.wording
+  }))
 }
 
 // Any rewording of its parts while it was archived.

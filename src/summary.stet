@@ -46,7 +46,7 @@ pub data Summary {
   parts: List<NamedPart>,  // Only a stack-up has these, a formula or a span.
   formula: Text,
   span: Span?,
-  agreed_span: Span?,  // the span, while every part is agreed
+  agreed_span: Span?,             // the span, while every part is agreed
   stack_ups: List<NamedStackUp>,  // those that it's a part of
 }
 

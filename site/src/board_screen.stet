@@ -55,7 +55,9 @@ view BoardScreen() at "/" in Shell {
     <Archive archived={@all.filter(it => it.is_archived)}/>
   </main>
   if @is_adding { <NewDimensionDialog on.close={@is_adding = false}/> }
-  if @is_adding_stack_up { <NewStackUpDialog choices={@plain} on.close={@is_adding_stack_up = false}/> }
+  if @is_adding_stack_up {
+    <NewStackUpDialog choices={@plain} on.close={@is_adding_stack_up = false}/>
+  }
 }
 
 view FirstSteps(me: Me) {

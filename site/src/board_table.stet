@@ -85,9 +85,7 @@ fn agreed_in_words(dimension: Summary) -> Text {
 }
 
 fn room_in_words(dimension: Summary) -> Text {
-  if gap_to_close(dimension) is some(gap) {
-    return "gap of {quantity(gap, dimension.unit)}"
-  }
+  if gap_to_close(dimension) is some(gap) { return "gap of {quantity(gap, dimension.unit)}" }
 
   room_width(dimension).map(width => quantity(width, dimension.unit)) else "–"
 }

@@ -16,10 +16,11 @@ pub view Drawing(dimension: Summary, steps: [Step], unsaved: Range?) {
   var is_close_up = false
   live lower_lanes = ranges_left(dimension) + steps.map(it => it.range)
   live guides = guides_for(dimension, @lower_lanes, unsaved, @is_close_up)
-  live bars = dimension.limits.map(it => it.range)
-    + @lower_lanes
-    + [unsaved].filter_map(it => it)
-  live has_axis = not dimension.limits.is_empty() or unsaved is not none or dimension.span is not none or not ranges_left(dimension).is_empty()
+  live bars = dimension.limits.map(it => it.range) + @lower_lanes + [unsaved].filter_map(it => it)
+  live has_axis = not dimension.limits.is_empty()
+    or unsaved is not none
+    or dimension.span is not none
+    or not ranges_left(dimension).is_empty()
   live figure_length = longest(with_span(dimension, @bars).flat_map(it => [it.low, it.high]))
 
   <section
@@ -80,7 +81,12 @@ pub view Thumbnail(dimension: Summary) {
   </div>
 }
 
-fn guides_for(dimension: Summary, lower_lanes: [Range], unsaved: Range?, is_close_up: Bool) -> Guides {
+fn guides_for(
+  dimension: Summary,
+  lower_lanes: [Range],
+  unsaved: Range?,
+  is_close_up: Bool,
+) -> Guides {
   overlap = overlap_of(dimension.limits)
   gap = clashes_of(dimension.limits).first()?.gap
   agreed = dimension.agreement?.range
@@ -154,7 +160,12 @@ view OutcomeLane(unit: Str, guides: Guides) {
 }
 
 view SpanLane(span: Span, is_agreed: Bool, guides: Guides) {
-  <Lane title="Span" note={if is_agreed { "Agreed" } else { "Sum of the parts" }} guides={guides} class="span">
+  <Lane
+    title="Span"
+    note={if is_agreed { "Agreed" } else { "Sum of the parts" }}
+    guides={guides}
+    class="span"
+  >
     <Bar span={span} axis={guides.axis}/>
   </Lane>
 }

@@ -84,7 +84,9 @@ fn warning(dimension: Summary, range: Range) -> Text? {
   objectors = excluding(dimension.limits, range)
   if not objectors.is_empty() { return "That's outside the limits of {who_all(objectors)}." }
   for whole in dimension.stack_ups {
-    if whole.leeway is :range(left) and not left.holds(range) { return "That's outside the range that {whole.name} leaves." }
+    if whole.leeway is :range(left) and not left.holds(range) {
+      return "That's outside the range that {whole.name} leaves."
+    }
   }
 
   agreed = try standing_range(dimension)

@@ -35,7 +35,12 @@ pub view NewStackUpDialog(choices: [Summary], on.close) {
         <legend>"The sum of"</legend>
         for i, _row in @draft.rows {
           <div class="part-fields">
-            <input aria-label="Factor {i + 1}" value={edit @draft.rows[i].factor} required autocomplete="off"/>
+            <input
+              aria-label="Factor {i + 1}"
+              value={edit @draft.rows[i].factor}
+              required
+              autocomplete="off"
+            />
             <span>"×"</span>
             <select aria-label="Part {i + 1}" value={edit @draft.rows[i].id} required>
               <option value="">"Choose a dimension"</option>
@@ -55,11 +60,18 @@ pub view NewStackUpDialog(choices: [Summary], on.close) {
           </div>
         }
         <div class="row">
-          <button type="button" class="small" disabled={@draft.rows.size >= most_parts} on.click={add_row(edit @draft, Random.below(1 << 50))}>
+          <button
+            type="button"
+            class="small"
+            disabled={@draft.rows.size >= most_parts}
+            on.click={add_row(edit @draft, Random.below(1 << 50))}
+          >
             <Icon name={icons.plus}/>"Add a part"
           </button>
         </div>
-        <small class="muted">"A factor can convert a unit, or subtract a part. Parts and factors can't be changed later."</small>
+        <small class="muted">
+          "A factor can convert a unit, or subtract a part. Parts and factors can't be changed later."
+        </small>
       </fieldset>
       <footer>
         <button type="button" on.click={on.close()}>"Cancel"</button>

@@ -67,7 +67,9 @@ view Entry(entry: NamedEntry, dimension: Summary) {
       if range_reopened_by(entry.event) is some(agreed) {
         <p class="warning">"That reopened the agreed {agreed.in_words(dimension.unit)}."</p>
       }
-      if entry.knock_on is some(knock_on) { <p class="warning">{knock_on_in_words(knock_on, dimension)}</p> }
+      if entry.knock_on is some(knock_on) {
+        <p class="warning">{knock_on_in_words(knock_on, dimension)}</p>
+      }
     </div>
     <RelativeTime class="muted" at={entry.at} is_past={true}/>
   </li>
@@ -117,8 +119,7 @@ fn deed(entry: NamedEntry, unit: Str) -> Text {
 
 fn knock_on_in_words(knock_on: KnockOn, dimension: Summary) -> Text {
   match knock_on {
-    :reopened(stack_up_id, agreed) =>
-      "Limits on {stack_up_name(dimension, stack_up_id)} reopened the agreed {agreed.in_words(dimension.unit)}."
+    :reopened(stack_up_id, agreed) => "Limits on {stack_up_name(dimension, stack_up_id)} reopened the agreed {agreed.in_words(dimension.unit)}."
     :reworded(earlier, part_wordings) => {
       var reworded = List<Text>()
       for i, part in dimension.parts {

@@ -2,7 +2,10 @@
 import ../../share/ranges { quantity }
 import ../../src/account { Me }
 import ../../src/summary { Summary }
-import ./findings { clashes_of, excluding, has_to_confirm, is_stack_up, part_names, room_for_step, shortfalls_of, titles, who, who_all }
+import ./findings {
+  clashes_of, excluding, has_to_confirm, is_stack_up, part_names, room_for_step, shortfalls_of,
+  titles, who, who_all,
+}
 
 // What a dimension is waiting for, whoever is asking.
 pub fn headline(dimension: Summary) -> Text {
@@ -45,7 +48,8 @@ pub fn turn_of(me: Me, dimension: Summary) -> Text? {
   discipline = try me.role.discipline
   if has_to_confirm(dimension) { return "Confirm your limits" }
   if dimension.unheard.has(discipline) { return "State your limits" }
-  clash = clashes_of(dimension.limits).first_where(it => it.below.is_mine or it.above.is_mine) else {
+  clash = clashes_of(dimension.limits)
+      .first_where(it => it.below.is_mine or it.above.is_mine) else {
     mine = try shortfalls_of(dimension).first_where(it => it.limits.is_mine)
     return "Close a gap of {quantity(mine.gap, dimension.unit)} with the span"
   }

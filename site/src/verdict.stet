@@ -3,7 +3,10 @@ import icons { Icon }
 import ../../share/ranges { Range, quantity }
 import ../../share/status { Status }
 import ../../src/summary { Summary }
-import ./findings { clashes_of, excluding, gap_to_close, is_stack_up, not_heard_in_words, overlap_of, part_names, room_width, shortfalls_of, who_all }
+import ./findings {
+  clashes_of, excluding, gap_to_close, is_stack_up, not_heard_in_words, overlap_of, part_names,
+  room_width, shortfalls_of, who_all,
+}
 
 pub view StatusBadge(status: Status) { <span class="badge {status.tone}">{status.title}</span> }
 
@@ -69,7 +72,9 @@ pub view Verdict(dimension: Summary, reopening: Str) {
   if is_stack_up(dimension) and dimension.status is :reopened {
     <div class="alert warning verdict">
       <Icon name={icons.rotate_ccw}/>
-      <strong>"Reopened until a lead engineer agrees {part_names(dimension, it => it.status is :reopened)} again"</strong>
+      <strong>
+        "Reopened until a lead engineer agrees {part_names(dimension, it => it.status is :reopened)} again"
+      </strong>
     </div>
   }
   if not_heard_in_words(dimension) is some(words) {
