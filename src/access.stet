@@ -9,6 +9,7 @@ import ../share/roles { Role }
 import ./dimension { Dimension, Limits }
 import ./event { Entry }
 import ./stack_up { StackUp }
+import ./stack_up_claims { has_part, has_plain_parts, is_read_from, is_saved }
 import ./state { State, team_id }
 
 pub type Action = comment | state_limits | agree | manage
@@ -86,17 +87,37 @@ pub fn Teammate.active_dimension(self, db: State, id: Str) -> Dimension {
 
 // `saved` with its parts, as they are in `db`.
 pub fn Teammate.with_parts(self, db: State, id: Str, take saved: Dimension) -> StackUp {
-  parts = saved.parts.map(part => stack_up.named(part, @linked(db, part.id)))
+  claim result.id == id and identical(result.saved, saved)
+  claim is_read_from(db, saved, result.parts) and has_plain_parts(db, saved)
+
+  parts = saved.parts.map(part => {
+    found = @linked(db, part.id)
+    if found.is_stack_up() or (found.is_archived and not saved.is_archived) {
+      panic("the rules let no such part be saved")
+    }
+
+    stack_up.named(part, found)
+  })
+
   StackUp { id, saved, parts }
 }
 
 // The stack-ups that this is a part of, oldest first, and archived ones too.
 pub fn Teammate.stack_ups_of(self, db: State, part_id: Str) -> List<StackUp> {
+  claim every whole in result { is_saved(db, whole) and has_part(whole.saved, part_id) }
+  claim every id: Text {
+    if has_part(db.saved(id), part_id) {
+      any whole in result { whole.id == id }
+    }
+  }
+
   db.stack_up_ids(part_id).map(id => @with_parts(db, id, @linked(db, id)))
 }
 
 // A dimension whose id came from the store, and not from the caller.
 pub fn Teammate.linked(self, db: State, id: Str) -> Dimension {
+  claim identical(db.saved(id), some(result))
+
   @dimension(db, id) catch _ { panic("a dimension is never deleted") }
 }
 

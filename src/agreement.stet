@@ -7,6 +7,7 @@ import ./access { Teammate }
 import ./account
 import ./dimension { Dimension, Obstacle, Reason }
 import ./stack_up { Miss, Objection }
+import ./stack_up_claims { all_allow, one_refuses }
 import ./state { State }
 
 pub type Agreement = dimension.Agreement
@@ -22,12 +23,23 @@ export mutation narrow(
 ) {
   spec found = (old db).active(id)
   spec is_lead = old tx.role == Role.lead.rank
-  claim succeeds
-    == (is_lead and found is some(it) and it.allows_step(range) and seen.value == it.agreement)
+  spec is_valid = is_lead
+    and found is some(it)
+    and it.parts.is_empty()
+    and it.allows_step(range)
+    and seen.value == it.agreement
+  claim if succeeds {
+    is_valid and all_allow(old db, id, range)
+  } else {
+    not is_valid or one_refuses(old db, id, range)
+  }
+
   claim if succeeds and found is some(it) {
     next = Agreement { range, step: (it.agreement?.step else 0) + 1 }
     db.saves_only(old db, id, Dimension { ..it, agreement: next })
   }
+
+  claim if succeeds { stack_up_claims.breaks_no_more(old db, db) }
 
   lead = access.writer(tx, :agree)
   var saved = lead.active_dimension(db, id)
@@ -40,9 +52,12 @@ export mutation narrow(
   seen.check_unchanged(saved.agreement, changed_meanwhile)
   step = saved.agree(range)
   db.save(edit tx, id, saved, :agreed(step, range))
+  proof stack_up_claims.step_is_safe(old db, db, id, range)
 }
 
 fn check_stack_ups_allow(db: State, lead: Teammate, part_id: Str, range: Range) {
+  claim if succeeds { all_allow(db, part_id, range) } else { one_refuses(db, part_id, range) }
+
   for whole in lead.stack_ups_of(db, part_id) {
     if whole.objection_to(part_id, range) is some(objection) {
       fail calls.invalid(explain_objection(db, whole.saved, objection))
@@ -66,9 +81,13 @@ export mutation reopen(
 
   lead = access.writer(tx, :agree)
   var saved = lead.active_dimension(db, id)
-  if saved.is_stack_up() { fail calls.invalid(follows_its_parts) }
   seen.check_unchanged(saved.agreement, changed_meanwhile)
-  if saved.standing_range() is none { fail calls.invalid("There's no agreed range to reopen.") }
+  if saved.standing_range() is none {
+    fail calls.invalid(
+      if saved.is_stack_up() { follows_its_parts } else { "There's no agreed range to reopen." }
+    )
+  }
+
   saved.reopen()
   db.save(edit tx, id, saved, :reopened(reason))
 }

@@ -139,12 +139,13 @@ pub fn Dimension.set_details(edit self, take details: Details) -> Bool {
   is_reworded =
     names.is_rewording((@details.name, @details.description), (details.name, details.description))
   @details = details
-  if is_reworded {
-    @wording += 1
-    @reopen()
-  }
-
+  if is_reworded { @count_rewording() }
   is_reworded
+}
+
+pub fn Dimension.count_rewording(edit self) {
+  @wording += 1
+  @reopen()
 }
 
 // ## Limits

@@ -1,6 +1,7 @@
 // Reading dimensions, and what the lead does to the list of them.
 import calls { Edit }
 import server/backend { Tx, User }
+import server/members { Members }
 import server/private_rows { Private }
 import ../share/names
 import ../share/roles { Role }
@@ -11,6 +12,7 @@ import ./event { Entry, Event, KnockOn }
 import ./handover
 import ./knock_ons
 import ./rules
+import ./stack_up_claims { has_part, is_up_to_date, may_add_up }
 import ./state { State, team_id }
 import ./summary { Summary, summarize }
 
@@ -63,6 +65,20 @@ export mutation add_stack_up(
   unit: Unit,
   parts: List<Part>,
 ) -> Text {
+  spec is_lead = old tx.role == Role.lead.rank
+  spec is_free = every other_id: Text { not rules.goes_by((old db).saved(other_id), details.name) }
+  claim if is_lead and is_free and may_add_up(old db, parts) { succeeds }
+  claim if succeeds {
+    db.saved(result) is some(it) and db.saves_only(old db, result, Dimension {
+      details,
+      unit,
+      parts,
+      part_wordings: it.part_wordings,
+    })
+  }
+
+  claim if succeeds { may_add_up(db, parts) and is_up_to_date(db, result) }
+
   lead = access.writer(tx, :manage)
   check_parts(db, lead, parts)
   part_wordings = parts.map(part => lead.linked(db, part.id).wording)
@@ -70,6 +86,8 @@ export mutation add_stack_up(
 }
 
 fn check_parts(db: State, lead: Teammate, parts: [Part]) {
+  claim succeeds == may_add_up(db, parts)
+
   if not (fewest_parts <= parts.size <= most_parts) {
     fail calls.invalid("A stack-up has two to six parts.")
   }
@@ -105,16 +123,15 @@ export mutation update(edit db: State, edit tx: Tx, id: Text, change: Edit<Detai
     if succeeds {
       result == typed
         and db.saved(id) is some(edited)
-        and db.dimensions.differs_only_at((old db).dimensions, id)
+        and knock_ons.rewords_just_its_stack_ups(db, old db, id)
         and if rules.rewords(it.details, typed) {
-          edited == Dimension {
-            ..it,
+          identical(edited, Dimension {
+            ..knock_ons.reopened(it),
             details: typed,
-            agreement: edited.agreement,
             wording: edited.wording,
-          } and edited.standing_range() is none
+          }) and edited.wording == it.wording + 1
         } else {
-          edited == Dimension { ..it, details: typed }
+          identical(edited, Dimension { ..it, details: typed })
         }
     } else {
       not is_lead or not (old db).is_name_free(id, typed.name)
@@ -124,9 +141,15 @@ export mutation update(edit db: State, edit tx: Tx, id: Text, change: Edit<Detai
   }
 
   // `State.rules` asks these of every mutation, but its proof for this one needs the help.
-  claim if succeeds { db.has_true_new_entries(old db) }
+  claim if succeeds { found?.details == result or db.is_name_free(id, result.name) }
+  claim if succeeds { stack_up_claims.reopens_enough(old db, db) }
+  claim identical(db, old db) or knock_ons.has_one_more_entry(db, old db, id)
   claim if succeeds {
-    db.has_signed_new_entries(old db, old tx.user_id, old tx.now)
+    knock_ons.is_well_recorded(db, old db, old tx.user_id, old tx.now)
+  }
+
+  claim if succeeds {
+    every other_id: Text { stack_up_claims.keeps_up(old db, db, other_id) }
   }
 
   lead = access.writer(tx, :manage)
@@ -145,67 +168,114 @@ export mutation update(edit db: State, edit tx: Tx, id: Text, change: Edit<Detai
 
   prove rules.describes(Entry { author_id: tx.user_id, at: tx.now, event }, found, saved)
   rewordings: Map<Text, KnockOn> = if is_reworded {
-    rewordings_by(db, lead, id, saved.wording)
+    knock_ons.rewordings(db, lead, id, saved.wording)
   } else {
     Map()
   }
 
   knock_ons.save(edit db, edit tx, lead, id, saved, event, rewordings)
-  details
-}
+  proof if is_reworded {
+    knock_ons.rewordings_catch_up(db, old db, id, saved.wording, rewordings)
+  }
 
-// By the stack-up's id. One that's archived catches up when it's restored.
-fn rewordings_by(db: State, lead: Teammate, part_id: Str, wording: Int) -> Map<Text, KnockOn> {
-  in_use = lead.stack_ups_of(db, part_id).filter(it => not it.saved.is_archived)
-  Map.of(in_use, it => (it.id, it.rewording_by(part_id, wording)))
+  details
 }
 
 export mutation set_archived(edit db: State, edit tx: Tx, id: Text, is_archived: Bool) {
   spec found = (old db).saved(id)
   spec is_lead = old tx.role == Role.lead.rank
-  claim if is_lead
-      and found is some(it)
-      and (is_archived or (old db).is_name_free(id, it.details.name)) {
+  spec may_archive = every other_id: Text { not has_part((old db).active(other_id), id) }
+  spec may_restore = found is some(it)
+    and (old db).is_name_free(id, it.details.name)
+    and every part in it.parts { (old db).active(part.id) is not none }
+  claim if is_lead and found is not none and (if is_archived { may_archive } else { may_restore }) {
     succeeds
   }
 
-  // Nothing else changes, except that restoring it brings back the limits of whoever has returned.
-  claim if succeeds and found is some(it) and it.is_archived and not is_archived {
-    db.active(id) is some(restored) and handover.is_comeback(it, restored, (old tx).members)
-  } else if succeeds {
-    found is some(it) and db.saved(id) == Dimension { ..it, is_archived }
+  claim if succeeds and found?.is_archived != is_archived {
+    if is_archived { may_archive } else { may_restore }
   }
 
-  claim db.dimensions.differs_only_at((old db).dimensions, id)
+  // Nothing else changes, except that restoring it brings back the limits of whoever has returned.
+  // A stack-up then also takes in its parts' rewordings, and may reopen them.
+  claim if succeeds and found is some(it) and it.is_archived and not is_archived {
+    db.active(id) is some(restored)
+      and is_restored(it, restored, (old tx).members)
+      and is_up_to_date(db, id)
+      and knock_ons.reopens_just_its_parts(db, old db, id)
+  } else {
+    db.dimensions.differs_only_at((old db).dimensions, id)
+      and (fails
+        or (found is some(it) and identical(db.saved(id), some(Dimension { ..it, is_archived }))))
+  }
 
   // `State.rules` asks these of every mutation, but its proof for this one needs the help.
   claim identical(tx.members, old tx.members)
-  claim if succeeds { db.has_true_new_entries(old db) }
-  claim if succeeds { db.has_no_new_comments(old db) }
+  claim if succeeds { is_lead }
+  claim if succeeds {
+    every other_id: Text { stack_up_claims.keeps_up(old db, db, other_id) }
+  }
+
+  claim if succeeds { stack_up_claims.reopens_enough(old db, db) }
+  claim identical(db, old db) or knock_ons.has_one_more_entry(db, old db, id)
+  claim if succeeds {
+    knock_ons.is_well_recorded(db, old db, old tx.user_id, old tx.now)
+  }
 
   lead = access.writer(tx, :manage)
-  var saved = lead.dimension(db, id)
+  saved = lead.dimension(db, id)
   if saved.is_archived == is_archived { return }
 
-  var event = Event.archived
-  var rewording: KnockOn? = none
   if is_archived {
     check_stack_ups_are_archived(db, lead, id)
+    db.save(edit tx, id, Dimension { ..saved, is_archived }, :archived)
   } else {
     check_parts_are_restored(db, lead, saved.parts)
     check_name_is_free(db, lead, id, saved.details.name)
-    rewording = lead.with_parts(db, id, saved).missed_rewording()
-    knock_ons.apply(edit saved, rewording)
-    event =
-      handover.bring_back(edit saved, tx.members).map(it => Event.brought_back(it)) else :restored
+    restore(edit db, edit tx, lead, id, saved)
   }
+}
 
-  saved.is_archived = is_archived
-  reopenings = lead.with_parts(db, id, saved).reopenings()
+fn restore(edit db: State, edit tx: Tx, lead: Teammate, id: Text, archived: Dimension) {
+  proved require identical(db.saved(id), some(archived)) and archived.is_archived
+  claim db.active(id) is some(restored) and is_restored(archived, restored, (old tx).members)
+  claim stack_up_claims.reopens_enough(old db, db)
+  claim is_up_to_date(db, id) and knock_ons.has_one_more_entry(db, old db, id)
+  claim knock_ons.reopens_just_its_parts(db, old db, id) and not has_part(archived, id)
+  claim knock_ons.is_well_recorded(db, old db, old tx.user_id, old tx.now)
+  claim identical(tx.members, old tx.members)
+
+  var saved = copy archived
+  rewording = lead.with_parts(db, id, archived).missed_rewording()
+  knock_ons.apply(edit saved, rewording)
+  event: Event =
+    handover.bring_back(edit saved, tx.members).map(it => Event.brought_back(it)) else :restored
+  saved.is_archived = false
+  reopenings = knock_ons.reopenings(db, lead, id, saved)
   knock_ons.save(edit db, edit tx, lead, id, saved, event, reopenings, own: rewording)
 }
 
+// Whether `now` is `was` with the limits of whoever has returned, and reworded if a part has been.
+spec fn is_restored(was: Dimension, now: Dimension, accounts: Members) -> Bool {
+  if now.part_wordings == was.part_wordings {
+    return handover.is_comeback(was, now, accounts)
+      and if rules.sets_aside_only_leavers(was, accounts) {
+        identical(now, Dimension { ..was, is_archived: false })
+      }
+  }
+
+  reworded = Dimension {
+    ..knock_ons.reopened(was),
+    wording: now.wording,
+    part_wordings: now.part_wordings,
+  }
+
+  now.wording == was.wording + 1 and handover.is_comeback(reworded, now, accounts)
+}
+
 fn check_stack_ups_are_archived(db: State, lead: Teammate, part_id: Str) {
+  claim succeeds == every id: Text { not has_part(db.active(id), part_id) }
+
   for id in db.stack_up_ids(part_id) {
     found = lead.linked(db, id)
     if not found.is_archived {

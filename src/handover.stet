@@ -10,8 +10,11 @@ import ./access { Teammate }
 import ./account
 import ./dimension { Agreement, Dimension, Limits }
 import ./event { Comeback, KnockOn }
-import ./knock_ons
+import ./knock_ons { has_one_more_entry, is_untouched }
 import ./rules
+import ./stack_up_claims {
+  agrees_nothing_new, exceed, has_part, has_true_causes, overrules, reopens_parts,
+}
 import ./state { database, State }
 
 pub data LeftBehind { specialist_id: Text, may_replace: Bool }
@@ -70,9 +73,16 @@ pub fn bring_back_everywhere(edit db: State, edit tx: Tx) {
   claim if succeeds { roles.with_rank(old tx.role) is :lead }
   claim identical(tx.members, old tx.members)
   claim every id: Text {
-    is_untouched(db, old db, id) or has_come_back(db, old db, id, tx.members)
+    is_dealt_with(db, old db, id, tx.members, false)
+      or (has_come_back(db, old db, id, tx.members, true)
+        and any cause: Text { overrules(old db, db, cause, id) })
   }
 
+  claim every id: Text {
+    rules.newly_taken_name((old db).saved(id), db.saved(id)) is none
+  }
+
+  claim has_true_causes(old db, db) and stack_up_claims.reopens_enough(old db, db)
   claim db.has_true_new_entries(old db)
   claim db.has_signed_new_entries(old db, old tx.user_id, old tx.now)
   claim db.has_no_new_comments(old db)
@@ -83,7 +93,8 @@ pub fn bring_back_everywhere(edit db: State, edit tx: Tx) {
   for done, id in ids {
     invariant identical(tx.members, old tx.members)
     invariant every other_id: Text {
-      is_untouched(db, old db, other_id) or has_come_back(db, old db, other_id, tx.members)
+      is_untouched(db, old db, other_id)
+        or has_come_back(db, old db, other_id, tx.members, reopenings.has(other_id))
     }
 
     invariant every i in done..ids.size { is_untouched(db, old db, ids[i]) }
@@ -91,42 +102,110 @@ pub fn bring_back_everywhere(edit db: State, edit tx: Tx) {
       if db.active(ids[i]) is some(it) { rules.sets_aside_only_leavers(it, tx.members) }
     }
 
+    invariant every i in 0..done {
+      is_dealt_with(db, old db, ids[i], tx.members, reopenings.has(ids[i]))
+    }
+
+    invariant gives_as_causes(db, old db, reopenings)
     invariant db.has_true_new_entries(old db)
     invariant db.has_signed_new_entries(old db, old tx.user_id, old tx.now)
     invariant db.has_no_new_comments(old db)
 
     bring_back_on(edit db, edit tx, lead, id, reopenings.get(id))
   }
+
+  proof reopenings_were_right(db, old db, tx.members, reopenings)
 }
 
 // The parts that limits returning to stack-ups reopen. This comes before any edit, so that each
 // stack-up is judged by what was agreed before the save.
 fn reopenings_due(db: State, lead: Teammate, accounts: Members) -> Map<Text, KnockOn> {
-  var due = Map<Text, KnockOn>()
-  for (id, found) in lead.dimensions(db) {
-    if not found.is_stack_up() or found.set_aside.is_empty() { continue }
-    var saved = copy found
-    _ = bring_back(edit saved, accounts)
-    for part_id, reopening in lead.with_parts(db, id, saved).reopenings() {
-      due[part_id] = reopening
+  claim every part_id, reopening in result { is_due(db, accounts, part_id, reopening) }
+  claim every id: Text {
+    every part_id: Text {
+      if would_reopen(db, accounts, id, part_id) { result.has(part_id) }
     }
+  }
+
+  var due = Map<Text, KnockOn>()
+  all = lead.dimensions(db)
+  for done, (id, saved) in all {
+    invariant every part_id, reopening in due { is_due(db, accounts, part_id, reopening) }
+    invariant every i in 0..done {
+      every part_id: Text {
+        if would_reopen(db, accounts, all[i].0, part_id) { due.has(part_id) }
+      }
+    }
+
+    add_all(edit due, reopenings_by(db, lead, accounts, id, saved))
   }
 
   due
 }
 
+fn add_all(edit due: Map<Text, KnockOn>, more: Map<Text, KnockOn>) {
+  claim every id: Text {
+    due.get(id) == if more.has(id) { more.get(id) } else { (old due).get(id) }
+  }
+
+  for id, knock_on in more { due[id] = knock_on }
+}
+
+fn reopenings_by(
+  db: State,
+  lead: Teammate,
+  accounts: Members,
+  id: Text,
+  saved: Dimension,
+) -> Map<Text, KnockOn> {
+  proved require identical(db.saved(id), some(saved))
+  claim every part_id: Text {
+    result.has(part_id) == would_reopen(db, accounts, id, part_id)
+  }
+
+  claim every part_id, reopening in result { is_due(db, accounts, part_id, reopening) }
+
+  limits = returning(saved, accounts)
+  if limits.is_empty() { return Map() }
+  knock_ons.reopenings(db, lead, id, Dimension { ..saved, limits })
+}
+
+// Whether limits that are due back on the stack-up under `id` exclude an agreed sum of this part's.
+spec fn would_reopen(db: State, accounts: Members, id: Text, part_id: Text) -> Bool {
+  db.active(id) is some(whole)
+    and has_part(whole, part_id)
+    and any holder_id, it in whole.set_aside {
+      not rules.has_left(accounts, holder_id, it.discipline)
+        and exceed(db, whole.parts, it.position.range)
+    }
+}
+
+spec fn is_due(db: State, accounts: Members, part_id: Text, reopening: KnockOn) -> Bool {
+  reopening is :reopened(cause, range)
+    and db.active(part_id) is not none
+    and db.agreed(part_id) == range
+    and would_reopen(db, accounts, cause, part_id)
+}
+
 fn bring_back_on(edit db: State, edit tx: Tx, lead: Teammate, id: Text, reopening: KnockOn?) {
+  proved require if reopening is some(it) {
+    db.active(id) is not none and it is :reopened(_, range) and db.agreed(id) == range
+  }
+
   claim identical(tx.members, old tx.members)
   claim every other_id: Text { other_id == id or is_untouched(db, old db, other_id) }
-  claim is_untouched(db, old db, id) or has_come_back(db, old db, id, tx.members)
+  claim is_dealt_with(db, old db, id, tx.members, reopening is not none)
+  claim knock_ons.records_only(db, old db, id, reopening)
   claim if db.active(id) is some(it) { rules.sets_aside_only_leavers(it, tx.members) }
   claim db.has_true_new_entries(old db)
   claim db.has_signed_new_entries(old db, old tx.user_id, old tx.now)
   claim db.has_no_new_comments(old db)
 
-  var saved = lead.dimension(db, id)
+  var saved = lead.linked(db, id)
   if saved.is_archived { return }
+  spec start = if reopening is not none { knock_ons.reopened(saved) } else { saved }
   knock_ons.apply(edit saved, reopening)
+  prove identical(saved, start)
   if bring_back(edit saved, tx.members) is some(comeback) {
     db.save(edit tx, id, saved, :brought_back(comeback), knock_on: reopening)
   } else if reopening is not none {
@@ -134,19 +213,60 @@ fn bring_back_on(edit db: State, edit tx: Tx, lead: Teammate, id: Text, reopenin
   }
 }
 
-spec fn is_untouched(db: State, before: State, id: Text) -> Bool {
-  identical(db.dimensions.row(id), before.dimensions.row(id))
-    and db.history.count_in(:under(id)) == before.history.count_in(:under(id))
-    and every entry_id: Text {
-      identical(db.history.row((id, entry_id)), before.history.row((id, entry_id)))
-    }
-}
-
-spec fn has_come_back(db: State, before: State, id: Text, accounts: Members) -> Bool {
+// `is_reopened` says whether a stack-up reopened it first.
+spec fn has_come_back(
+  db: State,
+  before: State,
+  id: Text,
+  accounts: Members,
+  is_reopened: Bool,
+) -> Bool {
   before.active(id) is some(was)
     and db.active(id) is some(now)
-    and is_comeback(was, now, accounts)
-    and db.history.count_in(:under(id)) == before.history.count_in(:under(id)) + 1
+    and is_comeback(if is_reopened { knock_ons.reopened(was) } else { was }, now, accounts)
+    and has_one_more_entry(db, before, id)
+}
+
+spec fn is_dealt_with(
+  db: State,
+  before: State,
+  id: Text,
+  accounts: Members,
+  is_reopened: Bool,
+) -> Bool {
+  has_come_back(db, before, id, accounts, is_reopened)
+    or (not is_reopened and is_untouched(db, before, id))
+}
+
+spec fn gives_as_causes(db: State, before: State, reopenings: Map<Text, KnockOn>) -> Bool {
+  every key: (Text, Text) {
+    identical(db.history.row(key), before.history.row(key))
+      or db.entry(key.0, key.1)?.knock_on == reopenings.get(key.0)
+  }
+}
+
+proof fn reopenings_were_right(
+  db: State,
+  before: State,
+  accounts: Members,
+  reopenings: Map<Text, KnockOn>,
+) {
+  require every part_id, reopening in reopenings { is_due(before, accounts, part_id, reopening) }
+  require every id: Text {
+    every part_id: Text {
+      if would_reopen(before, accounts, id, part_id) { reopenings.has(part_id) }
+    }
+  }
+
+  require every id: Text { is_dealt_with(db, before, id, accounts, reopenings.has(id)) }
+  require db.overlooks_nobody(accounts) and gives_as_causes(db, before, reopenings)
+  claim every part_id, reopening in reopenings {
+    reopening is :reopened(cause, _) and overrules(before, db, cause, part_id)
+  }
+
+  claim has_true_causes(before, db)
+  claim agrees_nothing_new(before, db)
+  claim every id: Text { reopens_parts(before, db, id) }
 }
 
 // Whether `now` is `was` with the limits of everyone who has returned, and reopened if they exclude
@@ -182,6 +302,7 @@ pub spec fn is_comeback(was: Dimension, now: Dimension, accounts: Members) -> Bo
     and has_agreement
     and stays_acceptable
     and (now.details, now.unit, now.wording) == (was.details, was.unit, was.wording)
+    and identical((now.parts, now.part_wordings), (was.parts, was.part_wordings))
 }
 
 // Puts back in force the limits of everyone who has returned. Returns none if nobody has.
@@ -195,13 +316,17 @@ pub fn bring_back(edit saved: Dimension, accounts: Members) -> Comeback? {
     identical(saved, old saved)
   }
 
-  due = saved.set_aside.filter((holder_id, limits) => not has_left(accounts, holder_id, limits))
+  due = returning(saved, accounts)
   if due.is_empty() { return none }
 
   standing = saved.standing_range()
   saved.bring_back(due)
   reopened = if saved.standing_range() is none { standing } else { none }
   Comeback { limits: due, reopened, by_restoring: saved.is_archived }
+}
+
+fn returning(saved: Dimension, accounts: Members) -> Map<Text, Limits> {
+  saved.set_aside.filter((holder_id, limits) => not has_left(accounts, holder_id, limits))
 }
 
 fn has_left(accounts: Members, specialist_id: Str, limits: Limits) -> Bool {

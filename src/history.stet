@@ -158,6 +158,9 @@ export mutation comment(edit db: State, edit tx: Tx, id: Text, text: Comment) {
   claim succeeds == (role is not (:waiting | :observer) and (old db).active(id) is not none)
   claim if succeeds { db.has_recorded(old db, id, :commented(text)) }
 
+  // `State.rules` asks this of every mutation, but its proof for this one needs the help.
+  claim if succeeds { db.has_true_new_entries(old db) }
+
   _ = access.writer(tx, :comment).active_dimension(db, id)
   db.record(edit tx, id, :commented(text))
 }

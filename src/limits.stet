@@ -3,10 +3,11 @@ import calls { Edit, Seen }
 import server/backend { Tx }
 import ../share/roles
 import ./access
-import ./dimension { Limits }
+import ./dimension { Dimension, Limits }
 import ./event { Entry, Statement }
 import ./knock_ons
 import ./rules
+import ./stack_up_claims
 import ./state { State }
 
 pub type Position = dimension.Position
@@ -42,12 +43,18 @@ export mutation set(
       and it.limits.get(old tx.user_id)?.wording == it.wording
   }
 
-  claim db.dimensions.differs_only_at((old db).dimensions, id)
+  claim if not identical(db, old db) {
+    found is some(was)
+      and db.saved(id) is some(now)
+      and differs_by_limits_of(old tx.user_id, was, now)
+      and knock_ons.has_one_more_entry(db, old db, id)
+      and knock_ons.reopens_just_its_parts(db, old db, id)
+  }
 
   // `State.rules` asks these of every mutation, but its proof for this one needs the help.
-  claim if succeeds { db.has_true_new_entries(old db) }
+  claim if succeeds { stack_up_claims.reopens_enough(old db, db) }
   claim if succeeds {
-    db.has_signed_new_entries(old db, old tx.user_id, old tx.now)
+    knock_ons.is_well_recorded(db, old db, old tx.user_id, old tx.now)
   }
 
   specialist = access.writer(tx, :state_limits)
@@ -87,9 +94,25 @@ export mutation set(
     found,
     saved,
   )
-  reopenings = specialist.with_parts(db, id, saved).reopenings()
+  reopenings = knock_ons.reopenings(db, specialist, id, saved)
   knock_ons.save(edit db, edit tx, specialist, id, saved, :stated(statement), reopenings)
   position
+}
+
+// Whether `now` is `was` with new limits for this specialist, and reopened if they exclude an
+// agreed value.
+spec fn differs_by_limits_of(specialist_id: Str, was: Dimension, now: Dimension) -> Bool {
+  stated = now.limits.get(specialist_id) else return false
+  is_excluded =
+    was.agreement is some(last) and not rules.is_inside(last.range, stated.position.range)
+  start = if is_excluded { knock_ons.reopened(was) } else { was }
+  identical(now, Dimension { ..start, limits: now.limits, set_aside: now.set_aside })
+    and not now.set_aside.has(specialist_id)
+    and every id: Text {
+      id == specialist_id
+        or (now.limits.get(id) == was.limits.get(id)
+          and now.set_aside.get(id) == was.set_aside.get(id))
+    }
 }
 
 export mutation withdraw(edit db: State, edit tx: Tx, id: Text, seen: Seen<Position?>) {

@@ -220,7 +220,12 @@ pub fn knocked_on(was: Dimension, knock_on: KnockOn?) -> Dimension? {
     }
     some(:reworded(earlier, part_wordings)) => {
       if was.part_wordings != earlier or part_wordings == earlier { return none }
-      Dimension { ..was, wording: try was.wording.checked_add(1), part_wordings }
+      Dimension {
+        ..was,
+        wording: try was.wording.checked_add(1),
+        part_wordings,
+        agreement: was.agreement.map(reopened),
+      }
     }
   }
 }

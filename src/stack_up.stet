@@ -202,28 +202,10 @@ pub fn StackUp.leeway_for(self, part_id: Str) -> Leeway {
   if span.leaves(part.factor, accepted) is some(range) { :range(range) } else { :nothing }
 }
 
-// ## Reopening
-
-// By the part's id. This has every part if the limits exclude an agreed sum, and otherwise none.
-pub fn StackUp.reopenings(self) -> Map<Text, KnockOn> {
-  if @saved.is_archived or @excess() is none { return Map() }
-  Map.of(@parts, part => (part.id, KnockOn.reopened(@id, part.range else panic("it's agreed"))))
-}
-
-// ## Rewording
-
-pub fn StackUp.part_wordings(self) -> List<Int> { @parts.map(it => it.wording) }
-
-pub fn StackUp.rewording_by(self, part_id: Str, wording: Int) -> KnockOn {
-  :reworded(@saved.part_wordings, @parts.map(it => if it.id == part_id {
-    wording
-  } else {
-    it.wording
-  }))
-}
+// ## Restoring
 
 // Any rewording of its parts while it was archived.
 pub fn StackUp.missed_rewording(self) -> KnockOn? {
-  if @part_wordings() == @saved.part_wordings { return none }
-  :reworded(@saved.part_wordings, @part_wordings())
+  current = @parts.map(it => it.wording)
+  if current == @saved.part_wordings { none } else { :reworded(@saved.part_wordings, current) }
 }

@@ -1,134 +1,169 @@
 // What the rules in `State.rules` ask of a stack-up and its parts together. As in rules.stet, none
 // of this calls the code that makes the changes.
-import server/private_rows { Reader }
+import server/private_rows
 import ../share/ranges { Range }
 import ./dimension { Dimension, Part }
 import ./rules { Author, Change }
-import ./state { State }
+import ./stack_up_claims
+import ./state { State, team_id }
 
-// Every dimension, as it is before a change or after it.
-pub data Design { db: read State, reader: Reader }
+fn find(db: State, id: Str) -> Dimension? {
+  claim identical(result, db.saved(id))
 
-fn Design.find(self, id: Str) -> Dimension? { (try @db.dimensions.get(id)).read(@reader) }
+  (try db.dimensions.get(id)).read(private_rows.read_as(team_id))
+}
 
-fn Design.is_active(self, id: Str) -> Bool { @find(id)?.is_archived == false }
+fn is_active(db: State, id: Str) -> Bool { find(db, id)?.is_archived == false }
 
-fn Design.agreed(self, id: Str) -> Range? {
-  agreement = try (try @find(id)).agreement
+fn agreed(db: State, id: Str) -> Range? {
+  claim result == db.agreed(id)
+
+  agreement = try (try find(db, id)).agreement
   if agreement.is_reopened { none } else { agreement.range }
 }
 
 // ## Parts
 
-pub fn Design.may_add_up(self, parts: [Part]) -> Bool {
+fn may_add_up(db: State, parts: [Part]) -> Bool {
+  claim result == stack_up_claims.may_add_up(db, parts)
+
   2 <= parts.size <= 6 and every i, part in parts {
-    @is_active(part.id)
-      and @find(part.id)?.parts.size == 0
+    is_active(db, part.id)
+      and find(db, part.id)?.parts.size == 0
       and every j in 0..i { parts[j].id != part.id }
   }
 }
 
 // This covers adding, archiving and restoring the dimension under `id`.
-pub fn has_real_parts(before: Design, after: Design, id: Str) -> Bool {
-  now = after.find(id) else return true
-  was = before.find(id) else return now.parts.is_empty() or after.may_add_up(now.parts)
+pub fn has_real_parts(before: State, after: State, id: Str) -> Bool {
+  now = find(after, id) else return true
+  was = find(before, id) else return now.parts.is_empty() or may_add_up(after, now.parts)
   if was.is_archived == now.is_archived { return true }
   if now.is_archived {
-    after.db.stack_up_ids(id).all(stack_up_id => not after.is_active(stack_up_id))
+    after.stack_up_ids(id).all(stack_up_id => not is_active(after, stack_up_id))
   } else {
-    now.parts.all(part => after.is_active(part.id))
+    now.parts.all(part => is_active(after, part.id))
   }
 }
 
 // ## Steps
 
-pub fn steps_once_all_are_heard(before: Design, after: Design, id: Str) -> Bool {
-  if after.agreed(id) is none or after.agreed(id) == before.agreed(id) { return true }
-  after.db.stack_up_ids(id).all(stack_up_id => {
-    whole = after.find(stack_up_id) else return true
+pub fn steps_once_all_are_heard(before: State, after: State, id: Str) -> Bool {
+  if agreed(after, id) is none or agreed(after, id) == agreed(before, id) { return true }
+  after.stack_up_ids(id).all(stack_up_id => {
+    whole = find(after, stack_up_id) else return true
     whole.is_archived or rules.has_heard_all(whole)
   })
 }
 
 // ## Sums
-// These are in millionths.
 
-pub fn lowest(part: Part, range: Range?) -> Int {
-  given = range else return 0
-  min(part.factor.units * given.low.units, part.factor.units * given.high.units)
+// The lowest and the highest that these parts can add up to, in millionths, if they're all agreed.
+fn agreed_sums(db: State, parts: [Part]) -> (Int, Int)? {
+  claim (result is not none) == stack_up_claims.are_agreed(db, parts)
+  claim if result is some((lowest, highest)) {
+    lowest == stack_up_claims.lowest(db, parts) and highest == stack_up_claims.highest(db, parts)
+  }
+
+  if parts.is_empty() { return none }
+  var low = 0, high = 0
+  for part in parts {
+    range = try agreed(db, part.id)
+    ends = (part.factor.units * range.low.units, part.factor.units * range.high.units)
+    low += min(ends.0, ends.1)
+    high += max(ends.0, ends.1)
+  }
+
+  (low, high)
 }
 
-pub fn highest(part: Part, range: Range?) -> Int {
-  given = range else return 0
-  max(part.factor.units * given.low.units, part.factor.units * given.high.units)
+fn exceed(db: State, parts: [Part], accepted: Range) -> Bool {
+  claim result == stack_up_claims.exceed(db, parts, accepted)
+
+  (low, high) = agreed_sums(db, parts) else return false
+  low < accepted.low.units * 1_000 or accepted.high.units * 1_000 < high
 }
 
-// Whether `whole` is a stack-up in use, whose parts are all agreed here, at values that can add up
-// to more or less than someone's limits on it.
-pub fn Design.breaks(self, whole: Dimension?) -> Bool {
-  Dimension { parts, limits, is_archived, .. } = whole else return false
-  if is_archived or parts.is_empty() or parts.any(part => @agreed(part.id) is none) { return false }
-  low = parts.sum(part => lowest(part, @agreed(part.id)))
-  high = parts.sum(part => highest(part, @agreed(part.id)))
-  limits.any(
-    (_, it) => low < it.position.range.low.units * 1_000
-      or it.position.range.high.units * 1_000 < high
-  )
+fn breaks(db: State, whole: Dimension?) -> Bool {
+  claim result == stack_up_claims.breaks(db, whole)
+
+  whole is some(it)
+    and not it.is_archived
+    and it.limits.any((_, limits) => exceed(db, it.parts, limits.position.range))
 }
 
 // This is the harm that the other rules here are there to prevent. A stack-up starts out with no
 // limits to break, so it never breaks any.
-pub fn stays_sound(before: Design, after: Design, id: Str) -> Bool {
+pub fn stays_sound(before: State, after: State, id: Str) -> Bool {
+  claim if stack_up_claims.breaks_no_more(before, after) { result }
+
   is_no_worse(before, after, id)
-    and after.db.stack_up_ids(id).all(it => is_no_worse(before, after, it))
+    and after.stack_up_ids(id).all(it => is_no_worse(before, after, it))
 }
 
-fn is_no_worse(before: Design, after: Design, id: Str) -> Bool {
-  not after.breaks(after.find(id)) or before.breaks(before.find(id))
+fn is_no_worse(before: State, after: State, id: Str) -> Bool {
+  not breaks(after, find(after, id)) or breaks(before, find(before, id))
 }
 
 // ## Reopening
 // A stack-up's limits after a change are judged by what was agreed before it.
 
-pub fn overrules(before: Design, after: Design, stack_up_id: Str, part_id: Str) -> Bool {
-  whole = after.find(stack_up_id)
-  before.breaks(whole) and whole?.parts.any(part => part.id == part_id) == true
+pub fn overrules(before: State, after: State, stack_up_id: Text, part_id: Text) -> Bool {
+  claim result == stack_up_claims.overrules(before, after, stack_up_id, part_id)
+
+  whole = find(after, stack_up_id) else return false
+  breaks(before, whole) and whole.parts.any(part => part.id == part_id)
 }
 
-pub fn reopens_every_part(before: Design, after: Design, id: Str) -> Bool {
-  whole = after.find(id) else return true
-  not before.breaks(whole) or whole.parts.all(part => after.agreed(part.id) is none)
+pub fn reopens_every_part(before: State, after: State, id: Str) -> Bool {
+  claim if stack_up_claims.reopens_parts(before, after, id) { result }
+
+  whole = find(after, id) else return true
+  was = find(before, id)
+  whole.is_archived
+    or whole.parts.all(part => agreed(after, part.id) is none)
+    or whole.limits.all((specialist_id, limits) => {
+      was_in_force =
+        was is some(it) and not it.is_archived and it.limits.get(specialist_id) == limits
+      was_in_force or not exceed(before, whole.parts, limits.position.range)
+    })
 }
 
-pub fn only_lead_agrees(before: Design, after: Design, id: Str, author: Author) -> Bool {
+pub fn only_lead_agrees(before: State, after: State, id: Str, author: Author) -> Bool {
   change = Change {
-    before: before.find(id) else return true,
-    after: after.find(id) else return true,
+    before: find(before, id) else return true,
+    after: find(after, id) else return true,
     author,
   }
 
-  change.only_lead_agrees()
-    or (change.only_reopens()
-      and after.db.stack_up_ids(id).any(stack_up_id => overrules(before, after, stack_up_id, id)))
+  change.only_lead_agrees() or (change.only_reopens() and is_overruled(before, after, id))
+}
+
+fn is_overruled(before: State, after: State, id: Text) -> Bool {
+  claim result == any cause: Text { stack_up_claims.overrules(before, after, cause, id) }
+
+  after.stack_up_ids(id).any(cause => overrules(before, after, cause, id))
 }
 
 // ## Rewording
 // `Change.starts_over_if_reworded` counts any change to `part_wordings` as a rewording.
 
-pub fn keeps_up_with_rewordings(before: Design, after: Design, id: Str) -> Bool {
-  (was, now) = (before.find(id), after.find(id))
-  is_restored = after.is_active(id) and not before.is_active(id)
-  if (is_restored or was?.part_wordings != now?.part_wordings) and not after.is_up_to_date(id) {
-    return false
-  }
+pub fn keeps_up_with_rewordings(before: State, after: State, id: Str) -> Bool {
+  claim result == stack_up_claims.keeps_up(before, after, id)
 
-  was is none
+  (was, now) = (find(before, id), find(after, id))
+  is_restored = is_active(after, id) and not is_active(before, id)
+  takes_one_in = was?.part_wordings != now?.part_wordings
+  if (is_restored or takes_one_in) and not is_up_to_date(after, id) { return false }
+  takes_one_in
     or was?.wording == now?.wording
-    or after.db.stack_up_ids(id).all(it => not after.is_active(it) or after.is_up_to_date(it))
+    or after.stack_up_ids(id).all(it => not is_active(after, it) or is_up_to_date(after, it))
 }
 
-fn Design.is_up_to_date(self, id: Str) -> Bool {
-  whole = @find(id) else return true
+fn is_up_to_date(db: State, id: Str) -> Bool {
+  claim result == stack_up_claims.is_up_to_date(db, id)
+
+  whole = find(db, id) else return true
   whole.part_wordings.size == whole.parts.size
-    and every i, part in whole.parts { @find(part.id)?.wording == whole.part_wordings[i] }
+    and every i, part in whole.parts { find(db, part.id)?.wording == whole.part_wordings[i] }
 }

@@ -50,7 +50,7 @@ fn Trial.new(author: Author) -> Trial {
 }
 
 fn Trial.edited(self, id: Str, change: fn(edit Dimension)) -> Dimension {
-  var saved = Design { db: @after, reader: private_rows.read_as(team_id) }.find(id) else blank(id)
+  var saved = find(@after, id) else blank(id)
   change(edit saved)
   saved
 }

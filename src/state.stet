@@ -5,11 +5,13 @@ import server/private_rows { Private, Reader }
 import server/saved_state
 import server/store
 import ../share/names { has_direction_control }
+import ../share/ranges { Range }
 import ../share/roles { Role }
 import ./dimension { Dimension }
 import ./event { Entry, Event, KnockOn }
 import ./rules { Author, Change }
-import ./stack_up_rules { Design }
+import ./stack_up_claims { has_part }
+import ./stack_up_rules
 
 // A form shows the message that follows each `where`.
 pub type UserName = Text
@@ -36,12 +38,21 @@ pub data DimensionIndexes { parts: store.Index<Text> }
 
 pub DimensionIndexes is store.Indexes<Text, Private<Dimension>> {
   fn add_keys(edit self, _id: Text, row: Private<Dimension>) {
+    claim every id: Text {
+      @parts.has(id)
+        == ((old @parts).has(id) or any part in row.read_for_index(@parts).parts { part.id == id })
+    }
+
     for part in row.read_for_index(@parts).parts { @parts.add(part.id) }
   }
 }
 
 // The oldest comes first, and archived ones are included.
 pub fn State.stack_up_ids(self, part_id: Str) -> List<Text> {
+  claim every id: Text {
+    if @saved(id) is not none { result.has(id) == has_part(@saved(id), part_id) }
+  }
+
   @dimensions.all_with_key(it => it.parts, part_id).keys()
 }
 
@@ -63,6 +74,12 @@ pub spec fn State.saved(self, id: Str) -> Dimension? {
 pub spec fn State.active(self, id: Str) -> Dimension? {
   found = try @saved(id)
   if found.is_archived { none } else { found }
+}
+
+// The agreed range, unless it has been reopened.
+pub spec fn State.agreed(self, id: Str) -> Range? {
+  agreement = try (try @saved(id)).agreement
+  if agreement.is_reopened { none } else { agreement.range }
 }
 
 // Whether the dimension under `id` is now `expected`, and every other is as it was.
@@ -141,6 +158,10 @@ pub fn State.save(
 
   claim if rules.describes(entry, (old self).saved(id), changed) { @has_true_new_entries(old self) }
   claim @has_signed_new_entries(old self, old tx.user_id, old tx.now)
+  claim every key: (Text, Text) {
+    identical(@history.row(key), (old self).history.row(key))
+      or (key.0 == id and identical(@entry(key.0, key.1), some(entry)))
+  }
 
   @dimensions.put(id, Private(team_id, changed))
   @record(edit tx, id, event, leaver_id: leaver_id, knock_on: knock_on)
@@ -310,6 +331,12 @@ pub State is saved_state.Stored {
     )
     proved require kept_parts_open
 
+    // The rule below looks only at what has changed, and this covers every stack-up.
+    if not tx.skips_proof {
+      proof stack_up_claims.reopening_is_enough(before, after)
+      proved require stack_up_claims.breaks_no_more(before, after)
+    }
+
     kept_sums = tx.keeps_rule(
       "no sum stays agreed that someone can't accept",
       edits.all_in_design(stack_up_rules.stays_sound),
@@ -341,19 +368,9 @@ pub State is saved_state.Stored {
     kept_truth = tx.keeps_rule("an entry says just what was done", after.tells_truth(before))
     proved require kept_truth
 
-    has_true_cause = history.all_changes(before.history, (key, _, now) => {
-      some(:reopened(stack_up_id, _)) = opened(now, reader)?.knock_on else return true
-      stack_up_rules.overrules(
-        Design { db: before, reader },
-        Design { db: after, reader },
-        stack_up_id,
-        key.0,
-      )
-    })
-
     kept_cause = tx.keeps_rule(
       "a stack-up reopens a part only if its limits exclude an agreed sum",
-      has_true_cause,
+      after.blames_truly(before),
     )
     proved require kept_cause
 
@@ -393,6 +410,16 @@ fn State.tells_truth(self, before: State) -> Bool {
   })
 }
 
+fn State.blames_truly(self, before: State) -> Bool {
+  claim if stack_up_claims.has_true_causes(before, self) { result }
+
+  reader = private_rows.read_as(team_id)
+  @history.all_changes(before.history, (key, _, now) => {
+    some(:reopened(stack_up_id, _)) = opened(now, reader)?.knock_on else return true
+    stack_up_rules.overrules(before, self, stack_up_id, key.0)
+  })
+}
+
 // The dimensions that a change has edited.
 type Edits { before: read State, after: read State, reader: Reader, author: Author }
 
@@ -405,8 +432,6 @@ fn Edits.all(self, rule: fn(Change) -> Bool) -> Bool {
 }
 
 // For a rule that also looks at other dimensions. It's given the id of each that's edited or added.
-fn Edits.all_in_design(self, rule: fn(Design, Design, Str) -> Bool) -> Bool {
-  (before, after) =
-    (Design { db: @before, reader: @reader }, Design { db: @after, reader: @reader })
-  @after.dimensions.all_changes(@before.dimensions, (id, _, _) => rule(before, after, id))
+fn Edits.all_in_design(self, rule: fn(State, State, Str) -> Bool) -> Bool {
+  @after.dimensions.all_changes(@before.dimensions, (id, _, _) => rule(@before, @after, id))
 }

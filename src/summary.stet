@@ -8,6 +8,7 @@ import ./account
 import ./agreement
 import ./dimension { Agreement, Details, Dimension, Position }
 import ./stack_up { Leeway, NamedPart, StackUp }
+import ./stack_up_claims { are_agreed, is_read_from }
 import ./state { State }
 
 pub data NamedLimits {
@@ -52,12 +53,12 @@ pub data Summary {
 
 // The page works out the overlap and the conflicts from a summary, so it has to have every
 // specialist's limits, once each and under their own name.
-pub spec fn Summary.is_true_to(self, db: State, viewer_id: Str, saved: Dimension) -> Bool {
+spec fn are_true_to(all: [NamedLimits], db: State, viewer_id: Str, saved: Dimension) -> Bool {
   has_everyone = every specialist_id, _ in saved.limits {
-    any shown in @limits { shown.specialist_id == specialist_id }
+    any shown in all { shown.specialist_id == specialist_id }
   }
 
-  is_accurate = every shown in @limits {
+  is_accurate = every shown in all {
     saved.limits.get(shown.specialist_id) is some(stated)
       and shown.range == stated.position.range
       and shown.reason == stated.position.reason
@@ -68,17 +69,53 @@ pub spec fn Summary.is_true_to(self, db: State, viewer_id: Str, saved: Dimension
       and shown.is_confirmed == (stated.wording == saved.wording)
   }
 
-  has_everyone
-    and is_accurate
-    and @limits.size == saved.limits.size
+  has_everyone and is_accurate and all.size == saved.limits.size
+}
+
+pub spec fn Summary.is_true_to(self, db: State, viewer_id: Str, saved: Dimension) -> Bool {
+  are_true_to(@limits, db, viewer_id, saved)
     and @my_position == saved.limits.get(viewer_id)?.position
     and (@details, @unit, @is_archived) == (saved.details, saved.unit, saved.is_archived)
     and (@wording, @has_limits_aside) == (saved.wording, saved.set_aside.size > 0)
-    and (@agreement, @status, @unheard) == (saved.agreement, saved.status(), saved.unheard())
+    and (@agreement, @unheard) == (saved.agreement, saved.unheard())
+    and is_read_from(db, saved, @parts)
+    and if saved.parts.is_empty() {
+      @status == saved.status() and @span is none and @agreed_span is none
+    } else {
+      @status == StackUp { id: @id, saved, parts: @parts }.status()
+        and stack_up.is_span_of(@parts, @span)
+        and @agreed_span == (if are_agreed(db, saved.parts) { @span } else { none })
+    }
 }
 
 pub fn summarize(db: State, viewer: Teammate, id: Str, saved: Dimension) -> Summary {
   claim result.id == id and result.is_true_to(db, viewer.id, saved)
+
+  whole = viewer.with_parts(db, id, saved)
+  prove whole.is_agreed() == every part in saved.parts { db.agreed(part.id) is not none }
+  span = if saved.is_stack_up() { whole.span() } else { none }
+  Summary {
+    id,
+    details: saved.details,
+    wording: saved.wording,
+    unit: saved.unit,
+    limits: named_limits(db, viewer, saved),
+    has_limits_aside: not saved.set_aside.is_empty(),
+    unheard: saved.unheard(),
+    my_position: saved.position_of(viewer.id),
+    agreement: saved.agreement,
+    status: if saved.is_stack_up() { whole.status() } else { saved.status() },
+    is_archived: saved.is_archived,
+    parts: whole.parts,
+    formula: whole.formula(),
+    span,
+    agreed_span: if whole.is_agreed() { span } else { none },
+    stack_ups: viewer.stack_ups_of(db, id).map(it => named_stack_up(db, it, id)),
+  }
+}
+
+fn named_limits(db: State, viewer: Teammate, saved: Dimension) -> List<NamedLimits> {
+  claim are_true_to(result, db, viewer.id, saved)
 
   limits = saved.limits.map((specialist_id, stated) => NamedLimits {
     specialist_id,
@@ -91,29 +128,10 @@ pub fn summarize(db: State, viewer: Teammate, id: Str, saved: Dimension) -> Summ
     is_confirmed: saved.is_confirmed(stated),
   })
 
-  whole = viewer.with_parts(db, id, saved)
-  span = if saved.is_stack_up() { whole.span() } else { none }
-  Summary {
-    id,
-    details: saved.details,
-    wording: saved.wording,
-    unit: saved.unit,
-    limits: limits.sorted_by(it => (Int(it.discipline), it.specialist[..])),
-    has_limits_aside: not saved.set_aside.is_empty(),
-    unheard: saved.unheard(),
-    my_position: saved.position_of(viewer.id),
-    agreement: saved.agreement,
-    status: if saved.is_stack_up() { whole.status() } else { saved.status() },
-    is_archived: saved.is_archived,
-    parts: whole.parts,
-    formula: whole.formula(),
-    span,
-    agreed_span: if whole.is_agreed() { span } else { none },
-    stack_ups: viewer.stack_ups_of(db, id).map(it => named(db, it, id)),
-  }
+  limits.sorted_by(it => (Int(it.discipline), it.specialist[..]))
 }
 
-fn named(db: State, whole: StackUp, part_id: Str) -> NamedStackUp {
+fn named_stack_up(db: State, whole: StackUp, part_id: Str) -> NamedStackUp {
   NamedStackUp {
     id: whole.id,
     name: whole.saved.title(),
