@@ -57,6 +57,13 @@ test "someone who hasn't been let in can't tell that the team has worked on a di
   two_worlds.run(play, worlds => {
     (lead, (bo, _)) = (signed_in("lead"), invited("bo", :brakes))
     id = lead.send(Server.dimensions.add(details_for("Axle"), "mm"))
+    parts = [times(1, id), times(1, lead.send(Server.dimensions.add(details_for("Hub"), "mm")))]
+    set_limits(
+      bo,
+      lead.send(Server.dimensions.add_stack_up(details_for("Wheel"), "mm", parts)),
+      1,
+      99,
+    )
     _ = worlds.secretly(owner: lead, outsiders: [joined("mal"), anonymous()], () => {
       set_limits(bo, id, 1, 9)
       lead.send(narrowing(lead, id, 2, 8))
