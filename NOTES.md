@@ -1,7 +1,7 @@
 # Notes
 
 ## Open questions
-1. **Should a part's own status show that a stack-up holds it up?** It doesn't, so a part can be "Ready to narrow" while a stack-up would refuse every step. The lead's panel then says why, and it isn't their turn.
+1. **Should a disabled account, or a lead who hasn't accepted their invitation, be mailed about a reopening?** The ticket says every lead and everyone with limits in force. These two aren't mailed, since they can't sign in, and a mail would show them the design.
 
 ## Who may do what
 | | Waiting | Observer | Specialist | Lead engineer |
@@ -40,6 +40,9 @@ A specialist is in structures, brakes or stowage. Each person has one role, and 
 22. A stack-up reopens its parts just if all were agreed before a save, and that save's new limits, returning limits or restoring of it would break rule 20. It reopens them all, in that save, and each part's history names a stack-up that did so.
 23. Rewording a part rewords its stack-ups, in the same save, or for an archived one, in the save that restores it. A stack-up's rewording reopens no part.
 24. An archived stack-up binds nothing. One that isn't archived has no archived part.
+25. Every reopening of a dimension is mailed, whatever its cause, to each lead engineer and everyone whose limits are in force on it after that save, except whoever made it. Rule 12 outranks this, so someone with limits whose role is now "Not let in" gets none.
+26. No mail tells of a reopening that wasn't saved. A stack-up has none of its own, and nor has a change to a dimension that's already reopened, or a reopening that an earlier release saved.
+27. Trouble with mail never stops or holds up a save.
 
 ## Other rules
 - Both ends of a range count. Limits of 400 to 420 and 420 to 450 overlap at 420.
@@ -50,6 +53,9 @@ A specialist is in structures, brakes or stowage. Each person has one role, and 
 - If several stack-ups refuse a step, the refusal names the oldest. Of several specialists, it names the one whose limits are missed by most.
 - Once the other parts are agreed, a stack-up that has limits leaves a part the values at which its whole span is inside them all. That's rounded inward to three decimals, and like any value stops at a billion. The lead's turn and suggested steps stay inside it.
 - A part isn't the lead's turn, and offers no step, while its stack-ups leave it no value, or one has an asked discipline unheard or a span that's wholly outside someone's limits. Such a span is that specialist's turn.
+- When only that keeps a part from offering a step, its line on the board also says "Held up by", with the stack-ups that the lead's panel names. Its status doesn't change.
+- A part's "Room left" counts only the values that its stack-ups leave it, even before it has limits of its own, and is "None" if there are none. A stack-up that has no limits, or whose other parts aren't all agreed, takes nothing from it, even while it holds the part up.
+- If a reopened part's old range is inside its own limits, its screen says so, and that its stack-ups also count, unless they're all archived.
 - A history names a stack-up or a part as it's called now. If one save both brings back a part's own limits and reopens it by a stack-up, one entry tells both, and the stack-up is the cause.
 - A specialist is warned before saving limits that would reopen a stack-up's parts, and a lead before rewording a part.
 - A leaver's limits stay in force until a successor replaces them. When they come back, the successor's stay too, and the history says whose came back and what they reopened, under the name of the lead who acted.
@@ -71,3 +77,7 @@ A specialist is in structures, brakes or stowage. Each person has one role, and 
 - Hidden characters that set the direction of text are dropped from a person's name when it's saved, from a unit when it follows a figure, and from the name of a stack-up or a part in a formula or a sentence.
 - In the spreadsheet, words that would be read as a formula, a date or a number, such as 32-11, get a ' before them.
 - A step is refused if the agreed range has changed or been reopened since the lead saw it.
+- Each person gets a mail of their own for each reopening, with the subject "Reopened: " and the dimension's name. It has the range that was agreed, who reopened it, the cause as the screen gives it, the figures of any new limits of its own that caused it, and a link to that screen. In the subject, a line break or any other control character becomes a space.
+- Mail that the relay doesn't take is tried again for as long as it takes, at least every ten minutes or so, and may arrive twice or out of order. It's sent even if the dimension has been agreed again or archived since, and has the names as they are when it's sent.
+- A mail is dropped if, when it's sent, its recipient is disabled, isn't let in, or hasn't accepted their invitation.
+- While SMTP isn't set, reopenings aren't mailed, then or later. If it's set and another mail setting is missing or wrong, they wait until that's mended. Mail that was already waiting is kept either way.
