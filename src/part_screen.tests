@@ -1,10 +1,12 @@
 // Reads back what a part's screen, and the lead's turn, say of its stack-ups.
+import calls { Seen }
 import test_tabs { BrowserTab, css }
 import server/scenarios
 import ./drawing { place }
 import ./gear { Gear, add_clearance, new_gear, set_archived }
+import ./limits
 import ./main { play }
-import ./team { set_limits, turns, type_range }
+import ./team { Team, look, set_limits, turns, type_range }
 
 with scenarios, test_tabs
 
@@ -12,6 +14,17 @@ fn listed(tab: BrowserTab) -> List<Text> { tab.texts(css(".stack-ups :is(a, smal
 
 fn drawn(tab: BrowserTab) -> List<Text> {
   tab.texts(css(".leeway :is(small, .low, .high, .missing)"))
+}
+
+// What the board says holds up each dimension, as in "Leg length: Held up by Stowed length".
+fn held_up(team: Team) -> List<Text> {
+  lines = team.sam.open_tab("/").texts(css(".board :is(.row-link, small.warning)"))
+  var found = List<Text>()
+  for i, line in lines {
+    if line.starts_with("Held up") { found.push("{lines[i - 1]}: {line}") }
+  }
+
+  found
 }
 
 test "once the other parts are agreed, the lead's turn and steps are inside what's left" {
@@ -76,6 +89,7 @@ test "each stack-up leaves its own range, and the lead has what they share" {
     set_limits(team.tom, stowed, 3130, 3200)
     expect team.lead.open_tab("/dimensions/{tire}").texts(css(".panel p"))
       == ["No value inside everyone's limits here is left by Stowed length and Tire clearance."]
+    expect held_up(team) == ["Tire diameter: Held up by Stowed length and Tire clearance"]
     expect turns(team.lead.open_tab("/")).is_empty()
   })
 }
@@ -108,5 +122,50 @@ test "an archived stack-up is listed, and leaves nothing to draw" {
       expect listed(tab) == ["Stowed length", "Archived, so it binds nothing", "In conflict"]
       expect drawn(tab).is_empty()
     }
+  })
+}
+
+// ## On the board
+
+test "a part that a stack-up leaves no range is held up, and still ready to narrow" {
+  play(() => {
+    Gear { team, leg, tire, .. } = new_gear()
+    expect held_up(team).is_empty()
+    team.narrow(leg, 2400, 2650)
+    expect held_up(team) == ["Tire diameter: Held up by Stowed length"]
+    expect team.lead.open_tab("/").texts(css(".board tr:has([href$='{tire}']) :is(small, .badge)"))
+      == ["Everyone's limits overlap", "Held up by Stowed length", "Ready to narrow"]
+    team.narrow(leg, 2500, 2600)
+    expect held_up(team).is_empty()
+  })
+}
+
+test "the board names just the stack-up that the lead's panel does" {
+  play(() => {
+    Gear { team, leg, tire, .. } = new_gear()
+    (_, clearance) = add_clearance(team, tire)
+    team.narrow(leg, 2400, 2650)
+    team.rename(clearance, "Tire gap")
+    expect held_up(team) == ["Tire diameter: Held up by Tire gap", "Bay depth: Held up by Tire gap"]
+    expect team.lead.open_tab("/dimensions/{tire}").texts(css(".panel p"))
+      == ["Stowage has to confirm its limits on Tire gap before a range can be agreed."]
+    set_archived(team, clearance, true)
+    expect held_up(team) == ["Tire diameter: Held up by Stowed length"]
+  })
+}
+
+test "a part isn't held up if it would offer no step anyway" {
+  play(() => {
+    Gear { team, leg, tire, stowed } = new_gear()
+    team.narrow(leg, 2500, 2600)
+    match each("settled", "unheard", "in conflict") {
+      "settled" => team.narrow(tire, 1200, 1200)
+      "unheard" =>
+        team.bea.send(Server.limits.withdraw(tire, Seen.of(look(team.bea, tire).my_position)))
+      else => set_limits(team.bea, tire, 1300, 1400)
+    }
+
+    team.rename(stowed, "Folded length")
+    expect held_up(team) == ["Leg length: Held up by Folded length"]
   })
 }

@@ -1,12 +1,13 @@
 // The table of dimensions, with a small drawing of each.
 import fields
+import locale
 import extra/data_table { FilterOption }
 import ../../share/disciplines { Discipline }
 import ../../share/ranges { quantity }
 import ../../share/status { Status }
 import ../../src/summary { Summary }
 import ./drawing { Thumbnail }
-import ./findings { gap_to_close, is_stack_up, not_heard_in_words, room_width }
+import ./findings { gap_to_close, hold_up_of, is_stack_up, not_heard_in_words, room_width }
 import ./turns { headline }
 import ./verdict { StatusBadge }
 
@@ -15,6 +16,7 @@ data Row {
   name: Text,
   kind: Text,
   headline: Text,
+  held_up: Text,
   not_heard: Text,
   status: Status,
   agreed: Text,
@@ -26,7 +28,9 @@ Row is fields.Fields
 pub view BoardTable(dimensions: [Summary]) {
   live statuses = Status.all.map(it => FilterOption { value: it.name, label: it.title })
   live columns = [
-    data_table.column("name", "Dimension", also_shows: ["kind", "headline", "not_heard"]),
+    data_table.column("name", "Dimension", also_shows: [
+      "kind", "headline", "held_up", "not_heard",
+    ]),
     data_table.column("status", "Status", filter: true, options: @statuses),
     data_table.column("drawing", "Limits", sortable: false, searchable: false, has_data: false),
     // These are in different units, so there's no order to put them in.
@@ -50,6 +54,7 @@ pub view BoardTable(dimensions: [Summary]) {
           <a class="row-link" href="/dimensions/{row.id}">{row.name}</a>
           if not row.kind.is_empty() { " " <span class="badge kind">{row.kind}</span> }
           <small class="muted">{row.headline}</small>
+          if not row.held_up.is_empty() { <small class="warning">{row.held_up}</small> }
           if not row.not_heard.is_empty() { <small class="warning">{row.not_heard}</small> }
         }
         "status" => <StatusBadge status={row.status}/>
@@ -70,6 +75,7 @@ fn row_for(dimension: Summary) -> Row {
     name: dimension.details.name,
     kind: if is_stack_up(dimension) { "Stack-up" } else { "" },
     headline: headline(dimension),
+    held_up: hold_up_of(dimension).map(it => Text("Held up by {locale.list(it.names)}")) else "",
     not_heard: not_heard_in_words(dimension) else "",
     status: dimension.status,
     agreed: agreed_in_words(dimension),

@@ -74,6 +74,32 @@ pub fn ranges_left(part: Summary) -> List<Range> {
   part.stack_ups.filter_map(it => if it.leeway is :range(range) { range } else { none })
 }
 
+// The stack-ups that leave a part no step to take, by name, and why.
+pub data HoldUp { names: List<Text>, reason: Text }
+
+// Returns none if it offers a step, or wouldn't even without its stack-ups.
+pub fn hold_up_of(part: Summary) -> HoldUp? {
+  has_own_step =
+    part.status is not :settled and part.unheard.is_empty() and room_left(part) is not none
+  if not has_own_step or room_for_step(part) is not none { return none }
+  for whole in part.stack_ups {
+    if whole.hold_up is some(reason) { return HoldUp { names: [whole.name], reason } }
+  }
+
+  if part.stack_ups.first_where(it => it.leeway is :nothing) is some(whole) {
+    return HoldUp {
+      names: [whole.name],
+      reason: "{whole.name} leaves this no range, with its other parts and its limits as they are.",
+    }
+  }
+
+  names = part.stack_ups.filter(it => it.leeway is not :undecided).map(it => it.name)
+  HoldUp {
+    names,
+    reason: "No value inside everyone's limits here is left by {locale.list(names)}.",
+  }
+}
+
 pub fn is_stack_up(dimension: Summary) -> Bool { not dimension.parts.is_empty() }
 
 // For a stack-up, that's as much of the span as everyone accepts.

@@ -1,11 +1,10 @@
 // What the lead can do next with a dimension, or what that's waiting for.
 import calls
-import locale
 import widgets/dialog
 import ../../share/ranges { Range }
 import ../../src/agreement
 import ../../src/summary { Summary }
-import ./findings { room_for_step, room_left, standing_range, titles, without_limits }
+import ./findings { hold_up_of, room_for_step, standing_range, titles, without_limits }
 import ./narrowing_form { NarrowingForm }
 
 pub view LeadPanel(dimension: Summary, edit unsaved: Range?) {
@@ -39,8 +38,8 @@ pub view LeadPanel(dimension: Summary, edit unsaved: Range?) {
       <p class="muted">
         "It stays settled unless someone's limits come to exclude it, or a lead rewords or reopens it."
       </p>
-    } else if dimension.unheard.is_empty() and room_left(dimension) is not none {
-      <p class="muted">{hold_up_in_words(dimension)}</p>
+    } else if hold_up_of(dimension) is some(hold_up) {
+      <p class="muted">{hold_up.reason}</p>
     } else if dimension.unheard.is_empty() {
       <p class="muted">"There's nothing to narrow to until the specialists close the gap."</p>
     } else if without_limits(dimension) != dimension.unheard {
@@ -75,15 +74,4 @@ pub view LeadPanel(dimension: Summary, edit unsaved: Range?) {
       </form>
     </dialog.Dialog>
   }
-}
-
-// Why a part's stack-ups leave no step to take.
-fn hold_up_in_words(part: Summary) -> Text {
-  if part.stack_ups.filter_map(it => it.hold_up).first() is some(reason) { return reason }
-  if part.stack_ups.first_where(it => it.leeway is :nothing) is some(whole) {
-    return "{whole.name} leaves this no range, with its other parts and its limits as they are."
-  }
-
-  binding = part.stack_ups.filter(it => it.leeway is not :undecided).map(it => it.name)
-  "No value inside everyone's limits here is left by {locale.list(binding)}."
 }
