@@ -2,8 +2,9 @@
 import calls { Seen }
 import test_tabs { BrowserTab, css }
 import server/scenarios
+import ../share/ranges { Value }
 import ./drawing { place }
-import ./gear { Gear, add_clearance, new_gear, set_archived }
+import ./gear { Gear, add_clearance, adding_up, new_gear, set_archived, times }
 import ./limits
 import ./main { play }
 import ./team { Team, look, set_limits, turns, type_range }
@@ -167,5 +168,56 @@ test "a part isn't held up if it would offer no step anyway" {
 
     team.rename(stowed, "Folded length")
     expect held_up(team) == ["Leg length: Held up by Folded length"]
+  })
+}
+
+// ## Room left
+
+// A part's figure on the board, which its screen has to have too.
+fn room(team: Team, id: Str) -> Text {
+  on_board = team.sam.open_tab("/").texts(css(".board tr:has([href$='{id}']) .room"))
+  on_screen = team.sam.open_tab("/dimensions/{id}").texts(css(".figures > :last-child > *"))
+  expect on_screen == ["Room left", on_board[0]]
+  copy on_board[0]
+}
+
+test "a part's room is only what its stack-up leaves it" {
+  play(() => {
+    Gear { team, leg, tire, stowed } = new_gear()
+    expect [room(team, leg), room(team, tire)] == ["250 mm", "130 mm"]
+    team.narrow(leg, 2400, 2650)
+    expect [room(team, leg), room(team, tire)] == ["250 mm", "None"]
+    team.narrow(leg, 2500, 2600)
+    expect [room(team, leg), room(team, tire)] == ["100 mm", "50 mm"]
+
+    // A stack-up that's waiting to hear from someone leaves as much as it did.
+    team.rename(stowed, "Folded length")
+    expect room(team, tire) == "50 mm"
+    set_archived(team, stowed, true)
+    expect room(team, tire) == "130 mm"
+  })
+}
+
+test "a part's room is what its own limits and all of its stack-ups share" {
+  play(() => {
+    Gear { team, leg, tire, stowed } = new_gear()
+    (bay, _) = add_clearance(team, tire)
+    team.narrow(leg, 2500, 2500)
+    team.narrow(bay, 1300, 1300)
+    for (lowest, left) in [(3110, "30 mm"), (3125, "0 mm"), (3126, "None")] {
+      set_limits(team.tom, stowed, Value(lowest), 3200)
+      expect room(team, tire) == left
+    }
+  })
+}
+
+test "a stack-up bounds the room of a part that has no limits yet" {
+  play(() => {
+    Gear { team, leg, .. } = new_gear()
+    team.narrow(leg, 2500, 2600)
+    spacer = team.add("Spacer")
+    whole = team.lead.send(adding_up("Reach", [times(1, leg), times(1, spacer)]))
+    set_limits(team.tom, whole, 2510, 2640)
+    expect room(team, spacer) == "30 mm"
   })
 }

@@ -7,7 +7,7 @@ import ../../share/ranges { quantity }
 import ../../share/status { Status }
 import ../../src/summary { Summary }
 import ./drawing { Thumbnail }
-import ./findings { gap_to_close, hold_up_of, is_stack_up, not_heard_in_words, room_width }
+import ./findings { gap_to_close, hold_up_of, is_stack_up, not_heard_in_words, room_in_words }
 import ./turns { headline }
 import ./verdict { StatusBadge }
 
@@ -79,7 +79,7 @@ fn row_for(dimension: Summary) -> Row {
     not_heard: not_heard_in_words(dimension) else "",
     status: dimension.status,
     agreed: agreed_in_words(dimension),
-    room: room_in_words(dimension),
+    room: room_or_gap(dimension),
   }
 }
 
@@ -90,8 +90,8 @@ fn agreed_in_words(dimension: Summary) -> Text {
   if agreed.is_reopened { "was {range}" } else { range }
 }
 
-fn room_in_words(dimension: Summary) -> Text {
+fn room_or_gap(dimension: Summary) -> Text {
   if gap_to_close(dimension) is some(gap) { return "gap of {quantity(gap, dimension.unit)}" }
 
-  room_width(dimension).map(width => quantity(width, dimension.unit)) else "–"
+  room_in_words(dimension) else "–"
 }

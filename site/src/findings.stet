@@ -102,9 +102,18 @@ pub fn hold_up_of(part: Summary) -> HoldUp? {
 
 pub fn is_stack_up(dimension: Summary) -> Bool { not dimension.parts.is_empty() }
 
+// The "Room left" figure, or none if nothing bounds it yet.
+pub fn room_in_words(dimension: Summary) -> Text? {
+  if dimension.stack_ups.any(it => it.leeway is :nothing) { return "None" }
+  bounds = [room_left(dimension)].filter_map(it => it) + ranges_left(dimension)
+  if bounds.is_empty() { return none }
+  room = ranges.overlap(bounds) else return "None"
+  quantity(try width_of(dimension, room), dimension.unit)
+}
+
 // For a stack-up, that's as much of the span as everyone accepts.
-pub fn room_width(dimension: Summary) -> Sum? {
-  room = spans.of(try room_left(dimension))
+fn width_of(dimension: Summary, accepted: Range) -> Sum? {
+  room = spans.of(accepted)
   span = dimension.span else return room.width()
   width = min(room.high, span.high) - max(room.low, span.low)
   if width >= 0 { width } else { none }

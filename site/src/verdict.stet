@@ -5,7 +5,7 @@ import ../../share/status { Status }
 import ../../src/summary { Summary }
 import ./findings {
   clashes_of, excluding, gap_to_close, is_stack_up, not_heard_in_words, overlap_of, part_names,
-  room_width, shortfalls_of, who_all,
+  room_in_words, shortfalls_of, who_all,
 }
 
 pub view StatusBadge(status: Status) { <span class="badge {status.tone}">{status.title}</span> }
@@ -49,7 +49,7 @@ pub view Figures(dimension: Summary) {
         <dd class="danger">{quantity(gap, @unit)}</dd>
       } else {
         <dt>"Room left"</dt>
-        <dd>{room_width(dimension).map(width => quantity(width, @unit)) else "Open"}</dd>
+        <dd>{room_in_words(dimension) else "Open"}</dd>
       }
     </div>
   </dl>
