@@ -4,7 +4,7 @@ import test_tabs { BrowserTab, css }
 import server/scenarios
 import ../share/ranges { Value }
 import ./drawing { place }
-import ./gear { Gear, add_clearance, adding_up, new_gear, set_archived, times }
+import ./gear { Gear, add_clearance, adding_up, agreed_gear, new_gear, set_archived, times }
 import ./limits
 import ./main { play }
 import ./team { Team, look, set_limits, turns, type_range }
@@ -123,6 +123,23 @@ test "an archived stack-up is listed, and leaves nothing to draw" {
       expect listed(tab) == ["Stowed length", "Archived, so it binds nothing", "In conflict"]
       expect drawn(tab).is_empty()
     }
+  })
+}
+
+test "a reopened part says that its stack-ups also count, unless they're archived" {
+  play(() => {
+    Gear { team, leg, tire, stowed } = agreed_gear()
+    set_limits(team.tom, stowed, 3000, 3199.999)
+    for (id, was) in [(copy leg, "2500 to 2600 mm"), (tire, "1150 to 1200 mm")] {
+      expect team.sam.open_tab("/dimensions/{id}").texts(css(".verdict p")) == [
+        "{was} is inside this part's own limits, but its stack-ups also count. It's open until a lead engineer agrees a range again.",
+      ]
+    }
+
+    set_archived(team, stowed, true)
+    expect team.sam.open_tab("/dimensions/{leg}").texts(css(".verdict p")) == [
+      "2500 to 2600 mm is inside everyone's limits now, but it's open until a lead engineer agrees a range again.",
+    ]
   })
 }
 

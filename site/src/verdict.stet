@@ -116,6 +116,8 @@ fn what_now(dimension: Summary, agreed: Range) -> Text {
   unconfirmed = dimension.limits.filter(it => not it.is_confirmed)
   if objectors.is_empty() and not unconfirmed.is_empty() {
     "{was} was agreed, but {who_all(unconfirmed)} stated limits for an earlier wording."
+  } else if objectors.is_empty() and dimension.stack_ups.any(it => not it.is_archived) {
+    "{was} is inside this part's own limits, but its stack-ups also count. It's open until a lead engineer agrees a range again."
   } else if objectors.is_empty() {
     "{was} is inside everyone's limits now, but it's open until a lead engineer agrees a range again."
   } else {
