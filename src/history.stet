@@ -3,6 +3,7 @@ import server/backend { Tx, User }
 import ../share/roles
 import ./access { Teammate }
 import ./account
+import ./causes
 import ./event { Comment, Entry, Event, KnockOn }
 import ./state { State }
 
@@ -91,8 +92,8 @@ spec fn is_before(entry_id: Str, before: Text?) -> Bool {
 }
 
 // What a screen needs from a history besides its newest entries, however old that is. The steps
-// are the ones to draw, with the oldest first.
-pub data Milestones { steps: List<NamedEntry>, last_reopening: NamedEntry? }
+// are the ones to draw, with the oldest first, and `cause` is that of the last reopening.
+pub data Milestones { steps: List<NamedEntry>, cause: Text? }
 
 const most_steps = 6
 
@@ -104,7 +105,7 @@ export query milestones(user: User, db: State, id: Text) -> Milestones {
   reopenings = db.history.all_with_key(it => it.reopenings, id).reversed().limit(1).keys()
   Milestones {
     steps: entries_at(db, viewer, id, steps.reversed()),
-    last_reopening: entries_at(db, viewer, id, reopenings).first(),
+    cause: viewer.entries(db, reopenings).first().map(it => causes.in_words(db, viewer, id, it.1)),
   }
 }
 

@@ -14,7 +14,7 @@ import ./lead_panel { LeadPanel }
 import ./limits_form { LimitsForm }
 import ./reasons { Reasons }
 import ./stack_up_lists { Parts, StackUps }
-import ./timeline { Timeline, cause_in_words }
+import ./timeline { Timeline }
 import ./verdict { Figures, StatusBadge, Verdict }
 
 view DimensionScreen(id: Text) at "/dimensions/{id}" in Shell {
@@ -44,10 +44,7 @@ view DimensionScreen(id: Text) at "/dimensions/{id}" in Shell {
     if @dimension.is_archived {
       <p class="alert">"This dimension is archived, so nothing about it can be changed."</p>
     }
-    <Verdict
-      dimension={@dimension}
-      reopening={cause_in_words(@milestones.last_reopening, @dimension)}
-    />
+    <Verdict dimension={@dimension} reopening={@milestones.cause else "Reopened"}/>
     <div class="workbench">
       <div class="picture">
         <Figures dimension={@dimension}/>

@@ -2,9 +2,10 @@
 import avatar { Avatar }
 import locale
 import widgets/relative_time { RelativeTime }
+import ../../share/comebacks
 import ../../share/ranges { Range }
 import ../../src/dimensions { Details }
-import ../../src/event { Comeback, Event, KnockOn, Statement }
+import ../../src/event { Event, KnockOn, Statement }
 import ../../src/history { NamedEntry }
 import ../../src/summary { Summary }
 import ./findings
@@ -111,7 +112,10 @@ fn deed(entry: NamedEntry, unit: Str) -> Text {
     :agreed(step, range) => "agreed {range.in_words(unit)}, in step {step}"
     :reopened(_) => "reopened it"
     :commented(_) => "commented"
-    :brought_back(comeback) => bringing_back(comeback, entry.holders, unit)
+    :brought_back(comeback) => {
+      limits = comeback.limits.map((id, it) => (copy entry.holders[id], it.position.range))
+      comebacks.in_words(limits, comeback.by_restoring, unit)
+    }
     :knocked_on if entry.knock_on is some(:reworded(_, _)) => "reworded one of its parts"
     :knocked_on => "reopened it, by way of a stack-up"
   }
@@ -136,18 +140,6 @@ fn stack_up_name(part: Summary, id: Str) -> Text {
   part.stack_ups.first_where(it => it.id == id)?.name else "a stack-up"
 }
 
-fn bringing_back(comeback: Comeback, holders: Map<Text, Text>, unit: Str) -> Text {
-  whose = locale.list(comeback.limits.map((id, limits) => {
-    Text("{holders[id]}'s limits of {limits.position.range.in_words(unit)}")
-  }))
-
-  if comeback.by_restoring {
-    "restored it, which brought back {whose}"
-  } else {
-    "brought back {whose}"
-  }
-}
-
 // The agreed range, if this reopened it as a consequence.
 fn range_reopened_by(event: Event) -> Range? {
   match event {
@@ -155,21 +147,6 @@ fn range_reopened_by(event: Event) -> Range? {
     :brought_back(comeback) => comeback.reopened
     :reworded(_, _, reopened) => reopened
     else => none
-  }
-}
-
-// Says who reopened a dimension in this entry, and how.
-pub fn cause_in_words(reopening: NamedEntry?, dimension: Summary) -> Text {
-  entry = reopening else return "Reopened"
-  if entry.knock_on is some(:reopened(stack_up_id, _)) {
-    return "Reopened by {entry.author}, through limits on {stack_up_name(dimension, stack_up_id)}"
-  }
-
-  match entry.event {
-    :reopened(reason) => "Reopened by {entry.author}: {reason}"
-    :stated(_) => "Reopened by new limits from {entry.author}"
-    :reworded(_, _, _) => "Reopened when {entry.author} reworded it"
-    else => "Reopened when {entry.author} {deed(entry, dimension.unit)}"
   }
 }
 
