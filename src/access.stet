@@ -4,6 +4,7 @@ import calls
 import error
 import server/backend { Tx, User }
 import server/http { SignedIn }
+import server/members { Member }
 import server/private_rows { Reader }
 import ../share/roles { Role }
 import ./dimension { Dimension, Limits }
@@ -58,6 +59,17 @@ pub fn writer(tx: Tx, action: Action) -> Teammate {
   teammate = admit(tx.user_id, tx.role)
   if refusal(teammate.role, action) is some(reason) { fail calls.forbidden(reason) }
   teammate
+}
+
+// Whoever is making a change, if they've been let in.
+pub fn author(tx: Tx) -> Teammate? {
+  admit(tx.user_id, tx.role) catch _ { return none }
+}
+
+// Someone that a mail is for. It may show them only what they could sign in and see.
+pub fn recipient(member: Member) -> Teammate? {
+  if member.disabled or member.invited { return none }
+  admit(member.id, member.role) catch _ { return none }
 }
 
 // Every dimension and its id, oldest first.

@@ -9,6 +9,7 @@ import ./handover
 import ./history
 import ./limits
 import ./people
+import ./reopening_mail
 import ./reset
 import ./spreadsheet
 import ./state { database }
@@ -34,6 +35,7 @@ pub fn add(edit router: backend.Router) {
   backend.add_sign_out(edit router, database)
   router.background(() => account_mail.send_codes(database))
   router.background(() => account_mail.send_links(database))
+  router.background(() => reopening_mail.send_all())
 }
 
 // Says who sent each request.

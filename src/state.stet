@@ -9,6 +9,7 @@ import ../share/ranges { Range }
 import ../share/roles { Role }
 import ./dimension { Dimension }
 import ./event { Entry, Event, KnockOn }
+import ./notices
 import ./rules { Author, Change }
 import ./stack_up_claims { has_part }
 import ./stack_up_rules
@@ -194,6 +195,10 @@ pub State is saved_state.Stored {
   keeps_members = true
   keeps_jobs = true
   staff_role = Role.lead.rank  // The lowest rank for an export that takes `Staff`.
+
+  fn add_to_change(before: State, edit after: State, edit tx: saved_state.Tx) {
+    notices.queue(before, after, edit tx)
+  }
 
   // This runs after every change, whichever mutation, job or sign-up made it. If a rule is broken,
   // nothing is saved. state.tests breaks each rule on purpose.

@@ -1,0 +1,69 @@
+// The mail that tells someone that a dimension has been reopened.
+import error
+import smtp
+import server/jobs { Queue }
+import server/mail
+import ./access { Teammate }
+import ./account_mail
+import ./causes
+import ./mail_settings { Mailer }
+import ./notices { Notice, Notices }
+import ./state { database, State }
+
+// Sends each notice until the server stops.
+pub fn send_all() {
+  (mailer, site_url) = account_mail.read_settings() catch _ { return }
+  Notices {}.run_calls(
+    database,
+    :one_peer,
+    job => send(mailer, site_url, job.value),
+    options: jobs.Options { give_up: :not_ever },
+  )
+}
+
+// If this fails, it's called again later.
+fn send(mailer: Mailer, site_url: Href, notice: Notice) {
+  member = database.members().get(notice.recipient_id) else return
+  recipient = access.recipient(member) else return
+  address = smtp.Address.parse_international(member.name)
+    else fail jobs.give_up(error.other("mail can't be sent to this account's address"))
+  (subject, text) = write(database.state(), recipient, site_url, notice)
+  message = smtp.Mail {
+    sender: smtp.Mailbox { name: "", address: mailer.sender },
+    to: [smtp.Mailbox { name: "", address }],
+    subject,
+    text,
+  }
+
+  with mail.Transport = mailer.relay { jobs.require_sent(mail.try_send("", message)) }
+}
+
+// Returns the subject and the text.
+fn write(db: State, recipient: Teammate, site_url: Href, notice: Notice) -> (Text, Text) {
+  id = notice.dimension_id
+  saved = recipient.linked(db, id)
+  (_, entry) =
+    recipient.entries(db, [(id, notice.entry_id)]).first() else panic("the history is never edited")
+  name = on_one_line(saved.title())
+  var lines: List<Text> = [
+    "{name} was agreed at {notice.agreed.in_words(saved.unit)}.",
+    causes.in_words(db, recipient, id, entry),
+  ]
+
+  if entry.event is :stated(statement) {
+    lines.push("Their new limits are {statement.position.range.in_words(saved.unit)}.")
+  }
+
+  link: Href = "{site_url}/dimensions/{id}"
+  ("Reopened: {name}", "{lines.join("\n\n")}\n\n{link}\n")
+}
+
+// A name may have a control character, and a mail with one in its subject could never be sent.
+fn on_one_line(name: Str) -> Text {
+  var line = ""
+  for character in name.chars {
+    line.push_char(if character is '\u{0}'..='\u{1f}' | '\u{7f}' { ' ' } else { character })
+  }
+
+  line
+}

@@ -1,0 +1,233 @@
+import calls { Edit, Seen }
+import test_tabs { css }
+import server/scenarios { Checkpoint, OutgoingCall, checkpoint, wait }
+import ../share/roles { Role }
+import ./account
+import ./agreement
+import ./comeback { replace_limits, set_disabled, set_role }
+import ./gear { Gear, agreed_gear, set_archived }
+import ./history
+import ./limits
+import ./main { play }
+import ./people { invitation_for, invited }
+import ./team { Team, look, set_limits }
+
+with scenarios, test_tabs
+
+// The first lead is called Ingrid, though her address is still lead@. Lee is a lead too, and Olga
+// is an observer.
+pub fn mailed_gear() -> Gear {
+  gear = agreed_gear()
+  _ = gear.team.lead.send(Server.account.rename(Edit.of("Lead engineer", "Ingrid")))
+  _ = (invited("Lee", :lead), invited("Olga", :observer))
+  gear
+}
+
+pub fn mails(since: Checkpoint) -> List<OutgoingCall> {
+  wait(5s)
+  since.outgoing_calls("MAIL")
+}
+
+// Who got a mail, by the start of their address, as in "bea lead sam".
+pub fn recipients(all: [OutgoingCall]) -> Text {
+  all.map(it => Text(it.header("to").replace("<", "").cut('@').0)).sorted().join(" ")
+}
+
+// Checks that each mail with this subject has these lines and a link, and returns who got one.
+pub fn told(since: Checkpoint, name: Str, id: Str, lines: [Str]) -> Text {
+  found = mails(since).filter(it => it.header("subject") == "Reopened: {name}")
+  for one in found {
+    expect one.body.lines().filter(it => not it.is_blank()).join("\n")
+      == "{lines.join("\n")}\nhttps://app.example/dimensions/{id}"
+  }
+
+  recipients(found)
+}
+
+pub fn reopen(team: Team, id: Str, reason: Str = "The loads have changed") {
+  team.lead.send(Server.agreement.reopen(id, Seen.of(look(team.lead, id).agreement), reason))
+}
+
+pub const by_toms_limits: [Str] = [
+  "Leg length was agreed at 2500 to 2600 mm.",
+  "Reopened by new limits from Tom",
+  "Their new limits are 2400 to 2599.999 mm.",
+]
+
+test "limits that reopen a dimension are mailed to the leads and the other specialists" {
+  play(() => {
+    Gear { team, leg, .. } = mailed_gear()
+    since = checkpoint()
+    set_limits(team.tom, leg, 2500, 2600)
+    expect mails(since).is_empty()
+
+    set_limits(team.tom, leg, 2400, 2599.999)
+    expect told(since, "Leg length", leg, by_toms_limits) == "bea lead lee sam"
+    expect mails(since).size == 4
+    expect team.sam.open_tab("/dimensions/{leg}").texts(css(".verdict strong"))
+      == [by_toms_limits[1]]
+  })
+}
+
+test "a dimension that's already reopened sends nothing, until it's agreed and reopened again" {
+  play(() => {
+    Gear { team, leg, .. } = mailed_gear()
+    set_limits(team.tom, leg, 2400, 2599.999)
+    wait(5s)
+    since = checkpoint()
+    set_limits(team.tom, leg, 2400, 2550)
+    team.tom.send(Server.history.comment(leg, "The bay is shorter."))
+    team.narrow(leg, 2500, 2550)
+    expect mails(since).is_empty()
+
+    set_limits(team.tom, leg, 2400, 2540)
+    expect told(since, "Leg length", leg, [
+      "Leg length was agreed at 2500 to 2550 mm.",
+      "Reopened by new limits from Tom",
+      "Their new limits are 2400 to 2540 mm.",
+    ]) == "bea lead lee sam"
+    team.rename(leg, "Strut length")
+    expect mails(since).size == 4
+  })
+}
+
+test "a reopening by hand gives its reason, to those who still have limits" {
+  play(() => {
+    Gear { team, leg, .. } = mailed_gear()
+    since = checkpoint()
+    team.bea.send(Server.limits.withdraw(leg, Seen.of(look(team.bea, leg).my_position)))
+    reopen(team, leg)
+    expect told(since, "Leg length", leg, [
+      "Leg length was agreed at 2500 to 2600 mm.",
+      "Reopened by Ingrid: The loads have changed",
+    ]) == "lee sam tom"
+    expect mails(since).size == 3
+  })
+}
+
+test "a rewording is mailed under the new name, and not for its stack-up" {
+  play(() => {
+    Gear { team, tire, .. } = mailed_gear()
+    since = checkpoint()
+    team.rename(tire, "Tire radius")
+    expect told(since, "Tire radius", tire, [
+      "Tire radius was agreed at 1150 to 1200 mm.",
+      "Reopened when Ingrid reworded it",
+    ]) == "bea lee sam tom"
+    expect mails(since).size == 4
+  })
+}
+
+test "limits on a stack-up send a mail for each of its parts" {
+  play(() => {
+    Gear { team, leg, tire, stowed } = mailed_gear()
+    since = checkpoint()
+    set_limits(team.tom, stowed, 3000, 3199.999)
+    cause = "Reopened by Tom, through limits on Stowed length"
+    expect told(since, "Leg length", leg, ["Leg length was agreed at 2500 to 2600 mm.", cause])
+      == "bea lead lee sam"
+    expect told(since, "Tire diameter", tire, [
+      "Tire diameter was agreed at 1150 to 1200 mm.",
+      cause,
+    ]) == "bea lead lee sam"
+    expect mails(since).size == 8
+  })
+}
+
+test "restoring a stack-up mails the parts that it reopens" {
+  play(() => {
+    Gear { team, leg, tire, stowed } = mailed_gear()
+    set_archived(team, stowed, true)
+    reopen(team, leg)
+    team.narrow(leg, 2650, 2650)
+    wait(5s)
+    since = checkpoint()
+    set_archived(team, stowed, false)
+    cause = "Reopened by Ingrid, through limits on Stowed length"
+    expect told(since, "Leg length", leg, ["Leg length was agreed at 2650 mm.", cause])
+      == "bea lee sam tom"
+    expect told(since, "Tire diameter", tire, [
+      "Tire diameter was agreed at 1150 to 1200 mm.",
+      cause,
+    ]) == "bea lee sam tom"
+    expect mails(since).size == 8
+  })
+}
+
+test "limits that come back are mailed, to their holder too" {
+  play(() => {
+    team = mailed_gear().team
+    id = team.add_in_conflict()
+    ben = invited("Ben", :brakes).0
+    set_limits(ben, id, 100, 200)
+    way = each("enabling", "a role", "restoring")
+    if way == "a role" { set_role(team, "Bea", :observer) } else { set_disabled(team, "Bea", true) }
+    replace_limits(ben, id, "Bea")
+    team.narrow(id, 150, 150)
+    since = checkpoint()
+    set_archived(team, id, way == "restoring")
+    if way == "a role" { set_role(team, "Bea", :brakes) } else { set_disabled(team, "Bea", false) }
+    set_archived(team, id, false)
+    deed = if way == "restoring" { "restored it, which brought back" } else { "brought back" }
+    expect told(since, "Axle diameter", id, [
+      "Axle diameter was agreed at 150 mm.",
+      "Reopened when Ingrid {deed} Bea's limits of 120 to 135 mm",
+    ]) == "bea ben lee sam tom"
+  })
+}
+
+// ## Who is told
+
+test "someone whose limits stay in force gets one mail, unless they can't see the design" {
+  play(() => {
+    Gear { team, leg, .. } = mailed_gear()
+    role = each<Role>(:lead, :observer, :structures, :waiting)
+    is_disabled = each(false, true)
+    set_role(team, "Bea", role)
+    set_disabled(team, "Bea", is_disabled)
+    since = checkpoint()
+    reopen(team, leg)
+    expect recipients(mails(since))
+      == if is_disabled or role is :waiting { "lee sam tom" } else { "bea lee sam tom" }
+  })
+}
+
+test "no mail goes for limits that are set aside, or to a lead who is only invited" {
+  play(() => {
+    Gear { team, leg, .. } = mailed_gear()
+    ben = invited("Ben", :brakes).0
+    _ = (invited("Sue", :structures), invitation_for("Liv", given: :lead))
+    set_limits(ben, leg, 2400, 2650)
+    set_role(team, "Bea", :observer)
+    replace_limits(ben, leg, "Bea")
+    since = checkpoint()
+    reopen(team, leg)
+    expect recipients(mails(since)) == "ben lee sam tom"
+  })
+}
+
+test "a mail is sent whatever characters a name or a reason has" {
+  play(() => {
+    Gear { team, leg, .. } = mailed_gear()
+    (name, subject) = each<(Text, Text)>(
+      ("Leg\r\nBcc: mal@example.com", "Leg  Bcc: mal@example.com"),
+      ("\u{0}Leg\t\u{7f}\u{202e}length", " Leg  length"),
+      ("🛞".repeat(80), "🛞".repeat(80)),
+      ("=?utf-8?q?Leg?=", "=?utf-8?q?Leg?="),
+    )
+    team.rename(leg, name)
+    for specialist in [copy team.sam, copy team.bea, copy team.tom] {
+      set_limits(specialist, leg, 2400, 2650)
+    }
+
+    set_archived(team, look(team.lead, leg).stack_ups[0].id, true)
+    team.narrow(leg, 2500, 2600)
+    wait(5s)
+    since = checkpoint()
+    reopen(team, leg, reason: "One\u{0}\rtwo\n.\r\n{"é".repeat(480)}")
+    expect recipients(mails(since)) == "bea lee sam tom"
+    expect mails(since).all(it => {
+      it.header("subject") == "Reopened: {subject}" and it.body.contains("/dimensions/{leg}")
+    })
+  })
+}
