@@ -1,5 +1,6 @@
 // The mail that tells someone that a dimension has been reopened.
 import error
+import settings
 import smtp
 import server/jobs { Queue }
 import server/mail
@@ -10,15 +11,31 @@ import ./mail_settings { Mailer }
 import ./notices { Notice, Notices }
 import ./state { database, State }
 
-// Sends each notice until the server stops.
+const until_sent = jobs.Options { give_up: :not_ever }
+
+// Sends each notice until the server stops. If a setting is wrong they wait for it to be mended,
+// and `account_mail.send_links` logs why.
 pub fn send_all() {
-  (mailer, site_url) = account_mail.read_settings() catch _ { return }
+  (mailer, site_url) = account_mail.read_settings() catch _ {
+    if not settings.has("SMTP") { drop_new_notices() }
+    return
+  }
+
   Notices {}.run_calls(
     database,
     :one_peer,
     job => send(mailer, site_url, job.value),
-    options: jobs.Options { give_up: :not_ever },
+    options: until_sent,
   )
+}
+
+// A change can't tell that mail isn't set up. Its notices would pile up, and all go on the day that
+// it is. Any that an earlier run left are kept, since that run may have had a relay.
+fn drop_new_notices() {
+  started = Clock.now()
+  Notices {}.run_calls(database, :exact, job => {
+    if job.added_at < started { fail jobs.again_in(10m) }
+  }, options: until_sent)
 }
 
 // If this fails, it's called again later.
