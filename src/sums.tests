@@ -1,7 +1,8 @@
-// Draws what a team might do to three parts and two stack-ups, and compares the server with a model
-// after each move. The model tries every combination of whole values, and never multiplies a range.
+// Draws what a team might do to three parts and two stack-ups, and compares the server and its mail
+// with a model after each move. The model tries every combination of whole values, and never
+// multiplies a range.
 import calls { Edit, Seen }
-import server/scenarios { TestClient }
+import server/scenarios { Checkpoint, TestClient, checkpoint }
 import ../share/ranges { Value }
 import ../share/spans { Factor, Span, Sum }
 import ../share/status { Status }
@@ -12,6 +13,7 @@ import ./gear { adding_up, times }
 import ./handover
 import ./main { play }
 import ./people { invited }
+import ./reopening_mail { mails, recipients }
 import ./team { look, narrowing, position, setting }
 
 with scenarios
@@ -283,6 +285,18 @@ fn World.check(self) {
   }
 }
 
+// No move reopens an item twice, so it's mailed just if it's reopened now and wasn't before.
+fn World.check_mail(self, before: Map<Item, Model>, move: Move, since: Checkpoint) {
+  mover = if move is :state(who, _, _, _) | :relax(who) { who.name } else { "lead" }
+  sent = mails(since)
+  for item, model in @models {
+    everyone = [Text("lead")] + model.limits.map((who, _) => Text(who.name))
+    is_mailed = model.is_reopened and not before[item].is_reopened
+    expect recipients(sent.filter(it => it.contains("/dimensions/{@ids[Int(item)]}")))
+      == everyone.filter(it => is_mailed and it != mover).sorted().join(" ")
+  }
+}
+
 test "whatever the team does, stack-ups refuse and reopen just what they should" (moves: Moves) {
   set_time_limit(5m)
   play(() => {
@@ -291,8 +305,10 @@ test "whatever the team does, stack-ups refuse and reopen just what they should"
         + moves
         + [Move.bring_tom_back]
         + Item.all.map(item => Move.set_archived(item, false)) {
+      (before, since) = (copy world.models, checkpoint())
       world.make(move)
       world.check()
+      world.check_mail(before, move, since)
     }
   })
 }
