@@ -63,11 +63,16 @@ pub fn writer(tx: Tx, action: Action) -> Teammate {
 
 // Whoever is making a change, if they've been let in.
 pub fn author(tx: Tx) -> Teammate? {
+  claim if result is some(it) { it.id == tx.user_id } else { roles.with_rank(tx.role) is :waiting }
+
   admit(tx.user_id, tx.role) catch _ { return none }
 }
 
 // Someone that a mail is for. It may show them only what they could sign in and see.
 pub fn recipient(member: Member) -> Teammate? {
+  claim (result is none)
+    == (member.disabled or member.invited or roles.with_rank(member.role) is :waiting)
+
   if member.disabled or member.invited { return none }
   admit(member.id, member.role) catch _ { return none }
 }

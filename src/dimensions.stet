@@ -79,6 +79,9 @@ export mutation add_stack_up(
 
   claim if succeeds { may_add_up(db, parts) and is_up_to_date(db, result) }
 
+  // `State.rules` asks this of every mutation, but its proof for this one needs the help.
+  claim if succeeds { db.has_true_new_entries(old db) }
+
   lead = access.writer(tx, :manage)
   check_parts(db, lead, parts)
   part_wordings = parts.map(part => lead.linked(db, part.id).wording)

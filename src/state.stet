@@ -197,6 +197,12 @@ pub State is saved_state.Stored {
   staff_role = Role.lead.rank  // The lowest rank for an export that takes `Staff`.
 
   fn add_to_change(before: State, edit after: State, edit tx: saved_state.Tx) {
+    // `queue` reads the design as its author, so it would miss an edit by anyone who can't.
+    if not tx.skips_proof {
+      proved require roles.with_rank(tx.role) is not :waiting
+        or identical(after.dimensions, before.dimensions)
+    }
+
     notices.queue(before, after, edit tx)
   }
 
