@@ -153,6 +153,13 @@ test "the screens about a stack-up have room for the longest names and sums" {
       check_drawing(tab)
     }
 
+    team.rename(whole, "T".repeat(80))
+    held_up = team.lead.open_tab("/")
+    expect held_up.texts(css(".board small.warning"))
+      == List.filled(6, Text("Held up by {"T".repeat(80)}"))
+    check_screen(held_up)
+    set_limits(team.tom, whole, -999_999_999.999, 999_999_999.999)
+
     for id in ids { team.narrow(id, -999_999.999, 999_999.999) }
     part = team.lead.open_tab("/dimensions/{ids[0]}")
     check_screen(part)
