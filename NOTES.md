@@ -40,7 +40,7 @@ A specialist is in structures, brakes or stowage. Each person has one role, and 
 22. A stack-up reopens its parts just if all were agreed before a save, and that save's new limits, returning limits or restoring of it would break rule 20. It reopens them all, in that save, and each part's history names a stack-up that did so.
 23. Rewording a part rewords its stack-ups, in the same save, or for an archived one, in the save that restores it. A stack-up's rewording reopens no part.
 24. An archived stack-up binds nothing. One that isn't archived has no archived part.
-25. Every reopening of a dimension is mailed, whatever its cause, to each lead engineer and everyone whose limits are in force on it after that save, except whoever made it. Rule 12 outranks this, so someone with limits whose role is now "Not let in" gets none.
+25. While mail is set up, every reopening of a dimension is mailed, whatever its cause, to each lead engineer and everyone whose limits are in force on it after that save, except whoever made it. Rule 12 outranks this, so someone with limits whose role is now "Not let in" gets none.
 26. No mail tells of a reopening that wasn't saved. A stack-up has none of its own, and nor has a change to a dimension that's already reopened, or a reopening that an earlier release saved.
 27. Trouble with mail never stops or holds up a save.
 
