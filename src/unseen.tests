@@ -1,12 +1,15 @@
 // A rewording or a reopening reaches a screen on which someone has already typed.
+import calls { Edit }
 import test_tabs { BrowserTab, css }
 import server/scenarios { TestClient, kill, start, wait }
 import ./account { sign_in_by_form, signed_in }
-import ./gear { add_part }
+import ./dimension { Details }
+import ./dimensions
+import ./gear { Gear, add_part, new_gear }
 import ./main { play }
 import ./people { invited }
 import ./reopening_mail { reopen }
-import ./team { gather, limits_on, look, type_range }
+import ./team { Team, gather, limits_on, look, set_limits, type_range }
 
 with scenarios, test_tabs
 
@@ -14,6 +17,13 @@ with scenarios, test_tabs
 fn end_session(tab: BrowserTab, name: Str) {
   _ = signed_in(name).send(Server.account.change_password("a-password", "another-password"))
   expect scenarios.becomes_true(2m, () => tab.is_visible("Your session has ended."))
+}
+
+// A screen takes a few seconds to catch up after this.
+fn outage() {
+  kill()
+  wait(12s)
+  start([])
 }
 
 fn type_limits(tab: BrowserTab) {
@@ -36,9 +46,7 @@ test "a rewording that comes with a sign-in or a comment stops the next save, on
       sign_in_by_form(tab, "Tom", "another-password")
     } else {
       tab.type("Your comment", "Is this the outside?")
-      kill()
-      wait(12s)
-      start([])
+      outage()
       if is_renamed { team.rename(id, "Axle radius") }
       expect tab.texts(css("h1")) == ["Axle diameter"]
       tab.click("Comment")
@@ -90,5 +98,153 @@ test "a reopening that comes with a sign-in stops the next step, once" {
     wait(1s)
     tab.click("Settle at 150 mm")
     expect look(team.lead, id).status is :settled
+  })
+}
+
+// ## However it reaches the screen
+
+type Way =
+  | live
+  | with_the_refusal
+  | back_online
+  | shown_again
+  | signing_in
+  | commenting
+  | reloading
+  | going_back
+  | by_a_link
+  | in_a_new_tab
+
+fn Way.leaves_the_screen(self) -> Bool {
+  self is :reloading | :going_back | :by_a_link | :in_a_new_tab
+}
+
+// Makes `change` while this person has `tab` open, and returns the tab that they go on in.
+fn reach(
+  way: Way,
+  person: TestClient,
+  name: Str,
+  take tab: BrowserTab,
+  change: fn(),
+) -> BrowserTab {
+  (path, history) = (tab.address(), tab.texts(css(".deed")))
+  match way {
+    :live | :reloading => {}
+    :with_the_refusal | :commenting => outage()
+    :back_online => tab.set_network(:offline)
+    :shown_again => tab.hide()
+    :signing_in => end_session(tab, name)
+    :going_back | :by_a_link => tab.click("All dimensions")
+    :in_a_new_tab => tab.close()
+  }
+
+  change()
+  if way is :with_the_refusal | :commenting {
+    expect tab.texts(css(".deed")) == history
+  } else {
+    wait(2s)
+  }
+
+  match way {
+    :live => {}
+    :with_the_refusal => return tab
+    :back_online => tab.set_network(:ok)
+    :shown_again => tab.show()
+    :signing_in => sign_in_by_form(tab, name, "another-password")
+    :commenting => {
+      tab.type("Your comment", "Is this the outside?")
+      tab.click("Comment")
+    }
+    :reloading => tab.reload()
+    :going_back => tab.back()
+    :by_a_link => tab.click(css(".row-link[href='{path}']"))
+    :in_a_new_tab => tab = person.open_tab(path)
+  }
+
+  wait(2s)
+  tab
+}
+
+// Presses the form's button once, or twice if `is_changed`, and expects only that press to save.
+fn check_presses(tab: BrowserTab, way: Way, is_changed: Bool, is_saved: fn() -> Bool) {
+  button = css(".panel .row > .primary, .panel form > .primary")
+  if is_changed {
+    tab.click(button)
+    expect not is_saved()
+    if way.leaves_the_screen() and in_fields(tab) == ("", "") { return }
+    expect tab.has_text(css(".panel .form-error"), "since you")
+    wait(1s)
+  }
+
+  tab.click(button)
+  expect is_saved()
+}
+
+type Rewording = nothing | name | description | there_and_back | of_a_part
+
+fn reword(gear: Gear, how: Rewording) {
+  match how {
+    :nothing => {}
+    :name => gear.team.rename(gear.stowed, "Stowed width")
+    :description => {
+      was = look(gear.team.lead, gear.stowed).details
+      edited = Edit.of(was, Details { ..was, description: "With the doors." })
+      _ = gear.team.lead.send(Server.dimensions.update(gear.stowed, edited))
+    }
+    :there_and_back => {
+      for name in ["Stowed width", "Stowed length"] { gear.team.rename(gear.stowed, name) }
+    }
+    :of_a_part => gear.team.rename(gear.tire, "Tire radius")
+  }
+}
+
+test "limits are stopped once by any rewording since they were typed, and never without one" {
+  set_time_limit(5m)
+  play(() => {
+    gear = new_gear()
+    (way, how) = (each(Way.all), each(Rewording.all))
+    opened = gear.team.sam.open_tab("/dimensions/{gear.stowed}")
+    type_limits(opened)
+    tab = reach(way, gear.team.sam, "Sam", opened, () => reword(gear, how))
+    check_presses(tab, way, how is not :nothing, () => {
+      limits_on(gear.team.lead, gear.stowed).has("Sam 140 to 160 mm")
+    })
+  })
+}
+
+type Upset = nothing | by_hand | by_limits | agreed_again | reworded | reworded_before_any_step
+
+fn upset(team: Team, id: Str, how: Upset) {
+  match how {
+    :nothing => {}
+    :by_hand => reopen(team, id)
+    :by_limits => set_limits(team.bea, id, 130, 200)
+    :agreed_again => {
+      reopen(team, id)
+      team.narrow(id, 120, 180)
+    }
+    :reworded | :reworded_before_any_step => {
+      team.rename(id, "Half track")
+      for specialist in [copy team.sam, copy team.bea, copy team.tom] {
+        set_limits(specialist, id, 100, 200)
+      }
+    }
+  }
+}
+
+test "a step is stopped once by any reopening or rewording since it was chosen, and never without" {
+  set_time_limit(5m)
+  play(() => {
+    team = gather()
+    (id, lee) = (add_part(team, "Track", 100, 200), invited("Lee", :lead).0)
+    (way, how) = (each(Way.all), each(Upset.all))
+    if how is not :reworded_before_any_step { team.narrow(id, 120, 180) }
+    opened = lee.open_tab("/dimensions/{id}")
+    type_range(opened, "150", "150")
+    tab = reach(way, lee, "Lee", opened, () => upset(team, id, how))
+
+    // A new page only quotes a step that was typed, whether or not anything has changed.
+    if way is :reloading | :in_a_new_tab and in_fields(tab) == ("", "") { return }
+    check_presses(tab, way, how is not :nothing, () => look(team.lead, id).status is :settled)
   })
 }
