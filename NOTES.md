@@ -32,7 +32,7 @@ A specialist is in structures, brakes or stowage. Each person has one role, and 
 14. Only a specialist or a lead engineer comments, and not on an archived dimension.
 15. While a specialist is enabled and in the discipline that they stated limits for, those limits are in force on every dimension that isn't archived, unless they changed or withdrew them. So the save that brings the specialist back, or that restores a dimension once they're back, also brings back any that were set aside.
 16. No range stays agreed through a rewording. That's an edit of the name or of how it's measured, other than in case, spacing or hidden characters. Edits that an earlier release saved don't count.
-17. Limits aren't saved if the dimension has been reworded since the screen had it.
+17. Neither limits nor a step is saved if the dimension has been reworded since the screen had it. Figures that were typed before a rewording, or a step that was chosen before a reopening, are never saved by the first click after it.
 18. Every entry of a history can be read, once and in order, however long it is. There's no limit on comments.
 19. A stack-up is a dimension that's the sum of two to six different parts, each times a factor. No part is a stack-up. Parts and factors never change, and nobody narrows or reopens a stack-up itself.
 20. While every part of a stack-up that isn't archived is agreed, every combination of their agreed values is inside everyone's limits on it. A reopened part isn't agreed.
@@ -62,7 +62,8 @@ A specialist is in structures, brakes or stowage. Each person has one role, and 
 - Limits that were set aside never come back once their holder has stated others on that dimension. Nor do those that an earlier release replaced, since it didn't keep them.
 - Limits from before a rewording, including any that were set aside, bind as they did, but show as "To be confirmed". Their holder's turn says "Confirm your limits" until they save them, changed or not, and the history records that. Putting the old words back is another rewording.
 - If a dimension has limits or an agreed range, the edit dialog warns the lead before they save a rewording. If a rewording reopens a range, the history and the screen give that as the cause.
-- If a rewording reaches a specialist's open screen, their next save is stopped once, so that they look again.
+- However a rewording reaches an open form for limits or for a step, its next save is stopped once, so that the person looks again, and what they've typed stays. Another lead's step, or a reopening, stops a lead's next step or reopening in the same way. A lead's own reopening only stops a step that they had already chosen.
+- After a reload or a return to the screen, figures that were typed before such a change are quoted in a notice, and aren't put back in the form.
 - The lead chooses which disciplines are asked, and one specialist can speak for a discipline. Any other may add limits at any time, asked or not, and those bind just as much. A dimension that's archived and added again starts with no limits.
 - While a dimension is Narrowing or Settled, the board and its screen name each discipline that's unheard, whether asked or not.
 - The lead takes back a step only by reopening the dimension, with a reason that everyone sees. After any reopening, the new range needn't be inside the old one.

@@ -5,7 +5,7 @@ import ../share/ranges { Range, quantity }
 import ../share/roles { Role }
 import ./access { Teammate }
 import ./account
-import ./dimension { Dimension, Obstacle, Reason }
+import ./dimension { Dimension, Obstacle, Reason, reworded_meanwhile }
 import ./stack_up { Miss, Objection }
 import ./stack_up_claims { all_allow, one_refuses }
 import ./state { State }
@@ -13,11 +13,13 @@ import ./state { State }
 pub type Agreement = dimension.Agreement
 
 // The range is checked against the limits as they're saved now, and not as the lead's screen had
-// them. So `seen` has only the agreement, and a change of limits that leaves room doesn't matter.
+// them. So only the wording and the agreement have to be as the lead saw them, and a change of
+// limits that leaves room doesn't matter.
 export mutation narrow(
   edit db: State,
   edit tx: Tx,
   id: Text,
+  wording: Seen<Int>,
   seen: Seen<Agreement?>,
   range: Range,
 ) {
@@ -27,6 +29,7 @@ export mutation narrow(
     and found is some(it)
     and it.parts.is_empty()
     and it.allows_step(range)
+    and wording.value == it.wording
     and seen.value == it.agreement
   claim if succeeds {
     is_valid and all_allow(old db, id, range)
@@ -49,6 +52,7 @@ export mutation narrow(
   }
 
   check_stack_ups_allow(db, lead, id, range)
+  wording.check_unchanged(saved.wording, reworded_meanwhile)
   seen.check_unchanged(saved.agreement, changed_meanwhile)
   step = saved.agree(range)
   db.save(edit tx, id, saved, :agreed(step, range))

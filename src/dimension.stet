@@ -148,6 +148,9 @@ pub fn Dimension.count_rewording(edit self) {
   @reopen()
 }
 
+pub const reworded_meanwhile =
+  "This dimension has been reworded since you saw it. Have another look."
+
 // ## Limits
 
 pub fn Dimension.set_limits(edit self, specialist_id: Str, take limits: Limits) {

@@ -3,7 +3,7 @@ import calls { Edit, Seen }
 import server/backend { Tx }
 import ../share/roles
 import ./access
-import ./dimension { Dimension, Limits }
+import ./dimension { Dimension, Limits, reworded_meanwhile }
 import ./event { Entry, Statement }
 import ./knock_ons
 import ./rules
@@ -60,10 +60,7 @@ export mutation set(
   specialist = access.writer(tx, :state_limits)
   discipline = specialist.role.discipline else panic("only a specialist may state limits")
   var saved = specialist.active_dimension(db, id)
-  wording.check_unchanged(
-    saved.wording,
-    "This dimension has been reworded since you saw it. Have another look.",
-  )
+  wording.check_unchanged(saved.wording, reworded_meanwhile)
   earlier = copy saved.position_of(specialist.id)
   position = change.over(earlier) else fail calls.invalid("Enter your limits, and the reason.")
   spoke_for = saved.limits.get(specialist.id)?.discipline

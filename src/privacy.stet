@@ -28,7 +28,7 @@ pub type Mutation =
   | set_limits(Seen<Int>, Edit<Position?>)
   | withdraw_limits(Seen<Position?>)
   | replace_limits(leaver_id: Text, Seen<Range>)
-  | narrow(Seen<Agreement?>, Range)
+  | narrow(Seen<Int>, Seen<Agreement?>, Range)
   | reopen(Seen<Agreement?>, Reason)
   | comment(Comment)
 
@@ -62,7 +62,7 @@ pub fn every_mutation_is_refused(edit db: State, edit tx: Tx, mutation: Mutation
     :set_limits(wording, change) => { _ = limits.set(edit db, edit tx, id, wording, change) }
     :withdraw_limits(seen) => limits.withdraw(edit db, edit tx, id, seen)
     :replace_limits(leaver_id, seen) => handover.replace(edit db, edit tx, id, leaver_id, seen)
-    :narrow(seen, range) => agreement.narrow(edit db, edit tx, id, seen, range)
+    :narrow(wording, seen, range) => agreement.narrow(edit db, edit tx, id, wording, seen, range)
     :reopen(seen, reason) => agreement.reopen(edit db, edit tx, id, seen, reason)
     :comment(text) => history.comment(edit db, edit tx, id, text)
   })

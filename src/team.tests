@@ -71,7 +71,8 @@ pub fn Team.rename(self, id: Str, name: Str) {
 }
 
 pub fn narrowing(lead: TestClient, id: Str, low: Value, high: Value) -> ExportCall<()> {
-  Server.agreement.narrow(id, Seen.of(look(lead, id).agreement), Range { low, high })
+  shown = look(lead, id)
+  Server.agreement.narrow(id, Seen.of(shown.wording), Seen.of(shown.agreement), Range { low, high })
 }
 
 pub fn Team.narrow(self, id: Str, low: Value, high: Value) {

@@ -2,6 +2,7 @@
 import calls { Edit }
 import test_tabs { BrowserTab, css }
 import server/scenarios { TestClient, kill, start, wait }
+import ../share/status { Status }
 import ./account { sign_in_by_form, signed_in }
 import ./dimension { Details }
 import ./dimensions
@@ -98,6 +99,98 @@ test "a reopening that comes with a sign-in stops the next step, once" {
     wait(1s)
     tab.click("Settle at 150 mm")
     expect look(team.lead, id).status is :settled
+  })
+}
+
+test "a double click counts as one press" {
+  play(() => {
+    team = gather()
+    id = team.add("Axle diameter")
+    tab = team.tom.open_tab("/dimensions/{id}")
+    type_limits(tab)
+    team.rename(id, "Axle radius")
+    wait(5s)
+    tab.double_click("Save limits")
+    expect limits_on(team.lead, id).is_empty()
+  })
+}
+
+test "figures that were typed after a rewording are put back by a reload" {
+  play(() => {
+    team = gather()
+    id = team.add("Axle diameter")
+    tab = team.tom.open_tab("/dimensions/{id}")
+    team.rename(id, "Axle radius")
+    wait(5s)
+    type_limits(tab)
+    tab.reload()
+    tab.click("Save limits")
+    expect limits_on(team.lead, id) == ["Tom 140 to 160 mm"]
+  })
+}
+
+test "a lead's own changes stop nothing, except a step that was chosen before their reopening" {
+  play(() => {
+    team = gather()
+    id = add_part(team, "Track", 100, 200)
+    tab = team.lead.open_tab("/dimensions/{id}")
+    is_chosen = each(true, false)
+    tab.click("Middle half")
+    tab.click("Agree 125 to 175 mm")
+    expect tab.is_focused(css(".panel"))
+    if is_chosen { tab.click("Midpoint") }
+    reopen_by_form(tab)
+    if not is_chosen { tab.click("Midpoint") }
+    tab.click("Settle at 150 mm")
+    if is_chosen {
+      expect look(team.lead, id).status is :reopened
+      wait(1s)
+      tab.click("Settle at 150 mm")
+    }
+
+    expect look(team.lead, id).status is :settled
+    reopen_by_form(tab)
+    expect look(team.lead, id).status is :reopened
+  })
+}
+
+fn reopen_by_form(tab: BrowserTab) {
+  tab.click("Reopen by hand…")
+  tab.type("Reason", "New loads")
+  tab.click("Reopen")
+}
+
+test "a form that a reopening has brought isn't stopped by it" {
+  play(() => {
+    team = gather()
+    id = add_part(team, "Track", 100, 200)
+    team.narrow(id, 150, 150)
+    tab = invited("Lee", :lead).0.open_tab("/dimensions/{id}")
+    reopen(team, id)
+    wait(5s)
+    tab.click("As before")
+    tab.click("Settle at 150 mm")
+    expect look(team.lead, id).status is :settled
+  })
+}
+
+test "reopening by hand is stopped once if another range comes with a sign-in" {
+  play(() => {
+    team = gather()
+    id = add_part(team, "Track", 100, 200)
+    team.narrow(id, 150, 150)
+    tab = invited("Lee", :lead).0.open_tab("/dimensions/{id}")
+    tab.click("Reopen by hand…")
+    tab.type("Reason", "150 is too wide")
+    end_session(tab, "Lee")
+    reopen(team, id)
+    team.narrow(id, 120, 130)
+    sign_in_by_form(tab, "Lee", "another-password")
+    for status in [Status.narrowing, Status.reopened] {
+      wait(1s)
+      tab.click("Reopen")
+      expect look(team.lead, id).status == status
+    }
   })
 }
 

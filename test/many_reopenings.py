@@ -57,7 +57,7 @@ class Client:
 
     def agree(self, id):
         seen = self.call("dimensions/one", id=id).get("agreement")
-        self.call("agreement/narrow", id=id, seen=seen, range={"low": 0, "high": 9})
+        self.call("agreement/narrow", id=id, wording=0, seen=seen, range={"low": 0, "high": 9})
 
     def reopen(self, id):
         seen = self.call("dimensions/one", id=id)["agreement"]

@@ -57,10 +57,10 @@ view DimensionScreen(id: Text) at "/dimensions/{id}" in Shell {
         if not @dimension.stack_ups.is_empty() { <StackUps part={@dimension}/> }
       </div>
       if @may.has(:state_limits) {
-        <LimitsForm dimension={@dimension} unsaved={edit @unsaved}/>
+        <LimitsForm key={id} dimension={@dimension} unsaved={edit @unsaved}/>
       }
       if @may.has(:agree) and not is_stack_up(@dimension) {
-        <LeadPanel dimension={@dimension} unsaved={edit @unsaved}/>
+        <LeadPanel key={id} dimension={@dimension} unsaved={edit @unsaved}/>
       }
       <div class="record">
         <Reasons dimension={@dimension} left_behind={@left_behind}/>

@@ -1,11 +1,12 @@
 // What the lead can do next with a dimension, or what that's waiting for.
-import calls
+import form_state
 import widgets/dialog
 import ../../share/ranges { Range }
 import ../../src/agreement
 import ../../src/summary { Summary }
 import ./findings { hold_up_of, room_for_step, standing_range, titles, without_limits }
-import ./narrowing_form { NarrowingForm }
+import ./last_look { Look, last_look }
+import ./narrowing_form { NarrowingForm, step_form_id }
 
 pub view LeadPanel(dimension: Summary, edit unsaved: Range?) {
   live is_settled = dimension.status is :settled
@@ -15,7 +16,8 @@ pub view LeadPanel(dimension: Summary, edit unsaved: Range?) {
     room_for_step(dimension)
   }
 
-  live decision = calls.deciding_on(dimension.agreement)
+  live look =
+    last_look(Look { wording: dimension.wording, agreement: dimension.agreement }, step_form_id)
   var is_reopening = false
 
   task clear_preview {
@@ -24,7 +26,15 @@ pub view LeadPanel(dimension: Summary, edit unsaved: Range?) {
     @unsaved = none
   }
 
-  <div class="card stack panel">
+  // The form for a step appears blank, so no change before that has to stop it.
+  task start_afresh {
+    run while @room is not none
+
+    if not @is_reopening { @look.catch_up() }
+  }
+
+  // This takes the focus when a step is saved, since the form then starts over.
+  <div class="card stack panel" tabindex="-1">
     <h2>
       if @is_settled {
         "One value remains"
@@ -33,7 +43,7 @@ pub view LeadPanel(dimension: Summary, edit unsaved: Range?) {
       }
     </h2>
     if @room is some(room) {
-      <NarrowingForm dimension={dimension} room={room} unsaved={edit @unsaved}/>
+      <NarrowingForm dimension={dimension} room={room} look={@look} unsaved={edit @unsaved}/>
     } else if @is_settled {
       <p class="muted">
         "It stays settled unless someone's limits come to exclude it, or a lead rewords or reopens it."
@@ -58,7 +68,13 @@ pub view LeadPanel(dimension: Summary, edit unsaved: Range?) {
     <dialog.Dialog aria-label="Reopen this dimension" on.close={@is_reopening = false}>
       <form
         on.submit={
-          await Server.agreement.reopen(dimension.id, @decision.seen, form)
+          await Server.agreement.reopen(dimension.id, @look.agreement, form) catch error {
+            @look.catch_up_if_told(error)
+            fail error
+          }
+
+          // A step that was chosen before a reopening is stopped, even by the lead's own.
+          if not form_state.is_dirty(step_form_id) { @look.catch_up() }
           @is_reopening = false
         }
       >

@@ -7,13 +7,14 @@ import ../../share/ranges { Range, quantity }
 import ../../src/limits { Position }
 import ../../src/summary { Summary }
 import ./findings { has_to_confirm, standing_range, who }
+import ./last_look { Look, last_look }
 import ./range_fields { RangeFields, drop_zeros }
 
 // `unsaved` is kept at the range that's typed, while that differs from the saved one.
 pub view LimitsForm(dimension: Summary, edit unsaved: Range?) {
   live saved = dimension.my_position
   live decision = calls.deciding_on(@saved)
-  live wording = calls.deciding_on(dimension.wording)
+  live look = last_look(Look { wording: dimension.wording }, "limits")
 
   // The fields do this too, but not in the screen that the server draws.
   var draft = Draft.of(dimension.my_position).preset((edit start) => {
@@ -44,11 +45,16 @@ pub view LimitsForm(dimension: Summary, edit unsaved: Range?) {
   }
 
   <form
+    id="limits"
     class="card panel"
     edits={edit @draft}
-    key={dimension.id}
+    key={(dimension.id, @look.typed_for)}
     on.submit={
-      await Server.limits.set(dimension.id, @wording.seen, form)
+      await Server.limits.set(dimension.id, @look.wording, form) catch error {
+        @look.catch_up_if_told(error)
+        fail error
+      }
+
       toasts.show("Your limits are saved.", kind: :success)
     }
   >

@@ -1,5 +1,4 @@
 // Where the lead takes the next step.
-import calls
 import editing { Draft }
 import widgets/range_slider
 import widgets/toasts
@@ -7,12 +6,14 @@ import ../../share/ranges { Range }
 import ../../src/agreement
 import ../../src/summary { Summary }
 import ./findings { excluding, overlap_of, standing_range, who_all }
+import ./last_look { last_look }
 import ./proposals { Proposal, parts_of, slid, stop_at, stops_in }
 import ./range_fields { RangeFields }
 
+pub const step_form_id = "step"
+
 // `room` is what there is to choose from, and `unsaved` is kept at the range that's typed.
-pub view NarrowingForm(dimension: Summary, room: Range, edit unsaved: Range?) {
-  live decision = calls.deciding_on(dimension.agreement)
+pub view NarrowingForm(dimension: Summary, room: Range, look: last_look, edit unsaved: Range?) {
   var draft = Draft<Range>.blank()
   live typed = @draft.value()
 
@@ -23,10 +24,16 @@ pub view NarrowingForm(dimension: Summary, room: Range, edit unsaved: Range?) {
   }
 
   <form
+    id={step_form_id}
     edits={edit @draft}
-    key={dimension.id}
+    key={(dimension.id, look.typed_for)}
     on.submit={
-      await Server.agreement.narrow(dimension.id, @decision.seen, form)
+      await Server.agreement.narrow(dimension.id, look.wording, look.agreement, form) catch error {
+        look.catch_up_if_told(error)
+        fail error
+      }
+
+      look.catch_up()
       form.reset()
       toasts.show("The step is saved.", kind: :success)
     }
