@@ -215,6 +215,39 @@ test "a part's room is only what its stack-up leaves it" {
   })
 }
 
+test "before the other parts are agreed, a part has only the room that it could be settled in" {
+  play(() => {
+    Gear { team, leg, tire, stowed } = new_gear()
+    expect [room(team, leg), room(team, tire)] == ["225 mm", "130 mm"]
+    set_limits(team.tom, stowed, 3000, 3050)
+    expect [room(team, leg), room(team, tire)] == ["75 mm", "130 mm"]
+    expect turns(team.lead.open_tab("/"))[..2]
+      == ["Leg length", "Take the first step, inside 2400 to 2475 mm"]
+    tab = team.lead.open_tab("/dimensions/{leg}")
+    expect tab.has_text(css(".panel"), "Choose from 2400 to 2475 mm.")
+    tab.click("Midpoint")
+    tab.click("Settle at 2437.5 mm")
+    expect look(team.lead, leg).status is :settled
+  })
+}
+
+test "a part that's subtracted is left room too, unless another part has no range" {
+  play(() => {
+    Gear { team, tire, .. } = new_gear()
+    (bay, clearance) = add_clearance(team, tire)
+    set_limits(team.tom, clearance, 160, 200)
+    for (id, left) in [(copy bay, "1310 to 1400 mm"), (copy tire, "1150 to 1240 mm")] {
+      expect team.lead.open_tab("/dimensions/{id}").has_text(css(".panel"), "Choose from {left}.")
+    }
+
+    for specialist in [copy team.sam, copy team.bea, copy team.tom] {
+      specialist.send(Server.limits.withdraw(bay, Seen.of(look(specialist, bay).my_position)))
+    }
+
+    expect room(team, tire) == "130 mm"
+  })
+}
+
 test "a part's room is what its own limits and all of its stack-ups share" {
   play(() => {
     Gear { team, leg, tire, stowed } = new_gear()
