@@ -143,6 +143,38 @@ test "a reopened part says that its stack-ups also count, unless they're archive
   })
 }
 
+type Offset = Int where 0 <= it <= 30
+
+test "any step that the screen suggests is accepted" (
+  toms: (Offset, Offset),
+  sams: (Offset, Offset)?,
+  presses: [(Bool, u8); 4],
+) {
+  set_time_limit(5m)
+  play(() => {
+    Gear { team, leg, tire, stowed } = new_gear()
+    for (specialist, drawn) in [(copy team.tom, some(toms)), (copy team.sam, sams)] {
+      (one, other) = drawn else continue
+      set_limits(
+        specialist,
+        stowed,
+        Value(2975 + 10 * min(one, other)),
+        Value(2975 + 10 * max(one, other)),
+      )
+    }
+
+    for (is_leg, choice) in presses {
+      tab = team.lead.open_tab("/dimensions/{if is_leg { leg } else { tire }}")
+      offered = tab.texts(css(".proposals button"))
+      if offered.is_empty() { continue }
+      tab.click(offered[Int(choice) % offered.size])
+      expect tab.count(css(".consequences .alert")) == 0
+      tab.click(css(".panel .primary"))
+      expect tab.is_visible("The step is saved.")
+    }
+  })
+}
+
 // ## On the board
 
 test "a part that a stack-up leaves no range is held up, and still ready to narrow" {

@@ -190,7 +190,27 @@ pub fn StackUp.objection(self) -> Objection? {
 // and until the other parts are agreed.
 pub type Leeway = undecided | range(Range) | nothing
 
+spec fn Leeway.holds(self, step: Range) -> Bool {
+  match self {
+    :undecided => true
+    :range(left) => left.low <= step.low and step.high <= left.high
+    :nothing => false
+  }
+}
+
 pub fn StackUp.leeway_for(self, part_id: Str) -> Leeway {
+  // It allows any step inside what it leaves, and leaves every value that it would let the part be
+  // settled at. Until it has heard everyone that it asks, it refuses every step anyway.
+  claim if @saved.has_heard_all() and @parts.count(it => it.id == part_id) == 1 {
+    every step: Range {
+      if result.holds(step) {
+        @allows_step(part_id, step)
+      } else {
+        step.low < step.high or not @allows_step(part_id, step)
+      }
+    }
+  }
+
   others = @parts.filter(it => it.id != part_id)
   if @saved.is_archived or @saved.limits.is_empty() or not others.all(it => it.is_agreed) {
     return :undecided

@@ -14,6 +14,7 @@ import ./handover
 import ./main { play }
 import ./people { invited }
 import ./reopening_mail { mails, recipients }
+import ./stack_up { Leeway }
 import ./team { look, narrowing, position, setting }
 
 with scenarios
@@ -157,10 +158,15 @@ fn World.state(edit self, who: Who, item: Item, low: Int, high: Int) {
   @reopen_excluded()
 }
 
+fn World.after_step(self, item: Item, take values: List<Int>) -> Map<Item, Model> {
+  var after = copy @models
+  after[item] = Model { ..@models[item], agreed: values, is_reopened: false }
+  after
+}
+
 fn World.step(edit self, item: Item, low: Int, high: Int) {
   (values, was) = (values_from(low, high), copy @models[item])
-  var after = copy @models
-  after[item] = Model { ..was, agreed: values, is_reopened: false }
+  after = @after_step(item, values)
   is_allowed = parts_of(item).is_empty()
     and not was.is_archived
     and was.is_heard()
@@ -276,12 +282,26 @@ fn World.check(self) {
     expect shown.unheard.is_empty() == @models[item].is_heard()
     if parts_of(item).is_empty() {
       expect (shown.status is :reopened) == @models[item].is_reopened
+      for at, whole in stack_ups_of(item) { @check_leeway(item, whole, shown.stack_ups[at].leeway) }
       continue
     }
 
     all = sums(@models, item).sorted()
     expect shown.span == all.last().map(high => Span { low: Sum(all[0]), high: Sum(high) })
     expect shown.status == @status_of(item) and not is_broken(@models, item)
+  }
+}
+
+fn World.check_leeway(self, part: Item, whole: Item, leeway: Leeway) {
+  for value in values_from(-3, 9) {
+    after = @after_step(part, [value])
+    fits =
+      after[whole].is_archived or not (is_out_of_reach(after, whole) or is_broken(after, whole))
+    expect fits == match leeway {
+      :undecided => true
+      :range(left) => left.has(Value(value))
+      :nothing => false
+    }
   }
 }
 
