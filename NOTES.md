@@ -43,6 +43,7 @@ A specialist is in structures, brakes or stowage. Each person has one role, and 
 25. While mail is set up, every reopening of a dimension is mailed, whatever its cause, to each lead engineer and everyone whose limits are in force on it after that save, except whoever made it. Rule 12 outranks this, so someone with limits whose role is now "Not let in" gets none.
 26. No mail tells of a reopening that wasn't saved. A stack-up has none of its own, and nor has a change to a dimension that's already reopened, or a reopening that an earlier release saved.
 27. Trouble with mail never stops or holds up a save.
+28. A step that the screen suggests is accepted, unless something has changed since.
 
 ## Other rules
 - Both ends of a range count. Limits of 400 to 420 and 420 to 450 overlap at 420.
@@ -51,10 +52,11 @@ A specialist is in structures, brakes or stowage. Each person has one role, and 
 - A stack-up's span runs from the lowest sum to the highest, with no rounding. Each part gives its agreed range, or else the overlap of its limits. If one has neither, there's no span.
 - A stack-up's status is the first that applies: Reopened if a part is; In conflict if its limits conflict, or the span is wholly outside someone's; Waiting for limits if an asked discipline is unheard, or there's no span; Settled if every part is; Narrowing if any part is agreed; or else Ready to narrow.
 - If several stack-ups refuse a step, the refusal names the oldest. Of several specialists, it names the one whose limits are missed by most.
-- Once the other parts are agreed, a stack-up that has limits leaves a part the values at which its whole span is inside them all. That's rounded inward to three decimals, and like any value stops at a billion. The lead's turn and suggested steps stay inside it.
+- While another part isn't agreed, a stack-up that has limits leaves a part the values at which its span wouldn't be wholly outside anyone's limits. Once the other parts are agreed, it leaves those at which its whole span is inside them all. Either is rounded inward to three decimals, and like any value stops at a billion. The part's screen lists and draws it.
+- The lead's turn, the suggested steps and the slider stay inside what's left, and "All that's left" is offered unless that's the agreed range. A typed step may be wider while another part isn't agreed, and gets a warning only if it has none of what's left.
 - A part isn't the lead's turn, and offers no step, while its stack-ups leave it no value, or one has an asked discipline unheard or a span that's wholly outside someone's limits. Such a span is that specialist's turn.
-- When only that keeps a part from offering a step, its line on the board also says "Held up by", with the stack-ups that the lead's panel names. Its status doesn't change.
-- A part's "Room left" counts only the values that its stack-ups leave it, even before it has limits of its own, and is "None" if there are none. A stack-up that has no limits, or whose other parts aren't all agreed, takes nothing from it, even while it holds the part up.
+- When only that keeps a part from offering a step, its line on the board also says "Held up by", with the stack-ups that the lead's panel names. If they only leave it no value between them, those are the ones that take any of its room. Its status doesn't change.
+- A part's "Room left" counts only the values that its stack-ups leave it, even before it has limits of its own, and is "None" if there are none. A stack-up that has no limits, or another part with no range, takes nothing from it, even while it holds the part up.
 - If a reopened part's old range is inside its own limits, its screen says so, and that its stack-ups also count, unless they're all archived.
 - A history names a stack-up or a part as it's called now. If one save both brings back a part's own limits and reopens it by a stack-up, one entry tells both, and the stack-up is the cause.
 - A specialist is warned before saving limits that would reopen a stack-up's parts, and a lead before rewording a part.

@@ -45,6 +45,11 @@ pub proof fn no_value_adds_more_or_less(factor: Factor, range: Range, value: Val
   }
 }
 
+pub proof fn ends_add_least_and_most(factor: Factor, range: Range) {
+  spec (at_low, at_high) = (factor.units * range.low.units, factor.units * range.high.units)
+  claim least(factor, range) == min(at_low, at_high) and most(factor, range) == max(at_low, at_high)
+}
+
 pub fn sum_of(terms: [Term]) -> Span {
   claim result.low.units == terms.sum(it => least(it.factor, it.range))
   claim result.high.units == terms.sum(it => most(it.factor, it.range))
@@ -96,6 +101,19 @@ pub fn Span.leaves(self, factor: Factor, limits: Range) -> Range? {
   low = max(Amount.units(from.ceil_div(size)), -1_000_000_000)
   high = min(Amount.units(to.floor_div(size)), 1_000_000_000)
   if low <= high { Range { low, high } } else { none }
+}
+
+// The same for the values that keep this from being wholly outside `limits`.
+pub fn Span.reaches(self, factor: Factor, limits: Range) -> Range? {
+  claim every value: Value {
+    added = factor.units * value.units
+    (result is some(left) and left.has(value))
+      == (limits.low.units * 1_000 <= @high.units + added
+        and @low.units + added <= limits.high.units * 1_000)
+  }
+
+  // Only its top has to clear their lowest value, and only its bottom their highest.
+  Span { low: @high, high: @low }.leaves(factor, limits)
 }
 
 pub fn Span.in_words(self, unit: Str) -> Text { ranges.from_to(@low, @high, unit) }

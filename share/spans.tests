@@ -35,6 +35,13 @@ test "no range is left if the other parts vary by more than the limits allow" {
   expect Span { low: 2400, high: 2650 }.leaves(0.5, between(3000, 3200)) is none
 }
 
+test "the values that reach the limits are rounded inward too" {
+  others = Span { low: 0, high: 1 }
+  expect others.reaches(3, between(2, 2)) == between(0.334, 0.666)
+  expect others.reaches(-3, between(2, 2)) == between(-0.666, -0.334)
+  expect Span { low: 0, high: 0 }.reaches(3, between(1, 1)) is none
+}
+
 test "only values within a billion are left" {
   others = Span { low: 0, high: 0 }
   expect others.leaves(0.001, between(1, 2_000_000)) == between(1_000, 1_000_000_000)

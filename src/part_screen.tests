@@ -32,7 +32,8 @@ test "once the other parts are agreed, the lead's turn and steps are inside what
   play(() => {
     Gear { team, leg, tire, .. } = new_gear()
     tab = team.lead.open_tab("/dimensions/{tire}")
-    expect listed(tab) == ["Stowed length", "Ready to narrow"] and drawn(tab).is_empty()
+    expect listed(tab) == ["Stowed length", "Leaves this 700 to 1600 mm", "Ready to narrow"]
+    expect drawn(tab) == ["Stowed length", "700", "1600"]
 
     team.narrow(leg, 2500, 2600)
     tab.reload()
@@ -50,6 +51,42 @@ test "once the other parts are agreed, the lead's turn and steps are inside what
     tab.click("All that's left")
     tab.click("Agree 1150 to 1200 mm")
     expect tab.is_visible("The step is saved.")
+  })
+}
+
+test "before that, a typed step gets a warning just if it would be refused" {
+  play(() => {
+    Gear { team, leg, stowed, .. } = new_gear()
+    set_limits(team.tom, stowed, 3000, 3050)
+    tab = team.lead.open_tab("/dimensions/{leg}")
+    type_range(tab, "2475.001", "2475.001")
+    expect tab.is_visible("That's outside the range that Stowed length leaves.")
+    tab.click("Settle at 2475.001 mm")
+    expect tab.has_text(css(".form-error"), "Stowed length would be at least 0.001 mm beyond")
+    type_range(tab, "2400", "2650")
+    expect tab.count(css(".consequences .alert")) == 0
+    tab.click("Agree 2400 to 2650 mm")
+    expect tab.is_visible("The step is saved.") and room(team, leg) == "75 mm"
+
+    // The slider has 76 stops, a millimeter apart.
+    tab.type("Low end", "75")
+    expect tab.is_visible("Settle at 2475 mm")
+    tab.click("All that's left")
+    tab.click("Agree 2400 to 2475 mm")
+    expect look(team.lead, leg).agreement?.step == 2
+  })
+}
+
+test "limits that conflict leave a part the values at which the span reaches both" {
+  play(() => {
+    Gear { team, leg, stowed, .. } = new_gear()
+    set_limits(team.sam, stowed, 2900, 2990)
+    expect room(team, leg) == "15 mm" and held_up(team).is_empty()
+
+    // The tire can add only 65 mm more at its largest than at its smallest.
+    set_limits(team.tom, stowed, 3055.001, 3200)
+    expect room(team, leg) == "None"
+    expect held_up(team) == ["Leg length: Held up by Stowed length"]
   })
 }
 
@@ -204,6 +241,16 @@ test "the board names just the stack-up that the lead's panel does" {
   })
 }
 
+test "a stack-up that takes none of a part's room doesn't hold it up" {
+  play(() => {
+    Gear { team, leg, tire, .. } = new_gear()
+    _ = add_clearance(team, tire)
+    team.narrow(leg, 2500, 2600)
+    set_limits(team.sam, tire, 1250, 1280)
+    expect held_up(team) == ["Tire diameter: Held up by Stowed length"]
+  })
+}
+
 test "a part isn't held up if it would offer no step anyway" {
   play(() => {
     Gear { team, leg, tire, stowed } = new_gear()
@@ -233,9 +280,9 @@ fn room(team: Team, id: Str) -> Text {
 test "a part's room is only what its stack-up leaves it" {
   play(() => {
     Gear { team, leg, tire, stowed } = new_gear()
-    expect [room(team, leg), room(team, tire)] == ["250 mm", "130 mm"]
+    expect [room(team, leg), room(team, tire)] == ["225 mm", "130 mm"]
     team.narrow(leg, 2400, 2650)
-    expect [room(team, leg), room(team, tire)] == ["250 mm", "None"]
+    expect [room(team, leg), room(team, tire)] == ["225 mm", "None"]
     team.narrow(leg, 2500, 2600)
     expect [room(team, leg), room(team, tire)] == ["100 mm", "50 mm"]
 

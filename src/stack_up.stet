@@ -1,6 +1,6 @@
 // A stack-up together with its parts, and what follows from them.
 import ../share/disciplines { Discipline }
-import ../share/ranges { Amount, Range, number }
+import ../share/ranges { Amount, Range, Value, number }
 import ../share/spans { Factor, Span, Sum, Term, least, most }
 import ../share/status { Status }
 import ./dimension { Dimension, Part }
@@ -187,7 +187,7 @@ pub fn StackUp.objection(self) -> Objection? {
 }
 
 // What a stack-up leaves one of its parts. That's undecided while it's archived or has no limits,
-// and until the other parts are agreed.
+// and while another part has no range.
 pub type Leeway = undecided | range(Range) | nothing
 
 spec fn Leeway.holds(self, step: Range) -> Bool {
@@ -211,15 +211,94 @@ pub fn StackUp.leeway_for(self, part_id: Str) -> Leeway {
     }
   }
 
-  others = @parts.filter(it => it.id != part_id)
-  if @saved.is_archived or @saved.limits.is_empty() or not others.all(it => it.is_agreed) {
-    return :undecided
+  if @saved.is_archived or @saved.limits.is_empty() { return :undecided }
+  others = span_of(@parts.filter(it => it.id != part_id)) else return :undecided
+  part = @parts.first_where(it => it.id == part_id) else panic("it isn't a part")
+  is_last = @has_agreed_all_but(part_id)
+  left = values_left(@saved, others, part.factor, is_last)
+  proof if @saved.has_heard_all() and @parts.count(it => it.id == part_id) == 1 {
+    prove every step: Range {
+      @allows_step(part_id, step)
+        == fits(@saved, others, least(part.factor, step), most(part.factor, step), is_last)
+    } by {
+      is_judged_by_its_ends(self, part, others, step)
+    }
+
+    prove every step: Range {
+      if left is some(it) and it.has(step.low) and it.has(step.high) {
+        @allows_step(part_id, step)
+      } else {
+        step.low < step.high or not @allows_step(part_id, step)
+      }
+    } by {
+      spans.ends_add_least_and_most(part.factor, step)
+    }
   }
 
-  part = @parts.first_where(it => it.id == part_id) else panic("it isn't a part")
-  span = span_of(others) else panic("an agreed part has a range")
-  accepted = @saved.overlap() else return :nothing
-  if span.leaves(part.factor, accepted) is some(range) { :range(range) } else { :nothing }
+  if left is some(range) { :range(range) } else { :nothing }
+}
+
+pub fn StackUp.has_agreed_all_but(self, part_id: Str) -> Bool {
+  @parts.all(it => it.is_agreed or it.id == part_id)
+}
+
+// Limits that conflict may all be within the span's reach, so this doesn't use their overlap.
+fn values_left(whole: Dimension, others: Span, factor: Factor, is_last: Bool) -> Range? {
+  claim whole.limits.is_empty() or every value: Value {
+    added = factor.units * value.units
+    (result is some(left) and left.has(value)) == fits(whole, others, added, added, is_last)
+  }
+
+  var each_leaves = List<Range>()
+  for _, it in whole.limits {
+    accepted = it.position.range
+    left = if is_last { others.leaves(factor, accepted) } else { others.reaches(factor, accepted) }
+    each_leaves.push(try left)
+  }
+
+  ranges.overlap(each_leaves)
+}
+
+// Whether everyone's limits allow a step that adds from `low` to `high` millionths to `others`.
+spec fn fits(whole: Dimension, others: Span, low: Int, high: Int, is_last: Bool) -> Bool {
+  (bottom, top) = (others.low.units + low, others.high.units + high)
+  every _, it in whole.limits {
+    (from, to) = (it.position.range.low.units * 1_000, it.position.range.high.units * 1_000)
+    if is_last { from <= bottom and top <= to } else { from <= top and bottom <= to }
+  }
+}
+
+proof fn is_judged_by_its_ends(whole: StackUp, part: NamedPart, others: Span, step: Range) {
+  require whole.saved.has_heard_all() and not whole.saved.is_archived
+  require whole.parts.has(part) and whole.parts.count(it => it.id == part.id) == 1
+  require is_span_of(whole.parts.filter(it => it.id != part.id), others)
+  claim whole.allows_step(part.id, step) == fits(
+    whole.saved,
+    others,
+    least(part.factor, step),
+    most(part.factor, step),
+    whole.has_agreed_all_but(part.id),
+  )
+
+  spec after = after_step(whole.parts, part.id, step)
+  step_adds_to_others(whole.parts, part, step)
+  prove has_span(after)
+  prove after.all(it => it.is_agreed) == whole.has_agreed_all_but(part.id)
+  prove lowest(after) == others.low.units + least(part.factor, step)
+  prove highest(after) == others.high.units + most(part.factor, step)
+  prove lowest(after) <= highest(after)
+}
+
+proof fn step_adds_to_others(parts: [NamedPart], part: NamedPart, step: Range) {
+  require every it in parts { it.id != part.id or it.factor == part.factor }
+
+  spec after = after_step(parts, part.id, step)
+  spec others = parts.filter(it => it.id != part.id)
+  spec times = parts.count(it => it.id == part.id)
+  claim lowest(after) == lowest(others) + times * least(part.factor, step)
+  claim highest(after) == highest(others) + times * most(part.factor, step)
+
+  if parts.size > 0 { step_adds_to_others(parts[..parts.size - 1], part, step) }
 }
 
 // ## Restoring

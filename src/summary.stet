@@ -29,6 +29,7 @@ pub data NamedStackUp {
   status: Status,
   is_archived: Bool,
   leeway: Leeway,
+  has_others_agreed: Bool,
   hold_up: Text?,  // why it would refuse any step at all
 }
 
@@ -138,6 +139,7 @@ fn named_stack_up(db: State, whole: StackUp, part_id: Str) -> NamedStackUp {
     status: whole.status(),
     is_archived: whole.saved.is_archived,
     leeway: whole.leeway_for(part_id),
+    has_others_agreed: whole.has_agreed_all_but(part_id),
     hold_up: whole.objection().map(it => agreement.explain_objection(db, whole.saved, it)),
   }
 }

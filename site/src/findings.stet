@@ -79,8 +79,8 @@ pub data HoldUp { names: List<Text>, reason: Text }
 
 // Returns none if it offers a step, or wouldn't even without its stack-ups.
 pub fn hold_up_of(part: Summary) -> HoldUp? {
-  has_own_step =
-    part.status is not :settled and part.unheard.is_empty() and room_left(part) is not none
+  own_room = try room_left(part)
+  has_own_step = part.status is not :settled and part.unheard.is_empty()
   if not has_own_step or room_for_step(part) is not none { return none }
   for whole in part.stack_ups {
     if whole.hold_up is some(reason) { return HoldUp { names: [whole.name], reason } }
@@ -93,7 +93,9 @@ pub fn hold_up_of(part: Summary) -> HoldUp? {
     }
   }
 
-  names = part.stack_ups.filter(it => it.leeway is not :undecided).map(it => it.name)
+  names = part.stack_ups
+    .filter(it => it.leeway is :range(left) and not left.holds(own_room))
+    .map(it => it.name)
   HoldUp {
     names,
     reason: "No value inside everyone's limits here is left by {locale.list(names)}.",

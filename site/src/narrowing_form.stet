@@ -74,7 +74,7 @@ pub view NarrowingForm(dimension: Summary, room: Range, look: last_look, edit un
 
 fn proposals_for(dimension: Summary, room: Range) -> List<Proposal> {
   var offered = List<Proposal>()
-  if standing_range(dimension) is none {
+  if standing_range(dimension) != room {
     if dimension.agreement is some(last) and room.holds(last.range) {
       offered.push(Proposal { title: "As before", range: last.range })
     }
@@ -91,9 +91,16 @@ fn warning(dimension: Summary, range: Range) -> Text? {
   objectors = excluding(dimension.limits, range)
   if not objectors.is_empty() { return "That's outside the limits of {who_all(objectors)}." }
   for whole in dimension.stack_ups {
-    if whole.leeway is :range(left) and not left.holds(range) {
-      return "That's outside the range that {whole.name} leaves."
+    :range(left) = whole.leeway else continue
+
+    // Until the other parts are agreed, a step only has to keep some of what's left.
+    fits = if whole.has_others_agreed {
+      left.holds(range)
+    } else {
+      ranges.overlap([left, range]) is not none
     }
+
+    if not fits { return "That's outside the range that {whole.name} leaves." }
   }
 
   agreed = try standing_range(dimension)
