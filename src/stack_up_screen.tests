@@ -79,6 +79,22 @@ test "a span that's wholly outside someone's limits is shown with whose, and the
   })
 }
 
+test "a row gives the gap of the conflict that it names, and the screen gives both" {
+  play(() => {
+    Gear { team, leg, stowed, .. } = new_gear()
+    set_limits(team.tom, stowed, 2905, 3200)
+    set_limits(team.sam, stowed, 2800, 2900)
+    expect board_row(team)[2..]
+      == ["Sam (Structures) conflicts with Tom (Stowage)", "In conflict", "–", "gap of 5 mm"]
+    expect figures(team.bea.open_tab("/dimensions/{stowed}"))[4..] == ["Gap to close", "75 mm"]
+    expect figures(team.bea.open_tab("/dimensions/{leg}"))[4..] == ["Room left", "None"]
+
+    set_limits(team.tom, stowed, 2900, 3200)
+    expect board_row(team)[2..]
+      == ["The span is outside the limits of Sam (Structures)", "In conflict", "–", "gap of 75 mm"]
+  })
+}
+
 test "with no span, the screens name the part that has no range" {
   play(() => {
     Gear { team, leg, stowed, .. } = new_gear()
