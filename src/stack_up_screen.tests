@@ -1,6 +1,7 @@
 // Reads back what a stack-up's screen and its row on the board say.
 import test_tabs { BrowserTab, css }
 import server/scenarios { becomes_true }
+import ../share/ranges { Value }
 import ./drawing { figures, place }
 import ./gear { Gear, agreed_gear, new_gear }
 import ./main { play }
@@ -92,6 +93,31 @@ test "a row gives the gap of the conflict that it names, and the screen gives bo
     set_limits(team.tom, stowed, 2900, 3200)
     expect board_row(team)[2..]
       == ["The span is outside the limits of Sam (Structures)", "In conflict", "–", "gap of 75 mm"]
+  })
+}
+
+type End = Int where 0 <= it <= 14
+
+test "whatever the limits, a row's gap is the one between the two that it names" (
+  drawn: [(End, End); 3],
+) {
+  set_time_limit(5m)
+  play(() => {
+    Gear { team, stowed, .. } = new_gear()
+    specialists = [(copy team.sam, "Sam"), (copy team.bea, "Bea"), (copy team.tom, "Tom")]
+    var ranges: List<(Str, Int, Int)> = [("The span", 2975, 3290)]
+    for i, (one, other) in drawn {
+      (low, high) = (2800 + 50 * min(one, other) + i, 2800 + 50 * max(one, other) + i)
+      set_limits(specialists[i].0, stowed, Value(low), Value(high))
+      ranges.push((specialists[i].1, low, high))
+    }
+
+    row = board_row(team)
+    named = ranges.filter(it => row[2].contains(it.0))
+    expect row[5].starts_with("gap of") == (named.size == 2)
+    if named is [one, other] {
+      expect row[5] == "gap of {max(one.1 - other.2, other.1 - one.2)} mm"
+    }
   })
 }
 
