@@ -51,6 +51,7 @@ A specialist is in structures, brakes or stowage. Each person has one role, and 
 - A factor is between -100 and 100, isn't zero, and has up to three decimal places. Parts may have different units.
 - A stack-up's span runs from the lowest sum to the highest, with no rounding. Each part gives its agreed range, or else the overlap of its limits. If one has neither, there's no span.
 - A stack-up's status is the first that applies: Reopened if a part is; In conflict if its limits conflict, or the span is wholly outside someone's; Waiting for limits if an asked discipline is unheard, or there's no span; Settled if every part is; Narrowing if any part is agreed; or else Ready to narrow.
+- A row of the board names the widest conflict between two specialists, or else the limits that the span is furthest outside, and gives that one's gap. "Gap to close", on the screen, is the widest of either kind.
 - If several stack-ups refuse a step, the refusal names the oldest. Of several specialists, it names the one whose limits are missed by most.
 - While another part isn't agreed, a stack-up that has limits leaves a part the values at which its span wouldn't be wholly outside anyone's limits. Once the other parts are agreed, it leaves those at which its whole span is inside them all. Either is rounded inward to three decimals, and like any value stops at a billion. The part's screen lists and draws it.
 - The lead's turn, the suggested steps and the slider stay inside what's left, and "All that's left" is offered unless that's the agreed range. A typed step may be wider while another part isn't agreed, and gets a warning only if it has none of what's left.

@@ -7,8 +7,8 @@ import ../../share/ranges { quantity }
 import ../../share/status { Status }
 import ../../src/summary { Summary }
 import ./drawing { Thumbnail }
-import ./findings { gap_to_close, hold_up_of, is_stack_up, not_heard_in_words, room_in_words }
-import ./turns { headline }
+import ./findings { hold_up_of, is_stack_up, not_heard_in_words, room_in_words }
+import ./turns { headline, named_conflict }
 import ./verdict { StatusBadge }
 
 data Row {
@@ -91,7 +91,7 @@ fn agreed_in_words(dimension: Summary) -> Text {
 }
 
 fn room_or_gap(dimension: Summary) -> Text {
-  if gap_to_close(dimension) is some(gap) { return "gap of {quantity(gap, dimension.unit)}" }
+  if named_conflict(dimension) is some(it) { return "gap of {quantity(it.gap, dimension.unit)}" }
 
   room_in_words(dimension) else "–"
 }

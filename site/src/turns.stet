@@ -1,5 +1,6 @@
 // What's waiting for whom, in a line for each dimension.
 import ../../share/ranges { quantity }
+import ../../share/spans { Sum, as_sum }
 import ../../src/account { Me }
 import ../../src/summary { Summary }
 import ./findings {
@@ -7,16 +8,27 @@ import ./findings {
   titles, who, who_all,
 }
 
+// The one conflict that a dimension's line names, with its own gap.
+pub data NamedConflict { words: Text, gap: Sum }
+
+pub fn named_conflict(dimension: Summary) -> NamedConflict? {
+  if clashes_of(dimension.limits).first() is some(widest) {
+    return NamedConflict {
+      words: "{who(widest.below)} conflicts with {who(widest.above)}",
+      gap: as_sum(widest.gap.width()),
+    }
+  }
+
+  furthest = try shortfalls_of(dimension).first()
+  NamedConflict {
+    words: "The span is outside the limits of {who(furthest.limits)}",
+    gap: furthest.gap,
+  }
+}
+
 // What a dimension is waiting for, whoever is asking.
 pub fn headline(dimension: Summary) -> Text {
-  if clashes_of(dimension.limits).first() is some(widest) {
-    return "{who(widest.below)} conflicts with {who(widest.above)}"
-  }
-
-  if shortfalls_of(dimension).first() is some(widest) {
-    return "The span is outside the limits of {who(widest.limits)}"
-  }
-
+  if named_conflict(dimension) is some(conflict) { return conflict.words }
   if not dimension.unheard.is_empty() and dimension.status is not :settled {
     return "Waiting for {titles(dimension.unheard)}"
   }
