@@ -68,6 +68,23 @@ test "late mail tells of each reopening as it was, to those who may still see it
   })
 }
 
+test "late mail gives the range under its old name, and then the new one" {
+  play(() => {
+    Gear { team, tire, .. } = mailed_gear()
+    set_peer("smtp", :down)
+    reopen(team, tire)
+    team.rename(tire, "Tire radius")
+    back = checkpoint()
+    set_peer("smtp", :ok)
+    wait(15m)
+    expect told(back, "Tire radius", tire, [
+      "Tire diameter was agreed at 1150 to 1200 mm.",
+      "It's now called Tire radius.",
+      "Reopened by Ingrid: The loads have changed",
+    ]) == "bea lee sam tom"
+  })
+}
+
 test "a reopening that isn't saved isn't mailed" {
   play(() => {
     Gear { team, leg, .. } = mailed_gear()

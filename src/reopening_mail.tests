@@ -5,6 +5,8 @@ import ../share/roles { Role }
 import ./account
 import ./agreement
 import ./comeback { replace_limits, set_disabled, set_role }
+import ./dimension { Details }
+import ./dimensions
 import ./gear { Gear, agreed_gear, set_archived }
 import ./history
 import ./limits
@@ -105,16 +107,30 @@ test "a reopening by hand gives its reason, to those who still have limits" {
   })
 }
 
-test "a rewording is mailed under the new name, and not for its stack-up" {
+test "a renaming is mailed with both names, and not for its stack-up" {
   play(() => {
     Gear { team, tire, .. } = mailed_gear()
     since = checkpoint()
     team.rename(tire, "Tire radius")
     expect told(since, "Tire radius", tire, [
-      "Tire radius was agreed at 1150 to 1200 mm.",
+      "Tire diameter was agreed at 1150 to 1200 mm.",
+      "It's now called Tire radius.",
       "Reopened when Ingrid reworded it",
     ]) == "bea lee sam tom"
     expect mails(since).size == 4
+  })
+}
+
+test "a rewording that keeps the name gives just that" {
+  play(() => {
+    Gear { team, tire, .. } = mailed_gear()
+    (since, was) = (checkpoint(), look(team.lead, tire).details)
+    measured = Details { ..was, description: "When it's inflated." }
+    _ = team.lead.send(Server.dimensions.update(tire, Edit.of(was, measured)))
+    expect told(since, "Tire diameter", tire, [
+      "Tire diameter was agreed at 1150 to 1200 mm.",
+      "Reopened when Ingrid reworded it",
+    ]) == "bea lee sam tom"
   })
 }
 
