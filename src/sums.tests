@@ -3,7 +3,7 @@
 // multiplies a range.
 import calls { Edit, Seen }
 import server/scenarios { Checkpoint, TestClient, checkpoint }
-import ../share/ranges { Value }
+import ../share/ranges { Range, Value }
 import ../share/spans { Factor, Span, Sum }
 import ../share/status { Status }
 import ./account { signed_in }
@@ -46,6 +46,7 @@ type Moves = List<Move> where 20 <= it.size <= 30
 data Stated { values: List<Int>, is_confirmed: Bool = true }
 
 data Model {
+  name: Text,
   limits: Map<Who, Stated> = Map(),
   toms_aside: Stated? = none,
   agreed: List<Int> = [],  // This is empty unless a range stands.
@@ -87,7 +88,7 @@ fn new_world() -> World {
     tia: invited("Tia", :stowage).0,
     tom_id,
     ids,
-    models: Map.of(Item.all, it => (it, Model {})),
+    models: Map.of(Item.all, it => (it, Model { name: it.name })),
   }
 }
 
@@ -191,6 +192,7 @@ fn World.reword(edit self, item: Item) {
   shown = look(@lead, @ids[Int(item)])
   renamed = Details { ..shown.details, name: "Name {@renames}" }
   _ = @lead.send(Server.dimensions.update(shown.id, Edit.of(shown.details, renamed)))
+  @models[item].name = renamed.name
   @models[item].reopen()
   for reworded in [item] + stack_ups_of(item) {
     edit model = @models[reworded]
@@ -312,8 +314,16 @@ fn World.check_mail(self, before: Map<Item, Model>, move: Move, since: Checkpoin
   for item, model in @models {
     everyone = [Text("lead")] + model.limits.map((who, _) => Text(who.name))
     is_mailed = model.is_reopened and not before[item].is_reopened
-    expect recipients(sent.filter(it => it.contains("/dimensions/{@ids[Int(item)]}")))
+    about_it = sent.filter(it => it.contains("/dimensions/{@ids[Int(item)]}"))
+    expect recipients(about_it)
       == everyone.filter(it => is_mailed and it != mover).sorted().join(" ")
+    for one in about_it {
+      was = before[item]
+      agreed = Range { low: Value(was.agreed[0]), high: Value(was.agreed[was.agreed.size - 1]) }
+      expect one.body.starts_with("{was.name} was agreed at {agreed.in_words("mm")}.")
+      expect one.body.contains("now called {model.name}.") == (model.name != was.name)
+      expect one.header("subject") == "Reopened: {model.name}"
+    }
   }
 }
 
