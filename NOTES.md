@@ -44,6 +44,7 @@ A specialist is in structures, brakes or stowage. Each person has one role, and 
 26. No mail tells of a reopening that wasn't saved. A stack-up has none of its own, and nor has a change to a dimension that's already reopened, or a reopening that an earlier release saved.
 27. Trouble with mail never stops or holds up a save.
 28. A step that the screen suggests is accepted, unless something has changed since.
+29. A mail gives a range under the name that it had while it was agreed. Mail that an earlier release left waiting has only the current name.
 
 ## Other rules
 - Both ends of a range count. Limits of 400 to 420 and 420 to 450 overlap at 420.
@@ -81,7 +82,7 @@ A specialist is in structures, brakes or stowage. Each person has one role, and 
 - Hidden characters that set the direction of text are dropped from a person's name when it's saved, from a unit when it follows a figure, and from the name of a stack-up or a part in a formula or a sentence.
 - In the spreadsheet, words that would be read as a formula, a date or a number, such as 32-11, get a ' before them.
 - A step is refused if the agreed range has changed or been reopened since the lead saw it.
-- Each person gets a mail of their own for each reopening, with the subject "Reopened: " and the dimension's name. It has the range that was agreed, who reopened it, the cause as the screen gives it, the figures of any new limits of its own that caused it, and a link to that screen. In the subject, a line break or any other control character becomes a space.
-- Mail that the relay doesn't take is tried again for as long as it takes, at least every ten minutes or so, and may arrive twice or out of order. It's sent even if the dimension has been agreed again or archived since, and has the names as they are when it's sent.
+- Each person gets a mail of their own for each reopening, with the subject "Reopened: " and the dimension's current name. It has the range that was agreed, under the name from just before the reopening, the current name if that differs, who reopened it, the cause as the screen gives it, the figures of any new limits of its own that caused it, and a link to that screen. In the subject, a line break or any other control character becomes a space.
+- Mail that the relay doesn't take is tried again for as long as it takes, at least every ten minutes or so, and may arrive twice or out of order. It's sent even if the dimension has been agreed again or archived since, and names people and stack-ups as they're called when it's sent.
 - A mail is dropped if, when it's sent, its recipient is disabled, isn't let in, or hasn't accepted their invitation.
 - While SMTP isn't set, reopenings aren't mailed, then or later. If it's set and another mail setting is missing or wrong, they wait until that's mended. Mail that was already waiting is kept either way.

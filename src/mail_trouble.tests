@@ -68,11 +68,12 @@ test "late mail tells of each reopening as it was, to those who may still see it
   })
 }
 
-test "late mail gives the range under its old name, and then the new one" {
+test "late mail gives the range under its old name, and then the newest" {
   play(() => {
     Gear { team, tire, .. } = mailed_gear()
     set_peer("smtp", :down)
     reopen(team, tire)
+    if each(false, true) { team.rename(tire, "Wheel size") }
     team.rename(tire, "Tire radius")
     back = checkpoint()
     set_peer("smtp", :ok)

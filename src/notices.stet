@@ -10,7 +10,14 @@ import ./access { Teammate }
 import ./state { State }
 
 // One mail that's owed. `entry_id` is where the dimension's history tells of the reopening.
-pub data Notice { recipient_id: Text, dimension_id: Text, entry_id: Text, agreed: Range }
+// `agreed_as` is what it was called until then, which the oldest notices don't say.
+pub data Notice {
+  recipient_id: Text,
+  dimension_id: Text,
+  entry_id: Text,
+  agreed: Range,
+  agreed_as: Text? = none,
+}
 
 pub Notice is Json { is_saved = true }
 
@@ -33,6 +40,7 @@ spec fn is_owed(before: State, after: State, tx: Tx, id: Text, person_id: Text) 
 spec fn Notice.is_true_to(self, before: State, after: State, tx: Tx) -> Bool {
   is_owed(before, after, tx, @dimension_id, @recipient_id)
     and before.agreed(@dimension_id) == @agreed
+    and before.saved(@dimension_id)?.title() == @agreed_as
 }
 
 // This runs at the end of every change, so it needn't know what can reopen a dimension.
@@ -94,7 +102,13 @@ fn lead_ids(accounts: Members) -> List<Text> {
   accounts.list().items.filter(it => it.role == Role.lead.rank).map(it => it.id)
 }
 
-data Reopening { dimension_id: Text, entry_id: Text, agreed: Range, holder_ids: List<Text> }
+data Reopening {
+  dimension_id: Text,
+  entry_id: Text,
+  agreed: Range,
+  agreed_as: Text,
+  holder_ids: List<Text>,
+}
 
 // Returns none unless this change has reopened the dimension that the entry is about.
 fn reopening_in(
@@ -112,17 +126,26 @@ fn reopening_in(
     }
   }
 
+  claim if result is some(it) { before.saved(id)?.title() == it.agreed_as }
+
   was = author.dimension(before, id) catch _ { return none }
   now = author.dimension(after, id) catch _ { return none }
   agreed = try was.standing_range()
   if now.standing_range() is not none { return none }
-  Reopening { dimension_id: id, entry_id, agreed, holder_ids: now.limits.keys() }
+  Reopening {
+    dimension_id: id,
+    entry_id,
+    agreed,
+    agreed_as: was.title(),
+    holder_ids: now.limits.keys(),
+  }
 }
 
 fn Reopening.notices(self, leads: [Text], author_id: Str) -> List<Notice> {
   claim every it in result {
     it.dimension_id == @dimension_id
       and it.agreed == @agreed
+      and it.agreed_as == @agreed_as
       and it.recipient_id != author_id
       and (leads.has(it.recipient_id) or @holder_ids.has(it.recipient_id))
   }
@@ -140,5 +163,6 @@ fn Reopening.notices(self, leads: [Text], author_id: Str) -> List<Notice> {
     dimension_id: @dimension_id,
     entry_id: @entry_id,
     agreed: @agreed,
+    agreed_as: @agreed_as,
   })
 }

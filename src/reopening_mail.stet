@@ -62,11 +62,10 @@ fn write(db: State, recipient: Teammate, site_url: Href, notice: Notice) -> (Tex
   (_, entry) =
     recipient.entries(db, [(id, notice.entry_id)]).first() else panic("the history is never edited")
   name = on_one_line(saved.title())
-  var lines: List<Text> = [
-    "{name} was agreed at {notice.agreed.in_words(saved.unit)}.",
-    causes.in_words(db, recipient, id, entry),
-  ]
-
+  agreed_as = on_one_line(notice.agreed_as else name)
+  var lines: List<Text> = ["{agreed_as} was agreed at {notice.agreed.in_words(saved.unit)}."]
+  if name != agreed_as { lines.push("It's now called {name}.") }
+  lines.push(causes.in_words(db, recipient, id, entry))
   if entry.event is :stated(statement) {
     lines.push("Their new limits are {statement.position.range.in_words(saved.unit)}.")
   }

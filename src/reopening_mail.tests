@@ -134,6 +134,17 @@ test "a rewording that keeps the name gives just that" {
   })
 }
 
+test "a range is given under the last name that it had, even if that only changed in case" {
+  play(() => {
+    Gear { team, tire, .. } = mailed_gear()
+    team.rename(tire, "TIRE diameter\u{202e}")
+    since = checkpoint()
+    team.rename(tire, "Tire radius")
+    expect mails(since).size == 4
+    expect mails(since).all(it => it.body.starts_with("TIRE diameter was agreed at"))
+  })
+}
+
 test "limits on a stack-up send a mail for each of its parts" {
   play(() => {
     Gear { team, leg, tire, stowed } = mailed_gear()
