@@ -139,6 +139,38 @@ test "a lead adds a dimension that needs two disciplines, and then edits it" wit
   })
 }
 
+test "unticking a discipline and ticking it again isn't an edit" with test_tabs {
+  play(() => {
+    team = gather()
+    tab = team.lead.open_tab("/dimensions/{team.add("Leg length")}")
+    tab.click("Edit")
+    for _ in 0..2 { tab.click(css("dialog label", text: "Structures")) }
+    tab.click("Save")
+    expect not tab.is_visible("Edit dimension")
+    expect tab.texts(css(".deed")) == ["Lead engineer added this dimension"]
+
+    tab.click("Edit")
+    tab.click(css("dialog label", text: "Structures"))
+    tab.click("Save")
+    expect tab.texts(css(".deed")) == [
+      "Lead engineer edited it: Leg length, waiting for Brakes and Stowage",
+      "Lead engineer added this dimension",
+    ]
+  })
+}
+
+test "nor does a real edit's entry tell of that" with test_tabs {
+  play(() => {
+    team = gather()
+    tab = team.lead.open_tab("/dimensions/{team.add("Leg length")}")
+    tab.click("Edit")
+    tab.type("Name", each("LEG length", "Strut length"))
+    for _ in 0..2 { tab.click(css("dialog label", text: "Structures")) }
+    tab.click("Save")
+    expect tab.texts(css(".timeline p.muted")) == ["It was called Leg length."]
+  })
+}
+
 test "an archived dimension has no forms until it's restored" with test_tabs {
   play(() => {
     team = gather()
