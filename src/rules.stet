@@ -27,6 +27,16 @@ pub fn Change.keeps_parts(self) -> Bool {
   @after.parts == @before.parts and (@after.parts.is_empty() or @new_step() is none)
 }
 
+// An entry tells of any difference in who is asked, so there mustn't be one that means nothing.
+pub fn Change.never_only_reorders_asked(self) -> Bool {
+  (was, now) = (@before.details.asked, @after.details.asked)
+  now == was or not ask_the_same(was, now)
+}
+
+pub fn ask_the_same(one: [Discipline], other: [Discipline]) -> Bool {
+  one.all(it => other.has(it)) and other.all(it => one.has(it))
+}
+
 pub fn Change.only_lead_manages(self) -> Bool {
   @author.role is :lead
     or (@after.details == @before.details and @after.is_archived == @before.is_archived)

@@ -252,6 +252,12 @@ pub State is saved_state.Stored {
     )
     proved require kept_details
 
+    kept_order = tx.keeps_rule(
+      "the order of the disciplines isn't a change",
+      edits.all(it => it.never_only_reorders_asked()),
+    )
+    proved require kept_order
+
     kept_archive = tx.keeps_rule(
       "an archived dimension doesn't change",
       edits.all(it => it.leaves_archived_alone()),

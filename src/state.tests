@@ -2,7 +2,7 @@
 // would notice if a rule were weakened or removed.
 import ../share/disciplines { Discipline }
 import ../share/ranges { Range, Value }
-import ./dimension { Agreement, Details, Limits }
+import ./dimension { Agreement, Asked, Details, Limits }
 import ./event { Comeback, Statement }
 import ./team { details_of, position }
 
@@ -531,6 +531,20 @@ test "an edit's entry has to keep the details that it replaced" {
   misquoting: Event =
     :revised(Details { ..details_of("Axle"), asked: [:brakes] }, details_of("AXLE"))
   expect broken(lead, axle(), it => rename(edit it, "AXLE"), event: misquoting) == untrue
+}
+
+test "an edit can't just reorder or repeat the disciplines, alone or beside a real change" {
+  (asked, is_same) = each<(Asked, Bool)>(
+    ([:stowage, :brakes], true),
+    ([:brakes, :stowage, :brakes], true),
+    ([:stowage], false),
+    ([:stowage, :brakes, :structures], false),
+  )
+  earlier = Details { ..details_of("Axle"), asked: [:brakes, :stowage] }
+  details = Details { name: each("Axle", "AXLE"), description: "", asked }
+  start = Dimension { ..axle(), details: earlier }
+  expect broken(lead, start, it => { it.details = details }, event: :revised(earlier, details))
+    == if is_same { "the order of the disciplines isn't a change" } else { "" }
 }
 
 test "an entry has to say that an edit was a rewording, and what that reopened" {
