@@ -26,7 +26,7 @@ A specialist is in structures, brakes or stowage. Each person has one role, and 
 8. Nobody but a specialist sets or changes their limits, not even a lead engineer. Nobody else removes them either. The exceptions are that another specialist of the discipline, with limits of their own, may replace those of someone who has left it, which only sets them aside, and that they come back as they were by rule 15.
 9. Limits always have a reason, and their lowest value is never above their highest.
 10. A dimension's unit never changes, and a dimension is never deleted. Only a lead engineer adds, edits or archives one, and an archived one doesn't change until it's restored.
-11. Every change to a dimension is in its history, once, under the name of whoever made it. An entry says just what was done, and an edit's entry keeps the details that it replaced. The history is never edited.
+11. Every change to a dimension is in its history, once, under the name of whoever made it. An entry says just what was done, and an edit's entry keeps the details that it replaced. The order in which disciplines are ticked isn't a change, though an old entry may tell of it as one. The history is never edited.
 12. Someone who hasn't been let in learns nothing about the design.
 13. Two dimensions that aren't archived never have the same name, whatever its case, spacing or hidden characters.
 14. Only a specialist or a lead engineer comments, and not on an archived dimension.

@@ -24,6 +24,15 @@ pub type Asked = List<Discipline> where 1 <= it.size <= 3, "Choose at least one 
 // limits mean.
 pub data Details { name: Name, description: Description, asked: Asked }
 
+// A form lists the disciplines in the order that they were ticked, which isn't a change.
+pub fn Details.edited_to(self, take typed: Details) -> Details {
+  spec is_same = every it: Discipline { @asked.has(it) == (old typed).asked.has(it) }
+  claim result == Details { ..old typed, asked: if is_same { @asked } else { (old typed).asked } }
+
+  asks_the_same = Discipline.all.all(it => @asked.has(it) == typed.asked.has(it))
+  if asks_the_same { Details { ..typed, asked: @asked } } else { typed }
+}
+
 // What a specialist can accept, and why.
 pub data Position { range: Range, reason: Reason }
 

@@ -123,18 +123,19 @@ export mutation update(edit db: State, edit tx: Tx, id: Text, change: Edit<Detai
   spec found = (old db).active(id)
   spec is_lead = old tx.role == Role.lead.rank
   claim if found is some(it) and change.over(it.details) returns typed {
+    asks_the_same = rules.ask_the_same(it.details.asked, typed.asked)
     if succeeds {
-      result == typed
+      result == (if asks_the_same { Details { ..typed, asked: it.details.asked } } else { typed })
         and db.saved(id) is some(edited)
         and knock_ons.rewords_just_its_stack_ups(db, old db, id)
         and if rules.rewords(it.details, typed) {
           identical(edited, Dimension {
             ..knock_ons.reopened(it),
-            details: typed,
+            details: result,
             wording: edited.wording,
           }) and edited.wording == it.wording + 1
         } else {
-          identical(edited, Dimension { ..it, details: typed })
+          identical(edited, Dimension { ..it, details: result })
         }
     } else {
       not is_lead or not (old db).is_name_free(id, typed.name)
@@ -157,7 +158,7 @@ export mutation update(edit db: State, edit tx: Tx, id: Text, change: Edit<Detai
 
   lead = access.writer(tx, :manage)
   var saved = lead.active_dimension(db, id)
-  details = change.over(saved.details)
+  details = saved.details.edited_to(change.over(saved.details))
   if details == saved.details { return details }
 
   check_name_is_free(db, lead, id, details.name, field: "change.name")

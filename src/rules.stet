@@ -34,6 +34,8 @@ pub fn Change.never_only_reorders_asked(self) -> Bool {
 }
 
 pub fn ask_the_same(one: [Discipline], other: [Discipline]) -> Bool {
+  claim result == every discipline: Discipline { one.has(discipline) == other.has(discipline) }
+
   one.all(it => other.has(it)) and other.all(it => one.has(it))
 }
 
