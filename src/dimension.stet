@@ -24,10 +24,16 @@ pub type Asked = List<Discipline> where 1 <= it.size <= 3, "Choose at least one 
 // limits mean.
 pub data Details { name: Name, description: Description, asked: Asked }
 
+// Whether this is just what was typed, but with `earlier`'s order if it asks the same disciplines.
+pub spec fn Details.is_edit_of(self, earlier: Details, typed: Details) -> Bool {
+  asks_the_same = every it: Discipline { earlier.asked.has(it) == typed.asked.has(it) }
+  (@name, @description) == (typed.name, typed.description)
+    and @asked == (if asks_the_same { earlier.asked } else { typed.asked })
+}
+
 // A form lists the disciplines in the order that they were ticked, which isn't a change.
 pub fn Details.edited_to(self, take typed: Details) -> Details {
-  spec is_same = every it: Discipline { @asked.has(it) == (old typed).asked.has(it) }
-  claim result == Details { ..old typed, asked: if is_same { @asked } else { (old typed).asked } }
+  claim result.is_edit_of(self, old typed)
 
   asks_the_same = Discipline.all.all(it => @asked.has(it) == typed.asked.has(it))
   if asks_the_same { Details { ..typed, asked: @asked } } else { typed }

@@ -123,12 +123,11 @@ export mutation update(edit db: State, edit tx: Tx, id: Text, change: Edit<Detai
   spec found = (old db).active(id)
   spec is_lead = old tx.role == Role.lead.rank
   claim if found is some(it) and change.over(it.details) returns typed {
-    asks_the_same = rules.ask_the_same(it.details.asked, typed.asked)
     if succeeds {
-      result == (if asks_the_same { Details { ..typed, asked: it.details.asked } } else { typed })
+      result.is_edit_of(it.details, typed)
         and db.saved(id) is some(edited)
         and knock_ons.rewords_just_its_stack_ups(db, old db, id)
-        and if rules.rewords(it.details, typed) {
+        and if rules.rewords(it.details, result) {
           identical(edited, Dimension {
             ..knock_ons.reopened(it),
             details: result,

@@ -30,13 +30,7 @@ pub fn Change.keeps_parts(self) -> Bool {
 // An entry tells of any difference in who is asked, so there mustn't be one that means nothing.
 pub fn Change.never_only_reorders_asked(self) -> Bool {
   (was, now) = (@before.details.asked, @after.details.asked)
-  now == was or not ask_the_same(was, now)
-}
-
-pub fn ask_the_same(one: [Discipline], other: [Discipline]) -> Bool {
-  claim result == every discipline: Discipline { one.has(discipline) == other.has(discipline) }
-
-  one.all(it => other.has(it)) and other.all(it => one.has(it))
+  now == was or was.any(it => not now.has(it)) or now.any(it => not was.has(it))
 }
 
 pub fn Change.only_lead_manages(self) -> Bool {
