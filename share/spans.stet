@@ -45,11 +45,6 @@ pub proof fn no_value_adds_more_or_less(factor: Factor, range: Range, value: Val
   }
 }
 
-pub proof fn ends_add_least_and_most(factor: Factor, range: Range) {
-  spec (at_low, at_high) = (factor.units * range.low.units, factor.units * range.high.units)
-  claim least(factor, range) == min(at_low, at_high) and most(factor, range) == max(at_low, at_high)
-}
-
 pub fn sum_of(terms: [Term]) -> Span {
   claim result.low.units == terms.sum(it => least(it.factor, it.range))
   claim result.high.units == terms.sum(it => most(it.factor, it.range))

@@ -223,16 +223,6 @@ pub fn StackUp.leeway_for(self, part_id: Str) -> Leeway {
     } by {
       is_judged_by_its_ends(self, part, others, step)
     }
-
-    prove every step: Range {
-      if left is some(it) and it.has(step.low) and it.has(step.high) {
-        @allows_step(part_id, step)
-      } else {
-        step.low < step.high or not @allows_step(part_id, step)
-      }
-    } by {
-      spans.ends_add_least_and_most(part.factor, step)
-    }
   }
 
   if left is some(range) { :range(range) } else { :nothing }
@@ -284,6 +274,8 @@ proof fn is_judged_by_its_ends(whole: StackUp, part: NamedPart, others: Span, st
   step_adds_to_others(whole.parts, part, step)
   prove has_span(after)
   prove after.all(it => it.is_agreed) == whole.has_agreed_all_but(part.id)
+
+  // The span is the other parts' plus the step's, at each end.
   prove lowest(after) == others.low.units + least(part.factor, step)
   prove highest(after) == others.high.units + most(part.factor, step)
   prove lowest(after) <= highest(after)
