@@ -1,7 +1,7 @@
 # Notes
 
 ## Open questions
-1. **Should a disabled account, or a lead who hasn't accepted their invitation, be mailed about a reopening?** The ticket says every lead and everyone with limits in force. These two aren't mailed, since they can't sign in, and a mail would show them the design.
+None. README.md lists the known limits, where the app falls short of a rule below.
 
 ## Who may do what
 | | Waiting | Observer | Specialist | Lead engineer |
@@ -28,7 +28,7 @@ A specialist is in structures, brakes or stowage. Each person has one role, and 
 10. A dimension's unit never changes, and a dimension is never deleted. Only a lead engineer adds, edits or archives one, and an archived one doesn't change until it's restored.
 11. Every change to a dimension is in its history, once, under the name of whoever made it. An entry says just what was done, and an edit's entry keeps the details that it replaced. The order in which disciplines are ticked isn't a change, though an old entry may tell of it as one. The history is never edited.
 12. Someone who hasn't been let in learns nothing about the design.
-13. Two dimensions that aren't archived never have the same name, whatever its case, spacing or hidden characters.
+13. Two dimensions that aren't archived never have the same name, whatever its case, spacing or hidden characters. Here and in rule 16, "spacing" means the amount of space between words, and not whether there is any, so "Wheel base" and "Wheelbase" differ.
 14. Only a specialist or a lead engineer comments, and not on an archived dimension.
 15. While a specialist is enabled and in the discipline that they stated limits for, those limits are in force on every dimension that isn't archived, unless they changed or withdrew them. So the save that brings the specialist back, or that restores a dimension once they're back, also brings back any that were set aside.
 16. No range stays agreed through a rewording. That's an edit of the name or of how it's measured, other than in case, spacing or hidden characters. Edits that an earlier release saved don't count.
@@ -40,7 +40,7 @@ A specialist is in structures, brakes or stowage. Each person has one role, and 
 22. A stack-up reopens its parts just if all were agreed before a save, and that save's new limits, returning limits or restoring of it would break rule 20. It reopens them all, in that save, and each part's history names a stack-up that did so.
 23. Rewording a part rewords its stack-ups, in the same save, or for an archived one, in the save that restores it. A stack-up's rewording reopens no part.
 24. An archived stack-up binds nothing. One that isn't archived has no archived part.
-25. While mail is set up, every reopening of a dimension is mailed, whatever its cause, to each lead engineer and everyone whose limits are in force on it after that save, except whoever made it. Rule 12 outranks this, so someone with limits whose role is now "Not let in" gets none.
+25. While mail is set up, every reopening of a dimension is mailed, whatever its cause, to each lead engineer and everyone whose limits are in force on it after that save, except whoever made it. Rule 12 outranks this, so someone with limits whose role is now "Not let in" gets none. Nor does a disabled account, or a lead who hasn't accepted their invitation, then or later.
 26. No mail tells of a reopening that wasn't saved. A stack-up has none of its own, and nor has a change to a dimension that's already reopened, or a reopening that an earlier release saved.
 27. Trouble with mail never stops or holds up a save.
 28. A step that the screen suggests is accepted, unless something has changed since.
@@ -84,5 +84,5 @@ A specialist is in structures, brakes or stowage. Each person has one role, and 
 - A step is refused if the agreed range has changed or been reopened since the lead saw it.
 - Each person gets a mail of their own for each reopening, with the subject "Reopened: " and the dimension's current name. It has the range that was agreed, under the name from just before the reopening, the current name if that differs, who reopened it, the cause as the screen gives it, the figures of any new limits of its own that caused it, and a link to that screen. In the subject, a line break or any other control character becomes a space.
 - Mail that the relay doesn't take is tried again for as long as it takes, at least every ten minutes or so, and may arrive twice or out of order. It's sent even if the dimension has been agreed again or archived since, and names people and stack-ups as they're called when it's sent.
-- A mail is dropped if, when it's sent, its recipient is disabled, isn't let in, or hasn't accepted their invitation.
+- A mail is dropped if, at any try to send it, its recipient is disabled, isn't let in, or hasn't accepted their invitation.
 - While SMTP isn't set, reopenings aren't mailed, then or later. If it's set and another mail setting is missing or wrong, they wait until that's mended. Mail that was already waiting is kept either way.

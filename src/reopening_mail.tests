@@ -233,6 +233,21 @@ test "no mail goes for limits that are set aside, or to a lead who is only invit
   })
 }
 
+test "someone who was disabled isn't mailed once they're back" {
+  play(() => {
+    Gear { team, leg, .. } = mailed_gear()
+    set_disabled(team, "Bea", true)
+    scenarios.set_peer("smtp", each(:ok, :down))
+    reopen(team, leg)
+    wait(each(5s, 1h))
+    set_disabled(team, "Bea", false)
+    since = checkpoint()
+    scenarios.set_peer("smtp", :ok)
+    wait(1h)
+    expect not recipients(mails(since)).contains("bea")
+  })
+}
+
 test "a mail is sent whatever characters a name or a reason has" {
   play(() => {
     Gear { team, leg, .. } = mailed_gear()
