@@ -3,11 +3,9 @@ import server/scenarios { anonymous }
 import ../share/status { Status }
 import ./main { play }
 import ./people { invited }
-import ./team { Team, gather, look, narrowing, position, set_limits, setting }
+import ./team { Team, gather, look, narrowing, position, reopening, set_limits, setting }
 
 with scenarios
-
-fn status_of(team: Team, id: Str) -> Status { look(team.lead, id).status }
 
 fn refusal_of(team: Team, id: Str, low: ranges.Value, high: ranges.Value) -> Text {
   team.lead.send(narrowing(team.lead, id, low, high)) catch refusal { return refusal.message }
@@ -18,12 +16,12 @@ test "the lead narrows in steps until one value remains" {
   play(() => {
     team = gather()
     id = team.add_with_limits("Axle")
-    expect status_of(team, id) is :ready
+    expect team.status(id) is :ready
     team.narrow(id, 410, 430)
     team.narrow(id, 410, 420)
-    expect status_of(team, id) is :narrowing
+    expect team.status(id) is :narrowing
     team.narrow(id, 415.5, 415.5)
-    expect status_of(team, id) is :settled
+    expect team.status(id) is :settled
     expect look(team.sam, id).agreement
       == Agreement { range: Range { low: 415.5, high: 415.5 }, step: 3 }
     expect refusal_of(team, id, 416, 416) == "This is already settled at 415.5 mm."
@@ -60,11 +58,11 @@ test "nothing is agreed until each discipline has been heard" {
     id = team.add("Axle")
     set_limits(team.sam, id, 400, 450)
     set_limits(team.tom, id, 400, 450)
-    expect status_of(team, id) is :waiting
+    expect team.status(id) is :waiting
     expect refusal_of(team, id, 420, 420)
       == "Brakes has to state limits before a range can be agreed."
     set_limits(team.tom, id, 300, 350)
-    expect status_of(team, id) is :conflict
+    expect team.status(id) is :conflict
   })
 }
 
@@ -97,10 +95,10 @@ test "limits reopen a dimension only if they exclude an agreed value" {
     id = team.add_with_limits("Axle")
     team.narrow(id, 415, 425)
     set_limits(team.bea, id, 415, 425)
-    expect status_of(team, id) is :narrowing
+    expect team.status(id) is :narrowing
     (low, high) = each<(ranges.Value, ranges.Value)>((415.001, 500), (400, 424.999), (600, 700))
     set_limits(team.bea, id, low, high)
-    expect status_of(team, id) is :reopened
+    expect team.status(id) is :reopened
   })
 }
 
@@ -110,10 +108,10 @@ test "a second specialist's first limits reopen a settled dimension too" {
     id = team.add_with_limits("Axle")
     team.narrow(id, 420, 420)
     set_limits(invited("Ben", :brakes).0, id, 425, 500)
-    expect status_of(team, id) is :reopened
+    expect team.status(id) is :reopened
     expect refusal_of(team, id, 420, 420).contains("Ben (Brakes)")
     team.narrow(id, 425, 430)
-    expect status_of(team, id) is :narrowing
+    expect team.status(id) is :narrowing
   })
 }
 
@@ -126,9 +124,9 @@ test "a dimension stays reopened until a lead who has seen that agrees again" {
     set_limits(team.bea, id, 420, 500)
     set_limits(team.bea, id, 410, 500)
     expect team.lead.send(unaware) fails e and e.message.contains("reopened since you saw it")
-    expect status_of(team, id) is :reopened
+    expect team.status(id) is :reopened
     team.narrow(id, 415, 425)
-    expect status_of(team, id) is :narrowing
+    expect team.status(id) is :narrowing
   })
 }
 
@@ -141,10 +139,10 @@ test "only a lead reopens by hand, and can then widen the range" {
     team.narrow(id, 412, 412)
     expect team.lead.send(too_soon) fails e and e.code == "changed_elsewhere"
 
-    reopening = Server.agreement.reopen(id, Seen.of(look(team.lead, id).agreement), "I meant 421.")
-    expect team.sam.send(reopening) fails e and e.kind is :forbidden
-    team.lead.send(reopening)
-    expect status_of(team, id) is :reopened
+    call = reopening(team.lead, id, "I meant 421.")
+    expect team.sam.send(call) fails e and e.kind is :forbidden
+    team.lead.send(call)
+    expect team.status(id) is :reopened
     team.narrow(id, 410, 430)
   })
 }
@@ -160,8 +158,7 @@ test "if a step races a change of limits, it's either refused or reopened" {
     simulate(only: [], () => {
       replies = tasks.map_index(2, i => racing[i].send())
       expect replies[1].status() == 200
-      expect status_of(team, id)
-        == if replies[0].status() == 200 { Status.reopened } else { :ready }
+      expect team.status(id) == if replies[0].status() == 200 { Status.reopened } else { :ready }
     })
   })
 }

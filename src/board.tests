@@ -1,14 +1,13 @@
 // Reads back the first screen.
-import calls { Seen }
 import test_tabs { css }
 import server/scenarios
 import ./account { signed_in }
 import ./dimensions { Details }
-import ./limits
 import ./main { play }
 import ./people { invited }
 import ./sample { sample_design }
-import ./team { Team, gather, look, set_limits, turns }
+import ./screens { turns }
+import ./team { Team, gather, look, set_limits, withdraw_limits }
 
 with scenarios, test_tabs
 
@@ -67,7 +66,7 @@ test "the counts leave out what's archived, and don't take a reopened value as s
     ids = ["A", "B", "C", "D"].map(name => team.add_with_limits(name))
     for id in ids { team.narrow(id, 420, 420) }
     set_limits(team.bea, ids[0], 425, 500)
-    team.lead.send(Server.dimensions.set_archived(ids[1], true))
+    team.set_archived(ids[1], true)
     tab = team.sam.open_tab("/")
     expect tab.is_visible("2 of 3 settled") and tab.is_visible("1 archived")
     expect tab.texts(css(".progress li")) == ["2 settled", "1 reopened"]
@@ -94,7 +93,7 @@ test "a reopened dimension isn't the lead's turn while a discipline is unheard" 
     id = team.add_with_limits("Axle")
     team.narrow(id, 412, 412)
     set_limits(team.bea, id, 415, 500)
-    team.tom.send(Server.limits.withdraw(id, Seen.of(look(team.tom, id).my_position)))
+    withdraw_limits(team.tom, id)
     expect turns(team.lead.open_tab("/")).is_empty()
     expect turns(team.tom.open_tab("/")) == ["Axle", "State your limits"]
   })
@@ -129,7 +128,7 @@ test "an agreed range shows each discipline that's unheard, whether asked or not
     set_limits(team.sam, id, 140, 160)
     team.narrow(id, 150, 150)
     set_limits(team.tom, id, 100, 200)
-    team.sam.send(Server.limits.withdraw(id, Seen.of(look(team.sam, id).my_position)))
+    withdraw_limits(team.sam, id)
     expect not_heard(team, id) == ["Not heard from structures and brakes"]
   })
 }

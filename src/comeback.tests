@@ -1,17 +1,14 @@
 // Limits that were replaced, and whose holder then comes back.
-import calls { Seen }
 import tasks
 import test_tabs { css }
 import server/scenarios { TestClient, kill, start }
 import ../share/ranges { Value }
-import ../share/roles { Role }
-import ./dimensions
-import ./handover
 import ./history
-import ./limits
 import ./main { play }
 import ./people { id_of, invited }
-import ./team { Team, gather, limits_on, look, narrowing, set_limits }
+import ./team {
+  Team, gather, limits_on, look, narrowing, replace_limits, set_limits, withdraw_limits,
+}
 
 with scenarios, test_tabs
 
@@ -22,25 +19,12 @@ fn join_ben(team: Team, id: Str) -> TestClient {
   ben
 }
 
-pub fn set_role(team: Team, name: Str, role: Role) {
-  team.lead.send(Server.people.set_role(id_of(team.lead, name), role))
-}
-
-pub fn set_disabled(team: Team, name: Str, is_disabled: Bool) {
-  team.lead.send(Server.people.set_disabled(id_of(team.lead, name), is_disabled))
-}
-
-pub fn replace_limits(successor: TestClient, id: Str, leaver: Str) {
-  left = look(successor, id).limits.first_where(it => it.specialist == leaver) else panic("none")
-  successor.send(Server.handover.replace(id, left.specialist_id, Seen.of(left.range)))
-}
-
 // Returns the id of a dimension that was settled at 150 while Bea was disabled.
 fn settled_without_bea(team: Team, her_highest: Value = 135) -> Text {
   id = team.add_in_conflict()
   set_limits(team.bea, id, 120, her_highest)
   ben = join_ben(team, id)
-  set_disabled(team, "Bea", true)
+  team.set_disabled("Bea", true)
   replace_limits(ben, id, "Bea")
   team.narrow(id, 150, 150)
   kill()
@@ -53,9 +37,9 @@ test "limits come back with their holder's role, beside the successor's" {
     team = gather()
     id = team.add_in_conflict()
     ben = join_ben(team, id)
-    set_role(team, "Bea", :observer)
+    team.set_role("Bea", :observer)
     replace_limits(ben, id, "Bea")
-    set_role(team, "Bea", :brakes)
+    team.set_role("Bea", :brakes)
     expect limits_on(ben, id)
       == ["Sam 140 to 160 mm", "Bea 120 to 135 mm", "Ben 100 to 200 mm", "Tom 100 to 170 mm"]
     tab = team.lead.open_tab("/dimensions/{id}")
@@ -72,7 +56,7 @@ test "limits that come back reopen a value that they exclude, in the lead's name
   play(() => {
     team = gather()
     id = settled_without_bea(team)
-    set_disabled(team, "Bea", false)
+    team.set_disabled("Bea", false)
     expect limits_on(team.sam, id).has("Bea 120 to 135 mm")
     expect look(team.sam, id).status is :reopened
     tab = team.sam.open_tab("/dimensions/{id}")
@@ -89,7 +73,7 @@ test "limits that come back and hold the agreed value leave it settled" {
   play(() => {
     team = gather()
     id = settled_without_bea(team, her_highest: 150)
-    set_disabled(team, "Bea", false)
+    team.set_disabled("Bea", false)
     expect limits_on(team.sam, id).has("Bea 120 to 150 mm")
     expect look(team.sam, id).status is :settled
     expect team.sam.open_tab("/dimensions/{id}").texts(css(".timeline p"))[..2] == [
@@ -103,12 +87,12 @@ test "on an archived dimension, limits come back as it's restored" {
   play(() => {
     team = gather()
     id = settled_without_bea(team)
-    team.lead.send(Server.dimensions.set_archived(id, true))
+    team.set_archived(id, true)
     (shown, entries) = (look(team.sam, id), team.sam.send(Server.history.of(id)))
-    set_disabled(team, "Bea", false)
+    team.set_disabled("Bea", false)
     expect look(team.sam, id) == shown and team.sam.send(Server.history.of(id)) == entries
 
-    team.lead.send(Server.dimensions.set_archived(id, false))
+    team.set_archived(id, false)
     expect limits_on(team.sam, id).has("Bea 120 to 135 mm")
     expect look(team.sam, id).status is :reopened
     expect team.sam.open_tab("/dimensions/{id}").texts(css(".timeline p"))[..3] == [
@@ -124,11 +108,11 @@ test "limits never come back once their holder has stated others" {
     team = gather()
     id = team.add_in_conflict()
     ben = join_ben(team, id)
-    set_role(team, "Bea", :stowage)
+    team.set_role("Bea", :stowage)
     replace_limits(ben, id, "Bea")
     set_limits(team.bea, id, 100, 180)
     entries = ben.send(Server.history.of(id))
-    set_role(team, "Bea", :brakes)
+    team.set_role("Bea", :brakes)
     expect limits_on(ben, id).filter(it => it.starts_with("Bea")) == ["Bea 100 to 180 mm"]
     expect ben.send(Server.history.of(id)) == entries
   })
@@ -138,14 +122,12 @@ test "limits stay aside until their holder is both enabled and in that disciplin
   play(() => {
     team = gather()
     id = settled_without_bea(team)
-    set_role(team, "Bea", :stowage)
-    set_disabled(team, "Bea", false)
-    for is_archived in [true, false] {
-      team.lead.send(Server.dimensions.set_archived(id, is_archived))
-    }
+    team.set_role("Bea", :stowage)
+    team.set_disabled("Bea", false)
+    for is_archived in [true, false] { team.set_archived(id, is_archived) }
 
-    set_disabled(team, "Bea", true)
-    set_role(team, "Bea", :brakes)
+    team.set_disabled("Bea", true)
+    team.set_role("Bea", :brakes)
     expect look(team.sam, id).status is :settled and limits_on(team.sam, id).size == 3
   })
 }
@@ -156,12 +138,12 @@ test "restoring brings back the limits of everyone who has returned, in one entr
     id = settled_without_bea(team)
     tia = invited("Tia", :stowage).0
     set_limits(tia, id, 100, 200)
-    set_role(team, "Tom", :observer)
+    team.set_role("Tom", :observer)
     replace_limits(tia, id, "Tom")
-    team.lead.send(Server.dimensions.set_archived(id, true))
-    set_role(team, "Tom", :stowage)
-    set_disabled(team, "Bea", false)
-    team.lead.send(Server.dimensions.set_archived(id, false))
+    team.set_archived(id, true)
+    team.set_role("Tom", :stowage)
+    team.set_disabled("Bea", false)
+    team.set_archived(id, false)
     expect tia.open_tab("/dimensions/{id}").texts(css(".deed"))[0]
       == "Lead engineer restored it, which brought back Bea's limits of 120 to 135 mm and Tom's limits of 100 to 170 mm"
   })
@@ -172,7 +154,7 @@ test "if a step races a return, it's either refused or reopened" {
     team = gather()
     id = team.add_in_conflict()
     (ben, lou) = (join_ben(team, id), invited("Lou", :lead).0)
-    set_disabled(team, "Bea", true)
+    team.set_disabled("Bea", true)
     replace_limits(ben, id, "Bea")
     racing = [
       team.lead.new_call(narrowing(team.lead, id, 150, 150)),
@@ -192,7 +174,7 @@ test "limits that were aside during a rewording come back to be confirmed" {
     team = gather()
     id = settled_without_bea(team)
     team.rename(id, "Axle radius")
-    set_disabled(team, "Bea", false)
+    team.set_disabled("Bea", false)
     expect look(team.sam, id).limits.map(it => it.is_confirmed) == [false, false, false, false]
   })
 }
@@ -203,9 +185,9 @@ test "the lead is warned of a rewording even if the only limits are set aside" {
     id = team.add("Axle diameter")
     set_limits(team.bea, id, 120, 135)
     ben = join_ben(team, id)
-    set_disabled(team, "Bea", true)
+    team.set_disabled("Bea", true)
     replace_limits(ben, id, "Bea")
-    ben.send(Server.limits.withdraw(id, Seen.of(look(ben, id).my_position)))
+    withdraw_limits(ben, id)
     tab = team.lead.open_tab("/dimensions/{id}")
     tab.click("Edit")
     tab.type("Name", "Axle radius")

@@ -1,14 +1,13 @@
-import calls { Seen }
 import tasks
 import test_tabs { css }
 import server/scenarios
 import ./account { signed_in }
-import ./agreement
 import ./history
-import ./limits
 import ./main { play }
 import ./people { invited }
-import ./team { details_of, gather, look, narrowing, position, set_limits, setting }
+import ./team {
+  adding, details_of, gather, look, narrowing, position, reopening, setting, withdrawing,
+}
 
 with scenarios
 
@@ -18,8 +17,7 @@ test "only a lead adds, edits or archives a dimension" {
     id = team.add("Axle")
     renaming = Server.dimensions.update(id, Edit.of(details_of("Axle"), details_of("Strut")))
     for other in [copy team.sam, invited("Oli").0] {
-      expect other.send(Server.dimensions.add(details_of("Strut"), "mm")) fails e
-        and e.kind is :forbidden
+      expect other.send(adding("Strut")) fails e and e.kind is :forbidden
       expect other.send(renaming) fails e and e.kind is :forbidden
       expect other.send(Server.dimensions.set_archived(id, true)) fails e and e.kind is :forbidden
     }
@@ -34,10 +32,9 @@ test "a name is free again once its dimension is archived, which then can't be r
     expect team.add(" AXLE") fails e and e.message == taken
     renaming = Server.dimensions.update(strut, Edit.of(details_of("Strut"), details_of("Axle")))
     expect team.lead.send(renaming) fails e and e.message == taken
-    team.lead.send(Server.dimensions.set_archived(axle, true))
+    team.set_archived(axle, true)
     _ = team.lead.send(renaming)
-    expect team.lead.send(Server.dimensions.set_archived(axle, false)) fails e
-      and e.message == taken
+    expect team.set_archived(axle, false) fails e and e.message == taken
   })
 }
 
@@ -72,21 +69,19 @@ test "if adding, renaming and restoring race for one name, just one gets it" {
   })
 }
 
-fn adding(name: Str) -> calls.ExportCall<Text> { Server.dimensions.add(details_of(name), "mm") }
-
 test "nothing changes an archived dimension" {
   play(() => {
     team = gather()
     id = team.add_with_limits("Axle")
     team.narrow(id, 415, 425)
-    team.lead.send(Server.dimensions.set_archived(id, true))
+    team.set_archived(id, true)
     shown = look(team.sam, id)
     replies = [
       team.sam.post_call(setting(team.sam, id, position(1, 2))),
-      team.sam.post_call(Server.limits.withdraw(id, Seen.of(shown.my_position))),
+      team.sam.post_call(withdrawing(team.sam, id)),
       team.sam.post_call(Server.history.comment(id, "Hello")),
       team.lead.post_call(narrowing(team.lead, id, 420, 420)),
-      team.lead.post_call(Server.agreement.reopen(id, Seen.of(shown.agreement), "Because")),
+      team.lead.post_call(reopening(team.lead, id, "Because")),
       team.lead.post_call(
         Server.dimensions.update(id, Edit.of(shown.details, details_of("Strut")))
       ),
@@ -101,7 +96,7 @@ test "a lead can't get around someone's limits by no longer asking their discipl
     team = gather()
     id = team.add_with_limits("Axle")
     without_brakes = Details { ..details_of("Axle"), asked: [:structures] }
-    _ = team.lead.send(Server.dimensions.update(id, Edit.of(details_of("Axle"), without_brakes)))
+    team.update(id, without_brakes)
     expect team.narrow(id, 405, 405) fails e and e.message.contains("Bea (Brakes)")
   })
 }

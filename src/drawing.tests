@@ -1,19 +1,13 @@
 // Reads back what a dimension's screen draws and says.
-import test_tabs { BrowserTab, css }
+import test_tabs { css }
 import server/scenarios { becomes_true }
 import ./main { play }
 import ./people { invited }
+import ./screens { figures, place }
 import ./team { gather, set_limits }
 import ../share/ranges
 
 with scenarios, test_tabs
-
-// Where an element is drawn, as its left edge and its width.
-pub fn place(tab: BrowserTab, selector: Str) -> Text {
-  tab.attribute(css(selector), "style") else ""
-}
-
-pub fn figures(tab: BrowserTab) -> List<Text> { tab.texts(css(".figures dt, .figures dd")) }
 
 test "the ranges, their overlap and the steps are drawn to one scale" {
   play(() => {
@@ -107,11 +101,7 @@ test "an open screen shows a reopening, and whose limits caused it" {
 test "the last six steps are drawn, and the agreed range runs through every lane" {
   play(() => {
     team = gather()
-    id = team.add("Axle")
-    for specialist in [copy team.sam, copy team.bea, copy team.tom] {
-      set_limits(specialist, id, 400, 500)
-    }
-
+    id = team.add_accepting("Axle", 400, 500)
     for step in 1..=8 { team.narrow(id, ranges.Value(415 + step), 450) }
     tab = team.sam.open_tab("/dimensions/{id}")
     expect tab.texts(css(".step .low")) == ["418", "419", "420", "421", "422", "423"]

@@ -5,7 +5,7 @@ import server/scenarios
 import ../share/ranges { Range }
 import ./dimension { Details }
 import ./dimensions
-import ./gear { add_part, adding_up, times }
+import ./gear { adding_up, times }
 import ./main { play }
 import ./team { details_of, gather, position, set_limits, setting }
 import ./account
@@ -98,9 +98,7 @@ test "every screen has room for the longest of all that people can type" {
     details = Details { ..details_of("W".repeat(80)), description: "D".repeat(500) }
     id = team.lead.send(Server.dimensions.add(details, "U".repeat(12)))
     longest = position(-999_999_999.999, 999_999_999.999, "R".repeat(500))
-    for specialist in [copy team.sam, copy team.bea, copy team.tom] {
-      _ = specialist.send(setting(specialist, id, longest))
-    }
+    for specialist in team.specialists() { _ = specialist.send(setting(specialist, id, longest)) }
 
     team.narrow(id, -999_999_999.998, 999_999_999.998)
     tab = team.lead.open_tab("/dimensions/{id}")
@@ -112,7 +110,7 @@ test "every screen has room for the longest of all that people can type" {
     check_screen(team.lead.open_tab("/people"))
 
     set_limits(team.sam, id, -1_000_000_000, -1_000_000_000)
-    team.lead.send(Server.dimensions.set_archived(team.add("A".repeat(80)), true))
+    team.set_archived(team.add("A".repeat(80)), true)
     check_screen(team.bea.open_tab("/dimensions/{id}"))
     board = team.bea.open_tab("/")
     board.click("1 archived")
@@ -124,8 +122,10 @@ test "the widest span can be read in full on a phone" {
   set_time_limit(5m)
   play(() => {
     team = gather()
-    parts =
-      List.filled_by(6, i => times(100, add_part(team, "Part {i}", -1_000_000_000, 1_000_000_000)))
+    parts = List.filled_by(
+      6,
+      i => times(100, team.add_accepting("Part {i}", -1_000_000_000, 1_000_000_000)),
+    )
     tab = team.tom.open_tab("/dimensions/{team.lead.send(adding_up("Sum", parts))}")
     tab.resize(each(320, phone), 800)
     expect tab.is_visible("-600000000000 to 600000000000 mm")
@@ -141,7 +141,7 @@ test "the screens about a stack-up have room for the longest names and sums" {
     team = gather()
     ids = List.filled_by(
       6,
-      i => add_part(team, "{"W".repeat(79)}{i}", -999_999_999.999, 999_999_999.999),
+      i => team.add_accepting("{"W".repeat(79)}{i}", -999_999_999.999, 999_999_999.999),
     )
     whole = team.lead.send(adding_up("S".repeat(80), ids.map(id => times(-99.999, id))))
     set_limits(team.tom, whole, -999_999_999.999, 999_999_999.999)

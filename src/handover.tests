@@ -15,10 +15,7 @@ fn replacing_bea(team: Team, id: Str) -> ExportCall<()> {
 }
 
 fn bea_leaves(team: Team) {
-  bea_id = id_of(team.lead, "Bea")
-  team.lead.send(
-    each(Server.people.set_disabled(bea_id, true), Server.people.set_role(bea_id, :stowage))
-  )
+  if each(true, false) { team.set_disabled("Bea", true) } else { team.set_role("Bea", :stowage) }
 }
 
 test "nobody can replace the limits of a specialist who hasn't left" {
@@ -63,12 +60,11 @@ test "if a handover races the leaver's return, she ends up with her limits eithe
   play(() => {
     team = gather()
     (id, (ben, _)) = (team.add_with_limits("Axle"), invited("Ben", :brakes))
-    bea_id = id_of(team.lead, "Bea")
-    team.lead.send(Server.people.set_disabled(bea_id, true))
+    team.set_disabled("Bea", true)
     set_limits(ben, id, 402, 500)
     racing = [
       ben.new_call(replacing_bea(team, id)),
-      team.lead.new_call(Server.people.set_disabled(bea_id, false)),
+      team.lead.new_call(Server.people.set_disabled(id_of(team.lead, "Bea"), false)),
     ]
     simulate(only: [], () => {
       replies = tasks.map_index(2, i => racing[i].send())
@@ -98,7 +94,7 @@ test "the history follows a leaver's change of name" with test_tabs {
   play(() => {
     team = gather()
     (id, (ben, _)) = (team.add_with_limits("Axle"), invited("Ben", :brakes))
-    team.lead.send(Server.people.set_role(id_of(team.lead, "Bea"), :observer))
+    team.set_role("Bea", :observer)
     set_limits(ben, id, 402, 500)
     ben.send(replacing_bea(team, id))
     _ = signed_in("Bea").send(Server.account.rename(Edit.of("Bea", "Beatrix")))

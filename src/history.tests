@@ -1,11 +1,10 @@
-import calls { Edit }
 import test_tabs { css }
 import server/scenarios
 import ./dimension { Details }
 import ./dimensions
 import ./event { Statement }
 import ./main { play }
-import ./people { id_of, invited }
+import ./people { invited }
 import ./team { details_of, gather, position, set_limits, setting }
 
 with scenarios
@@ -93,7 +92,7 @@ test "the timeline says when limits move to another discipline" with test_tabs {
   play(() => {
     team = gather()
     id = team.add_with_limits("Axle")
-    team.lead.send(Server.people.set_role(id_of(team.lead, "Bea"), :stowage))
+    team.set_role("Bea", :stowage)
     (typed, ranges_told) = each(
       (position(410, 500), "410 to 500 mm"),
       (position(410, 500, "The door has moved."), "410 to 500 mm"),
@@ -115,7 +114,7 @@ test "the timeline keeps whatever an edit replaces" with test_tabs {
       (Details { ..first, description: "" }, "How it was measured: At the inner bearing."),
       (Details { ..first, asked: [:stowage] }, "It waited for Structures, Brakes, and Stowage."),
     )
-    _ = team.lead.send(Server.dimensions.update(id, Edit.of(first, edited)))
+    team.update(id, edited)
     expect team.bea.open_tab("/dimensions/{id}").texts(css(".timeline p"))[1..]
       == [replaced, "Lead engineer added this dimension"]
   })
@@ -124,9 +123,8 @@ test "the timeline keeps whatever an edit replaces" with test_tabs {
 test "the timeline says that a description is new" with test_tabs {
   play(() => {
     team = gather()
-    (id, first) = (team.add("Axle"), details_of("Axle"))
-    described = Details { ..first, description: "At the inner bearing." }
-    _ = team.lead.send(Server.dimensions.update(id, Edit.of(first, described)))
+    id = team.add("Axle")
+    team.describe(id, "At the inner bearing.")
     expect team.bea.open_tab("/dimensions/{id}").texts(css(".timeline p, blockquote"))[1..3]
       == ["At the inner bearing.", "It didn't say how it was measured."]
   })

@@ -3,7 +3,8 @@ import test_tabs { css }
 import server/scenarios { becomes_true, wait }
 import ./main { play }
 import ./people { invited }
-import ./team { gather, look, set_limits, type_range }
+import ./screens { in_fields, reopen_by_form, type_range }
+import ./team { gather, look, set_limits }
 import ../share/ranges
 
 with scenarios, test_tabs
@@ -16,7 +17,7 @@ test "the lead narrows by button, by slider and by typing, until it's settled" {
     tab.click("Agree 410 to 430 mm")
     tab.click("Upper half")
     expect tab.texts(css(".unsaved .low, .unsaved .high")) == ["420", "430"]
-    expect (tab.value("Lowest"), tab.value("Highest")) == ("420", "430")
+    expect in_fields(tab) == ("420", "430")
     tab.click("Agree 420 to 430 mm")
 
     // The slider has a hundred stops, so each is a tenth.
@@ -100,9 +101,7 @@ test "the lead reopens a settled dimension with a reason, and can agree it as be
     id = team.add_with_limits("Axle")
     team.narrow(id, 412, 412)
     tab = team.lead.open_tab("/dimensions/{id}")
-    tab.click("Reopen by hand…")
-    tab.type("Reason", "The loads are being checked.")
-    tab.click("Reopen")
+    reopen_by_form(tab, reason: "The loads are being checked.")
     expect tab.is_visible("Reopened by Lead engineer: The loads are being checked.")
     tab.click("As before")
     tab.click("Settle at 412 mm")

@@ -2,8 +2,8 @@ import tasks
 import server/scenarios { anonymous, kill, start }
 import ./account { joined }
 import ./main { play }
-import ./people { id_of, invited }
-import ./team { gather, limits_on, look, narrowing, position, set_limits, setting }
+import ./people { invited }
+import ./team { gather, limits_on, look, narrowing, position, set_limits, setting, withdrawing }
 
 with scenarios
 
@@ -54,7 +54,7 @@ test "a screen that's out of date can't overwrite or withdraw newer limits" {
     team = gather()
     id = team.add_with_limits("Axle")
     late_change = setting(team.sam, id, position(1, 2))
-    late_withdrawal = Server.limits.withdraw(id, Seen.of(look(team.sam, id).my_position))
+    late_withdrawal = withdrawing(team.sam, id)
     set_limits(team.sam, id, 405, 445)
     expect team.sam.send(late_change) fails e and e.code == "changed_elsewhere"
     expect team.sam.send(late_withdrawal) fails e and e.code == "changed_elsewhere"
@@ -66,10 +66,10 @@ test "withdrawing limits leaves the others', and that discipline unheard" {
   play(() => {
     team = gather()
     id = team.add_with_limits("Axle")
-    withdrawing = Server.limits.withdraw(id, Seen.of(look(team.sam, id).my_position))
-    expect team.lead.send(withdrawing) fails e and e.kind is :forbidden
-    expect team.bea.send(withdrawing) fails e and e.code == "changed_elsewhere"
-    team.sam.send(withdrawing)
+    withdrawal = withdrawing(team.sam, id)
+    expect team.lead.send(withdrawal) fails e and e.kind is :forbidden
+    expect team.bea.send(withdrawal) fails e and e.code == "changed_elsewhere"
+    team.sam.send(withdrawal)
     expect limits_on(team.sam, id) == ["Bea 410 to 500 mm", "Tom 380 to 430 mm"]
     expect look(team.sam, id).unheard == [:structures]
   })
@@ -79,7 +79,7 @@ test "a specialist who moves keeps their limits in the old discipline until they
   play(() => {
     team = gather()
     id = team.add_with_limits("Axle")
-    team.lead.send(Server.people.set_role(id_of(team.lead, "Bea"), :stowage))
+    team.set_role("Bea", :stowage)
     expect look(team.lead, id).unheard.is_empty()
     team.narrow(id, 415, 425)
 
@@ -94,9 +94,9 @@ test "a specialist who becomes a lead is bound by their limits, and can't change
   play(() => {
     team = gather()
     id = team.add_with_limits("Axle")
-    team.lead.send(Server.people.set_role(id_of(team.lead, "Bea"), :lead))
-    withdrawing = Server.limits.withdraw(id, Seen.of(look(team.bea, id).my_position))
-    expect team.bea.send(withdrawing) fails e and e.kind is :forbidden
+    team.set_role("Bea", :lead)
+    withdrawal = withdrawing(team.bea, id)
+    expect team.bea.send(withdrawal) fails e and e.kind is :forbidden
     expect set_limits(team.bea, id, 400, 500) fails e and e.kind is :forbidden
     expect team.bea.send(narrowing(team.bea, id, 405, 405)) fails e
       and e.message.contains("Bea (Brakes)")
@@ -107,7 +107,7 @@ test "three specialists who save at once all keep their limits" {
   play(() => {
     team = gather()
     id = team.add("Axle")
-    specialists = [copy team.sam, copy team.bea, copy team.tom]
+    specialists = team.specialists()
     simulate(only: [], () => {
       _ = tasks.map_index(3, i => set_limits(specialists[i], id, 1, 2))
       expect limits_on(team.lead, id).size == 3

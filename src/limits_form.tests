@@ -3,8 +3,9 @@ import test_tabs { BrowserTab, css }
 import server/scenarios { becomes_true, wait }
 import ../share/ranges { Range, number }
 import ./main { play }
-import ./people { id_of, invited }
-import ./team { gather, limits_on, look, set_limits, type_range }
+import ./people { invited }
+import ./screens { in_fields, type_range }
+import ./team { gather, limits_on, look, set_limits }
 import ./history
 
 with scenarios, test_tabs
@@ -23,7 +24,7 @@ test "a specialist states limits, changes them and withdraws them" {
     expect tab.count(css(".unsaved")) == 0
 
     tab.reload()
-    expect (tab.value("Lowest"), tab.value("Highest")) == ("410", "500.5")
+    expect in_fields(tab) == ("410", "500.5")
     tab.type("Lowest", "-3")
     tab.click("Save limits")
     expect limits_on(team.lead, id) == ["Bea -3 to 500.5 mm"]
@@ -103,7 +104,7 @@ test "a specialist who has moved states the same limits for their new discipline
     team = gather()
     id = team.add("Axle")
     set_limits(team.bea, id, 410, 500)
-    team.lead.send(Server.people.set_role(id_of(team.lead, "Bea"), :stowage))
+    team.set_role("Bea", :stowage)
     tab = team.bea.open_tab("/dimensions/{id}")
     tab.click("Save limits")
     expect tab.is_visible("Your limits are saved.")
@@ -144,5 +145,3 @@ test "the fields print any value as the drawing does, however it got there" (
     expect in_fields(tab) == (number(first.low), "1000000000")
   })
 }
-
-fn in_fields(tab: BrowserTab) -> (Text, Text) { (tab.value("Lowest"), tab.value("Highest")) }

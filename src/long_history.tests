@@ -1,15 +1,12 @@
 // A history that's longer than a screen opens with. test/long_history.py has a far longer one.
-import calls { Edit, Seen }
+import calls { Edit }
 import test_tabs { BrowserTab, css }
 import server/scenarios { TestClient, wait }
 import ./account { signed_in }
-import ./agreement
-import ./dimensions
-import ./handover
 import ./history
 import ./main { play }
-import ./people { id_of, invited }
-import ./team { details_of, gather, look, position, set_limits }
+import ./people { invited }
+import ./team { adding, gather, replace_limits, set_limits }
 
 with scenarios, test_tabs
 
@@ -32,7 +29,7 @@ test "a screen opens with the newest hundred entries, and still has its steps an
     id = team.add_in_conflict()
     set_limits(team.bea, id, 120, 155)
     team.narrow(id, 145, 150)
-    team.lead.send(Server.agreement.reopen(id, Seen.of(look(team.lead, id).agreement), "New loads"))
+    team.reopen(id, reason: "New loads")
     post_comments(team.bea, id, 1, 250)
     tab = team.tom.open_tab("/dimensions/{id}")
     expect comments(tab) == counting_down(250, 151)
@@ -53,11 +50,11 @@ test "a screen opens with the newest hundred entries, and still has its steps an
 test "earlier entries follow a change of name, whoever they name" {
   play(() => {
     team = gather()
-    (id, ben, bea_id) = (team.add_in_conflict(), invited("Ben", :brakes).0, id_of(team.lead, "Bea"))
+    (id, ben) = (team.add_in_conflict(), invited("Ben", :brakes).0)
     set_limits(ben, id, 100, 200)
-    team.lead.send(Server.people.set_role(bea_id, :stowage))
-    ben.send(Server.handover.replace(id, bea_id, Seen.of(position(120, 135).range)))
-    team.lead.send(Server.people.set_role(bea_id, :brakes))
+    team.set_role("Bea", :stowage)
+    replace_limits(ben, id, "Bea")
+    team.set_role("Bea", :brakes)
     post_comments(ben, id, 1, 100)
     tab = ben.open_tab("/dimensions/{id}")
     tab.click("Show earlier")
@@ -90,7 +87,7 @@ test "a screen is sent only the newest entries, and can read every other once an
   set_time_limit(5m)
   play(() => {
     lead = signed_in("lead")
-    id = lead.send(Server.dimensions.add(details_of("Axle"), "mm"))
+    id = lead.send(adding("Axle"))
     var newest = 10_120
     post_comments(lead, id, 10_001, newest)
     tab = lead.open_tab("/dimensions/{id}")

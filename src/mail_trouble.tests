@@ -3,11 +3,10 @@ import tasks
 import server/scenarios {
   checkpoint, day, mail_relay_address, power_loss, set_disk_fault, set_peer, start, wait,
 }
-import ./comeback { set_disabled, set_role }
 import ./gear { Gear }
 import ./history
+import ./inbox { by_toms_limits, mailed_gear, mails, recipients, told }
 import ./main { play }
-import ./reopening_mail { by_toms_limits, mailed_gear, mails, recipients, reopen, told }
 import ./team { look, position, set_limits, setting }
 
 with scenarios
@@ -51,11 +50,11 @@ test "late mail tells of each reopening as it was, to those who may still see it
     set_peer("smtp", :down)
     set_limits(team.tom, leg, 2400, 2599.999)
     team.narrow(leg, 2500, 2550)
-    reopen(team, leg)
+    team.reopen(leg)
     team.narrow(leg, 2510, 2510)
-    set_role(team, "Bea", :waiting)
-    set_disabled(team, "Lee", true)
-    set_role(team, "Olga", :lead)
+    team.set_role("Bea", :waiting)
+    team.set_disabled("Lee", true)
+    team.set_role("Olga", :lead)
     back = checkpoint()
     set_peer("smtp", :ok)
     wait(15m)
@@ -72,7 +71,7 @@ test "late mail gives the range under its old name, and then the newest" {
   play(() => {
     Gear { team, tire, .. } = mailed_gear()
     set_peer("smtp", :down)
-    reopen(team, tire)
+    team.reopen(tire)
     if each(false, true) { team.rename(tire, "Wheel size") }
     team.rename(tire, "Tire radius")
     back = checkpoint()
@@ -144,7 +143,7 @@ test "with no relay set nothing is mailed, then or later, but mail that was wait
     start(["SMTP="])
     set_peer("smtp", :ok)
     since = checkpoint()
-    reopen(team, tire)
+    team.reopen(tire)
     wait(1h)
     expect look(team.sam, tire).status is :reopened and mails(since).is_empty()
 

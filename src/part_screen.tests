@@ -1,13 +1,11 @@
 // Reads back what a part's screen, and the lead's turn, say of its stack-ups.
-import calls { Seen }
 import test_tabs { BrowserTab, css }
 import server/scenarios
 import ../share/ranges { Value }
-import ./drawing { place }
-import ./gear { Gear, add_clearance, adding_up, agreed_gear, new_gear, set_archived, times }
-import ./limits
+import ./gear { Gear, add_clearance, adding_up, agreed_gear, new_gear, times }
 import ./main { play }
-import ./team { Team, look, set_limits, turns, type_range }
+import ./screens { place, turns, type_range }
+import ./team { Team, look, set_limits, withdraw_limits }
 
 with scenarios, test_tabs
 
@@ -151,7 +149,7 @@ test "the lead is told why a stack-up would refuse every step" {
 test "an archived stack-up is listed, and leaves nothing to draw" {
   play(() => {
     Gear { team, leg, tire, stowed } = new_gear()
-    set_archived(team, stowed, true)
+    team.set_archived(stowed, true)
     team.narrow(leg, 2650, 2650)
     expect turns(team.lead.open_tab("/"))[1] == "Take the first step, inside 1150 to 1280 mm"
     team.narrow(tire, 1280, 1280)
@@ -173,7 +171,7 @@ test "a reopened part says that its stack-ups also count, unless they're archive
       ]
     }
 
-    set_archived(team, stowed, true)
+    team.set_archived(stowed, true)
     expect team.sam.open_tab("/dimensions/{leg}").texts(css(".verdict p")) == [
       "2500 to 2600 mm is inside everyone's limits now, but it's open until a lead engineer agrees a range again.",
     ]
@@ -236,7 +234,7 @@ test "the board names just the stack-up that the lead's panel does" {
     expect held_up(team) == ["Tire diameter: Held up by Tire gap", "Bay depth: Held up by Tire gap"]
     expect team.lead.open_tab("/dimensions/{tire}").texts(css(".panel p"))
       == ["Stowage has to confirm its limits on Tire gap before a range can be agreed."]
-    set_archived(team, clearance, true)
+    team.set_archived(clearance, true)
     expect held_up(team) == ["Tire diameter: Held up by Stowed length"]
   })
 }
@@ -257,8 +255,7 @@ test "a part isn't held up if it would offer no step anyway" {
     team.narrow(leg, 2500, 2600)
     match each("settled", "unheard", "in conflict") {
       "settled" => team.narrow(tire, 1200, 1200)
-      "unheard" =>
-        team.bea.send(Server.limits.withdraw(tire, Seen.of(look(team.bea, tire).my_position)))
+      "unheard" => withdraw_limits(team.bea, tire)
       else => set_limits(team.bea, tire, 1300, 1400)
     }
 
@@ -289,7 +286,7 @@ test "a part's room is only what its stack-up leaves it" {
     // A stack-up that's waiting to hear from someone leaves as much as it did.
     team.rename(stowed, "Folded length")
     expect room(team, tire) == "50 mm"
-    set_archived(team, stowed, true)
+    team.set_archived(stowed, true)
     expect room(team, tire) == "130 mm"
   })
 }
@@ -319,9 +316,7 @@ test "a part that's subtracted is left room too, unless another part has no rang
       expect team.lead.open_tab("/dimensions/{id}").has_text(css(".panel"), "Choose from {left}.")
     }
 
-    for specialist in [copy team.sam, copy team.bea, copy team.tom] {
-      specialist.send(Server.limits.withdraw(bay, Seen.of(look(specialist, bay).my_position)))
-    }
+    for specialist in team.specialists() { withdraw_limits(specialist, bay) }
 
     expect room(team, tire) == "130 mm"
   })

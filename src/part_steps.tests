@@ -1,12 +1,10 @@
 // The steps on a part that its stack-ups allow.
-import calls { Seen }
 import tasks
 import server/scenarios
-import ./gear { Gear, add_clearance, new_gear, set_archived, span_on, statuses }
-import ./limits
+import ./gear { Gear, add_clearance, new_gear, span_on }
 import ./main { play }
 import ./people { invited }
-import ./team { look, narrowing, set_limits }
+import ./team { look, narrowing, set_limits, withdraw_limits }
 
 with scenarios
 
@@ -42,10 +40,10 @@ test "the last part is agreed only if all of the span is inside everyone's limit
 test "a step waits for each discipline that a stack-up asks, unless that's archived" {
   play(() => {
     Gear { team, leg, stowed, .. } = new_gear()
-    team.tom.send(Server.limits.withdraw(stowed, Seen.of(look(team.tom, stowed).my_position)))
+    withdraw_limits(team.tom, stowed)
     expect team.narrow(leg, 2500, 2600) fails e
       and e.message == "Stowage has to state limits on Stowed length before a range can be agreed."
-    set_archived(team, stowed, true)
+    team.set_archived(stowed, true)
     team.narrow(leg, 2500, 2600)
   })
 }
@@ -67,7 +65,7 @@ test "each of a part's stack-ups has to allow its step" {
     expect team.narrow(tire, 1260, 1260) fails e
       and e.message.starts_with("Tire clearance would be at least 10 mm")
     team.narrow(tire, 1200, 1200)
-    expect statuses(team, [stowed, clearance]) == [:settled, :settled]
+    expect team.statuses([stowed, clearance]) == [:settled, :settled]
   })
 }
 
@@ -82,7 +80,7 @@ test "if two leads take steps that only fit apart, one is refused" {
     simulate(only: [], () => {
       replies = tasks.map_index(2, i => racing[i].send())
       expect replies.map(it => it.status()).sorted() == [200, 400]
-      expect statuses(team, [leg, tire]).count(it => it is :settled) == 1
+      expect team.statuses([leg, tire]).count(it => it is :settled) == 1
     })
   })
 }

@@ -3,16 +3,15 @@
 import calls { Edit, Seen }
 import server/scenarios { TestClient }
 import ../share/disciplines { Discipline }
-import ../share/ranges { Range }
+import ../share/ranges
 import ../share/roles { Role }
 import ./account { signed_in }
 import ./dimension { Details, Position }
 import ./dimensions
 import ./handover
-import ./limits
 import ./main { play }
 import ./people { invited }
-import ./team { look, narrowing, position, setting }
+import ./team { look, narrowing, position, setting, withdrawing }
 
 with scenarios
 
@@ -107,8 +106,8 @@ fn World.make(edit self, move: Move) {
     :withdraw(who, which) => {
       (person, id) = (copy @people[Int(who)], copy @ids[Int(which)])
       if not person.is_specialist() { return }
-      mine = look(person.client, id).my_position else return
-      if person.client.post_call(Server.limits.withdraw(id, Seen.of(mine))).status() == 200 {
+      if look(person.client, id).my_position is none { return }
+      if person.client.post_call(withdrawing(person.client, id)).status() == 200 {
         _ = @stated.swap_remove((who, which))
       }
     }

@@ -1,60 +1,14 @@
-import calls { Edit, Seen }
 import test_tabs { css }
-import server/scenarios { Checkpoint, OutgoingCall, checkpoint, wait }
+import server/scenarios { checkpoint, wait }
 import ../share/roles { Role }
-import ./account
-import ./agreement
-import ./comeback { replace_limits, set_disabled, set_role }
-import ./dimension { Details }
-import ./dimensions
-import ./gear { Gear, agreed_gear, set_archived }
+import ./gear { Gear }
 import ./history
-import ./limits
+import ./inbox { by_toms_limits, mailed_gear, mails, recipients, told }
 import ./main { play }
 import ./people { invitation_for, invited }
-import ./team { Team, look, set_limits }
+import ./team { look, replace_limits, set_limits, withdraw_limits }
 
 with scenarios, test_tabs
-
-// The first lead is called Ingrid, though her address is still lead@. Lee is a lead too, and Olga
-// is an observer.
-pub fn mailed_gear() -> Gear {
-  gear = agreed_gear()
-  _ = gear.team.lead.send(Server.account.rename(Edit.of("Lead engineer", "Ingrid")))
-  _ = (invited("Lee", :lead), invited("Olga", :observer))
-  gear
-}
-
-pub fn mails(since: Checkpoint) -> List<OutgoingCall> {
-  wait(5s)
-  since.outgoing_calls("MAIL")
-}
-
-// Who got a mail, by the start of their address, as in "bea lead sam".
-pub fn recipients(all: [OutgoingCall]) -> Text {
-  all.map(it => Text(it.header("to").replace("<", "").cut('@').0)).sorted().join(" ")
-}
-
-// Checks that each mail with this subject has these lines and a link, and returns who got one.
-pub fn told(since: Checkpoint, name: Str, id: Str, lines: [Str]) -> Text {
-  found = mails(since).filter(it => it.header("subject") == "Reopened: {name}")
-  for one in found {
-    expect one.body.lines().filter(it => not it.is_blank()).join("\n")
-      == "{lines.join("\n")}\nhttps://app.example/dimensions/{id}"
-  }
-
-  recipients(found)
-}
-
-pub fn reopen(team: Team, id: Str, reason: Str = "The loads have changed") {
-  team.lead.send(Server.agreement.reopen(id, Seen.of(look(team.lead, id).agreement), reason))
-}
-
-pub const by_toms_limits: [Str] = [
-  "Leg length was agreed at 2500 to 2600 mm.",
-  "Reopened by new limits from Tom",
-  "Their new limits are 2400 to 2599.999 mm.",
-]
 
 test "limits that reopen a dimension are mailed to the leads and the other specialists" {
   play(() => {
@@ -97,8 +51,8 @@ test "a reopening by hand gives its reason, to those who still have limits" {
   play(() => {
     Gear { team, leg, .. } = mailed_gear()
     since = checkpoint()
-    team.bea.send(Server.limits.withdraw(leg, Seen.of(look(team.bea, leg).my_position)))
-    reopen(team, leg)
+    withdraw_limits(team.bea, leg)
+    team.reopen(leg)
     expect told(since, "Leg length", leg, [
       "Leg length was agreed at 2500 to 2600 mm.",
       "Reopened by Ingrid: The loads have changed",
@@ -124,9 +78,8 @@ test "a renaming is mailed with both names, and not for its stack-up" {
 test "a rewording that keeps the name gives just that" {
   play(() => {
     Gear { team, tire, .. } = mailed_gear()
-    (since, was) = (checkpoint(), look(team.lead, tire).details)
-    measured = Details { ..was, description: "When it's inflated." }
-    _ = team.lead.send(Server.dimensions.update(tire, Edit.of(was, measured)))
+    since = checkpoint()
+    team.describe(tire, "When it's inflated.")
     expect told(since, "Tire diameter", tire, [
       "Tire diameter was agreed at 1150 to 1200 mm.",
       "Reopened when Ingrid reworded it",
@@ -164,12 +117,12 @@ test "limits on a stack-up send a mail for each of its parts" {
 test "restoring a stack-up mails the parts that it reopens" {
   play(() => {
     Gear { team, leg, tire, stowed } = mailed_gear()
-    set_archived(team, stowed, true)
-    reopen(team, leg)
+    team.set_archived(stowed, true)
+    team.reopen(leg)
     team.narrow(leg, 2650, 2650)
     wait(5s)
     since = checkpoint()
-    set_archived(team, stowed, false)
+    team.set_archived(stowed, false)
     cause = "Reopened by Ingrid, through limits on Stowed length"
     expect told(since, "Leg length", leg, ["Leg length was agreed at 2650 mm.", cause])
       == "bea lee sam tom"
@@ -188,13 +141,13 @@ test "limits that come back are mailed, to their holder too" {
     ben = invited("Ben", :brakes).0
     set_limits(ben, id, 100, 200)
     way = each("enabling", "a role", "restoring")
-    if way == "a role" { set_role(team, "Bea", :observer) } else { set_disabled(team, "Bea", true) }
+    if way == "a role" { team.set_role("Bea", :observer) } else { team.set_disabled("Bea", true) }
     replace_limits(ben, id, "Bea")
     team.narrow(id, 150, 150)
     since = checkpoint()
-    set_archived(team, id, way == "restoring")
-    if way == "a role" { set_role(team, "Bea", :brakes) } else { set_disabled(team, "Bea", false) }
-    set_archived(team, id, false)
+    team.set_archived(id, way == "restoring")
+    if way == "a role" { team.set_role("Bea", :brakes) } else { team.set_disabled("Bea", false) }
+    team.set_archived(id, false)
     deed = if way == "restoring" { "restored it, which brought back" } else { "brought back" }
     expect told(since, "Axle diameter", id, [
       "Axle diameter was agreed at 150 mm.",
@@ -210,10 +163,10 @@ test "someone whose limits stay in force gets one mail, unless they can't see th
     Gear { team, leg, .. } = mailed_gear()
     role = each<Role>(:lead, :observer, :structures, :waiting)
     is_disabled = each(false, true)
-    set_role(team, "Bea", role)
-    set_disabled(team, "Bea", is_disabled)
+    team.set_role("Bea", role)
+    team.set_disabled("Bea", is_disabled)
     since = checkpoint()
-    reopen(team, leg)
+    team.reopen(leg)
     expect recipients(mails(since))
       == if is_disabled or role is :waiting { "lee sam tom" } else { "bea lee sam tom" }
   })
@@ -225,10 +178,10 @@ test "no mail goes for limits that are set aside, or to a lead who is only invit
     ben = invited("Ben", :brakes).0
     _ = (invited("Sue", :structures), invitation_for("Liv", given: :lead))
     set_limits(ben, leg, 2400, 2650)
-    set_role(team, "Bea", :observer)
+    team.set_role("Bea", :observer)
     replace_limits(ben, leg, "Bea")
     since = checkpoint()
-    reopen(team, leg)
+    team.reopen(leg)
     expect recipients(mails(since)) == "ben lee sam tom"
   })
 }
@@ -236,11 +189,11 @@ test "no mail goes for limits that are set aside, or to a lead who is only invit
 test "someone who was disabled isn't mailed once they're back" {
   play(() => {
     Gear { team, leg, .. } = mailed_gear()
-    set_disabled(team, "Bea", true)
+    team.set_disabled("Bea", true)
     scenarios.set_peer("smtp", each(:ok, :down))
-    reopen(team, leg)
+    team.reopen(leg)
     wait(each(5s, 1h))
-    set_disabled(team, "Bea", false)
+    team.set_disabled("Bea", false)
     since = checkpoint()
     scenarios.set_peer("smtp", :ok)
     wait(1h)
@@ -258,15 +211,12 @@ test "a mail is sent whatever characters a name or a reason has" {
       ("=?utf-8?q?Leg?=", "=?utf-8?q?Leg?="),
     )
     team.rename(leg, name)
-    for specialist in [copy team.sam, copy team.bea, copy team.tom] {
-      set_limits(specialist, leg, 2400, 2650)
-    }
-
-    set_archived(team, look(team.lead, leg).stack_ups[0].id, true)
+    team.set_all_limits(leg, 2400, 2650)
+    team.set_archived(look(team.lead, leg).stack_ups[0].id, true)
     team.narrow(leg, 2500, 2600)
     wait(5s)
     since = checkpoint()
-    reopen(team, leg, reason: "One\u{0}\rtwo\n.\r\n{"é".repeat(480)}")
+    team.reopen(leg, reason: "One\u{0}\rtwo\n.\r\n{"é".repeat(480)}")
     expect recipients(mails(since)) == "bea lee sam tom"
     expect mails(since).all(it => {
       it.header("subject") == "Reopened: {subject}" and it.body.contains("/dimensions/{leg}")

@@ -3,8 +3,9 @@ import tasks
 import test_tabs { BrowserTab, css }
 import server/scenarios { TestClient, becomes_true, wait }
 import ./main { play }
-import ./people { id_of, invited }
-import ./team { Team, gather, look, position, set_limits, setting, turns }
+import ./people { invited }
+import ./screens { turns }
+import ./team { Team, gather, look, position, set_limits, setting }
 
 with scenarios, test_tabs
 
@@ -108,7 +109,7 @@ test "limits bind while they're to be confirmed, even if their discipline is hea
       == "Tom changed their stowage limits, which were 100 to 170 mm and are now 100 to 200 mm, for the new wording"
 
     // Only a specialist can save limits, so it's no longer her turn.
-    team.lead.send(Server.people.set_role(id_of(team.lead, "Bea"), :observer))
+    team.set_role("Bea", :observer)
     expect turns(team.bea.open_tab("/")).is_empty()
   })
 }

@@ -1,6 +1,5 @@
 import server/scenarios { anonymous }
 import ./account { joined }
-import ./dimensions
 import ./gear { Gear, adding_up, agreed_gear, new_gear, times }
 import ./main { play }
 import ./team { Team, gather, position, setting }
@@ -12,7 +11,7 @@ test "the sheet has everyone's limits, and only the agreed ranges that still sta
     team = gather()
     (axle, strut, _) =
       (team.add_with_limits("Axle"), team.add_with_limits("Strut"), team.add("Rim"))
-    team.lead.send(Server.dimensions.set_archived(team.add_with_limits("Old"), true))
+    team.set_archived(team.add_with_limits("Old"), true)
     team.narrow(axle, 412.5, 420)
     team.narrow(strut, 420, 420)
     _ = team.bea.send(setting(team.bea, strut, position(425, 500, "=heat")))

@@ -1,12 +1,9 @@
 // Adding and archiving stack-ups, and their spans and statuses.
-import calls { Seen }
 import server/scenarios
-import ./agreement
 import ./dimensions
-import ./gear { Gear, add_part, adding_up, new_gear, set_archived, span_on, statuses, times }
-import ./limits
+import ./gear { Gear, adding_up, new_gear, span_on, times }
 import ./main { play }
-import ./team { look, set_limits }
+import ./team { look, set_limits, withdraw_limits }
 
 with scenarios
 
@@ -23,8 +20,8 @@ test "a stack-up's span and status follow its parts" {
     expect look(team.sam, stowed).status is :settled and span_on(team, stowed) == "3175.0005 mm"
 
     // Waiting comes before Settled, and Reopened before that.
-    team.tom.send(Server.limits.withdraw(stowed, Seen.of(look(team.tom, stowed).my_position)))
-    expect statuses(team, [leg, tire, stowed]) == [:settled, :settled, :waiting]
+    withdraw_limits(team.tom, stowed)
+    expect team.statuses([leg, tire, stowed]) == [:settled, :settled, :waiting]
     set_limits(team.sam, leg, 2400, 2500)
     expect look(team.sam, stowed).status is :reopened
     expect span_on(team, stowed) == "2975.0005 to 3075.0005 mm"
@@ -37,7 +34,7 @@ test "there's no span while a part has no limits, or has limits that conflict" {
     track = team.lead.send(adding_up("Track", [times(1, tire), times(2, team.add("Axle"))]))
     set_limits(team.tom, track, 0, 1)
     set_limits(team.sam, leg, 2700, 2800)
-    expect statuses(team, [stowed, track]) == [:waiting, :waiting]
+    expect team.statuses([stowed, track]) == [:waiting, :waiting]
     expect span_on(team, stowed) == "none" and span_on(team, track) == "none"
   })
 }
@@ -62,7 +59,7 @@ test "a stack-up needs a lead, a free name, and two to six different plain parts
     Gear { team, leg, tire, stowed } = new_gear()
     seven = List.filled_by(7, i => times(1, team.add("Shim {i}")))
     archived = team.add("Old")
-    set_archived(team, archived, true)
+    team.set_archived(archived, true)
     before = team.lead.send(Server.dimensions.list())
     pair = [times(1, leg), times(1, tire)]
     for (call, reason) in [
@@ -107,9 +104,7 @@ test "nobody narrows or reopens a stack-up itself" {
     Gear { team, stowed, .. } = new_gear()
     before = look(team.lead, stowed)
     expect team.narrow(stowed, 3100, 3200) fails e and e.message.contains("follows from its parts")
-    expect team.lead.send(
-      Server.agreement.reopen(stowed, Seen.of(before.agreement), "Why not?")
-    ) fails e and e.message.contains("follows from its parts")
+    expect team.reopen(stowed) fails e and e.message.contains("follows from its parts")
     expect look(team.lead, stowed) == before
   })
 }
@@ -117,13 +112,13 @@ test "nobody narrows or reopens a stack-up itself" {
 test "a part is archived after its stack-ups, and restored before them" {
   play(() => {
     Gear { team, leg, tire, stowed } = new_gear()
-    expect set_archived(team, leg, true) fails e
+    expect team.set_archived(leg, true) fails e
       and e.message == "This is a part of Stowed length, so archive that first."
-    set_archived(team, stowed, true)
-    set_archived(team, tire, true)
-    expect set_archived(team, stowed, false) fails e
+    team.set_archived(stowed, true)
+    team.set_archived(tire, true)
+    expect team.set_archived(stowed, false) fails e
       and e.message == "Its part Tire diameter is archived, so restore that first."
-    set_archived(team, tire, false)
-    set_archived(team, stowed, false)
+    team.set_archived(tire, false)
+    team.set_archived(stowed, false)
   })
 }

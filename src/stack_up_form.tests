@@ -1,7 +1,7 @@
 // The lead's dialog for adding a stack-up.
 import test_tabs { css }
 import server/scenarios
-import ./gear { Gear, new_gear, set_archived }
+import ./gear { Gear, new_gear }
 import ./main { play }
 
 with scenarios, test_tabs
@@ -9,7 +9,7 @@ with scenarios, test_tabs
 test "a lead adds a stack-up of the dimensions that can be parts" {
   play(() => {
     Gear { team, leg, tire, .. } = new_gear()
-    set_archived(team, team.add("Old"), true)
+    team.set_archived(team.add("Old"), true)
     expect not team.tom.open_tab("/").is_visible("New stack-up")
     tab = team.lead.open_tab("/")
     tab.click("New stack-up")

@@ -1,11 +1,11 @@
 // Reads back what a stack-up's screen and its row on the board say.
-import test_tabs { BrowserTab, css }
+import test_tabs { css }
 import server/scenarios { becomes_true }
 import ../share/ranges { Value }
-import ./drawing { figures, place }
 import ./gear { Gear, agreed_gear, new_gear }
 import ./main { play }
-import ./team { Team, set_limits, turns, type_range }
+import ./screens { figures, place, turns, type_range }
+import ./team { Team, set_limits }
 
 with scenarios, test_tabs
 

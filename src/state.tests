@@ -1,7 +1,7 @@
 // These tests break each rule in `State.rules` on purpose. The mutations never do, so nothing else
 // would notice if a rule were weakened or removed.
 import ../share/disciplines { Discipline }
-import ../share/ranges { Range, Value }
+import ../share/ranges { Range, Value, between }
 import ./dimension { Agreement, Asked, Details, Limits }
 import ./event { Comeback, Statement }
 import ./team { details_of, position }
@@ -325,8 +325,6 @@ test "an entry can't be wrong about the limits that came back, or what they did"
     :brought_back(told)
   }) == untrue
 }
-
-fn between(low: Value, high: Value) -> Range { Range { low, high } }
 
 fn agreed(low: Value, high: Value) -> Dimension {
   var sample = axle()

@@ -11,9 +11,9 @@ import ./dimension { Details }
 import ./dimensions
 import ./gear { adding_up, times }
 import ./handover
+import ./inbox { mails, recipients }
 import ./main { play }
 import ./people { invited }
-import ./reopening_mail { mails, recipients }
 import ./stack_up { Leeway }
 import ./team { look, narrowing, position, setting }
 

@@ -1,14 +1,19 @@
-// A team for scenes to use, and the calls that its pages would send.
+// A team for scenes to use, and the calls that its pages would send. A name that ends in "ing" only
+// makes the call, for a scene that sends it late, in a race or as someone else.
 import calls { Edit, ExportCall, Seen }
-import test_tabs { BrowserTab, css }
+import test_tabs { css }
 import server/scenarios { TestClient }
 import ../share/ranges { Range, Value }
+import ../share/roles { Role }
+import ../share/status { Status }
 import ./account { signed_in }
 import ./agreement
 import ./dimension { Details, Position }
 import ./dimensions
+import ./handover
+import ./history
 import ./limits
-import ./people { invited }
+import ./people { id_of, invited }
 import ./summary { Summary }
 
 pub data Team { lead: TestClient, sam: TestClient, bea: TestClient, tom: TestClient }
@@ -23,16 +28,35 @@ pub fn gather() -> Team {
   }
 }
 
+pub fn Team.specialists(self) -> List<TestClient> { [@sam, @bea, @tom] }
+
+pub fn Team.set_role(self, name: Str, role: Role) {
+  @lead.send(Server.people.set_role(id_of(@lead, name), role))
+}
+
+pub fn Team.set_disabled(self, name: Str, is_disabled: Bool) {
+  @lead.send(Server.people.set_disabled(id_of(@lead, name), is_disabled))
+}
+
+// ## Dimensions
+
 pub fn details_of(name: Str) -> Details {
   Details { name, description: "", asked: [:structures, :brakes, :stowage] }
 }
 
+pub fn adding(name: Str) -> ExportCall<Text> { Server.dimensions.add(details_of(name), "mm") }
+
 // Returns the id of a new dimension, which nobody has limits on.
-pub fn Team.add(self, name: Str) -> Text {
-  @lead.send(Server.dimensions.add(details_of(name), "mm"))
+pub fn Team.add(self, name: Str) -> Text { @lead.send(adding(name)) }
+
+// The same, for one on which all three specialists have these limits.
+pub fn Team.add_accepting(self, name: Str, low: Value, high: Value) -> Text {
+  id = @add(name)
+  @set_all_limits(id, low, high)
+  id
 }
 
-// Returns the id of a new dimension, whose limits overlap from 410 to 430.
+// The same, for one whose limits overlap from 410 to 430.
 pub fn Team.add_with_limits(self, name: Str) -> Text {
   id = @add(name)
   set_limits(@sam, id, 400, 450)
@@ -50,7 +74,23 @@ pub fn Team.add_in_conflict(self) -> Text {
   id
 }
 
-pub fn look(teammate: TestClient, id: Str) -> Summary { teammate.send(Server.dimensions.one(id)) }
+pub fn Team.update(self, id: Str, take details: Details) {
+  _ = @lead.send(Server.dimensions.update(id, Edit.of(look(@lead, id).details, details)))
+}
+
+pub fn Team.rename(self, id: Str, name: Str) {
+  @update(id, Details { ..look(@lead, id).details, name })
+}
+
+pub fn Team.describe(self, id: Str, description: Str) {
+  @update(id, Details { ..look(@lead, id).details, description })
+}
+
+pub fn Team.set_archived(self, id: Str, is_archived: Bool) {
+  @lead.send(Server.dimensions.set_archived(id, is_archived))
+}
+
+// ## Limits
 
 pub fn position(low: Value, high: Value, reason: Str = "It has to fit.") -> Position {
   Position { range: Range { low, high }, reason }
@@ -65,10 +105,22 @@ pub fn set_limits(teammate: TestClient, id: Str, low: Value, high: Value) {
   _ = teammate.send(setting(teammate, id, position(low, high)))
 }
 
-pub fn Team.rename(self, id: Str, name: Str) {
-  details = look(@lead, id).details
-  _ = @lead.send(Server.dimensions.update(id, Edit.of(details, Details { ..details, name })))
+pub fn Team.set_all_limits(self, id: Str, low: Value, high: Value) {
+  for specialist in @specialists() { set_limits(specialist, id, low, high) }
 }
+
+pub fn withdrawing(teammate: TestClient, id: Str) -> ExportCall<()> {
+  Server.limits.withdraw(id, Seen.of(look(teammate, id).my_position))
+}
+
+pub fn withdraw_limits(teammate: TestClient, id: Str) { teammate.send(withdrawing(teammate, id)) }
+
+pub fn replace_limits(successor: TestClient, id: Str, leaver: Str) {
+  left = look(successor, id).limits.first_where(it => it.specialist == leaver) else panic("none")
+  successor.send(Server.handover.replace(id, left.specialist_id, Seen.of(left.range)))
+}
+
+// ## The agreed range
 
 pub fn narrowing(lead: TestClient, id: Str, low: Value, high: Value) -> ExportCall<()> {
   shown = look(lead, id)
@@ -79,14 +131,32 @@ pub fn Team.narrow(self, id: Str, low: Value, high: Value) {
   @lead.send(narrowing(@lead, id, low, high))
 }
 
+pub fn reopening(lead: TestClient, id: Str, reason: Str) -> ExportCall<()> {
+  Server.agreement.reopen(id, Seen.of(look(lead, id).agreement), reason)
+}
+
+pub fn Team.reopen(self, id: Str, reason: Str = "The loads have changed") {
+  @lead.send(reopening(@lead, id, reason))
+}
+
+// ## Reading it back
+
+pub fn look(teammate: TestClient, id: Str) -> Summary { teammate.send(Server.dimensions.one(id)) }
+
+pub fn Team.status(self, id: Str) -> Status { look(@lead, id).status }
+
+pub fn Team.statuses(self, ids: [Str]) -> List<Status> { ids.map(id => @status(id)) }
+
 // Each specialist's name and range, as in "Sam 400 to 450 mm".
 pub fn limits_on(teammate: TestClient, id: Str) -> List<Text> {
   look(teammate, id).limits.map(it => "{it.specialist} {it.range.in_words("mm")}")
 }
 
-pub fn turns(tab: BrowserTab) -> List<Text> { tab.texts(css(".turns strong, .turns span")) }
+pub fn Team.entry_counts(self, ids: [Str]) -> List<Int> {
+  ids.map(id => @lead.send(Server.history.of(id)).size)
+}
 
-pub fn type_range(tab: BrowserTab, low: Str, high: Str) {
-  tab.type("Lowest", low)
-  tab.type("Highest", high)
+// The lines of the newest entry on a dimension's screen.
+pub fn Team.last_entry(self, id: Str) -> List<Text> {
+  @lead.open_tab("/dimensions/{id}").texts(css(".timeline > li:first-child p"))
 }

@@ -1,16 +1,13 @@
 // A rewording or a reopening reaches a screen on which someone has already typed.
-import calls { Edit }
 import test_tabs { BrowserTab, css }
 import server/scenarios { TestClient, kill, start, wait }
 import ../share/status { Status }
 import ./account { sign_in_by_form, signed_in }
-import ./dimension { Details }
-import ./dimensions
-import ./gear { Gear, add_part, new_gear }
+import ./gear { Gear, new_gear }
 import ./main { play }
 import ./people { invited }
-import ./reopening_mail { reopen }
-import ./team { Team, gather, limits_on, look, set_limits, type_range }
+import ./screens { in_fields, reopen_by_form, type_range }
+import ./team { Team, gather, limits_on, look, set_limits }
 
 with scenarios, test_tabs
 
@@ -31,8 +28,6 @@ fn type_limits(tab: BrowserTab) {
   type_range(tab, "140", "160")
   tab.type("Reason", "It has to fit.")
 }
-
-fn in_fields(tab: BrowserTab) -> (Text, Text) { (tab.value("Lowest"), tab.value("Highest")) }
 
 test "a rewording that comes with a sign-in or a comment stops the next save, once" {
   play(() => {
@@ -85,12 +80,12 @@ test "a reload puts figures back, unless they were typed before a rewording" {
 test "a reopening that comes with a sign-in stops the next step, once" {
   play(() => {
     team = gather()
-    id = add_part(team, "Track", 100, 200)
+    id = team.add_accepting("Track", 100, 200)
     team.narrow(id, 120, 180)
     tab = invited("Lee", :lead).0.open_tab("/dimensions/{id}")
     tab.click("Midpoint")
     end_session(tab, "Lee")
-    reopen(team, id, reason: "New loads")
+    team.reopen(id, reason: "New loads")
     sign_in_by_form(tab, "Lee", "another-password")
     wait(1s)
     tab.click("Settle at 150 mm")
@@ -132,7 +127,7 @@ test "figures that were typed after a rewording are put back by a reload" {
 test "a lead's own changes stop nothing, except a step that was chosen before their reopening" {
   play(() => {
     team = gather()
-    id = add_part(team, "Track", 100, 200)
+    id = team.add_accepting("Track", 100, 200)
     tab = team.lead.open_tab("/dimensions/{id}")
     is_chosen = each(true, false)
     tab.click("Middle half")
@@ -154,19 +149,13 @@ test "a lead's own changes stop nothing, except a step that was chosen before th
   })
 }
 
-fn reopen_by_form(tab: BrowserTab) {
-  tab.click("Reopen by hand…")
-  tab.type("Reason", "New loads")
-  tab.click("Reopen")
-}
-
 test "a form that a reopening has brought isn't stopped by it" {
   play(() => {
     team = gather()
-    id = add_part(team, "Track", 100, 200)
+    id = team.add_accepting("Track", 100, 200)
     team.narrow(id, 150, 150)
     tab = invited("Lee", :lead).0.open_tab("/dimensions/{id}")
-    reopen(team, id)
+    team.reopen(id)
     wait(5s)
     tab.click("As before")
     tab.click("Settle at 150 mm")
@@ -177,13 +166,13 @@ test "a form that a reopening has brought isn't stopped by it" {
 test "reopening by hand is stopped once if another range comes with a sign-in" {
   play(() => {
     team = gather()
-    id = add_part(team, "Track", 100, 200)
+    id = team.add_accepting("Track", 100, 200)
     team.narrow(id, 150, 150)
     tab = invited("Lee", :lead).0.open_tab("/dimensions/{id}")
     tab.click("Reopen by hand…")
     tab.type("Reason", "150 is too wide")
     end_session(tab, "Lee")
-    reopen(team, id)
+    team.reopen(id)
     team.narrow(id, 120, 130)
     sign_in_by_form(tab, "Lee", "another-password")
     for status in [Status.narrowing, Status.reopened] {
@@ -279,11 +268,7 @@ fn reword(gear: Gear, how: Rewording) {
   match how {
     :nothing => {}
     :name => gear.team.rename(gear.stowed, "Stowed width")
-    :description => {
-      was = look(gear.team.lead, gear.stowed).details
-      edited = Edit.of(was, Details { ..was, description: "With the doors." })
-      _ = gear.team.lead.send(Server.dimensions.update(gear.stowed, edited))
-    }
+    :description => gear.team.describe(gear.stowed, "With the doors.")
     :there_and_back => {
       for name in ["Stowed width", "Stowed length"] { gear.team.rename(gear.stowed, name) }
     }
@@ -310,17 +295,15 @@ type Upset = nothing | by_hand | by_limits | agreed_again | reworded | reworded_
 fn upset(team: Team, id: Str, how: Upset) {
   match how {
     :nothing => {}
-    :by_hand => reopen(team, id)
+    :by_hand => team.reopen(id)
     :by_limits => set_limits(team.bea, id, 130, 200)
     :agreed_again => {
-      reopen(team, id)
+      team.reopen(id)
       team.narrow(id, 120, 180)
     }
     :reworded | :reworded_before_any_step => {
       team.rename(id, "Half track")
-      for specialist in [copy team.sam, copy team.bea, copy team.tom] {
-        set_limits(specialist, id, 100, 200)
-      }
+      team.set_all_limits(id, 100, 200)
     }
   }
 }
@@ -329,7 +312,7 @@ test "a step is stopped once by any reopening or rewording since it was chosen, 
   set_time_limit(5m)
   play(() => {
     team = gather()
-    (id, lee) = (add_part(team, "Track", 100, 200), invited("Lee", :lead).0)
+    (id, lee) = (team.add_accepting("Track", 100, 200), invited("Lee", :lead).0)
     (way, how) = (each(Way.all), each(Upset.all))
     if how is not :reworded_before_any_step { team.narrow(id, 120, 180) }
     opened = lee.open_tab("/dimensions/{id}")
