@@ -7,7 +7,7 @@ import ./main { play }
 import ./people { invited }
 import ./sample { sample_design }
 import ./screens { turns }
-import ./team { Team, gather, look, set_limits, withdraw_limits }
+import ./team { Team, adding, gather, look, set_limits, withdraw_limits }
 
 with scenarios, test_tabs
 
@@ -130,6 +130,18 @@ test "an agreed range shows each discipline that's unheard, whether asked or not
     set_limits(team.tom, id, 100, 200)
     withdraw_limits(team.sam, id)
     expect not_heard(team, id) == ["Not heard from structures and brakes"]
+  })
+}
+
+test "a long board has pages of 25, and a search looks through them all" {
+  play(() => {
+    lead = signed_in("lead")
+    for number in 1..=60 { _ = lead.send(adding("Pin {number}")) }
+    tab = lead.open_tab("/")
+    expect tab.count(css(".row-link")) == 25
+    expect tab.has_text(css("main"), "1–25 of 60") and tab.is_visible("0 of 60 settled")
+    tab.type("Search dimensions", "Pin 60")
+    expect tab.texts(css(".row-link")) == ["Pin 60"]
   })
 }
 

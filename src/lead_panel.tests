@@ -109,6 +109,18 @@ test "the lead reopens a settled dimension with a reason, and can agree it as be
   })
 }
 
+test "the agreed range can't be agreed again until it's reopened, and the board then says so" {
+  play(() => {
+    team = gather()
+    tab = team.lead.open_tab("/dimensions/{team.add_agreed_track()}")
+    type_range(tab, "120", "180")
+    expect tab.texts(css(".consequences .alert")) == ["That's the range that's already agreed."]
+    reopen_by_form(tab)
+    expect team.lead.open_tab("/").texts(css(".board :is(small, .badge, span.agreed, .room)"))
+      == ["Has to be agreed again", "Reopened", "was 120 to 180 mm", "100 mm"]
+  })
+}
+
 test "a specialist and an observer can't see the lead's controls" {
   play(() => {
     team = gather()

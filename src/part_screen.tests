@@ -178,6 +178,21 @@ test "a reopened part says that its stack-ups also count, unless they're archive
   })
 }
 
+test "a reopened part is offered its old range only if that's inside what's left" {
+  play(() => {
+    Gear { team, leg, tire, stowed } = agreed_gear()
+    set_limits(team.tom, stowed, 3000, 3199.999)
+    expect team.statuses([leg, tire]) == [:reopened, :reopened]
+    tab = team.lead.open_tab("/dimensions/{leg}")
+    expect tab.has_text(css(".panel"), "Choose from 2400 to 2624.999 mm.")
+    tab.click("As before")
+    tab.click("Agree 2500 to 2600 mm")
+    tab.visit("/dimensions/{tire}")
+    expect tab.has_text(css(".panel"), "Choose from 1150 to 1199.998 mm.")
+    expect not tab.is_visible("As before") and room(team, tire) == "49.998 mm"
+  })
+}
+
 type Offset = Int where 0 <= it <= 30
 
 test "any step that the screen suggests is accepted" (

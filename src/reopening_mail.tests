@@ -1,11 +1,12 @@
 import test_tabs { css }
 import server/scenarios { checkpoint, wait }
 import ../share/roles { Role }
-import ./gear { Gear }
+import ./gear { Gear, agreed_gear }
 import ./history
 import ./inbox { by_toms_limits, mailed_gear, mails, recipients, told }
 import ./main { play }
 import ./people { invitation_for, invited }
+import ./screens { figures }
 import ./team { look, replace_limits, set_limits, withdraw_limits }
 
 with scenarios, test_tabs
@@ -183,6 +184,17 @@ test "no mail goes for limits that are set aside, or to a lead who is only invit
     since = checkpoint()
     team.reopen(leg)
     expect recipients(mails(since)) == "ben lee sam tom"
+  })
+}
+
+test "someone whose limits are only on a stack-up isn't mailed about its part" {
+  play(() => {
+    Gear { team, leg, stowed, .. } = agreed_gear()
+    set_limits(invited("Tia", :stowage).0, stowed, 3000, 3200)
+    since = checkpoint()
+    team.reopen(leg)
+    expect recipients(mails(since)) == "bea sam tom"
+    expect figures(team.lead.open_tab("/dimensions/{leg}"))[4..] == ["Room left", "175 mm"]
   })
 }
 

@@ -90,6 +90,33 @@ test "an edit of case, spacing or who is asked isn't a rewording" {
   })
 }
 
+test "more space between words isn't a rewording, but taking it away is, and frees the name" {
+  play(() => {
+    team = gather()
+    id = team.add_accepting("Wheel base", 100, 200)
+    team.narrow(id, 150, 150)
+    team.rename(id, "wheel  base")
+    expect team.status(id) is :settled
+    team.rename(id, "Wheelbase")
+    expect team.status(id) is :reopened
+    expect look(team.lead, team.add("Wheel base")).details.name == "Wheel base"
+  })
+}
+
+test "the screen names everyone who has yet to confirm, and a refusal names the first" {
+  play(() => {
+    team = gather()
+    id = team.add_agreed_track()
+    team.rename(id, "Half track")
+    save_unchanged(team.sam, id)
+    expect team.lead.open_tab("/dimensions/{id}").texts(css(".verdict p")) == [
+      "120 to 180 mm was agreed, but Bea (Brakes) and Tom (Stowage) stated limits for an earlier wording.",
+    ]
+    expect team.narrow(id, 150, 150) fails e
+      and e.message == "Brakes has to confirm its limits before a range can be agreed."
+  })
+}
+
 test "limits bind while they're to be confirmed, even if their discipline is heard without them" {
   play(() => {
     team = gather()

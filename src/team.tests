@@ -74,6 +74,13 @@ pub fn Team.add_in_conflict(self) -> Text {
   id
 }
 
+// Returns the id of a new "Track", on which everyone accepts 100 to 200, and 120 to 180 is agreed.
+pub fn Team.add_agreed_track(self) -> Text {
+  id = @add_accepting("Track", 100, 200)
+  @narrow(id, 120, 180)
+  id
+}
+
 pub fn Team.update(self, id: Str, take details: Details) {
   _ = @lead.send(Server.dimensions.update(id, Edit.of(look(@lead, id).details, details)))
 }

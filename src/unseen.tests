@@ -77,11 +77,24 @@ test "a reload puts figures back, unless they were typed before a rewording" {
   })
 }
 
+test "after a reload, figures from before a rewording are quoted beside a blank form" {
+  play(() => {
+    team = gather()
+    id = team.add("Axle diameter")
+    tab = team.tom.open_tab("/dimensions/{id}")
+    type_limits(tab)
+    team.rename(id, "Axle radius")
+    wait(5s)
+    tab.reload()
+    expect in_fields(tab) == ("", "") and tab.value("Reason") == ""
+    expect tab.screen().contains("You had typed: “140 160 It has to fit.”")
+  })
+}
+
 test "a reopening that comes with a sign-in stops the next step, once" {
   play(() => {
     team = gather()
-    id = team.add_accepting("Track", 100, 200)
-    team.narrow(id, 120, 180)
+    id = team.add_agreed_track()
     tab = invited("Lee", :lead).0.open_tab("/dimensions/{id}")
     tab.click("Midpoint")
     end_session(tab, "Lee")
@@ -160,6 +173,25 @@ test "a form that a reopening has brought isn't stopped by it" {
     tab.click("As before")
     tab.click("Settle at 150 mm")
     expect look(team.lead, id).status is :settled
+  })
+}
+
+test "a form that comes back after a conflict is blank, and isn't stopped" {
+  play(() => {
+    team = gather()
+    id = team.add_agreed_track()
+    tab = team.lead.open_tab("/dimensions/{id}")
+    tab.click("Midpoint")
+    set_limits(team.bea, id, 300, 400)
+    wait(5s)
+    expect tab.texts(css(".panel p"))
+      == ["There's nothing to narrow to until the specialists close the gap."]
+    set_limits(team.bea, id, 100, 200)
+    wait(5s)
+    expect in_fields(tab) == ("", "")
+    tab.click("Midpoint")
+    tab.click("Settle at 150 mm")
+    expect team.status(id) is :settled
   })
 }
 
