@@ -5,6 +5,7 @@ import ../share/ranges { Range, Value, between }
 import ./dimension { Agreement, Asked, Details, Limits }
 import ./event { Comeback, Statement }
 import ./team { details_of, position }
+import ./trial { Trial }
 
 const lead = Author { id: "lead", role: :lead }
 const sam = Author { id: "sam", role: :structures }
@@ -29,41 +30,23 @@ fn entry_by(author_id: Str, at: Moment = Moment.epoch()) -> Private<Entry> {
   Private(team_id, Entry { author_id, at, event: :commented("Why?") })
 }
 
-// Returns the rule that stops this change to a State that has `start`, or "" if none does.
-fn broken_in_state(
-  author: Author,
-  start: Dimension,
-  change: fn(edit State, edit saved_state.Tx),
-) -> Text {
-  var tx = saved_state.fake_tx(author.id, Moment.epoch(), author.role.rank)
-  broken_in_tx(edit tx, start, change)
+// A change to a design whose only dimension is `start`. Its id is "1", and it has one comment.
+fn trial_by(author: Author, start: Dimension) -> Trial {
+  var trial = Trial(author)
+  trial.before.history.put(("1", "0"), entry_by("lead"))
+  trial.given("1", start)
+  trial
 }
 
-fn broken_in_tx(
-  edit tx: saved_state.Tx,
-  start: Dimension,
-  change: fn(edit State, edit saved_state.Tx),
-) -> Text {
-  var before = State {}
-  before.dimensions.put("1", Private(team_id, start))
-  before.history.put(("1", "0"), entry_by("lead"))
-  var after = copy before
-  change(edit after, edit tx)
-  saved_state.run_rules(before, after, edit tx)
-  "{tx.broken_rule?.text() else ""}"
-}
-
-// The same for a change to that dimension. The history's rules come last, so only a change that the
-// others allow needs the right `event`.
+// Returns the rule that stops an edit of that dimension, or "" if none does. The history's rules
+// come last, so only an edit that the others allow needs the right `event`.
 fn broken(
   author: Author,
   start: Dimension,
   change: fn(edit Dimension),
   event: Event = :added,
 ) -> Text {
-  var changed = copy start
-  change(edit changed)
-  broken_in_state(author, start, (db, tx) => db.save(edit tx, "1", changed, event))
+  trial_by(author, start).broken_by(it => it.save_edit("1", event, change))
 }
 
 // Sam's limits were 400 to 450.
@@ -81,35 +64,35 @@ fn renaming(from: Str, to: Str) -> Event { :reworded(details_of(from), details_o
 fn rename(edit saved: Dimension, name: Str) { _ = saved.set_details(details_of(name)) }
 
 test "only a lead can set someone else's name" {
-  expect broken_in_state(each(sam, lead), axle(), (db, _) => db.names.put("sam", "Sam")) == ""
-  expect broken_in_state(bea, axle(), (db, _) => db.names.put("sam", "Sam")).contains("name")
+  expect trial_by(each(sam, lead), axle()).broken_by(it => it.after.names.put("sam", "Sam")) == ""
+  expect trial_by(bea, axle()).broken_by(it => it.after.names.put("sam", "Sam")).contains("name")
 }
 
 test "a name can't set the direction of the text after it" {
-  expect broken_in_state(sam, axle(), (db, _) => db.names.put("sam", "דנה לוי")) == ""
+  expect trial_by(sam, axle()).broken_by(it => it.after.names.put("sam", "דנה לוי")) == ""
   name = each<UserName>("Sam\u{202e}", "\u{202a}Sam", "S\u{2067}am")
-  expect broken_in_state(sam, axle(), (db, _) => db.names.put("sam", name)).contains("direction")
+  expect trial_by(sam, axle())
+    .broken_by(it => it.after.names.put("sam", name))
+    .contains("direction")
 }
 
 test "only a lead adds a dimension, it starts blank, and it's never deleted" {
-  expect broken_in_state(
-    lead,
-    axle(),
-    (db, tx) => db.save(edit tx, "2", blank(name: "Strut"), :added),
-  ) == ""
-  expect broken_in_state(
-    sam,
-    axle(),
-    (db, tx) => db.save(edit tx, "2", blank(name: "Strut"), :added),
-  ).contains("starts blank")
-  expect broken_in_state(lead, axle(), (db, tx) => db.save(edit tx, "2", axle(), :added))
+  expect trial_by(lead, axle()).broken_by(it => it.save("2", blank(name: "Strut"), :added)) == ""
+  expect trial_by(sam, axle())
+    .broken_by(it => it.save("2", blank(name: "Strut"), :added))
+    .contains("starts blank")
+  expect trial_by(lead, axle())
+    .broken_by(it => it.save("2", axle(), :added))
     .contains("starts blank")
   already_agreed = Dimension { ..blank(), agreement: agreed(410, 430).agreement }
-  expect broken_in_state(lead, axle(), (db, tx) => db.save(edit tx, "2", already_agreed, :added))
+  expect trial_by(lead, axle())
+    .broken_by(it => it.save("2", already_agreed, :added))
     .contains("starts blank")
-  expect broken_in_state(lead, axle(), (db, _) => db.dimensions.remove("1"))
+  expect trial_by(lead, axle())
+    .broken_by(it => it.after.dimensions.remove("1"))
     .contains("never deleted")
-  expect broken_in_state(lead, axle(), (db, _) => db.dimensions.put("1", Private("mal", axle())))
+  expect trial_by(lead, axle())
+    .broken_by(it => it.after.dimensions.put("1", Private("mal", axle())))
     .contains("never deleted")
 }
 
@@ -132,36 +115,30 @@ test "only a lead archives a dimension, which then doesn't change" {
 
 const name_is_shared = "dimensions that aren't archived never share a name"
 
-// Returns the rule that stops a lead from saving `changed` over `start`, while there's an "Axle".
-fn broken_beside_axle(start: Dimension, changed: Dimension, event: Event) -> Text {
-  var before = State {}, tx = saved_state.fake_tx("lead", Moment.epoch(), Role.lead.rank)
-  before.dimensions.put("1", Private(team_id, axle()))
-  before.dimensions.put("2", Private(team_id, start))
-  var after = copy before
-  after.save(edit tx, "2", changed, event)
-  saved_state.run_rules(before, after, edit tx)
-  "{tx.broken_rule?.text() else ""}"
+// A lead saves `changed` over `start`, while there's an "Axle".
+fn beside_axle(start: Dimension, changed: Dimension, event: Event) -> Trial {
+  var trial = trial_by(lead, axle())
+  trial.given("2", start)
+  trial.save("2", changed, event)
+  trial
 }
 
 test "a name that's in use can't be taken by adding, renaming or restoring" {
   same = blank(name: each("Axle", "aXLE", " Axle ", "Ax\u{ad}le"))
-  expect broken_in_state(lead, axle(), (db, tx) => db.save(edit tx, "2", same, :added))
+  expect trial_by(lead, axle()).broken_by(it => it.save("2", same, :added)) == name_is_shared
+  expect beside_axle(blank(name: "Strut"), same, renaming("Strut", same.details.name)).broken()
     == name_is_shared
-  expect broken_beside_axle(blank(name: "Strut"), same, renaming("Strut", same.details.name))
-    == name_is_shared
-  expect broken_beside_axle(Dimension { ..same, is_archived: true }, same, :restored)
+  expect beside_axle(Dimension { ..same, is_archived: true }, same, :restored).broken()
     == name_is_shared
 }
 
 test "a dimension can take an archived one's name, or its own in another case" {
   archived = Dimension { ..axle(), is_archived: true }
-  expect broken_in_state(lead, archived, (db, tx) => db.save(edit tx, "2", blank(), :added)) == ""
+  expect trial_by(lead, archived).broken_by(it => it.save("2", blank(), :added)) == ""
   shouted = blank(name: "STRUT")
-  expect broken_beside_axle(
-    blank(name: "Strut"),
-    shouted,
-    :revised(details_of("Strut"), shouted.details),
-  ) == ""
+  expect beside_axle(blank(name: "Strut"), shouted, :revised(details_of("Strut"), shouted.details))
+      .broken()
+    == ""
 }
 
 test "only a specialist sets their own limits" {
@@ -189,76 +166,69 @@ test "only a specialist removes their own limits" {
   expect broken(ben, with_ben, it => it.remove_limits("bea")).contains("removes their")
 }
 
-// Returns the rule that stops Ben from removing a brakes specialist's limits. Her account now has
-// `her_role`, and Ben has limits of his own if there's a discipline in `his_limits`.
-fn broken_by_handover(
+// Ben removes a brakes specialist's limits. Her account now has `her_role`, and Ben has limits of
+// his own if there's a discipline in `his_limits`.
+fn handing_over(
   her_role: Role,
   is_disabled: Bool,
   his_role: Role,
   his_limits: Discipline?,
   sets_aside: Bool = true,
-) -> Text {
-  var tx = saved_state.fake_tx("ben", Moment.epoch(), his_role.rank)
-  her = members.add_account(edit tx, "bea@example.com", members.no_password(), database)
-  members.set_role(edit tx, her.id, her_role.rank, members.allowed_by_app(), database)
-  if is_disabled {
-    members.disable(edit tx, her.id, members.allowed_by_app(), database)
-  }
-
-  var start = blank()
-  if his_limits is some(discipline) { start.limits["ben"] = limits(discipline, 0, 900) }
-  start.limits[her.id] = limits(:brakes, 410, 500)
-  var changed = copy start
-  if sets_aside { changed.set_limits_aside(her.id) } else { changed.remove_limits(her.id) }
-  broken_in_tx(edit tx, start, (db, bens_tx) => {
-    db.save(edit bens_tx, "1", changed, :replaced("Bea", between(410, 500)), leaver_id: her.id)
-  })
+) -> Trial {
+  var trial = trial_by(Author { id: "ben", role: his_role }, blank()), saved = blank()
+  her_id = trial.given_account(her_role, is_disabled: is_disabled)
+  if his_limits is some(discipline) { saved.limits["ben"] = limits(discipline, 0, 900) }
+  saved.limits[her_id] = limits(:brakes, 410, 500)
+  trial.given("1", saved)
+  if sets_aside { saved.set_limits_aside(her_id) } else { saved.remove_limits(her_id) }
+  trial.save("1", saved, :replaced("Bea", between(410, 500)), leaver_id: her_id)
+  trial
 }
 
 test "a successor may remove the limits of someone who is disabled or has another role" {
-  expect broken_by_handover(:brakes, true, :brakes, :brakes) == ""
+  expect handing_over(:brakes, true, :brakes, :brakes).broken() == ""
   other_role = each<Role>(:waiting, :observer, :structures, :stowage, :lead)
-  expect broken_by_handover(other_role, each(false, true), :brakes, :brakes) == ""
+  expect handing_over(other_role, each(false, true), :brakes, :brakes).broken() == ""
 }
 
 test "a successor has to set a leaver's limits aside, and can't discard them" {
-  expect broken_by_handover(:brakes, true, :brakes, :brakes, sets_aside: false)
+  expect handing_over(:brakes, true, :brakes, :brakes, sets_aside: false)
+    .broken()
     .contains("removes their")
 }
 
 test "nobody is the successor of someone who hasn't left" {
-  expect broken_by_handover(:brakes, false, :brakes, :brakes).contains("removes their")
+  expect handing_over(:brakes, false, :brakes, :brakes).broken().contains("removes their")
 }
 
 // Ben's own limits are from when he was in brakes.
 test "a successor has to be in the leaver's discipline" {
   his_role = each<Role>(:waiting, :observer, :structures, :stowage, :lead)
-  expect broken_by_handover(:brakes, true, his_role, :brakes).contains("removes their")
+  expect handing_over(:brakes, true, his_role, :brakes).broken().contains("removes their")
 }
 
 test "a successor has to have limits of their own, for that discipline" {
   his_limits = each<Discipline?>(none, :stowage)
-  expect broken_by_handover(:brakes, true, :brakes, his_limits).contains("removes their")
+  expect handing_over(:brakes, true, :brakes, his_limits).broken().contains("removes their")
 }
 
 // ## Limits that are set aside
 
-// Returns the rule that stops this change. The dimension is settled at 420, and has limits of 410
-// to 415 set aside for a brakes specialist. She now has `her_role`, and `change` is given her id.
-fn broken_with_aside(
+// A change to a dimension that's settled at 420, and has limits of 410 to 415 set aside for a
+// brakes specialist. She now has `her_role`, and `change` is given her id.
+fn with_aside(
   author: Author,
   her_role: Role,
   change: fn(edit Dimension, Str) -> Event,
   is_archived: Bool = false,
-) -> Text {
-  var tx = saved_state.fake_tx(author.id, Moment.epoch(), author.role.rank)
-  her = members.add_account(edit tx, "bo@example.com", members.no_password(), database)
-  members.set_role(edit tx, her.id, her_role.rank, members.allowed_by_app(), database)
-  var start = Dimension { ..agreed(420, 420), is_archived }
-  start.set_aside[her.id] = her_limits()
-  var changed = Dimension { ..start, is_archived: false }
-  event = change(edit changed, her.id)
-  broken_in_tx(edit tx, start, (db, authors_tx) => db.save(edit authors_tx, "1", changed, event))
+) -> Trial {
+  var saved = agreed(420, 420), trial = trial_by(author, saved)
+  her_id = trial.given_account(her_role)
+  saved.set_aside[her_id] = her_limits()
+  trial.given("1", Dimension { ..saved, is_archived })
+  event = change(edit saved, her_id)
+  trial.save("1", saved, event)
+  trial
 }
 
 fn her_limits() -> Limits { limits(:brakes, 410, 415) }
@@ -273,21 +243,24 @@ fn bring_back(edit saved: Dimension, id: Str, take back: Limits = her_limits()) 
 }
 
 test "only a lead brings limits back, as they were, and once their holder has returned" {
-  expect broken_with_aside(lead, :brakes, (it, id) => :brought_back(bring_back(edit it, id))) == ""
+  expect with_aside(lead, :brakes, (it, id) => :brought_back(bring_back(edit it, id))).broken()
+    == ""
   (author, her_role, back) = each(
     (bea, Role.brakes, her_limits()),
     (lead, Role.stowage, her_limits()),
     (lead, Role.brakes, limits(:brakes, 410, 419)),
   )
-  expect broken_with_aside(
+  expect with_aside(
     author,
     her_role,
     (it, id) => :brought_back(bring_back(edit it, id, back: back)),
-  ).contains("sets their")
+  )
+    .broken()
+    .contains("sets their")
 }
 
 test "limits that are set aside can't be dropped, changed or made up" {
-  expect broken_with_aside(lead, :observer, (it, id) => {
+  expect with_aside(lead, :observer, (it, id) => {
     match each(1, 2, 3) {
       1 => it.set_aside.clear()
       2 => it.set_aside[id] = limits(:brakes, 0, 900)
@@ -295,24 +268,29 @@ test "limits that are set aside can't be dropped, changed or made up" {
     }
 
     :added
-  }).contains("are set aside")
+  })
+    .broken()
+    .contains("are set aside")
 }
 
 test "restoring a dimension can't leave aside the limits of someone who has returned" {
-  expect broken_with_aside(lead, :observer, (_, _) => :restored, is_archived: true) == ""
-  expect broken_with_aside(lead, :brakes, (_, _) => :restored, is_archived: true)
+  expect with_aside(lead, :observer, (_, _) => :restored, is_archived: true).broken() == ""
+  expect with_aside(lead, :brakes, (_, _) => :restored, is_archived: true)
+    .broken()
     .contains("are set aside")
 }
 
 test "limits don't come back to a dimension that stays archived" {
-  expect broken_with_aside(lead, :brakes, (it, id) => {
+  expect with_aside(lead, :brakes, (it, id) => {
     it.is_archived = true
     :brought_back(bring_back(edit it, id))
-  }, is_archived: true).contains("an archived")
+  }, is_archived: true)
+    .broken()
+    .contains("an archived")
 }
 
 test "an entry can't be wrong about the limits that came back, or what they did" {
-  expect broken_with_aside(lead, :brakes, (it, id) => {
+  expect with_aside(lead, :brakes, (it, id) => {
     var told = bring_back(edit it, id)
     match each(1, 2, 3, 4, 5) {
       1 => told.reopened = none
@@ -323,7 +301,7 @@ test "an entry can't be wrong about the limits that came back, or what they did"
     }
 
     :brought_back(told)
-  }) == untrue
+  }).broken() == untrue
 }
 
 fn agreed(low: Value, high: Value) -> Dimension {
@@ -338,14 +316,9 @@ fn reopened(low: Value, high: Value) -> Dimension {
   sample
 }
 
-fn broken_by_step(start: Dimension, range: Range) -> Text {
-  step = if start.agreement is none { 1 } else { 2 }
-  broken(lead, start, it => { _ = it.agree(range) }, event: :agreed(step, range))
-}
-
 test "a range is agreed only inside everyone's limits" {
   start = each(axle(), reopened(405, 431))
-  expect broken_by_step(start, between(410, 430)) == ""
+  expect trial_by(lead, start).broken_by(it => it.step("1", between(410, 430))) == ""
   expect broken(lead, start, it => { _ = it.agree(each(between(409, 430), between(405, 431))) })
     .contains("inside everyone's")
 }
@@ -359,10 +332,10 @@ test "a range is agreed only once each discipline is heard" {
 
 test "each step is narrower, unless it's reopened" {
   not_narrower = each(between(415, 425), between(414, 420), between(410, 430))
-  expect broken_by_step(agreed(415, 425), between(415, 424)) == ""
+  expect trial_by(lead, agreed(415, 425)).broken_by(it => it.step("1", between(415, 424))) == ""
   expect broken(lead, agreed(415, 425), it => { _ = it.agree(not_narrower) }).contains("narrower")
   expect broken(lead, agreed(415, 425), it => { it.agreement = none }).contains("narrower")
-  expect broken_by_step(reopened(415, 425), not_narrower) == ""
+  expect trial_by(lead, reopened(415, 425)).broken_by(it => it.step("1", not_narrower)) == ""
 }
 
 test "a specialist can't agree a range, end a reopening, or reopen one that they can accept" {
@@ -406,7 +379,7 @@ test "a rewording is counted and reopens the agreed range, and no other edit is 
 test "limits from before a rewording aren't heard, and only their holder confirms them" {
   var start = axle()
   rename(edit start, "Strut")
-  expect broken_by_step(start, between(420, 420)).contains("is heard")
+  expect trial_by(lead, start).broken_by(it => it.step("1", between(420, 420))).contains("is heard")
 
   confirmed = Limits { ..limits(:structures, 400, 450), wording: 1 }
   expect broken(each(lead, bea), start, it => it.set_limits("sam", confirmed))
@@ -424,22 +397,28 @@ test "limits from before a rewording aren't heard, and only their holder confirm
 
 test "every change is in the history, once" {
   unrecorded = Private(team_id, agreed(410, 430))
-  expect broken_in_state(lead, axle(), (db, _) => db.dimensions.put("1", unrecorded))
+  expect trial_by(lead, axle())
+    .broken_by(it => it.after.dimensions.put("1", unrecorded))
     .contains("in the history")
-  expect broken_in_state(lead, axle(), (db, tx) => {
-    db.save(edit tx, "1", agreed(410, 430), :agreed(1, between(410, 430)))
-    db.record(edit tx, "1", :agreed(1, between(410, 430)))
-  }).contains("in the history")
+  expect trial_by(lead, axle())
+    .broken_by(it => {
+      it.save("1", agreed(410, 430), :agreed(1, between(410, 430)))
+      it.record("1", :agreed(1, between(410, 430)))
+    })
+    .contains("in the history")
 }
 
 test "the history is only added to, in one's own name" {
-  expect broken_in_state(sam, axle(), (db, _) => db.history.put(("1", "1"), entry_by("sam"))) == ""
-  expect broken_in_state(sam, axle(), (db, _) => match each(1, 2, 3, 4) {
-    1 => db.history.put(("1", "1"), entry_by("bea"))
-    2 => db.history.put(("1", "0"), entry_by("sam"))
-    3 => db.history.put(("1", "1"), entry_by("sam", at: Moment.epoch() + 1s))
-    else => db.history.remove(("1", "0"))
-  }).contains("only added to")
+  expect trial_by(sam, axle()).broken_by(it => it.after.history.put(("1", "1"), entry_by("sam")))
+    == ""
+  expect trial_by(sam, axle())
+    .broken_by(it => match each(1, 2, 3, 4) {
+      1 => it.after.history.put(("1", "1"), entry_by("bea"))
+      2 => it.after.history.put(("1", "0"), entry_by("sam"))
+      3 => it.after.history.put(("1", "1"), entry_by("sam", at: Moment.epoch() + 1s))
+      else => it.after.history.remove(("1", "0"))
+    })
+    .contains("only added to")
 }
 
 const untrue = "an entry says just what was done"
@@ -575,23 +554,20 @@ test "an entry can't tell of something that didn't happen" {
     :reopened("Again"),
     :agreed(2, between(420, 420)),
   )
-  expect broken_in_state(lead, reopened(415, 425), (db, tx) => db.record(edit tx, "1", invented))
+  expect trial_by(lead, reopened(415, 425)).broken_by(it => it.record("1", invented)) == untrue
+  expect trial_by(lead, axle()).broken_by(it => it.record("2", :added)) == untrue
+  expect trial_by(lead, axle()).broken_by(it => it.save("2", blank(name: "Strut"), :restored))
     == untrue
-  expect broken_in_state(lead, axle(), (db, tx) => db.record(edit tx, "2", :added)) == untrue
-  expect broken_in_state(
-    lead,
-    axle(),
-    (db, tx) => db.save(edit tx, "2", blank(name: "Strut"), :restored),
-  ) == untrue
 }
 
-fn broken_by_comment(author: Author, start: Dimension) -> Text {
-  broken_in_state(author, start, (db, tx) => db.record(edit tx, "1", :commented("Why?")))
-}
+fn comment(edit trial: Trial) { trial.record("1", :commented("Why?")) }
 
 test "only a specialist or a lead comments, and not on an archived dimension" {
-  expect broken_by_comment(each(sam, lead), axle()) == ""
-  expect broken_by_comment(Author { id: "oli", role: each(:waiting, :observer) }, axle())
+  expect trial_by(each(sam, lead), axle()).broken_by(comment) == ""
+  expect trial_by(Author { id: "oli", role: each(:waiting, :observer) }, axle())
+    .broken_by(comment)
     .contains("comments")
-  expect broken_by_comment(lead, Dimension { ..axle(), is_archived: true }).contains("comments")
+  expect trial_by(lead, Dimension { ..axle(), is_archived: true })
+    .broken_by(comment)
+    .contains("comments")
 }
