@@ -1,12 +1,10 @@
 #!/usr/bin/env python3
 # Has one save reopen every part of many stack-ups on the built server, with a real relay that
 # refuses one address. Then it reopens one with no mail settings. The argument is how many stack-ups.
-import collections, email, email.policy, http.client, itertools, json, os, re, socketserver
-import subprocess, sys, threading, time, uuid
+import collections, email, email.policy, itertools, re, socketserver, sys, threading, time
+from harness import PASSWORD, Client, running_server, signed_in
 
 COUNT = int(sys.argv[1]) if len(sys.argv) > 1 else 100
-PORT = int(os.environ["PORT"])
-PASSWORD = "a-long-password"
 mails, refused = [], []
 
 
@@ -34,45 +32,19 @@ def take_mails(count):
     return taken
 
 
-class Client:
-    def __init__(self):
-        self.connection, self.cookie = http.client.HTTPConnection("127.0.0.1", PORT), ""
-
-    def call(self, export, **arguments):
-        headers = {
-            "content-type": "application/json",
-            "cookie": self.cookie,
-            "idempotency-key": str(uuid.uuid4()),
-        }
-        self.connection.request("POST", f"/_calls/{export}", json.dumps(arguments), headers)
-        reply = self.connection.getresponse()
-        text = reply.read()
-        assert reply.status < 300, f"{export}: {reply.status} {text[:300]}"
-        self.cookie = reply.getheader("set-cookie", self.cookie).split(";")[0]
-        return json.loads(text) if text else None
-
-    def state(self, id, highest):
-        position = {"range": {"low": 0, "high": highest}, "reason": "It has to fit."}
-        self.call("limits/set", id=id, wording=0, change={"was": None, "now": position})
-
-    def agree(self, id):
-        seen = self.call("dimensions/one", id=id).get("agreement")
-        self.call("agreement/narrow", id=id, wording=0, seen=seen, range={"low": 0, "high": 9})
-
-    def reopen(self, id):
-        seen = self.call("dimensions/one", id=id)["agreement"]
-        self.call("agreement/reopen", id=id, seen=seen, reason="New loads")
+def state(specialist, id, highest):
+    position = {"range": {"low": 0, "high": highest}, "reason": "It has to fit."}
+    specialist.call("limits/set", id=id, wording=0, change={"was": None, "now": position})
 
 
-def signed_in(name):
-    for _ in range(300):
-        try:
-            client = Client()
-            client.call("account/sign_in", email=f"{name}@example.com", password=PASSWORD)
-            return client
-        except ConnectionError:
-            time.sleep(0.1)
-    raise SystemExit("The server didn't start.")
+def agree(lead, id):
+    seen = lead.call("dimensions/one", id=id).get("agreement")
+    lead.call("agreement/narrow", id=id, wording=0, seen=seen, range={"low": 0, "high": 9})
+
+
+def reopen(lead, id):
+    seen = lead.call("dimensions/one", id=id)["agreement"]
+    lead.call("agreement/reopen", id=id, seen=seen, reason="New loads")
 
 
 def invited(lead, name, role):
@@ -80,17 +52,6 @@ def invited(lead, name, role):
     code = re.search(r"#(\S+)", take_mails(1)[0].get_content())[1]
     Client().call("reset/set_password", code=code, password=PASSWORD)
     return signed_in(name), id
-
-
-def with_server(settings, scene):
-    admin = {"ADMIN_EMAIL": "lead@example.com", "ADMIN_PASSWORD": PASSWORD}
-    environment = os.environ | admin | settings
-    server = subprocess.Popen([os.environ["PROGRAM"]], env=environment, stderr=subprocess.DEVNULL)
-    try:
-        return scene(signed_in("lead"))
-    finally:
-        server.terminate()
-        server.wait()
 
 
 def details(name):
@@ -108,16 +69,16 @@ def reopen_every_part(lead):
     for i in range(COUNT):
         parts = [{"id": id, "factor": 1} for id in ids[1 + 6 * i :][:6]]
         whole = lead.call("dimensions/add_stack_up", details=details(f"Sum {i}"), unit="mm", parts=parts)
-        tom.state(whole, 10)
-        tia.state(whole, 100)
+        state(tom, whole, 10)
+        state(tia, whole, 100)
         wholes.append(whole)
 
     lead.call("people/set_role", id=tom_id, role="observer")
     for id in wholes:
         tia.call("handover/replace", id=id, leaver_id=tom_id, seen={"low": 0, "high": 10})
     for id in ids:
-        tia.state(id, 10)
-        lead.agree(id)
+        state(tia, id, 10)
+        agree(lead, id)
 
     refused.append(b"gone@")
     began = time.time()
@@ -130,15 +91,15 @@ def reopen_every_part(lead):
     return ids[0]
 
 
-def reopen_without_mail(lead):
-    lead.reopen(axle)
+def reopen_without_mail(lead, axle):
+    reopen(lead, axle)
     assert lead.call("dimensions/one", id=axle)["status"] == "reopened"
     time.sleep(3)
 
 
-def reopen_again(lead):
-    lead.agree(axle)
-    lead.reopen(axle)
+def reopen_again(lead, axle):
+    agree(lead, axle)
+    reopen(lead, axle)
     assert sorted(it["to"] for it in take_mails(2)) == ["lee@example.com", "tia@example.com"]
 
 
@@ -152,6 +113,9 @@ mail_settings = {
     "SITE_URL": "https://app.example",
 }
 
-axle = with_server(mail_settings, reopen_every_part)
-with_server({}, reopen_without_mail)
-with_server(mail_settings, reopen_again)
+with running_server(**mail_settings) as lead:
+    axle = reopen_every_part(lead)
+with running_server() as lead:
+    reopen_without_mail(lead, axle)
+with running_server(**mail_settings) as lead:
+    reopen_again(lead, axle)
