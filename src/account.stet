@@ -1,7 +1,6 @@
-// Joining, signing in, and a user's own account.
+// Joining, signing in, and a user's own account. Anyone may join, and then waits for a role.
 import calls { Edit }
 import server/backend { Password, Session, User }
-import ../share/joining { anyone_may_join }
 import ../share/names
 import ../share/roles { Role }
 import ./access { Action }
@@ -45,7 +44,6 @@ export mutation join(
 ) by anyone {
   safe to repeat
 
-  if not anyone_may_join { fail calls.forbidden("You need an invitation to join.") }
   account_mail.check_can_send()
   saved_name = name_to_save(name)
   backend.sign_up_with_code(edit session, email, password, code, database, (draft, user) => {
