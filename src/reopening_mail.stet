@@ -3,9 +3,7 @@ import error
 import settings
 import smtp
 import server/jobs { Queue }
-import server/mail
 import ./access { Teammate }
-import ./account_mail
 import ./causes
 import ./mail_settings { Mailer }
 import ./notices { Notice, Notices }
@@ -16,17 +14,12 @@ const until_sent = jobs.Options { give_up: :not_ever }
 // Sends each notice until the server stops. If a setting is wrong they wait for it to be mended,
 // and `account_mail.send_links` logs why.
 pub fn send_all() {
-  (mailer, site_url) = account_mail.read_settings() catch _ {
+  mailer = mail_settings.mailer() catch _ {
     if not settings.has("SMTP") { drop_new_notices() }
     return
   }
 
-  Notices {}.run_calls(
-    database,
-    :one_peer,
-    job => send(mailer, site_url, job.value),
-    options: until_sent,
-  )
+  Notices {}.run_calls(database, :one_peer, job => send(mailer, job.value), options: until_sent)
 }
 
 // A change can't tell that mail isn't set up. Its notices would pile up, and all go on the day that
@@ -39,20 +32,13 @@ fn drop_new_notices() {
 }
 
 // If this fails, it's called again later.
-fn send(mailer: Mailer, site_url: Href, notice: Notice) {
+fn send(mailer: Mailer, notice: Notice) {
   member = database.members().get(notice.recipient_id) else return
   recipient = access.recipient(member) else return
   address = smtp.Address.parse_international(member.name)
     else fail jobs.give_up(error.other("mail can't be sent to this account's address"))
-  (subject, text) = write(database.state(), recipient, site_url, notice)
-  message = smtp.Mail {
-    sender: smtp.Mailbox { name: "", address: mailer.sender },
-    to: [smtp.Mailbox { name: "", address }],
-    subject,
-    text,
-  }
-
-  with mail.Transport = mailer.relay { jobs.require_sent(mail.try_send("", message)) }
+  (subject, text) = write(database.state(), recipient, mailer.site_url, notice)
+  mailer.send(address, subject, text)
 }
 
 // Returns the subject and the text.
