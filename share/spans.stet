@@ -81,7 +81,29 @@ pub fn Span.leaves(self, factor: Factor, limits: Range) -> Range? {
         and @high.units + added <= limits.high.units * 1_000)
   }
 
-  (needed, spare) = ((of(limits).low - @low).units, (of(limits).high - @high).units)
+  values_adding(factor, (of(limits).low - @low).units, (of(limits).high - @high).units)
+}
+
+// The same for the values that keep this from being wholly outside `limits`.
+pub fn Span.reaches(self, factor: Factor, limits: Range) -> Range? {
+  claim every value: Value {
+    added = factor.units * value.units
+    (result is some(left) and left.has(value))
+      == (limits.low.units * 1_000 <= @high.units + added
+        and @low.units + added <= limits.high.units * 1_000)
+  }
+
+  // Only its top has to clear their lowest value, and only its bottom their highest.
+  values_adding(factor, (of(limits).low - @high).units, (of(limits).high - @low).units)
+}
+
+// The values that add from `needed` to `spare` millionths, times `factor`. There are none if more
+// is needed than can be spared.
+fn values_adding(factor: Factor, needed: Int, spare: Int) -> Range? {
+  claim every value: Value {
+    (result is some(left) and left.has(value)) == (needed <= factor.units * value.units <= spare)
+  }
+
   (from, to) = if factor > 0 { (needed, spare) } else { (-spare, -needed) }
   size = factor.units.abs()
   prove every value: Value {
@@ -96,19 +118,6 @@ pub fn Span.leaves(self, factor: Factor, limits: Range) -> Range? {
   low = max(Amount.units(from.ceil_div(size)), -1_000_000_000)
   high = min(Amount.units(to.floor_div(size)), 1_000_000_000)
   if low <= high { Range { low, high } } else { none }
-}
-
-// The same for the values that keep this from being wholly outside `limits`.
-pub fn Span.reaches(self, factor: Factor, limits: Range) -> Range? {
-  claim every value: Value {
-    added = factor.units * value.units
-    (result is some(left) and left.has(value))
-      == (limits.low.units * 1_000 <= @high.units + added
-        and @low.units + added <= limits.high.units * 1_000)
-  }
-
-  // Only its top has to clear their lowest value, and only its bottom their highest.
-  Span { low: @high, high: @low }.leaves(factor, limits)
 }
 
 pub fn Span.in_words(self, unit: Str) -> Text { ranges.from_to(@low, @high, unit) }
