@@ -6,9 +6,10 @@ import server/backend { Tx, User }
 import server/http { SignedIn }
 import server/members { Member }
 import server/private_rows { Reader }
+import ../share/event { Entry }
+import ../share/positions { Limits }
 import ../share/roles { Role }
-import ./dimension { Dimension, Limits }
-import ./event { Entry }
+import ./dimension { Dimension }
 import ./stack_up { StackUp }
 import ./stack_up_claims { has_part, has_plain_parts, is_read_from, is_saved }
 import ./state { State, team_id }

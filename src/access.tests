@@ -2,8 +2,9 @@ import server/access_test { Customer }
 import server/request_search
 import server/scenarios { anonymous }
 import server/two_worlds
+import ../share/details { Details }
 import ./account { address_of, joined, signed_in }
-import ./dimensions { Details }
+import ./dimensions
 import ./gear { times }
 import ./main { play }
 import ./people { invitation_for, invited }

@@ -1,11 +1,12 @@
 // What the lead does to the agreed range.
 import calls { Seen }
 import server/backend { Tx }
+import ../share/positions { Reason }
 import ../share/ranges { Range, quantity }
 import ../share/roles { Role }
 import ./access { Teammate }
 import ./account
-import ./dimension { Dimension, Obstacle, Reason, reworded_meanwhile }
+import ./dimension { Dimension, Obstacle, reworded_meanwhile }
 import ./stack_up { Miss, Objection }
 import ./stack_up_claims { all_allow, one_refuses }
 import ./state { State }

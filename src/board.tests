@@ -1,8 +1,9 @@
 // Reads back the first screen.
 import test_tabs { css }
 import server/scenarios
+import ../share/details { Details }
 import ./account { signed_in }
-import ./dimensions { Details }
+import ./dimensions
 import ./main { play }
 import ./people { invited }
 import ./sample { sample_design }

@@ -1,9 +1,9 @@
 // Why a dimension was reopened, in the words that its screen and the mail both use.
 import messages
 import ../share/comebacks
+import ../share/event { Entry }
 import ./access { Teammate }
 import ./account
-import ./event { Entry }
 import ./state { State }
 
 // Says who reopened the dimension under `id` in this entry, and how.

@@ -3,20 +3,19 @@ import calls { Edit }
 import server/backend { Tx, User }
 import server/members { Members }
 import server/private_rows { Private }
+import ../share/details { Details }
+import ../share/event { Entry, Event, KnockOn }
 import ../share/names
 import ../share/roles { Role }
 import ../share/spans { fewest_parts, most_parts }
 import ./access { Teammate }
 import ./dimension { Dimension, Part, Unit }
-import ./event { Entry, Event, KnockOn }
 import ./handover
 import ./knock_ons
 import ./rules
 import ./stack_up_claims { has_part, is_up_to_date, may_add_up }
 import ./state { State, team_id }
 import ./summary { Summary, summarize }
-
-pub type Details = dimension.Details
 
 export query list(user: User, db: State) -> List<Summary> {
   claim succeeds == (roles.with_rank(user.role) is not :waiting)

@@ -2,8 +2,8 @@
 import calls { Edit }
 import test_tabs { BoundingBox, BrowserTab, css }
 import server/scenarios
+import ../share/details { Details }
 import ../share/ranges { Range }
-import ./dimension { Details }
 import ./dimensions
 import ./gear { adding_up, times }
 import ./main { play }

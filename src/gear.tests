@@ -1,7 +1,8 @@
 // A leg and a tire that have to fit a bay together, for scenes about stack-ups.
 import calls { ExportCall }
+import ../share/details { Details }
 import ../share/spans { Factor }
-import ./dimension { Details, Part }
+import ./dimension { Part }
 import ./dimensions
 import ./team { Team, gather, look, set_limits }
 

@@ -4,12 +4,13 @@
 import calls { Seen }
 import server/backend { Tx, User }
 import server/members { Members }
+import ../share/event { Comeback, KnockOn }
+import ../share/positions { Limits }
 import ../share/ranges { Range }
 import ../share/roles
 import ./access { Teammate }
 import ./account
-import ./dimension { Agreement, Dimension, Limits }
-import ./event { Comeback, KnockOn }
+import ./dimension { Agreement, Dimension }
 import ./knock_ons { has_one_more_entry, is_untouched }
 import ./rules
 import ./stack_up_claims {

@@ -1,10 +1,10 @@
 // A dimension's history, which is also where the team discusses it.
 import server/backend { Tx, User }
+import ../share/event { Comment, Entry, Event, KnockOn }
 import ../share/roles
 import ./access { Teammate }
 import ./account
 import ./causes
-import ./event { Comment, Entry, Event, KnockOn }
 import ./state { State }
 
 // `holders` has the name of each person whose limits it brought back, by their id.

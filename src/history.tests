@@ -1,8 +1,8 @@
 import test_tabs { css }
 import server/scenarios
-import ./dimension { Details }
+import ../share/details { Details }
+import ../share/event { Statement }
 import ./dimensions
-import ./event { Statement }
 import ./main { play }
 import ./people { invited }
 import ./team { details_of, gather, position, set_limits, setting }

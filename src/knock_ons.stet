@@ -1,8 +1,8 @@
 // Saves a change to one dimension together with what it does to others.
 import server/backend { Tx }
+import ../share/event { Entry, Event, KnockOn }
 import ./access { Teammate }
 import ./dimension { Agreement, Dimension }
-import ./event { Entry, Event, KnockOn }
 import ./rules
 import ./stack_up_claims {
   breaks, has_part, has_plain_parts, has_true_causes, is_judged_as_saved, is_up_to_date, overrules,

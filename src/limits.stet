@@ -1,16 +1,15 @@
 // What a specialist does to their own limits.
 import calls { Edit, Seen }
 import server/backend { Tx }
+import ../share/event { Entry, Statement }
+import ../share/positions { Limits, Position }
 import ../share/roles
 import ./access
-import ./dimension { Dimension, Limits, reworded_meanwhile }
-import ./event { Entry, Statement }
+import ./dimension { Dimension, reworded_meanwhile }
 import ./knock_ons
 import ./rules
 import ./stack_up_claims
 import ./state { State }
-
-pub type Position = dimension.Position
 
 // States the caller's limits, or changes them. The position is none for someone who has none yet.
 export mutation set(

@@ -4,14 +4,16 @@ import calls { CallError, Edit, Seen }
 import error
 import server/backend { Tx, User }
 import server/http { SignedIn }
+import ../share/details { Details }
+import ../share/event { Comment }
+import ../share/positions { Position, Reason }
 import ../share/ranges { Range }
 import ../share/roles
 import ./access { not_let_in }
 import ./account { Me, UserName }
 import ./agreement
-import ./dimension { Agreement, Details, Part, Position, Reason, Unit }
+import ./dimension { Agreement, Part, Unit }
 import ./dimensions
-import ./event { Comment }
 import ./handover
 import ./history
 import ./limits

@@ -2,11 +2,12 @@
 // true. The model has only what each person last did, and knows nothing of how that's saved.
 import calls { Edit, Seen }
 import server/scenarios { TestClient }
+import ../share/details { Details }
 import ../share/disciplines { Discipline }
+import ../share/positions { Position }
 import ../share/ranges
 import ../share/roles { Role }
 import ./account { signed_in }
-import ./dimension { Details, Position }
 import ./dimensions
 import ./handover
 import ./main { play }

@@ -1,12 +1,14 @@
 // What each rule in `State.rules` asks of a change to a dimension. None of this calls the code that
 // makes the changes, so a mistake there can't hide here.
 import server/members { Members }
+import ../share/details { Details }
 import ../share/disciplines { Discipline }
+import ../share/event { Comeback, Entry, KnockOn }
 import ../share/names
+import ../share/positions { Limits }
 import ../share/ranges { Range }
 import ../share/roles { Role }
-import ./dimension { Agreement, Details, Dimension, Limits }
-import ./event { Comeback, Entry, KnockOn }
+import ./dimension { Agreement, Dimension }
 
 pub data Author { id: Text, role: Role }
 pub data Change { before: Dimension, after: Dimension, author: Author }

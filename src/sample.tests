@@ -2,9 +2,9 @@
 // it back, and `stet eval` can take screenshots of it.
 import calls { Edit }
 import server/scenarios { TestClient, wait }
+import ../share/details { Details }
 import ../share/ranges { Value }
 import ./account { signed_in }
-import ./dimension { Details }
 import ./history
 import ./people { invited }
 import ./team { Team, details_of, position, setting }

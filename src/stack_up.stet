@@ -1,10 +1,10 @@
 // A stack-up together with its parts, and what follows from them.
 import ../share/disciplines { Discipline }
+import ../share/event { KnockOn }
 import ../share/ranges { Amount, Range, Value, number }
 import ../share/spans { Factor, Span, Sum, Term, least, most }
 import ../share/status { Status }
 import ./dimension { Dimension, Part }
-import ./event { KnockOn }
 
 pub data NamedPart {
   key id: Text,

@@ -1,8 +1,10 @@
 // These break each rule about stack-ups on purpose, as state.tests does for the others.
+import ../share/details { Details }
+import ../share/event { Statement }
+import ../share/positions { Limits }
 import ../share/ranges { Range, Value, between }
 import ../share/spans
-import ./dimension { Agreement, Details, Limits }
-import ./event { Statement }
+import ./dimension { Agreement }
 import ./gear { times }
 import ./team { position }
 import ./trial { Trial }

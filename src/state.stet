@@ -4,11 +4,11 @@ import server/members { Members }
 import server/private_rows { Private, Reader }
 import server/saved_state
 import server/store
+import ../share/event { Entry, Event, KnockOn }
 import ../share/names { has_direction_control }
 import ../share/ranges { Range }
 import ../share/roles { Role }
 import ./dimension { Dimension }
-import ./event { Entry, Event, KnockOn }
 import ./notices
 import ./rules { Author, Change }
 import ./stack_up_claims { has_part }

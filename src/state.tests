@@ -1,9 +1,11 @@
 // These tests break each rule in `State.rules` on purpose. The mutations never do, so nothing else
 // would notice if a rule were weakened or removed.
+import ../share/details { Asked, Details }
 import ../share/disciplines { Discipline }
+import ../share/event { Comeback, Statement }
+import ../share/positions { Limits }
 import ../share/ranges { Range, Value, between }
-import ./dimension { Agreement, Asked, Details, Limits }
-import ./event { Comeback, Statement }
+import ./dimension { Agreement }
 import ./team { details_of, position }
 import ./trial { Trial }
 

@@ -1,12 +1,14 @@
 // A dimension as the page is sent it.
+import ../share/details { Details }
 import ../share/disciplines { Discipline }
+import ../share/positions { Position }
 import ../share/ranges { Range }
 import ../share/spans { Span }
 import ../share/status { Status }
 import ./access { Teammate }
 import ./account
 import ./agreement
-import ./dimension { Agreement, Details, Dimension, Position }
+import ./dimension { Agreement, Dimension }
 import ./stack_up { Leeway, NamedPart, StackUp }
 import ./stack_up_claims { are_agreed, is_read_from }
 import ./state { State }

@@ -3,11 +3,11 @@
 // multiplies a range.
 import calls { Edit, Seen }
 import server/scenarios { Checkpoint, TestClient, checkpoint }
+import ../share/details { Details }
 import ../share/ranges { Range, Value }
 import ../share/spans { Factor, Span, Sum }
 import ../share/status { Status }
 import ./account { signed_in }
-import ./dimension { Details }
 import ./dimensions
 import ./gear { adding_up, times }
 import ./handover

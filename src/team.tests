@@ -3,12 +3,13 @@
 import calls { Edit, ExportCall, Seen }
 import test_tabs { css }
 import server/scenarios { TestClient }
+import ../share/details { Details }
+import ../share/positions { Position }
 import ../share/ranges { Range, Value }
 import ../share/roles { Role }
 import ../share/status { Status }
 import ./account { signed_in }
 import ./agreement
-import ./dimension { Details, Position }
 import ./dimensions
 import ./handover
 import ./history

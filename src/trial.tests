@@ -2,10 +2,10 @@
 import server/members
 import server/private_rows { Private }
 import server/saved_state { Tx }
+import ../share/event { Event, KnockOn }
 import ../share/ranges { Range }
 import ../share/roles { Role }
 import ./dimension { Dimension }
-import ./event { Event, KnockOn }
 import ./rules { Author }
 import ./state { database, State, team_id }
 
@@ -35,7 +35,10 @@ pub fn Trial.given_edit(edit self, id: Str, change: fn(edit Dimension)) {
 pub fn Trial.given_account(edit self, role: Role, is_disabled: Bool = false) -> Text {
   id = members.add_account(edit @tx, "bo@example.com", members.no_password(), database).id
   members.set_role(edit @tx, id, role.rank, members.allowed_by_app(), database)
-  if is_disabled { members.disable(edit @tx, id, members.allowed_by_app(), database) }
+  if is_disabled {
+    members.disable(edit @tx, id, members.allowed_by_app(), database)
+  }
+
   id
 }
 

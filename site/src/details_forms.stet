@@ -3,9 +3,10 @@ import editing { Draft }
 import locale
 import router
 import widgets/dialog
+import ../../share/details { Details }
 import ../../share/disciplines { Discipline }
 import ../../share/names
-import ../../src/dimensions { Details }
+import ../../src/dimensions
 import ../../src/summary { Summary }
 import ./findings { standing_range }
 import ./layout { Field }

@@ -4,7 +4,7 @@ import editing { Draft }
 import widgets/dialog
 import widgets/toasts
 import ../../share/ranges { Range, quantity }
-import ../../src/limits { Position }
+import ../../src/limits
 import ../../src/summary { Summary }
 import ./findings { has_to_confirm, standing_range, who }
 import ./last_look { Look, last_look }

@@ -3,10 +3,11 @@ import editing { Draft }
 import icons { Icon }
 import router
 import widgets/dialog
+import ../../share/details { Details }
 import ../../share/disciplines { Discipline }
 import ../../share/spans { Factor, fewest_parts, most_parts }
 import ../../src/dimension { Part, Unit }
-import ../../src/dimensions { Details }
+import ../../src/dimensions
 import ../../src/summary { Summary }
 import ./details_forms { DetailsFields, UnitField }
 

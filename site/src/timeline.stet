@@ -3,9 +3,8 @@ import avatar { Avatar }
 import locale
 import widgets/relative_time { RelativeTime }
 import ../../share/comebacks
-import ../../share/ranges { Range }
-import ../../src/dimensions { Details }
-import ../../src/event { Event, KnockOn, Statement }
+import ../../share/details { Details }
+import ../../share/event { Event, KnockOn, Statement }
 import ../../src/history { NamedEntry }
 import ../../src/summary { Summary }
 import ./findings
@@ -65,7 +64,7 @@ view Entry(entry: NamedEntry, dimension: Summary) {
       if entry.event is :revised(earlier, details) | :reworded(earlier, details, _) {
         <Replaced earlier={earlier} details={details}/>
       }
-      if range_reopened_by(entry.event) is some(agreed) {
+      if entry.event.range_reopened() is some(agreed) {
         <p class="warning">"That reopened the agreed {agreed.in_words(dimension.unit)}."</p>
       }
       if entry.knock_on is some(knock_on) {
@@ -138,16 +137,6 @@ fn knock_on_in_words(knock_on: KnockOn, dimension: Summary) -> Text {
 // The history is sent separately, so it can be a moment ahead of `part`.
 fn stack_up_name(part: Summary, id: Str) -> Text {
   part.stack_ups.first_where(it => it.id == id)?.name else "a stack-up"
-}
-
-// The agreed range, if this reopened it as a consequence.
-fn range_reopened_by(event: Event) -> Range? {
-  match event {
-    :stated(statement) => statement.reopened
-    :brought_back(comeback) => comeback.reopened
-    :reworded(_, _, reopened) => reopened
-    else => none
-  }
 }
 
 fn stating(statement: Statement, unit: Str) -> Text {

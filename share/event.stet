@@ -1,7 +1,8 @@
 // What a dimension's history records.
-import ../share/disciplines { Discipline }
-import ../share/ranges { Range }
-import ./dimension { Details, Limits, Position, Reason }
+import ./details { Details }
+import ./disciplines { Discipline }
+import ./positions { Limits, Position, Reason }
+import ./ranges { Range }
 
 pub type Comment = Text
   where not it.is_blank() and it.char_count() <= 2_000, "Write up to 2,000 characters."
@@ -45,6 +46,16 @@ pub type Event =
   | reworded(earlier: Details, details: Details, reopened: Range?)
   | knocked_on  // Nothing happened but the entry's `knock_on`.
 
+// The agreed range, if this reopened it as a consequence, and not by a lead's hand.
+pub fn Event.range_reopened(self) -> Range? {
+  match self {
+    :stated(statement) => statement.reopened
+    :brought_back(comeback) => comeback.reopened
+    :reworded(_, _, reopened) => reopened
+    else => none
+  }
+}
+
 // `leaver_id` says whose limits were replaced. The oldest such entries have only the name that the
 // leaver had then. `knock_on` took effect in the same save, just before the event.
 pub data Entry {
@@ -56,12 +67,7 @@ pub data Entry {
 }
 
 pub fn Entry.reopens(self) -> Bool {
-  if @knock_on is some(:reopened(_, _)) { return true }
-  match @event {
-    :reopened(_) => true
-    :stated(statement) => statement.reopened is not none
-    :brought_back(comeback) => comeback.reopened is not none
-    :reworded(_, _, reopened) => reopened is not none
-    else => false
-  }
+  @knock_on is some(:reopened(_, _))
+    or @event is :reopened(_)
+    or @event.range_reopened() is not none
 }
