@@ -2,12 +2,11 @@
 import calls { Seen }
 import server/backend { Tx }
 import ../share/positions { Reason }
-import ../share/ranges { Range, quantity }
+import ../share/ranges { Range }
 import ../share/roles { Role }
 import ./access { Teammate }
-import ./account
-import ./dimension { Dimension, Obstacle, reworded_meanwhile }
-import ./stack_up { Miss, Objection }
+import ./dimension { Dimension, reworded_meanwhile }
+import ./refusals
 import ./stack_up_claims { all_allow, one_refuses }
 import ./state { State }
 
@@ -49,7 +48,7 @@ export mutation narrow(
   var saved = lead.active_dimension(db, id)
   if saved.is_stack_up() { fail calls.invalid(follows_its_parts) }
   if saved.obstacle_to(range) is some(obstacle) {
-    fail calls.invalid(explain(db, saved, range, obstacle))
+    fail calls.invalid(refusals.explain(db, saved, range, obstacle))
   }
 
   check_stack_ups_allow(db, lead, id, range)
@@ -65,7 +64,7 @@ fn check_stack_ups_allow(db: State, lead: Teammate, part_id: Str, range: Range) 
 
   for whole in lead.stack_ups_of(db, part_id) {
     if whole.objection_to(part_id, range) is some(objection) {
-      fail calls.invalid(explain_objection(db, whole.saved, objection))
+      fail calls.invalid(refusals.explain_objection(db, whole.saved, objection))
     }
   }
 }
@@ -101,38 +100,3 @@ const follows_its_parts = "A stack-up follows from its parts, so narrow or reope
 
 const changed_meanwhile =
   "The agreed range has changed or been reopened since you saw it. Have another look."
-
-fn explain(db: State, saved: Dimension, range: Range, obstacle: Obstacle) -> Text {
-  match obstacle {
-    :unheard(discipline) if saved.limits.any((_, it) => it.discipline == discipline) =>
-      "{discipline.title} has to confirm its limits before a range can be agreed."
-    :unheard(discipline) => "{discipline.title} has to state limits before a range can be agreed."
-    :outside(specialist_id, limits) => {
-      whose: Text = "{account.name_of(db, specialist_id)} ({limits.discipline.title})"
-      accepted = limits.position.range.in_words(saved.unit)
-      "{range.in_words(saved.unit)} isn't inside everyone's limits. {whose} now accepts only {accepted}."
-    }
-    :not_narrower(agreed) if agreed.is_single() =>
-      "This is already settled at {agreed.in_words(saved.unit)}."
-    :not_narrower(agreed) =>
-      "A step has to be narrower than the agreed {agreed.in_words(saved.unit)}, and inside it."
-  }
-}
-
-pub fn explain_objection(db: State, whole: Dimension, objection: Objection) -> Text {
-  match objection {
-    :unheard(discipline) => {
-      has_limits = whole.limits.any((_, it) => it.discipline == discipline)
-      needed = if has_limits { "confirm its limits" } else { "state limits" }
-      "{discipline.title} has to {needed} on {whole.title()} before a range can be agreed."
-    }
-    :wholly_outside(miss) =>
-      "{whole.title()} would be at least {miss_in_words(db, miss, whole.unit)}."
-    :partly_outside(miss) => "{whole.title()} could be up to {miss_in_words(db, miss, whole.unit)}."
-  }
-}
-
-fn miss_in_words(db: State, miss: Miss, unit: Str) -> Text {
-  whose: Text = "{account.name_of(db, miss.specialist_id)} ({miss.discipline.title})"
-  "{quantity(miss.amount, unit)} beyond the limits of {whose}"
-}

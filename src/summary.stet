@@ -7,8 +7,8 @@ import ../share/spans { Span }
 import ../share/status { Status }
 import ./access { Teammate }
 import ./account
-import ./agreement
 import ./dimension { Agreement, Dimension }
+import ./refusals
 import ./stack_up { Leeway, NamedPart, StackUp }
 import ./stack_up_claims { are_agreed, is_read_from }
 import ./state { State }
@@ -142,6 +142,6 @@ fn named_stack_up(db: State, whole: StackUp, part_id: Str) -> NamedStackUp {
     is_archived: whole.saved.is_archived,
     leeway: whole.leeway_for(part_id),
     has_others_agreed: whole.has_agreed_all_but(part_id),
-    hold_up: whole.objection().map(it => agreement.explain_objection(db, whole.saved, it)),
+    hold_up: whole.objection().map(it => refusals.explain_objection(db, whole.saved, it)),
   }
 }
