@@ -6,6 +6,7 @@ import ../share/ranges { Range }
 import ../share/roles { Role }
 import ./access { Teammate }
 import ./dimension { Dimension, reworded_meanwhile }
+import ./objections
 import ./refusals
 import ./stack_up_claims { all_allow, one_refuses }
 import ./state { State }
@@ -63,7 +64,7 @@ fn check_stack_ups_allow(db: State, lead: Teammate, part_id: Str, range: Range) 
   claim if succeeds { all_allow(db, part_id, range) } else { one_refuses(db, part_id, range) }
 
   for whole in lead.stack_ups_of(db, part_id) {
-    if whole.objection_to(part_id, range) is some(objection) {
+    if objections.to_step(whole, part_id, range) is some(objection) {
       fail calls.invalid(refusals.explain_objection(db, whole.saved, objection))
     }
   }

@@ -3,7 +3,8 @@ import ../share/disciplines { Discipline }
 import ../share/ranges { Range, quantity }
 import ./account
 import ./dimension { Dimension, Obstacle }
-import ./stack_up { Miss, Objection }
+import ./objections { Objection }
+import ./stack_up { Miss }
 import ./state { State }
 
 // For a step that the dimension itself refuses.

@@ -2,6 +2,7 @@
 import ../share/ranges { Range, Value }
 import ../share/spans { least, most }
 import ./dimension { Dimension, Part }
+import ./objections { after_step, allows_step }
 import ./stack_up { NamedPart, StackUp }
 import ./state { State }
 
@@ -207,7 +208,7 @@ pub spec fn all_allow(db: State, part_id: Str, range: Range) -> Bool {
   every id: Text {
     if has_part(db.saved(id), part_id) {
       any whole: StackUp {
-        whole.id == id and is_saved(db, whole) and whole.allows_step(part_id, range)
+        whole.id == id and is_saved(db, whole) and allows_step(whole, part_id, range)
       }
     }
   }
@@ -215,7 +216,9 @@ pub spec fn all_allow(db: State, part_id: Str, range: Range) -> Bool {
 
 pub spec fn one_refuses(db: State, part_id: Str, range: Range) -> Bool {
   any whole: StackUp {
-    is_saved(db, whole) and has_part(whole.saved, part_id) and not whole.allows_step(part_id, range)
+    is_saved(db, whole)
+      and has_part(whole.saved, part_id)
+      and not allows_step(whole, part_id, range)
   }
 }
 
@@ -229,10 +232,10 @@ pub proof fn step_is_safe(before: State, after: State, part_id: Text, range: Ran
   claim breaks_no_more(before, after)
 
   prove every whole: StackUp {
-    if is_saved(before, whole) and whole.allows_step(part_id, range) {
+    if is_saved(before, whole) and allows_step(whole, part_id, range) {
       not breaks(after, whole.saved)
     }
   } by {
-    is_judged_as_saved(after, whole.saved, stack_up.after_step(whole.parts, part_id, range))
+    is_judged_as_saved(after, whole.saved, after_step(whole.parts, part_id, range))
   }
 }

@@ -2,14 +2,16 @@
 import ../share/details { Details }
 import ../share/disciplines { Discipline }
 import ../share/positions { Position }
-import ../share/ranges { Range }
+import ../share/ranges { Amount, Range, number }
 import ../share/spans { Span }
 import ../share/status { Status }
 import ./access { Teammate }
 import ./account
 import ./dimension { Agreement, Dimension }
+import ./leeway { Leeway }
+import ./objections
 import ./refusals
-import ./stack_up { Leeway, NamedPart, StackUp }
+import ./stack_up { NamedPart, StackUp }
 import ./stack_up_claims { are_agreed, is_read_from }
 import ./state { State }
 
@@ -110,7 +112,7 @@ pub fn summarize(db: State, viewer: Teammate, id: Str, saved: Dimension) -> Summ
     status: if saved.is_stack_up() { whole.status() } else { saved.status() },
     is_archived: saved.is_archived,
     parts: whole.parts,
-    formula: whole.formula(),
+    formula: formula_of(whole.parts),
     span,
     agreed_span: if whole.is_agreed() { span } else { none },
     stack_ups: viewer.stack_ups_of(db, id).map(it => named_stack_up(db, it, id)),
@@ -140,8 +142,23 @@ fn named_stack_up(db: State, whole: StackUp, part_id: Str) -> NamedStackUp {
     name: whole.saved.title(),
     status: whole.status(),
     is_archived: whole.saved.is_archived,
-    leeway: whole.leeway_for(part_id),
+    leeway: leeway.left_by(whole, part_id),
     has_others_agreed: whole.has_agreed_all_but(part_id),
-    hold_up: whole.objection().map(it => refusals.explain_objection(db, whole.saved, it)),
+    hold_up: objections.standing(whole).map(it => refusals.explain_objection(db, whole.saved, it)),
   }
+}
+
+// As in "1 × Bay depth - 0.5 × Tire diameter".
+fn formula_of(parts: [NamedPart]) -> Text {
+  var text = ""
+  for i, part in parts {
+    if i > 0 {
+      text.add(if part.factor < 0 { " - " } else { " + " })
+    }
+
+    factor: Amount = if i > 0 { part.factor.abs() } else { part.factor }
+    text.add("{number(factor)} × {part.name}")
+  }
+
+  text
 }

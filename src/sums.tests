@@ -12,9 +12,9 @@ import ./dimensions
 import ./gear { adding_up, times }
 import ./handover
 import ./inbox { mails, recipients }
+import ./leeway { Leeway }
 import ./main { play }
 import ./people { invited }
-import ./stack_up { Leeway }
 import ./team { look, narrowing, position, setting }
 
 with scenarios
