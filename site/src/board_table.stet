@@ -7,7 +7,8 @@ import ../../share/ranges { quantity }
 import ../../share/status { Status }
 import ../../src/summary { Summary }
 import ./drawing { Thumbnail }
-import ./findings { hold_up_of, is_stack_up, not_heard_in_words, room_in_words }
+import ./findings { is_stack_up, not_heard_in_words }
+import ./room { next_step, room_in_words }
 import ./turns { headline, named_conflict }
 import ./verdict { StatusBadge }
 
@@ -75,12 +76,16 @@ fn row_for(dimension: Summary) -> Row {
     name: dimension.details.name,
     kind: if is_stack_up(dimension) { "Stack-up" } else { "" },
     headline: headline(dimension),
-    held_up: hold_up_of(dimension).map(it => Text("Held up by {locale.list(it.names)}")) else "",
+    held_up: held_up_in_words(dimension),
     not_heard: not_heard_in_words(dimension) else "",
     status: dimension.status,
     agreed: agreed_in_words(dimension),
     room: room_or_gap(dimension),
   }
+}
+
+fn held_up_in_words(dimension: Summary) -> Text {
+  if next_step(dimension) is :held_up(names, _) { "Held up by {locale.list(names)}" } else { "" }
 }
 
 fn agreed_in_words(dimension: Summary) -> Text {

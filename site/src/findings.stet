@@ -59,67 +59,7 @@ pub fn standing_range(dimension: Summary) -> Range? {
   if agreed.is_reopened { none } else { agreed.range }
 }
 
-// The values that are still to choose from.
-pub fn room_left(dimension: Summary) -> Range? {
-  if standing_range(dimension) is some(agreed) { agreed } else { overlap_of(dimension.limits) }
-}
-
-// As much of the room that's left as its stack-ups leave it, or none if they'd refuse every step.
-pub fn room_for_step(dimension: Summary) -> Range? {
-  if dimension.stack_ups.any(it => it.hold_up is not none or it.leeway is :nothing) { return none }
-  ranges.overlap([try room_left(dimension)] + ranges_left(dimension))
-}
-
-pub fn ranges_left(part: Summary) -> List<Range> {
-  part.stack_ups.filter_map(it => if it.leeway is :range(range) { range } else { none })
-}
-
-// The stack-ups that leave a part no step to take, by name, and why.
-pub data HoldUp { names: List<Text>, reason: Text }
-
-// Returns none if it offers a step, or wouldn't even without its stack-ups.
-pub fn hold_up_of(part: Summary) -> HoldUp? {
-  own_room = try room_left(part)
-  has_own_step = part.status is not :settled and part.unheard.is_empty()
-  if not has_own_step or room_for_step(part) is not none { return none }
-  for whole in part.stack_ups {
-    if whole.hold_up is some(reason) { return HoldUp { names: [whole.name], reason } }
-  }
-
-  if part.stack_ups.first_where(it => it.leeway is :nothing) is some(whole) {
-    return HoldUp {
-      names: [whole.name],
-      reason: "{whole.name} leaves this no range, with its other parts and its limits as they are.",
-    }
-  }
-
-  names = part.stack_ups
-    .filter(it => it.leeway is :range(left) and not left.holds(own_room))
-    .map(it => it.name)
-  HoldUp {
-    names,
-    reason: "No value inside everyone's limits here is left by {locale.list(names)}.",
-  }
-}
-
 pub fn is_stack_up(dimension: Summary) -> Bool { not dimension.parts.is_empty() }
-
-// The "Room left" figure, or none if nothing bounds it yet.
-pub fn room_in_words(dimension: Summary) -> Text? {
-  if dimension.stack_ups.any(it => it.leeway is :nothing) { return "None" }
-  bounds = [room_left(dimension)].filter_map(it => it) + ranges_left(dimension)
-  if bounds.is_empty() { return none }
-  room = ranges.overlap(bounds) else return "None"
-  quantity(try width_of(dimension, room), dimension.unit)
-}
-
-// For a stack-up, that's as much of the span as everyone accepts.
-fn width_of(dimension: Summary, accepted: Range) -> Sum? {
-  room = spans.of(accepted)
-  span = dimension.span else return room.width()
-  width = min(room.high, span.high) - max(room.low, span.low)
-  if width >= 0 { width } else { none }
-}
 
 // Limits that a stack-up's span is wholly outside.
 pub data Shortfall { limits: NamedLimits, gap: Sum }

@@ -4,31 +4,26 @@ import widgets/dialog
 import ../../share/ranges { Range }
 import ../../src/agreement
 import ../../src/summary { Summary }
-import ./findings { hold_up_of, room_for_step, standing_range, titles, without_limits }
+import ./findings { standing_range, titles, without_limits }
 import ./last_look { Look, last_look }
 import ./narrowing_form { NarrowingForm, step_form_id }
+import ./room { NextStep, next_step }
 
 pub view LeadPanel(dimension: Summary, edit unsaved: Range?) {
-  live is_settled = dimension.status is :settled
-  live room = if @is_settled or not dimension.unheard.is_empty() {
-    none
-  } else {
-    room_for_step(dimension)
-  }
-
+  live next = next_step(dimension)
   live look =
     last_look(Look { wording: dimension.wording, agreement: dimension.agreement }, step_form_id)
   var is_reopening = false
 
   task clear_preview {
-    run while @room is none
+    run while @next is not :offered(_)
 
     @unsaved = none
   }
 
   // The form for a step appears blank, so no change before that has to stop it.
   task start_afresh {
-    run while @room is not none
+    run while @next is :offered(_)
 
     if not @is_reopening { @look.catch_up() }
   }
@@ -36,28 +31,16 @@ pub view LeadPanel(dimension: Summary, edit unsaved: Range?) {
   // This takes the focus when a step is saved, since the form then starts over.
   <div class="card stack panel" tabindex="-1">
     <h2>
-      if @is_settled {
+      if @next is :settled {
         "One value remains"
       } else {
         "Step {(dimension.agreement?.step else 0) + 1}"
       }
     </h2>
-    if @room is some(room) {
+    if @next is :offered(room) {
       <NarrowingForm dimension={dimension} room={room} look={@look} unsaved={edit @unsaved}/>
-    } else if @is_settled {
-      <p class="muted">
-        "It stays settled unless someone's limits come to exclude it, or a lead rewords or reopens it."
-      </p>
-    } else if hold_up_of(dimension) is some(hold_up) {
-      <p class="muted">{hold_up.reason}</p>
-    } else if dimension.unheard.is_empty() {
-      <p class="muted">"There's nothing to narrow to until the specialists close the gap."</p>
-    } else if without_limits(dimension) != dimension.unheard {
-      <p class="muted">
-        "You can narrow once there are limits for the new wording from {titles(dimension.unheard)}."
-      </p>
     } else {
-      <p class="muted">"You can narrow once there are limits from {titles(dimension.unheard)}."</p>
+      <p class="muted">{why_not(dimension, @next)}</p>
     }
     if standing_range(dimension) is not none {
       <button class="link" on.click={@is_reopening = true}>"Reopen by hand…"</button>
@@ -89,5 +72,17 @@ pub view LeadPanel(dimension: Summary, edit unsaved: Range?) {
         </footer>
       </form>
     </dialog.Dialog>
+  }
+}
+
+fn why_not(dimension: Summary, next: NextStep) -> Text {
+  match next {
+    :settled => "It stays settled unless someone's limits come to exclude it, or a lead rewords or reopens it."
+    :held_up(_, reason) => reason
+    :in_conflict => "There's nothing to narrow to until the specialists close the gap."
+    :unheard if without_limits(dimension) != dimension.unheard =>
+      "You can narrow once there are limits for the new wording from {titles(dimension.unheard)}."
+    :unheard => "You can narrow once there are limits from {titles(dimension.unheard)}."
+    :offered(_) | :follows_parts => panic("a step has a form, and a stack-up has no panel")
   }
 }

@@ -5,9 +5,9 @@ import widgets/toasts
 import ../../share/ranges { Range }
 import ../../src/agreement
 import ../../src/summary { Summary }
-import ./findings { excluding, overlap_of, standing_range, who_all }
+import ./findings { excluding, standing_range, who_all }
 import ./last_look { last_look }
-import ./proposals { Proposal, parts_of, slid, stop_at, stops_in }
+import ./proposals { proposals_for, slid, stop_at, stops_in }
 import ./range_fields { RangeFields }
 
 pub const step_form_id = "step"
@@ -70,20 +70,6 @@ pub view NarrowingForm(dimension: Summary, room: Range, look: last_look, edit un
       }
     </button>
   </form>
-}
-
-fn proposals_for(dimension: Summary, room: Range) -> List<Proposal> {
-  var offered = List<Proposal>()
-  if standing_range(dimension) != room {
-    if dimension.agreement is some(last) and room.holds(last.range) {
-      offered.push(Proposal { title: "As before", range: last.range })
-    }
-
-    title = if overlap_of(dimension.limits) == room { "Whole overlap" } else { "All that's left" }
-    offered.push(Proposal { title, range: room })
-  }
-
-  offered + parts_of(room)
 }
 
 // This only warns. The server decides, by the limits that it has when the step arrives.

@@ -1,11 +1,28 @@
 // The next steps that the lead is offered, by button and by slider.
 import ../../share/ranges { Range, Value }
+import ../../src/summary { Summary }
+import ./findings { overlap_of, standing_range }
 import ./scale { round_step }
 
 pub data Proposal { key title: Text, range: Range }
 
-// Ranges inside `room` that are narrower than it.
-pub fn parts_of(room: Range) -> List<Proposal> {
+// `room` is what there is to choose from.
+pub fn proposals_for(dimension: Summary, room: Range) -> List<Proposal> {
+  var offered = List<Proposal>()
+  if standing_range(dimension) != room {
+    if dimension.agreement is some(last) and room.holds(last.range) {
+      offered.push(Proposal { title: "As before", range: last.range })
+    }
+
+    title = if overlap_of(dimension.limits) == room { "Whole overlap" } else { "All that's left" }
+    offered.push(Proposal { title, range: room })
+  }
+
+  offered + halves_and_midpoint(room)
+}
+
+// Leaves out any that isn't narrower than `room`.
+fn halves_and_midpoint(room: Range) -> List<Proposal> {
   middle = quarter(room, 2)
   all = [
     Proposal { title: "Lower half", range: Range { low: room.low, high: middle } },

@@ -1,7 +1,7 @@
 test "the halves and the midpoint are exact" {
-  expect parts_of(Range { low: 900, high: 915 }).map(it => it.range.in_words("mm"))
+  expect halves_and_midpoint(Range { low: 900, high: 915 }).map(it => it.range.in_words("mm"))
     == ["900 to 907.5 mm", "903.75 to 911.25 mm", "907.5 to 915 mm", "907.5 mm"]
-  expect parts_of(Range { low: 7, high: 7 }).is_empty()
+  expect halves_and_midpoint(Range { low: 7, high: 7 }).is_empty()
 }
 
 test "a slider stops at both ends, even if they aren't round" {
@@ -10,7 +10,7 @@ test "a slider stops at both ends, even if they aren't round" {
 }
 
 test "nothing is offered outside the room that's left" (room: Range) {
-  expect parts_of(room).all(it => room.holds(it.range))
+  expect halves_and_midpoint(room).all(it => room.holds(it.range))
   stops = stops_in(room)
   expect stops.size <= 102 and stops == stops.sorted() and stops.all(stop => room.has(stop))
 }
@@ -21,7 +21,7 @@ test "a thumb moves its own end, and the other only by reaching it" (
   place: u8,
 ) {
   stops = stops_in(room)
-  for chosen in parts_of(room).map(it => it.range) + [room, typed] {
+  for chosen in halves_and_midpoint(room).map(it => it.range) + [room, typed] {
     (low_at, high_at) = (stop_at(stops, chosen.low), stop_at(stops, chosen.high))
     to = Int(place) % stops.size
     if to != low_at and to <= high_at {

@@ -4,9 +4,10 @@ import ../../share/spans { Sum, as_sum }
 import ../../src/account { Me }
 import ../../src/summary { Summary }
 import ./findings {
-  clashes_of, excluding, has_to_confirm, is_stack_up, part_names, room_for_step, shortfalls_of,
-  titles, who, who_all,
+  clashes_of, excluding, has_to_confirm, is_stack_up, part_names, shortfalls_of, titles, who,
+  who_all,
 }
+import ./room { next_step }
 
 // The one conflict that a dimension's line names, with its own gap.
 pub data NamedConflict { words: Text, gap: Sum }
@@ -71,11 +72,10 @@ pub fn turn_of(me: Me, dimension: Summary) -> Text? {
 }
 
 fn lead_turn(dimension: Summary) -> Text? {
-  if is_stack_up(dimension) or not dimension.unheard.is_empty() { return none }
-  room = (try room_for_step(dimension)).in_words(dimension.unit)
+  :offered(room) = next_step(dimension) else return none
   match dimension.status {
-    :ready => "Take the first step, inside {room}"
-    :reopened => "Agree it again, inside {room}"
+    :ready => "Take the first step, inside {room.in_words(dimension.unit)}"
+    :reopened => "Agree it again, inside {room.in_words(dimension.unit)}"
     else => none
   }
 }

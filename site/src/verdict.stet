@@ -5,8 +5,9 @@ import ../../share/status { Status }
 import ../../src/summary { Summary }
 import ./findings {
   clashes_of, excluding, gap_to_close, is_stack_up, not_heard_in_words, overlap_of, part_names,
-  room_in_words, shortfalls_of, who_all,
+  shortfalls_of, who_all,
 }
+import ./room { room_in_words }
 
 pub view StatusBadge(status: Status) { <span class="badge {status.tone}">{status.title}</span> }
 
