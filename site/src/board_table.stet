@@ -6,10 +6,11 @@ import ../../share/disciplines { Discipline }
 import ../../share/ranges { quantity }
 import ../../share/status { Status }
 import ../../src/summary { Summary }
+import ./conflicts { conflicts_of }
 import ./drawing { Thumbnail }
 import ./findings { is_stack_up, not_heard_in_words }
 import ./room { next_step, room_in_words }
-import ./turns { headline, named_conflict }
+import ./turns { headline }
 import ./verdict { StatusBadge }
 
 data Row {
@@ -95,8 +96,11 @@ fn agreed_in_words(dimension: Summary) -> Text {
   if agreed.is_reopened { "was {range}" } else { range }
 }
 
+// The gap is that of the conflict which the row's headline names.
 fn room_or_gap(dimension: Summary) -> Text {
-  if named_conflict(dimension) is some(it) { return "gap of {quantity(it.gap, dimension.unit)}" }
+  if conflicts_of(dimension).first() is some(named) {
+    return "gap of {quantity(named.gap(), dimension.unit)}"
+  }
 
   room_in_words(dimension) else "–"
 }

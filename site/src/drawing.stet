@@ -3,7 +3,8 @@
 import ../../share/ranges { Range, number, quantity }
 import ../../share/spans { Span, Sum, as_sum }
 import ../../src/summary { Summary }
-import ./findings { clashes_of, overlap_of, without_limits }
+import ./conflicts { clashes_of }
+import ./findings { overlap_of, without_limits }
 import ./room { ranges_left }
 import ./scale { Scale }
 

@@ -1,13 +1,9 @@
-// What a dimension's limits come to, and how to say it.
+// What a dimension's limits come to, and how to say it. room.stet and conflicts.stet build on this.
 import locale
 import ../../share/disciplines { Discipline }
-import ../../share/ranges { Range, Value, quantity }
-import ../../share/spans { Sum, as_sum }
+import ../../share/ranges { Range, Value }
 import ../../src/stack_up { NamedPart }
 import ../../src/summary { NamedLimits, Summary }
-
-// Two specialists who have no value in common.
-pub data Clash { below: NamedLimits, above: NamedLimits, gap: Range }
 
 pub fn overlap_of(limits: [NamedLimits]) -> Range? {
   claim every value: Value {
@@ -16,34 +12,6 @@ pub fn overlap_of(limits: [NamedLimits]) -> Range? {
   }
 
   ranges.overlap(limits.map(it => it.range))
-}
-
-// Gives the widest gap first. Closing that one is what any agreement takes.
-pub fn clashes_of(limits: [NamedLimits]) -> List<Clash> {
-  // Whoever is named is really in conflict, by the gap that's given.
-  claim every clash in result {
-    limits.has(clash.below)
-      and limits.has(clash.above)
-      and clash.gap.low == clash.below.range.high
-      and clash.gap.high == clash.above.range.low
-      and clash.gap.low < clash.gap.high
-  }
-
-  claim every lower in limits {
-    every upper in limits {
-      if lower.range.high < upper.range.low {
-        any clash in result { clash.below == lower and clash.above == upper }
-      }
-    }
-  }
-
-  claim every clash in result { clash.gap.width() <= result[0].gap.width() }
-
-  ranges.conflicts(limits.map(it => it.range)).map(conflict => Clash {
-    below: limits[conflict.below],
-    above: limits[conflict.above],
-    gap: conflict.gap,
-  })
 }
 
 // The limits that leave out part of `range`.
@@ -60,22 +28,6 @@ pub fn standing_range(dimension: Summary) -> Range? {
 }
 
 pub fn is_stack_up(dimension: Summary) -> Bool { not dimension.parts.is_empty() }
-
-// Limits that a stack-up's span is wholly outside.
-pub data Shortfall { limits: NamedLimits, gap: Sum }
-
-// Gives the widest gap first.
-pub fn shortfalls_of(dimension: Summary) -> List<Shortfall> {
-  span = dimension.span else return []
-  all = dimension.limits.map(limits => Shortfall { limits, gap: span.gap_to(limits.range) })
-  all.filter(it => it.gap > 0).sorted_by(it => -it.gap.units)
-}
-
-// The widest gap, whether it's between two specialists or to the span.
-pub fn gap_to_close(dimension: Summary) -> Sum? {
-  clash = clashes_of(dimension.limits).first().map(it => as_sum(it.gap.width()))
-  [clash, shortfalls_of(dimension).first()?.gap].filter_map(it => it).max()
-}
 
 // The disciplines that are unheard, whether they were asked or not.
 fn not_heard(limits: [NamedLimits]) -> List<Discipline> {
@@ -118,13 +70,4 @@ pub fn not_heard_in_words(dimension: Summary) -> Text? {
   silent = not_heard(dimension.limits)
   if dimension.status is not (:narrowing | :settled) or silent.is_empty() { return none }
   "Not heard from {locale.list(silent.map(it => Text(it.name)))}"
-}
-
-pub fn Clash.in_words(self, unit: Str) -> Text {
-  most: Text = "{who(@below)} accepts at most {quantity(@gap.low, unit)}"
-  "{most}, but {who(@above)} needs at least {quantity(@gap.high, unit)}."
-}
-
-pub fn Shortfall.in_words(self, unit: Str) -> Text {
-  "{who(@limits)} accepts only {@limits.range.in_words(unit)}."
 }

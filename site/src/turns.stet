@@ -1,35 +1,13 @@
 // What's waiting for whom, in a line for each dimension.
-import ../../share/ranges { quantity }
-import ../../share/spans { Sum, as_sum }
 import ../../src/account { Me }
 import ../../src/summary { Summary }
-import ./findings {
-  clashes_of, excluding, has_to_confirm, is_stack_up, part_names, shortfalls_of, titles, who,
-  who_all,
-}
+import ./conflicts { conflicts_of }
+import ./findings { excluding, has_to_confirm, is_stack_up, part_names, titles, who_all }
 import ./room { next_step }
-
-// The one conflict that a dimension's line names, with its own gap.
-pub data NamedConflict { words: Text, gap: Sum }
-
-pub fn named_conflict(dimension: Summary) -> NamedConflict? {
-  if clashes_of(dimension.limits).first() is some(widest) {
-    return NamedConflict {
-      words: "{who(widest.below)} conflicts with {who(widest.above)}",
-      gap: as_sum(widest.gap.width()),
-    }
-  }
-
-  furthest = try shortfalls_of(dimension).first()
-  NamedConflict {
-    words: "The span is outside the limits of {who(furthest.limits)}",
-    gap: furthest.gap,
-  }
-}
 
 // What a dimension is waiting for, whoever is asking.
 pub fn headline(dimension: Summary) -> Text {
-  if named_conflict(dimension) is some(conflict) { return conflict.words }
+  if conflicts_of(dimension).first() is some(conflict) { return conflict.headline() }
   if not dimension.unheard.is_empty() and dimension.status is not :settled {
     return "Waiting for {titles(dimension.unheard)}"
   }
@@ -61,14 +39,7 @@ pub fn turn_of(me: Me, dimension: Summary) -> Text? {
   discipline = try me.role.discipline
   if has_to_confirm(dimension) { return "Confirm your limits" }
   if dimension.unheard.has(discipline) { return "State your limits" }
-  clash = clashes_of(dimension.limits)
-      .first_where(it => it.below.is_mine or it.above.is_mine) else {
-    mine = try shortfalls_of(dimension).first_where(it => it.limits.is_mine)
-    return "Close a gap of {quantity(mine.gap, dimension.unit)} with the span"
-  }
-
-  other = if clash.below.is_mine { clash.above } else { clash.below }
-  "Close a gap of {quantity(clash.gap.width(), dimension.unit)} with {other.specialist}"
+  conflicts_of(dimension).filter_map(it => it.my_task(dimension.unit)).first()
 }
 
 fn lead_turn(dimension: Summary) -> Text? {

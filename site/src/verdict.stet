@@ -3,10 +3,8 @@ import icons { Icon }
 import ../../share/ranges { Range, quantity }
 import ../../share/status { Status }
 import ../../src/summary { Summary }
-import ./findings {
-  clashes_of, excluding, gap_to_close, is_stack_up, not_heard_in_words, overlap_of, part_names,
-  shortfalls_of, who_all,
-}
+import ./conflicts { Conflict, conflicts_of, gap_to_close }
+import ./findings { excluding, is_stack_up, not_heard_in_words, overlap_of, part_names, who_all }
 import ./room { room_in_words }
 
 pub view StatusBadge(status: Status) { <span class="badge {status.tone}">{status.title}</span> }
@@ -58,8 +56,7 @@ pub view Figures(dimension: Summary) {
 
 // `reopening` says who last reopened it, and how.
 pub view Verdict(dimension: Summary, reopening: Str) {
-  live clashes = clashes_of(dimension.limits)
-  live shortfalls = shortfalls_of(dimension)
+  live conflicts = conflicts_of(dimension)
 
   if dimension.agreement is some(agreed) and agreed.is_reopened {
     <div class="alert warning verdict">
@@ -81,30 +78,26 @@ pub view Verdict(dimension: Summary, reopening: Str) {
   if not_heard_in_words(dimension) is some(words) {
     <div class="alert warning verdict"><Icon name={icons.mic_off}/><strong>{words}</strong></div>
   }
-  if not @clashes.is_empty() {
+  <Conflicts
+    heading="No value is inside everyone's limits"
+    listed={@conflicts.filter(it => it is :between(_))}
+    unit={dimension.unit}
+  />
+  <Conflicts
+    heading="The parts can't add up to a value inside everyone's limits"
+    listed={@conflicts.filter(it => it is :with_span(_, _))}
+    unit={dimension.unit}
+  />
+}
+
+view Conflicts(heading: Str, listed: [Conflict], unit: Str) {
+  if not listed.is_empty() {
     <div class="alert danger verdict">
       <Icon name={icons.triangle_alert}/>
       <div>
-        <strong>"No value is inside everyone's limits"</strong>
-        for i, clash in @clashes key i {
-          <p>
-            "{clash.in_words(dimension.unit)} "
-            <b>"The gap is {quantity(clash.gap.width(), dimension.unit)}."</b>
-          </p>
-        }
-      </div>
-    </div>
-  }
-  if not @shortfalls.is_empty() {
-    <div class="alert danger verdict">
-      <Icon name={icons.triangle_alert}/>
-      <div>
-        <strong>"The parts can't add up to a value inside everyone's limits"</strong>
-        for i, shortfall in @shortfalls key i {
-          <p>
-            "{shortfall.in_words(dimension.unit)} "
-            <b>"The gap to the span is {quantity(shortfall.gap, dimension.unit)}."</b>
-          </p>
+        <strong>{heading}</strong>
+        for i, conflict in listed key i {
+          <p>"{conflict.in_words(unit)} " <b>{conflict.gap_in_words(unit)}</b></p>
         }
       </div>
     </div>
