@@ -1,31 +1,26 @@
 // What the lead can do next with a dimension, or what that's waiting for.
-import form_state
 import widgets/dialog
 import ../../share/ranges { Range }
-import ../../src/agreement
 import ../../src/summary { Summary }
 import ./findings { standing_range, titles, without_limits }
-import ./last_look { Look, last_look }
-import ./narrowing_form { NarrowingForm, step_form_id }
+import ./last_look { Look, last_look, step_form_id }
+import ./narrowing_form { NarrowingForm }
 import ./room { NextStep, next_step }
 
 pub view LeadPanel(dimension: Summary, edit unsaved: Range?) {
   live next = next_step(dimension)
-  live look =
-    last_look(Look { wording: dimension.wording, agreement: dimension.agreement }, step_form_id)
   var is_reopening = false
+  live look = last_look(
+    Look { wording: dimension.wording, agreement: dimension.agreement },
+    step_form_id,
+    offers_step: @next is :offered(_),
+    is_reopening: @is_reopening,
+  )
 
   task clear_preview {
     run while @next is not :offered(_)
 
     @unsaved = none
-  }
-
-  // The form for a step appears blank, so no change before that has to stop it.
-  task start_afresh {
-    run while @next is :offered(_)
-
-    if not @is_reopening { @look.catch_up() }
   }
 
   // This takes the focus when a step is saved, since the form then starts over.
@@ -51,13 +46,7 @@ pub view LeadPanel(dimension: Summary, edit unsaved: Range?) {
     <dialog.Dialog aria-label="Reopen this dimension" on.close={@is_reopening = false}>
       <form
         on.submit={
-          await Server.agreement.reopen(dimension.id, @look.agreement, form) catch error {
-            @look.catch_up_if_told(error)
-            fail error
-          }
-
-          // A step that was chosen before a reopening is stopped, even by the lead's own.
-          if not form_state.is_dirty(step_form_id) { @look.catch_up() }
+          await @look.save_reopening(dimension.id, form)
           @is_reopening = false
         }
       >

@@ -7,14 +7,14 @@ import ../../share/ranges { Range, quantity }
 import ../../src/limits
 import ../../src/summary { Summary }
 import ./findings { has_to_confirm, standing_range, who }
-import ./last_look { Look, last_look }
+import ./last_look { Look, last_look, limits_form_id }
 import ./range_fields { RangeFields, drop_zeros }
 
 // `unsaved` is kept at the range that's typed, while that differs from the saved one.
 pub view LimitsForm(dimension: Summary, edit unsaved: Range?) {
   live saved = dimension.my_position
   live decision = calls.deciding_on(@saved)
-  live look = last_look(Look { wording: dimension.wording }, "limits")
+  live look = last_look(Look { wording: dimension.wording }, limits_form_id)
 
   // The fields do this too, but not in the screen that the server draws.
   var draft = Draft.of(dimension.my_position).preset((edit start) => {
@@ -45,16 +45,12 @@ pub view LimitsForm(dimension: Summary, edit unsaved: Range?) {
   }
 
   <form
-    id="limits"
+    id={limits_form_id}
     class="card panel"
     edits={edit @draft}
     key={(dimension.id, @look.typed_for)}
     on.submit={
-      await Server.limits.set(dimension.id, @look.wording, form) catch error {
-        @look.catch_up_if_told(error)
-        fail error
-      }
-
+      await @look.save_limits(dimension.id, form)
       toasts.show("Your limits are saved.", kind: :success)
     }
   >

@@ -3,14 +3,11 @@ import editing { Draft }
 import widgets/range_slider
 import widgets/toasts
 import ../../share/ranges { Range }
-import ../../src/agreement
 import ../../src/summary { Summary }
 import ./findings { excluding, standing_range, who_all }
-import ./last_look { last_look }
+import ./last_look { last_look, step_form_id }
 import ./proposals { proposals_for, slid, stop_at, stops_in }
 import ./range_fields { RangeFields }
-
-pub const step_form_id = "step"
 
 // `room` is what there is to choose from, and `unsaved` is kept at the range that's typed.
 pub view NarrowingForm(dimension: Summary, room: Range, look: last_look, edit unsaved: Range?) {
@@ -28,12 +25,7 @@ pub view NarrowingForm(dimension: Summary, room: Range, look: last_look, edit un
     edits={edit @draft}
     key={(dimension.id, look.typed_for)}
     on.submit={
-      await Server.agreement.narrow(dimension.id, look.wording, look.agreement, form) catch error {
-        look.catch_up_if_told(error)
-        fail error
-      }
-
-      look.catch_up()
+      await look.save_step(dimension.id, form)
       form.reset()
       toasts.show("The step is saved.", kind: :success)
     }
