@@ -13,6 +13,7 @@ import server/http
 import server/members
 import server/private_rows
 import server/saved_state
+import ../share/roles { Role }
 import ./access
 import ./people
 import ./privacy
@@ -27,13 +28,22 @@ claim never uses private_rows.read_as except [access.admit, state.State.rules]
 claim never uses members.set_role except [people.set_role, people.Invitation.save]
 claim never uses members.enable except [people.set_disabled]
 
+// Users sign in with an email address that they've shown is theirs. Their session is in a cookie.
+const store_options = saved_state.Options {
+  members: members.Options {
+    token_transport: :cookie,
+    names: :confirmed_emails,
+    top_role: Role.lead.rank,  // so that a lead who leaves can be removed by another
+  },
+}
+
 fn main() {
   system.private_file_modes()  // so that this machine's other users can't read what it saves
   host = settings.host("HOST") else "127.0.0.1"
   port = settings.port("PORT") else 8080
   routes.config().validate(host)  // so that a bad setting stops it before it upgrades the data
   var page = built_page.load()
-  with saved_state.Store = database.open(state.store_options) {
+  with saved_state.Store = database.open(store_options) {
     // After a deploy, a returning visitor then downloads only what has changed in the scripts.
     earlier_pages.remember(edit page, database.upload_folder().path)
     people.add_first_lead()

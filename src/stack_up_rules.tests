@@ -1,4 +1,4 @@
-// These break each rule about stack-ups on purpose, as state.tests does for the others.
+// These break each rule about stack-ups on purpose, as store_rules.tests does for the others.
 import ../share/details { Details }
 import ../share/event { Statement }
 import ../share/positions { Limits }

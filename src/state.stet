@@ -5,14 +5,13 @@ import server/private_rows { Private, Reader }
 import server/saved_state
 import server/store
 import ../share/event { Entry, Event, KnockOn }
-import ../share/names { has_direction_control }
 import ../share/ranges { Range }
 import ../share/roles { Role }
 import ./dimension { Dimension }
 import ./notices
-import ./rules { Author, Change }
+import ./rules
 import ./stack_up_claims { has_part }
-import ./stack_up_rules
+import ./store_rules
 
 // A form shows the message that follows each `where`.
 pub type UserName = Text
@@ -182,15 +181,6 @@ pub fn State.record(
 
 pub const database = saved_state.Database<State>.new()
 
-// Users sign in with an email address that they've shown is theirs. Their session is in a cookie.
-pub const store_options: saved_state.Options = saved_state.Options {
-  members: members.Options {
-    token_transport: :cookie,
-    names: :confirmed_emails,
-    top_role: Role.lead.rank,  // so that a lead who leaves can be removed by another
-  },
-}
-
 pub State is saved_state.Stored {
   keeps_members = true
   keeps_jobs = true
@@ -207,248 +197,27 @@ pub State is saved_state.Stored {
   }
 
   // This runs after every change, whichever mutation, job or sign-up made it. If a rule is broken,
-  // nothing is saved. state.tests breaks each rule on purpose.
+  // nothing is saved.
   fn rules(before: State, after: State, edit tx: saved_state.Tx) {
-    State { names, dimensions, history } = after
+    // A new table won't compile until it's listed here, so give it its rules too.
+    State { names: _, dimensions: _, history: _ } = after
+    edits = store_rules.Edits(before, after, tx)
+    store_rules.check_people(before, after, edit tx)
+    store_rules.check_adding(edits, edit tx)
+    store_rules.check_details(edits, edit tx)
+    store_rules.check_limits(edits, edit tx)
+    store_rules.check_agreements(edits, edit tx)
 
-    only_own_name = names.all_changes(before.names, (member_id, _, _) => member_id == tx.user_id)
-    tx.guard_rule(
-      "only a lead can set someone else's name",
-      only_own_name or tx.role >= Role.lead.rank,
-    )
-
-    is_plain =
-      names.all_changes(before.names, (_, _, name) => not has_direction_control(name else ""))
-    tx.guard_rule("a name can't set the direction of the text after it", is_plain)
-
-    reader = private_rows.read_as(team_id)
-    author = Author { id: tx.user_id, role: roles.with_rank(tx.role) }
-
-    kept_rows = tx.keeps_rule(
-      "a lead adds a dimension, which starts blank and is never deleted",
-      dimensions.all_changes(before.dimensions, (_, was, now) => {
-        rules.starts_blank_and_stays(opened(was, reader), opened(now, reader), author)
-      }),
-    )
-    proved require kept_rows
-
-    // This walks the whole table, but only for a change that takes a name.
-    has_own_name = dimensions.all_changes(before.dimensions, (id, was, now) => {
-      name = rules.newly_taken_name(opened(was, reader), opened(now, reader)) else return true
-      after.has_no_namesake(id, name)
-    })
-
-    kept_names = tx.keeps_rule("dimensions that aren't archived never share a name", has_own_name)
-    proved require kept_names
-
-    edits = Edits { before, after, reader, author }
-
-    kept_unit = tx.keeps_rule("a dimension's unit never changes", edits.all(it => it.keeps_unit()))
-    proved require kept_unit
-
-    kept_details = tx.keeps_rule(
-      "only a lead edits or archives a dimension",
-      edits.all(it => it.only_lead_manages()),
-    )
-    proved require kept_details
-
-    kept_order = tx.keeps_rule(
-      "the order of the disciplines isn't a change",
-      edits.all(it => it.never_only_reorders_asked()),
-    )
-    proved require kept_order
-
-    kept_archive = tx.keeps_rule(
-      "an archived dimension doesn't change",
-      edits.all(it => it.leaves_archived_alone()),
-    )
-    proved require kept_archive
-
-    kept_wording = tx.keeps_rule(
-      "no range stays agreed through a rewording",
-      edits.all(it => it.starts_over_if_reworded()),
-    )
-    proved require kept_wording
-
-    kept_limits = tx.keeps_rule(
-      "only a specialist sets their limits",
-      edits.all(it => it.only_specialist_sets_limits(tx.members)),
-    )
-    proved require kept_limits
-
-    kept_removals = tx.keeps_rule(
-      "only a specialist, or their successor, removes their limits",
-      edits.all(it => it.only_specialist_removes_limits(tx.members)),
-    )
-    proved require kept_removals
-
-    kept_aside = tx.keeps_rule(
-      "replaced limits are set aside, until their holder returns or states others",
-      edits.all(it => it.keeps_replaced_limits(tx.members)),
-    )
-    proved require kept_aside
-
-    kept_inside = tx.keeps_rule(
-      "a range is agreed only inside everyone's limits",
-      edits.all(it => it.agrees_inside_limits()),
-    )
-    proved require kept_inside
-
-    kept_heard = tx.keeps_rule(
-      "a range is agreed only once each discipline is heard",
-      edits.all(it => it.agrees_once_all_are_heard()),
-    )
-    proved require kept_heard
-
-    kept_narrowing = tx.keeps_rule(
-      "each step is narrower, unless it's reopened",
-      edits.all(it => it.only_narrows()),
-    )
-    proved require kept_narrowing
-
-    kept_lead = tx.keeps_rule(
-      "only a lead agrees a range",
-      edits.all_in_design((was, now, id) => stack_up_rules.only_lead_agrees(was, now, id, author)),
-    )
-    proved require kept_lead
-
-    kept_reopening = tx.keeps_rule(
-      "limits that exclude an agreed value reopen it",
-      edits.all(it => it.reopens_if_excluded()),
-    )
-    proved require kept_reopening
-
-    kept_sound = tx.keeps_rule(
-      "nothing stays agreed that someone can't accept",
-      edits.all(it => it.stays_sound()),
-    )
-    proved require kept_sound
-
-    kept_parts = tx.keeps_rule(
-      "a stack-up keeps its parts, and is never agreed itself",
-      edits.all(it => it.keeps_parts()),
-    )
-    proved require kept_parts
-
-    kept_real = tx.keeps_rule(
-      "a stack-up has two to six different parts, which are in use",
-      edits.all_in_design(stack_up_rules.has_real_parts),
-    )
-    proved require kept_real
-
-    kept_wholes_heard = tx.keeps_rule(
-      "a part is agreed only once its stack-ups have heard each discipline",
-      edits.all_in_design(stack_up_rules.steps_once_all_are_heard),
-    )
-    proved require kept_wholes_heard
-
-    kept_parts_open = tx.keeps_rule(
-      "limits that exclude an agreed sum reopen every part",
-      edits.all_in_design(stack_up_rules.reopens_every_part),
-    )
-    proved require kept_parts_open
-
-    // The rule below looks only at what has changed, and this covers every stack-up.
+    // The rules look only at what has changed, and this covers every stack-up. Having a
+    // `proved require` here is also what passes the groups' own on, for each mutation to prove.
     if not tx.skips_proof {
       proof stack_up_claims.reopening_is_enough(before, after)
       proved require stack_up_claims.breaks_no_more(before, after)
     }
 
-    kept_sums = tx.keeps_rule(
-      "no sum stays agreed that someone can't accept",
-      edits.all_in_design(stack_up_rules.stays_sound),
-    )
-    proved require kept_sums
-
-    kept_up = tx.keeps_rule(
-      "a part's rewording is its stack-ups' too",
-      edits.all_in_design(stack_up_rules.keeps_up_with_rewordings),
-    )
-    proved require kept_up
-
-    is_recorded = dimensions.all_changes(before.dimensions, (id, _, _) => {
-      history.count_under(id) == before.history.count_under(id) + 1
-    })
-
-    kept_record = tx.keeps_rule("every change is in the history, once", is_recorded)
-    proved require kept_record
-
-    is_signed = history.all_changes(before.history, (_, was, now) => {
-      entry = opened(now, reader) else return false
-      was is none and entry.author_id == tx.user_id and entry.at == tx.now
-    })
-
-    kept_history =
-      tx.keeps_rule("the history is only added to, now and in one's own name", is_signed)
-    proved require kept_history
-
-    kept_truth = tx.keeps_rule("an entry says just what was done", after.tells_truth(before))
-    proved require kept_truth
-
-    kept_cause = tx.keeps_rule(
-      "a stack-up reopens a part only if its limits exclude an agreed sum",
-      after.blames_truly(before),
-    )
-    proved require kept_cause
-
-    is_allowed = history.all_changes(before.history, (key, _, now) => {
-      opened(now, reader)?.event is not some(:commented(_))
-        or rules.may_comment(author, opened(dimensions.get(key.0), reader))
-    })
-
-    kept_comments =
-      tx.keeps_rule("only a specialist or a lead comments, unless it's archived", is_allowed)
-    proved require kept_comments
+    store_rules.check_stack_ups(edits, edit tx)
+    store_rules.check_history(edits, edit tx)
   }
 }
 
-fn opened<T: Copy + Owned>(row: Private<T>?, reader: Reader) -> T? { (try row).read(reader) }
-
-fn State.has_no_namesake(self, id: Str, name: Str) -> Bool {
-  claim result == @is_name_free(id, name)
-
-  reader = private_rows.read_as(team_id)
-  @dimensions.all().keys().all(other_id => {
-    other_id == id or not rules.goes_by(opened(@dimensions.get(other_id), reader), name)
-  })
-}
-
-fn State.tells_truth(self, before: State) -> Bool {
-  claim if @has_true_new_entries(before) { result }
-
-  reader = private_rows.read_as(team_id)
-  @history.all_changes(before.history, (key, _, now) => {
-    entry = opened(now, reader) else return false
-    rules.describes(
-      entry,
-      opened(before.dimensions.get(key.0), reader),
-      opened(@dimensions.get(key.0), reader),
-    )
-  })
-}
-
-fn State.blames_truly(self, before: State) -> Bool {
-  claim if stack_up_claims.has_true_causes(before, self) { result }
-
-  reader = private_rows.read_as(team_id)
-  @history.all_changes(before.history, (key, _, now) => {
-    some(:reopened(stack_up_id, _)) = opened(now, reader)?.knock_on else return true
-    stack_up_rules.overrules(before, self, stack_up_id, key.0)
-  })
-}
-
-// The dimensions that a change has edited.
-type Edits { before: read State, after: read State, reader: Reader, author: Author }
-
-fn Edits.all(self, rule: fn(Change) -> Bool) -> Bool {
-  @after.dimensions.all_changes(@before.dimensions, (_, old_row, new_row) => {
-    before = opened(old_row, @reader) else return true
-    after = opened(new_row, @reader) else return true
-    rule(Change { before, after, author: @author })
-  })
-}
-
-// For a rule that also looks at other dimensions. It's given the id of each that's edited or added.
-fn Edits.all_in_design(self, rule: fn(State, State, Str) -> Bool) -> Bool {
-  @after.dimensions.all_changes(@before.dimensions, (id, _, _) => rule(@before, @after, id))
-}
+pub fn opened<T: Copy + Owned>(row: Private<T>?, reader: Reader) -> T? { (try row).read(reader) }

@@ -1,11 +1,13 @@
 // These tests break each rule in `State.rules` on purpose. The mutations never do, so nothing else
 // would notice if a rule were weakened or removed.
+import server/private_rows { Private }
 import ../share/details { Asked, Details }
 import ../share/disciplines { Discipline }
-import ../share/event { Comeback, Statement }
+import ../share/event { Comeback, Entry, Event, Statement }
 import ../share/positions { Limits }
 import ../share/ranges { Range, Value, between }
-import ./dimension { Agreement }
+import ./dimension { Agreement, Dimension }
+import ./state { UserName }
 import ./team { details_of, position }
 import ./trial { Trial }
 
