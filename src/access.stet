@@ -9,9 +9,9 @@ import server/private_rows { Reader }
 import ../share/event { Entry }
 import ../share/positions { Limits }
 import ../share/roles { Role }
+import ./claim_words { has_part, has_plain_parts, is_read_from, is_saved }
 import ./dimension { Dimension }
 import ./stack_up { StackUp }
-import ./stack_up_claims { has_part, has_plain_parts, is_read_from, is_saved }
 import ./state { State, team_id }
 
 pub type Action = comment | state_limits | agree | manage

@@ -5,10 +5,11 @@ import ../share/positions { Reason }
 import ../share/ranges { Range }
 import ../share/roles { Role }
 import ./access { Teammate }
+import ./claim_words { all_allow, breaks_no_more, has_recorded, one_refuses, saves_only }
 import ./dimension { Dimension, reworded_meanwhile }
 import ./objections
+import ./proof_help
 import ./refusals
-import ./stack_up_claims { all_allow, one_refuses }
 import ./state { State }
 
 pub type Agreement = dimension.Agreement
@@ -40,10 +41,10 @@ export mutation narrow(
 
   claim if succeeds and found is some(it) {
     next = Agreement { range, step: (it.agreement?.step else 0) + 1 }
-    db.saves_only(old db, id, Dimension { ..it, agreement: next })
+    saves_only(db, old db, id, Dimension { ..it, agreement: next })
   }
 
-  claim if succeeds { stack_up_claims.breaks_no_more(old db, db) }
+  claim if succeeds { breaks_no_more(old db, db) }
 
   lead = access.writer(tx, :agree)
   var saved = lead.active_dimension(db, id)
@@ -57,7 +58,7 @@ export mutation narrow(
   seen.check_unchanged(saved.agreement, changed_meanwhile)
   step = saved.agree(range)
   db.save(edit tx, id, saved, :agreed(step, range))
-  proof stack_up_claims.step_is_safe(old db, db, id, range)
+  proof proof_help.step_is_safe(old db, db, id, range)
 }
 
 fn check_stack_ups_allow(db: State, lead: Teammate, part_id: Str, range: Range) {
@@ -82,7 +83,7 @@ export mutation reopen(
   spec is_lead = old tx.role == Role.lead.rank
   claim succeeds == (is_lead and agreed?.is_reopened == false and seen.value == agreed)
   claim if succeeds { db.saved(id)?.agreement?.is_reopened == true }
-  claim if succeeds { db.has_recorded(old db, id, :reopened(reason)) }
+  claim if succeeds { has_recorded(db, old db, id, :reopened(reason)) }
 
   lead = access.writer(tx, :agree)
   var saved = lead.active_dimension(db, id)

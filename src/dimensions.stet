@@ -9,11 +9,15 @@ import ../share/names
 import ../share/roles { Role }
 import ../share/spans { fewest_parts, most_parts }
 import ./access { Teammate }
+import ./claim_words {
+  has_one_more_entry, has_part, is_name_free, is_up_to_date, keeps_up, may_add_up,
+  reopens_just_its_parts, rewords_just_its_stack_ups, saves_only,
+}
 import ./dimension { Dimension, Part, Unit }
 import ./handover
 import ./knock_ons
+import ./proof_help
 import ./rules
-import ./stack_up_claims { has_part, is_up_to_date, may_add_up }
 import ./state { State, team_id }
 import ./summary { Summary, summarize }
 
@@ -50,7 +54,7 @@ export mutation add(edit db: State, edit tx: Tx, details: Details, unit: Unit) -
   spec is_lead = old tx.role == Role.lead.rank
   spec is_free = every other_id: Text { not rules.goes_by((old db).saved(other_id), details.name) }
   claim if is_lead and is_free { succeeds }
-  claim if succeeds { db.saves_only(old db, result, Dimension { details, unit }) }
+  claim if succeeds { saves_only(db, old db, result, Dimension { details, unit }) }
 
   lead = access.writer(tx, :manage)
   insert(edit db, edit tx, lead, Dimension { details, unit })
@@ -68,7 +72,7 @@ export mutation add_stack_up(
   spec is_free = every other_id: Text { not rules.goes_by((old db).saved(other_id), details.name) }
   claim if is_lead and is_free and may_add_up(old db, parts) { succeeds }
   claim if succeeds {
-    db.saved(result) is some(it) and db.saves_only(old db, result, Dimension {
+    db.saved(result) is some(it) and saves_only(db, old db, result, Dimension {
       details,
       unit,
       parts,
@@ -79,7 +83,7 @@ export mutation add_stack_up(
   claim if succeeds { may_add_up(db, parts) and is_up_to_date(db, result) }
 
   // `State.rules` asks this of every mutation, but its proof for this one needs the help.
-  claim if succeeds { db.has_true_new_entries(old db) }
+  claim if succeeds { proof_help.has_true_new_entries(db, old db) }
 
   lead = access.writer(tx, :manage)
   check_parts(db, lead, parts)
@@ -125,10 +129,10 @@ export mutation update(edit db: State, edit tx: Tx, id: Text, change: Edit<Detai
     if succeeds {
       result.is_edit_of(it.details, typed)
         and db.saved(id) is some(edited)
-        and knock_ons.rewords_just_its_stack_ups(db, old db, id)
+        and rewords_just_its_stack_ups(db, old db, id)
         and if rules.rewords(it.details, result) {
           identical(edited, Dimension {
-            ..knock_ons.reopened(it),
+            ..claim_words.reopened(it),
             details: result,
             wording: edited.wording,
           }) and edited.wording == it.wording + 1
@@ -136,22 +140,25 @@ export mutation update(edit db: State, edit tx: Tx, id: Text, change: Edit<Detai
           identical(edited, Dimension { ..it, details: result })
         }
     } else {
-      not is_lead or not (old db).is_name_free(id, typed.name)
+      not is_lead or not is_name_free(old db, id, typed.name)
     }
   } else {
     fails
   }
 
   // `State.rules` asks these of every mutation, but its proof for this one needs the help.
-  claim if succeeds { found?.details == result or db.is_name_free(id, result.name) }
-  claim if succeeds { stack_up_claims.reopens_enough(old db, db) }
-  claim identical(db, old db) or knock_ons.has_one_more_entry(db, old db, id)
   claim if succeeds {
-    knock_ons.is_well_recorded(db, old db, old tx.user_id, old tx.now)
+    found?.details == result or is_name_free(db, id, result.name)
+  }
+
+  claim if succeeds { proof_help.reopens_enough(old db, db) }
+  claim identical(db, old db) or has_one_more_entry(db, old db, id)
+  claim if succeeds {
+    proof_help.is_well_recorded(db, old db, old tx.user_id, old tx.now)
   }
 
   claim if succeeds {
-    every other_id: Text { stack_up_claims.keeps_up(old db, db, other_id) }
+    every other_id: Text { keeps_up(old db, db, other_id) }
   }
 
   lead = access.writer(tx, :manage)
@@ -177,7 +184,7 @@ export mutation update(edit db: State, edit tx: Tx, id: Text, change: Edit<Detai
 
   knock_ons.save(edit db, edit tx, lead, id, saved, event, rewordings)
   proof if is_reworded {
-    knock_ons.rewordings_catch_up(db, old db, id, saved.wording, rewordings)
+    proof_help.rewordings_catch_up(db, old db, id, saved.wording, rewordings)
   }
 
   details
@@ -188,7 +195,7 @@ export mutation set_archived(edit db: State, edit tx: Tx, id: Text, is_archived:
   spec is_lead = old tx.role == Role.lead.rank
   spec may_archive = every other_id: Text { not has_part((old db).active(other_id), id) }
   spec may_restore = found is some(it)
-    and (old db).is_name_free(id, it.details.name)
+    and is_name_free(old db, id, it.details.name)
     and every part in it.parts { (old db).active(part.id) is not none }
   claim if is_lead and found is not none and (if is_archived { may_archive } else { may_restore }) {
     succeeds
@@ -204,7 +211,7 @@ export mutation set_archived(edit db: State, edit tx: Tx, id: Text, is_archived:
     db.active(id) is some(restored)
       and is_restored(it, restored, (old tx).members)
       and is_up_to_date(db, id)
-      and knock_ons.reopens_just_its_parts(db, old db, id)
+      and reopens_just_its_parts(db, old db, id)
   } else {
     db.dimensions.differs_only_at((old db).dimensions, id)
       and (fails
@@ -215,13 +222,13 @@ export mutation set_archived(edit db: State, edit tx: Tx, id: Text, is_archived:
   claim identical(tx.members, old tx.members)
   claim if succeeds { is_lead }
   claim if succeeds {
-    every other_id: Text { stack_up_claims.keeps_up(old db, db, other_id) }
+    every other_id: Text { keeps_up(old db, db, other_id) }
   }
 
-  claim if succeeds { stack_up_claims.reopens_enough(old db, db) }
-  claim identical(db, old db) or knock_ons.has_one_more_entry(db, old db, id)
+  claim if succeeds { proof_help.reopens_enough(old db, db) }
+  claim identical(db, old db) or has_one_more_entry(db, old db, id)
   claim if succeeds {
-    knock_ons.is_well_recorded(db, old db, old tx.user_id, old tx.now)
+    proof_help.is_well_recorded(db, old db, old tx.user_id, old tx.now)
   }
 
   lead = access.writer(tx, :manage)
@@ -241,10 +248,10 @@ export mutation set_archived(edit db: State, edit tx: Tx, id: Text, is_archived:
 fn restore(edit db: State, edit tx: Tx, lead: Teammate, id: Text, archived: Dimension) {
   proved require identical(db.saved(id), some(archived)) and archived.is_archived
   claim db.active(id) is some(restored) and is_restored(archived, restored, (old tx).members)
-  claim stack_up_claims.reopens_enough(old db, db)
-  claim is_up_to_date(db, id) and knock_ons.has_one_more_entry(db, old db, id)
-  claim knock_ons.reopens_just_its_parts(db, old db, id) and not has_part(archived, id)
-  claim knock_ons.is_well_recorded(db, old db, old tx.user_id, old tx.now)
+  claim proof_help.reopens_enough(old db, db)
+  claim is_up_to_date(db, id) and has_one_more_entry(db, old db, id)
+  claim reopens_just_its_parts(db, old db, id) and not has_part(archived, id)
+  claim proof_help.is_well_recorded(db, old db, old tx.user_id, old tx.now)
   claim identical(tx.members, old tx.members)
 
   var saved = copy archived
@@ -267,7 +274,7 @@ spec fn is_restored(was: Dimension, now: Dimension, accounts: Members) -> Bool {
   }
 
   reworded = Dimension {
-    ..knock_ons.reopened(was),
+    ..claim_words.reopened(was),
     wording: now.wording,
     part_wordings: now.part_wordings,
   }
@@ -297,7 +304,7 @@ fn check_parts_are_restored(db: State, lead: Teammate, parts: [Part]) {
 
 fn check_name_is_free(db: State, lead: Teammate, id: Str, name: Str, field: Str? = none) {
   // A name is refused only if it's really in use.
-  claim succeeds == db.is_name_free(id, name)
+  claim succeeds == is_name_free(db, id, name)
 
   wanted = names.key(name)
   for (other_id, other) in lead.dimensions(db) {

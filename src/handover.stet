@@ -10,12 +10,14 @@ import ../share/ranges { Range }
 import ../share/roles
 import ./access { Teammate }
 import ./account
-import ./dimension { Agreement, Dimension }
-import ./knock_ons { has_one_more_entry, is_untouched }
-import ./rules
-import ./stack_up_claims {
-  agrees_nothing_new, exceed, has_part, has_true_causes, overrules, reopens_parts,
+import ./claim_words {
+  exceed, has_one_more_entry, has_part, has_true_causes, is_untouched, overlooks_nobody, overrules,
+  reopens_parts,
 }
+import ./dimension { Agreement, Dimension }
+import ./knock_ons
+import ./proof_help
+import ./rules
 import ./state { database, State }
 
 pub data LeftBehind { specialist_id: Text, may_replace: Bool }
@@ -68,7 +70,7 @@ export mutation replace(edit db: State, edit tx: Tx, id: Text, leaver_id: Text, 
 // Call this in any change that may put someone back in their discipline, after editing their
 // account.
 pub fn bring_back_everywhere(edit db: State, edit tx: Tx) {
-  claim if succeeds { db.overlooks_nobody(tx.members) }
+  claim if succeeds { overlooks_nobody(db, tx.members) }
 
   // `State.rules` asks these of every mutation, but its proof can't follow the loop by itself.
   claim if succeeds { roles.with_rank(old tx.role) is :lead }
@@ -83,10 +85,10 @@ pub fn bring_back_everywhere(edit db: State, edit tx: Tx) {
     rules.newly_taken_name((old db).saved(id), db.saved(id)) is none
   }
 
-  claim has_true_causes(old db, db) and stack_up_claims.reopens_enough(old db, db)
-  claim db.has_true_new_entries(old db)
-  claim db.has_signed_new_entries(old db, old tx.user_id, old tx.now)
-  claim db.has_no_new_comments(old db)
+  claim has_true_causes(old db, db) and proof_help.reopens_enough(old db, db)
+  claim proof_help.has_true_new_entries(db, old db)
+  claim proof_help.has_signed_new_entries(db, old db, old tx.user_id, old tx.now)
+  claim proof_help.has_no_new_comments(db, old db)
 
   lead = access.writer(tx, :manage)
   reopenings = reopenings_due(db, lead, tx.members)
@@ -108,9 +110,9 @@ pub fn bring_back_everywhere(edit db: State, edit tx: Tx) {
     }
 
     invariant gives_as_causes(db, old db, reopenings)
-    invariant db.has_true_new_entries(old db)
-    invariant db.has_signed_new_entries(old db, old tx.user_id, old tx.now)
-    invariant db.has_no_new_comments(old db)
+    invariant proof_help.has_true_new_entries(db, old db)
+    invariant proof_help.has_signed_new_entries(db, old db, old tx.user_id, old tx.now)
+    invariant proof_help.has_no_new_comments(db, old db)
 
     bring_back_on(edit db, edit tx, lead, id, reopenings.get(id))
   }
@@ -196,15 +198,15 @@ fn bring_back_on(edit db: State, edit tx: Tx, lead: Teammate, id: Text, reopenin
   claim identical(tx.members, old tx.members)
   claim every other_id: Text { other_id == id or is_untouched(db, old db, other_id) }
   claim is_dealt_with(db, old db, id, tx.members, reopening is not none)
-  claim knock_ons.records_only(db, old db, id, reopening)
+  claim proof_help.records_only(db, old db, id, reopening)
   claim if db.active(id) is some(it) { rules.sets_aside_only_leavers(it, tx.members) }
-  claim db.has_true_new_entries(old db)
-  claim db.has_signed_new_entries(old db, old tx.user_id, old tx.now)
-  claim db.has_no_new_comments(old db)
+  claim proof_help.has_true_new_entries(db, old db)
+  claim proof_help.has_signed_new_entries(db, old db, old tx.user_id, old tx.now)
+  claim proof_help.has_no_new_comments(db, old db)
 
   var saved = lead.linked(db, id)
   if saved.is_archived { return }
-  spec start = if reopening is not none { knock_ons.reopened(saved) } else { saved }
+  spec start = if reopening is not none { claim_words.reopened(saved) } else { saved }
   knock_ons.apply(edit saved, reopening)
   prove identical(saved, start)
   if bring_back(edit saved, tx.members) is some(comeback) {
@@ -224,7 +226,7 @@ spec fn has_come_back(
 ) -> Bool {
   before.active(id) is some(was)
     and db.active(id) is some(now)
-    and is_comeback(if is_reopened { knock_ons.reopened(was) } else { was }, now, accounts)
+    and is_comeback(if is_reopened { claim_words.reopened(was) } else { was }, now, accounts)
     and has_one_more_entry(db, before, id)
 }
 
@@ -260,13 +262,13 @@ proof fn reopenings_were_right(
   }
 
   require every id: Text { is_dealt_with(db, before, id, accounts, reopenings.has(id)) }
-  require db.overlooks_nobody(accounts) and gives_as_causes(db, before, reopenings)
+  require overlooks_nobody(db, accounts) and gives_as_causes(db, before, reopenings)
   claim every part_id, reopening in reopenings {
     reopening is :reopened(cause, _) and overrules(before, db, cause, part_id)
   }
 
   claim has_true_causes(before, db)
-  claim agrees_nothing_new(before, db)
+  claim proof_help.agrees_nothing_new(before, db)
   claim every id: Text { reopens_parts(before, db, id) }
 }
 

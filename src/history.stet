@@ -5,6 +5,8 @@ import ../share/roles
 import ./access { Teammate }
 import ./account
 import ./causes
+import ./claim_words { has_recorded }
+import ./proof_help
 import ./state { State }
 
 // `holders` has the name of each person whose limits it brought back, by their id.
@@ -157,10 +159,10 @@ fn with_current_name(db: State, entry: Entry) -> Event {
 export mutation comment(edit db: State, edit tx: Tx, id: Text, text: Comment) {
   spec role = roles.with_rank(old tx.role)
   claim succeeds == (role is not (:waiting | :observer) and (old db).active(id) is not none)
-  claim if succeeds { db.has_recorded(old db, id, :commented(text)) }
+  claim if succeeds { has_recorded(db, old db, id, :commented(text)) }
 
   // `State.rules` asks this of every mutation, but its proof for this one needs the help.
-  claim if succeeds { db.has_true_new_entries(old db) }
+  claim if succeeds { proof_help.has_true_new_entries(db, old db) }
 
   _ = access.writer(tx, :comment).active_dimension(db, id)
   db.record(edit tx, id, :commented(text))

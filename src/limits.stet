@@ -5,10 +5,11 @@ import ../share/event { Entry, Statement }
 import ../share/positions { Limits, Position }
 import ../share/roles
 import ./access
+import ./claim_words { has_one_more_entry, reopens_just_its_parts }
 import ./dimension { Dimension, reworded_meanwhile }
 import ./knock_ons
+import ./proof_help
 import ./rules
-import ./stack_up_claims
 import ./state { State }
 
 // States the caller's limits, or changes them. The position is none for someone who has none yet.
@@ -46,14 +47,14 @@ export mutation set(
     found is some(was)
       and db.saved(id) is some(now)
       and differs_by_limits_of(old tx.user_id, was, now)
-      and knock_ons.has_one_more_entry(db, old db, id)
-      and knock_ons.reopens_just_its_parts(db, old db, id)
+      and has_one_more_entry(db, old db, id)
+      and reopens_just_its_parts(db, old db, id)
   }
 
   // `State.rules` asks these of every mutation, but its proof for this one needs the help.
-  claim if succeeds { stack_up_claims.reopens_enough(old db, db) }
+  claim if succeeds { proof_help.reopens_enough(old db, db) }
   claim if succeeds {
-    knock_ons.is_well_recorded(db, old db, old tx.user_id, old tx.now)
+    proof_help.is_well_recorded(db, old db, old tx.user_id, old tx.now)
   }
 
   specialist = access.writer(tx, :state_limits)
@@ -101,7 +102,7 @@ spec fn differs_by_limits_of(specialist_id: Str, was: Dimension, now: Dimension)
   stated = now.limits.get(specialist_id) else return false
   is_excluded =
     was.agreement is some(last) and not rules.is_inside(last.range, stated.position.range)
-  start = if is_excluded { knock_ons.reopened(was) } else { was }
+  start = if is_excluded { claim_words.reopened(was) } else { was }
   identical(now, Dimension { ..start, limits: now.limits, set_aside: now.set_aside })
     and not now.set_aside.has(specialist_id)
     and every id: Text {

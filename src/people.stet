@@ -9,6 +9,7 @@ import server/password_reset
 import ../share/roles { Role }
 import ./account { UserName }
 import ./account_mail
+import ./claim_words { overlooks_nobody }
 import ./handover
 import ./state { database, State }
 
@@ -79,7 +80,7 @@ export mutation withdraw(staff: Staff, edit db: State, edit tx: Tx, id: Text) {
 }
 
 export mutation set_role(staff: Staff, edit db: State, edit tx: Tx, id: Text, role: Role) {
-  claim if succeeds { db.overlooks_nobody(tx.members) }
+  claim if succeeds { overlooks_nobody(db, tx.members) }
 
   members.set_role(edit tx, id, role.rank, members.as_staff(staff), database)
   handover.bring_back_everywhere(edit db, edit tx)
@@ -93,7 +94,7 @@ export mutation set_disabled(
   id: Text,
   is_disabled: Bool,
 ) {
-  claim if succeeds and not is_disabled { db.overlooks_nobody(tx.members) }
+  claim if succeeds and not is_disabled { overlooks_nobody(db, tx.members) }
 
   if is_disabled {
     members.disable(edit tx, id, members.as_staff(staff), database)

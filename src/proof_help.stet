@@ -1,9 +1,169 @@
 // What only helps the prover. Nothing here is a promise to a user.
+import ../share/event { KnockOn }
 import ../share/ranges { Range }
 import ../share/spans { Span, least, most }
+import ./claim_words {
+  all_allow, are_agreed, breaks, breaks_no_more, has_one_more_entry, has_part, has_plain_parts,
+  has_true_causes, highest, is_saved, is_untouched, is_up_to_date, lowest, reopens_parts,
+}
+import ./dimension { Dimension, Part }
 import ./leeway { fits }
 import ./objections { after_step, allows_step }
+import ./rules
 import ./stack_up { NamedPart, StackUp, has_span, is_span_of }
+import ./state { State }
+
+// ## New entries
+
+pub spec fn is_well_recorded(db: State, before: State, author_id: Str, at: Moment) -> Bool {
+  has_true_new_entries(db, before)
+    and has_signed_new_entries(db, before, author_id, at)
+    and has_no_new_comments(db, before)
+    and has_true_causes(before, db)
+}
+
+pub spec fn has_true_new_entries(db: State, before: State) -> Bool {
+  every key: (Text, Text) {
+    identical(db.history.row(key), before.history.row(key))
+      or (db.entry(key.0, key.1) is some(added)
+        and rules.describes(added, before.saved(key.0), db.saved(key.0)))
+  }
+}
+
+pub spec fn has_signed_new_entries(db: State, before: State, author_id: Str, at: Moment) -> Bool {
+  every key: (Text, Text) {
+    identical(db.history.row(key), before.history.row(key))
+      or (before.history.row(key) is none
+        and db.entry(key.0, key.1) is some(added)
+        and added.author_id == author_id
+        and added.at == at)
+  }
+}
+
+pub spec fn has_no_new_comments(db: State, before: State) -> Bool {
+  every key: (Text, Text) {
+    identical(db.history.row(key), before.history.row(key))
+      or db.entry(key.0, key.1)?.event is not some(:commented(_))
+  }
+}
+
+// Whether every new entry is under `id`, and has this knock-on.
+pub spec fn records_only(db: State, before: State, id: Text, knock_on: KnockOn?) -> Bool {
+  every key: (Text, Text) {
+    identical(db.history.row(key), before.history.row(key))
+      or (key.0 == id and db.entry(key.0, key.1)?.knock_on == knock_on)
+  }
+}
+
+// ## Reopening
+
+pub spec fn agrees_nothing_new(before: State, after: State) -> Bool {
+  every id: Text {
+    after.agreed(id) is none or after.agreed(id) == before.agreed(id)
+  }
+}
+
+// This is true of every change but a step.
+pub spec fn reopens_enough(before: State, after: State) -> Bool {
+  agrees_nothing_new(before, after) and every id: Text { reopens_parts(before, after, id) }
+}
+
+pub proof fn reopening_is_enough(before: State, after: State) {
+  claim if reopens_enough(before, after) { breaks_no_more(before, after) }
+}
+
+// ## Knock-ons
+
+pub spec fn suits(saved: Dimension, knock_on: KnockOn?) -> Bool {
+  match knock_on {
+    none => true
+    some(:reopened(_, range)) => saved.standing_range() == range
+    some(:reworded(earlier, taken)) => earlier == saved.part_wordings and taken != earlier
+  }
+}
+
+pub spec fn has_taken(db: State, before: State, id: Text, knock_on: KnockOn?) -> Bool {
+  if knock_on is none { return is_untouched(db, before, id) }
+  before.saved(id) is some(was)
+    and db.saved(id) is not none
+    and identical(db.saved(id), rules.knocked_on(was, knock_on))
+    and has_one_more_entry(db, before, id)
+}
+
+pub spec fn takes_in(db: State, id: Text, rewording: KnockOn, part_id: Text, wording: Int) -> Bool {
+  db.saved(id) is some(whole)
+    and has_plain_parts(db, whole)
+    and suits(whole, rewording)
+    and rewording is :reworded(_, taken)
+    and taken.size == whole.parts.size
+    and every i, part in whole.parts {
+      taken[i] == if part.id == part_id { wording } else { db.saved(part.id)?.wording }
+    }
+}
+
+pub proof fn rewordings_catch_up(
+  db: State,
+  before: State,
+  part_id: Text,
+  wording: Int,
+  due: Map<Text, KnockOn>,
+) {
+  require every id, rewording in due {
+    has_part(before.saved(id), part_id) and takes_in(before, id, rewording, part_id, wording)
+  }
+
+  require db.saved(part_id)?.wording == wording and not due.has(part_id)
+  require every id: Text { id == part_id or has_taken(db, before, id, due.get(id)) }
+  claim every id, _ in due { is_up_to_date(db, id) }
+}
+
+// ## Steps on a part
+
+pub proof fn step_is_safe(before: State, after: State, part_id: Text, range: Range) {
+  require all_allow(before, part_id, range)
+  require after.agreed(part_id) == range and after.saved(part_id)?.parts.size == 0
+  require every id: Text {
+    id == part_id or identical(after.saved(id), before.saved(id))
+  }
+
+  claim breaks_no_more(before, after)
+
+  prove every whole: StackUp {
+    if is_saved(before, whole) and allows_step(whole, part_id, range) {
+      not breaks(after, whole.saved)
+    }
+  } by {
+    is_judged_as_saved(after, whole.saved, after_step(whole.parts, part_id, range))
+  }
+}
+
+pub proof fn is_judged_as_saved(db: State, whole: Dimension, parts: [NamedPart]) {
+  require parts.size == whole.parts.size
+  require every i, part in whole.parts {
+    parts[i].factor == part.factor
+      and parts[i].is_agreed == (db.agreed(part.id) is not none)
+      and (not parts[i].is_agreed or parts[i].range == db.agreed(part.id))
+  }
+
+  claim breaks(db, whole)
+    == (whole.is_stack_up() and not whole.is_archived and stack_up.is_exceeded(whole, parts))
+
+  if are_agreed(db, whole.parts) { adds_up_alike(db, whole.parts, parts) }
+}
+
+proof fn adds_up_alike(db: State, saved: [Part], parts: [NamedPart]) {
+  require parts.size == saved.size
+  require every i, part in saved {
+    parts[i].factor == part.factor and parts[i].range == db.agreed(part.id)
+  }
+
+  claim stack_up.lowest(parts) == lowest(db, saved)
+    and stack_up.highest(parts) == highest(db, saved)
+
+  if parts.size > 0 {
+    adds_up_alike(db, saved[..saved.size - 1], parts[..parts.size - 1])
+  }
+}
 
 // ## What a stack-up leaves a part
 

@@ -2,9 +2,9 @@
 // of this calls the code that makes the changes.
 import server/private_rows
 import ../share/ranges { Range }
+import ./claim_words
 import ./dimension { Dimension, Part }
 import ./rules { Author, Change }
-import ./stack_up_claims
 import ./state { State, team_id }
 
 fn find(db: State, id: Str) -> Dimension? {
@@ -25,7 +25,7 @@ fn agreed(db: State, id: Str) -> Range? {
 // ## Parts
 
 fn may_add_up(db: State, parts: [Part]) -> Bool {
-  claim result == stack_up_claims.may_add_up(db, parts)
+  claim result == claim_words.may_add_up(db, parts)
 
   2 <= parts.size <= 6 and every i, part in parts {
     is_active(db, part.id)
@@ -60,9 +60,9 @@ pub fn steps_once_all_are_heard(before: State, after: State, id: Str) -> Bool {
 
 // The lowest and the highest that these parts can add up to, in millionths, if they're all agreed.
 fn agreed_sums(db: State, parts: [Part]) -> (Int, Int)? {
-  claim (result is not none) == stack_up_claims.are_agreed(db, parts)
+  claim (result is not none) == claim_words.are_agreed(db, parts)
   claim if result is some((lowest, highest)) {
-    lowest == stack_up_claims.lowest(db, parts) and highest == stack_up_claims.highest(db, parts)
+    lowest == claim_words.lowest(db, parts) and highest == claim_words.highest(db, parts)
   }
 
   if parts.is_empty() { return none }
@@ -78,14 +78,14 @@ fn agreed_sums(db: State, parts: [Part]) -> (Int, Int)? {
 }
 
 fn exceed(db: State, parts: [Part], accepted: Range) -> Bool {
-  claim result == stack_up_claims.exceed(db, parts, accepted)
+  claim result == claim_words.exceed(db, parts, accepted)
 
   (low, high) = agreed_sums(db, parts) else return false
   low < accepted.low.units * 1_000 or accepted.high.units * 1_000 < high
 }
 
 fn breaks(db: State, whole: Dimension?) -> Bool {
-  claim result == stack_up_claims.breaks(db, whole)
+  claim result == claim_words.breaks(db, whole)
 
   whole is some(it)
     and not it.is_archived
@@ -95,7 +95,7 @@ fn breaks(db: State, whole: Dimension?) -> Bool {
 // This is the harm that the other rules here are there to prevent. A stack-up starts out with no
 // limits to break, so it never breaks any.
 pub fn stays_sound(before: State, after: State, id: Str) -> Bool {
-  claim if stack_up_claims.breaks_no_more(before, after) { result }
+  claim if claim_words.breaks_no_more(before, after) { result }
 
   is_no_worse(before, after, id)
     and after.stack_up_ids(id).all(it => is_no_worse(before, after, it))
@@ -109,14 +109,14 @@ fn is_no_worse(before: State, after: State, id: Str) -> Bool {
 // A stack-up's limits after a change are judged by what was agreed before it.
 
 pub fn overrules(before: State, after: State, stack_up_id: Text, part_id: Text) -> Bool {
-  claim result == stack_up_claims.overrules(before, after, stack_up_id, part_id)
+  claim result == claim_words.overrules(before, after, stack_up_id, part_id)
 
   whole = find(after, stack_up_id) else return false
   breaks(before, whole) and whole.parts.any(part => part.id == part_id)
 }
 
 pub fn reopens_every_part(before: State, after: State, id: Str) -> Bool {
-  claim if stack_up_claims.reopens_parts(before, after, id) { result }
+  claim if claim_words.reopens_parts(before, after, id) { result }
 
   whole = find(after, id) else return true
   was = find(before, id)
@@ -140,7 +140,7 @@ pub fn only_lead_agrees(before: State, after: State, id: Str, author: Author) ->
 }
 
 fn is_overruled(before: State, after: State, id: Text) -> Bool {
-  claim result == any cause: Text { stack_up_claims.overrules(before, after, cause, id) }
+  claim result == any cause: Text { claim_words.overrules(before, after, cause, id) }
 
   after.stack_up_ids(id).any(cause => overrules(before, after, cause, id))
 }
@@ -149,7 +149,7 @@ fn is_overruled(before: State, after: State, id: Text) -> Bool {
 // `Change.starts_over_if_reworded` counts any change to `part_wordings` as a rewording.
 
 pub fn keeps_up_with_rewordings(before: State, after: State, id: Str) -> Bool {
-  claim result == stack_up_claims.keeps_up(before, after, id)
+  claim result == claim_words.keeps_up(before, after, id)
 
   (was, now) = (find(before, id), find(after, id))
   is_restored = is_active(after, id) and not is_active(before, id)
@@ -161,7 +161,7 @@ pub fn keeps_up_with_rewordings(before: State, after: State, id: Str) -> Bool {
 }
 
 fn is_up_to_date(db: State, id: Str) -> Bool {
-  claim result == stack_up_claims.is_up_to_date(db, id)
+  claim result == claim_words.is_up_to_date(db, id)
 
   whole = find(db, id) else return true
   whole.part_wordings.size == whole.parts.size

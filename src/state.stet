@@ -1,16 +1,16 @@
 // What the server saves, and the rules that it follows. Rows are held in memory, and each change is
 // synced to a log on disk before the reply is sent.
-import server/members { Members }
 import server/private_rows { Private, Reader }
 import server/saved_state
 import server/store
 import ../share/event { Entry, Event, KnockOn }
 import ../share/ranges { Range }
 import ../share/roles { Role }
+import ./claim_words { breaks_no_more, has_part }
 import ./dimension { Dimension }
 import ./notices
+import ./proof_help
 import ./rules
-import ./stack_up_claims { has_part }
 import ./store_rules
 
 // A form shows the message that follows each `where`.
@@ -32,6 +32,8 @@ pub type State {
 }
 
 pub State is store.Tables
+
+// ## Indexes
 
 // Finds a part's stack-ups, by the part's id.
 pub data DimensionIndexes { parts: store.Index<Text> }
@@ -66,7 +68,8 @@ pub HistoryIndexes is store.Indexes<(Text, Text), Private<Entry>> {
   }
 }
 
-// The dimension that's saved under `id`, for claims to read.
+// ## Rows, as claims read them
+
 pub spec fn State.saved(self, id: Str) -> Dimension? {
   opened(@dimensions.row(id), private_rows.read_as(team_id))
 }
@@ -82,57 +85,13 @@ pub spec fn State.agreed(self, id: Str) -> Range? {
   if agreement.is_reopened { none } else { agreement.range }
 }
 
-// Whether the dimension under `id` is now `expected`, and every other is as it was.
-pub spec fn State.saves_only(self, before: State, id: Str, expected: Dimension?) -> Bool {
-  @saved(id) == expected and @dimensions.differs_only_at(before.dimensions, id)
-}
-
 pub spec fn State.entry(self, id: Text, entry_id: Text) -> Entry? {
   opened(@history.row((id, entry_id)), private_rows.read_as(team_id))
 }
 
-pub spec fn State.has_recorded(self, before: State, id: Text, event: Event) -> Bool {
-  any entry_id: Text {
-    before.entry(id, entry_id) is none and @entry(id, entry_id)?.event == event
-  }
-}
+pub fn opened<T: Copy + Owned>(row: Private<T>?, reader: Reader) -> T? { (try row).read(reader) }
 
-pub spec fn State.has_true_new_entries(self, before: State) -> Bool {
-  every key: (Text, Text) {
-    identical(@history.row(key), before.history.row(key))
-      or (@entry(key.0, key.1) is some(added)
-        and rules.describes(added, before.saved(key.0), @saved(key.0)))
-  }
-}
-
-pub spec fn State.has_signed_new_entries(self, before: State, author_id: Str, at: Moment) -> Bool {
-  every key: (Text, Text) {
-    identical(@history.row(key), before.history.row(key))
-      or (before.history.row(key) is none
-        and @entry(key.0, key.1) is some(added)
-        and added.author_id == author_id
-        and added.at == at)
-  }
-}
-
-pub spec fn State.has_no_new_comments(self, before: State) -> Bool {
-  every key: (Text, Text) {
-    identical(@history.row(key), before.history.row(key))
-      or @entry(key.0, key.1)?.event is not some(:commented(_))
-  }
-}
-
-// Whether every dimension with this name is archived, or is the one under `id`.
-pub spec fn State.is_name_free(self, id: Str, name: Str) -> Bool {
-  every other_id: Text { other_id == id or not rules.goes_by(@saved(other_id), name) }
-}
-
-// Whether nobody who is in their discipline has limits set aside, unless the dimension is archived.
-pub spec fn State.overlooks_nobody(self, accounts: Members) -> Bool {
-  every id: Text {
-    if @active(id) is some(it) { rules.sets_aside_only_leavers(it, accounts) }
-  }
-}
+// ## Saving
 
 pub fn State.save(
   edit self,
@@ -156,8 +115,11 @@ pub fn State.save(
     knock_on: old knock_on,
   }
 
-  claim if rules.describes(entry, (old self).saved(id), changed) { @has_true_new_entries(old self) }
-  claim @has_signed_new_entries(old self, old tx.user_id, old tx.now)
+  claim if rules.describes(entry, (old self).saved(id), changed) {
+    proof_help.has_true_new_entries(self, old self)
+  }
+
+  claim proof_help.has_signed_new_entries(self, old self, old tx.user_id, old tx.now)
   claim every key: (Text, Text) {
     identical(@history.row(key), (old self).history.row(key))
       or (key.0 == id and identical(@entry(key.0, key.1), some(entry)))
@@ -178,6 +140,8 @@ pub fn State.record(
   entry = Entry { author_id: tx.user_id, at: tx.now, event, leaver_id, knock_on }
   @history.insert((id, tx.new_id()), Private(team_id, entry))
 }
+
+// ## The store
 
 pub const database = saved_state.Database<State>.new()
 
@@ -211,13 +175,11 @@ pub State is saved_state.Stored {
     // The rules look only at what has changed, and this covers every stack-up. Having a
     // `proved require` here is also what passes the groups' own on, for each mutation to prove.
     if not tx.skips_proof {
-      proof stack_up_claims.reopening_is_enough(before, after)
-      proved require stack_up_claims.breaks_no_more(before, after)
+      proof proof_help.reopening_is_enough(before, after)
+      proved require breaks_no_more(before, after)
     }
 
     store_rules.check_stack_ups(edits, edit tx)
     store_rules.check_history(edits, edit tx)
   }
 }
-
-pub fn opened<T: Copy + Owned>(row: Private<T>?, reader: Reader) -> T? { (try row).read(reader) }

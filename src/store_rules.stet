@@ -5,8 +5,9 @@ import server/private_rows { Reader }
 import server/saved_state { Tx }
 import ../share/names { has_direction_control }
 import ../share/roles { Role }
+import ./claim_words { has_true_causes, is_name_free }
+import ./proof_help
 import ./rules { Author, Change }
-import ./stack_up_claims
 import ./stack_up_rules
 import ./state { State, opened, team_id }
 
@@ -71,7 +72,7 @@ pub fn check_adding(edits: Edits, edit tx: Tx) {
 }
 
 fn has_no_namesake(after: State, id: Str, name: Str) -> Bool {
-  claim result == after.is_name_free(id, name)
+  claim result == is_name_free(after, id, name)
 
   reader = private_rows.read_as(team_id)
   after.dimensions.all().keys().all(other_id => {
@@ -251,7 +252,7 @@ pub fn check_history(edits: Edits, edit tx: Tx) {
 }
 
 fn tells_truth(before: State, after: State) -> Bool {
-  claim if after.has_true_new_entries(before) { result }
+  claim if proof_help.has_true_new_entries(after, before) { result }
 
   reader = private_rows.read_as(team_id)
   after.history.all_changes(before.history, (key, _, now) => {
@@ -265,7 +266,7 @@ fn tells_truth(before: State, after: State) -> Bool {
 }
 
 fn blames_truly(before: State, after: State) -> Bool {
-  claim if stack_up_claims.has_true_causes(before, after) { result }
+  claim if has_true_causes(before, after) { result }
 
   reader = private_rows.read_as(team_id)
   after.history.all_changes(before.history, (key, _, now) => {

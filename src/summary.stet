@@ -7,12 +7,12 @@ import ../share/spans { Span }
 import ../share/status { Status }
 import ./access { Teammate }
 import ./account
+import ./claim_words { are_agreed, is_read_from }
 import ./dimension { Agreement, Dimension }
 import ./leeway { Leeway }
 import ./objections
 import ./refusals
 import ./stack_up { NamedPart, StackUp }
-import ./stack_up_claims { are_agreed, is_read_from }
 import ./state { State }
 
 pub data NamedLimits {

@@ -1,10 +1,62 @@
-// The words in which claims speak of stack-ups as they're saved, and what follows from them.
+// The words in which claims speak of the saved design. They read its rows through `State.saved` and
+// the three methods after it. proof_help.stet has the words that only a proof needs.
+import server/members { Members }
+import ../share/event { Event }
 import ../share/ranges { Range, Value }
 import ../share/spans { least, most }
-import ./dimension { Dimension, Part }
-import ./objections { after_step, allows_step }
+import ./dimension { Agreement, Dimension, Part }
+import ./objections { allows_step }
+import ./rules
 import ./stack_up { NamedPart, StackUp }
 import ./state { State }
+
+// ## The design
+
+// Whether every dimension with this name is archived, or is the one under `id`.
+pub spec fn is_name_free(db: State, id: Str, name: Str) -> Bool {
+  every other_id: Text {
+    other_id == id or not rules.goes_by(db.saved(other_id), name)
+  }
+}
+
+// Whether nobody who is in their discipline has limits set aside, unless the dimension is archived.
+pub spec fn overlooks_nobody(db: State, accounts: Members) -> Bool {
+  every id: Text {
+    if db.active(id) is some(it) { rules.sets_aside_only_leavers(it, accounts) }
+  }
+}
+
+pub spec fn reopened(saved: Dimension) -> Dimension {
+  Dimension { ..saved, agreement: saved.agreement.map(it => Agreement { ..it, is_reopened: true }) }
+}
+
+// ## What a change has done
+
+// Whether the dimension under `id` is now `expected`, and every other is as it was.
+pub spec fn saves_only(db: State, before: State, id: Str, expected: Dimension?) -> Bool {
+  db.saved(id) == expected and db.dimensions.differs_only_at(before.dimensions, id)
+}
+
+// Whether neither the dimension under `id` nor its history has changed.
+pub spec fn is_untouched(db: State, before: State, id: Text) -> Bool {
+  identical(db.dimensions.row(id), before.dimensions.row(id))
+    and db.history.count_in(:under(id)) == before.history.count_in(:under(id))
+    and every entry_id: Text {
+      identical(db.history.row((id, entry_id)), before.history.row((id, entry_id)))
+    }
+}
+
+pub spec fn has_one_more_entry(db: State, before: State, id: Text) -> Bool {
+  db.history.count_in(:under(id)) == before.history.count_in(:under(id)) + 1
+}
+
+pub spec fn has_recorded(db: State, before: State, id: Text, event: Event) -> Bool {
+  any entry_id: Text {
+    before.entry(id, entry_id) is none and db.entry(id, entry_id)?.event == event
+  }
+}
+
+// ## Stack-ups and their sums
 
 pub spec fn has_part(whole: Dimension?, part_id: Str) -> Bool {
   whole is some(it) and any part in it.parts { part.id == part_id }
@@ -14,6 +66,13 @@ pub spec fn may_add_up(db: State, parts: [Part]) -> Bool {
   2 <= parts.size <= 6
     and parts.all_distinct(part => part.id)
     and every part in parts { db.active(part.id)?.parts.size == 0 }
+}
+
+// Whether it has taken in every rewording of its parts.
+pub spec fn is_up_to_date(db: State, id: Str) -> Bool {
+  whole = db.saved(id) else return true
+  whole.part_wordings.size == whole.parts.size
+    and every i, part in whole.parts { db.saved(part.id)?.wording == whole.part_wordings[i] }
 }
 
 pub spec fn are_agreed(db: State, parts: [Part]) -> Bool {
@@ -29,6 +88,15 @@ pub spec fn lowest(db: State, parts: [Part]) -> Int {
 pub spec fn highest(db: State, parts: [Part]) -> Int {
   opaque
   parts.sum(part => most(part.factor, db.agreed(part.id)))
+}
+
+// The prover applies this by itself, which it can only do for a lemma beside `lowest`.
+pub proof fn keeps_span(before: State, after: State, parts: [Part]) {
+  about lowest(before, parts), lowest(after, parts)
+  claim if every part in parts { after.agreed(part.id) == before.agreed(part.id) } {
+    lowest(after, parts) == lowest(before, parts)
+      and highest(after, parts) == highest(before, parts)
+  }
 }
 
 // Whether these parts are all agreed, and any of their span is outside `accepted`.
@@ -95,45 +163,29 @@ pub spec fn is_saved(db: State, whole: StackUp) -> Bool {
     and has_plain_parts(db, whole.saved)
 }
 
-pub proof fn is_judged_as_saved(db: State, whole: Dimension, parts: [NamedPart]) {
-  require parts.size == whole.parts.size
-  require every i, part in whole.parts {
-    parts[i].factor == part.factor
-      and parts[i].is_agreed == (db.agreed(part.id) is not none)
-      and (not parts[i].is_agreed or parts[i].range == db.agreed(part.id))
-  }
-
-  claim breaks(db, whole)
-    == (whole.is_stack_up() and not whole.is_archived and stack_up.is_exceeded(whole, parts))
-
-  if are_agreed(db, whole.parts) { adds_up_alike(db, whole.parts, parts) }
-}
-
-proof fn adds_up_alike(db: State, saved: [Part], parts: [NamedPart]) {
-  require parts.size == saved.size
-  require every i, part in saved {
-    parts[i].factor == part.factor and parts[i].range == db.agreed(part.id)
-  }
-
-  claim stack_up.lowest(parts) == lowest(db, saved)
-    and stack_up.highest(parts) == highest(db, saved)
-
-  if parts.size > 0 {
-    adds_up_alike(db, saved[..saved.size - 1], parts[..parts.size - 1])
+pub spec fn all_allow(db: State, part_id: Str, range: Range) -> Bool {
+  every id: Text {
+    if has_part(db.saved(id), part_id) {
+      any whole: StackUp {
+        whole.id == id and is_saved(db, whole) and allows_step(whole, part_id, range)
+      }
+    }
   }
 }
 
-// ## Changes
+pub spec fn one_refuses(db: State, part_id: Str, range: Range) -> Bool {
+  any whole: StackUp {
+    is_saved(db, whole)
+      and has_part(whole.saved, part_id)
+      and not allows_step(whole, part_id, range)
+  }
+}
+
+// ## What a change has done to stack-ups and their parts
 
 pub spec fn breaks_no_more(before: State, after: State) -> Bool {
   every id: Text {
     not breaks(after, after.saved(id)) or breaks(before, before.saved(id))
-  }
-}
-
-pub spec fn agrees_nothing_new(before: State, after: State) -> Bool {
-  every id: Text {
-    after.agreed(id) is none or after.agreed(id) == before.agreed(id)
   }
 }
 
@@ -162,13 +214,6 @@ pub spec fn has_true_causes(before: State, after: State) -> Bool {
   }
 }
 
-// Whether it has taken in every rewording of its parts.
-pub spec fn is_up_to_date(db: State, id: Str) -> Bool {
-  whole = db.saved(id) else return true
-  whole.part_wordings.size == whole.parts.size
-    and every i, part in whole.parts { db.saved(part.id)?.wording == whole.part_wordings[i] }
-}
-
 pub spec fn keeps_up(before: State, after: State, id: Text) -> Bool {
   (was, now) = (before.saved(id), after.saved(id))
   is_restored = after.active(id) is not none and before.active(id) is none
@@ -185,57 +230,39 @@ pub spec fn keeps_up(before: State, after: State, id: Text) -> Bool {
   has_taken_in and has_passed_on
 }
 
-pub proof fn keeps_span(before: State, after: State, parts: [Part]) {
-  about lowest(before, parts), lowest(after, parts)
-  claim if every part in parts { after.agreed(part.id) == before.agreed(part.id) } {
-    lowest(after, parts) == lowest(before, parts)
-      and highest(after, parts) == highest(before, parts)
-  }
-}
-
-// This is true of every change but a step.
-pub spec fn reopens_enough(before: State, after: State) -> Bool {
-  agrees_nothing_new(before, after) and every id: Text { reopens_parts(before, after, id) }
-}
-
-pub proof fn reopening_is_enough(before: State, after: State) {
-  claim if reopens_enough(before, after) { breaks_no_more(before, after) }
-}
-
-// ## Steps on a part
-
-pub spec fn all_allow(db: State, part_id: Str, range: Range) -> Bool {
-  every id: Text {
-    if has_part(db.saved(id), part_id) {
-      any whole: StackUp {
-        whole.id == id and is_saved(db, whole) and allows_step(whole, part_id, range)
+// Whether all that happened beyond the dimension under `id` is that its parts were reopened, just
+// if its limits now exclude a sum that was agreed.
+pub spec fn reopens_just_its_parts(db: State, before: State, id: Text) -> Bool {
+  every other_id: Text {
+    other_id == id
+      or if overrules(before, db, id, other_id) {
+        before.active(other_id) is some(was)
+          and identical(db.saved(other_id), some(reopened(was)))
+          and has_one_more_entry(db, before, other_id)
+      } else {
+        is_untouched(db, before, other_id)
       }
-    }
   }
 }
 
-pub spec fn one_refuses(db: State, part_id: Str, range: Range) -> Bool {
-  any whole: StackUp {
-    is_saved(db, whole)
-      and has_part(whole.saved, part_id)
-      and not allows_step(whole, part_id, range)
-  }
-}
-
-pub proof fn step_is_safe(before: State, after: State, part_id: Text, range: Range) {
-  require all_allow(before, part_id, range)
-  require after.agreed(part_id) == range and after.saved(part_id)?.parts.size == 0
-  require every id: Text {
-    id == part_id or identical(after.saved(id), before.saved(id))
-  }
-
-  claim breaks_no_more(before, after)
-
-  prove every whole: StackUp {
-    if is_saved(before, whole) and allows_step(whole, part_id, range) {
-      not breaks(after, whole.saved)
-    }
-  } by {
-    is_judged_as_saved(after, whole.saved, after_step(whole.parts, part_id, range))
+// The same for rewording its stack-ups, just if it was reworded itself.
+pub spec fn rewords_just_its_stack_ups(db: State, before: State, id: Text) -> Bool {
+  is_reworded = db.saved(id)?.wording != before.saved(id)?.wording
+  every other_id: Text {
+    other_id == id
+      or if is_reworded and has_part(before.active(other_id), id) {
+        before.saved(other_id) is some(was)
+          and db.saved(other_id) is some(now)
+          and identical(now, Dimension {
+            ..reopened(was),
+            wording: now.wording,
+            part_wordings: now.part_wordings,
+          })
+          and now.wording == was.wording + 1
+          and now.part_wordings != was.part_wordings
+          and has_one_more_entry(db, before, other_id)
+      } else {
+        is_untouched(db, before, other_id)
+      }
   }
 }
