@@ -10,8 +10,8 @@ import ../share/roles { Role }
 import ../share/spans { fewest_parts, most_parts }
 import ./access { Teammate }
 import ./claim_words {
-  has_one_more_entry, has_part, is_name_free, is_up_to_date, keeps_up, may_add_up,
-  reopens_just_its_parts, rewords_just_its_stack_ups, saves_only,
+  has_one_more_entry, has_part, is_name_free, is_up_to_date, may_add_up, reopens_just_its_parts,
+  rewords_just_its_stack_ups, saves_only,
 }
 import ./dimension { Dimension, Part, Unit }
 import ./handover
@@ -82,7 +82,6 @@ export mutation add_stack_up(
 
   claim if succeeds { may_add_up(db, parts) and is_up_to_date(db, result) }
 
-  // `State.rules` asks this of every mutation, but its proof for this one needs the help.
   claim if succeeds { proof_help.has_true_new_entries(db, old db) }
 
   lead = access.writer(tx, :manage)
@@ -146,20 +145,11 @@ export mutation update(edit db: State, edit tx: Tx, id: Text, change: Edit<Detai
     fails
   }
 
-  // `State.rules` asks these of every mutation, but its proof for this one needs the help.
   claim if succeeds {
     found?.details == result or is_name_free(db, id, result.name)
   }
 
-  claim if succeeds { proof_help.reopens_enough(old db, db) }
-  claim identical(db, old db) or has_one_more_entry(db, old db, id)
-  claim if succeeds {
-    proof_help.is_well_recorded(db, old db, old tx.user_id, old tx.now)
-  }
-
-  claim if succeeds {
-    every other_id: Text { keeps_up(old db, db, other_id) }
-  }
+  claim proof_help.keeps_rules(db, old db, old tx, id)
 
   lead = access.writer(tx, :manage)
   var saved = lead.active_dimension(db, id)
@@ -218,18 +208,9 @@ export mutation set_archived(edit db: State, edit tx: Tx, id: Text, is_archived:
         or (found is some(it) and identical(db.saved(id), some(Dimension { ..it, is_archived }))))
   }
 
-  // `State.rules` asks these of every mutation, but its proof for this one needs the help.
-  claim identical(tx.members, old tx.members)
   claim if succeeds { is_lead }
-  claim if succeeds {
-    every other_id: Text { keeps_up(old db, db, other_id) }
-  }
-
-  claim if succeeds { proof_help.reopens_enough(old db, db) }
-  claim identical(db, old db) or has_one_more_entry(db, old db, id)
-  claim if succeeds {
-    proof_help.is_well_recorded(db, old db, old tx.user_id, old tx.now)
-  }
+  claim identical(tx.members, old tx.members)
+  claim proof_help.keeps_rules(db, old db, old tx, id)
 
   lead = access.writer(tx, :manage)
   saved = lead.dimension(db, id)
@@ -248,11 +229,10 @@ export mutation set_archived(edit db: State, edit tx: Tx, id: Text, is_archived:
 fn restore(edit db: State, edit tx: Tx, lead: Teammate, id: Text, archived: Dimension) {
   proved require identical(db.saved(id), some(archived)) and archived.is_archived
   claim db.active(id) is some(restored) and is_restored(archived, restored, (old tx).members)
-  claim proof_help.reopens_enough(old db, db)
   claim is_up_to_date(db, id) and has_one_more_entry(db, old db, id)
   claim reopens_just_its_parts(db, old db, id) and not has_part(archived, id)
-  claim proof_help.is_well_recorded(db, old db, old tx.user_id, old tx.now)
   claim identical(tx.members, old tx.members)
+  claim proof_help.keeps_rules(db, old db, old tx, id)
 
   var saved = copy archived
   rewording = lead.with_parts(db, id, archived).missed_rewording()

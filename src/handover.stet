@@ -86,9 +86,7 @@ pub fn bring_back_everywhere(edit db: State, edit tx: Tx) {
   }
 
   claim has_true_causes(old db, db) and proof_help.reopens_enough(old db, db)
-  claim proof_help.has_true_new_entries(db, old db)
-  claim proof_help.has_signed_new_entries(db, old db, old tx.user_id, old tx.now)
-  claim proof_help.has_no_new_comments(db, old db)
+  claim proof_help.is_well_recorded(db, old db, old tx)
 
   lead = access.writer(tx, :manage)
   reopenings = reopenings_due(db, lead, tx.members)
@@ -110,9 +108,7 @@ pub fn bring_back_everywhere(edit db: State, edit tx: Tx) {
     }
 
     invariant gives_as_causes(db, old db, reopenings)
-    invariant proof_help.has_true_new_entries(db, old db)
-    invariant proof_help.has_signed_new_entries(db, old db, old tx.user_id, old tx.now)
-    invariant proof_help.has_no_new_comments(db, old db)
+    invariant proof_help.is_well_recorded(db, old db, old tx)
 
     bring_back_on(edit db, edit tx, lead, id, reopenings.get(id))
   }
@@ -200,9 +196,7 @@ fn bring_back_on(edit db: State, edit tx: Tx, lead: Teammate, id: Text, reopenin
   claim is_dealt_with(db, old db, id, tx.members, reopening is not none)
   claim proof_help.records_only(db, old db, id, reopening)
   claim if db.active(id) is some(it) { rules.sets_aside_only_leavers(it, tx.members) }
-  claim proof_help.has_true_new_entries(db, old db)
-  claim proof_help.has_signed_new_entries(db, old db, old tx.user_id, old tx.now)
-  claim proof_help.has_no_new_comments(db, old db)
+  claim proof_help.is_well_recorded(db, old db, old tx)
 
   var saved = lead.linked(db, id)
   if saved.is_archived { return }

@@ -160,8 +160,6 @@ export mutation comment(edit db: State, edit tx: Tx, id: Text, text: Comment) {
   spec role = roles.with_rank(old tx.role)
   claim succeeds == (role is not (:waiting | :observer) and (old db).active(id) is not none)
   claim if succeeds { has_recorded(db, old db, id, :commented(text)) }
-
-  // `State.rules` asks this of every mutation, but its proof for this one needs the help.
   claim if succeeds { proof_help.has_true_new_entries(db, old db) }
 
   _ = access.writer(tx, :comment).active_dimension(db, id)

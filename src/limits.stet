@@ -51,11 +51,7 @@ export mutation set(
       and reopens_just_its_parts(db, old db, id)
   }
 
-  // `State.rules` asks these of every mutation, but its proof for this one needs the help.
-  claim if succeeds { proof_help.reopens_enough(old db, db) }
-  claim if succeeds {
-    proof_help.is_well_recorded(db, old db, old tx.user_id, old tx.now)
-  }
+  claim proof_help.keeps_rules(db, old db, old tx, id)
 
   specialist = access.writer(tx, :state_limits)
   discipline = specialist.role.discipline else panic("only a specialist may state limits")

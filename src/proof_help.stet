@@ -1,10 +1,12 @@
-// What only helps the prover. Nothing here is a promise to a user.
+// What only helps the prover. A claim or a step that names this module promises a user nothing: it
+// tells the proof of `State.rules`, or of another claim, what that can't find by itself.
+import server/backend { Tx }
 import ../share/event { KnockOn }
 import ../share/ranges { Range }
 import ../share/spans { Span, least, most }
 import ./claim_words {
   all_allow, are_agreed, breaks, breaks_no_more, has_one_more_entry, has_part, has_plain_parts,
-  has_true_causes, highest, is_saved, is_untouched, is_up_to_date, lowest, reopens_parts,
+  has_true_causes, highest, is_saved, is_untouched, is_up_to_date, keeps_up, lowest, reopens_parts,
 }
 import ./dimension { Dimension, Part }
 import ./leeway { fits }
@@ -13,13 +15,22 @@ import ./rules
 import ./stack_up { NamedPart, StackUp, has_span, is_span_of }
 import ./state { State }
 
+// What the rules need to know of a mutation that may save the dimension under `id` with knock-ons.
+pub spec fn keeps_rules(db: State, before: State, tx: Tx, id: Text) -> Bool {
+  (identical(db, before) or has_one_more_entry(db, before, id))
+    and is_well_recorded(db, before, tx)
+    and has_true_causes(before, db)
+    and reopens_enough(before, db)
+    and every other_id: Text { keeps_up(before, db, other_id) }
+}
+
 // ## New entries
 
-pub spec fn is_well_recorded(db: State, before: State, author_id: Str, at: Moment) -> Bool {
+// Whether each new entry is true, is signed as `tx` is, and isn't a comment.
+pub spec fn is_well_recorded(db: State, before: State, tx: Tx) -> Bool {
   has_true_new_entries(db, before)
-    and has_signed_new_entries(db, before, author_id, at)
+    and has_signed_new_entries(db, before, tx.user_id, tx.now)
     and has_no_new_comments(db, before)
-    and has_true_causes(before, db)
 }
 
 pub spec fn has_true_new_entries(db: State, before: State) -> Bool {
@@ -40,7 +51,7 @@ pub spec fn has_signed_new_entries(db: State, before: State, author_id: Str, at:
   }
 }
 
-pub spec fn has_no_new_comments(db: State, before: State) -> Bool {
+spec fn has_no_new_comments(db: State, before: State) -> Bool {
   every key: (Text, Text) {
     identical(db.history.row(key), before.history.row(key))
       or db.entry(key.0, key.1)?.event is not some(:commented(_))
