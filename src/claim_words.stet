@@ -266,3 +266,65 @@ pub spec fn rewords_just_its_stack_ups(db: State, before: State, id: Text) -> Bo
       }
   }
 }
+
+// ## Limits that come back
+
+// Whether `now` is `was` with the limits of everyone who has returned, and reopened if they exclude
+// an agreed value.
+pub spec fn is_comeback(was: Dimension, now: Dimension, accounts: Members) -> Bool {
+  has_limits = every id: Text {
+    if was.set_aside.get(id) is some(it) and not rules.has_left(accounts, id, it.discipline) {
+      now.limits.get(id) == it and not now.set_aside.has(id)
+    } else {
+      now.limits.get(id) == was.limits.get(id) and now.set_aside.get(id) == was.set_aside.get(id)
+    }
+  }
+
+  has_agreement = if was.agreement is some(last) {
+    is_excluded = any id, it in was.set_aside {
+      not rules.has_left(accounts, id, it.discipline)
+        and not rules.is_inside(last.range, it.position.range)
+    }
+
+    now.agreement == Agreement { ..last, is_reopened: last.is_reopened or is_excluded }
+  } else {
+    now.agreement is none
+  }
+
+  // This follows from those, and saves the rules' proofs a long search.
+  stays_acceptable = if now.agreement is some(agreed) and not agreed.is_reopened {
+    was.agreement == agreed and every id, it in now.limits {
+      was.limits.get(id) == it or rules.is_inside(agreed.range, it.position.range)
+    }
+  }
+
+  has_limits
+    and has_agreement
+    and stays_acceptable
+    and (now.details, now.unit, now.wording) == (was.details, was.unit, was.wording)
+    and identical((now.parts, now.part_wordings), (was.parts, was.part_wordings))
+}
+
+// Whether that's all that has happened to the dimension under `id`, in one entry.
+pub spec fn has_come_back(db: State, before: State, id: Text, accounts: Members) -> Bool {
+  before.active(id) is some(was)
+    and db.active(id) is some(now)
+    and is_comeback(was, now, accounts)
+    and has_one_more_entry(db, before, id)
+}
+
+// The same for a part that a stack-up reopened first.
+pub spec fn has_come_back_reopened(db: State, before: State, id: Text, accounts: Members) -> Bool {
+  before.active(id) is some(was)
+    and db.active(id) is some(now)
+    and is_comeback(reopened(was), now, accounts)
+    and has_one_more_entry(db, before, id)
+}
+
+// Whether nothing has happened to it but a comeback, or a reopening that a stack-up had cause for.
+pub spec fn only_comes_back(db: State, before: State, id: Text, accounts: Members) -> Bool {
+  is_untouched(db, before, id)
+    or has_come_back(db, before, id, accounts)
+    or (has_come_back_reopened(db, before, id, accounts)
+      and any cause: Text { overrules(before, db, cause, id) })
+}

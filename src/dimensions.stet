@@ -10,11 +10,11 @@ import ../share/roles { Role }
 import ../share/spans { fewest_parts, most_parts }
 import ./access { Teammate }
 import ./claim_words {
-  has_one_more_entry, has_part, is_name_free, is_up_to_date, may_add_up, reopens_just_its_parts,
-  rewords_just_its_stack_ups, saves_only,
+  has_one_more_entry, has_part, is_comeback, is_name_free, is_up_to_date, may_add_up,
+  reopens_just_its_parts, rewords_just_its_stack_ups, saves_only,
 }
+import ./comeback
 import ./dimension { Dimension, Part, Unit }
-import ./handover
 import ./knock_ons
 import ./proof_help
 import ./rules
@@ -238,7 +238,7 @@ fn restore(edit db: State, edit tx: Tx, lead: Teammate, id: Text, archived: Dime
   rewording = lead.with_parts(db, id, archived).missed_rewording()
   knock_ons.apply(edit saved, rewording)
   event: Event =
-    handover.bring_back(edit saved, tx.members).map(it => Event.brought_back(it)) else :restored
+    comeback.bring_back(edit saved, tx.members).map(it => Event.brought_back(it)) else :restored
   saved.is_archived = false
   reopenings = knock_ons.reopenings(db, lead, id, saved)
   knock_ons.save(edit db, edit tx, lead, id, saved, event, reopenings, own: rewording)
@@ -247,7 +247,7 @@ fn restore(edit db: State, edit tx: Tx, lead: Teammate, id: Text, archived: Dime
 // Whether `now` is `was` with the limits of whoever has returned, and reworded if a part has been.
 spec fn is_restored(was: Dimension, now: Dimension, accounts: Members) -> Bool {
   if now.part_wordings == was.part_wordings {
-    return handover.is_comeback(was, now, accounts)
+    return is_comeback(was, now, accounts)
       and if rules.sets_aside_only_leavers(was, accounts) {
         identical(now, Dimension { ..was, is_archived: false })
       }
@@ -259,7 +259,7 @@ spec fn is_restored(was: Dimension, now: Dimension, accounts: Members) -> Bool {
     part_wordings: now.part_wordings,
   }
 
-  now.wording == was.wording + 1 and handover.is_comeback(reworded, now, accounts)
+  now.wording == was.wording + 1 and is_comeback(reworded, now, accounts)
 }
 
 fn check_stack_ups_are_archived(db: State, lead: Teammate, part_id: Str) {

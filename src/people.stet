@@ -10,7 +10,7 @@ import ../share/roles { Role }
 import ./account { UserName }
 import ./account_mail
 import ./claim_words { overlooks_nobody }
-import ./handover
+import ./comeback
 import ./state { database, State }
 
 // If the role went to whoever joined first, a stranger could take over a new server. If no lead can
@@ -83,7 +83,7 @@ export mutation set_role(staff: Staff, edit db: State, edit tx: Tx, id: Text, ro
   claim if succeeds { overlooks_nobody(db, tx.members) }
 
   members.set_role(edit tx, id, role.rank, members.as_staff(staff), database)
-  handover.bring_back_everywhere(edit db, edit tx)
+  comeback.bring_back_everywhere(edit db, edit tx)
 }
 
 // For someone who has left. They're signed out and can't sign in, and their limits stay in force.
@@ -100,6 +100,6 @@ export mutation set_disabled(
     members.disable(edit tx, id, members.as_staff(staff), database)
   } else {
     members.enable(edit tx, id, members.as_staff(staff), database)
-    handover.bring_back_everywhere(edit db, edit tx)
+    comeback.bring_back_everywhere(edit db, edit tx)
   }
 }

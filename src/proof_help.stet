@@ -1,12 +1,14 @@
 // What only helps the prover. A claim or a step that names this module promises a user nothing: it
 // tells the proof of `State.rules`, or of another claim, what that can't find by itself.
 import server/backend { Tx }
+import server/members { Members }
 import ../share/event { KnockOn }
 import ../share/ranges { Range }
 import ../share/spans { Span, least, most }
 import ./claim_words {
-  all_allow, are_agreed, breaks, breaks_no_more, has_one_more_entry, has_part, has_plain_parts,
-  has_true_causes, highest, is_saved, is_untouched, is_up_to_date, keeps_up, lowest, reopens_parts,
+  all_allow, are_agreed, breaks, breaks_no_more, exceed, has_come_back, has_come_back_reopened,
+  has_one_more_entry, has_part, has_plain_parts, has_true_causes, highest, is_saved, is_untouched,
+  is_up_to_date, keeps_up, lowest, overlooks_nobody, overrules, reopens_parts,
 }
 import ./dimension { Dimension, Part }
 import ./leeway { fits }
@@ -22,6 +24,16 @@ pub spec fn keeps_rules(db: State, before: State, tx: Tx, id: Text) -> Bool {
     and has_true_causes(before, db)
     and reopens_enough(before, db)
     and every other_id: Text { keeps_up(before, db, other_id) }
+}
+
+// The same for one that may bring limits back on any dimension.
+pub spec fn keeps_rules_everywhere(db: State, before: State, tx: Tx) -> Bool {
+  is_well_recorded(db, before, tx)
+    and has_true_causes(before, db)
+    and reopens_enough(before, db)
+    and every id: Text {
+      rules.newly_taken_name(before.saved(id), db.saved(id)) is none
+    }
 }
 
 // ## New entries
@@ -68,7 +80,7 @@ pub spec fn records_only(db: State, before: State, id: Text, knock_on: KnockOn?)
 
 // ## Reopening
 
-pub spec fn agrees_nothing_new(before: State, after: State) -> Bool {
+spec fn agrees_nothing_new(before: State, after: State) -> Bool {
   every id: Text {
     after.agreed(id) is none or after.agreed(id) == before.agreed(id)
   }
@@ -126,6 +138,96 @@ pub proof fn rewordings_catch_up(
   require db.saved(part_id)?.wording == wording and not due.has(part_id)
   require every id: Text { id == part_id or has_taken(db, before, id, due.get(id)) }
   claim every id, _ in due { is_up_to_date(db, id) }
+}
+
+// ## Limits that come back
+
+// Whether limits that are due back on the stack-up under `id` exclude an agreed sum of this part's.
+pub spec fn would_reopen(db: State, accounts: Members, id: Text, part_id: Text) -> Bool {
+  db.active(id) is some(whole)
+    and has_part(whole, part_id)
+    and any holder_id, it in whole.set_aside {
+      not rules.has_left(accounts, holder_id, it.discipline)
+        and exceed(db, whole.parts, it.position.range)
+    }
+}
+
+pub spec fn is_due(db: State, accounts: Members, part_id: Text, reopening: KnockOn) -> Bool {
+  reopening is :reopened(cause, range)
+    and db.active(part_id) is not none
+    and db.agreed(part_id) == range
+    and would_reopen(db, accounts, cause, part_id)
+}
+
+// `reopening` is what a stack-up was due to do to it.
+pub spec fn is_dealt_with(
+  db: State,
+  before: State,
+  id: Text,
+  accounts: Members,
+  reopening: KnockOn?,
+) -> Bool {
+  if reopening is none {
+    is_untouched(db, before, id) or has_come_back(db, before, id, accounts)
+  } else {
+    has_come_back_reopened(db, before, id, accounts)
+  }
+}
+
+// Whether the first `done` of `ids` have been dealt with, and the rest are untouched.
+pub spec fn has_brought_back(
+  db: State,
+  before: State,
+  accounts: Members,
+  reopenings: Map<Text, KnockOn>,
+  ids: [Text],
+  done: Int,
+) -> Bool {
+  has_done_no_more = every id: Text {
+    is_untouched(db, before, id) or is_dealt_with(db, before, id, accounts, reopenings.get(id))
+  }
+
+  is_in_step = every i, id in ids {
+    if i < done {
+      is_dealt_with(db, before, id, accounts, reopenings.get(id))
+        and if db.active(id) is some(it) { rules.sets_aside_only_leavers(it, accounts) }
+    } else {
+      is_untouched(db, before, id)
+    }
+  }
+
+  has_done_no_more and is_in_step and gives_as_causes(db, before, reopenings)
+}
+
+spec fn gives_as_causes(db: State, before: State, reopenings: Map<Text, KnockOn>) -> Bool {
+  every key: (Text, Text) {
+    identical(db.history.row(key), before.history.row(key))
+      or db.entry(key.0, key.1)?.knock_on == reopenings.get(key.0)
+  }
+}
+
+pub proof fn reopenings_were_right(
+  db: State,
+  before: State,
+  accounts: Members,
+  reopenings: Map<Text, KnockOn>,
+) {
+  require every part_id, reopening in reopenings { is_due(before, accounts, part_id, reopening) }
+  require every id: Text {
+    every part_id: Text {
+      if would_reopen(before, accounts, id, part_id) { reopenings.has(part_id) }
+    }
+  }
+
+  require every id: Text { is_dealt_with(db, before, id, accounts, reopenings.get(id)) }
+  require overlooks_nobody(db, accounts) and gives_as_causes(db, before, reopenings)
+  claim every part_id, reopening in reopenings {
+    reopening is :reopened(cause, _) and overrules(before, db, cause, part_id)
+  }
+
+  claim has_true_causes(before, db)
+  claim agrees_nothing_new(before, db)
+  claim every id: Text { reopens_parts(before, db, id) }
 }
 
 // ## Steps on a part
