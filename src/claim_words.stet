@@ -259,6 +259,7 @@ pub spec fn rewords_just_its_stack_ups(db: State, before: State, id: Text) -> Bo
             part_wordings: now.part_wordings,
           })
           and now.wording == was.wording + 1
+          and now.agreement?.is_reopened != false
           and now.part_wordings != was.part_wordings
           and has_one_more_entry(db, before, other_id)
       } else {

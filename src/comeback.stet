@@ -20,7 +20,7 @@ pub fn bring_back_everywhere(edit db: State, edit tx: Tx) {
   claim every id: Text { only_comes_back(db, old db, id, tx.members) }
   claim if succeeds { roles.with_rank(old tx.role) is :lead }
   claim identical(tx.members, old tx.members)
-  claim proof_help.keeps_rules_everywhere(db, old db, old tx)
+  claim proof_help.keeps_rules_everywhere(db, old db, old tx.user_id, old tx.now)
 
   lead = access.writer(tx, :manage)
   reopenings = reopenings_due(db, lead, tx.members)
@@ -28,7 +28,7 @@ pub fn bring_back_everywhere(edit db: State, edit tx: Tx) {
   for done, id in ids {
     invariant identical(tx.members, old tx.members)
     invariant proof_help.has_brought_back(db, old db, tx.members, reopenings, ids, done)
-    invariant proof_help.is_well_recorded(db, old db, old tx)
+    invariant proof_help.is_well_recorded(db, old db, old tx.user_id, old tx.now)
 
     bring_back_on(edit db, edit tx, lead, id, reopenings.get(id))
   }
@@ -106,7 +106,7 @@ fn bring_back_on(edit db: State, edit tx: Tx, lead: Teammate, id: Text, reopenin
   claim proof_help.is_dealt_with(db, old db, id, tx.members, reopening)
   claim proof_help.records_only(db, old db, id, reopening)
   claim if db.active(id) is some(it) { rules.sets_aside_only_leavers(it, tx.members) }
-  claim proof_help.is_well_recorded(db, old db, old tx)
+  claim proof_help.is_well_recorded(db, old db, old tx.user_id, old tx.now)
 
   var saved = lead.linked(db, id)
   if saved.is_archived { return }

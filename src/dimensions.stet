@@ -146,10 +146,13 @@ export mutation update(edit db: State, edit tx: Tx, id: Text, change: Edit<Detai
   }
 
   claim if succeeds {
-    found?.details == result or is_name_free(db, id, result.name)
+    is_lead and (found?.details == result or is_name_free(db, id, result.name))
   }
 
-  claim proof_help.keeps_rules(db, old db, old tx, id)
+  claim proof_help.keeps_rules(db, old db, old tx.user_id, old tx.now, id)
+  claim every other_id: Text {
+    other_id == id or proof_help.only_takes_in((old db).saved(other_id), db.saved(other_id))
+  }
 
   lead = access.writer(tx, :manage)
   var saved = lead.active_dimension(db, id)
@@ -210,7 +213,7 @@ export mutation set_archived(edit db: State, edit tx: Tx, id: Text, is_archived:
 
   claim if succeeds { is_lead }
   claim identical(tx.members, old tx.members)
-  claim proof_help.keeps_rules(db, old db, old tx, id)
+  claim proof_help.keeps_rules(db, old db, old tx.user_id, old tx.now, id)
 
   lead = access.writer(tx, :manage)
   saved = lead.dimension(db, id)
@@ -232,7 +235,7 @@ fn restore(edit db: State, edit tx: Tx, lead: Teammate, id: Text, archived: Dime
   claim is_up_to_date(db, id) and has_one_more_entry(db, old db, id)
   claim reopens_just_its_parts(db, old db, id) and not has_part(archived, id)
   claim identical(tx.members, old tx.members)
-  claim proof_help.keeps_rules(db, old db, old tx, id)
+  claim proof_help.keeps_rules(db, old db, old tx.user_id, old tx.now, id)
 
   var saved = copy archived
   rewording = lead.with_parts(db, id, archived).missed_rewording()
@@ -250,6 +253,8 @@ spec fn is_restored(was: Dimension, now: Dimension, accounts: Members) -> Bool {
     return is_comeback(was, now, accounts)
       and if rules.sets_aside_only_leavers(was, accounts) {
         identical(now, Dimension { ..was, is_archived: false })
+      } else {
+        any holder_id, _ in was.set_aside { not now.set_aside.has(holder_id) }
       }
   }
 

@@ -93,7 +93,8 @@ pub fn save(
     other_id == id or proof_help.has_taken(db, old db, other_id, others.get(other_id))
   }
 
-  claim proof_help.is_well_recorded(db, old db, old tx) and has_true_causes(old db, db)
+  claim proof_help.is_well_recorded(db, old db, old tx.user_id, old tx.now)
+    and has_true_causes(old db, db)
   claim identical(tx.members, old tx.members)
 
   db.save(edit tx, id, changed, event, knock_on: own)
@@ -104,7 +105,8 @@ pub fn save(
         or proof_help.has_taken(db, old db, it, if _rest.has(it) { none } else { others.get(it) })
     }
 
-    invariant proof_help.is_well_recorded(db, old db, old tx) and has_true_causes(old db, db)
+    invariant proof_help.is_well_recorded(db, old db, old tx.user_id, old tx.now)
+      and has_true_causes(old db, db)
     invariant identical(tx.members, old tx.members)
 
     prove is_untouched(db, old db, other_id)
@@ -116,7 +118,7 @@ fn save_other(edit db: State, edit tx: Tx, author: Teammate, id: Text, knock_on:
   proved require db.saved(id) is some(it) and proof_help.suits(it, knock_on)
   claim proof_help.has_taken(db, old db, id, knock_on)
   claim every other_id: Text { other_id == id or is_untouched(db, old db, other_id) }
-  claim proof_help.is_well_recorded(db, old db, old tx)
+  claim proof_help.is_well_recorded(db, old db, old tx.user_id, old tx.now)
   claim proof_help.records_only(db, old db, id, knock_on)
   claim identical(tx.members, old tx.members)
 

@@ -51,7 +51,7 @@ export mutation set(
       and reopens_just_its_parts(db, old db, id)
   }
 
-  claim proof_help.keeps_rules(db, old db, old tx, id)
+  claim proof_help.keeps_rules(db, old db, old tx.user_id, old tx.now, id)
 
   specialist = access.writer(tx, :state_limits)
   discipline = specialist.role.discipline else panic("only a specialist may state limits")

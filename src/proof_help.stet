@@ -1,6 +1,5 @@
 // What only helps the prover. A claim or a step that names this module promises a user nothing: it
 // tells the proof of `State.rules`, or of another claim, what that can't find by itself.
-import server/backend { Tx }
 import server/members { Members }
 import ../share/event { KnockOn }
 import ../share/ranges { Range }
@@ -18,17 +17,17 @@ import ./stack_up { NamedPart, StackUp, has_span, is_span_of }
 import ./state { State }
 
 // What the rules need to know of a mutation that may save the dimension under `id` with knock-ons.
-pub spec fn keeps_rules(db: State, before: State, tx: Tx, id: Text) -> Bool {
+pub spec fn keeps_rules(db: State, before: State, author_id: Str, at: Moment, id: Text) -> Bool {
   (identical(db, before) or has_one_more_entry(db, before, id))
-    and is_well_recorded(db, before, tx)
+    and is_well_recorded(db, before, author_id, at)
     and has_true_causes(before, db)
     and reopens_enough(before, db)
     and every other_id: Text { keeps_up(before, db, other_id) }
 }
 
 // The same for one that may bring limits back on any dimension.
-pub spec fn keeps_rules_everywhere(db: State, before: State, tx: Tx) -> Bool {
-  is_well_recorded(db, before, tx)
+pub spec fn keeps_rules_everywhere(db: State, before: State, author_id: Str, at: Moment) -> Bool {
+  is_well_recorded(db, before, author_id, at)
     and has_true_causes(before, db)
     and reopens_enough(before, db)
     and every id: Text {
@@ -38,10 +37,10 @@ pub spec fn keeps_rules_everywhere(db: State, before: State, tx: Tx) -> Bool {
 
 // ## New entries
 
-// Whether each new entry is true, is signed as `tx` is, and isn't a comment.
-pub spec fn is_well_recorded(db: State, before: State, tx: Tx) -> Bool {
+// Whether each new entry is true, has this author and time, and isn't a comment.
+pub spec fn is_well_recorded(db: State, before: State, author_id: Str, at: Moment) -> Bool {
   has_true_new_entries(db, before)
-    and has_signed_new_entries(db, before, tx.user_id, tx.now)
+    and has_signed_new_entries(db, before, author_id, at)
     and has_no_new_comments(db, before)
 }
 
@@ -96,6 +95,18 @@ pub proof fn reopening_is_enough(before: State, after: State) {
 }
 
 // ## Knock-ons
+
+// Whether a dimension keeps its details, and starts over just if it takes in a part's rewording.
+pub spec fn only_takes_in(was: Dimension?, now: Dimension?) -> Bool {
+  start = was else return true
+  end = now else return true
+  identical(end.details, start.details)
+    and if end.part_wordings == start.part_wordings {
+      end.wording == start.wording
+    } else {
+      end.wording == start.wording + 1 and end.agreement?.is_reopened != false
+    }
+}
 
 pub spec fn suits(saved: Dimension, knock_on: KnockOn?) -> Bool {
   match knock_on {
