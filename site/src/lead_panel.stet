@@ -5,7 +5,7 @@ import ../../src/summary { Summary }
 import ./findings { standing_range, titles, without_limits }
 import ./last_look { Look, last_look, step_form_id }
 import ./narrowing_form { NarrowingForm }
-import ./room { NextStep, next_step }
+import ./room { next_step }
 
 pub view LeadPanel(dimension: Summary, edit unsaved: Range?) {
   live next = next_step(dimension)
@@ -32,10 +32,17 @@ pub view LeadPanel(dimension: Summary, edit unsaved: Range?) {
         "Step {(dimension.agreement?.step else 0) + 1}"
       }
     </h2>
-    if @next is :offered(room) {
-      <NarrowingForm dimension={dimension} room={room} look={@look} unsaved={edit @unsaved}/>
-    } else {
-      <p class="muted">{why_not(dimension, @next)}</p>
+    match @next {
+      :offered(room) =>
+        <NarrowingForm dimension={dimension} room={room} look={@look} unsaved={edit @unsaved}/>
+      :settled => <p class="muted">
+        "It stays settled unless someone's limits come to exclude it, or a lead rewords or reopens it."
+      </p>
+      :held_up(_, reason) => <p class="muted">{reason}</p>
+      :in_conflict =>
+        <p class="muted">"There's nothing to narrow to until the specialists close the gap."</p>
+      :unheard => <p class="muted">{waiting_for(dimension)}</p>
+      :follows_parts => {}
     }
     if standing_range(dimension) is not none {
       <button class="link" on.click={@is_reopening = true}>"Reopen by hand…"</button>
@@ -64,14 +71,7 @@ pub view LeadPanel(dimension: Summary, edit unsaved: Range?) {
   }
 }
 
-fn why_not(dimension: Summary, next: NextStep) -> Text {
-  match next {
-    :settled => "It stays settled unless someone's limits come to exclude it, or a lead rewords or reopens it."
-    :held_up(_, reason) => reason
-    :in_conflict => "There's nothing to narrow to until the specialists close the gap."
-    :unheard if without_limits(dimension) != dimension.unheard =>
-      "You can narrow once there are limits for the new wording from {titles(dimension.unheard)}."
-    :unheard => "You can narrow once there are limits from {titles(dimension.unheard)}."
-    :offered(_) | :follows_parts => panic("a step has a form, and a stack-up has no panel")
-  }
+fn waiting_for(dimension: Summary) -> Text {
+  wording = if without_limits(dimension) == dimension.unheard { "" } else { " for the new wording" }
+  "You can narrow once there are limits{wording} from {titles(dimension.unheard)}."
 }
