@@ -33,14 +33,19 @@ pub view LeadPanel(dimension: Summary, edit unsaved: Range?) {
       }
     </h2>
     match @next {
-      :offered(room) =>
-        <NarrowingForm dimension={dimension} room={room} look={@look} unsaved={edit @unsaved}/>
+      :offered(room) => <NarrowingForm
+        dimension={dimension}
+        room={room}
+        look={@look}
+        unsaved={edit @unsaved}
+      />
       :settled => <p class="muted">
         "It stays settled unless someone's limits come to exclude it, or a lead rewords or reopens it."
       </p>
       :held_up(_, reason) => <p class="muted">{reason}</p>
-      :in_conflict =>
-        <p class="muted">"There's nothing to narrow to until the specialists close the gap."</p>
+      :in_conflict => <p class="muted">
+        "There's nothing to narrow to until the specialists close the gap."
+      </p>
       :unheard => <p class="muted">{waiting_for(dimension)}</p>
       :follows_parts => {}
     }
